@@ -1,0 +1,29 @@
+# Notes
+
+## Open questions about the spec
+- **How long is "the last month"?** We take it as 30 days, and not a calendar month. A report counts on the day that it was measured and on the 30 days after that.
+- **Does a trip include the spots at its ends?** We say that it does, since that's the safer reading. A trip runs from one listed spot to another, in either direction.
+- **What if the margin takes all the water?** The rule alone would give a draft of zero or less. We say that the trip is impassable, and name the spot.
+- **Is there only one officer?** The level has to be entered every day, so we let an officer appoint others, who all have the same powers.
+- **May anyone join as a skipper?** We allow anyone who confirms an email address. A false report counts until an officer discards it. To have officers invite everyone instead, see share/joining.stet.
+
+## Rules that must always hold
+### Who may see and do what
+- A visitor sees nothing of the river until they sign in.
+- A skipper sees the spots, the levels, the profile and everyone's reports. They report depths, withdraw their own reports and plan trips.
+- An officer can do all that a skipper can. Only an officer describes the river, changes the list of spots, enters a level or manages accounts.
+- Only an officer can discard another person's report, or bring back one that an officer discarded.
+- Nobody reports a depth in someone else's name.
+- Only its owner sees or changes a saved trip. Only officers see email addresses.
+
+### The record
+- A report is never altered or erased. A discarded one stays on record, with who discarded it.
+- Nobody enters a level or a depth for a day that hasn't come yet.
+- Every report belongs to a spot, and no two listed spots are at the same kilometer, so their order is never in doubt.
+
+### The limit
+- A report's depth today is the depth that was measured, plus the gauge's rise or minus its fall since then.
+- The shallowest adjusted report from the last month governs each spot. A discarded report never does.
+- A trip's limit is the depth at its shallowest spot, less the skipper's margin.
+- A barge that's loaded to the limit keeps its whole margin over every report that counts on its trip.
+- No limit is given if today's level is missing, or if a spot on the trip has no report that counts. Yesterday's level never stands in for today's.
