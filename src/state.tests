@@ -11,15 +11,15 @@ fn is_allowed(user_id: Str, role: Int = 0, make_edit: fn(edit State)) -> Bool {
   tx.broken_rule is none  // It's an Error, whose text() is the rule's message, or else its name.
 }
 
-test "only staff can set someone else's name" {
+test "only an officer can set someone else's name" {
   expect is_allowed("ann", current => current.names.put("ann", "Ann"))
   expect not is_allowed("bo", current => current.names.put("ann", "Ann"))
-  expect is_allowed("bo", Role.staff.rank(), current => current.names.put("ann", "Ann"))
+  expect is_allowed("bo", Role.officer.rank(), current => current.names.put("ann", "Ann"))
 }
 
-test "only staff can change the spots" {
+test "only an officer can change the spots" {
   bar = Spot { name: "Heron Bar", km: 12 }
-  expect is_allowed("olga", Role.staff.rank(), current => current.spots.put("bar", bar))
+  expect is_allowed("olga", Role.officer.rank(), current => current.spots.put("bar", bar))
   expect not is_allowed("ann", current => current.spots.put(each("bar", "ford"), bar))
   expect not is_allowed("ann", current => current.spots.remove("ford"))
 }

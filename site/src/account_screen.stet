@@ -1,23 +1,52 @@
 // A user's own account.
-import ../../src/account
+import editing { Draft }
+import widgets/toasts
+import ../../src/account { UserName }
 import ./layout { Field, Shell }
 
 view AccountScreen() at "/account" in Shell {
-  live is_staff = await Server.account.is_staff()
-  var is_changed = false
+  live name = await Server.account.my_name()
+  live is_officer = await Server.account.is_officer()
 
   <title>"Your account"</title>
   <header>
-    <h1>"Your account"</h1>
-    if @is_staff { <a class="button" href="/people">"People"</a> }
+    <hgroup>
+      <h1>"Your account"</h1>
+      <p>
+        if @is_officer { "You're a navigation officer." } else { "You're a skipper." }
+      </p>
+    </hgroup>
+    if @is_officer { <a class="button" href="/people">"People"</a> }
   </header>
+  <div class="columns">
+    <section><h2>"Name"</h2> <NameForm name={@name}/></section>
+    <section><h2>"Password"</h2> <PasswordForm/></section>
+  </div>
+}
+
+view NameForm(name: UserName) {
+  var draft = Draft.of(name)
+
   <form
-    class="card"
+    edits={edit @draft}
+    key={1}
     on.submit={
-      @is_changed = false
+      await Server.account.rename(form)
+      toasts.show("Your name has been changed.", kind: :success)
+    }
+  >
+    <Field label="Your name" value={edit @draft} required autocomplete="name"/>
+    <p class="muted">"Others see it beside your reports. You could add your barge's name."</p>
+    <footer><button>"Change name"</button></footer>
+  </form>
+}
+
+view PasswordForm() {
+  <form
+    on.submit={
       await Server.account.change_password(form)
       form.reset()
-      @is_changed = true
+      toasts.show("Your password has been changed.", kind: :success)
     }
   >
     <Field
@@ -34,9 +63,6 @@ view AccountScreen() at "/account" in Shell {
       required
       autocomplete="new-password"
     />
-    <button class="primary">"Change password"</button>
-    <p role="status">
-      if @is_changed { "Your password has been changed." }
-    </p>
+    <footer><button>"Change password"</button></footer>
   </form>
 }
