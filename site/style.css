@@ -15,6 +15,12 @@
 /* The frame */
 .me { display: flex; align-items: center; gap: .5rem; color: inherit; text-decoration: none }
 
+/* A short form whose fields and button share a line where there's room. */
+.field-row { display: flex; flex-flow: row wrap; align-items: start; gap: .75rem; max-width: none }
+.field-row > div { flex: 1 1 9rem }
+.field-row > button { margin-top: 1.6rem }
+.field-row > .form-error { flex-basis: 100% }
+
 /* Signing in */
 .welcome {
   display: flex;

@@ -12,7 +12,7 @@ test "each route keeps users apart" with scenarios {
   access_test.run(play, set_up_users, [
     :shared("/_calls/account/join"),
     :shared("/_calls/reset/*"),
-    :shared("/_calls/spots/list"),
+    :shared("/_calls/spots/listed"),
   ])
 }
 
@@ -39,7 +39,7 @@ fn set_up_users(name: Str) -> Customer {
   Customer {
     people: [skipper],
     staff: [copy officer],
-    staff_only: ["/_calls/people/*"],
+    staff_only: ["/_calls/people/*", "/_calls/spots/* except /_calls/spots/listed"],
     refused: [(signed_out, "/_calls/account/my_name")],
     leavers: [(leaver, officer.new_call(Server.people.set_disabled(leaver_id, true)))],
   }

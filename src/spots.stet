@@ -1,17 +1,59 @@
-// The river's shallow spots.
-import server/backend { User }
+// The river's shallow spots, which officers keep in order by their kilometers.
+import calls { Edit, Seen }
+import fields
+import server/backend { Staff, Tx, User }
 import ../share/measures { RiverKilometer }
+import ./access
 import ./state { Note, SpotName, State }
 
 pub data Details { name: SpotName, km: RiverKilometer, note: Note = "" }
 pub data Spot { key id: Text, details: Details, is_listed: Bool }
+
+pub Details is fields.Fields
+pub Spot is fields.Fields
 
 fn shown(id: Str, saved: state.Spot) -> Spot {
   details = Details { name: saved.name, km: saved.km, note: saved.note }
   Spot { id, details, is_listed: saved.is_listed }
 }
 
-// Gives every spot in the river's order, including those that are off the list.
-export query list(_: User, db: State) -> List<Spot> {
+fn in_order(db: State) -> List<Spot> {
   db.spots.all().map(row => shown(row.key(), row.value())).sorted_by(spot => spot.details.km)
+}
+
+export query listed(_: User, db: State) -> List<Spot> {
+  in_order(db).filter(spot => spot.is_listed)
+}
+
+// This has the spots that are off the list too.
+export query to_manage(_: Staff, db: State) -> List<Spot> { in_order(db) }
+
+export mutation add(_: Staff, edit db: State, edit tx: Tx, details: Details) -> Text {
+  id = tx.new_id()
+  save(edit db, id, details, is_listed: true)
+  id
+}
+
+export mutation update(_: Staff, edit db: State, id: Text, change: Edit<Details>) -> Details {
+  spot = shown(id, access.spot(db, id))
+  details = change.over(spot.details)
+  save(edit db, id, details, is_listed: spot.is_listed)
+  details
+}
+
+export mutation set_listed(_: Staff, edit db: State, seen: Seen<Spot>, is_listed: Bool) {
+  spot = shown(seen.value.id, access.spot(db, seen.value.id))
+  seen.check_unchanged(spot)
+  save(edit db, spot.id, spot.details, is_listed: is_listed)
+}
+
+fn save(edit db: State, id: Str, details: Details, is_listed: Bool) {
+  Details { name, km, note } = details
+  if is_listed
+      and db.spots.find(it => it.listed_km, km.units) is some((other_id, other))
+      and other_id != id {
+    fail calls.invalid("{other.name} is already listed at km {km}.")
+  }
+
+  db.spots.put(id, state.Spot { name, km, note, is_listed })
 }

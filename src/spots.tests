@@ -1,11 +1,102 @@
-import test_tabs
-import server/scenarios { anonymous }
-import ./account { joined }
+import test_tabs { css }
+import server/scenarios { TestClient, anonymous }
+import ./account { joined, signed_in }
 import ./main { play }
+import ./people { invited }
+
+// Lists a spot, and returns its id.
+pub fn add_spot(officer: TestClient, name: Str, km: RiverKilometer) -> Text {
+  officer.send(Server.spots.add(Details { name, km }))
+}
+
+pub fn spot_named(officer: TestClient, name: Str) -> Spot {
+  all_spots = officer.send(Server.spots.to_manage())
+  copy (all_spots.first_where(spot => spot.details.name == name) else panic("no such spot"))
+}
+
+fn listed_names(user: TestClient) -> List<Text> {
+  user.send(Server.spots.listed()).map(spot => Text(spot.details.name))
+}
 
 test "a new river has no spots, and a visitor can't ask" with scenarios, test_tabs {
   play(() => {
     expect joined("ann").open_tab("/").is_visible("No shallow spots have been listed yet.")
-    expect anonymous().send(Server.spots.list()) fails e and e.kind is :signed_out
+    expect anonymous().send(Server.spots.listed()) fails e and e.kind is :signed_out
+  })
+}
+
+test "spots are in the order of their kilometers, however they were added"
+    with scenarios, test_tabs {
+  play(() => {
+    tab = signed_in("officer").open_tab("/river")
+    for (name, km) in [("Alder Reach", "100"), ("Mill Ford", "9.5"), ("Heron Bar", "20")] {
+      tab.type("Name", name)
+      tab.type("River kilometer", km)
+      tab.click("Add spot")
+    }
+
+    expect tab.texts(css("tbody tr > :first-child")) == ["Mill Ford", "Heron Bar", "Alder Reach"]
+    tab.click("Edit Mill Ford")
+    tab.type(css("dialog input[inputmode=decimal]"), "50")
+    tab.click("Save")
+    expect listed_names(joined("ann")) == ["Heron Bar", "Mill Ford", "Alder Reach"]
+  })
+}
+
+test "a spot is taken off the list and put back" with scenarios, test_tabs {
+  play(() => {
+    officer = signed_in("officer")
+    _ = add_spot(officer, "Heron Bar", 20)
+    tab = officer.open_tab("/river")
+    tab.click("Take Heron Bar off the list")
+    tab.click("Take it off")
+    expect listed_names(officer).is_empty()
+    tab.click("Put Heron Bar back")
+    expect listed_names(officer) == ["Heron Bar"]
+  })
+}
+
+test "two listed spots never share a kilometer" with scenarios {
+  play(() => {
+    officer = signed_in("officer")
+    (_, ford_id) = (add_spot(officer, "Heron Bar", 20), add_spot(officer, "Mill Ford", 30))
+    refusal = "Heron Bar is already listed at km 20.0."
+    expect add_spot(officer, "Otter Bend", 20) fails e and e.message == refusal
+    ford = spot_named(officer, "Mill Ford").details
+    moving = Server.spots.update(ford_id, Edit.of(ford, Details { ..ford, km: 20 }))
+    expect officer.send(moving) fails e and e.message == refusal
+
+    officer.send(Server.spots.set_listed(Seen.of(spot_named(officer, "Heron Bar")), false))
+    _ = officer.send(moving)
+    putting_back = Server.spots.set_listed(Seen.of(spot_named(officer, "Heron Bar")), true)
+    expect officer.send(putting_back) fails e
+      and e.message == "Mill Ford is already listed at km 20.0."
+  })
+}
+
+test "an officer with an old screen doesn't undo another's change" with scenarios {
+  play(() => {
+    (officer, (deputy, _)) = (signed_in("officer"), invited("deputy", :officer))
+    id = add_spot(officer, "Heron Bar", 20)
+    seen = spot_named(deputy, "Heron Bar")
+    was = seen.details
+    _ = officer.send(Server.spots.update(id, Edit.of(was, Details { ..was, km: 21 })))
+    expect deputy.send(Server.spots.update(id, Edit.of(was, Details { ..was, km: 22 }))) fails _
+    expect deputy.send(Server.spots.set_listed(Seen.of(seen), false)) fails _
+    expect spot_named(deputy, "Heron Bar") == Spot { ..seen, details: Details { ..was, km: 21 } }
+  })
+}
+
+test "a skipper can't change the list, by the page or without it" with scenarios, test_tabs {
+  play(() => {
+    (officer, ann) = (signed_in("officer"), joined("ann"))
+    id = add_spot(officer, "Heron Bar", 20)
+    bar = spot_named(officer, "Heron Bar")
+    expect not ann.open_tab("/").is_visible("River")
+    expect not ann.open_tab("/river").is_visible("Add spot")
+    expect add_spot(ann, "Mill Ford", 30) fails e and e.kind is :forbidden
+    renaming = Edit.of(bar.details, Details { name: "Ann's Bar", km: 20 })
+    expect ann.send(Server.spots.update(id, renaming)) fails e and e.kind is :forbidden
+    expect ann.send(Server.spots.set_listed(Seen.of(bar), false)) fails e and e.kind is :forbidden
   })
 }

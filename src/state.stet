@@ -63,6 +63,7 @@ pub State is saved_state.Stored {
     tx.guard_rule("only an officer can set someone else's name", only_own_name or is_officer)
 
     spots_are_same = spots.all_changes(before.spots, (_, _, _) => false)
-    tx.guard_rule("only an officer can change the spots", spots_are_same or is_officer)
+    kept_spots = tx.keeps_rule("only an officer can change the spots", is_officer or spots_are_same)
+    proved require kept_spots
   }
 }

@@ -16,7 +16,6 @@ view AccountScreen() at "/account" in Shell {
         if @is_officer { "You're a navigation officer." } else { "You're a skipper." }
       </p>
     </hgroup>
-    if @is_officer { <a class="button" href="/people">"People"</a> }
   </header>
   <div class="columns">
     <section><h2>"Name"</h2> <NameForm name={@name}/></section>

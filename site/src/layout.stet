@@ -27,6 +27,7 @@ pub view Narrow(children: view()) in Layout { <main class="flow narrow">children
 // Goes around the screens that need an account.
 pub view Shell(children: view()) in Layout {
   live name = await Server.account.my_name()
+  live is_officer = await Server.account.is_officer()
 
   // A new report or level reaches every open screen.
   task live { await Server.follow_changes() }
@@ -36,6 +37,14 @@ pub view Shell(children: view()) in Layout {
       <a class="brand" href="/"><Icon name={icons.ship}/>"Shallowest Point"</a>
       <nav>
         <a href="/" aria-current={current_if("")}><Icon name={icons.route}/>"Today"</a>
+        if @is_officer {
+          <a href="/river" aria-current={current_if("river")}>
+            <Icon name={icons.map_pin}/>"River"
+          </a>
+          <a href="/people" aria-current={current_if("people")}>
+            <Icon name={icons.users}/>"People"
+          </a>
+        }
       </nav>
       <div class="row">
         <a class="me" href="/account" aria-label="Your account">

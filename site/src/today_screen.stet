@@ -3,7 +3,7 @@ import ../../src/spots
 import ./layout { Shell }
 
 view TodayScreen() at "/" in Shell {
-  live all_spots = await Server.spots.list()
+  live all_spots = await Server.spots.listed()
 
   <h1>"Today"</h1>
   if @all_spots.is_empty() {
