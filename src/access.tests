@@ -12,6 +12,7 @@ test "each route keeps users apart" with scenarios {
   access_test.run(play, set_up_users, [
     :shared("/_calls/account/join"),
     :shared("/_calls/reset/*"),
+    :shared("/_calls/river/details"),
     :shared("/_calls/spots/listed"),
   ])
 }
@@ -31,6 +32,12 @@ test "only an officer can tell what a skipper's email address is" with scenarios
   })
 }
 
+// What a skipper may use is after `except`, so a route that's added to these files is refused too.
+const only_for_officers = """
+  /_calls/people/* /_calls/river/* /_calls/spots/*
+  except /_calls/river/details /_calls/spots/listed
+  """
+
 // This is called for each of two skippers, on one server.
 fn set_up_users(name: Str) -> Customer {
   (skipper, signed_out, officer) = (joined(name), joined("old-{name}"), signed_in("officer"))
@@ -39,7 +46,7 @@ fn set_up_users(name: Str) -> Customer {
   Customer {
     people: [skipper],
     staff: [copy officer],
-    staff_only: ["/_calls/people/*", "/_calls/spots/* except /_calls/spots/listed"],
+    staff_only: [only_for_officers],
     refused: [(signed_out, "/_calls/account/my_name")],
     leavers: [(leaver, officer.new_call(Server.people.set_disabled(leaver_id, true)))],
   }

@@ -4,9 +4,9 @@ import fields
 import server/backend { Staff, Tx, User }
 import ../share/measures { RiverKilometer }
 import ./access
-import ./state { Note, SpotName, State }
+import ./state { Note, PlaceName, State }
 
-pub data Details { name: SpotName, km: RiverKilometer, note: Note = "" }
+pub data Details { name: PlaceName, km: RiverKilometer, note: Note = "" }
 pub data Spot { key id: Text, details: Details, is_listed: Bool }
 
 pub Details is fields.Fields

@@ -1,5 +1,8 @@
 // What the server saves, and the rules that it follows. Rows are held in memory, and each change is
 // synced to a log on disk before the reply is sent.
+import time
+import tzdata
+import zone
 import server/members
 import server/saved_state
 import server/store
@@ -10,14 +13,19 @@ import ./roles { Role }
 pub type UserName = Text
   where not it.is_blank() and it.char_count() <= 100, "Enter a name of up to 100 characters."
 
-pub type SpotName = Text
+pub type PlaceName = Text
   where not it.is_blank() and it.char_count() <= 40, "Enter a name of up to 40 characters."
 
 pub type Note = Text where it.char_count() <= 300, "Keep the note to 300 characters."
 
+pub type ZoneName = Text where tzdata.load(it) is not none
+
+// Everyone goes by the river's day, wherever they are.
+pub data River { name: PlaceName, gauge: PlaceName, zone: ZoneName }
+
 // A shallow spot. Its kilometer gives it its place in the list. One that an officer has taken off
 // the list is kept, so that its reports are too.
-pub data Spot { name: SpotName, km: RiverKilometer, note: Note = "", is_listed: Bool = true }
+pub data Spot { name: PlaceName, km: RiverKilometer, note: Note = "", is_listed: Bool = true }
 
 pub data SpotIndexes { listed_km: store.Index<Int> }
 
@@ -28,12 +36,20 @@ pub SpotIndexes is store.Indexes<Text, Spot> {
 }
 
 pub type State {
+  pub river: River = River { name: "The river", gauge: "Reference gauge", zone: "UTC" },
+
   // By user id. Show these to others, and not email addresses.
   pub names: store.Table<Text, UserName> = store.Table(),
   pub spots: store.Table<Text, Spot, store.InMemory, SpotIndexes> = store.Table(),  // by id
 }
 
 pub State is store.Tables
+
+pub fn River.time_zone(self) -> zone.Zone {
+  tzdata.load(@zone) else panic("a ZoneName is one that loads")
+}
+
+pub fn River.day_at(self, moment: Moment) -> time.Date { @time_zone().to_local(moment).date }
 
 pub const database = saved_state.Database<State>.new()
 
@@ -56,11 +72,15 @@ pub State is saved_state.Stored {
   // nothing is saved. state.tests breaks each of them on purpose.
   fn rules(before: State, after: State, edit tx: saved_state.Tx) {
     // A new table won't compile until it's listed here. Give it a rule, or write `name: _`.
-    State { names, spots } = after
+    State { river, names, spots } = after
     is_officer = roles.is_officer(tx.role)
 
     only_own_name = names.all_changes(before.names, (member_id, _, _) => member_id == tx.user_id)
     tx.guard_rule("only an officer can set someone else's name", only_own_name or is_officer)
+
+    kept_river =
+      tx.keeps_rule("only an officer can describe the river", is_officer or river == before.river)
+    proved require kept_river
 
     spots_are_same = spots.all_changes(before.spots, (_, _, _) => false)
     kept_spots = tx.keeps_rule("only an officer can change the spots", is_officer or spots_are_same)

@@ -23,3 +23,18 @@ test "only an officer can change the spots" {
   expect not is_allowed("ann", current => current.spots.put(each("bar", "ford"), bar))
   expect not is_allowed("ann", current => current.spots.remove("ford"))
 }
+
+test "only an officer can describe the river" {
+  expect is_allowed("olga", Role.officer.rank(), current => { current.river.zone = "Asia/Tokyo" })
+  expect not is_allowed("ann", current => { current.river.zone = "Asia/Tokyo" })
+}
+
+test "the day is the river's own, in summer and in winter" {
+  elbe = River { name: "Elbe", gauge: "Dresden", zone: "Europe/Berlin" }
+  (moment, day) = each(
+    ("2027-03-01T22:59:59Z", "2027-03-01"),
+    ("2027-03-01T23:00:00Z", "2027-03-02"),
+    ("2027-07-01T22:00:00Z", "2027-07-02"),
+  )
+  expect "{elbe.day_at(time.parse(moment) else panic("that's a moment"))}" == day
+}

@@ -1,19 +1,26 @@
-// Where an officer keeps the list of shallow spots. For a skipper, the query is refused.
+// Where an officer describes the river and lists its spots. A skipper gets the error page.
 import calls
 import icons { Icon }
 import extra/data_table { actions_column, column }
 import widgets/dialog
 import widgets/toasts
+import ../../src/river
 import ../../src/spots { Spot }
 import ./layout { Shell }
+import ./river_form { RiverForm }
 import ./spot_forms { NewSpotForm, SpotEditor }
 
 view RiverScreen() at "/river" in Shell {
   live all_spots = await Server.spots.to_manage()
+  live details = await Server.river.details()
   live unlisted = @all_spots.filter(spot => not spot.is_listed)
 
   <title>"The river"</title>
-  <h1>"The river"</h1>
+  <hgroup>
+    <h1>"The river"</h1>
+    <p>"Every level is read at one gauge. Each day begins at midnight in the river's time zone."</p>
+  </hgroup>
+  <RiverForm saved={@details}/>
   <section>
     <hgroup>
       <h2>"Shallow spots"</h2>

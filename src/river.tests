@@ -1,0 +1,31 @@
+import test_tabs
+import server/scenarios { TestClient }
+import ./account { joined, signed_in }
+import ./main { play }
+
+pub fn describe_river(officer: TestClient, zone: Str) {
+  river = River { name: "River Alder", gauge: "Stonebridge", zone }
+  _ = officer.send(Server.river.describe(Edit.of(officer.send(Server.river.details()), river)))
+}
+
+test "an officer names the river and its gauge, and picks its time zone" with scenarios, test_tabs {
+  play(() => {
+    tab = signed_in("officer").open_tab("/river")
+    tab.type("River's name", "Elbe")
+    tab.type("Reference gauge", "Dresden")
+    tab.type("Time zone", "berl")
+    tab.click("Save details")
+    expect tab.is_visible("Choose a time zone from the list, such as Europe/Berlin.")
+    tab.type("Time zone", "berli")
+    tab.click("Europe/Berlin")
+    tab.click("Save details")
+    expect joined("ann").send(Server.river.details())
+      == River { name: "Elbe", gauge: "Dresden", zone: "Europe/Berlin" }
+  })
+}
+
+test "a skipper can't describe the river" with scenarios {
+  play(() => {
+    expect describe_river(joined("ann"), "UTC") fails e and e.kind is :forbidden
+  })
+}
