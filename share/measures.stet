@@ -5,3 +5,21 @@
 pub type Kilometer = Decimal(1)
 
 pub type RiverKilometer = Kilometer where 0 <= it <= 9_999.9, "Enter a kilometer from 0 to 9999.9."
+
+pub type Meters = Decimal(2)
+
+// A gauge's zero is an arbitrary mark, so a level may be below it. The range is there to catch a
+// level that's typed in centimeters.
+pub type Level = Meters where -20 <= it <= 30, "Enter the level in meters, from -20 to 30."
+
+pub fn meters(length: Meters) -> Text {
+  if length < 0 { "−{length.abs()} m" } else { "{length} m" }
+}
+
+// A rise or a fall, with its sign.
+pub fn signed_meters(change: Meters) -> Text {
+  if change > 0 { "+{meters(change)}" } else { meters(change) }
+}
+
+expect meters(1.5) == "1.50 m" and meters(-0.05) == "−0.05 m"
+expect [signed_meters(0.2), signed_meters(0), signed_meters(-1)] == ["+0.20 m", "0.00 m", "−1.00 m"]

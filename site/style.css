@@ -21,6 +21,18 @@
 .field-row > button { margin-top: 1.6rem }
 .field-row > .form-error { flex-basis: 100% }
 
+.missing-level {
+  display: flex;
+  flex-wrap: wrap;
+  align-items: center;
+  justify-content: space-between;
+  gap: .75rem 2rem;
+  padding: 1rem 1.25rem;
+  border-radius: var(--radius);
+  background: var(--warning-soft);
+}
+.missing-level strong { color: var(--warning) }
+
 /* Signing in */
 .welcome {
   display: flex;

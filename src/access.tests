@@ -12,6 +12,7 @@ test "each route keeps users apart" with scenarios {
   access_test.run(play, set_up_users, [
     :shared("/_calls/account/join"),
     :shared("/_calls/reset/*"),
+    :shared("/_calls/levels/last_month"),
     :shared("/_calls/river/details"),
     :shared("/_calls/spots/listed"),
   ])
@@ -34,8 +35,8 @@ test "only an officer can tell what a skipper's email address is" with scenarios
 
 // What a skipper may use is after `except`, so a route that's added to these files is refused too.
 const only_for_officers = """
-  /_calls/people/* /_calls/river/* /_calls/spots/*
-  except /_calls/river/details /_calls/spots/listed
+  /_calls/levels/* /_calls/people/* /_calls/river/* /_calls/spots/*
+  except /_calls/levels/last_month /_calls/river/details /_calls/spots/listed
   """
 
 // This is called for each of two skippers, on one server.

@@ -6,7 +6,7 @@ import zone
 import server/members
 import server/saved_state
 import server/store
-import ../share/measures { RiverKilometer }
+import ../share/measures { Level, RiverKilometer }
 import ./roles { Role }
 
 // A form shows the message that follows each `where`.
@@ -35,12 +35,15 @@ pub SpotIndexes is store.Indexes<Text, Spot> {
   }
 }
 
+pub data DailyLevel { level: Level, officer_id: Text }
+
 pub type State {
   pub river: River = River { name: "The river", gauge: "Reference gauge", zone: "UTC" },
 
   // By user id. Show these to others, and not email addresses.
   pub names: store.Table<Text, UserName> = store.Table(),
   pub spots: store.Table<Text, Spot, store.InMemory, SpotIndexes> = store.Table(),  // by id
+  pub levels: store.Table<time.Date, DailyLevel> = store.Table(),
 }
 
 pub State is store.Tables
@@ -50,6 +53,8 @@ pub fn River.time_zone(self) -> zone.Zone {
 }
 
 pub fn River.day_at(self, moment: Moment) -> time.Date { @time_zone().to_local(moment).date }
+
+pub fn State.level_on(self, day: time.Date) -> Level? { @levels.get(day)?.level }
 
 pub const database = saved_state.Database<State>.new()
 
@@ -72,7 +77,7 @@ pub State is saved_state.Stored {
   // nothing is saved. state.tests breaks each of them on purpose.
   fn rules(before: State, after: State, edit tx: saved_state.Tx) {
     // A new table won't compile until it's listed here. Give it a rule, or write `name: _`.
-    State { river, names, spots } = after
+    State { river, names, spots, levels } = after
     is_officer = roles.is_officer(tx.role)
 
     only_own_name = names.all_changes(before.names, (member_id, _, _) => member_id == tx.user_id)
@@ -85,5 +90,14 @@ pub State is saved_state.Stored {
     spots_are_same = spots.all_changes(before.spots, (_, _, _) => false)
     kept_spots = tx.keeps_rule("only an officer can change the spots", is_officer or spots_are_same)
     proved require kept_spots
+
+    levels_are_same = levels.all_changes(before.levels, (_, _, _) => false)
+    kept_levels = tx.keeps_rule("only an officer can change a level", is_officer or levels_are_same)
+    proved require kept_levels
+
+    today = before.river.day_at(tx.now)
+    no_future_levels = levels.all_changes(before.levels, (day, _, _) => day <= today)
+    kept_level_days = tx.keeps_rule("nobody enters a level for a day to come", no_future_levels)
+    proved require kept_level_days
   }
 }

@@ -1,11 +1,17 @@
 // These tests break each rule in `State.rules` on purpose. The mutations never do, so nothing else
 // would notice if a rule were weakened or removed.
 
-// Returns whether the rules let `user_id` make this edit, starting from a State that has one spot.
+const today = time.Date { year: 2027, month: 3, day: 1 }
+const tomorrow = time.Date { year: 2027, month: 3, day: 2 }
+const officer = Role.officer.rank()
+
+// Returns whether the rules let `user_id` make this edit, starting from a State that has one spot
+// and today's level.
 fn is_allowed(user_id: Str, role: Int = 0, make_edit: fn(edit State)) -> Bool {
   var before = State {}
   before.spots.insert("ford", Spot { name: "Mill Ford", km: 20 })
-  var after = copy before, tx = saved_state.fake_tx(user_id, Moment.epoch(), role)
+  before.levels.insert(today, DailyLevel { level: 1.40, officer_id: "olga" })
+  var after = copy before, tx = saved_state.fake_tx(user_id, today.start_of_day(), role)
   make_edit(edit after)
   saved_state.run_rules(before, after, edit tx)
   tx.broken_rule is none  // It's an Error, whose text() is the rule's message, or else its name.
@@ -14,18 +20,18 @@ fn is_allowed(user_id: Str, role: Int = 0, make_edit: fn(edit State)) -> Bool {
 test "only an officer can set someone else's name" {
   expect is_allowed("ann", current => current.names.put("ann", "Ann"))
   expect not is_allowed("bo", current => current.names.put("ann", "Ann"))
-  expect is_allowed("bo", Role.officer.rank(), current => current.names.put("ann", "Ann"))
+  expect is_allowed("bo", officer, current => current.names.put("ann", "Ann"))
 }
 
 test "only an officer can change the spots" {
   bar = Spot { name: "Heron Bar", km: 12 }
-  expect is_allowed("olga", Role.officer.rank(), current => current.spots.put("bar", bar))
+  expect is_allowed("olga", officer, current => current.spots.put("bar", bar))
   expect not is_allowed("ann", current => current.spots.put(each("bar", "ford"), bar))
   expect not is_allowed("ann", current => current.spots.remove("ford"))
 }
 
 test "only an officer can describe the river" {
-  expect is_allowed("olga", Role.officer.rank(), current => { current.river.zone = "Asia/Tokyo" })
+  expect is_allowed("olga", officer, current => { current.river.zone = "Asia/Tokyo" })
   expect not is_allowed("ann", current => { current.river.zone = "Asia/Tokyo" })
 }
 
@@ -37,4 +43,12 @@ test "the day is the river's own, in summer and in winter" {
     ("2027-07-01T22:00:00Z", "2027-07-02"),
   )
   expect "{elbe.day_at(time.parse(moment) else panic("that's a moment"))}" == day
+}
+
+test "only an officer can change a level, and not for a day to come" {
+  entry = DailyLevel { level: 1.50, officer_id: "olga" }
+  expect is_allowed("olga", officer, current => current.levels.put(today, entry))
+  expect not is_allowed("olga", officer, current => current.levels.put(tomorrow, entry))
+  expect not is_allowed("ann", current => current.levels.put(today, entry))
+  expect not is_allowed("ann", current => current.levels.remove(today))
 }

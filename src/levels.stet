@@ -1,0 +1,59 @@
+// The daily level at the reference gauge.
+import calls { Edit }
+import fields
+import time
+import server/backend { Now, Staff, Tx, User }
+import ../share/measures { Level, Meters }
+import ../share/month
+import ./account
+import ./state { DailyLevel, State }
+
+pub data GaugeDay {
+  key day: time.Date,
+  level: Level?,
+  change: Meters?,  // since the day before, if both have a level
+  entered_by: Text,
+}
+
+pub GaugeDay is fields.Fields
+
+// `days` is the last month, with today first.
+pub data Gauge { name: Text, days: List<GaugeDay> }
+
+export query last_month(_: User, db: State, now: Now) -> Gauge {
+  today = db.river.day_at(now)
+  days = month.first_day(today).through(today).reversed()
+  Gauge { name: db.river.gauge, days: days.map(day => gauge_day(db, day)) }
+}
+
+fn gauge_day(db: State, day: time.Date) -> GaugeDay {
+  entry = db.levels.get(day) else return GaugeDay { day, level: none, change: none, entered_by: "" }
+  GaugeDay {
+    day,
+    level: entry.level,
+    change: level_before(db, day).map(earlier => entry.level - earlier),
+    entered_by: account.name_of(db, entry.officer_id),
+  }
+}
+
+fn level_before(db: State, day: time.Date) -> Level? { db.level_on(try day.plus_days(-1)) }
+
+// Enters or corrects a day's level, or takes it back if the new one is none. The page names the
+// day, so a save that arrives after midnight can't pass yesterday's level off as today's.
+export mutation enter(
+  _: Staff,
+  edit db: State,
+  edit tx: Tx,
+  day: time.Date,
+  change: Edit<Level?>,
+) -> Level? {
+  if day > db.river.day_at(tx.now) { fail calls.invalid("That day hasn't come yet.") }
+
+  entered = change.over(db.level_on(day))
+  match entered {
+    some(level) => db.levels.put(day, DailyLevel { level, officer_id: tx.user_id })
+    none => db.levels.remove(day)
+  }
+
+  entered
+}

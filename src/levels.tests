@@ -1,0 +1,120 @@
+import tasks
+import test_tabs { css }
+import server/scenarios { TestClient, move_clock }
+import ./account { joined, sign_in_by_form, signed_in }
+import ./main { play }
+import ./people { invited }
+import ./river { describe_river }
+
+// A scene begins on 1 March 2027, at 09:00 UTC.
+pub fn days_ago(count: Int) -> time.Date {
+  time.Date.of(2027, 3, 1)?.plus_days(-count) else panic("that's a date")
+}
+
+pub fn enter_level(officer: TestClient, day: time.Date, level: Level) {
+  _ = officer.send(Server.levels.enter(day, Edit.of(none, some(level))))
+}
+
+fn todays_level(user: TestClient) -> Level? { user.send(Server.levels.last_month()).days[0].level }
+
+test "an officer enters today's level, and everyone sees its rise or fall"
+    with scenarios, test_tabs {
+  play(() => {
+    officer = signed_in("officer")
+    enter_level(officer, days_ago(3), 0.40)
+    enter_level(officer, days_ago(1), 0.12)
+    (office, cabin) = (officer.open_tab("/gauge"), joined("ann").open_tab("/gauge"))
+    expect cabin.is_visible("Today's level hasn't been entered.")
+    expect not cabin.is_visible("Save level") and not cabin.is_visible("Correct Feb 28")
+
+    office.type("Level on Mar 1 (m)", "-0.05")
+    office.click("Save level")
+    expect test_tabs.becomes_true(5s, () => cabin.is_visible("−0.05 m"))
+    expect not cabin.is_visible("Today's level hasn't been entered.")
+    expect cabin.texts(css("tbody tr > :nth-child(1)"))[..4]
+      == ["Mar 1", "Feb 28", "Feb 27", "Feb 26"]
+    expect cabin.texts(css("tbody tr > :nth-child(2)"))[..4]
+      == ["−0.05 m", "0.12 m", "Missing", "0.40 m"]
+    expect cabin.texts(css("tbody tr > :nth-child(3)"))[..4] == ["−0.17 m", "", "", ""]
+  })
+}
+
+test "a level in centimeters is refused, and a large jump has to be confirmed"
+    with scenarios, test_tabs {
+  play(() => {
+    officer = signed_in("officer")
+    enter_level(officer, days_ago(2), 1.40)
+    tab = officer.open_tab("/gauge")
+    tab.type("Level on Mar 1 (m)", "142")
+    tab.click("Save level")
+    expect tab.is_visible("Enter the level in meters, from -20 to 30.")
+    tab.type("Level on Mar 1 (m)", "2.42")
+    tab.click("Save level")
+    expect tab.is_visible("That's a change of +1.02 m from the last one entered, 1.40 m.")
+    expect todays_level(officer) is none
+    tab.click("Yes, save it")
+    expect todays_level(officer) == some(2.42)
+  })
+}
+
+test "an officer whose language has a decimal comma may type one" with scenarios, test_tabs {
+  play(() => {
+    officer = signed_in("officer")
+    tab = test_tabs.open_blank_tab()
+    tab.set_language("de")
+    tab.visit("/gauge")
+    sign_in_by_form(tab, "officer", "a-password")
+    tab.type(css("form input"), "2,42")
+    tab.click("Save level")
+    expect todays_level(officer) == some(2.42)
+  })
+}
+
+test "an officer corrects a level, and then takes it back" with scenarios, test_tabs {
+  play(() => {
+    officer = signed_in("officer")
+    enter_level(officer, days_ago(0), 1.40)
+    tab = officer.open_tab("/gauge")
+    tab.click("Correct Mar 1")
+    tab.type("Level on Mar 1 (m)", "1.04")
+    tab.click("Save level")
+    expect todays_level(officer) == some(1.04)
+    tab.click("Correct Mar 1")
+    tab.type("Level on Mar 1 (m)", "")
+    tab.click("Save level")
+    expect todays_level(officer) is none
+  })
+}
+
+test "nobody enters tomorrow's level, and a skipper enters none" with scenarios {
+  play(() => {
+    expect enter_level(signed_in("officer"), days_ago(-1), 1.40) fails e
+      and e.message == "That day hasn't come yet."
+    expect enter_level(joined("ann"), days_ago(0), 1.40) fails e and e.kind is :forbidden
+  })
+}
+
+test "today's level runs out at the river's midnight" with scenarios {
+  play(() => {
+    officer = signed_in("officer")
+    describe_river(officer, "Asia/Tokyo")  // It's 18:00 there.
+    enter_level(officer, days_ago(0), 1.40)
+    move_clock(5h + 50m)
+    expect todays_level(officer) == some(1.40)
+    move_clock(10m)
+    expect todays_level(officer) is none
+    enter_level(officer, days_ago(-1), 1.35)
+    expect todays_level(officer) == some(1.35)
+  })
+}
+
+test "if two officers enter the level at once, one is saved and the other is told" with scenarios {
+  play(() => {
+    officers = [signed_in("officer"), invited("deputy", :officer).0]
+    levels: [Level] = [1.40, 1.45]
+    were_saved =
+      tasks.map_index(2, i => not (enter_level(officers[i], days_ago(0), levels[i]) fails _))
+    expect were_saved[0] != were_saved[1]
+    expect todays_level(officers[0]) == some(if were_saved[0] { levels[0] } else { levels[1] })
+  })
+}
