@@ -12,6 +12,17 @@ pub type Meters = Decimal(2)
 // level that's typed in centimeters.
 pub type Level = Meters where -20 <= it <= 30, "Enter the level in meters, from -20 to 30."
 
+pub type Depth = Meters where 0 <= it <= 30, "Enter the depth in meters, from 0 to 30."
+
+// What a depth that was measured when the gauge read `gauge` becomes when it reads `level`. It's
+// below zero if the bed would be out of the water.
+pub fn adjusted(depth: Depth, gauge: Level, level: Level) -> Meters {
+  // The bed stays where it is, so the depth moves by exactly as much as the surface does.
+  claim result - depth == level - gauge
+
+  depth + level - gauge
+}
+
 pub fn meters(length: Meters) -> Text {
   if length < 0 { "−{length.abs()} m" } else { "{length} m" }
 }

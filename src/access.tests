@@ -13,6 +13,8 @@ test "each route keeps users apart" with scenarios {
     :shared("/_calls/account/join"),
     :shared("/_calls/reset/*"),
     :shared("/_calls/levels/last_month"),
+    :shared("/_calls/logbook/*"),
+    :shared("/_calls/reports/add"),
     :shared("/_calls/river/details"),
     :shared("/_calls/spots/listed"),
   ])

@@ -4,7 +4,9 @@ import server/http
 import ./account
 import ./account_mail
 import ./levels
+import ./logbook
 import ./people
+import ./reports
 import ./reset
 import ./river
 import ./spots
@@ -21,7 +23,9 @@ pub fn config() -> http.Config {
 pub fn add(edit router: backend.Router) {
   account.add_routes(edit router)
   levels.add_routes(edit router)
+  logbook.add_routes(edit router)
   people.add_routes(edit router)
+  reports.add_routes(edit router)
   reset.add_routes(edit router)
   river.add_routes(edit router)
   spots.add_routes(edit router)

@@ -6,7 +6,7 @@ import zone
 import server/members
 import server/saved_state
 import server/store
-import ../share/measures { Level, RiverKilometer }
+import ../share/measures { Depth, Level, Meters, RiverKilometer }
 import ./roles { Role }
 
 // A form shows the message that follows each `where`.
@@ -37,6 +37,24 @@ pub SpotIndexes is store.Indexes<Text, Spot> {
 
 pub data DailyLevel { level: Level, officer_id: Text }
 
+// `gauge` is the level that the skipper gave for the time of their measurement.
+pub data Report {
+  spot_id: Text,
+  measured_on: time.Date,
+  depth: Depth,
+  gauge: Level,
+  note: Note = "",
+  author_id: Text,
+}
+
+pub fn Report.depth_at(self, level: Level) -> Meters { measures.adjusted(@depth, @gauge, level) }
+
+pub data ReportIndexes { day: store.Index<time.Date> }
+
+pub ReportIndexes is store.Indexes<Text, Report> {
+  fn add_keys(edit self, _id: Text, report: Report) { @day.add(report.measured_on) }
+}
+
 pub type State {
   pub river: River = River { name: "The river", gauge: "Reference gauge", zone: "UTC" },
 
@@ -44,6 +62,7 @@ pub type State {
   pub names: store.Table<Text, UserName> = store.Table(),
   pub spots: store.Table<Text, Spot, store.InMemory, SpotIndexes> = store.Table(),  // by id
   pub levels: store.Table<time.Date, DailyLevel> = store.Table(),
+  pub reports: store.Table<Text, Report, store.InMemory, ReportIndexes> = store.Table(),  // by id
 }
 
 pub State is store.Tables
@@ -77,7 +96,7 @@ pub State is saved_state.Stored {
   // nothing is saved. state.tests breaks each of them on purpose.
   fn rules(before: State, after: State, edit tx: saved_state.Tx) {
     // A new table won't compile until it's listed here. Give it a rule, or write `name: _`.
-    State { river, names, spots, levels } = after
+    State { river, names, spots, levels, reports } = after
     is_officer = roles.is_officer(tx.role)
 
     only_own_name = names.all_changes(before.names, (member_id, _, _) => member_id == tx.user_id)
@@ -99,5 +118,31 @@ pub State is saved_state.Stored {
     no_future_levels = levels.all_changes(before.levels, (day, _, _) => day <= today)
     kept_level_days = tx.keeps_rule("nobody enters a level for a day to come", no_future_levels)
     proved require kept_level_days
+
+    no_future_reports =
+      reports.all_new_values(before.reports, report => report.measured_on, day => day <= today)
+    kept_report_days = tx.keeps_rule("nobody reports a depth for a day to come", no_future_reports)
+    proved require kept_report_days
+
+    is_author =
+      reports.all_new_values(before.reports, report => report.author_id, id => id == tx.user_id)
+    kept_authors = tx.keeps_rule("nobody reports a depth in someone else's name", is_author)
+    proved require kept_authors
+
+    reports_stay = reports.all_old_rows(before.reports, _ => false)
+    kept_reports = tx.keeps_rule("a report is never altered or erased", reports_stay)
+    proved require kept_reports
+  }
+
+  // These are true of all the rows, so a release also tests them on the data that it starts with.
+  fn invariants(before: State, after: State, edit checks: saved_state.Checks) {
+    State { spots, reports, .. } = after
+    spots_exist = reports.all_new_values(
+      before.reports,
+      report => report.spot_id,
+      id => spots.has(id),
+    ) and spots.all_changes(before.spots, (_, _, spot) => spot is not none)
+    kept_spots_exist = checks.keeps_rule("every report belongs to a spot", spots_exist)
+    proved require kept_spots_exist
   }
 }

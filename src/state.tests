@@ -5,12 +5,21 @@ const today = time.Date { year: 2027, month: 3, day: 1 }
 const tomorrow = time.Date { year: 2027, month: 3, day: 2 }
 const officer = Role.officer.rank()
 
-// Returns whether the rules let `user_id` make this edit, starting from a State that has one spot
-// and today's level.
+const anns_report = Report {
+  spot_id: "ford",
+  measured_on: today,
+  depth: 2.10,
+  gauge: 1.40,
+  author_id: "ann",
+}
+
+// Returns whether the rules let `user_id` make this edit, starting from a State that has one spot,
+// today's level and one report by Ann.
 fn is_allowed(user_id: Str, role: Int = 0, make_edit: fn(edit State)) -> Bool {
   var before = State {}
   before.spots.insert("ford", Spot { name: "Mill Ford", km: 20 })
   before.levels.insert(today, DailyLevel { level: 1.40, officer_id: "olga" })
+  before.reports.insert("1", anns_report)
   var after = copy before, tx = saved_state.fake_tx(user_id, today.start_of_day(), role)
   make_edit(edit after)
   saved_state.run_rules(before, after, edit tx)
@@ -51,4 +60,24 @@ test "only an officer can change a level, and not for a day to come" {
   expect not is_allowed("olga", officer, current => current.levels.put(tomorrow, entry))
   expect not is_allowed("ann", current => current.levels.put(today, entry))
   expect not is_allowed("ann", current => current.levels.remove(today))
+}
+
+test "nobody reports a depth in someone else's name, or for a day to come" {
+  expect is_allowed("ann", current => current.reports.put("2", anns_report))
+  expect not is_allowed("olga", officer, current => current.reports.put("2", anns_report))
+  early = Report { ..anns_report, measured_on: tomorrow }
+  expect not is_allowed("ann", current => current.reports.put("2", early))
+}
+
+test "a report is never altered or erased, even by its author or an officer" {
+  (user_id, role) = each(("ann", 0), ("olga", officer))
+  deeper = Report { ..anns_report, depth: 2.50 }
+  expect not is_allowed(user_id, role, current => current.reports.put("1", deeper))
+  expect not is_allowed(user_id, role, current => current.reports.remove("1"))
+}
+
+test "every report belongs to a spot" {
+  astray = Report { ..anns_report, spot_id: "nowhere" }
+  expect not is_allowed("ann", current => current.reports.put("2", astray))
+  expect not is_allowed("olga", officer, current => current.spots.remove("ford"))
 }
