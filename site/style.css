@@ -33,6 +33,23 @@
 }
 .missing-level strong { color: var(--warning) }
 
+/* A second, quieter line in a table's cell. */
+.aside { display: block; color: var(--muted-foreground) }
+
+/* Reporting a depth */
+.report { display: flex; flex-wrap: wrap; align-items: start; gap: 1.5rem 3rem }
+.report > form { flex: 3 1 22rem; max-width: 36rem }
+.report > aside { flex: 2 1 16rem; max-width: 24rem }
+.report .hint { justify-self: start; align-self: start; margin-top: -.5rem }
+
+/* A sum, set out as on paper. */
+.working { display: grid; gap: .5rem; margin: 0 }
+.working > div { display: flex; align-items: baseline; justify-content: space-between; gap: 1rem }
+.working dt { color: inherit; font-size: inherit; font-weight: inherit }
+.working dt small { display: block; color: var(--muted-foreground) }
+.working dd { margin: 0; font-variant-numeric: tabular-nums; white-space: nowrap }
+.working .total { padding-top: .5rem; border-top: 1px solid; font-weight: 650 }
+
 /* Signing in */
 .welcome {
   display: flex;

@@ -1,4 +1,5 @@
 import tasks
+import test_tabs { css }
 import server/scenarios { TestClient, anonymous, kill, power_loss, start }
 import ./account { joined, signed_in }
 import ./levels { days_ago, enter_level }
@@ -72,5 +73,58 @@ test "skippers who report at once are all recorded, each in their own name" with
     _ = tasks.map_index(3, i => report(skippers[i], bar, depths[i], gauge: 1))
     expect log_of(skippers[0]).map(entry => "{entry.author} {entry.depth}").sorted()
       == ["ann 2.10", "bo 2.20", "cy 2.30"]
+  })
+}
+
+// ## Through the page
+
+test "a skipper sees the sum as they type, and then finds the report in the log"
+    with scenarios, test_tabs {
+  play(() => {
+    officer = signed_in("officer")
+    _ = (add_spot(officer, "Heron Bar", 20), add_spot(officer, "Mill Ford", 30))
+    enter_level(officer, days_ago(2), 1.55)
+    enter_level(officer, days_ago(0), 1.20)
+
+    tab = joined("ann").open_tab("/report")
+    expect tab.value("Day measured") == "2027-03-01"
+    tab.type("Spot", "Mill Ford, km 30.0")
+    tab.type("Depth (m)", "2.4")
+    tab.type("Day measured", "2027-02-27")
+    tab.click("Use the officer's level for Feb 27, 1.55 m")
+    expect tab.texts(css(".working dd")) == ["2.40 m", "−0.35 m", "2.05 m"]
+    expect tab.has_text(css(".working"), "River has fallen")
+    tab.click("Send report")
+    expect tab.texts(css("tbody tr > *"))[..6]
+      == ["Mill Ford", "Feb 27", "2.40 m", "1.55 m", "2.05 m", "ann"]
+  })
+}
+
+test "a skipper is told of a depth in centimeters, and of a level far from the officer's"
+    with scenarios, test_tabs {
+  play(() => {
+    officer = signed_in("officer")
+    bar = add_spot(officer, "Heron Bar", 20)
+    enter_level(officer, days_ago(0), 1.20)
+    tab = joined("ann").open_tab("/report?spot={bar}")
+    tab.type("Depth (m)", "240")
+    tab.type("Level at Reference gauge at the time (m)", "0.12")
+    expect tab.is_visible("Check the level. It's 1.08 m from the officer's for Mar 1.")
+    tab.click("Send report")
+    expect tab.is_visible("Enter the depth in meters, from 0 to 30.")
+    expect log_of(officer).is_empty()
+  })
+}
+
+test "a report whose reply is lost on the river is saved once" with scenarios, test_tabs {
+  play(() => {
+    (bar, ann) = (add_spot(signed_in("officer"), "Heron Bar", 20), joined("ann"))
+    tab = ann.open_tab("/report?spot={bar}")
+    tab.type("Depth (m)", "2.40")
+    tab.type("Level at Reference gauge at the time (m)", "1.20")
+    tab.set_network(:lost_reply(1), only: "/_calls/reports/add")
+    tab.click("Send report")
+    expect test_tabs.becomes_true(30s, () => tab.is_visible("Thank you. Your report now counts."))
+    expect log_of(ann).map(entry => entry.spot_id) == [bar]
   })
 }

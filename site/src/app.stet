@@ -4,7 +4,9 @@ import site
 import ./layout { Layout }
 import ./account_screen
 import ./gauge_screen
+import ./logbook_screen
 import ./people_screen
+import ./report_screen
 import ./reset_screens
 import ./river_screen
 import ./today_screen

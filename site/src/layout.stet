@@ -37,6 +37,9 @@ pub view Shell(children: view()) in Layout {
       <a class="brand" href="/"><Icon name={icons.ship}/>"Shallowest Point"</a>
       <nav>
         <a href="/" aria-current={current_if("")}><Icon name={icons.route}/>"Today"</a>
+        <a href="/reports" aria-current={current_if("reports")}>
+          <Icon name={icons.notebook_pen}/>"Reports"
+        </a>
         <a href="/gauge" aria-current={current_if("gauge")}><Icon name={icons.ruler}/>"Gauge"</a>
         if @is_officer {
           <a href="/river" aria-current={current_if("river")}>

@@ -1,0 +1,119 @@
+// Where a skipper reports a depth.
+import editing { Draft }
+import locale
+import router
+import widgets/toasts
+import ../../share/measures { Depth, Level, Meters, meters }
+import ../../share/month
+import ../../src/levels { Gauge, GaugeDay }
+import ../../src/reports { NewReport }
+import ../../src/spots { Spot }
+import ./layout { Field, Shell }
+import ./working { Working }
+
+// `spot` is the id of the spot to start with.
+view ReportScreen(spot: Text? = none) at "/report" in Shell {
+  live listed = await Server.spots.listed()
+  live gauge = await Server.levels.last_month()
+
+  <title>"Report a depth"</title>
+  <hgroup>
+    <h1>"Report a depth"</h1>
+    <p>"Give the whole depth of water. If your sounder reads from the keel, add your draft."</p>
+  </hgroup>
+  if @listed.is_empty() {
+    <p class="empty">"There's nowhere to report on until an officer lists the shallow spots."</p>
+  } else {
+    <ReportForm listed={@listed} gauge={@gauge} first_spot={spot}/>
+  }
+}
+
+view ReportForm(listed: List<Spot>, gauge: Gauge, first_spot: Text?) {
+  live today = gauge.days[0].day
+  var draft = Draft<NewReport>.blank().preset((edit new) => {
+    new.measured_on.set(gauge.days[0].day)
+    if listed.first_where(spot => spot.id == first_spot) is some(spot) { new.spot_id.set(spot.id) }
+  })
+
+  live official = gauge.days.first_where(entry => entry.day == @draft.measured_on.value())
+
+  <div class="report">
+    <form
+      class="card"
+      edits={edit @draft}
+      key={1}
+      on.submit={
+        _ = await Server.reports.add(form)
+        form.reset()
+        toasts.show("Thank you. Your report now counts.", kind: :success)
+        router.push("/reports")
+      }
+    >
+      <label>
+        "Spot"
+        <select value={edit @draft.spot_id} required>
+          <option value="">"Choose a spot"</option>
+          for spot in listed {
+            <option value={spot.id}>"{spot.details.name}, km {spot.details.km}"</option>
+          }
+        </select>
+      </label>
+      <div class="field-row">
+        <Field label="Depth (m)" value={edit @draft.depth} inputmode="decimal" required/>
+        <Field
+          label="Day measured"
+          type="date"
+          value={edit @draft.measured_on}
+          min="{month.first_day(@today)}"
+          max="{@today}"
+          required
+        />
+      </div>
+      <Field label="Level at {gauge.name} at the time (m)" value={edit @draft.gauge} required/>
+      if @official is some(entry) { <GaugeHint official={entry} typed={edit @draft.gauge}/> }
+      <Field
+        label="Note"
+        value={edit @draft.note}
+        placeholder="Optional, such as where in the channel"
+      />
+      <footer><button class="primary">"Send report"</button></footer>
+    </form>
+    <Preview depth={@draft.depth.value()} gauge={@draft.gauge.value()} level={gauge.days[0].level}/>
+  </div>
+}
+
+// A river seldom moves further than this within a day.
+const usual_gap: Meters = 0.30
+
+// The officer's level is offered and not filled in, since the skipper's own reading is the better.
+view GaugeHint(official: GaugeDay, edit typed: Draft<Level>) {
+  level = official.level else return
+  date = locale.date(official.day, :month_and_day)
+
+  if @typed.value() is some(reading) and (reading - level).abs() > usual_gap {
+    <p class="alert warning" role="status">
+      "Check the level. It's {meters((reading - level).abs())} from the officer's for {date}."
+    </p>
+  }
+  <button type="button" class="link hint" on.click={@typed.set(level)}>
+    "Use the officer's level for {date}, {meters(level)}"
+  </button>
+}
+
+view Preview(depth: Depth?, gauge: Level?, level: Level?) {
+  <aside class="stack" aria-label="What it means today">
+    <h2>"What it means today"</h2>
+    match (depth, gauge, level) {
+      (_, _, none) => <p class="muted">"Your report will be adjusted once today's level is in."</p>
+      (some(measured), some(then), some(now)) => <Working
+        depth={measured}
+        gauge={then}
+        level={now}
+      />
+      else => <p class="muted">"Enter a depth and a level to see the depth there today."</p>
+    }
+    <p class="muted">
+      "A report counts for {month.month_days} days. The shallowest one at a spot is the one that skippers load by."
+    </p>
+  </aside>
+}
