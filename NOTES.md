@@ -12,7 +12,7 @@
 - A visitor sees nothing of the river until they sign in.
 - A skipper sees the spots, the levels, the profile and everyone's reports. They report depths, withdraw their own reports and plan trips.
 - An officer can do all that a skipper can. Only an officer describes the river, changes the list of spots, enters a level or manages accounts.
-- Only an officer can discard another person's report, or bring back one that an officer discarded.
+- Only an officer can discard another person's report, or restore one that an officer discarded. Only its author can restore a report that they withdrew.
 - Nobody reports a depth in someone else's name.
 - Only its owner sees or changes a saved trip. Only officers see email addresses.
 

@@ -2,8 +2,52 @@
 // an export that takes `Staff` is only for officers. This file has the finer rules, and finds the
 // row that an export acts on.
 import calls
-import ./state { Spot, State }
+import server/backend { Tx, User }
+import ./roles
+import ./state { Report, Spot, State }
+
+pub type Caller { pub readonly id: Text, is_officer: Bool }
+
+pub fn reader(user: User) -> Caller {
+  Caller { id: user.id, is_officer: roles.is_officer(user.role) }
+}
+
+// A mutation asks as the transaction's user, which is whom `State.rules` judges.
+pub fn writer(tx: Tx) -> Caller {
+  Caller { id: tx.user_id, is_officer: roles.is_officer(tx.role) }
+}
 
 pub fn spot(db: State, id: Str) -> Spot {
   db.spots.get(id) else fail calls.not_found("There's no such spot on this river.")
+}
+
+pub type ReportAction = discard | restore
+
+// Returns why the caller may not do this, or none if they may. The log asks too, so the page offers
+// only what the server would allow.
+pub fn report_refusal(caller: Caller, saved: Report, action: ReportAction) -> Str? {
+  claim if action is :discard {
+    (result is none) == (caller.is_officer or caller.id == saved.author_id)
+  }
+
+  report_rules(action, saved.is_withdrawn(), caller.id == saved.author_id, caller.is_officer)
+}
+
+// The first row that matches wins.
+table report_rules(
+  action: ReportAction,
+  is_withdrawn: Bool,
+  is_author: Bool,
+  is_officer: Bool,
+) -> Str? {
+  :discard | _     | false | false => "Only an officer can discard someone else's report."
+  :restore | true  | false | _     => "Its author withdrew that report, so only they can restore it."
+  :restore | false | _     | false => "Only an officer can restore that report."
+  _        | _     | _     | _     => none
+}
+
+pub fn report(db: State, caller: Caller, id: Str, action: ReportAction) -> Report {
+  saved = db.reports.get(id) else fail calls.not_found("There's no such report.")
+  if report_refusal(caller, saved, action) is some(reason) { fail calls.forbidden(reason) }
+  saved
 }

@@ -2,8 +2,11 @@ import server/access_test { Customer }
 import server/scenarios { anonymous }
 import server/two_worlds
 import ./account { joined, signed_in }
+import ./discards { discard_as, restore_as }
 import ./main { play }
 import ./people { invited }
+import ./reports { add_report }
+import ./spots { add_spot }
 
 // This fails if a user can see or change what's another's, or use what's only for officers. It
 // finds each export by itself. What everyone on the river is meant to share is listed here.
@@ -46,6 +49,13 @@ fn set_up_users(name: Str) -> Customer {
   (skipper, signed_out, officer) = (joined(name), joined("old-{name}"), signed_in("officer"))
   expect signed_out.post("/_calls/sign_out", "").status() == 204
   (leaver, leaver_id) = invited("left-{name}", :officer)
+  spot_id = add_spot(officer, "Bar {name.size}", if name == access_test.names[0] { 10 } else { 20 })
+  (_, withdrawn) =
+    (add_report(skipper, spot_id, 2, gauge: 1), add_report(skipper, spot_id, 3, gauge: 1))
+  discard_as(skipper, [withdrawn])
+  restore_as(skipper, withdrawn)
+  discard_as(skipper, [withdrawn])
+
   Customer {
     people: [skipper],
     staff: [copy officer],

@@ -4,8 +4,13 @@ import time
 import server/backend { Now, User }
 import ../share/measures { Depth, Level, Meters }
 import ../share/month
+import ./access { Caller }
 import ./account
 import ./state { Report, State }
+
+pub type Standing = counts | withdrawn | discarded
+
+pub data Discard { by: Text, day: time.Date, reason: Text }
 
 pub data Entry {
   key id: Text,
@@ -17,18 +22,23 @@ pub data Entry {
   depth_today: Meters?,  // none while today's level is missing
   author: Text,
   note: Text,
+  standing: Standing,
+  discard: Discard?,
+  may_discard: Bool,
+  may_restore: Bool,
 }
 
+pub Discard is fields.Fields
 pub Entry is fields.Fields
 
 // The whole river's reports, newest first.
-export query last_month(_: User, db: State, now: Now) -> List<Entry> {
+export query last_month(user: User, db: State, now: Now) -> List<Entry> {
   today = db.river.day_at(now)
   recent = db.reports.all_by(it => it.day).from(month.first_day(today)).reversed()
-  recent.map(row => entry(db, today, row.key(), row.value()))
+  recent.map(row => entry(db, access.reader(user), today, row.key(), row.value()))
 }
 
-fn entry(db: State, today: time.Date, id: Str, report: Report) -> Entry {
+fn entry(db: State, caller: Caller, today: time.Date, id: Str, report: Report) -> Entry {
   Entry {
     id,
     spot_id: report.spot_id,
@@ -39,5 +49,21 @@ fn entry(db: State, today: time.Date, id: Str, report: Report) -> Entry {
     depth_today: db.level_on(today).map(level => report.depth_at(level)),
     author: account.name_of(db, report.author_id),
     note: report.note,
+    standing: standing_of(report),
+    discard: discard_of(db, report),
+    may_discard: report.discard is none and access.report_refusal(caller, report, :discard) is none,
+    may_restore: report.discard is not none
+      and access.report_refusal(caller, report, :restore) is none,
   }
+}
+
+fn standing_of(report: Report) -> Standing {
+  if report.is_withdrawn() { return :withdrawn }
+  if report.discard is not none { return :discarded }
+  :counts
+}
+
+pub fn discard_of(db: State, report: Report) -> Discard? {
+  discard = try report.discard
+  Discard { by: account.name_of(db, discard.by_id), day: discard.day, reason: discard.reason }
 }

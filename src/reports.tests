@@ -8,7 +8,13 @@ import ./main { play }
 import ./spots { add_spot, spot_named }
 
 // Reports a depth that was measured `age` days ago, and returns its id.
-pub fn report(skipper: TestClient, spot_id: Str, depth: Depth, gauge: Level, age: Int = 0) -> Text {
+pub fn add_report(
+  skipper: TestClient,
+  spot_id: Str,
+  depth: Depth,
+  gauge: Level,
+  age: Int = 0,
+) -> Text {
   skipper.send(Server.reports.add(NewReport { spot_id, measured_on: days_ago(age), depth, gauge }))
 }
 
@@ -18,8 +24,8 @@ test "each report is moved by the river's rise or fall since it was measured" wi
   play(() => {
     (officer, ann, bo) = (signed_in("officer"), joined("ann"), joined("bo"))
     bar = add_spot(officer, "Heron Bar", 20)
-    _ = report(ann, bar, 2.10, gauge: 1.00, age: 1)
-    _ = report(bo, bar, 2.50, gauge: 1.75, age: 9)
+    _ = add_report(ann, bar, 2.10, gauge: 1.00, age: 1)
+    _ = add_report(bo, bar, 2.50, gauge: 1.75, age: 9)
     expect log_of(bo).map(entry => entry.depth_today) == [none, none]
 
     enter_level(officer, days_ago(0), 1.20)
@@ -31,11 +37,11 @@ test "each report is moved by the river's rise or fall since it was measured" wi
 test "a depth is refused for tomorrow, or if it's too old to count" with scenarios {
   play(() => {
     (bar, ann) = (add_spot(signed_in("officer"), "Heron Bar", 20), joined("ann"))
-    expect report(ann, bar, 2, gauge: 1, age: -1) fails e
+    expect add_report(ann, bar, 2, gauge: 1, age: -1) fails e
       and e.message == "That day hasn't come yet."
-    expect report(ann, bar, 2, gauge: 1, age: 31) fails e
+    expect add_report(ann, bar, 2, gauge: 1, age: 31) fails e
       and e.message == "A depth that's over 30 days old no longer counts."
-    _ = report(ann, bar, 2, gauge: 1, age: 30)
+    _ = add_report(ann, bar, 2, gauge: 1, age: 30)
     expect log_of(ann).size == 1
   })
 }
@@ -44,11 +50,11 @@ test "a depth is refused from a visitor, or for a spot that isn't listed" with s
   play(() => {
     (officer, ann) = (signed_in("officer"), joined("ann"))
     bar = add_spot(officer, "Heron Bar", 20)
-    expect report(anonymous(), bar, 2, gauge: 1) fails e and e.kind is :signed_out
+    expect add_report(anonymous(), bar, 2, gauge: 1) fails e and e.kind is :signed_out
     expect log_of(anonymous()) fails e and e.kind is :signed_out
-    expect report(ann, "nowhere", 2, gauge: 1) fails e and e.kind is :not_found
+    expect add_report(ann, "nowhere", 2, gauge: 1) fails e and e.kind is :not_found
     officer.send(Server.spots.set_listed(calls.Seen.of(spot_named(officer, "Heron Bar")), false))
-    expect report(ann, bar, 2, gauge: 1) fails e
+    expect add_report(ann, bar, 2, gauge: 1) fails e
       and e.message == "An officer has taken Heron Bar off the list."
   })
 }
@@ -57,10 +63,10 @@ test "a report is saved once, even if it's sent again after a crash" with scenar
   play(() => {
     (bar, ann) = (add_spot(signed_in("officer"), "Heron Bar", 20), joined("ann"))
     same_call = ann.with_header("idempotency-key", "k1")
-    id = report(same_call, bar, 2, gauge: 1)
+    id = add_report(same_call, bar, 2, gauge: 1)
     if each(true, false) { kill() } else { power_loss() }
     start([])
-    expect report(same_call, bar, 2, gauge: 1) == id
+    expect add_report(same_call, bar, 2, gauge: 1) == id
     expect log_of(ann).size == 1
   })
 }
@@ -70,7 +76,7 @@ test "skippers who report at once are all recorded, each in their own name" with
     bar = add_spot(signed_in("officer"), "Heron Bar", 20)
     skippers = [joined("ann"), joined("bo"), joined("cy")]
     depths: [Depth] = [2.10, 2.20, 2.30]
-    _ = tasks.map_index(3, i => report(skippers[i], bar, depths[i], gauge: 1))
+    _ = tasks.map_index(3, i => add_report(skippers[i], bar, depths[i], gauge: 1))
     expect log_of(skippers[0]).map(entry => "{entry.author} {entry.depth}").sorted()
       == ["ann 2.10", "bo 2.20", "cy 2.30"]
   })

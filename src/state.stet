@@ -37,6 +37,8 @@ pub SpotIndexes is store.Indexes<Text, Spot> {
 
 pub data DailyLevel { level: Level, officer_id: Text }
 
+pub data Discard { by_id: Text, day: time.Date, reason: Note }
+
 // `gauge` is the level that the skipper gave for the time of their measurement.
 pub data Report {
   spot_id: Text,
@@ -45,7 +47,11 @@ pub data Report {
   gauge: Level,
   note: Note = "",
   author_id: Text,
+  discard: Discard? = none,
 }
+
+// A report that its own author has discarded is said to be withdrawn.
+pub fn Report.is_withdrawn(self) -> Bool { @discard?.by_id == @author_id }
 
 pub fn Report.depth_at(self, level: Level) -> Meters { measures.adjusted(@depth, @gauge, level) }
 
@@ -129,9 +135,29 @@ pub State is saved_state.Stored {
     kept_authors = tx.keeps_rule("nobody reports a depth in someone else's name", is_author)
     proved require kept_authors
 
-    reports_stay = reports.all_old_rows(before.reports, _ => false)
+    reports_stay = reports.all_changes(before.reports, (_, old_report, new_report) => {
+      was = old_report else return true
+      new_report is some(report) and Report { ..report, discard: was.discard } == was
+    })
+
     kept_reports = tx.keeps_rule("a report is never altered or erased", reports_stay)
     proved require kept_reports
+
+    discards_are_allowed = reports.all_changes(before.reports, (_, old_report, new_report) => {
+      report = new_report else return true
+      is_own = report.author_id == tx.user_id
+      match (old_report?.discard, report.discard) {
+        (none, some(discard)) => discard.by_id == tx.user_id and (is_own or is_officer)
+        (some(discard), none) => if discard.by_id == report.author_id { is_own } else { is_officer }
+        (old_discard, new_discard) => old_discard == new_discard
+      }
+    })
+
+    kept_discards = tx.keeps_rule(
+      "only an officer can discard another person's report, or undo that",
+      discards_are_allowed,
+    )
+    proved require kept_discards
   }
 
   // These are true of all the rows, so a release also tests them on the data that it starts with.

@@ -13,13 +13,20 @@ const anns_report = Report {
   author_id: "ann",
 }
 
+fn discarded_by(user_id: Str) -> Report {
+  Report { ..anns_report, discard: Discard { by_id: user_id, day: today, reason: "Dredged" } }
+}
+
 // Returns whether the rules let `user_id` make this edit, starting from a State that has one spot,
-// today's level and one report by Ann.
+// today's level and three reports by Ann. She has withdrawn one, and an officer has discarded
+// another.
 fn is_allowed(user_id: Str, role: Int = 0, make_edit: fn(edit State)) -> Bool {
   var before = State {}
   before.spots.insert("ford", Spot { name: "Mill Ford", km: 20 })
   before.levels.insert(today, DailyLevel { level: 1.40, officer_id: "olga" })
   before.reports.insert("1", anns_report)
+  before.reports.insert("withdrawn", discarded_by("ann"))
+  before.reports.insert("discarded", discarded_by("olga"))
   var after = copy before, tx = saved_state.fake_tx(user_id, today.start_of_day(), role)
   make_edit(edit after)
   saved_state.run_rules(before, after, edit tx)
@@ -80,4 +87,19 @@ test "every report belongs to a spot" {
   astray = Report { ..anns_report, spot_id: "nowhere" }
   expect not is_allowed("ann", current => current.reports.put("2", astray))
   expect not is_allowed("olga", officer, current => current.spots.remove("ford"))
+}
+
+test "only an officer can discard another person's report, and only in their own name" {
+  expect is_allowed("ann", current => current.reports.put("1", discarded_by("ann")))
+  expect is_allowed("olga", officer, current => current.reports.put("1", discarded_by("olga")))
+  expect not is_allowed("bo", current => current.reports.put("1", discarded_by(each("bo", "olga"))))
+  expect not is_allowed("olga", officer, current => current.reports.put("1", discarded_by("ann")))
+}
+
+test "only its author restores a withdrawn report, and only an officer a discarded one" {
+  expect is_allowed("ann", current => current.reports.put("withdrawn", anns_report))
+  expect not is_allowed("olga", officer, current => current.reports.put("withdrawn", anns_report))
+  expect is_allowed("olga", officer, current => current.reports.put("discarded", anns_report))
+  expect not is_allowed("ann", current => current.reports.put("discarded", anns_report))
+  expect not is_allowed("ann", current => current.reports.put("discarded", discarded_by("ann")))
 }

@@ -1,0 +1,36 @@
+// Taking a report out of the reckoning, and putting it back. It stays on record either way.
+import calls { Seen }
+import server/backend { Tx, User }
+import ./access
+import ./logbook
+import ./state { Discard, Note, Report, State }
+
+// Discards just the reports that are named, so one that has come in since the person looked isn't
+// lost unseen. One that someone else has discarded meanwhile keeps their name and reason.
+export mutation discard(_: User, edit db: State, edit tx: Tx, ids: List<Text>, reason: Note) {
+  if ids.is_empty() { fail calls.invalid("Choose at least one report to discard.") }
+
+  caller = access.writer(tx)
+  record = Discard { by_id: caller.id, day: db.river.day_at(tx.now), reason }
+  for id in ids {
+    report = access.report(db, caller, id, :discard)
+    if report.author_id != caller.id and reason.is_blank() {
+      fail calls.invalid("Say why, so that the skipper knows.", field: "reason")
+    }
+
+    if report.discard is none { db.reports.put(id, Report { ..report, discard: record }) }
+  }
+}
+
+// `seen` is the discard that the person means to undo.
+export mutation restore(
+  _: User,
+  edit db: State,
+  edit tx: Tx,
+  id: Text,
+  seen: Seen<logbook.Discard?>,
+) {
+  report = access.report(db, access.writer(tx), id, :restore)
+  seen.check_unchanged(logbook.discard_of(db, report))
+  db.reports.put(id, Report { ..report, discard: none })
+}

@@ -1,0 +1,98 @@
+import server/scenarios { TestClient }
+import ./account { joined, signed_in }
+import ./logbook { Standing }
+import ./main { play }
+import ./people { invited }
+import ./reports { add_report }
+import ./spots { add_spot }
+
+fn entry_for(user: TestClient, id: Str) -> logbook.Entry {
+  copy (user.send(Server.logbook.last_month()).first_where(it => it.id == id)
+    else panic("not logged"))
+}
+
+pub fn discard_as(user: TestClient, ids: List<Text>, reason: Note = "Dredged") {
+  user.send(Server.discards.discard(ids, reason))
+}
+
+pub fn restore_as(user: TestClient, id: Str) {
+  user.send(Server.discards.restore(id, Seen.of(entry_for(user, id).discard)))
+}
+
+test "only an officer can discard another person's report, and has to say why" with scenarios {
+  play(() => {
+    (officer, ann, bo) = (signed_in("officer"), joined("ann"), joined("bo"))
+    id = add_report(ann, add_spot(officer, "Heron Bar", 20), 2, gauge: 1)
+    expect discard_as(bo, [id]) fails e
+      and e.message == "Only an officer can discard someone else's report."
+    expect discard_as(officer, [id], " ") fails e
+      and e.message == "Say why, so that the skipper knows."
+    expect entry_for(ann, id).standing == :counts
+
+    discard_as(officer, [id])
+    entry = entry_for(ann, id)
+    expect entry.standing == :discarded
+    expect entry.discard?.by == "Navigation officer" and entry.discard?.reason == "Dredged"
+  })
+}
+
+test "a skipper can't slip someone else's report in among their own" with scenarios {
+  play(() => {
+    (bar, ann, bo) = (add_spot(signed_in("officer"), "Heron Bar", 20), joined("ann"), joined("bo"))
+    (anns, bos) = (add_report(ann, bar, 2, gauge: 1), add_report(bo, bar, 3, gauge: 1))
+    expect discard_as(bo, [bos, anns]) fails e and e.kind is :forbidden
+    expect entry_for(bo, anns).standing == :counts and entry_for(bo, bos).standing == :counts
+  })
+}
+
+test "an author undoes their own withdrawal, and an officer undoes a discard" with scenarios {
+  play(() => {
+    (officer, ann, bo) = (signed_in("officer"), joined("ann"), joined("bo"))
+    bar = add_spot(officer, "Heron Bar", 20)
+    for (discarder, standing) in [
+      (copy ann, Standing.withdrawn),
+      (copy officer, Standing.discarded),
+    ] {
+      for user in [copy ann, copy bo, copy officer] {
+        id = add_report(ann, bar, 2, gauge: 1)
+        expect entry_for(user, id).may_discard == (user != bo)
+        discard_as(discarder, [id])
+        expect entry_for(user, id).standing == standing and not entry_for(user, id).may_discard
+
+        may_restore = user == discarder
+        expect entry_for(user, id).may_restore == may_restore
+        expect (restore_as(user, id) fails _) != may_restore
+        expect entry_for(user, id).standing == if may_restore { :counts } else { standing }
+      }
+    }
+  })
+}
+
+test "the first discard stands, and an old screen doesn't undo a newer one" with scenarios {
+  play(() => {
+    (officer, (deputy, _)) = (signed_in("officer"), invited("deputy", :officer))
+    id = add_report(joined("ann"), add_spot(officer, "Heron Bar", 20), 2, gauge: 1)
+    discard_as(officer, [id], "A typing slip")
+    discard_as(deputy, [id], "Dredged")
+    seen = entry_for(deputy, id).discard
+    expect seen?.reason == "A typing slip"
+
+    restore_as(officer, id)
+    discard_as(officer, [id], "Dredged")
+    expect deputy.send(Server.discards.restore(id, Seen.of(seen))) fails e
+      and e.message.contains("changed since you saw it")
+  })
+}
+
+test "an officer who has been demoted can't discard or restore" with scenarios {
+  play(() => {
+    (officer, ann, (deputy, deputy_id)) =
+      (signed_in("officer"), joined("ann"), invited("deputy", :officer))
+    bar = add_spot(officer, "Heron Bar", 20)
+    (first, second) = (add_report(ann, bar, 2, gauge: 1), add_report(ann, bar, 3, gauge: 1))
+    discard_as(deputy, [first])
+    officer.send(Server.people.set_role(deputy_id, :skipper))
+    expect discard_as(deputy, [second]) fails e and e.kind is :forbidden
+    expect restore_as(deputy, first) fails e and e.kind is :forbidden
+  })
+}
