@@ -27,7 +27,7 @@ test "only an officer can discard another person's report, and has to say why" w
       and e.message == "Only an officer can discard someone else's report."
     expect discard_as(officer, [id], " ") fails e
       and e.message == "Say why, so that the skipper knows."
-    expect entry_for(ann, id).standing == :counts
+    expect entry_for(ann, id).standing == :governs
 
     discard_as(officer, [id])
     entry = entry_for(ann, id)
@@ -41,7 +41,7 @@ test "a skipper can't slip someone else's report in among their own" with scenar
     (bar, ann, bo) = (add_spot(signed_in("officer"), "Heron Bar", 20), joined("ann"), joined("bo"))
     (anns, bos) = (add_report(ann, bar, 2, gauge: 1), add_report(bo, bar, 3, gauge: 1))
     expect discard_as(bo, [bos, anns]) fails e and e.kind is :forbidden
-    expect entry_for(bo, anns).standing == :counts and entry_for(bo, bos).standing == :counts
+    expect entry_for(bo, anns).standing == :governs and entry_for(bo, bos).standing == :counts
   })
 }
 
@@ -62,7 +62,7 @@ test "an author undoes their own withdrawal, and an officer undoes a discard" wi
         may_restore = user == discarder
         expect entry_for(user, id).may_restore == may_restore
         expect (restore_as(user, id) fails _) != may_restore
-        expect entry_for(user, id).standing == if may_restore { :counts } else { standing }
+        expect (entry_for(user, id).discard is none) == may_restore
       }
     }
   })

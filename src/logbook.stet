@@ -7,8 +7,9 @@ import ../share/month
 import ./access { Caller }
 import ./account
 import ./state { Report, State }
+import ./survey
 
-pub type Standing = counts | withdrawn | discarded
+pub type Standing = governs | counts | too_old | withdrawn | discarded
 
 pub data Discard { by: Text, day: time.Date, reason: Text }
 
@@ -34,11 +35,19 @@ pub Entry is fields.Fields
 // The whole river's reports, newest first.
 export query last_month(user: User, db: State, now: Now) -> List<Entry> {
   today = db.river.day_at(now)
-  recent = db.reports.all_by(it => it.day).from(month.first_day(today)).reversed()
-  recent.map(row => entry(db, access.reader(user), today, row.key(), row.value()))
+  governing = survey.governing_ids(db, today)
+  recent = db.reports_since(month.first_day(today).day_number())
+  recent.map(((id, report)) => entry(db, access.reader(user), today, governing, id, report))
 }
 
-fn entry(db: State, caller: Caller, today: time.Date, id: Str, report: Report) -> Entry {
+fn entry(
+  db: State,
+  caller: Caller,
+  today: time.Date,
+  governing: Set<Text>,
+  id: Str,
+  report: Report,
+) -> Entry {
   Entry {
     id,
     spot_id: report.spot_id,
@@ -49,7 +58,7 @@ fn entry(db: State, caller: Caller, today: time.Date, id: Str, report: Report) -
     depth_today: db.level_on(today).map(level => report.depth_at(level)),
     author: account.name_of(db, report.author_id),
     note: report.note,
-    standing: standing_of(report),
+    standing: standing_of(id, report, today, governing),
     discard: discard_of(db, report),
     may_discard: report.discard is none and access.report_refusal(caller, report, :discard) is none,
     may_restore: report.discard is not none
@@ -57,10 +66,11 @@ fn entry(db: State, caller: Caller, today: time.Date, id: Str, report: Report) -
   }
 }
 
-fn standing_of(report: Report) -> Standing {
+fn standing_of(id: Str, report: Report, today: time.Date, governing: Set<Text>) -> Standing {
   if report.is_withdrawn() { return :withdrawn }
   if report.discard is not none { return :discarded }
-  :counts
+  if not month.is_recent(report.measured_on, today) { return :too_old }
+  if governing.has(id) { :governs } else { :counts }
 }
 
 pub fn discard_of(db: State, report: Report) -> Discard? {

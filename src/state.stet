@@ -55,10 +55,12 @@ pub fn Report.is_withdrawn(self) -> Bool { @discard?.by_id == @author_id }
 
 pub fn Report.depth_at(self, level: Level) -> Meters { measures.adjusted(@depth, @gauge, level) }
 
-pub data ReportIndexes { day: store.Index<time.Date> }
+pub data ReportIndexes { day_number: store.Index<Int> }
 
 pub ReportIndexes is store.Indexes<Text, Report> {
-  fn add_keys(edit self, _id: Text, report: Report) { @day.add(report.measured_on) }
+  fn add_keys(edit self, _id: Text, report: Report) {
+    @day_number.add(report.measured_on.day_number())
+  }
 }
 
 pub type State {
@@ -80,6 +82,19 @@ pub fn River.time_zone(self) -> zone.Zone {
 pub fn River.day_at(self, moment: Moment) -> time.Date { @time_zone().to_local(moment).date }
 
 pub fn State.level_on(self, day: time.Date) -> Level? { @levels.get(day)?.level }
+
+// The reports that were measured on that day or since, with their ids, newest first.
+pub fn State.reports_since(self, day_number: Int) -> List<(Text, Report)> {
+  claim every (id, report) in result {
+    @reports.row(id) == report and report.measured_on.day_number() >= day_number
+  }
+
+  claim every id, report in @reports.contents() {
+    if report.measured_on.day_number() >= day_number { result.has((id, report)) }
+  }
+
+  @reports.all_by(it => it.day_number).from(day_number).reversed().to_list()
+}
 
 pub const database = saved_state.Database<State>.new()
 

@@ -1,0 +1,67 @@
+import ./levels { days_ago }
+import ./state { DailyLevel, Discard }
+
+// Heron Bar is at km 20 and Mill Ford at km 10, and today's level is 1.20 m.
+fn river_with(reports: [Report]) -> State {
+  var db = State {}
+  db.spots.insert("bar", Spot { name: "Heron Bar", km: 20 })
+  db.spots.insert("ford", Spot { name: "Mill Ford", km: 10 })
+  db.spots.insert("gone", Spot { name: "Old Weir", km: 15, is_listed: false })
+  db.levels.insert(days_ago(0), DailyLevel { level: 1.20, officer_id: "olga" })
+  for i, report in reports { db.reports.insert("{i}", report) }
+  db
+}
+
+fn at_bar(depth: measures.Depth, gauge: Level, age: Int = 0) -> Report {
+  Report { spot_id: "bar", measured_on: days_ago(age), depth, gauge, author_id: "ann" }
+}
+
+fn bar_depth(db: State) -> Meters? { of_river(db, days_ago(0)).spots[1].depth }
+
+test "the listed spots come in order, and one with no report has no depth" {
+  spots = of_river(river_with([at_bar(2, gauge: 1)]), days_ago(0)).spots
+  expect spots.map(spot => spot.id) == ["ford", "bar"]
+  expect spots[0].depth is none and spots[0].report_count == 0
+}
+
+test "the report that governs is the shallowest once adjusted, and not as measured, or the newest" {
+  db = river_with([
+    at_bar(1.70, gauge: 0.60, age: 20),
+    at_bar(2.60, gauge: 1.90, age: 9),
+    at_bar(2.10, gauge: 1.20),
+  ])
+  bar = copy of_river(db, days_ago(0)).spots[1]
+  expect bar.depth == some(1.90) and bar.measured_on == days_ago(9) and bar.report_count == 3
+  expect governing_ids(db, days_ago(0)) == Set.of<Text>(["1"])
+}
+
+test "of two reports that tie, the newer governs" {
+  db = river_with([at_bar(2.00, gauge: 1.00, age: 1), at_bar(2.50, gauge: 1.50, age: 5)])
+  expect of_river(db, days_ago(0)).spots[1].measured_on == days_ago(1)
+}
+
+test "a report counts for 30 days after it was measured, and no longer" {
+  expect bar_depth(river_with([at_bar(1, gauge: 1.20, age: 30), at_bar(2, gauge: 1.20)])) == some(1)
+  expect bar_depth(river_with([at_bar(1, gauge: 1.20, age: 31), at_bar(2, gauge: 1.20)])) == some(2)
+  expect bar_depth(river_with([at_bar(1, gauge: 1.20, age: 31)])) is none
+}
+
+test "a discarded report never governs" {
+  discard = Discard { by_id: "olga", day: days_ago(0), reason: "Dredged" }
+  dredged = Report { ..at_bar(1, gauge: 1.20), discard }
+  expect bar_depth(river_with([dredged, at_bar(2, gauge: 1.20)])) == some(2)
+  expect bar_depth(river_with([dredged])) is none
+}
+
+test "a report still counts if a new time zone has put its day in the future" {
+  expect bar_depth(river_with([at_bar(1, gauge: 1.20, age: -1)])) == some(1)
+}
+
+test "a spot that has dried out is below zero, and not at it" {
+  expect bar_depth(river_with([at_bar(0.50, gauge: 2.00)])) == some(-0.30)
+}
+
+test "yesterday's level gives no depth today" {
+  tomorrow = of_river(river_with([at_bar(2, gauge: 1)]), days_ago(-1))
+  expect tomorrow.level is none and tomorrow.spots[1].depth is none
+}
