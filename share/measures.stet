@@ -14,6 +14,9 @@ pub type Level = Meters where -20 <= it <= 30, "Enter the level in meters, from 
 
 pub type Depth = Meters where 0 <= it <= 30, "Enter the depth in meters, from 0 to 30."
 
+// The water that a skipper wants to keep under the keel.
+pub type Margin = Meters where 0 <= it <= 5, "Enter the margin in meters, from 0 to 5."
+
 // What a depth that was measured when the gauge read `gauge` becomes when it reads `level`. It's
 // below zero if the bed would be out of the water.
 pub fn adjusted(depth: Depth, gauge: Level, level: Level) -> Meters {

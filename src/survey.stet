@@ -1,25 +1,10 @@
 // Today's estimated depth at each spot, from the reports and the level.
-import fields
 import time
-import ../share/measures { Level, Meters, RiverKilometer }
 import ../share/month
+import ../share/profile { Profile, SpotDepth }
 import ./state { Report, Spot, State }
 
-pub data SpotDepth {
-  key id: Text,
-  name: Text,
-  km: RiverKilometer,
-  depth: Meters?,           // none without today's level, or without a report that counts
-  measured_on: time.Date?,  // of the report that governs
-  report_count: Size,       // of those that count
-}
-
-pub SpotDepth is fields.Fields
-
-// `spots` has the listed ones, in the river's order.
-pub data Survey { level: Level?, spots: List<SpotDepth> }
-
-pub fn of_river(db: State, today: time.Date) -> Survey {
+pub fn of_river(db: State, today: time.Date) -> Profile {
   claim result.level == db.levels.row(today)?.level
   claim every found in result.spots {
     db.spots.row(found.id) is some(spot)
@@ -49,7 +34,7 @@ pub fn of_river(db: State, today: time.Date) -> Survey {
     any found in spots { found.id == id }
   }
 
-  Survey { level: db.level_on(today), spots: spots.sorted_by(spot => spot.km) }
+  Profile { level: db.level_on(today), spots: spots.sorted_by(spot => spot.km) }
 }
 
 // The ids of the reports that govern their spots.

@@ -1,3 +1,4 @@
+import ../share/measures { Depth, Level, Meters }
 import ./levels { days_ago }
 import ./state { DailyLevel, Discard }
 
@@ -12,7 +13,7 @@ fn river_with(reports: [Report]) -> State {
   db
 }
 
-fn at_bar(depth: measures.Depth, gauge: Level, age: Int = 0) -> Report {
+fn at_bar(depth: Depth, gauge: Level, age: Int = 0) -> Report {
   Report { spot_id: "bar", measured_on: days_ago(age), depth, gauge, author_id: "ann" }
 }
 

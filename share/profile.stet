@@ -1,0 +1,18 @@
+// The river as it's estimated to be on one day. src/survey.stet works it out.
+import fields
+import time
+import ./measures { Level, Meters, RiverKilometer }
+
+pub data SpotDepth {
+  key id: Text,
+  name: Text,
+  km: RiverKilometer,
+  depth: Meters?,           // none without today's level, or without a report that counts
+  measured_on: time.Date?,  // of the report that governs
+  report_count: Size,       // of those that count
+}
+
+pub SpotDepth is fields.Fields
+
+// `spots` has the listed ones, in the river's order.
+pub data Profile { level: Level?, spots: List<SpotDepth> }
