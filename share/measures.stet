@@ -17,6 +17,14 @@ pub type Depth = Meters where 0 <= it <= 30, "Enter the depth in meters, from 0 
 // The water that a skipper wants to keep under the keel.
 pub type Margin = Meters where 0 <= it <= 5, "Enter the margin in meters, from 0 to 5."
 
+// Reads a margin that has a decimal point or a decimal comma.
+pub fn read_margin(typed: Str) -> Margin? {
+  Margin.of(try Meters.read(typed.trim().replace(",", ".")))
+}
+
+expect read_margin(each("0.3", " 0,30 ", ".3")) == some(0.30)
+expect read_margin(each("", "30", "-0.2", "0.305", "1,000.5", "deep")) is none
+
 // What a depth that was measured when the gauge read `gauge` becomes when it reads `level`. It's
 // below zero if the bed would be out of the water.
 pub fn adjusted(depth: Depth, gauge: Level, level: Level) -> Meters {

@@ -36,6 +36,36 @@
 /* A second, quieter line in a table's cell. */
 .aside { display: block; color: var(--muted-foreground) }
 
+/* Planning a trip */
+.reading { margin-inline-start: 1rem; color: inherit }
+.reading strong { color: var(--foreground) }
+.planner { display: grid; grid-template-columns: 3fr 2fr; gap: 1rem 2rem }
+.trip-form { display: grid; grid-template-columns: 1fr auto 1fr; align-items: end; align-content: start; gap: 1rem .5rem }
+.trip-form select { width: 100%; min-width: 0 }
+.margin { grid-column: 1 / -1; display: flex; align-items: end; gap: .5rem }
+
+.verdict {
+  display: grid;
+  align-content: center;
+  gap: .25rem;
+  padding: 1.25rem 1.5rem;
+  border-radius: calc(var(--radius) * 1.5);
+  background: var(--warning-soft);
+}
+.verdict.has-limit { background: var(--deep); color: white }
+.verdict.impassable { background: var(--destructive-soft); color: var(--destructive) }
+.verdict h2 { font-size: .9rem; font-weight: 500; color: inherit }
+.verdict .figure { font-size: 3.25rem; font-weight: 700; line-height: 1.1; letter-spacing: -.02em }
+.verdict:not(.has-limit) .figure { font-size: 2.25rem }
+.verdict .reason { font-size: 1.05rem }
+.verdict .detail { opacity: .8 }
+.verdict a { color: inherit; font-weight: 600 }
+
+@media (width < 48rem) {
+  .reading { display: block; margin: 0 }
+  .planner { grid-template-columns: 1fr }
+}
+
 /* Reporting a depth */
 .report { display: flex; flex-wrap: wrap; align-items: start; gap: 1.5rem 3rem }
 .report > form { flex: 3 1 22rem; max-width: 36rem }

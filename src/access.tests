@@ -20,6 +20,7 @@ test "each route keeps users apart" with scenarios {
     :shared("/_calls/reports/add"),
     :shared("/_calls/river/details"),
     :shared("/_calls/spots/listed"),
+    :shared("/_calls/today/*"),
   ])
 }
 

@@ -1,15 +1,95 @@
-// The first screen.
-import ../../src/spots
+// The first screen, where a skipper plans a trip on today's river.
+import icons { Icon }
+import locale
+import ../../share/limits
+import ../../share/limits { Trip }
+import ../../share/measures { Margin, meters }
+import ../../share/profile { Profile, SpotDepth }
+import ../../src/account
+import ../../src/levels { Gauge }
+import ../../src/today
+import ./gauge_screen { MissingLevel }
 import ./layout { Shell }
+import ./trip_form { TripForm }
+import ./verdict { Verdict }
 
-view TodayScreen() at "/" in Shell {
-  live all_spots = await Server.spots.listed()
+// The trip is kept in the address, so it can be bookmarked or sent to someone. `from` and `to` are
+// the ids of its ends, and without them it's the whole river.
+view TodayScreen(
+  edit from: Text? = none,
+  edit to: Text? = none,
+  edit margin: Text = "0.30",
+) at "/" in Shell {
+  live estimate = await Server.today.estimate()
+  live gauge = await Server.levels.last_month()
+  live is_officer = await Server.account.is_officer()
+  live spots = @estimate.profile.spots
+  live start = spot_or(@spots, @from, @spots.first())
+  live end = spot_or(@spots, @to, @spots.last())
+  live kept = measures.read_margin(@margin)
+  live trip = trip_between(@start, @end, @kept)
+  live limit = @trip.map(chosen => limits.of_trip(@estimate.profile, chosen))
 
-  <h1>"Today"</h1>
-  if @all_spots.is_empty() {
-    <p class="empty">"No shallow spots have been listed yet."</p>
+  <title>"{@estimate.river} today"</title>
+  <header>
+    <hgroup>
+      <h1>{@estimate.river}</h1>
+      <p>{locale.date(@estimate.day, :full)} <GaugeReading gauge={@gauge}/></p>
+    </hgroup>
+    if not @spots.is_empty() {
+      <a class="button primary" href="/report"><Icon name={icons.plus}/>"Report a depth"</a>
+    }
+  </header>
+  if @spots.is_empty() {
+    <NoSpots is_officer={@is_officer}/>
+    return
   }
-  <ul class="list">
-    for spot in @all_spots { <li>{spot.details.name}</li> }
-  </ul>
+
+  if @estimate.profile.level is none { <MissingLevel gauge={@gauge} is_officer={@is_officer}/> }
+  <div class="planner">
+    <TripForm
+      spots={@spots}
+      start={@start?.id}
+      end={@end?.id}
+      margin={edit @margin}
+      on.choose={(@from, @to) = value}
+    />
+    <Verdict limit={@limit} margin={@kept}/>
+  </div>
+}
+
+// This is none if the spot that was asked for isn't listed, since another one would be a different
+// trip from the one that the skipper means.
+fn spot_or(spots: [SpotDepth], id: Text?, usual: SpotDepth?) -> SpotDepth? {
+  if id is none { usual } else { spots.first_where(spot => spot.id == id) }
+}
+
+fn trip_between(start: SpotDepth?, end: SpotDepth?, margin: Margin?) -> Trip? {
+  Trip { from: try start?.km, to: try end?.km, margin: try margin }
+}
+
+view GaugeReading(gauge: Gauge) {
+  level = gauge.days[0].level else return
+
+  <a class="reading" href="/gauge">
+    "{gauge.name} "
+    <strong>{meters(level)}</strong>
+    if gauge.days[0].change is some(change) {
+      if change > 0 { ", up {meters(change)} since yesterday" }
+      if change < 0 { ", down {meters(-change)} since yesterday" }
+      if change == 0 { ", the same as yesterday" }
+    }
+  </a>
+}
+
+view NoSpots(is_officer: Bool) {
+  <div class="empty">
+    <Icon name={icons.map_pin}/>
+    <p>"No shallow spots have been listed yet."</p>
+    if is_officer {
+      <a class="button primary" href="/river">"Set up the river"</a>
+    } else {
+      <p>"Once the navigation officer lists them, you can report depths and plan trips here."</p>
+    }
+  </div>
 }

@@ -1,0 +1,146 @@
+import calls { Edit, Seen }
+import test_tabs { BrowserTab, becomes_true, css }
+import server/scenarios { TestClient, anonymous, kill, move_clock, start }
+import ./account { joined, signed_in }
+import ./discards { discard_as }
+import ./levels { days_ago, enter_level }
+import ./main { play }
+import ./reports { add_report }
+import ./river { describe_river }
+import ./spots { add_spot, spot_named }
+
+pub data Alder { officer: TestClient, ann: TestClient, bo: TestClient, bar: Text, bos_report: Text }
+
+// A river whose level is 1.20 m today. The depths at the right are worked out by hand. At Heron
+// Bar, Bo's report governs, though it's the deepest as measured, and neither the newest nor the
+// oldest.
+pub fn alder() -> Alder {
+  (officer, ann, bo) = (signed_in("officer"), joined("ann"), joined("bo"))
+  describe_river(officer, "UTC")
+  enter_level(officer, days_ago(1), 1.26)
+  enter_level(officer, days_ago(0), 1.20)
+  (bend, ford) = (add_spot(officer, "Otter Bend", 30), add_spot(officer, "Mill Ford", 10))
+  (reach, bar) = (add_spot(officer, "Swan Reach", 40), add_spot(officer, "Heron Bar", 20))
+
+  _ = add_report(ann, ford, 2.60, gauge: 1.40, age: 3)         // 2.40
+  _ = add_report(ann, bar, 1.70, gauge: 0.60, age: 20)         // 2.30
+  bos_report = add_report(bo, bar, 2.60, gauge: 1.90, age: 9)  // 1.90
+  _ = add_report(ann, bar, 2.10, gauge: 1.20)                  // 2.10
+  _ = add_report(bo, bend, 1.95, gauge: 1.00, age: 12)         // 2.15
+  _ = add_report(ann, reach, 3.00, gauge: 1.50, age: 30)       // 2.70
+  Alder { officer, ann, bo, bar, bos_report }
+}
+
+pub fn verdict(tab: BrowserTab) -> List<Text> { tab.texts(css(".verdict p")) }
+
+const margin_field = "Safety margin under the keel (m)"
+
+test "a skipper chooses a trip and a margin, and sees the limit and what sets it"
+    with scenarios, test_tabs {
+  play(() => {
+    tab = alder().ann.open_tab("/")
+    expect tab.is_visible("Stonebridge 1.20 m, down 0.06 m since yesterday")
+    expect verdict(tab)
+      == ["1.60 m", "Set by Heron Bar (km 20.0)", "1.90 m of water, less your margin of 0.30 m."]
+
+    tab.type("From", "Otter Bend, km 30.0")
+    tab.type(margin_field, "0.5")
+    shorter: List<Text> = [
+      "1.65 m",
+      "Set by Otter Bend (km 30.0)",
+      "2.15 m of water, less your margin of 0.50 m.",
+    ]
+    expect verdict(tab) == shorter
+    tab.click("Turn the trip around")
+    tab.reload()
+    expect verdict(tab) == shorter
+
+    tab.type("To", "Swan Reach, km 40.0")
+    tab.click("Less margin")
+    expect verdict(tab)[..2] == ["2.25 m", "Set by Swan Reach (km 40.0)"]
+  })
+}
+
+test "a margin that takes all the water, or that makes no sense, gives no draft"
+    with scenarios, test_tabs {
+  play(() => {
+    tab = alder().ann.open_tab("/")
+    tab.type(margin_field, "1.90")
+    expect verdict(tab)[..2] == ["Impassable", "Set by Heron Bar (km 20.0)"]
+    tab.type(margin_field, each("30", "-0.2", ""))
+    expect verdict(tab) == ["Enter a margin in meters, from 0 to 5."]
+  })
+}
+
+test "a new spot withholds the limit of the trips that pass it, until it has a report"
+    with scenarios, test_tabs {
+  play(() => {
+    river = alder()
+    sands = add_spot(river.officer, "Gull Sands", 35)
+    tab = river.ann.open_tab("/")
+    expect verdict(tab)
+      == ["Not known", "No report from the last 30 days counts at Gull Sands (km 35.0)"]
+    tab.type("To", "Otter Bend, km 30.0")
+    expect verdict(tab)[0] == "1.60 m"
+
+    tab.type("To", "Swan Reach, km 40.0")
+    _ = add_report(river.bo, sands, 1.80, gauge: 1.10)
+    expect becomes_true(5s, () => verdict(tab)[0] == "1.60 m")
+    expect verdict(tab)[1] == "Set by Heron Bar (km 20.0) and Gull Sands (km 35.0)"
+  })
+}
+
+test "an open screen follows a discard and a corrected level, and outlasts a restart"
+    with scenarios, test_tabs {
+  play(() => {
+    river = alder()
+    tab = river.ann.open_tab("/")
+    discard_as(river.officer, [river.bos_report])
+    expect becomes_true(5s, () => verdict(tab)[0] == "1.80 m")
+    kill()
+    start([])
+    _ = river.officer.send(Server.levels.enter(days_ago(0), Edit.of(some(1.20), some(1.02))))
+    expect becomes_true(30s, () => verdict(tab)[0] == "1.62 m")
+  })
+}
+
+test "next morning there's no limit until the level is in, and an old report has run out"
+    with scenarios, test_tabs {
+  play(() => {
+    river = alder()
+    move_clock(24h)
+    (cabin, office) = (river.ann.open_tab("/"), river.officer.open_tab("/"))
+    run_out = "No report from the last 30 days counts at Swan Reach (km 40.0)"
+    expect verdict(cabin) == ["Not known", "Today's level is missing.", run_out]
+    expect not cabin.is_visible("Save level")
+    expect river.ann.send(Server.today.estimate()).profile.spots.all(spot => spot.depth is none)
+
+    office.type("Level on Mar 2 (m)", "1.35")
+    office.click("Save level")
+    expect becomes_true(5s, () => verdict(cabin) == ["Not known", run_out])
+    cabin.type("To", "Otter Bend, km 30.0")
+    expect verdict(cabin)[0] == "1.75 m"
+  })
+}
+
+test "a trip whose end is taken off the list isn't swapped for another" with scenarios, test_tabs {
+  play(() => {
+    river = alder()
+    river.officer.send(
+      Server.spots.set_listed(Seen.of(spot_named(river.officer, "Heron Bar")), false)
+    )
+    tab = river.ann.open_tab("/?to={river.bar}")
+    unlisted: List<Text> = ["One end of this trip isn't on the list of spots. Choose another."]
+    expect verdict(tab) == unlisted
+    tab.click("Turn the trip around")
+    expect verdict(tab) == unlisted
+    tab.type("From", "Swan Reach, km 40.0")
+    expect verdict(tab)[..2] == ["1.85 m", "Set by Otter Bend (km 30.0)"]
+  })
+}
+
+test "a visitor gets no estimate" with scenarios {
+  play(() => {
+    expect anonymous().send(Server.today.estimate()) fails e and e.kind is :signed_out
+  })
+}
