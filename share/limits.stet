@@ -22,6 +22,13 @@ pub type Limit =
   | impassable(Bottleneck)  // The margin takes all the water that there is.
   | unknown(Gaps)
 
+pub fn Limit.is_set_by(self, spot_id: Str) -> Bool {
+  match self {
+    :up_to(_, at) | :impassable(at) => at.spots.any(spot => spot.id == spot_id)
+    :unknown(_) => false
+  }
+}
+
 pub fn of_trip(river: Profile, trip: Trip) -> Limit {
   // A limit is only ever withheld for want of a depth.
   claim (result is :unknown(_))

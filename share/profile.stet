@@ -7,6 +7,7 @@ pub data SpotDepth {
   key id: Text,
   name: Text,
   km: RiverKilometer,
+  note: Text = "",
   depth: Meters?,           // none without today's level, or without a report that counts
   measured_on: time.Date?,  // of the report that governs
   report_count: Size,       // of those that count

@@ -8,6 +8,8 @@
   --deep: #0b3550;
   --water: light-dark(#d6ecf8, #12354c);
   --water-deep: light-dark(#8fc6e6, #0c2536);
+  --hull: light-dark(#0b3550, #dbe9f2);
+  --margin: light-dark(#ffffffb0, #ffffff30);
   --sand: light-dark(#e6d3a3, #6f6140);
   --sand-edge: light-dark(#b2934d, #a8925c);
 }
@@ -32,6 +34,8 @@
   background: var(--warning-soft);
 }
 .missing-level strong { color: var(--warning) }
+
+.row-link + .badge { margin-inline-start: .5rem }
 
 /* A second, quieter line in a table's cell. */
 .aside { display: block; color: var(--muted-foreground) }

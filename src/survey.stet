@@ -73,6 +73,7 @@ fn spot_depth(db: State, today: time.Date, counting: [Row], id: Str, spot: Spot)
     id,
     name: spot.name,
     km: spot.km,
+    note: spot.note,
     depth: match (governing, db.level_on(today)) {
       (some(report), some(level)) => report.depth_at(level)
       else => none

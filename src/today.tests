@@ -144,3 +144,46 @@ test "a visitor gets no estimate" with scenarios {
     expect anonymous().send(Server.today.estimate()) fails e and e.kind is :signed_out
   })
 }
+
+// ## The profile and its table
+
+test "the profile and its table give each spot's depth, and mark the trip"
+    with scenarios, test_tabs {
+  play(() => {
+    river = alder()
+    _ = add_spot(river.officer, "Gull Sands", 50)
+    tab = river.ann.open_tab("/")
+    tab.type("To", "Otter Bend, km 30.0")
+    expect tab.texts(css(".profile li strong"))
+      == ["Mill Ford", "Heron Bar", "Otter Bend", "Swan Reach", "Gull Sands"]
+    expect tab.texts(css(".sounding")) == ["2.40 m", "1.90 m", "2.15 m", "2.70 m", "No report"]
+    expect tab.texts(css(".sets-limit strong")) == ["Heron Bar"]
+    expect tab.texts(css(".off-trip strong")) == ["Swan Reach", "Gull Sands"]
+
+    expect column(tab, 3) == ["2.40 m", "1.90 m", "2.15 m", "2.70 m", "Not known"]
+    expect column(tab, 4) == ["0.80 m", "0.30 m", "0.55 m", "Not on trip", "Not on trip"]
+    expect column(tab, 5) == ["3 days ago", "9 days ago", "12 days ago", "30 days ago", "None"]
+    expect column(tab, 6) == ["1", "3", "1", "1", "0"]
+    expect tab.texts(css("tr:has(.badge) .row-link")) == ["Heron Bar"]
+  })
+}
+
+pub fn column(tab: BrowserTab, number: Int) -> List<Text> {
+  tab.texts(css("tbody tr > :nth-child({number})"))
+}
+
+test "the bed, the keel and the margin are drawn to the axis" with scenarios, test_tabs {
+  play(() => {
+    tab = alder().ann.open_tab("/")
+    expect tab.texts(css(".axis span")) == ["0.00 m", "1.00 m", "2.00 m", "3.00 m", "4.00 m"]
+    water = tab.bounding_box(css(".sets-limit .water"))
+    drawn_depths =
+      tab.bounding_boxes(css(".bed")).map(bed => (bed.y - water.y) / water.height * 4.0)
+    for i, depth in [2.40, 1.90, 2.15, 2.70] { expect (drawn_depths[i] - depth).abs() < 0.03 }
+
+    // Of the axis's 4 m, a draft of 1.60 m is 40%, and a margin of 0.30 m is 7.5%.
+    expect tab.attribute(css(".sets-limit line.keel"), "y1") == "40"
+    expect tab.attribute(css(".sets-limit .margin-band"), "height") == "7.5"
+    expect tab.count(css(".barge")) == 1 and tab.count(css(".sets-limit .barge")) == 1
+  })
+}

@@ -10,6 +10,8 @@ import ../../src/levels { Gauge }
 import ../../src/today
 import ./gauge_screen { MissingLevel }
 import ./layout { Shell }
+import ./profile_chart { ProfileChart }
+import ./spot_table { SpotTable }
 import ./trip_form { TripForm }
 import ./verdict { Verdict }
 
@@ -56,6 +58,18 @@ view TodayScreen(
     />
     <Verdict limit={@limit} margin={@kept}/>
   </div>
+  <section>
+    <hgroup>
+      <h2>"Today's profile"</h2>
+      <p>
+        "It's estimated from skippers' reports and one gauge, and isn't a survey of the channel."
+      </p>
+    </hgroup>
+    if @estimate.profile.level is not none {
+      <ProfileChart spots={@spots} trip={@trip} limit={@limit}/>
+    }
+    <SpotTable spots={@spots} today={@estimate.day} trip={@trip} limit={@limit}/>
+  </section>
 }
 
 // This is none if the spot that was asked for isn't listed, since another one would be a different
