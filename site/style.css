@@ -9,7 +9,7 @@
   --water: light-dark(#d6ecf8, #12354c);
   --water-deep: light-dark(#8fc6e6, #0c2536);
   --hull: light-dark(#0b3550, #dbe9f2);
-  --margin: light-dark(#ffffffb0, #ffffff30);
+  --margin: light-dark(#eff8fd, #3d586a);
   --sand: light-dark(#e6d3a3, #6f6140);
   --sand-edge: light-dark(#b2934d, #a8925c);
 }
@@ -35,7 +35,7 @@
 }
 .missing-level strong { color: var(--warning) }
 
-.row-link + .badge { margin-inline-start: .5rem }
+.row-link:has(+ .badge) { margin-inline-end: .5rem }
 
 /* A second, quieter line in a table's cell. */
 .aside { display: block; color: var(--muted-foreground) }
@@ -58,6 +58,7 @@
 }
 .verdict.has-limit { background: var(--deep); color: white }
 .verdict.impassable { background: var(--destructive-soft); color: var(--destructive) }
+.verdict > * { margin: 0 }
 .verdict h2 { font-size: .9rem; font-weight: 500; color: inherit }
 .verdict .figure { font-size: 3.25rem; font-weight: 700; line-height: 1.1; letter-spacing: -.02em }
 .verdict:not(.has-limit) .figure { font-size: 2.25rem }
@@ -68,6 +69,9 @@
 @media (width < 48rem) {
   .reading { display: block; margin: 0 }
   .planner { grid-template-columns: 1fr }
+  .trip-form { grid-template-columns: 1fr auto; row-gap: .75rem }
+  .trip-form > label { grid-column: 1 }
+  .trip-form > button { grid-area: 1 / 2 / 3; align-self: center; margin-top: 1.5rem; rotate: 90deg }
 }
 
 /* Reporting a depth */

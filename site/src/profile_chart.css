@@ -1,6 +1,6 @@
 /* `--at` is how far a label is from the surface, as a share of the drawing's depth. */
-.profile { --height: 15rem; --sky: 2rem; display: grid; gap: .5rem; margin: 0 }
-.drawing { display: flex }
+.profile { --height: 15rem; --sky: 2rem; display: grid; gap: .5rem; margin: 0 0 1.5rem }
+.drawing { display: flex; min-width: 0; isolation: isolate }
 ol { display: flex; flex: 1; margin: 0; padding: var(--sky) 0 0; list-style: none; overflow-x: auto }
 li { flex: 1 0 5.5rem; min-width: 0 }
 a { display: flex; flex-direction: column-reverse; color: inherit; text-decoration: none; outline-offset: -2px }
@@ -10,13 +10,18 @@ a:hover strong { text-decoration: underline }
 .axis span { position: absolute; top: var(--at); translate: 0 -50%; font-size: .75rem; color: var(--muted-foreground) }
 
 .water { position: relative; height: var(--height); background: linear-gradient(var(--water), var(--water-deep)) }
-svg { display: block; width: 100%; height: 100%; overflow: visible; clip-path: inset(calc(-1 * var(--sky)) 0 0) }
+.stretch { display: block; width: 100%; height: 100%; overflow: visible; clip-path: inset(0 -.5px) }
 svg * { vector-effect: non-scaling-stroke }
 .bed { fill: var(--sand); stroke: var(--sand-edge); stroke-width: 1.5 }
 line.keel { stroke: var(--hull); stroke-width: 1.5; stroke-dasharray: 5 4 }
 rect.margin-band { fill: var(--margin) }
-.barge { fill: var(--muted-foreground) }
-.hull { fill: var(--hull) }
+
+/* The barge is longer than a spot is wide, so at either end of the river it's kept inside. */
+.barge { position: absolute; z-index: 1; top: 0; left: calc(50% - 6.5rem); width: 13rem; max-width: none; height: 100%; overflow: visible; fill: var(--hull); pointer-events: none }
+li:first-child .barge { left: max(0px, 50% - 6.5rem) }
+li:last-child .barge { left: min(100% - 13rem, 50% - 6.5rem) }
+.cargo { fill: var(--sand-edge) }
+.window { fill: var(--water) }
 
 .sounding {
   position: absolute;
@@ -55,7 +60,7 @@ figcaption { display: flex; flex-wrap: wrap; gap: .25rem 1.25rem; font-size: .85
   a { display: grid; grid-template-columns: 6.75rem 1fr }
   .place { align-content: center; padding-inline: 0 .5rem; text-align: start }
   .water { height: auto; min-height: 3.25rem; background: linear-gradient(90deg, var(--water), var(--water-deep)) }
-  svg { position: absolute }
-  svg > g { transform: matrix(0, 1, 1, 0, 0, 0) }
+  .stretch { position: absolute }
+  .stretch > g { transform: matrix(0, 1, 1, 0, 0, 0) }
   .sounding { top: 50%; left: min(var(--at) + .2rem, 100% - 3.75rem); translate: 0 -50% }
 }

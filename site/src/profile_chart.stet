@@ -59,20 +59,19 @@ view Stretch(
     <a href="/spots/{spot.id}">
       <span class="place"><strong>{spot.name}</strong> <small>"km {spot.km}"</small></span>
       <span class="water">
-        <svg viewBox="0 0 100 100" preserveAspectRatio="none" aria-hidden="true">
+        <svg class="stretch" viewBox="0 0 100 100" preserveAspectRatio="none" aria-hidden="true">
           <g>
             if @is_passed and limit is some(:up_to(draft, at)) {
-              <Keel
-                keel={axis.percent(draft)}
-                bed={axis.percent(at.depth)}
-                has_barge={@sets_limit}
-              />
+              <Keel keel={axis.percent(draft)} bed={axis.percent(at.depth)}/>
             }
             if spot.depth is some(depth) {
               <Shoal depth={depth} neighbors={neighbors} axis={axis}/>
             }
           </g>
         </svg>
+        if limit is some(:up_to(draft, at)) and at.spots.first()?.id == spot.id {
+          <Barge keel={axis.percent(draft)}/>
+        }
         <span
           class="sounding"
           style.--at="{spot.depth.map(depth => axis.percent(depth)) else 40.0}%"
@@ -91,17 +90,20 @@ view Shoal(depth: Meters, neighbors: (Meters?, Meters?), axis: Scale) {
 
   <path
     class="bed"
-    d="M-1 {left} C22 {left} 14 {crest} 40 {crest} H60 C86 {crest} 78 {right} 101 {right} V105 H-1 Z"
+    d="M-9 {left} H0 C22 {left} 14 {crest} 40 {crest} H60 C86 {crest} 78 {right} 100 {right} H109 V105 H-9 Z"
   />
 }
 
-view Keel(keel: F64, bed: F64, has_barge: Bool) {
-  <rect class="margin-band" x="0" width="100" y={keel} height={bed - keel}/>
+view Keel(keel: F64, bed: F64) {
+  <rect class="margin-band" x="-9" width="118" y={keel} height={bed - keel}/>
   <line class="keel" x1="0" x2="100" y1={keel} y2={keel}/>
-  if has_barge {
-    <g class="barge">
-      <path d="M16 -4 V-10 H30 V-4 Z M34 -4 L38 -7 H72 L76 -4 Z"/>
-      <path class="hull" d="M10 -4 H92 L80 {keel} H16 Z"/>
-    </g>
-  }
+}
+
+view Barge(keel: F64) {
+  <svg class="barge" viewBox="0 0 100 100" preserveAspectRatio="none" aria-hidden="true">
+    <path class="cargo" d="M26 -4 L33 -9 L42 -5 L51 -9 L60 -5 L69 -9 L78 -4 Z"/>
+    <path d="M7 -4 V-11 H5 V-12.5 H20 V-11 H18 V-4 Z"/>
+    <path class="window" d="M9 -10 H16 V-7 H9 Z"/>
+    <path d="M1 -4.5 H86 L99 -7 Q97 {keel} 82 {keel} H14 Q3 {keel} 1 -4.5 Z"/>
+  </svg>
 }

@@ -8,7 +8,7 @@ import ../../share/profile { SpotDepth }
 
 pub view SpotTable(spots: List<SpotDepth>, today: time.Date, trip: Trip?, limit: Limit?) {
   live columns = [
-    column("name", "Spot", cell_class: "wrap"),
+    column("name", "Spot", width: 340, cell_class: "wrap"),
     column("km", "Kilometer", cell_class: "wide-only"),
     column("depth", "Depth today"),
     column("under_keel", "Under your keel", numeric: true, has_data: false),
