@@ -34,6 +34,10 @@ pub fn adjusted(depth: Depth, gauge: Level, level: Level) -> Meters {
   depth + level - gauge
 }
 
+// A river seldom moves 30 cm within a day, so a reading that's further than that from the day's
+// level may be a slip.
+pub fn is_far_from(reading: Level, level: Level) -> Bool { (reading - level).abs() > 0.30 }
+
 pub fn meters(length: Meters) -> Text {
   if length < 0 { "−{length.abs()} m" } else { "{length} m" }
 }

@@ -39,6 +39,7 @@
 
 /* A second, quieter line in a table's cell. */
 .aside { display: block; color: var(--muted-foreground) }
+.aside.warning { color: var(--warning) }
 
 /* Planning a trip */
 .reading { margin-inline-start: 1rem; color: inherit }
@@ -73,6 +74,10 @@
   .trip-form > label { grid-column: 1 }
   .trip-form > button { grid-area: 1 / 2 / 3; align-self: center; margin-top: 1.5rem; rotate: 90deg }
 }
+
+/* One spot */
+.spot-today { display: flex; flex-wrap: wrap; align-items: center; gap: 1rem 3rem }
+.spot-today > * { flex: 1 1 18rem; max-width: 30rem }
 
 /* Reporting a depth */
 .report { display: flex; flex-wrap: wrap; align-items: start; gap: 1.5rem 3rem }

@@ -3,9 +3,11 @@ import fields
 import time
 import server/backend { Now, User }
 import ../share/measures { Depth, Level, Meters }
-import ../share/month
+import ../share/month { month_days }
+import ./access
 import ./access { Caller }
 import ./account
+import ./spots
 import ./state { Report, State }
 import ./survey
 
@@ -20,7 +22,8 @@ pub data Entry {
   measured_on: time.Date,
   depth: Depth,
   gauge: Level,
-  depth_today: Meters?,  // none while today's level is missing
+  officers_level: Level?,  // on the day that it was measured
+  depth_today: Meters?,    // none if the report doesn't count, or today's level is missing
   author: Text,
   note: Text,
   standing: Standing,
@@ -32,22 +35,43 @@ pub data Entry {
 pub Discard is fields.Fields
 pub Entry is fields.Fields
 
+// `level` is today's, and `days` is how far back the entries go.
+pub data SpotLog { spot: spots.Spot, level: Level?, days: Int, entries: List<Entry> }
+
+// Reports that no longer count still show how a spot has been silting up.
+const spot_log_days = 90
+
 // The whole river's reports, newest first.
 export query last_month(user: User, db: State, now: Now) -> List<Entry> {
-  today = db.river.day_at(now)
-  governing = survey.governing_ids(db, today)
-  recent = db.reports_since(month.first_day(today).day_number())
-  recent.map(((id, report)) => entry(db, access.reader(user), today, governing, id, report))
+  reading = Reading(db, user, db.river.day_at(now))
+  recent = db.reports_since(reading.today.day_number() - month_days)
+  recent.map(((id, report)) => reading.entry(db, id, report))
 }
 
-fn entry(
-  db: State,
-  caller: Caller,
-  today: time.Date,
-  governing: Set<Text>,
-  id: Str,
-  report: Report,
-) -> Entry {
+export query at_spot(user: User, db: State, now: Now, spot_id: Text) -> SpotLog {
+  spot = spots.shown(spot_id, access.spot(db, spot_id))
+  reading = Reading(db, user, db.river.day_at(now))
+  recent = db.reports_since(reading.today.day_number() - spot_log_days)
+  here = recent.filter(((_, report)) => report.spot_id == spot_id)
+  SpotLog {
+    spot,
+    level: db.level_on(reading.today),
+    days: spot_log_days,
+    entries: here.map(((id, report)) => reading.entry(db, id, report)),
+  }
+}
+
+// What all the entries of one reply have in common.
+type Reading { caller: Caller, today: time.Date, governing_ids: Set<Text> }
+
+fn Reading.new(db: State, user: User, today: time.Date) -> Reading {
+  Reading { caller: access.reader(user), today, governing_ids: survey.governing_ids(db, today) }
+}
+
+fn Reading.entry(self, db: State, id: Str, report: Report) -> Entry {
+  standing = @standing(id, report)
+  level = if standing is :governs | :counts { db.level_on(@today) } else { none }
+  is_discarded = report.discard is not none
   Entry {
     id,
     spot_id: report.spot_id,
@@ -55,22 +79,22 @@ fn entry(
     measured_on: report.measured_on,
     depth: report.depth,
     gauge: report.gauge,
-    depth_today: db.level_on(today).map(level => report.depth_at(level)),
+    officers_level: db.level_on(report.measured_on),
+    depth_today: level.map(it => report.depth_at(it)),
     author: account.name_of(db, report.author_id),
     note: report.note,
-    standing: standing_of(id, report, today, governing),
+    standing,
     discard: discard_of(db, report),
-    may_discard: report.discard is none and access.report_refusal(caller, report, :discard) is none,
-    may_restore: report.discard is not none
-      and access.report_refusal(caller, report, :restore) is none,
+    may_discard: not is_discarded and access.report_refusal(@caller, report, :discard) is none,
+    may_restore: is_discarded and access.report_refusal(@caller, report, :restore) is none,
   }
 }
 
-fn standing_of(id: Str, report: Report, today: time.Date, governing: Set<Text>) -> Standing {
+fn Reading.standing(self, id: Str, report: Report) -> Standing {
   if report.is_withdrawn() { return :withdrawn }
   if report.discard is not none { return :discarded }
-  if not month.is_recent(report.measured_on, today) { return :too_old }
-  if governing.has(id) { :governs } else { :counts }
+  if not month.is_recent(report.measured_on, @today) { return :too_old }
+  if @governing_ids.has(id) { :governs } else { :counts }
 }
 
 pub fn discard_of(db: State, report: Report) -> Discard? {

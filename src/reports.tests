@@ -84,7 +84,7 @@ test "skippers who report at once are all recorded, each in their own name" with
 
 // ## Through the page
 
-test "a skipper sees the sum as they type, and then finds the report in the log"
+test "a skipper sees the sum as they type, and then finds the report at its spot"
     with scenarios, test_tabs {
   play(() => {
     officer = signed_in("officer")
@@ -101,8 +101,9 @@ test "a skipper sees the sum as they type, and then finds the report in the log"
     expect tab.texts(css(".working dd")) == ["2.40 m", "−0.35 m", "2.05 m"]
     expect tab.has_text(css(".working"), "River has fallen")
     tab.click("Send report")
+    expect tab.title() == "Mill Ford"
     expect tab.texts(css("tbody tr > *"))[..6]
-      == ["Mill Ford", "Feb 27", "2.40 m", "1.55 m", "2.05 m", "ann"]
+      == ["Feb 27", "2.40 m", "1.55 m", "2.05 m", "ann", "Governs"]
   })
 }
 

@@ -12,7 +12,7 @@ pub data Spot { key id: Text, details: Details, is_listed: Bool }
 pub Details is fields.Fields
 pub Spot is fields.Fields
 
-fn shown(id: Str, saved: state.Spot) -> Spot {
+pub fn shown(id: Str, saved: state.Spot) -> Spot {
   details = Details { name: saved.name, km: saved.km, note: saved.note }
   Spot { id, details, is_listed: saved.is_listed }
 }

@@ -9,6 +9,7 @@ import ./people_screen
 import ./report_screen
 import ./reset_screens
 import ./river_screen
+import ./spot_screen
 import ./today_screen
 import ./sign_in { Welcome }
 

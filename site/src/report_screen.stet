@@ -3,7 +3,7 @@ import editing { Draft }
 import locale
 import router
 import widgets/toasts
-import ../../share/measures { Depth, Level, Meters, meters }
+import ../../share/measures { Depth, Level, is_far_from, meters }
 import ../../share/month
 import ../../src/levels { Gauge, GaugeDay }
 import ../../src/reports { NewReport }
@@ -43,10 +43,11 @@ view ReportForm(listed: List<Spot>, gauge: Gauge, first_spot: Text?) {
       edits={edit @draft}
       key={1}
       on.submit={
+        spot_id = @draft.spot_id.text()
         _ = await Server.reports.add(form)
         form.reset()
         toasts.show("Thank you. Your report now counts.", kind: :success)
-        router.push("/reports")
+        router.push("/spots/{spot_id}")
       }
     >
       <label>
@@ -82,15 +83,12 @@ view ReportForm(listed: List<Spot>, gauge: Gauge, first_spot: Text?) {
   </div>
 }
 
-// A river seldom moves further than this within a day.
-const usual_gap: Meters = 0.30
-
 // The officer's level is offered and not filled in, since the skipper's own reading is the better.
 view GaugeHint(official: GaugeDay, edit typed: Draft<Level>) {
   level = official.level else return
   date = locale.date(official.day, :month_and_day)
 
-  if @typed.value() is some(reading) and (reading - level).abs() > usual_gap {
+  if @typed.value() is some(reading) and is_far_from(reading, level) {
     <p class="alert warning" role="status">
       "Check the level. It's {meters((reading - level).abs())} from the officer's for {date}."
     </p>

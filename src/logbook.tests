@@ -1,0 +1,59 @@
+import test_tabs { css }
+import server/scenarios { move_clock }
+import ./account { signed_in }
+import ./discards { discard_as }
+import ./levels { days_ago, enter_level }
+import ./main { play }
+import ./reports { add_report }
+import ./today { alder, column, verdict }
+
+test "the spot that sets a limit shows its sum, and just its own reports"
+    with scenarios, test_tabs {
+  play(() => {
+    tab = alder().ann.open_tab("/")
+    tab.click(css(".verdict a"))
+    expect tab.title() == "Heron Bar"
+    expect verdict(tab) == ["1.90 m", "The shallowest report is from bo, on Feb 20."]
+    expect tab.texts(css(".working dd")) == ["2.60 m", "−0.70 m", "1.90 m"]
+    expect column(tab, 1) == ["Mar 1", "Feb 20", "Feb 9"]
+    expect column(tab, 4) == ["2.10 m", "1.90 m", "2.30 m"]
+    expect column(tab, 6) == ["Counts", "Governs", "Counts"]
+  })
+}
+
+test "a report that's too old or discarded stays on its spot's page, with no depth for today"
+    with scenarios, test_tabs {
+  play(() => {
+    river = alder()
+    discard_as(river.officer, [river.bos_report])
+    move_clock(24h * 11)
+    tab = river.ann.open_tab("/spots/{river.bar}")
+    expect verdict(tab)[..2] == ["Not known", "Today's level is missing."]
+
+    enter_level(river.officer, days_ago(-11), 1.00)
+    tab.reload()
+    expect verdict(tab)[0] == "1.90 m"
+    expect column(tab, 4) == ["1.90 m", "–", "–"]
+    expect tab.texts(css("tbody .badge")) == ["Governs", "Discarded", "Too old"]
+    expect tab.is_visible("Navigation officer, Mar 1: Dredged")
+  })
+}
+
+test "the log has the last month, and points out a level that's far from the officer's"
+    with scenarios, test_tabs {
+  play(() => {
+    river = alder()
+    _ = add_report(river.bo, river.bar, 2.20, gauge: 0.26, age: 1)
+    move_clock(24h)
+    tab = river.officer.open_tab("/reports")
+    expect column(tab, 2) == ["Mar 1", "Feb 28", "Feb 26", "Feb 20", "Feb 17", "Feb 9"]
+    expect tab.texts(css("tbody .aside.warning")) == ["Officer had 1.26 m"]
+  })
+}
+
+test "a link to a spot that doesn't exist says so" with scenarios, test_tabs {
+  play(() => {
+    tab = signed_in("officer").open_tab("/spots/nowhere")
+    expect tab.is_visible("There's no such spot on this river.")
+  })
+}
