@@ -1,3 +1,5 @@
+import tasks
+import test_tabs { becomes_true, css, wait }
 import server/scenarios { TestClient }
 import ./account { joined, signed_in }
 import ./logbook { Standing }
@@ -5,6 +7,7 @@ import ./main { play }
 import ./people { invited }
 import ./reports { add_report }
 import ./spots { add_spot }
+import ./today { Alder, alder, verdict }
 
 fn entry_for(user: TestClient, id: Str) -> logbook.Entry {
   copy (user.send(Server.logbook.last_month()).first_where(it => it.id == id)
@@ -94,5 +97,70 @@ test "an officer who has been demoted can't discard or restore" with scenarios {
     officer.send(Server.people.set_role(deputy_id, :skipper))
     expect discard_as(deputy, [second]) fails e and e.kind is :forbidden
     expect restore_as(deputy, first) fails e and e.kind is :forbidden
+  })
+}
+
+test "a discard, a withdrawal and a new report at once leave one record and lose nothing"
+    with scenarios {
+  play(() => {
+    Alder { officer, ann, bo, bar, bos_report } = alder()
+    (_, _, newest) = tasks.all(
+      () => discard_as(officer, [bos_report], "Dredged"),
+      () => discard_as(bo, [bos_report], "My slip"),
+      () => add_report(ann, bar, 2.00, gauge: 1.20),
+    )
+
+    entry = entry_for(ann, bos_report)
+    expect entry.discard?.reason == if entry.standing is :withdrawn { "My slip" } else { "Dredged" }
+    expect entry_for(ann, newest).standing == :governs
+  })
+}
+
+// ## Through the page
+
+test "a skipper withdraws their own report and restores it, and is offered nobody else's"
+    with scenarios, test_tabs {
+  play(() => {
+    river = alder()
+    tab = river.bo.open_tab("/spots/{river.bar}")
+    expect tab.texts(css("tbody button")) == ["Withdraw"] and not tab.is_visible("After dredging")
+    tab.click("Withdraw 2.60 m on Feb 20, by bo")
+    expect tab.is_visible("The depth here today would be 2.10 m.")
+    tab.click("Withdraw report")
+    expect verdict(tab)[0] == "2.10 m"
+    tab.click("Restore 2.60 m on Feb 20, by bo")
+    expect verdict(tab)[0] == "1.90 m"
+  })
+}
+
+test "an officer is warned before discarding a spot's only report" with scenarios, test_tabs {
+  play(() => {
+    river = alder()
+    tab = river.officer.open_tab("/reports")
+    tab.click("Discard 1.95 m on Feb 17, by bo")
+    expect tab.has_text(css("dialog"), "No report would count here")
+    tab.type("Reason", "Outside the channel")
+    tab.click("Discard report")
+    expect tab.is_visible("Navigation officer, Mar 1: Outside the channel")
+    expect verdict(river.ann.open_tab("/"))[0] == "Not known"
+  })
+}
+
+test "after dredging, an officer discards the older reports, and not one that has just come in"
+    with scenarios, test_tabs {
+  play(() => {
+    river = alder()
+    tab = river.officer.open_tab("/spots/{river.bar}")
+    tab.click("After dredging")
+    expect tab.has_text(css("dialog"), "No report would count here")
+    tab.click("2.10 m on Mar 1, by ann")
+    expect tab.is_visible("The depth here today would be 2.10 m.")
+
+    _ = add_report(river.bo, river.bar, 2.05, gauge: 1.20)
+    expect becomes_true(5s, () => tab.is_visible("The depth here today would be 2.05 m."))
+    wait(1s)
+    tab.click("Discard 2 reports")
+    expect tab.texts(css("tbody .badge")) == ["Governs", "Counts", "Discarded", "Discarded"]
+    expect verdict(tab)[0] == "2.05 m"
   })
 }

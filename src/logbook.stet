@@ -28,6 +28,7 @@ pub data Entry {
   note: Text,
   standing: Standing,
   discard: Discard?,
+  is_own: Bool,
   may_discard: Bool,
   may_restore: Bool,
 }
@@ -85,6 +86,7 @@ fn Reading.entry(self, db: State, id: Str, report: Report) -> Entry {
     note: report.note,
     standing,
     discard: discard_of(db, report),
+    is_own: report.author_id == @caller.id,
     may_discard: not is_discarded and access.report_refusal(@caller, report, :discard) is none,
     may_restore: is_discarded and access.report_refusal(@caller, report, :restore) is none,
   }

@@ -1,8 +1,12 @@
 // A table of reports, for one spot or for the whole river.
+import calls
 import locale
-import extra/data_table { DataTable, column }
+import extra/data_table { DataTable, actions_column, column }
+import widgets/toasts
 import ../../share/measures { is_far_from, meters }
 import ../../src/logbook { Entry, Standing }
+import ./discard_dialogs { DiscardDialog, summary }
+import ../../src/discards
 
 pub view ReportTable(entries: List<Entry>, is_one_spot: Bool) {
   live columns = [
@@ -13,12 +17,45 @@ pub view ReportTable(entries: List<Entry>, is_one_spot: Bool) {
     column("depth_today", "Today"),
     column("author", "By", filter: true, cell_class: "wrap", also_shows: ["note"]),
     column("standing", "Status", options: standing_options(), cell_class: "wrap"),
+    actions_column("Changes", width: 110),
   ].filter(it => not is_one_spot or it.field != "spot")
   live table = data_table.table(entries, entry => entry.id, @columns)
+  var discarding: Text? = none
 
   <DataTable table={@table} label="Reports" empty="Nobody has reported a depth lately.">
-    view cell(entry, field) { <ReportCell entry={entry} field={field}/> }
+    view cell(entry, field) {
+      match field {
+        "actions" => <Buttons entry={entry} key={entry.id} on.discard={@discarding = entry.id}/>
+        else => <ReportCell entry={entry} field={field}/>
+      }
+    }
   </DataTable>
+  if entries.first_where(entry => entry.id == @discarding) is some(entry) {
+    <DiscardDialog entry={entry} entries={entries} key={entry.id} on.close={@discarding = none}/>
+  }
+}
+
+view Buttons(entry: Entry, on.discard) {
+  live decision = calls.deciding_on(entry.discard)
+
+  if entry.may_discard and entry.standing is not :too_old {
+    verb = if entry.is_own { "Withdraw" } else { "Discard" }
+    <button class="ghost small" aria-label="{verb} {summary(entry)}" on.click={on.discard()}>
+      {verb}
+    </button>
+  }
+  if entry.may_restore {
+    <button
+      class="ghost small"
+      aria-label="Restore {summary(entry)}"
+      on.click={
+        await Server.discards.restore(entry.id, @decision.seen)
+        toasts.show("The report has been restored.", kind: :success)
+      }
+    >
+      "Restore"
+    </button>
+  }
 }
 
 table standing_label(standing: Standing) -> Str {

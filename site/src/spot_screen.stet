@@ -3,14 +3,18 @@ import icons { Icon }
 import locale
 import ../../share/measures { meters }
 import ../../share/month { month_days }
+import ../../src/account
 import ../../src/logbook { SpotLog }
+import ./discard_dialogs { DredgingDialog, counting }
 import ./layout { Shell }
 import ./report_table { ReportTable }
 import ./working { Working }
 
 view SpotScreen(id: Text) at "/spots/{id}" in Shell {
   live log = await Server.logbook.at_spot(id)
+  live is_officer = await Server.account.is_officer()
   live spot = @log.spot.details
+  var is_dredging = false
 
   <title>{@spot.name}</title>
   <header>
@@ -34,9 +38,17 @@ view SpotScreen(id: Text) at "/spots/{id}" in Shell {
   }
   <DepthToday log={@log}/>
   <section>
-    <h2>"Reports from the last {@log.days} days"</h2>
+    <header>
+      <h2>"Reports from the last {@log.days} days"</h2>
+      if @is_officer and not counting(@log.entries).is_empty() {
+        <button on.click={@is_dredging = true}><Icon name={icons.shovel}/>"After dredging"</button>
+      }
+    </header>
     <ReportTable entries={@log.entries} is_one_spot={true}/>
   </section>
+  if @is_dredging {
+    <DredgingDialog spot={@spot.name} entries={@log.entries} on.close={@is_dredging = false}/>
+  }
 }
 
 view DepthToday(log: SpotLog) {
