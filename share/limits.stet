@@ -6,6 +6,11 @@ import ./profile { Profile, SpotDepth }
 // A trip may go either way, and includes the spots at both of its ends.
 pub data Trip { from: RiverKilometer, to: RiverKilometer, margin: Margin }
 
+// This is none if an end or the margin is missing.
+pub fn Trip.between(start: SpotDepth?, end: SpotDepth?, margin: Margin?) -> Trip? {
+  Trip { from: try start?.km, to: try end?.km, margin: try margin }
+}
+
 pub fn Trip.passes(self, km: RiverKilometer) -> Bool {
   claim result == (@from <= km <= @to or @to <= km <= @from)
 

@@ -47,7 +47,14 @@
 .planner { display: grid; grid-template-columns: 3fr 2fr; gap: 1rem 2rem }
 .trip-form { display: grid; grid-template-columns: 1fr auto 1fr; align-items: end; align-content: start; gap: 1rem .5rem }
 .trip-form select { width: 100%; min-width: 0 }
-.margin { grid-column: 1 / -1; display: flex; align-items: end; gap: .5rem }
+.margin { grid-column: 1 / -1; display: flex; flex-wrap: wrap; align-items: end; gap: .5rem }
+.margin > .ghost { margin-inline-start: auto }
+
+.saved-trips { display: grid; grid-template-columns: repeat(auto-fill, minmax(min(20rem, 100%), 1fr)); gap: .5rem; padding: 0; list-style: none }
+.saved-trips li { display: flex; align-items: center; margin: 0; padding-inline-end: .25rem; border: 1px solid var(--border); border-radius: var(--radius); background: var(--card) }
+.saved-trips li:has([aria-pressed=true]) { border-color: var(--ring); background: var(--selected) }
+.saved-trips .plain { display: flex; flex: 1; align-items: center; justify-content: space-between; gap: .75rem; padding: .5rem .25rem .5rem .75rem; background: none; text-align: start }
+.saved-trips strong { font-size: 1.1rem; white-space: nowrap }
 
 .verdict {
   display: grid;

@@ -3,6 +3,7 @@
 // row that an export acts on.
 import calls
 import server/backend { Tx, User }
+import server/private_rows { Private }
 import ./roles
 import ./state { Report, Spot, State }
 
@@ -50,4 +51,13 @@ pub fn report(db: State, caller: Caller, id: Str, action: ReportAction) -> Repor
   saved = db.reports.get(id) else fail calls.not_found("There's no such report.")
   if report_refusal(caller, saved, action) is some(reason) { fail calls.forbidden(reason) }
   saved
+}
+
+// Returns none if the row is someone else's.
+pub fn own<T>(user: User, stored: Private<T>) -> read T? {
+  from stored
+
+  claim if result is not none { stored.owner == user.id }
+
+  stored.read(private_rows.read_as(user.id))
 }

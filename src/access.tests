@@ -7,6 +7,7 @@ import ./main { play }
 import ./people { invited }
 import ./reports { add_report }
 import ./spots { add_spot }
+import ./trips
 
 // This fails if a user can see or change what's another's, or use what's only for officers. It
 // finds each export by itself. What everyone on the river is meant to share is listed here.
@@ -21,6 +22,10 @@ test "each route keeps users apart" with scenarios {
     :shared("/_calls/river/details"),
     :shared("/_calls/spots/listed"),
     :shared("/_calls/today/*"),
+
+    // A saved trip is private, but the spots at its ends are everyone's.
+    :shared_input("POST /_calls/trips/save", "from"),
+    :shared_input("POST /_calls/trips/save", "to"),
   ])
 }
 
@@ -56,6 +61,7 @@ fn set_up_users(name: Str) -> Customer {
   discard_as(skipper, [withdrawn])
   restore_as(skipper, withdrawn)
   discard_as(skipper, [withdrawn])
+  skipper.send(Server.trips.save(trips.Route { from: spot_id, to: spot_id, margin: 0.30 }))
 
   Customer {
     people: [skipper],

@@ -13,6 +13,7 @@ import ./river
 import ./spots
 import ./state { database }
 import ./today
+import ./trips
 
 // To keep one user from filling the server, add `calls_per_tenant` (`stet doc OVERLOAD`).
 pub fn config() -> http.Config {
@@ -33,6 +34,7 @@ pub fn add(edit router: backend.Router) {
   river.add_routes(edit router)
   spots.add_routes(edit router)
   today.add_routes(edit router)
+  trips.add_routes(edit router)
   backend.add_sign_out(edit router, database)
   router.background(() => account_mail.send_codes(database))
   router.background(() => account_mail.send_links(database))

@@ -4,9 +4,10 @@ import time
 import tzdata
 import zone
 import server/members
+import server/private_rows { Private }
 import server/saved_state
 import server/store
-import ../share/measures { Depth, Level, Meters, RiverKilometer }
+import ../share/measures { Depth, Level, Margin, Meters, RiverKilometer }
 import ./roles { Role }
 
 // A form shows the message that follows each `where`.
@@ -63,6 +64,8 @@ pub ReportIndexes is store.Indexes<Text, Report> {
   }
 }
 
+pub data SavedTrip { from_id: Text, to_id: Text, margin: Margin }
+
 pub type State {
   pub river: River = River { name: "The river", gauge: "Reference gauge", zone: "UTC" },
 
@@ -71,6 +74,9 @@ pub type State {
   pub spots: store.Table<Text, Spot, store.InMemory, SpotIndexes> = store.Table(),  // by id
   pub levels: store.Table<time.Date, DailyLevel> = store.Table(),
   pub reports: store.Table<Text, Report, store.InMemory, ReportIndexes> = store.Table(),  // by id
+
+  // By their owner's id, and then their own.
+  pub trips: store.Table<(Text, Text), Private<SavedTrip>> = store.Table(),
 }
 
 pub State is store.Tables
@@ -117,7 +123,7 @@ pub State is saved_state.Stored {
   // nothing is saved. state.tests breaks each of them on purpose.
   fn rules(before: State, after: State, edit tx: saved_state.Tx) {
     // A new table won't compile until it's listed here. Give it a rule, or write `name: _`.
-    State { river, names, spots, levels, reports } = after
+    State { river, names, spots, levels, reports, trips } = after
     is_officer = roles.is_officer(tx.role)
 
     only_own_name = names.all_changes(before.names, (member_id, _, _) => member_id == tx.user_id)
@@ -173,6 +179,13 @@ pub State is saved_state.Stored {
       discards_are_allowed,
     )
     proved require kept_discards
+
+    only_own_trips = trips.all_changes(before.trips, (key, _, trip) => {
+      key.0 == tx.user_id and (trip is none or trip?.owner == tx.user_id)
+    })
+
+    kept_trips = tx.keeps_rule("only its owner can change a saved trip", only_own_trips)
+    proved require kept_trips
   }
 
   // These are true of all the rows, so a release also tests them on the data that it starts with.

@@ -103,3 +103,13 @@ test "only its author restores a withdrawn report, and only an officer a discard
   expect not is_allowed("ann", current => current.reports.put("discarded", anns_report))
   expect not is_allowed("ann", current => current.reports.put("discarded", discarded_by("ann")))
 }
+
+test "only its owner can change a saved trip" {
+  anns_trip = Private("ann", SavedTrip { from_id: "ford", to_id: "ford", margin: 0.30 })
+  expect is_allowed("ann", current => current.trips.put(("ann", "1"), anns_trip))
+  expect not is_allowed(
+    "olga",
+    officer,
+    current => current.trips.put((each("ann", "olga"), "1"), anns_trip),
+  )
+}

@@ -8,9 +8,11 @@ import ../../share/profile { Profile, SpotDepth }
 import ../../src/account
 import ../../src/levels { Gauge }
 import ../../src/today
+import ../../src/trips { Route }
 import ./gauge_screen { MissingLevel }
 import ./layout { Shell }
 import ./profile_chart { ProfileChart }
+import ./saved_trips { SaveButton, SavedTrips }
 import ./spot_table { SpotTable }
 import ./trip_form { TripForm }
 import ./verdict { Verdict }
@@ -25,11 +27,13 @@ view TodayScreen(
   live estimate = await Server.today.estimate()
   live gauge = await Server.levels.last_month()
   live is_officer = await Server.account.is_officer()
+  live saved = await Server.trips.mine()
   live spots = @estimate.profile.spots
   live start = spot_or(@spots, @from, @spots.first())
   live end = spot_or(@spots, @to, @spots.last())
   live kept = measures.read_margin(@margin)
-  live trip = trip_between(@start, @end, @kept)
+  live trip = Trip.between(@start, @end, @kept)
+  live route = route_of(@start, @end, @kept)
   live limit = @trip.map(chosen => limits.of_trip(@estimate.profile, chosen))
 
   <title>"{@estimate.river} today"</title>
@@ -55,9 +59,19 @@ view TodayScreen(
       end={@end?.id}
       margin={edit @margin}
       on.choose={(@from, @to) = value}
-    />
+    >
+      <SaveButton saved={@saved} current={@route}/>
+    </TripForm>
     <Verdict limit={@limit} margin={@kept}/>
   </div>
+  if not @saved.is_empty() {
+    <SavedTrips
+      saved={@saved}
+      profile={@estimate.profile}
+      current={@route}
+      on.choose={(@from, @to, @margin) = (some(value.from), some(value.to), "{value.margin}")}
+    />
+  }
   <section>
     <hgroup>
       <h2>"Today's profile"</h2>
@@ -78,8 +92,8 @@ fn spot_or(spots: [SpotDepth], id: Text?, usual: SpotDepth?) -> SpotDepth? {
   if id is none { usual } else { spots.first_where(spot => spot.id == id) }
 }
 
-fn trip_between(start: SpotDepth?, end: SpotDepth?, margin: Margin?) -> Trip? {
-  Trip { from: try start?.km, to: try end?.km, margin: try margin }
+fn route_of(start: SpotDepth?, end: SpotDepth?, margin: Margin?) -> Route? {
+  Route { from: try start?.id, to: try end?.id, margin: try margin }
 }
 
 view GaugeReading(gauge: Gauge) {

@@ -5,13 +5,14 @@ import ../../share/profile { SpotDepth }
 
 const margin_step: Meters = 0.05
 
-// `on.choose` gets the ids of the trip's two ends.
+// `on.choose` gets the ids of the trip's two ends. `children` is drawn beside the margin.
 pub view TripForm(
   spots: List<SpotDepth>,
   start: Text?,
   end: Text?,
   edit margin: Text,
   on.choose: (Text?, Text?),
+  children: view(),
 ) {
   <div class="trip-form" role="group" aria-label="Your trip">
     // An end that's no longer listed is passed on as "", so that it doesn't become the river's end.
@@ -21,7 +22,7 @@ pub view TripForm(
       <Icon name={icons.arrow_right_left}/>
     </button>
     <SpotSelect label="To" spots={spots} chosen={end} on.choose={on.choose((from, value))}/>
-    <MarginField margin={edit @margin}/>
+    <div class="margin"><MarginField margin={edit @margin}/> children()</div>
   </div>
 }
 
@@ -42,16 +43,14 @@ view MarginField(edit margin: Text) {
     if Margin.of((read_margin(@margin) else 0) + step) is some(next) { @margin = "{next}" }
   }
 
-  <div class="margin">
-    <label>
-      "Safety margin under the keel (m)"
-      <input inputmode="decimal" autocomplete="off" value={edit @margin}/>
-    </label>
-    <button class="icon" aria-label="Less margin" on.click={nudge(-margin_step)}>
-      <Icon name={icons.minus}/>
-    </button>
-    <button class="icon" aria-label="More margin" on.click={nudge(margin_step)}>
-      <Icon name={icons.plus}/>
-    </button>
-  </div>
+  <label>
+    "Safety margin under the keel (m)"
+    <input inputmode="decimal" autocomplete="off" value={edit @margin}/>
+  </label>
+  <button class="icon" aria-label="Less margin" on.click={nudge(-margin_step)}>
+    <Icon name={icons.minus}/>
+  </button>
+  <button class="icon" aria-label="More margin" on.click={nudge(margin_step)}>
+    <Icon name={icons.plus}/>
+  </button>
 }

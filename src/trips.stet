@@ -1,0 +1,41 @@
+// The trips that a skipper makes often. Where a barge trades is its skipper's own business.
+import calls
+import server/backend { Tx, User }
+import server/private_rows { Private }
+import ../share/measures { Margin }
+import ./access
+import ./state { State }
+
+// `from` and `to` are the ids of its ends.
+pub data Route { from: Text, to: Text, margin: Margin }
+pub data SavedTrip { key id: Text, route: Route }
+
+const most_saved = 12
+
+// These come in the order that they were saved.
+export query mine(user: User, db: State) -> List<SavedTrip> { saved_by(db, user) }
+
+fn saved_by(db: State, user: User) -> List<SavedTrip> {
+  db.trips.all().under(user.id).to_list().filter_map((((_, id), stored)) => {
+    trip = try access.own(user, stored)
+    some(SavedTrip { id, route: Route { from: trip.from_id, to: trip.to_id, margin: trip.margin } })
+  })
+}
+
+export mutation save(user: User, edit db: State, edit tx: Tx, route: Route) {
+  _ = (access.spot(db, route.from), access.spot(db, route.to))
+  saved = saved_by(db, user)
+  if saved.any(trip => trip.route == route) { return }
+  if saved.size >= most_saved {
+    fail calls.invalid("You can keep {most_saved} trips. Forget one to make room for this.")
+  }
+
+  trip = state.SavedTrip { from_id: route.from, to_id: route.to, margin: route.margin }
+  id = tx.new_id()
+  db.trips.insert((tx.user_id, id), Private(tx.user_id, trip))
+}
+
+// A saved trip never changes, so its id is all that the person has decided on.
+export mutation forget(_: User, edit db: State, edit tx: Tx, id: Text) {
+  db.trips.remove((tx.user_id, id))
+}

@@ -1,0 +1,81 @@
+import calls { Seen }
+import test_tabs { css }
+import server/scenarios { anonymous }
+import server/two_worlds
+import ../share/measures { Meters }
+import ./account { joined, signed_in }
+import ./main { play }
+import ./spots { add_spot, spot_named }
+import ./today { alder, verdict }
+
+test "each saved trip shows its own limit, and brings back its ends and its margin"
+    with scenarios, test_tabs {
+  play(() => {
+    tab = alder().ann.open_tab("/")
+    tab.click("Save this trip")
+    expect tab.is_disabled("Saved")
+    tab.type("From", "Otter Bend, km 30.0")
+    tab.click("More margin")
+    tab.click("Save this trip")
+    expect tab.texts(css(".saved-trips strong")) == ["1.60 m", "1.80 m"]
+
+    tab.visit("/")
+    tab.click(css(".saved-trips li:last-child .plain"))
+    expect verdict(tab)[..2] == ["1.80 m", "Set by Otter Bend (km 30.0)"]
+    tab.click("Forget Mill Ford to Swan Reach, 0.30 m margin")
+    expect tab.texts(css(".saved-trips strong")) == ["1.80 m"]
+  })
+}
+
+test "a saved trip has no limit once one of its ends is off the list" with scenarios, test_tabs {
+  play(() => {
+    river = alder()
+    tab = river.ann.open_tab("/")
+    tab.click("Save this trip")
+    river.officer.send(
+      Server.spots.set_listed(Seen.of(spot_named(river.officer, "Mill Ford")), false)
+    )
+    tab.reload()
+    expect tab.texts(css(".saved-trips strong")) == ["Not known"]
+  })
+}
+
+test "a trip is saved once, between real spots, and twelve are kept" with scenarios {
+  play(() => {
+    (bar, ann) = (add_spot(signed_in("officer"), "Heron Bar", 20), joined("ann"))
+    astray = Route { from: bar, to: "nowhere", margin: 0 }
+    expect ann.send(Server.trips.save(astray)) fails e and e.kind is :not_found
+    for centimeters in [1, 1, 2, 3, 4, 5, 6, 7, 8, 9, 10, 11, 12] {
+      margin = Margin.of(Meters.units(centimeters)) else panic("that's a margin")
+      ann.send(Server.trips.save(Route { from: bar, to: bar, margin }))
+    }
+
+    expect ann.send(Server.trips.mine()).size == 12
+    expect ann.send(Server.trips.save(Route { from: bar, to: bar, margin: 1 })) fails e
+      and e.message == "You can keep 12 trips. Forget one to make room for this."
+  })
+}
+
+test "nobody else can forget a saved trip" with scenarios {
+  play(() => {
+    (officer, ann) = (signed_in("officer"), joined("ann"))
+    bar = add_spot(officer, "Heron Bar", 20)
+    ann.send(Server.trips.save(Route { from: bar, to: bar, margin: 0.30 }))
+    officer.send(Server.trips.forget(ann.send(Server.trips.mine())[0].id))
+    expect ann.send(Server.trips.mine()).size == 1
+  })
+}
+
+test "nobody else can tell which trips a skipper has saved, not even an officer" with scenarios {
+  set_time_limit(5m)
+  two_worlds.run(play, worlds => {
+    (officer, ann, bo) = (signed_in("officer"), joined("ann"), joined("bo"))
+    (bar, ford) = (add_spot(officer, "Heron Bar", 20), add_spot(officer, "Mill Ford", 10))
+    _ = worlds.secretly_either(
+      owner: ann,
+      outsiders: [bo, copy officer, anonymous()],
+      () => ann.post_call(Server.trips.save(Route { from: bar, to: ford, margin: 0.30 })),
+      () => ann.post_call(Server.trips.save(Route { from: ford, to: ford, margin: 0.50 })),
+    )
+  })
+}
