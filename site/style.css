@@ -23,7 +23,8 @@
 .field-row > button { margin-top: 1.6rem }
 .field-row > .form-error { flex-basis: 100% }
 
-.missing-level {
+/* Why no depths can be shown. */
+.no-depths {
   display: flex;
   flex-wrap: wrap;
   align-items: center;
@@ -33,7 +34,8 @@
   border-radius: var(--radius);
   background: var(--warning-soft);
 }
-.missing-level strong { color: var(--warning) }
+.no-depths strong { color: var(--warning) }
+.no-depths p { margin: 0 }
 
 .row-link:has(+ .badge) { margin-inline-end: .5rem }
 

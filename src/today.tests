@@ -1,5 +1,5 @@
 import calls { Edit, Seen }
-import test_tabs { BrowserTab, becomes_true, css }
+import test_tabs { BrowserTab, becomes_true, css, wait }
 import server/scenarios { TestClient, anonymous, kill, move_clock, start }
 import ./account { joined, signed_in }
 import ./discards { discard_as }
@@ -120,6 +120,25 @@ test "next morning there's no limit until the level is in, and an old report has
     expect becomes_true(5s, () => verdict(cabin) == ["Not known", run_out])
     cabin.type("To", "Otter Bend, km 30.0")
     expect verdict(cabin)[0] == "1.75 m"
+  })
+}
+
+test "a screen with no signal drops its limit at the river's midnight" with scenarios, test_tabs {
+  play(() => {
+    river = alder()
+    describe_river(river.officer, "Pacific/Kiritimati")  // It's 23:00 there.
+    tab = river.ann.open_tab("/")
+    tab.set_network(:offline)
+    tab.type("To", "Otter Bend, km 30.0")
+    wait(58m)
+    expect verdict(tab)[0] == "1.60 m"
+    wait(3m)
+    expect tab.is_visible("A new day has begun, and this screen hasn't had today's depths.")
+    expect not tab.screen().contains("1.60")
+
+    enter_level(river.officer, days_ago(-1), 1.10)
+    tab.set_network(:ok)
+    expect becomes_true(1m, () => verdict(tab).first() == "1.50 m")
   })
 }
 

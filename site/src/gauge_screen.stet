@@ -26,7 +26,7 @@ view GaugeScreen() at "/gauge" in Shell {
 
 // An officer can put it right on the spot.
 pub view MissingLevel(gauge: Gauge, is_officer: Bool) {
-  <div class="missing-level">
+  <div class="no-depths">
     <div>
       <strong>"Today's level hasn't been entered."</strong>
       <p>"Until it is, no depth or limit can be given."</p>

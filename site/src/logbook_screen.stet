@@ -2,10 +2,10 @@
 import icons { Icon }
 import ../../share/month { month_days }
 import ../../src/logbook
-import ./layout { Shell }
 import ./report_table { ReportTable }
+import ./until_midnight { UntilMidnight }
 
-view LogbookScreen() at "/reports" in Shell {
+view LogbookScreen() at "/reports" in UntilMidnight {
   live entries = await Server.logbook.last_month()
 
   <title>"Reports"</title>

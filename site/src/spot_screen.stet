@@ -6,11 +6,11 @@ import ../../share/month { month_days }
 import ../../src/account
 import ../../src/logbook { SpotLog }
 import ./discard_dialogs { DredgingDialog, counting }
-import ./layout { Shell }
 import ./report_table { ReportTable }
+import ./until_midnight { UntilMidnight }
 import ./working { Working }
 
-view SpotScreen(id: Text) at "/spots/{id}" in Shell {
+view SpotScreen(id: Text) at "/spots/{id}" in UntilMidnight {
   live log = await Server.logbook.at_spot(id)
   live is_officer = await Server.account.is_officer()
   live spot = @log.spot.details

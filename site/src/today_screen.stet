@@ -10,11 +10,11 @@ import ../../src/levels { Gauge }
 import ../../src/today
 import ../../src/trips { Route }
 import ./gauge_screen { MissingLevel }
-import ./layout { Shell }
 import ./profile_chart { ProfileChart }
 import ./saved_trips { SaveButton, SavedTrips }
 import ./spot_table { SpotTable }
 import ./trip_form { TripForm }
+import ./until_midnight { UntilMidnight }
 import ./verdict { Verdict }
 
 // The trip is kept in the address, so it can be bookmarked or sent to someone. `from` and `to` are
@@ -23,7 +23,7 @@ view TodayScreen(
   edit from: Text? = none,
   edit to: Text? = none,
   edit margin: Text = "0.30",
-) at "/" in Shell {
+) at "/" in UntilMidnight {
   live estimate = await Server.today.estimate()
   live gauge = await Server.levels.last_month()
   live is_officer = await Server.account.is_officer()

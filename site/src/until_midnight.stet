@@ -1,0 +1,28 @@
+// A barge often has no signal. A screen that was left open overnight would then go on showing
+// yesterday's depths as today's, so the screens that show depths are drawn inside this layout.
+import ../../src/today
+import ./layout { Shell }
+
+pub view UntilMidnight(children: view()) in Shell {
+  live ends_at = await Server.today.ends_at()
+  var now = Clock.now()
+
+  // This looks at the clock, since one long sleep would stand still while the device does.
+  task follow_clock {
+    loop {
+      await sleep(5s)
+      @now = Clock.now()
+    }
+  }
+
+  if @now < @ends_at {
+    children()
+  } else {
+    <div class="no-depths" role="alert">
+      <div>
+        <strong>"A new day has begun, and this screen hasn't had today's depths."</strong>
+        <p>"They'll appear once you have a signal. If you have one, check this device's clock."</p>
+      </div>
+    </div>
+  }
+}
