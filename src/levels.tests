@@ -39,6 +39,26 @@ test "an officer enters today's level, and everyone sees its rise or fall"
   })
 }
 
+test "the chart puts each level at its day and its height, and breaks at a missing day"
+    with scenarios, test_tabs {
+  play(() => {
+    officer = signed_in("officer")
+    enter_level(officer, days_ago(30), 2.00)
+    enter_level(officer, days_ago(1), 1.25)
+    enter_level(officer, days_ago(0), 1.00)
+    tab = officer.open_tab("/gauge")
+    expect tab.texts(css(".tick")) == ["1.00 m", "1.25 m", "1.50 m", "1.75 m", "2.00 m"]
+    expect tab.count(css(".plot line")) == 1
+    line = ["x1", "y1", "x2", "y2"].map(name => tab.attribute(css(".plot line"), name) else "")
+    expect line == ["29", "75", "30", "100"]
+
+    (plot, oldest) =
+      (tab.bounding_box(css(".plot")), tab.bounding_box(css("[data-tip='Jan 30: 2.00 m']")))
+    expect (oldest.x + oldest.width / 2.0 - plot.x).abs() < 1.0
+    expect (oldest.y + oldest.height / 2.0 - plot.y).abs() < 1.0
+  })
+}
+
 test "a level in centimeters is refused, and a large jump has to be confirmed"
     with scenarios, test_tabs {
   play(() => {

@@ -126,13 +126,14 @@ test "next morning there's no limit until the level is in, and an old report has
 test "a screen with no signal drops its limit at the river's midnight" with scenarios, test_tabs {
   play(() => {
     river = alder()
-    describe_river(river.officer, "Pacific/Kiritimati")  // It's 23:00 there.
+    describe_river(river.officer, "Pacific/Kiritimati")
+    move_clock(58m)  // It's now 23:58 there.
     tab = river.ann.open_tab("/")
     tab.set_network(:offline)
     tab.type("To", "Otter Bend, km 30.0")
-    wait(58m)
+    wait(1m)
     expect verdict(tab)[0] == "1.60 m"
-    wait(3m)
+    wait(70s)
     expect tab.is_visible("A new day has begun, and this screen hasn't had today's depths.")
     expect not tab.screen().contains("1.60")
 

@@ -8,6 +8,7 @@ import ../../share/measures { meters, signed_meters }
 import ../../src/account
 import ../../src/levels { Gauge, GaugeDay }
 import ./layout { Shell }
+import ./level_chart { LevelChart }
 import ./level_form { LevelForm }
 
 view GaugeScreen() at "/gauge" in Shell {
@@ -21,6 +22,7 @@ view GaugeScreen() at "/gauge" in Shell {
     <p>"The daily level, from which every depth is worked out."</p>
   </hgroup>
   if @today.level is none { <MissingLevel gauge={@gauge} is_officer={@is_officer}/> }
+  <LevelChart days={@gauge.days}/>
   <LevelTable gauge={@gauge} is_officer={@is_officer}/>
 }
 
