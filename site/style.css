@@ -17,6 +17,9 @@
 /* The frame */
 .me { display: flex; align-items: center; gap: .5rem; color: inherit; text-decoration: none }
 
+form > p, dialog .row > h2 { margin-block: 0 }
+td > button + button { margin-inline-start: .375rem }
+
 /* A short form whose fields and button share a line where there's room. */
 .field-row { display: flex; flex-flow: row wrap; align-items: start; gap: .75rem; max-width: none }
 .field-row > div { flex: 1 1 9rem }
@@ -89,8 +92,9 @@
 .spot-today > * { flex: 1 1 18rem; max-width: 30rem }
 
 /* Reporting a depth */
-.report { display: flex; flex-wrap: wrap; align-items: start; gap: 1.5rem 3rem }
+.report { margin-top: 1.5rem; display: flex; flex-wrap: wrap; align-items: start; gap: 1.5rem 3rem }
 .report > form { flex: 3 1 22rem; max-width: 36rem }
+.report > aside > p { margin: 0 }
 .report > aside { flex: 2 1 16rem; max-width: 24rem }
 .report .hint { justify-self: start; align-self: start; margin-top: -.5rem }
 
@@ -114,6 +118,7 @@
   background: linear-gradient(#11699b, var(--deep));
 }
 .pitch { display: grid; gap: .75rem; max-width: 26rem; color: white }
+.pitch > * { margin: 0 }
 .pitch svg { width: 3rem; height: 3rem }
 .pitch h1 { font-size: 2.25rem; line-height: 1.1 }
 .pitch p { font-size: 1.125rem; color: #d6ecf8 }

@@ -1,4 +1,5 @@
 // The last month's levels, which an officer enters and corrects here.
+import icons { Icon }
 import locale
 import time
 import extra/data_table
@@ -50,7 +51,7 @@ view LevelTable(gauge: Gauge, is_officer: Bool) {
   live table = data_table.table(gauge.days, entry => "{entry.day}", @columns, is_paged: false)
   var edited_day: time.Date? = none
 
-  <data_table.Table table={@table} label="Daily levels" cards={false}>
+  <data_table.Table table={@table} label="Daily levels">
     view cell(entry, field) {
       date = locale.date(entry.day, :month_and_day)
       match field {
@@ -60,7 +61,7 @@ view LevelTable(gauge: Gauge, is_officer: Bool) {
         "entered_by" => "{entry.entered_by}"
         else => {
           verb = if entry.level is none { "Enter" } else { "Correct" }
-          <button class="ghost small" aria-label="{verb} {date}" on.click={@edited_day = entry.day}>
+          <button class="small" aria-label="{verb} {date}" on.click={@edited_day = entry.day}>
             {verb}
           </button>
         }
@@ -75,12 +76,22 @@ view LevelTable(gauge: Gauge, is_officer: Bool) {
 view LevelDialog(gauge: Gauge, entry: GaugeDay, on.close) {
   <dialog.Dialog aria-label="The day's level" on.close={on.close()}>
     <div class="stack">
-      <h2>{gauge.name}</h2>
-      <LevelForm gauge={gauge} entry={entry} key={entry.day} on.saved={on.close()}/>
+      <div class="row">
+        <h2>{gauge.name}</h2>
+        <button class="ghost icon end" aria-label="Close" on.click={on.close()}>
+          <Icon name={icons.x}/>
+        </button>
+      </div>
+      <LevelForm
+        gauge={gauge}
+        entry={entry}
+        key={entry.day}
+        is_focused={true}
+        on.saved={on.close()}
+      />
       if entry.level is not none {
         <p class="muted">"To take this level back, clear it and save."</p>
       }
-      <button class="ghost" on.click={on.close()}>"Cancel"</button>
     </div>
   </dialog.Dialog>
 }

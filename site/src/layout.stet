@@ -38,18 +38,14 @@ pub view Shell(children: view()) in Layout {
     <header>
       <a class="brand" href="/"><Icon name={icons.ship}/>"Shallowest Point"</a>
       <nav>
-        <a href="/" aria-current={current_if("")}><Icon name={icons.route}/>"Today"</a>
-        <a href="/reports" aria-current={current_if("reports")}>
+        <NavLink href="/" sections={["", "spots"]}><Icon name={icons.route}/>"Today"</NavLink>
+        <NavLink href="/reports" sections={["reports", "report"]}>
           <Icon name={icons.notebook_pen}/>"Reports"
-        </a>
-        <a href="/gauge" aria-current={current_if("gauge")}><Icon name={icons.ruler}/>"Gauge"</a>
+        </NavLink>
+        <NavLink href="/gauge" sections={["gauge"]}><Icon name={icons.ruler}/>"Gauge"</NavLink>
         if @is_officer {
-          <a href="/river" aria-current={current_if("river")}>
-            <Icon name={icons.map_pin}/>"River"
-          </a>
-          <a href="/people" aria-current={current_if("people")}>
-            <Icon name={icons.users}/>"People"
-          </a>
+          <NavLink href="/river" sections={["river"]}><Icon name={icons.map_pin}/>"River"</NavLink>
+          <NavLink href="/people" sections={["people"]}><Icon name={icons.users}/>"People"</NavLink>
         }
       </nav>
       <div class="row">
@@ -64,8 +60,12 @@ pub view Shell(children: view()) in Layout {
   </div>
 }
 
-fn current_if(section: Str) -> Literal? {
-  if (router.segments().first() else "") == section { "page" } else { none }
+// `sections` has the first segment of each address that the link stands for.
+view NavLink(sections: [Str], children: view(), ...a) {
+  is_current = sections.has(router.segments().first() else "")
+  <a aria-current={if is_current { "page" }} ...>
+    children()
+  </a>
 }
 
 // An input and its label. If what's typed is refused, Stet puts the reason after the label, inside

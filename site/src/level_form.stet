@@ -11,7 +11,7 @@ import ./layout { Field }
 // A slip of one digit would move every depth on the river, so a larger jump has to be confirmed.
 const usual_jump: Meters = 0.50
 
-pub view LevelForm(gauge: Gauge, entry: GaugeDay, on.saved) {
+pub view LevelForm(gauge: Gauge, entry: GaugeDay, is_focused: Bool = false, on.saved) {
   var draft = Draft.of(entry.level)
 
   <form
@@ -32,6 +32,7 @@ pub view LevelForm(gauge: Gauge, entry: GaugeDay, on.saved) {
       value={edit @draft}
       required={entry.level is none}
       autocomplete="off"
+      autofocus={is_focused}
     />
     <button class="primary">"Save level"</button>
   </form>

@@ -67,7 +67,7 @@ view PersonButtons(person: Person) {
   live verb = if person.is_disabled { "Enable" } else { "Disable" }
 
   <button
-    class="ghost small"
+    class="small"
     aria-label="Make {person.email} {@other_role.name}"
     on.click={
       role = @other_role
@@ -80,7 +80,7 @@ view PersonButtons(person: Person) {
     "Make {@other_role.name}"
   </button>
   <button
-    class="ghost small"
+    class="small"
     aria-label="{@verb} {person.email}"
     on.click={await Server.people.set_disabled(person.id, not person.is_disabled)}
   >
@@ -88,7 +88,7 @@ view PersonButtons(person: Person) {
   </button>
   if person.is_invited {
     <button
-      class="ghost small"
+      class="small"
       aria-label="Delete {person.email}"
       on.click={await Server.people.withdraw(person.id)}
     >

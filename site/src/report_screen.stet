@@ -108,7 +108,7 @@ view Preview(depth: Depth?, gauge: Level?, level: Level?) {
         gauge={then}
         level={now}
       />
-      else => <p class="muted">"Enter a depth and a level to see the depth there today."</p>
+      else => <p>"Enter a depth and a level to see the depth there today."</p>
     }
     <p class="muted">
       "A report counts for {month.month_days} days. The shallowest one at a spot is the one that skippers load by."

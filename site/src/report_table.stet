@@ -40,13 +40,13 @@ view Buttons(entry: Entry, on.discard) {
 
   if entry.may_discard and entry.standing is not :too_old {
     verb = if entry.is_own { "Withdraw" } else { "Discard" }
-    <button class="ghost small" aria-label="{verb} {summary(entry)}" on.click={on.discard()}>
+    <button class="small" aria-label="{verb} {summary(entry)}" on.click={on.discard()}>
       {verb}
     </button>
   }
   if entry.may_restore {
     <button
-      class="ghost small"
+      class="small"
       aria-label="Restore {summary(entry)}"
       on.click={
         await Server.discards.restore(entry.id, @decision.seen)

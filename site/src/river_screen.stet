@@ -1,6 +1,5 @@
 // Where an officer describes the river and lists its spots. A skipper gets the error page.
 import calls
-import icons { Icon }
 import extra/data_table { actions_column, column }
 import widgets/dialog
 import widgets/toasts
@@ -21,6 +20,9 @@ view RiverScreen() at "/river" in Shell {
     <p>"Every level is read at one gauge. Each day begins at midnight in the river's time zone."</p>
   </hgroup>
   <RiverForm saved={@details}/>
+  <p class="muted">
+    "Renaming the gauge doesn't convert any reading. If you move to another gauge, discard the reports that were made against this one."
+  </p>
   <section>
     <hgroup>
       <h2>"Shallow spots"</h2>
@@ -47,7 +49,7 @@ view ListedSpots(listed: List<Spot>) {
     column("details.name", "Spot", sortable: false),
     column("details.km", "Kilometer", sortable: false),
     column("details.note", "Note", sortable: false, cell_class: "wrap"),
-    actions_column("Changes", width: 190),
+    actions_column("Changes", width: 160),
   ]
   live table = data_table.table(listed, spot => spot.id, @columns, is_paged: false)
 
@@ -66,12 +68,9 @@ view SpotButtons(spot: Spot) {
   live name = spot.details.name
   var is_editing = false
 
-  <button class="ghost small" aria-label="Edit {@name}" on.click={@is_editing = true}>
-    <Icon name={icons.pencil}/>
-    "Edit"
-  </button>
+  <button class="small" aria-label="Edit {@name}" on.click={@is_editing = true}>"Edit"</button>
   <button
-    class="ghost small"
+    class="small"
     aria-label="Take {@name} off the list"
     on.click={
       question = "Take {@name} off the list?"

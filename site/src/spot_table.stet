@@ -12,7 +12,7 @@ pub view SpotTable(spots: List<SpotDepth>, today: time.Date, trip: Trip?, limit:
     column("km", "Kilometer", cell_class: "wide-only"),
     column("depth", "Depth today"),
     column("under_keel", "Under your keel", numeric: true, has_data: false),
-    column("measured_on", "Shallowest report"),
+    column("measured_on", "Measured"),
     column("report_count", "Reports", cell_class: "wide-only"),
   ]
   live table = data_table.table(spots, spot => spot.id, @columns, is_paged: false)
