@@ -1,6 +1,7 @@
 import calls { Edit, Seen }
 import test_tabs { BrowserTab, becomes_true, css, wait }
 import server/scenarios { TestClient, anonymous, kill, move_clock, start }
+import ../share/measures { Kilometer, RiverKilometer }
 import ./account { joined, signed_in }
 import ./discards { discard_as }
 import ./levels { days_ago, enter_level }
@@ -205,5 +206,35 @@ test "the bed, the keel and the margin are drawn to the axis" with scenarios, te
     expect tab.attribute(css(".sets-limit line.keel"), "y1") == "40"
     expect tab.attribute(css(".sets-limit .margin-band"), "height") == "7.5"
     expect tab.count(css(".barge")) == 1 and tab.count(css(".sets-limit .barge")) == 1
+  })
+}
+
+test "on a long river the limiting spot is in view, and no screen is too wide for a phone"
+    with scenarios, test_tabs {
+  play(() => {
+    river = alder()
+    for number in 1..=25 {
+      km = RiverKilometer.of(Kilometer(100 + number)) else panic("that's on the river")
+      spot_id = add_spot(river.officer, "Shoal {number}", km)
+      _ = add_report(river.bo, spot_id, if number == 20 { 1.50 } else { 2.50 }, gauge: 1.20)
+    }
+
+    tab = river.officer.open_tab("/")
+    (frame, limiting) = (tab.bounding_box(css(".profile ol")), tab.bounding_box(css(".sets-limit")))
+    expect frame.x <= limiting.x and limiting.x + limiting.width <= frame.x + frame.width
+
+    tab.resize(360, 740)
+    for address in [
+      "/",
+      "/spots/{river.bar}",
+      "/reports",
+      "/report",
+      "/gauge",
+      "/river",
+      "/people",
+    ] {
+      tab.visit(address)
+      expect not tab.overflows_horizontally(css("html"))
+    }
   })
 }

@@ -2,7 +2,7 @@
 .profile { --height: 15rem; --sky: 2rem; display: grid; gap: .5rem; margin: 0 0 1.5rem }
 .drawing { display: flex; min-width: 0; isolation: isolate }
 ol { display: flex; flex: 1; margin: 0; padding: var(--sky) 0 0; list-style: none; overflow-x: auto }
-li { flex: 1 0 5.5rem; min-width: 0 }
+li { flex: 1 0 88px; min-width: 0 }
 a { display: flex; flex-direction: column-reverse; color: inherit; text-decoration: none; outline-offset: -2px }
 a:hover strong { text-decoration: underline }
 

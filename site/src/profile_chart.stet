@@ -11,9 +11,23 @@ import ./scale { Scale }
 // Nobody has measured the bed between two spots, so it's sketched this far below the deeper one.
 const pool: Meters = 0.35
 
+// The width of a spot when there are too many to fit, as in the style sheet.
+const stretch_pixels = 88
+
 pub view ProfileChart(spots: List<SpotDepth>, trip: Trip?, limit: Limit?) {
   live deepest: Meters = spots.filter_map(spot => spot.depth).max() else 2
   live axis = scale.covering(0, max(@deepest, 0) + pool * 2)
+  live focus = spots.find_where(spot => limit?.is_set_by(spot.id) == true)
+    else spots.find_where(spot => trip?.passes(spot.km) == true)
+    else 0
+
+  // A long river scrolls sideways, which mustn't hide the spot that matters.
+  task show_focus {
+    restart on @focus
+
+    await next_draw()
+    Window.scroll("stretches", max(0, @focus - 3) * stretch_pixels, 0)
+  }
 
   <figure class="profile">
     <div class="drawing">
@@ -22,7 +36,7 @@ pub view ProfileChart(spots: List<SpotDepth>, trip: Trip?, limit: Limit?) {
           <span style.--at="{@axis.percent(tick)}%">{meters(tick)}</span>
         }
       </div>
-      <ol aria-label="Depths along the river">
+      <ol id="stretches" aria-label="Depths along the river">
         for i, spot in spots {
           neighbors = (depth_at(spots, i - 1), depth_at(spots, i + 1))
           <Stretch spot={spot} neighbors={neighbors} axis={@axis} trip={trip} limit={limit}/>
