@@ -77,6 +77,19 @@ test "a level in centimeters is refused, and a large jump has to be confirmed"
   })
 }
 
+test "a large fall has to be confirmed too, and saying no saves nothing" with scenarios, test_tabs {
+  play(() => {
+    officer = signed_in("officer")
+    enter_level(officer, days_ago(1), 1.40)
+    tab = officer.open_tab("/gauge")
+    tab.type("Level on Mar 1 (m)", "0.14")
+    tab.click("Save level")
+    expect tab.is_visible("Is the level really 0.14 m?")
+    tab.click("Cancel")
+    expect todays_level(officer) is none and tab.value("Level on Mar 1 (m)") == "0.14"
+  })
+}
+
 test "an officer whose language has a decimal comma may type one" with scenarios, test_tabs {
   play(() => {
     officer = signed_in("officer")

@@ -1,10 +1,11 @@
 import tasks
 import test_tabs { css }
-import server/scenarios { TestClient, anonymous, kill, power_loss, start }
+import server/scenarios { TestClient, anonymous, kill, move_clock, power_loss, start }
 import ./account { joined, signed_in }
 import ./levels { days_ago, enter_level }
 import ./logbook
 import ./main { play }
+import ./river { describe_river }
 import ./spots { add_spot, spot_named }
 
 // Reports a depth that was measured `age` days ago, and returns its id.
@@ -43,6 +44,23 @@ test "a depth is refused for tomorrow, or if it's too old to count" with scenari
       and e.message == "A depth that's over 30 days old no longer counts."
     _ = add_report(ann, bar, 2, gauge: 1, age: 30)
     expect log_of(ann).size == 1
+  })
+}
+
+test "reports go by the river's day, even while it's still yesterday in UTC" with scenarios {
+  play(() => {
+    (officer, ann) = (signed_in("officer"), joined("ann"))
+    describe_river(officer, "Pacific/Kiritimati")
+    bar = add_spot(officer, "Heron Bar", 20)
+    _ = add_report(ann, bar, 1, gauge: 1, age: 30)
+    enter_level(officer, days_ago(0), 1.50)
+    move_clock(2h)  // It's now 01:00 on 2 March there.
+
+    enter_level(officer, days_ago(-1), 1.20)
+    _ = add_report(ann, bar, 2, gauge: 1, age: -1)
+    expect log_of(ann).map(entry => entry.depth_today) == [some(2.20)]
+    expect ann.send(Server.logbook.at_spot(bar)).entries.map(entry => entry.standing)
+      == [:governs, :too_old]
   })
 }
 

@@ -67,9 +67,25 @@ test "a margin that takes all the water, or that makes no sense, gives no draft"
   play(() => {
     tab = alder().ann.open_tab("/")
     tab.type(margin_field, "1.90")
-    expect verdict(tab)[..2] == ["Impassable", "Set by Heron Bar (km 20.0)"]
+    expect verdict(tab) == [
+      "Impassable",
+      "Set by Heron Bar (km 20.0)",
+      "Your margin of 1.90 m takes all of its 1.90 m of water.",
+    ]
     tab.type(margin_field, each("30", "-0.2", ""))
     expect verdict(tab) == ["Enter a margin in meters, from 0 to 5."]
+  })
+}
+
+test "a spot that has dried out makes the trip impassable, with any margin"
+    with scenarios, test_tabs {
+  play(() => {
+    river = alder()
+    _ = add_report(river.bo, river.bar, 0.50, gauge: 2.00, age: 25)
+    tab = river.ann.open_tab("/?margin=0")
+    expect verdict(tab)
+      == ["Impassable", "Set by Heron Bar (km 20.0)", "The bed is estimated to be dry there."]
+    expect tab.texts(css(".sets-limit .sounding")) == ["−0.30 m"] and tab.count(css(".barge")) == 0
   })
 }
 
@@ -119,12 +135,14 @@ test "next morning there's no limit until the level is in, and an old report has
     office.type("Level on Mar 2 (m)", "1.35")
     office.click("Save level")
     expect becomes_true(5s, () => verdict(cabin) == ["Not known", run_out])
+    expect cabin.is_visible("Stonebridge 1.35 m, up 0.15 m since yesterday")
     cabin.type("To", "Otter Bend, km 30.0")
     expect verdict(cabin)[0] == "1.75 m"
   })
 }
 
 test "a screen with no signal drops its limit at the river's midnight" with scenarios, test_tabs {
+  set_time_limit(2m)
   play(() => {
     river = alder()
     describe_river(river.officer, "Pacific/Kiritimati")
@@ -205,7 +223,9 @@ test "the bed, the keel and the margin are drawn to the axis" with scenarios, te
     // Of the axis's 4 m, a draft of 1.60 m is 40%, and a margin of 0.30 m is 7.5%.
     expect tab.attribute(css(".sets-limit line.keel"), "y1") == "40"
     expect tab.attribute(css(".sets-limit .margin-band"), "height") == "7.5"
-    expect tab.count(css(".barge")) == 1 and tab.count(css(".sets-limit .barge")) == 1
+    expect tab.count(css(".barge")) == 1
+    hull = tab.bounding_box(css(".sets-limit .barge path:last-child"))
+    expect ((hull.y + hull.height - water.y) / water.height * 4.0 - 1.60).abs() < 0.03
   })
 }
 
