@@ -50,15 +50,44 @@ td > button + button { margin-inline-start: .375rem }
 .reading { margin-inline-start: 1rem; color: inherit }
 .reading strong { color: var(--foreground) }
 .planner { display: grid; grid-template-columns: 3fr 2fr; gap: 1rem 2rem }
-.trip-form { display: grid; grid-template-columns: 1fr auto 1fr; align-items: end; align-content: start; gap: 1rem .5rem }
+.trip-form {
+  display: grid;
+  grid-template-columns: 1fr auto 1fr;
+  align-items: end;
+  align-content: start;
+  gap: 1rem .5rem;
+}
 .trip-form select { width: 100%; min-width: 0 }
 .margin { grid-column: 1 / -1; display: flex; flex-wrap: wrap; align-items: end; gap: .5rem }
 .margin > .ghost { margin-inline-start: auto }
 
-.saved-trips { display: grid; grid-template-columns: repeat(auto-fill, minmax(min(20rem, 100%), 1fr)); gap: .5rem; padding: 0; list-style: none }
-.saved-trips li { display: flex; align-items: center; margin: 0; padding-inline-end: .25rem; border: 1px solid var(--border); border-radius: var(--radius); background: var(--card) }
+.saved-trips {
+  display: grid;
+  grid-template-columns: repeat(auto-fill, minmax(min(20rem, 100%), 1fr));
+  gap: .5rem;
+  padding: 0;
+  list-style: none;
+}
+.saved-trips li {
+  display: flex;
+  align-items: center;
+  margin: 0;
+  padding-inline-end: .25rem;
+  border: 1px solid var(--border);
+  border-radius: var(--radius);
+  background: var(--card);
+}
 .saved-trips li:has([aria-pressed=true]) { border-color: var(--ring); background: var(--selected) }
-.saved-trips .plain { display: flex; flex: 1; align-items: center; justify-content: space-between; gap: .75rem; padding: .5rem .25rem .5rem .75rem; background: none; text-align: start }
+.saved-trips .plain {
+  display: flex;
+  flex: 1;
+  align-items: center;
+  justify-content: space-between;
+  gap: .75rem;
+  padding: .5rem .25rem .5rem .75rem;
+  background: none;
+  text-align: start;
+}
 .saved-trips strong { font-size: 1.1rem; white-space: nowrap }
 
 .verdict {
@@ -84,7 +113,12 @@ td > button + button { margin-inline-start: .375rem }
   .planner { grid-template-columns: 1fr }
   .trip-form { grid-template-columns: 1fr auto; row-gap: .75rem }
   .trip-form > label { grid-column: 1 }
-  .trip-form > button { grid-area: 1 / 2 / 3; align-self: center; margin-top: 1.5rem; rotate: 90deg }
+  .trip-form > button {
+    grid-area: 1 / 2 / 3;
+    align-self: center;
+    margin-top: 1.5rem;
+    rotate: 90deg;
+  }
 }
 
 /* One spot */

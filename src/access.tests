@@ -55,7 +55,7 @@ fn set_up_users(name: Str) -> Customer {
   (skipper, signed_out, officer) = (joined(name), joined("old-{name}"), signed_in("officer"))
   expect signed_out.post("/_calls/sign_out", "").status() == 204
   (leaver, leaver_id) = invited("left-{name}", :officer)
-  spot_id = add_spot(officer, "Bar {name.size}", if name == access_test.names[0] { 10 } else { 20 })
+  spot_id = add_spot(officer, "Bar", if name == access_test.names[0] { 10 } else { 20 })
   (_, withdrawn) =
     (add_report(skipper, spot_id, 2, gauge: 1), add_report(skipper, spot_id, 3, gauge: 1))
   discard_as(skipper, [withdrawn])

@@ -4,7 +4,7 @@ import locale
 import ../../share/limits
 import ../../share/limits { Trip }
 import ../../share/measures { Margin, meters }
-import ../../share/profile { Profile, SpotDepth }
+import ../../share/profile { SpotDepth }
 import ../../src/account
 import ../../src/levels { Gauge }
 import ../../src/today
