@@ -27,3 +27,19 @@
 - A trip's limit is the depth at its shallowest spot, less the skipper's margin.
 - A barge that's loaded to the limit keeps its whole margin over every report that counts on its trip.
 - No limit is given if today's level is missing, or if a spot on the trip has no report that counts. Yesterday's level never stands in for today's.
+
+## Other rules that a user would notice
+- One server is for one river, with one gauge. Renaming the gauge converts no readings.
+- "Today" is the day in the river's time zone, which is UTC until an officer sets it.
+- Lengths are in meters, to the centimeter. A depth is from 0 to 30, a level from −20 to 30 and a margin from 0 to 5, which catches most entries in centimeters. The margin starts at 0.30.
+- If spots tie as a trip's shallowest, all are named. If reports tie at a spot, the newest governs.
+- A depth today may be below zero, which means that the spot is dry.
+- A report that's already over 30 days old is refused, and so is one for a spot that's off the list.
+- A report is adjusted by the level that its skipper gave. If that's over 0.30 m from the officer's for the day, the form and the log point it out.
+- An officer can enter, correct or take back a past day's level. The page asks before saving one that's over 0.50 m from the last.
+- An officer has to give a reason for discarding someone else's report, and everyone can read it. If two people discard the same report, the first one's name and reason stand.
+- A spot is never deleted. One that's off the list limits no trip, and a trip that ends there gets no draft. Its reports count again if it's put back.
+- Disabling an account doesn't discard its reports.
+- The log shows the last 30 days, and a spot's screen the last 90.
+- A skipper can save 12 trips.
+- A screen with no signal goes on working from the depths that it last had, until the river's midnight by the device's clock.
