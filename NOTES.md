@@ -42,4 +42,4 @@
 - Disabling an account doesn't discard its reports.
 - The log shows the last 30 days, and a spot's screen the last 90.
 - A skipper can save 12 trips.
-- A screen with no signal goes on working from the depths that it last had, until the river's midnight by the device's clock.
+- A screen with no signal goes on working from the depths that it last had, until the river's midnight by the device's clock. After that it shows no depth as today's, even by Back, and the form for a report keeps what was typed.

@@ -10,7 +10,7 @@ import ./spots { add_spot }
 import ./today { Alder, alder, verdict }
 
 fn entry_for(user: TestClient, id: Str) -> logbook.Entry {
-  copy (user.send(Server.logbook.last_month()).first_where(it => it.id == id)
+  copy (user.send(Server.logbook.last_month()).entries.first_where(it => it.id == id)
     else panic("not logged"))
 }
 

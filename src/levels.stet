@@ -17,13 +17,17 @@ pub data GaugeDay {
 
 pub GaugeDay is fields.Fields
 
-// `days` is the last month, with today first.
-pub data Gauge { name: Text, days: List<GaugeDay> }
+// `days` is the last month, with today first, and `ends_at` is when today ends.
+pub data Gauge { name: Text, days: List<GaugeDay>, ends_at: Moment }
 
 export query last_month(_: User, db: State, now: Now) -> Gauge {
   today = db.river.day_at(now)
   days = month.first_day(today).through(today).reversed()
-  Gauge { name: db.river.gauge, days: days.map(day => gauge_day(db, day)) }
+  Gauge {
+    name: db.river.gauge,
+    days: days.map(day => gauge_day(db, day)),
+    ends_at: db.river.end_of(today),
+  }
 }
 
 fn gauge_day(db: State, day: time.Date) -> GaugeDay {

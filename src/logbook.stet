@@ -36,17 +36,29 @@ pub data Entry {
 pub Discard is fields.Fields
 pub Entry is fields.Fields
 
+// `ends_at` is the end of the day that the entries were worked out for.
+pub data RiverLog { entries: List<Entry>, ends_at: Moment }
+
 // `level` is today's, and `days` is how far back the entries go.
-pub data SpotLog { spot: spots.Spot, level: Level?, days: Int, entries: List<Entry> }
+pub data SpotLog {
+  spot: spots.Spot,
+  level: Level?,
+  days: Int,
+  entries: List<Entry>,
+  ends_at: Moment,
+}
 
 // Reports that no longer count still show how a spot has been silting up.
 const spot_log_days = 90
 
 // The whole river's reports, newest first.
-export query last_month(user: User, db: State, now: Now) -> List<Entry> {
+export query last_month(user: User, db: State, now: Now) -> RiverLog {
   reading = Reading(db, user, db.river.day_at(now))
   recent = db.reports_since(reading.today.day_number() - month_days)
-  recent.map(((id, report)) => reading.entry(db, id, report))
+  RiverLog {
+    entries: recent.map(((id, report)) => reading.entry(db, id, report)),
+    ends_at: db.river.end_of(reading.today),
+  }
 }
 
 export query at_spot(user: User, db: State, now: Now, spot_id: Text) -> SpotLog {
@@ -59,6 +71,7 @@ export query at_spot(user: User, db: State, now: Now, spot_id: Text) -> SpotLog 
     level: db.level_on(reading.today),
     days: spot_log_days,
     entries: here.map(((id, report)) => reading.entry(db, id, report)),
+    ends_at: db.river.end_of(reading.today),
   }
 }
 

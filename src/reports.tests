@@ -19,7 +19,9 @@ pub fn add_report(
   skipper.send(Server.reports.add(NewReport { spot_id, measured_on: days_ago(age), depth, gauge }))
 }
 
-fn log_of(user: TestClient) -> List<logbook.Entry> { user.send(Server.logbook.last_month()) }
+fn log_of(user: TestClient) -> List<logbook.Entry> {
+  user.send(Server.logbook.last_month()).entries
+}
 
 test "each report is moved by the river's rise or fall since it was measured" with scenarios {
   play(() => {

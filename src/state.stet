@@ -87,6 +87,11 @@ pub fn River.time_zone(self) -> zone.Zone {
 
 pub fn River.day_at(self, moment: Moment) -> time.Date { @time_zone().to_local(moment).date }
 
+// The midnight after which that day's depths mustn't be shown.
+pub fn River.end_of(self, day: time.Date) -> Moment {
+  @time_zone().start_of_day(day.plus_days(1) else panic("today is long before the year 9999"))
+}
+
 pub fn State.level_on(self, day: time.Date) -> Level? { @levels.get(day)?.level }
 
 // The reports that were measured on that day or since, with their ids, newest first.

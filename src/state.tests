@@ -61,6 +61,21 @@ test "the day is the river's own, in summer and in winter" {
   expect "{elbe.day_at(time.parse(moment) else panic("that's a moment"))}" == day
 }
 
+// The clocks go forward in Berlin on 28 March. In Santiago they go back at midnight on 3 April,
+// and skip the midnight that would end 4 September.
+test "a day ends at the river's midnight, even when the clocks change" {
+  (zone_name, day, midnight) = each(
+    ("Europe/Berlin", "2027-03-27", "2027-03-27T23:00:00Z"),
+    ("Europe/Berlin", "2027-03-28", "2027-03-28T22:00:00Z"),
+    ("America/Santiago", "2027-04-03", "2027-04-04T04:00:00Z"),
+    ("America/Santiago", "2027-09-04", "2027-09-05T04:00:00Z"),
+  )
+  river = River { ..State {}.river, zone: ZoneName.of(zone_name) else panic("that's a zone") }
+  end = river.end_of(time.Date.parse(day) else panic("that's a date"))
+  expect time.parse(midnight) == end
+  expect "{river.day_at(end - 1s)}" == day and "{river.day_at(end)}" > day
+}
+
 test "only an officer can change a level, and not for a day to come" {
   entry = DailyLevel { level: 1.50, officer_id: "olga" }
   expect is_allowed("olga", officer, current => current.levels.put(today, entry))

@@ -5,15 +5,10 @@ import ../share/profile { Profile }
 import ./state { State }
 import ./survey
 
-pub data Today { river: Text, day: time.Date, profile: Profile }
+pub data Today { river: Text, day: time.Date, ends_at: Moment, profile: Profile }
 
 export query estimate(_: User, db: State, now: Now) -> Today {
   day = db.river.day_at(now)
-  Today { river: db.river.name, day, profile: survey.of_river(db, day) }
-}
-
-// The river's next midnight, after which today's depths mustn't be shown.
-export query ends_at(_: User, db: State, now: Now) -> Moment {
-  tomorrow = db.river.day_at(now).plus_days(1) else panic("today is long before the year 9999")
-  db.river.time_zone().start_of_day(tomorrow)
+  profile = survey.of_river(db, day)
+  Today { river: db.river.name, day, ends_at: db.river.end_of(day), profile }
 }

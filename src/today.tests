@@ -141,27 +141,6 @@ test "next morning there's no limit until the level is in, and an old report has
   })
 }
 
-test "a screen with no signal drops its limit at the river's midnight" with scenarios, test_tabs {
-  set_time_limit(2m)
-  play(() => {
-    river = alder()
-    describe_river(river.officer, "Pacific/Kiritimati")
-    move_clock(58m)  // It's now 23:58 there.
-    tab = river.ann.open_tab("/")
-    tab.set_network(:offline)
-    tab.type("To", "Otter Bend, km 30.0")
-    wait(1m)
-    expect verdict(tab)[0] == "1.60 m"
-    wait(70s)
-    expect tab.is_visible("A new day has begun, and this screen hasn't had today's depths.")
-    expect not tab.screen().contains("1.60")
-
-    enter_level(river.officer, days_ago(-1), 1.10)
-    tab.set_network(:ok)
-    expect becomes_true(1m, () => verdict(tab).first() == "1.50 m")
-  })
-}
-
 test "a trip whose end is taken off the list isn't swapped for another" with scenarios, test_tabs {
   play(() => {
     river = alder()
@@ -256,5 +235,107 @@ test "on a long river the limiting spot is in view, and no screen is too wide fo
       tab.visit(address)
       expect not tab.overflows_horizontally(css("html"))
     }
+  })
+}
+
+// ## Midnight
+
+// It's 23:58 on this river, and ten in the morning in UTC.
+fn alder_before_midnight() -> Alder {
+  river = alder()
+  describe_river(river.officer, "Pacific/Kiritimati")
+  move_clock(58m)
+  river
+}
+
+const new_day = "A new day has begun, and this screen hasn't had today's depths."
+
+// Heron Bar has 1.90 m on 1 March, and 1.80 m on the next day if the level is then 1.10 m.
+const screens_with_depths: List<Text> = ["/", "/spots/BAR", "/reports"]
+
+test "a screen with no signal drops its limit at the river's midnight" with scenarios, test_tabs {
+  set_time_limit(2m)
+  play(() => {
+    river = alder_before_midnight()
+    tab = river.ann.open_tab("/")
+    tab.set_network(:offline)
+    tab.type("To", "Otter Bend, km 30.0")
+    wait(1m)
+    expect verdict(tab)[0] == "1.60 m"
+    wait(70s)
+    expect tab.is_visible(new_day)
+    expect not tab.screen().contains("1.60")
+
+    enter_level(river.officer, days_ago(-1), 1.10)
+    tab.set_network(:ok)
+    expect becomes_true(1m, () => verdict(tab).first() == "1.50 m")
+  })
+}
+
+test "every screen with no signal keeps its depths until midnight, and no longer"
+    with scenarios, test_tabs {
+  set_time_limit(2m)
+  address = each(screens_with_depths)
+  play(() => {
+    river = alder_before_midnight()
+    tab = river.ann.open_tab(address.replace("BAR", river.bar))
+    tab.set_network(:offline)
+    wait(1m)
+    expect tab.screen().contains("1.90 m") and not tab.is_visible(new_day)
+    wait(70s)
+    expect tab.is_visible(new_day) and not tab.screen().contains("1.90")
+
+    enter_level(river.officer, days_ago(-1), 1.10)
+    tab.set_network(:ok)
+    expect becomes_true(1m, () => tab.screen().contains("1.80 m"))
+  })
+}
+
+test "going back to a screen after midnight doesn't bring back yesterday's depths"
+    with scenarios, test_tabs {
+  set_time_limit(2m)
+  address = each(screens_with_depths)
+  play(() => {
+    river = alder_before_midnight()
+    tab = river.ann.open_tab(address.replace("BAR", river.bar))
+    tab.click(css("nav a", text: if address == "/" { "Reports" } else { "Today" }))
+    wait(130s)
+    expect not tab.is_visible(new_day)  // With a signal, this screen has moved on by itself.
+
+    tab.set_network(:offline)
+    tab.back()
+    wait(20s)
+    expect tab.is_visible(new_day) and not tab.screen().contains("1.90")
+  })
+}
+
+test "a weak signal that loses one reply doesn't pass yesterday's figures off as today's"
+    with scenarios, test_tabs {
+  set_time_limit(2m)
+  lost = each("today/estimate", "levels/last_month")
+  play(() => {
+    tab = alder_before_midnight().ann.open_tab("/")
+    tab.set_network(:offline)
+    wait(130s)
+    tab.set_network(:lost_reply(1000), only: lost)
+    wait(40s)
+    expect tab.is_visible(new_day)
+    expect not tab.screen().contains("1.60") and not tab.screen().contains("1.20")
+  })
+}
+
+test "at midnight the form for a report drops its sum, and keeps what was typed"
+    with scenarios, test_tabs {
+  set_time_limit(2m)
+  play(() => {
+    river = alder_before_midnight()
+    tab = river.ann.open_tab("/report?spot={river.bar}")
+    tab.set_network(:offline)
+    tab.type("Depth (m)", "2.40")
+    tab.type("Level at Stonebridge at the time (m)", "1.00")
+    expect tab.texts(css(".working dd")) == ["2.40 m", "+0.20 m", "2.60 m"]
+    wait(130s)
+    expect tab.is_visible(new_day) and not tab.screen().contains("2.60")
+    expect tab.value("Depth (m)") == "2.40"
   })
 }

@@ -2,11 +2,12 @@
 import icons { Icon }
 import ../../share/month { month_days }
 import ../../src/logbook
+import ./layout { Shell }
 import ./report_table { ReportTable }
 import ./until_midnight { UntilMidnight }
 
-view LogbookScreen() at "/reports" in UntilMidnight {
-  live entries = await Server.logbook.last_month()
+view LogbookScreen() at "/reports" in Shell {
+  live log = await Server.logbook.last_month()
 
   <title>"Reports"</title>
   <header>
@@ -16,5 +17,7 @@ view LogbookScreen() at "/reports" in UntilMidnight {
     </hgroup>
     <a class="button primary" href="/report"><Icon name={icons.plus}/>"Report a depth"</a>
   </header>
-  <ReportTable entries={@entries} is_one_spot={false}/>
+  <UntilMidnight ends_at={@log.ends_at}>
+    <ReportTable entries={@log.entries} is_one_spot={false}/>
+  </UntilMidnight>
 }

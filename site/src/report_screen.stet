@@ -9,6 +9,7 @@ import ../../src/levels { Gauge, GaugeDay }
 import ../../src/reports { NewReport }
 import ../../src/spots { Spot }
 import ./layout { Field, Shell }
+import ./until_midnight { UntilMidnight }
 import ./working { Working }
 
 // `spot` is the id of the spot to start with.
@@ -79,7 +80,13 @@ view ReportForm(listed: List<Spot>, gauge: Gauge, first_spot: Text?) {
       />
       <footer><button class="primary">"Send report"</button></footer>
     </form>
-    <Preview depth={@draft.depth.value()} gauge={@draft.gauge.value()} level={gauge.days[0].level}/>
+    <UntilMidnight ends_at={gauge.ends_at}>
+      <Preview
+        depth={@draft.depth.value()}
+        gauge={@draft.gauge.value()}
+        level={gauge.days[0].level}
+      />
+    </UntilMidnight>
   </div>
 }
 

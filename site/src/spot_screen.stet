@@ -6,15 +6,15 @@ import ../../share/month { month_days }
 import ../../src/account
 import ../../src/logbook { SpotLog }
 import ./discard_dialogs { DredgingDialog, counting }
+import ./layout { Shell }
 import ./report_table { ReportTable }
 import ./until_midnight { UntilMidnight }
 import ./working { Working }
 
-view SpotScreen(id: Text) at "/spots/{id}" in UntilMidnight {
+view SpotScreen(id: Text) at "/spots/{id}" in Shell {
   live log = await Server.logbook.at_spot(id)
   live is_officer = await Server.account.is_officer()
   live spot = @log.spot.details
-  var is_dredging = false
 
   <title>{@spot.name}</title>
   <header>
@@ -36,18 +36,30 @@ view SpotScreen(id: Text) at "/spots/{id}" in UntilMidnight {
       "An officer has taken this spot off the list, so it limits no trip."
     </p>
   }
-  <DepthToday log={@log}/>
+  <UntilMidnight ends_at={@log.ends_at}>
+    <DepthToday log={@log}/>
+    <SpotReports log={@log} is_officer={@is_officer}/>
+  </UntilMidnight>
+}
+
+view SpotReports(log: SpotLog, is_officer: Bool) {
+  var is_dredging = false
+
   <section>
     <header>
-      <h2>"Reports from the last {@log.days} days"</h2>
-      if @is_officer and not counting(@log.entries).is_empty() {
+      <h2>"Reports from the last {log.days} days"</h2>
+      if is_officer and not counting(log.entries).is_empty() {
         <button on.click={@is_dredging = true}><Icon name={icons.shovel}/>"After dredging"</button>
       }
     </header>
-    <ReportTable entries={@log.entries} is_one_spot={true}/>
+    <ReportTable entries={log.entries} is_one_spot={true}/>
   </section>
   if @is_dredging {
-    <DredgingDialog spot={@spot.name} entries={@log.entries} on.close={@is_dredging = false}/>
+    <DredgingDialog
+      spot={log.spot.details.name}
+      entries={log.entries}
+      on.close={@is_dredging = false}
+    />
   }
 }
 

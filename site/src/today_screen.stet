@@ -7,9 +7,10 @@ import ../../share/measures { Margin, meters }
 import ../../share/profile { SpotDepth }
 import ../../src/account
 import ../../src/levels { Gauge }
-import ../../src/today
-import ../../src/trips { Route }
+import ../../src/today { Today }
+import ../../src/trips { Route, SavedTrip }
 import ./gauge_screen { MissingLevel }
+import ./layout { Shell }
 import ./profile_chart { ProfileChart }
 import ./saved_trips { SaveButton, SavedTrips }
 import ./spot_table { SpotTable }
@@ -23,35 +24,58 @@ view TodayScreen(
   edit from: Text? = none,
   edit to: Text? = none,
   edit margin: Text = "0.30",
-) at "/" in UntilMidnight {
+) at "/" in Shell {
   live estimate = await Server.today.estimate()
   live gauge = await Server.levels.last_month()
   live is_officer = await Server.account.is_officer()
   live saved = await Server.trips.mine()
-  live spots = @estimate.profile.spots
+
+  <title>"{@estimate.river} today"</title>
+  <UntilMidnight ends_at={min(@estimate.ends_at, @gauge.ends_at)}>
+    <Planner
+      estimate={@estimate}
+      gauge={@gauge}
+      is_officer={@is_officer}
+      saved={@saved}
+      from={edit @from}
+      to={edit @to}
+      margin={edit @margin}
+    />
+  </UntilMidnight>
+}
+
+view Planner(
+  estimate: Today,
+  gauge: Gauge,
+  is_officer: Bool,
+  saved: List<SavedTrip>,
+  edit from: Text?,
+  edit to: Text?,
+  edit margin: Text,
+) {
+  live spots = estimate.profile.spots
   live start = spot_or(@spots, @from, @spots.first())
   live end = spot_or(@spots, @to, @spots.last())
   live kept = measures.read_margin(@margin)
   live trip = Trip.between(@start, @end, @kept)
   live route = route_of(@start, @end, @kept)
-  live limit = @trip.map(chosen => limits.of_trip(@estimate.profile, chosen))
+  live limit = @trip.map(chosen => limits.of_trip(estimate.profile, chosen))
 
-  <title>"{@estimate.river} today"</title>
   <header>
     <hgroup>
-      <h1>{@estimate.river}</h1>
-      <p>{locale.date(@estimate.day, :full)} <GaugeReading gauge={@gauge}/></p>
+      <h1>{estimate.river}</h1>
+      <p>{locale.date(estimate.day, :full)} <GaugeReading gauge={gauge}/></p>
     </hgroup>
     if not @spots.is_empty() {
       <a class="button primary" href="/report"><Icon name={icons.plus}/>"Report a depth"</a>
     }
   </header>
   if @spots.is_empty() {
-    <NoSpots is_officer={@is_officer}/>
+    <NoSpots is_officer={is_officer}/>
     return
   }
 
-  if @estimate.profile.level is none { <MissingLevel gauge={@gauge} is_officer={@is_officer}/> }
+  if estimate.profile.level is none { <MissingLevel gauge={gauge} is_officer={is_officer}/> }
   <div class="planner">
     <TripForm
       spots={@spots}
@@ -60,14 +84,14 @@ view TodayScreen(
       margin={edit @margin}
       on.choose={(@from, @to) = value}
     >
-      <SaveButton saved={@saved} current={@route}/>
+      <SaveButton saved={saved} current={@route}/>
     </TripForm>
     <Verdict limit={@limit} margin={@kept}/>
   </div>
-  if not @saved.is_empty() {
+  if not saved.is_empty() {
     <SavedTrips
-      saved={@saved}
-      profile={@estimate.profile}
+      saved={saved}
+      profile={estimate.profile}
       current={@route}
       on.choose={(@from, @to, @margin) = (some(value.from), some(value.to), "{value.margin}")}
     />
@@ -79,10 +103,10 @@ view TodayScreen(
         "It's estimated from skippers' reports and one gauge, and isn't a survey of the channel."
       </p>
     </hgroup>
-    if @estimate.profile.level is not none {
+    if estimate.profile.level is not none {
       <ProfileChart spots={@spots} trip={@trip} limit={@limit}/>
     }
-    <SpotTable spots={@spots} today={@estimate.day} trip={@trip} limit={@limit}/>
+    <SpotTable spots={@spots} today={estimate.day} trip={@trip} limit={@limit}/>
   </section>
 }
 

@@ -1,10 +1,9 @@
 // A barge often has no signal. A screen that was left open overnight would then go on showing
-// yesterday's depths as today's, so the screens that show depths are drawn inside this layout.
-import ../../src/today
-import ./layout { Shell }
+// yesterday's depths as today's, so whatever shows today's depths is drawn inside this view.
 
-pub view UntilMidnight(children: view()) in Shell {
-  live ends_at = await Server.today.ends_at()
+// Take `ends_at` from the same reply as the depths. Another query's may be newer than they are,
+// since a weak signal can lose one reply, and Back shows a screen's last results.
+pub view UntilMidnight(ends_at: Moment, children: view()) {
   var now = Clock.now()
 
   // This looks at the clock, since one long sleep would stand still while the device does.
@@ -15,7 +14,7 @@ pub view UntilMidnight(children: view()) in Shell {
     }
   }
 
-  if @now < @ends_at {
+  if @now < ends_at {
     children()
   } else {
     <div class="no-depths" role="alert">
