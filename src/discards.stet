@@ -3,11 +3,30 @@ import calls { Seen }
 import server/backend { Tx, User }
 import ./access
 import ./logbook
+import ./roles
 import ./state { Discard, Note, Report, State }
 
 // Discards just the reports that are named, so one that has come in since the person looked isn't
 // lost unseen. One that someone else has discarded meanwhile keeps their name and reason.
 export mutation discard(_: User, edit db: State, edit tx: Tx, ids: List<Text>, reason: Note) {
+  // A skipper can always withdraw their own, and an officer who gives a reason can discard
+  // anyone's.
+  spec may_discard_any = roles.is_officer(old tx.role) and not reason.is_blank()
+  claim succeeds
+    == (not ids.is_empty() and every id in ids {
+      (old db).reports.row(id) is some(report)
+        and (may_discard_any or report.author_id == old tx.user_id)
+    })
+
+  // Each report that's named stops counting, and no other is touched.
+  claim if succeeds {
+    every id in ids { db.reports.row(id)?.discard is not none }
+  }
+
+  claim every id: Text {
+    ids.has(id) or db.reports.row(id) == (old db).reports.row(id)
+  }
+
   if ids.is_empty() { fail calls.invalid("Choose at least one report to discard.") }
 
   caller = access.writer(tx)
@@ -30,6 +49,12 @@ export mutation restore(
   id: Text,
   seen: Seen<logbook.Discard?>,
 ) {
+  claim if succeeds {
+    db.reports.row(id) is some(report)
+      and report.discard is none
+      and db.reports.differs_only_at((old db).reports, id)
+  }
+
   report = access.report(db, access.writer(tx), id, :restore)
   seen.check_unchanged(logbook.discard_of(db, report))
   db.reports.put(id, Report { ..report, discard: none })

@@ -51,6 +51,11 @@ export mutation enter(
   day: time.Date,
   change: Edit<Level?>,
 ) -> Level? {
+  claim if succeeds { result == change.over((old db).level_on(day)) }
+  claim if succeeds {
+    db.levels.row(day)?.level == result and db.levels.differs_only_at((old db).levels, day)
+  }
+
   if day > db.river.day_at(tx.now) { fail calls.invalid("That day hasn't come yet.") }
 
   entered = change.over(db.level_on(day))

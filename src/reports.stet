@@ -17,6 +17,16 @@ pub data NewReport {
 
 // Returns the report's id.
 export mutation add(_: User, edit db: State, edit tx: Tx, report: NewReport) -> Text {
+  // A report is taken just if its spot is listed and it would count, and is saved as it was typed.
+  spec age = (old db).river.day_at(old tx.now).day_number() - report.measured_on.day_number()
+  claim succeeds == ((old db).spots.row(report.spot_id)?.is_listed == true and 0 <= age <= 30)
+  claim if succeeds {
+    db.reports.row(result) is some(saved)
+      and (saved.spot_id, saved.measured_on) == (report.spot_id, report.measured_on)
+      and (saved.depth, saved.gauge, saved.note) == (report.depth, report.gauge, report.note)
+      and saved.discard is none
+  }
+
   NewReport { spot_id, measured_on, depth, gauge, note } = report
   spot = access.spot(db, spot_id)
   if not spot.is_listed {

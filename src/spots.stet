@@ -29,12 +29,23 @@ export query listed(_: User, db: State) -> List<Spot> {
 export query to_manage(_: Staff, db: State) -> List<Spot> { in_order(db) }
 
 export mutation add(_: Staff, edit db: State, edit tx: Tx, details: Details) -> Text {
+  claim if succeeds { saves_only(db, old db, result, details, is_listed: true) }
+
   id = tx.new_id()
   save(edit db, id, details, is_listed: true)
   id
 }
 
 export mutation update(_: Staff, edit db: State, id: Text, change: Edit<Details>) -> Details {
+  claim if succeeds {
+    result == change.over(shown(id, access.spot(old db, id)).details)
+  }
+
+  // An edit neither puts a spot back on the list nor takes it off.
+  claim if succeeds {
+    (old db).spots.row(id) is some(was) and saves_only(db, old db, id, result, was.is_listed)
+  }
+
   spot = shown(id, access.spot(db, id))
   details = change.over(spot.details)
   save(edit db, id, details, is_listed: spot.is_listed)
@@ -42,6 +53,10 @@ export mutation update(_: Staff, edit db: State, id: Text, change: Edit<Details>
 }
 
 export mutation set_listed(_: Staff, edit db: State, seen: Seen<Spot>, is_listed: Bool) {
+  claim if succeeds {
+    saves_only(db, old db, seen.value.id, seen.value.details, is_listed)
+  }
+
   spot = shown(seen.value.id, access.spot(db, seen.value.id))
   seen.check_unchanged(spot)
   save(edit db, spot.id, spot.details, is_listed: is_listed)
@@ -56,4 +71,12 @@ fn save(edit db: State, id: Str, details: Details, is_listed: Bool) {
   }
 
   db.spots.put(id, state.Spot { name, km, note, is_listed })
+}
+
+// The spot now has those details, and is on the list or off it. No other spot has changed.
+spec fn saves_only(db: State, before: State, id: Str, details: Details, is_listed: Bool) -> Bool {
+  db.spots.differs_only_at(before.spots, id)
+    and db.spots.row(id) is some(spot)
+    and (spot.name, spot.km, spot.note) == (details.name, details.km, details.note)
+    and spot.is_listed == is_listed
 }

@@ -56,6 +56,21 @@ test "a spot is taken off the list and put back" with scenarios, test_tabs {
   })
 }
 
+test "editing a spot saves each of its details, and leaves it on the list or off it"
+    with scenarios {
+  is_listed = each(true, false)
+  play(() => {
+    officer = signed_in("officer")
+    id = add_spot(officer, "Heron Bar", 20)
+    officer.send(Server.spots.set_listed(Seen.of(spot_named(officer, "Heron Bar")), is_listed))
+    details = Details { name: "Heron Sands", km: 21, note: "Keep to the left" }
+    change = Edit.of(spot_named(officer, "Heron Bar").details, details)
+    expect officer.send(Server.spots.update(id, change)) == details
+    expect officer.send(Server.spots.to_manage()) == [Spot { id, details, is_listed }]
+    expect listed_names(officer).has("Heron Sands") == is_listed
+  })
+}
+
 test "two listed spots never share a kilometer" with scenarios {
   play(() => {
     officer = signed_in("officer")
