@@ -43,7 +43,7 @@ pub fn of_trip(river: Profile, trip: Trip) -> Limit {
     :up_to(draft, at) =>
       is_bottleneck(at, river, trip) and draft == at.depth - trip.margin and draft > 0
     :impassable(at) => is_bottleneck(at, river, trip) and at.depth <= trip.margin
-    :unknown(_) => true
+    :unknown(gaps) => are_gaps(gaps, river, trip)
   }
 
   passed = river.spots.filter(spot => trip.passes(spot.km))
@@ -76,5 +76,16 @@ spec fn is_bottleneck(at: Bottleneck, river: Profile, trip: Trip) -> Bool {
       if trip.passes(spot.km) {
         spot.depth is some(depth) and (depth > at.depth or at.spots.has(spot))
       }
+    }
+}
+
+// The level is blamed just if it's missing, and so is each spot on the trip that has no report.
+spec fn are_gaps(gaps: Gaps, river: Profile, trip: Trip) -> Bool {
+  gaps.is_level_missing == (river.level is none)
+    and (every spot in gaps.unreported {
+      river.spots.has(spot) and trip.passes(spot.km) and spot.report_count == 0
+    })
+    and every spot in river.spots {
+      if trip.passes(spot.km) and spot.report_count == 0 { gaps.unreported.has(spot) }
     }
 }

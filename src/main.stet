@@ -15,7 +15,7 @@ import server/saved_state
 import ./access
 import ./people
 import ./routes
-import ./safety  // so that its claim is proved
+import ./safety  // so that its claims are proved
 import ./state { database }
 
 // Only access.own can look inside a saved trip.

@@ -104,7 +104,17 @@ pub fn State.reports_since(self, day_number: Int) -> List<(Text, Report)> {
     if report.measured_on.day_number() >= day_number { result.has((id, report)) }
   }
 
+  claim is_newest_first(result)
+
   @reports.all_by(it => it.day_number).from(day_number).reversed().to_list()
+}
+
+pub spec fn is_newest_first(rows: [(Text, Report)]) -> Bool {
+  every i in 0..rows.size {
+    every j in i + 1..rows.size {
+      rows[i].1.measured_on.day_number() >= rows[j].1.measured_on.day_number()
+    }
+  }
 }
 
 pub const database = saved_state.Database<State>.new()

@@ -2,24 +2,11 @@
 import time
 import ../share/month
 import ../share/profile { Profile, SpotDepth }
-import ./state { Report, Spot, State }
+import ./state { Report, Spot, State, is_newest_first }
 
 pub fn of_river(db: State, today: time.Date) -> Profile {
-  claim result.level == db.levels.row(today)?.level
-  claim every found in result.spots {
-    db.spots.row(found.id) is some(spot)
-      and spot.is_listed
-      and spot.km == found.km
-      and is_estimated(db, found, today)
-  }
-
-  claim every id, spot in db.spots.contents() {
-    if spot.is_listed {
-      any found in result.spots { found.id == id }
-    }
-  }
-
-  claim every i in 1..result.spots.size { result.spots[i - 1].km <= result.spots[i].km }
+  claim is_surveyed(db, result, today)
+  claim every found in result.spots { found.report_count == tally(db, found.id, today) }
 
   counting = counting_reports(db, today)
   listed = db.spots.all().to_list().filter(((_, spot)) => spot.is_listed)
@@ -46,9 +33,11 @@ pub fn governing_ids(db: State, today: time.Date) -> Set<Text> {
 // A report and its id.
 type Row = (Text, Report)
 
-// These come newest first.
 fn counting_reports(db: State, today: time.Date) -> List<Row> {
-  claim are_all_that_count(db, result, today)
+  claim are_all_that_count(db, result, today) and is_newest_first(result)
+  claim every id: Text {
+    result.count(((_, report)) => report.spot_id == id) == tally(db, id, today)
+  }
 
   recent = db.reports_since(today.day_number() - month.month_days)
   recent.filter(((_, report)) => report.discard is none)
@@ -63,9 +52,10 @@ fn reports_at(rows: [Row], spot_id: Str) -> List<Row> {
 fn shallowest(rows: [Row]) -> Row? { rows.min_by(((_, report)) => report.depth_at(0)) }
 
 fn spot_depth(db: State, today: time.Date, counting: [Row], id: Str, spot: Spot) -> SpotDepth {
-  proved require are_all_that_count(db, counting, today)
-  claim result.id == id and result.km == spot.km
-  claim is_estimated(db, result, today)
+  proved require are_all_that_count(db, counting, today) and is_newest_first(counting)
+  claim (result.id, result.name, result.km, result.note) == (id, spot.name, spot.km, spot.note)
+  claim is_estimated(db, result, today) and is_dated(db, result, today)
+  claim result.report_count == counting.count(((_, report)) => report.spot_id == id)
 
   here = reports_at(counting, id)
   governing = shallowest(here)?.1
@@ -88,6 +78,58 @@ fn spot_depth(db: State, today: time.Date, counting: [Row], id: Str, spot: Spot)
 
 pub spec fn counts(report: Report, today: time.Date) -> Bool {
   report.discard is none and today.day_number() - report.measured_on.day_number() <= 30
+}
+
+pub spec fn counts_at(report: Report, spot_id: Str, today: time.Date) -> Bool {
+  report.spot_id == spot_id and counts(report, today)
+}
+
+// The prover doesn't know that an index lists no report twice, so this counts what it lists.
+spec fn tally(db: State, spot_id: Str, today: time.Date) -> Int {
+  db.reports_since(today.day_number() - 30)
+    .count(((_, report)) => counts_at(report, spot_id, today))
+}
+
+// No report that counts at its spot is shallower, and none that's as shallow is newer.
+pub spec fn governs(db: State, report: Report, today: time.Date) -> Bool {
+  counts(report, today) and every _, other in db.reports.contents() {
+    if counts_at(other, report.spot_id, today) {
+      (bed, others_bed) = (report.gauge - report.depth, other.gauge - other.depth)
+      bed > others_bed
+        or (bed == others_bed and report.measured_on.day_number() >= other.measured_on.day_number())
+    }
+  }
+}
+
+// The profile has the day's level and just the listed spots, in order, each with its own figures.
+pub spec fn is_surveyed(db: State, river: Profile, today: time.Date) -> Bool {
+  river.level == db.levels.row(today)?.level
+    and (every found in river.spots {
+      db.spots.row(found.id) is some(spot)
+        and spot.is_listed
+        and (spot.name, spot.km, spot.note) == (found.name, found.km, found.note)
+        and is_estimated(db, found, today)
+        and is_dated(db, found, today)
+    })
+    and (every id, spot in db.spots.contents() {
+      if spot.is_listed {
+        any found in river.spots { found.id == id }
+      }
+    })
+    and every i in 1..river.spots.size { river.spots[i - 1].km <= river.spots[i].km }
+}
+
+// A spot has the day of the report that governs it. It has no day, and a count of 0, if and only if
+// no report counts there.
+pub spec fn is_dated(db: State, spot: SpotDepth, today: time.Date) -> Bool {
+  reports = db.reports.contents()
+  day = spot.measured_on
+    else return spot.report_count == 0
+      and every _, report in reports { not counts_at(report, spot.id, today) }
+
+  spot.report_count > 0 and any _, report in reports {
+    report.spot_id == spot.id and report.measured_on == day and governs(db, report, today)
+  }
 }
 
 spec fn are_all_that_count(db: State, rows: [Row], today: time.Date) -> Bool {
