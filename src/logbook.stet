@@ -9,7 +9,7 @@ import ./access { Caller }
 import ./account
 import ./spots
 import ./state { Report, State }
-import ./survey
+import ./survey { are_governing, counts, counts_at, governs }
 
 pub type Standing = governs | counts | too_old | withdrawn | discarded
 
@@ -53,15 +53,32 @@ const spot_log_days = 90
 
 // The whole river's reports, newest first.
 export query last_month(user: User, db: State, now: Now) -> RiverLog {
+  spec today = db.river.day_at(now)
+  claim succeeds and result.ends_at == db.river.end_of(today)
+  claim succeeds and are_logged(db, result.entries, today)
+  claim succeeds
+    and every spot_id, _ in db.spots.contents() { covers(db, result.entries, spot_id, today) }
+
   reading = Reading(db, user, db.river.day_at(now))
   recent = db.reports_since(reading.today.day_number() - month_days)
-  RiverLog {
-    entries: recent.map(((id, report)) => reading.entry(db, id, report)),
-    ends_at: db.river.end_of(reading.today),
-  }
+  RiverLog { entries: reading.entries(db, recent), ends_at: db.river.end_of(reading.today) }
 }
 
 export query at_spot(user: User, db: State, now: Now, spot_id: Text) -> SpotLog {
+  spec today = db.river.day_at(now)
+  claim succeeds == (db.spots.row(spot_id) is not none)
+  claim if succeeds {
+    result.level == db.levels.row(today)?.level and result.ends_at == db.river.end_of(today)
+  }
+
+  claim if succeeds {
+    are_logged(db, result.entries, today) and covers(db, result.entries, spot_id, today)
+  }
+
+  claim if succeeds {
+    every entry in result.entries { entry.spot_id == spot_id }
+  }
+
   spot = spots.shown(spot_id, access.spot(db, spot_id))
   reading = Reading(db, user, db.river.day_at(now))
   recent = db.reports_since(reading.today.day_number() - spot_log_days)
@@ -70,7 +87,7 @@ export query at_spot(user: User, db: State, now: Now, spot_id: Text) -> SpotLog 
     spot,
     level: db.level_on(reading.today),
     days: spot_log_days,
-    entries: here.map(((id, report)) => reading.entry(db, id, report)),
+    entries: reading.entries(db, here),
     ends_at: db.river.end_of(reading.today),
   }
 }
@@ -82,7 +99,39 @@ fn Reading.new(db: State, user: User, today: time.Date) -> Reading {
   Reading { caller: access.reader(user), today, governing_ids: survey.governing_ids(db, today) }
 }
 
+fn Reading.entries(self, db: State, rows: [(Text, Report)]) -> List<Entry> {
+  proved require are_governing(db, @governing_ids, @today)
+  proved require every (id, report) in rows { db.reports.row(id) == report }
+  claim are_logged(db, result, @today)
+  claim every entry in result {
+    any (_, report) in rows { report.spot_id == entry.spot_id }
+  }
+
+  claim every spot_id, _ in db.spots.contents() {
+    if every id, report in db.reports.contents() {
+      if counts_at(report, spot_id, @today) { rows.has((id, report)) }
+    } {
+      covers(db, result, spot_id, @today)
+    }
+  }
+
+  entries = rows.map(((id, report)) => @entry(db, id, report))
+  prove every (id, report) in rows {
+    any entry in entries {
+      entry.id == id
+        and entry.spot_id == report.spot_id
+        and (entry.standing is :governs) == @governing_ids.has(id)
+    }
+  }
+
+  entries
+}
+
 fn Reading.entry(self, db: State, id: Str, report: Report) -> Entry {
+  proved require db.reports.row(id) == report and are_governing(db, @governing_ids, @today)
+  claim result.id == id and is_logged(db, result, @today)
+  claim (result.standing is :governs) == @governing_ids.has(id)
+
   standing = @standing(id, report)
   level = if standing is :governs | :counts { db.level_on(@today) } else { none }
   is_discarded = report.discard is not none
@@ -115,4 +164,47 @@ fn Reading.standing(self, id: Str, report: Report) -> Standing {
 pub fn discard_of(db: State, report: Report) -> Discard? {
   discard = try report.discard
   Discard { by: account.name_of(db, discard.by_id), day: discard.day, reason: discard.reason }
+}
+
+// ## What a log has to say, in terms of the saved rows
+// These are only for claims.
+
+// The entry has its report's figures and its true standing, and a depth today just if it counts.
+pub spec fn is_logged(db: State, entry: Entry, today: time.Date) -> Bool {
+  report = db.reports.row(entry.id) else return false
+  (entry.spot_id, entry.measured_on) == (report.spot_id, report.measured_on)
+    and (entry.depth, entry.gauge) == (report.depth, report.gauge)
+    and match entry.standing {
+      :governs => governs(db, report, today)
+      :counts => counts(report, today)
+      :too_old => report.discard is none and not counts(report, today)
+      :withdrawn => report.discard is some(discard) and discard.by_id == report.author_id
+      :discarded => report.discard is some(discard) and discard.by_id != report.author_id
+    }
+    and match db.levels.row(today) {
+      some(daily) if counts(report, today) =>
+        entry.depth_today is some(depth) and depth == report.depth + daily.level - report.gauge
+      else => entry.depth_today is none
+    }
+}
+
+// Each entry is true, and no two reports are said to govern the same spot.
+pub spec fn are_logged(db: State, entries: [Entry], today: time.Date) -> Bool {
+  (every entry in entries { is_logged(db, entry, today) }) and every one in entries {
+    every other in entries {
+      if one.standing is :governs and other.standing is :governs and one.spot_id == other.spot_id {
+        one.id == other.id
+      }
+    }
+  }
+}
+
+// Every report that counts at the spot has an entry, and if there are any, one of them governs.
+pub spec fn covers(db: State, entries: [Entry], spot_id: Str, today: time.Date) -> Bool {
+  every id, report in db.reports.contents() {
+    if counts_at(report, spot_id, today) {
+      (any entry in entries { entry.id == id })
+        and any entry in entries { entry.spot_id == spot_id and entry.standing is :governs }
+    }
+  }
 }

@@ -5,6 +5,8 @@ import server/backend { Now, User }
 import ../share/limits
 import ../share/limits { Gaps, Trip }
 import ../share/measures { Meters }
+import ../share/profile { SpotDepth }
+import ./logbook { Entry }
 import ./state { State }
 import ./survey { counts, counts_at }
 import ./today
@@ -71,4 +73,55 @@ spec fn explains(gaps: Gaps, db: State, day: time.Date, trip: Trip) -> Bool {
 
 spec fn is_unreported(db: State, spot_id: Str, day: time.Date) -> Bool {
   every _, report in db.reports.contents() { not counts_at(report, spot_id, day) }
+}
+
+// A skipper who follows a limit to its spot, or looks in the log, finds the depth that set it.
+pub proof fn the_screens_agree(user: User, db: State, now: Now, spot: SpotDepth) {
+  claim if today.estimate(user, db, now) returns shown and shown.profile.spots.has(spot) {
+    if logbook.at_spot(user, db, now, spot.id) returns log { agree(log.entries, spot) }
+  }
+
+  claim if today.estimate(user, db, now) returns shown and shown.profile.spots.has(spot) {
+    if logbook.last_month(user, db, now) returns log { agree(log.entries, spot) }
+  }
+
+  if today.estimate(user, db, now) returns shown and shown.profile.spots.has(spot) {
+    if logbook.at_spot(user, db, now, spot.id) returns log {
+      true_figures_agree(db, shown.day, log.entries, spot)
+    }
+
+    if logbook.last_month(user, db, now) returns log {
+      true_figures_agree(db, shown.day, log.entries, spot)
+    }
+  }
+}
+
+proof fn true_figures_agree(db: State, day: time.Date, entries: [Entry], spot: SpotDepth) {
+  require survey.is_estimated(db, spot, day) and survey.is_dated(db, spot, day)
+  require logbook.are_logged(db, entries, day) and logbook.covers(db, entries, spot.id, day)
+  claim agree(entries, spot)
+
+  prove every entry in entries {
+    if entry.spot_id == spot.id and entry.standing is :governs { entry.depth_today == spot.depth }
+  }
+
+  prove every entry in entries {
+    if entry.spot_id == spot.id and entry.standing is :governs {
+      entry.measured_on == spot.measured_on
+    }
+  }
+}
+
+// An entry governs the spot just if the profile counts a report there. It has the profile's depth
+// and day, and no other entry there shows less water.
+spec fn agree(entries: [Entry], spot: SpotDepth) -> Bool {
+  (any entry in entries { entry.spot_id == spot.id and entry.standing is :governs })
+      == (spot.report_count > 0)
+    and every entry in entries {
+      if entry.spot_id == spot.id {
+        (if entry.standing is :governs {
+          entry.depth_today == spot.depth and entry.measured_on == spot.measured_on
+        }) and if entry.depth_today is some(depth) { spot.depth is some(least) and least <= depth }
+      }
+    }
 }

@@ -26,8 +26,38 @@ pub fn of_river(db: State, today: time.Date) -> Profile {
 
 // The ids of the reports that govern their spots.
 pub fn governing_ids(db: State, today: time.Date) -> Set<Text> {
+  claim are_governing(db, result, today)
+
   counting = counting_reports(db, today)
-  Set.of(db.spots.all().keys().filter_map(id => shallowest(reports_at(counting, id))?.0))
+  spot_ids = db.spots.all().keys()
+  var ids = Set<Text>()
+  for done, spot_id in spot_ids {
+    invariant every id in ids {
+      db.reports.row(id) is some(report)
+        and governs(db, report, today)
+        and governing_id(db, today, counting, report.spot_id) == id
+    }
+
+    invariant every earlier in spot_ids[..done] {
+      if governing_id(db, today, counting, earlier) is some(id) { ids.has(id) }
+    }
+
+    if governing_id(db, today, counting, spot_id) is some(id) { ids.add(id) }
+  }
+
+  ids
+}
+
+fn governing_id(db: State, today: time.Date, counting: [Row], spot_id: Str) -> Text? {
+  proved require are_all_that_count(db, counting, today) and is_newest_first(counting)
+  claim match result {
+    some(id) => db.reports.row(id) is some(report)
+      and report.spot_id == spot_id
+      and governs(db, report, today)
+    none => every _, report in db.reports.contents() { not counts_at(report, spot_id, today) }
+  }
+
+  shallowest(reports_at(counting, spot_id))?.0
 }
 
 // A report and its id.
@@ -99,6 +129,23 @@ pub spec fn governs(db: State, report: Report, today: time.Date) -> Bool {
         or (bed == others_bed and report.measured_on.day_number() >= other.measured_on.day_number())
     }
   }
+}
+
+// These reports all govern, and there's just one for each spot at which any counts.
+pub spec fn are_governing(db: State, ids: Set<Text>, today: time.Date) -> Bool {
+  (every id in ids {
+    db.reports.row(id) is some(report) and governs(db, report, today)
+  })
+    and (every id in ids {
+      every other in ids {
+        id == other or db.reports.row(id)?.spot_id != db.reports.row(other)?.spot_id
+      }
+    })
+    and every _, report in db.reports.contents() {
+      if counts(report, today) and db.spots.row(report.spot_id) is not none {
+        any id in ids { db.reports.row(id)?.spot_id == report.spot_id }
+      }
+    }
 }
 
 // The profile has the day's level and just the listed spots, in order, each with its own figures.
