@@ -161,6 +161,14 @@ pub State is saved_state.Stored {
     kept_level_days = tx.keeps_rule("nobody enters a level for a day to come", no_future_levels)
     proved require kept_level_days
 
+    levels_are_signed = levels.all_changes(
+      before.levels,
+      (_, _, entry) => entry is none or entry?.officer_id == tx.user_id,
+    )
+    kept_signatures =
+      tx.keeps_rule("nobody enters a level in someone else's name", levels_are_signed)
+    proved require kept_signatures
+
     no_future_reports =
       reports.all_new_values(before.reports, report => report.measured_on, day => day <= today)
     kept_report_days = tx.keeps_rule("nobody reports a depth for a day to come", no_future_reports)
@@ -194,6 +202,15 @@ pub State is saved_state.Stored {
       discards_are_allowed,
     )
     proved require kept_discards
+
+    has_reasons = reports.all_changes(before.reports, (_, old_report, new_report) => {
+      report = new_report else return true
+      discard = report.discard else return true
+      old_report?.discard == discard or report.is_withdrawn() or not discard.reason.is_blank()
+    })
+
+    kept_reasons = tx.keeps_rule("discarding another person's report takes a reason", has_reasons)
+    proved require kept_reasons
 
     only_own_trips = trips.all_changes(before.trips, (key, _, trip) => {
       key.0 == tx.user_id and (trip is none or trip?.owner == tx.user_id)

@@ -13,8 +13,8 @@ const anns_report = Report {
   author_id: "ann",
 }
 
-fn discarded_by(user_id: Str) -> Report {
-  Report { ..anns_report, discard: Discard { by_id: user_id, day: today, reason: "Dredged" } }
+fn discarded_by(user_id: Str, reason: Note = "Dredged") -> Report {
+  Report { ..anns_report, discard: Discard { by_id: user_id, day: today, reason } }
 }
 
 // Returns whether the rules let `user_id` make this edit, starting from a State that has one spot,
@@ -84,6 +84,12 @@ test "only an officer can change a level, and not for a day to come" {
   expect not is_allowed("ann", current => current.levels.remove(today))
 }
 
+test "nobody enters a level in someone else's name" {
+  olgas = DailyLevel { level: 1.50, officer_id: "olga" }
+  expect not is_allowed("deputy", officer, current => current.levels.put(today, olgas))
+  expect is_allowed("deputy", officer, current => current.levels.remove(today))
+}
+
 test "nobody reports a depth in someone else's name, or for a day to come" {
   expect is_allowed("ann", current => current.reports.put("2", anns_report))
   expect not is_allowed("olga", officer, current => current.reports.put("2", anns_report))
@@ -96,6 +102,14 @@ test "a report is never altered or erased, even by its author or an officer" {
   deeper = Report { ..anns_report, depth: 2.50 }
   expect not is_allowed(user_id, role, current => current.reports.put("1", deeper))
   expect not is_allowed(user_id, role, current => current.reports.remove("1"))
+}
+
+test "a spot is never deleted, even if it has no reports" {
+  var before = State {}
+  before.spots.insert("bar", Spot { name: "Heron Bar", km: 12 })
+  var tx = saved_state.fake_tx("olga", today.start_of_day(), officer)
+  saved_state.run_rules(before, State {}, edit tx)
+  expect tx.broken_rule is not none
 }
 
 test "every report belongs to a spot" {
@@ -111,10 +125,20 @@ test "only an officer can discard another person's report, and only in their own
   expect not is_allowed("olga", officer, current => current.reports.put("1", discarded_by("ann")))
 }
 
+test "discarding another person's report takes a reason, and withdrawing one doesn't" {
+  expect not is_allowed(
+    "olga",
+    officer,
+    current => current.reports.put("1", discarded_by("olga", " ")),
+  )
+  expect is_allowed("ann", current => current.reports.put("1", discarded_by("ann", "")))
+}
+
 test "only its author restores a withdrawn report, and only an officer a discarded one" {
   expect is_allowed("ann", current => current.reports.put("withdrawn", anns_report))
   expect not is_allowed("olga", officer, current => current.reports.put("withdrawn", anns_report))
   expect is_allowed("olga", officer, current => current.reports.put("discarded", anns_report))
+  expect not is_allowed("bo", current => current.reports.put("withdrawn", anns_report))
   expect not is_allowed("ann", current => current.reports.put("discarded", anns_report))
   expect not is_allowed("ann", current => current.reports.put("discarded", discarded_by("ann")))
 }
