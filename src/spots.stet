@@ -63,6 +63,12 @@ export mutation set_listed(_: Staff, edit db: State, seen: Seen<Spot>, is_listed
 }
 
 fn save(edit db: State, id: Str, details: Details, is_listed: Bool) {
+  claim if succeeds and is_listed {
+    every other_id, other in db.spots.contents() {
+      other_id == id or not other.is_listed or other.km != details.km
+    }
+  }
+
   Details { name, km, note } = details
   if is_listed
       and db.spots.find(it => it.listed_km, km.units) is some((other_id, other))
