@@ -50,6 +50,12 @@ const only_for_officers = """
   except /_calls/levels/last_month /_calls/river/details /_calls/spots/listed
   """
 
+// A visitor is refused by every other route, including one that's added later.
+const not_for_visitors = """
+  /_calls/*
+  except /_calls/account/join /_calls/account/sign_in /_calls/reset/* /_calls/sign_out
+  """
+
 // This is called for each of two skippers, on one server.
 fn set_up_users(name: Str) -> Customer {
   (skipper, signed_out, officer) = (joined(name), joined("old-{name}"), signed_in("officer"))
@@ -67,7 +73,7 @@ fn set_up_users(name: Str) -> Customer {
     people: [skipper],
     staff: [copy officer],
     staff_only: [only_for_officers],
-    refused: [(signed_out, "/_calls/account/my_name")],
+    refused: [(signed_out, not_for_visitors), (anonymous(), not_for_visitors)],
     leavers: [(leaver, officer.new_call(Server.people.set_disabled(leaver_id, true)))],
   }
 }

@@ -13,7 +13,16 @@ pub data SavedTrip { key id: Text, route: Route }
 const most_saved = 12
 
 // These come in the order that they were saved.
-export query mine(user: User, db: State) -> List<SavedTrip> { saved_by(db, user) }
+export query mine(user: User, db: State) -> List<SavedTrip> {
+  claim succeeds and every trip in result {
+    db.trips.row((user.id, trip.id)) is some(stored)
+      and access.own(user, stored) is some(saved)
+      and (trip.route.from, trip.route.to, trip.route.margin)
+        == (saved.from_id, saved.to_id, saved.margin)
+  }
+
+  saved_by(db, user)
+}
 
 fn saved_by(db: State, user: User) -> List<SavedTrip> {
   db.trips.all().under(user.id).to_list().filter_map((((_, id), stored)) => {
@@ -37,5 +46,7 @@ export mutation save(user: User, edit db: State, edit tx: Tx, route: Route) {
 
 // A saved trip never changes, so its id is all that the person has decided on.
 export mutation forget(_: User, edit db: State, edit tx: Tx, id: Text) {
+  claim succeeds and db.trips.row((tx.user_id, id)) is none
+
   db.trips.remove((tx.user_id, id))
 }

@@ -1,10 +1,12 @@
 import calls { Seen }
 import test_tabs { css }
-import server/scenarios { anonymous }
+import server/scenarios { TestClient, anonymous, checkpoint }
 import server/two_worlds
 import ../share/measures { Meters }
-import ./account { joined, signed_in }
+import ./account { joined, mailed_code, signed_in }
 import ./main { play }
+import ./people
+import ./reset
 import ./spots { add_spot, spot_named }
 import ./today { alder, verdict }
 
@@ -73,9 +75,34 @@ test "nobody else can tell which trips a skipper has saved, not even an officer"
     (bar, ford) = (add_spot(officer, "Heron Bar", 20), add_spot(officer, "Mill Ford", 10))
     _ = worlds.secretly_either(
       owner: ann,
-      outsiders: [bo, copy officer, anonymous()],
+      outsiders: [copy bo, copy officer, anonymous()],
       () => ann.post_call(Server.trips.save(Route { from: bar, to: ford, margin: 0.30 })),
       () => ann.post_call(Server.trips.save(Route { from: ford, to: ford, margin: 0.50 })),
     )
+    use_mailed_links(officer, [bo, copy officer, anonymous()])
   })
+}
+
+test "nobody else can tell whether a skipper has saved a trip at all" with scenarios {
+  set_time_limit(5m)
+  two_worlds.run(play, worlds => {
+    (officer, ann, bo) = (signed_in("officer"), joined("ann"), joined("bo"))
+    bar = add_spot(officer, "Heron Bar", 20)
+    route = Route { from: bar, to: bar, margin: 0.30 }
+    _ = worlds.secretly(
+      owner: ann,
+      outsiders: [copy bo, copy officer, anonymous()],
+      () => ann.post_call(Server.trips.save(route)),
+    )
+    use_mailed_links(officer, [bo, copy officer, anonymous()])
+  })
+}
+
+// two_worlds can't make up a mailed code, so each outsider uses a real one.
+fn use_mailed_links(officer: TestClient, outsiders: [TestClient]) {
+  for i, outsider in outsiders {
+    (name, since) = ("guest{i}", checkpoint())
+    officer.send(Server.people.invite("Guest", "{name}@example.com", :skipper))
+    outsider.send(Server.reset.set_password(mailed_code(name, since), "a-password"))
+  }
 }
