@@ -1,0 +1,238 @@
+// The claims are about one call at a time. This plays generated weeks on the real server, and after
+// each step compares its replies with a model that shares no code with it. Lengths are in
+// centimeters, and days are counted from the scene's first.
+import calls { Edit, Seen }
+import server/scenarios { TestClient, kill, move_clock, start }
+import ../share/limits
+import ../share/measures { Depth, Level, Meters, RiverKilometer }
+import ./account { joined, signed_in }
+import ./discards { discard_as }
+import ./levels { days_ago }
+import ./logbook { Entry }
+import ./main { play }
+import ./reports { add_report }
+import ./spots { add_spot, spot_named }
+import ./today
+
+// There are few of each, so that steps often meet and reports often tie.
+type Person = officer | ann | bo
+
+table Place | km: RiverKilometer {
+  ford      | 10
+  bar       | 20
+}
+
+table Reading | cm: Int {
+  low         | -20
+  usual       | 30
+  high        | 80
+}
+
+table Sounding | cm: Int {
+  shoal        | 50
+  fair         | 100
+  deep         | 150
+}
+
+table Span | days: Int {
+  nil      | 0
+  day      | 1
+  month    | 30
+  over     | 31
+}
+
+type Step =
+  | report(Person, Place, Sounding, Reading, Span)
+  | discard(Person, Size)
+  | restore(Person, Size)
+  | level(Reading?)
+  | list(Place, Bool)
+  | pass(Span)
+  | crash
+
+type Steps = List<Step> where it.size <= 20
+
+data Sounded {
+  id: Text,
+  author: Person,
+  place: Place,
+  day: Int,
+  depth: Int,
+  gauge: Int,
+  discarded_by: Person? = none,
+}
+
+data Model {
+  today: Int = 0,
+  level: Int? = none,
+  listed: List<Place> = [:ford, :bar],
+  reports: List<Sounded> = [],
+}
+
+// The reports that count at a place, with the one that governs first.
+fn Model.counting(self, place: Place) -> List<Sounded> {
+  here =
+    @reports.filter(it => it.place == place and it.discarded_by is none and @today - it.day <= 30)
+  here.reversed().sorted_by(it => (it.depth - it.gauge, -it.day))
+}
+
+fn Model.depth_by(self, report: Sounded) -> Int? { report.depth + (try @level) - report.gauge }
+
+fn Model.depth(self, place: Place) -> Int? { @depth_by(try @counting(place).first()) }
+
+fn Model.standing(self, report: Sounded) -> logbook.Standing {
+  if report.discarded_by == report.author { return :withdrawn }
+  if report.discarded_by is not none { return :discarded }
+  if @today - report.day > 30 { return :too_old }
+  if @counting(report.place)[0] == report { :governs } else { :counts }
+}
+
+// What a log that goes back that far has, newest first.
+fn Model.log(self, days: Int, places: [Place]) -> List<(Text, logbook.Standing, Int?)> {
+  shown = @reports.filter(it => @today - it.day <= days and places.has(it.place))
+  shown.sorted_by(it => it.day).reversed().map(it => {
+    standing = @standing(it)
+    (copy it.id, standing, if standing is :governs | :counts { @depth_by(it) } else { none })
+  })
+}
+
+// For the whole river, with a margin of 30 cm.
+fn Model.draft(self) -> Int? {
+  depths = @listed.filter_map(place => @depth(place))
+  draft = (try depths.min()) - 30
+  if depths.size == @listed.size and draft > 0 { draft } else { none }
+}
+
+// `people` and `spot_ids` are in the order of their types' cases.
+data Scene { people: List<TestClient>, spot_ids: List<Text> }
+
+fn level_of(cm: Int) -> Level { Level.of(Meters.units(cm)) else panic("that's a level") }
+
+fn take_step(scene: Scene, edit model: Model, step: Step) {
+  officer = scene.people[0]
+  match step {
+    :report(author, place, sounding, reading, age) => {
+      depth = Depth.of(Meters.units(sounding.cm)) else panic("that's a depth")
+      (skipper, spot_id) = (scene.people[Int(author)], scene.spot_ids[Int(place)])
+      day = model.today - age.days
+      sent: Text? = some(
+        add_report(skipper, spot_id, depth, level_of(reading.cm), age: -day)
+      ) catch _ {
+        none
+      }
+
+      expect (sent is not none) == (model.listed.has(place) and age.days <= 30)
+      id = sent else return
+      model.reports.push(Sounded { id, author, place, day, depth: sounding.cm, gauge: reading.cm })
+    }
+    :discard(person, number) => if not model.reports.is_empty() {
+      at = number % model.reports.size
+      edit report = model.reports[at]
+      may = person is :officer or person == report.author
+      expect (discard_as(scene.people[Int(person)], [report.id]) fails _) != may
+      if may and report.discarded_by is none { report.discarded_by = person }
+    }
+    :restore(person, number) => {
+      discarded =
+        model.reports.filter(it => it.discarded_by is not none and model.today - it.day <= 90)
+      if discarded.is_empty() { return }
+      report = discarded[number % discarded.size]
+      log = officer.send(Server.logbook.at_spot(scene.spot_ids[Int(report.place)]))
+      seen = Seen.of(log.entries.first_where(it => it.id == report.id)?.discard)
+
+      // With one officer, that's the rule for a discard as well as for a withdrawal.
+      may = report.discarded_by == person
+      expect (scene.people[Int(person)].send(Server.discards.restore(report.id, seen)) fails _)
+        != may
+      for edit other in model.reports {
+        if may and other.id == report.id { other.discarded_by = none }
+      }
+    }
+    :level(reading) => {
+      change = Edit.of(model.level.map(level_of), reading.map(it => level_of(it.cm)))
+      _ = officer.send(Server.levels.enter(days_ago(-model.today), change))
+      model.level = reading?.cm
+    }
+    :list(place, is_listed) => {
+      officer.send(Server.spots.set_listed(Seen.of(spot_named(officer, place.name)), is_listed))
+      model.listed =
+        Place.all.filter(it => if it == place { is_listed } else { model.listed.has(it) })
+    }
+    :pass(span) => if span.days > 0 {
+      move_clock(24h * span.days)
+      model.today += span.days
+      model.level = none
+    }
+    :crash => {
+      kill()
+      start([])
+    }
+  }
+}
+
+fn summary(entries: [Entry]) -> List<(Text, logbook.Standing, Int?)> {
+  entries.map(entry => (copy entry.id, entry.standing, entry.depth_today?.units))
+}
+
+fn compare(scene: Scene, model: Model) {
+  ann = scene.people[1]
+  profile = ann.send(Server.today.estimate()).profile
+  expect profile.level?.units == model.level
+  expect profile.spots.map(spot => spot.km) == model.listed.map(place => place.km)
+  for i, place in model.listed {
+    (spot, counting) = (profile.spots[i], model.counting(place))
+    expect spot.depth?.units == model.depth(place) and spot.report_count == counting.size
+    expect spot.measured_on == counting.first().map(it => days_ago(-it.day))
+  }
+
+  limit = limits.of_trip(profile, limits.Trip { from: 10, to: 20, margin: 0.30 })
+  expect model.draft() == if limit is :up_to(draft, _) { some(draft.units) } else { none }
+
+  expect summary(ann.send(Server.logbook.last_month()).entries) == model.log(30, Place.all)
+  for place in Place.all {
+    log = ann.send(Server.logbook.at_spot(scene.spot_ids[Int(place)]))
+    expect summary(log.entries) == model.log(90, [place])
+  }
+}
+
+fn signed_in_people() -> List<TestClient> {
+  [signed_in("officer"), signed_in("ann"), signed_in("bo")]
+}
+
+// Each run starts with a level and a report at each spot, so that there's a limit to change.
+const opening: List<Step> = [
+  :level(some(:usual)),
+  :report(:ann, :ford, :deep, :usual, :day),
+  :report(:bo, :bar, :fair, :usual, :month),
+]
+
+fn play_out(steps: [Step]) {
+  play(() => {
+    people: List<TestClient> = [signed_in("officer"), joined("ann"), joined("bo")]
+    spot_ids = Place.all.map(place => add_spot(people[0], place.name, place.km))
+    var scene = Scene { people, spot_ids }, model = Model {}
+    for step in opening + steps {
+      take_step(scene, edit model, step)
+      if step is :pass(:month | :over) { scene.people = signed_in_people() }  // Sessions run out.
+      compare(scene, model)
+    }
+  })
+}
+
+test "the server agrees with a plain model of the river" (steps: Steps) with scenarios {
+  set_time_limit(5m)
+  play_out(steps)
+}
+
+test "it agrees on ties, and on a report's last days in each log" with scenarios {
+  play_out([
+    :report(:ann, :bar, :shoal, :low, :day),
+    :report(:bo, :bar, :deep, :high, :day),
+    :report(:ann, :bar, :fair, :usual, :month),
+    :discard(:officer, 3),
+    :pass(:month),
+    :pass(:month),
+    :restore(:officer, 0),
+    :pass(:day),
+  ])
+}
