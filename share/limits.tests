@@ -38,4 +38,5 @@ expect answer([2.00, -0.40], from: 10, to: 20, margin: 0) == "impassable at 20.0
 // A spot with no report withholds the limit of just the trips that pass it.
 expect answer([2.00, none, 2.20, none], from: 10, to: 40, margin: 0) == "unknown at 20.0 and 40.0"
 expect answer([2.00, none, 2.20, 2.40], from: 30, to: 40, margin: 0) == "2.20 at 30.0"
+expect answer([none, 2.20, none], from: 20, to: 30, margin: 0) == "unknown at 30.0"
 expect answer([], from: 10, to: 20, margin: 0) == "unknown at "

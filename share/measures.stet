@@ -38,6 +38,8 @@ pub fn adjusted(depth: Depth, gauge: Level, level: Level) -> Meters {
 // level may be a slip.
 pub fn is_far_from(reading: Level, level: Level) -> Bool { (reading - level).abs() > 0.30 }
 
+expect is_far_from(each(0.89, 1.51), 1.20) and not is_far_from(each(0.90, 1.50), 1.20)
+
 pub fn meters(length: Meters) -> Text {
   if length < 0 { "−{length.abs()} m" } else { "{length} m" }
 }

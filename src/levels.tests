@@ -77,6 +77,20 @@ test "a level in centimeters is refused, and a large jump has to be confirmed"
   })
 }
 
+test "a change of 0.50 m is saved at once, and a centimeter more has to be confirmed"
+    with scenarios, test_tabs {
+  (typed, is_asked) = each(("1.90", false), ("1.91", true))
+  play(() => {
+    officer = signed_in("officer")
+    enter_level(officer, days_ago(1), 1.40)
+    tab = officer.open_tab("/gauge")
+    tab.type("Level on Mar 1 (m)", typed)
+    tab.click("Save level")
+    expect tab.is_visible("Yes, save it") == is_asked
+      and (todays_level(officer) is none) == is_asked
+  })
+}
+
 test "a large fall has to be confirmed too, and saying no saves nothing" with scenarios, test_tabs {
   play(() => {
     officer = signed_in("officer")
@@ -149,5 +163,7 @@ test "if two officers enter the level at once, one is saved and the other is tol
       tasks.map_index(2, i => not (enter_level(officers[i], days_ago(0), levels[i]) fails _))
     expect were_saved[0] != were_saved[1]
     expect todays_level(officers[0]) == some(if were_saved[0] { levels[0] } else { levels[1] })
+    expect officers[0].send(Server.levels.last_month()).days[0].entered_by
+      == if were_saved[0] { "Navigation officer" } else { "deputy" }
   })
 }

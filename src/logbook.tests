@@ -1,10 +1,13 @@
+import calls { Seen }
 import test_tabs { css }
 import server/scenarios { move_clock }
 import ./account { signed_in }
 import ./discards { discard_as }
 import ./levels { days_ago, enter_level }
 import ./main { play }
-import ./reports { add_report }
+import ./reports { NewReport, add_report }
+import ./river { describe_river }
+import ./spots { Details, spot_named }
 import ./today { alder, column, verdict }
 
 test "the spot that sets a limit shows its sum, and just its own reports"
@@ -48,6 +51,50 @@ test "the log has the last month, and points out a level that's far from the off
     tab = river.officer.open_tab("/reports")
     expect column(tab, 2) == ["Mar 1", "Feb 28", "Feb 26", "Feb 20", "Feb 17", "Feb 9"]
     expect tab.texts(css("tbody .aside.warning")) == ["Officer had 1.26 m"]
+  })
+}
+
+test "an officer's note on a spot and a skipper's on a report are shown" with scenarios, test_tabs {
+  play(() => {
+    officer = signed_in("officer")
+    spot_id =
+      officer.send(Server.spots.add(Details { name: "Heron Bar", km: 20, note: "Keep left" }))
+    report = NewReport {
+      spot_id,
+      measured_on: days_ago(0),
+      depth: 2,
+      gauge: 1,
+      note: "By the buoy",
+    }
+
+    _ = officer.send(Server.reports.add(report))
+    tab = officer.open_tab("/")
+    expect tab.is_visible("Keep left")
+    tab.visit("/spots/{spot_id}")
+    expect tab.is_visible("km 20.0 · Keep left") and tab.is_visible("By the buoy")
+  })
+}
+
+test "a spot that's off the list says that it limits no trip" with scenarios, test_tabs {
+  is_listed = each(true, false)
+  play(() => {
+    river = alder()
+    seen = Seen.of(spot_named(river.officer, "Heron Bar"))
+    river.officer.send(Server.spots.set_listed(seen, is_listed))
+    tab = river.ann.open_tab("/spots/{river.bar}")
+    expect tab.screen().contains("so it limits no trip") != is_listed
+    expect tab.is_visible("Report a depth") == is_listed
+  })
+}
+
+test "a discard is dated by the river's day" with scenarios {
+  play(() => {
+    river = alder()
+    describe_river(river.officer, "Pacific/Kiritimati")
+    move_clock(2h)  // It's now 01:00 on 2 March there.
+    discard_as(river.officer, [river.bos_report])
+    entries = river.ann.send(Server.logbook.last_month()).entries
+    expect entries.filter_map(entry => entry.discard?.day) == [days_ago(-1)]
   })
 }
 

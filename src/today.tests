@@ -141,6 +141,21 @@ test "next morning there's no limit until the level is in, and an old report has
   })
 }
 
+test "until today's level is in, no screen shows yesterday's in its place"
+    with scenarios, test_tabs {
+  play(() => {
+    river = alder()
+    move_clock(24h)
+    tab = river.ann.open_tab("/")
+    expect not tab.screen().contains("1.20") and tab.count(css(".profile")) == 0
+    tab.visit("/report?spot={river.bar}")
+    tab.type("Depth (m)", "2.40")
+    tab.type("Level at Stonebridge at the time (m)", "1.00")
+    expect tab.is_visible("Your report will be adjusted once today's level is in.")
+    expect tab.count(css(".working")) == 0
+  })
+}
+
 test "a trip whose end is taken off the list isn't swapped for another" with scenarios, test_tabs {
   play(() => {
     river = alder()
@@ -183,6 +198,9 @@ test "the profile and its table give each spot's depth, and mark the trip"
     expect column(tab, 5) == ["3 days ago", "9 days ago", "12 days ago", "30 days ago", "None"]
     expect column(tab, 6) == ["1", "3", "1", "1", "0"]
     expect tab.texts(css("tr:has(.badge) .row-link")) == ["Heron Bar"]
+
+    tab.type(margin_field, "0.10")
+    expect column(tab, 4)[..3] == ["0.60 m", "0.10 m", "0.35 m"]
   })
 }
 

@@ -29,6 +29,14 @@ test "each saved trip shows its own limit, and brings back its ends and its marg
   })
 }
 
+test "a saved trip whose margin takes all the water shows no figure" with scenarios, test_tabs {
+  play(() => {
+    tab = alder().ann.open_tab("/?margin=1.90")
+    tab.click("Save this trip")
+    expect tab.texts(css(".saved-trips strong")) == ["Impassable"]
+  })
+}
+
 test "a saved trip has no limit once one of its ends is off the list" with scenarios, test_tabs {
   play(() => {
     river = alder()
