@@ -17,26 +17,44 @@ Open http://127.0.0.1:8081 and sign in with those, as the first officer. Under R
     stet release    # writes the server, with the page in it, to out/
 
 ## What's proved
-About the figures, for any saved data and any day:
-- A spot's depth is the least of its reports, each moved by the gauge's rise or fall, leaving out those that are discarded or over 30 days old. It has no depth exactly when there's no such report, or no level for that day (src/survey.stet).
+About the figures that the server sends, for any saved data and any day:
+- The estimate has that day's level and just the listed spots, in order. A spot's depth is the least of its reports, each moved by the gauge's rise or fall, leaving out those that are discarded or over 30 days old. It has no depth exactly when there's no such report, or no level for that day (src/today.stet, src/survey.stet).
+- A spot's day is that of its shallowest report, or of the newest if several tie. Its count is of the reports that count there. That the store's index lists none of them twice is only tested.
 - A trip's draft is its least depth less the margin, and is above zero. The spots that are picked out are just those with that depth. A trip that passes any spot gets no draft only if a depth is missing, or the margin takes all the water (share/limits.stet).
-- So a barge that's loaded to that draft keeps its whole margin over every report that counts, at every listed spot on its trip (src/safety.stet).
+- So a barge that's loaded to that draft keeps its whole margin over every report that counts, at every listed spot on its trip. If the draft isn't known, each reason that's given is true, and none is left out (src/safety.stet).
+- The log, and a spot's own, have every report that counts. Each entry has its true status and depth today, and just one report governs each spot at which any counts (src/logbook.stet).
+- For the same data at the same moment, the entry that governs has the depth and the day that the estimate gives its spot, and no entry there shows less water (src/safety.stet).
 
-About every change to the data, whichever call makes it (`State.rules` in src/state.stet):
-- Only an officer changes the river's details, the spots or a level.
-- Only an officer discards another person's report, or undoes an officer's discard. Only its author undoes a withdrawal.
+About every change to the data, whichever call makes it (`State.rules` and `State.invariants` in src/state.stet):
+- Only an officer changes the river's details, the spots or a level. A level is in its officer's name, and a spot is never deleted.
+- Only an officer discards another person's report, which takes a reason, or undoes an officer's discard. Only its author undoes a withdrawal.
 - A report is in its sender's name, belongs to a spot, and is never altered or erased. No report or level is entered for a day after today.
-- Only its owner changes a saved trip, and the one function that can look inside one shows it only to its owner.
+- Only its owner changes a saved trip.
 
-The proofs take Stet's store at its word.
+About the calls that exist today, so not about one that's added later:
+- A signed-in person's report is accepted just if its spot is listed, and it was measured today or in the 30 days before. It's saved as it was sent.
+- A skipper can always withdraw their own reports, and an officer who gives a reason can discard anyone's. Those reports stop counting, and no other is touched.
+- Saving a spot or a level saves what was sent, and changes no other. Editing a spot leaves it on the list or off it, and none is listed at another's kilometer.
+- A person's list of saved trips has only their own, and the one function that can look inside a trip shows it only to its owner. Which trips are saved makes no difference to any reply or refusal about the estimate, the levels, the logs, the listed spots or the river's details (src/privacy.stet).
+
+The proofs stop at the server's replies and at the function that the page calls for a limit. They take Stet's store at its word, and say nothing of timing, or of a call that panics. Their "today" is whatever `River.day_at` gives.
+
+## What's checked at run time
+The server refuses any change that would break one of these:
+- Only an officer sets someone else's name.
+- No two listed spots share a kilometer, whichever call makes the change.
 
 ## What's only tested
-- Which day it is in the river's time zone, and that a screen with no signal drops its depths at midnight.
-- That the page gives those proved functions the trip and the margin that were chosen, and shows their answer. Page tests compare the figures, tables and drawings with answers that were worked out by hand.
-- The log's entries, including which report is marked as governing, and the reasons that are given when there's no draft.
-- That a call saves what was typed, that those who may do something can, and that two listed spots never share a kilometer.
-- Accounts and roles, and that email addresses and saved trips don't leak.
+- Which day it is in the river's time zone, and when that day ends.
+- That each screen with today's depths drops them at midnight with no signal, and that neither Back nor a lost reply brings them back. A new screen has to be added to those tests.
+- That the page gives the proved function the trip and the margin that were chosen, and shows the replies as they came. That includes the depth that a dialog says a discard would leave. Page tests compare the figures, tables and drawings with answers that were worked out by hand.
+- The logs' order, their names and notes, how far back they list reports that no longer count, and which of two that tie on the same day governs. The Gauge screen's figures.
+- That an officer's valid spot or level is accepted, that those who may restore a report can, and that trips are saved and listed, up to 12.
+- That a visitor is refused by every route but those for signing in and out, joining and choosing a password. Accounts and roles, and that email addresses don't leak.
+- That no other reply gives away someone's saved trips, or that they have any. That includes the replies to writes, and another person's own list.
 - People acting at once, old screens, lost replies and restarts.
+
+src/model.tests also plays generated runs of reports, discards, levels, passing days and crashes on the real server, and compares the estimate, the limit and the logs with a plain model.
 
 ## Finding your way
 - src/ is the server. state.stet has the data and its rules, and access.stet says who may do what.
