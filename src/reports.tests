@@ -1,5 +1,5 @@
 import tasks
-import test_tabs { css }
+import test_tabs { css, wait }
 import server/scenarios { TestClient, anonymous, kill, move_clock, power_loss, start }
 import ./account { joined, signed_in }
 import ./levels { days_ago, enter_level }
@@ -7,6 +7,7 @@ import ./logbook
 import ./main { play }
 import ./river { describe_river }
 import ./spots { add_spot, spot_named }
+import ./today { alder_before_midnight }
 
 // Reports a depth that was measured `age` days ago, and returns its id.
 pub fn add_report(
@@ -153,5 +154,24 @@ test "a report whose reply is lost on the river is saved once" with scenarios, t
     tab.click("Send report")
     expect test_tabs.becomes_true(30s, () => tab.is_visible("Thank you. Your report now counts."))
     expect log_of(ann).map(entry => entry.spot_id) == [bar]
+  })
+}
+
+// ## Midnight
+
+const level_field = "Level at Stonebridge at the time (m)"
+
+test "a form that was open overnight with no signal doesn't offer yesterday's level"
+    with scenarios, test_tabs {
+  set_time_limit(2m)
+  play(() => {
+    river = alder_before_midnight()
+    tab = river.ann.open_tab("/report?spot={river.bar}")
+    tab.set_network(:offline)
+    wait(130s)
+    tab.type("Depth (m)", "2.40")
+    tab.type(level_field, "1.60")
+    expect tab.value("Day measured") == ""
+    expect not tab.screen().contains("officer's")
   })
 }

@@ -259,7 +259,7 @@ test "on a long river the limiting spot is in view, and no screen is too wide fo
 // ## Midnight
 
 // It's 23:58 on this river, and ten in the morning in UTC.
-fn alder_before_midnight() -> Alder {
+pub fn alder_before_midnight() -> Alder {
   river = alder()
   describe_river(river.officer, "Pacific/Kiritimati")
   move_clock(58m)
