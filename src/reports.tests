@@ -175,3 +175,37 @@ test "a form that was open overnight with no signal doesn't offer yesterday's le
     expect not tab.screen().contains("officer's")
   })
 }
+
+type Begun = not_at_all | with_a_note | with_the_depth
+type Detour = stays | reloads | comes_back
+
+// A skipper types a depth when they measure it, which is on 1 March or after the midnight.
+test "the form never fills in a day on which the depth wasn't typed" with scenarios, test_tabs {
+  set_time_limit(2m)
+  (begun, detour, has_signal) = (each(Begun.all), each(Detour.all), each(true, false))
+  play(() => {
+    river = alder_before_midnight()
+    tab = river.ann.open_tab("/report?spot={river.bar}")
+    if begun is :with_a_note { tab.type("Note", "By the buoy") }
+    if begun is :with_the_depth { tab.type("Depth (m)", "2.40") }
+    if detour is :comes_back { tab.click("Your account") }
+    if not has_signal { tab.set_network(:offline) }
+    wait(130s)
+
+    if detour is :comes_back { tab.back() }
+    if detour is :reloads {
+      tab.set_network(:ok)
+      tab.reload()
+    }
+
+    if begun is :with_the_depth { expect tab.screen().contains("2.40") }
+    is_from_yesterday = tab.value("Depth (m)") == "2.40"
+    if not is_from_yesterday { tab.type("Depth (m)", "2.50") }
+    true_day = if is_from_yesterday { "2027-03-01" } else { "2027-03-02" }
+    expect ["", true_day].has(tab.value("Day measured"))
+
+    tab.set_network(:ok)
+    wait(20s)
+    expect ["", true_day].has(tab.value("Day measured"))
+  })
+}
