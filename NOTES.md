@@ -43,3 +43,4 @@
 - The log shows the last 30 days, and a spot's screen the last 90.
 - A skipper can save 12 trips.
 - A screen with no signal goes on working from the depths that it last had, until the river's midnight by the device's clock. After that it shows no depth as today's, even by Back, and the form for a report keeps what was typed.
+- The form for a report fills in today as the day measured. If that day ends while the form is begun or has no signal, the skipper has to choose the day. If it's reloaded on a later day, what was typed is quoted, and not put back.

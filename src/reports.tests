@@ -192,7 +192,11 @@ test "the form never fills in a day on which the depth wasn't typed" with scenar
     if not has_signal { tab.set_network(:offline) }
     wait(130s)
 
-    if detour is :comes_back { tab.back() }
+    if detour is :comes_back {
+      tab.back()
+      wait(10s)  // With no signal, the typing is put back once the screen's queries have given up.
+    }
+
     if detour is :reloads {
       tab.set_network(:ok)
       tab.reload()
@@ -206,6 +210,46 @@ test "the form never fills in a day on which the depth wasn't typed" with scenar
 
     tab.set_network(:ok)
     wait(20s)
-    expect ["", true_day].has(tab.value("Day measured"))
+    if detour is :comes_back and tab.value("Depth (m)") == "" {
+      // After Back, new results start the screen over, and its typing is quoted.
+      expect tab.has_text(css("#notices"), if is_from_yesterday { "2.40" } else { "2.50" })
+    } else {
+      expect ["", true_day].has(tab.value("Day measured"))
+    }
+  })
+}
+
+test "after midnight a skipper chooses either day, and it stands when the signal returns"
+    with scenarios, test_tabs {
+  set_time_limit(2m)
+  age = each(0, -1)
+  play(() => {
+    river = alder_before_midnight()
+    tab = river.ann.open_tab("/report?spot={river.bar}")
+    tab.set_network(:offline)
+    tab.type("Depth (m)", "2.45")
+    tab.type(level_field, "1.20")
+    wait(130s)
+    expect tab.attribute("Day measured", "max") is none
+    tab.type("Day measured", "{days_ago(age)}")
+
+    tab.set_network(:ok)
+    wait(20s)
+    tab.click("Send report")
+    expect log_of(river.bo).filter(entry => entry.depth == 2.45).map(entry => entry.measured_on)
+      == [days_ago(age)]
+  })
+}
+
+test "midnight leaves an earlier day that was chosen, and moves an untouched form on"
+    with scenarios, test_tabs {
+  set_time_limit(2m)
+  play(() => {
+    river = alder_before_midnight()
+    (begun, untouched) = (river.ann.open_tab("/report"), river.bo.open_tab("/report"))
+    begun.type("Day measured", "2027-02-27")
+    wait(130s)
+    expect begun.value("Day measured") == "2027-02-27"
+    expect untouched.value("Day measured") == "2027-03-02"
   })
 }

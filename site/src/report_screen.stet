@@ -2,6 +2,7 @@
 import editing { Draft }
 import locale
 import router
+import time
 import widgets/toasts
 import ../../share/measures { Depth, Level, is_far_from, meters }
 import ../../share/month
@@ -9,7 +10,7 @@ import ../../src/levels { Gauge, GaugeDay }
 import ../../src/reports { NewReport }
 import ../../src/spots { Spot }
 import ./layout { Field, Shell }
-import ./until_midnight { UntilMidnight }
+import ./until_midnight { FollowClock, UntilMidnight }
 import ./working { Working }
 
 // `spot` is the id of the spot to start with.
@@ -30,19 +31,39 @@ view ReportScreen(spot: Text? = none) at "/report" in Shell {
 }
 
 view ReportForm(listed: List<Spot>, gauge: Gauge, first_spot: Text?) {
-  live today = gauge.days[0].day
+  var now = Clock.now()
+
+  // This is none from midnight until the new day's gauge has come.
+  live today: time.Date? = if @now < gauge.ends_at { gauge.days[0].day } else { none }
   var draft = Draft<NewReport>.blank().preset((edit new) => {
-    new.measured_on.set(gauge.days[0].day)
+    if @today is some(day) { new.measured_on.set(day) }
     if listed.first_where(spot => spot.id == first_spot) is some(spot) { new.spot_id.set(spot.id) }
   })
 
   live official = gauge.days.first_where(entry => entry.day == @draft.measured_on.value())
 
+  // As the form's key, this keeps a reload from putting an earlier day's typing under today's date.
+  var opened_on = gauge.days[0].day
+  var last_today = @today
+
+  // Once the day that was filled in is over, only the skipper knows which day they measured on.
+  task ask_for_day {
+    restart on @today
+
+    await next_draw()  // by when an untouched form has moved on to the new day
+    if @last_today != @today and @draft.measured_on.value() == @last_today {
+      @draft.measured_on = Draft<time.Date>.blank()
+    }
+
+    @last_today = @today
+  }
+
+  <FollowClock now={edit @now}/>
   <div class="report">
     <form
       class="card"
       edits={edit @draft}
-      key={1}
+      key={@opened_on}
       on.submit={
         spot_id = @draft.spot_id.text()
         _ = await Server.reports.add(form)
@@ -66,8 +87,8 @@ view ReportForm(listed: List<Spot>, gauge: Gauge, first_spot: Text?) {
           label="Day measured"
           type="date"
           value={edit @draft.measured_on}
-          min="{month.first_day(@today)}"
-          max="{@today}"
+          min="{month.first_day(gauge.days[0].day)}"
+          max={@today.map(day => "{day}")}
           required
         />
       </div>

@@ -6,14 +6,7 @@
 pub view UntilMidnight(ends_at: Moment, children: view()) {
   var now = Clock.now()
 
-  // This looks at the clock, since one long sleep would stand still while the device does.
-  task follow_clock {
-    loop {
-      await sleep(5s)
-      @now = Clock.now()
-    }
-  }
-
+  <FollowClock now={edit @now}/>
   if @now < ends_at {
     children()
   } else {
@@ -23,5 +16,15 @@ pub view UntilMidnight(ends_at: Moment, children: view()) {
         <p>"They'll appear once you have a signal. If you have one, check this device's clock."</p>
       </div>
     </div>
+  }
+}
+
+// This looks at the clock, since one long sleep would stand still while the device does.
+pub view FollowClock(edit now: Moment) {
+  task follow {
+    loop {
+      await sleep(5s)
+      @now = Clock.now()
+    }
   }
 }
