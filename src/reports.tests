@@ -103,6 +103,16 @@ test "skippers who report at once are all recorded, each in their own name" with
   })
 }
 
+test "a skipper who floods the river with reports is stopped at 100 for a day" with scenarios {
+  play(() => {
+    (bar, ann) = (add_spot(signed_in("officer"), "Heron Bar", 20), joined("ann"))
+    for _ in 0..100 { _ = add_report(ann, bar, 2, gauge: 1) }
+    expect add_report(ann, bar, 2, gauge: 1) fails e
+      and e.message == "You've already sent 100 reports for that day, which is the most allowed."
+    expect log_of(ann).size == 100
+  })
+}
+
 // ## Through the page
 
 test "a skipper sees the sum as they type, and then finds the report at its spot"
