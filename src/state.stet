@@ -56,11 +56,16 @@ pub fn Report.is_withdrawn(self) -> Bool { @discard?.by_id == @author_id }
 
 pub fn Report.depth_at(self, level: Level) -> Meters { measures.adjusted(@depth, @gauge, level) }
 
-pub data ReportIndexes { day_number: store.Index<Int> }
+// Every estimate reads a month's reports, and none is ever erased, so a skipper may send only this
+// many for one day. That's more spots than a barge passes.
+pub const most_daily_reports = 100
+
+pub data ReportIndexes { day_number: store.Index<Int>, author_day: store.Index<(Text, time.Date)> }
 
 pub ReportIndexes is store.Indexes<Text, Report> {
   fn add_keys(edit self, _id: Text, report: Report) {
     @day_number.add(report.measured_on.day_number())
+    @author_day.add((report.author_id, report.measured_on))
   }
 }
 
@@ -93,6 +98,11 @@ pub fn River.end_of(self, day: time.Date) -> Moment {
 }
 
 pub fn State.level_on(self, day: time.Date) -> Level? { @levels.get(day)?.level }
+
+// This counts those that have been discarded too.
+pub fn State.reports_by(self, author_id: Str, measured_on: time.Date) -> Int {
+  @reports.count_by(it => it.author_day, (author_id, measured_on))
+}
 
 // The reports that were measured on that day or since, with their ids, newest first.
 pub fn State.reports_since(self, day_number: Int) -> List<(Text, Report)> {
@@ -178,6 +188,14 @@ pub State is saved_state.Stored {
       reports.all_new_values(before.reports, report => report.author_id, id => id == tx.user_id)
     kept_authors = tx.keeps_rule("nobody reports a depth in someone else's name", is_author)
     proved require kept_authors
+
+    are_few = reports.all_changes(before.reports, (_, old_report, new_report) => {
+      (none, some(report)) = (old_report, new_report) else return true
+      after.reports_by(report.author_id, report.measured_on) <= most_daily_reports
+    })
+
+    kept_few = tx.keeps_rule("a skipper's reports for a day are limited", is_officer or are_few)
+    proved require kept_few
 
     reports_stay = reports.all_changes(before.reports, (_, old_report, new_report) => {
       was = old_report else return true

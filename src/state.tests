@@ -97,6 +97,14 @@ test "nobody reports a depth in someone else's name, or for a day to come" {
   expect not is_allowed("ann", current => current.reports.put("2", early))
 }
 
+// Ann already has three for today, of which two no longer count.
+test "a skipper has at most 100 reports for a day, counting those that were discarded" {
+  (added, role, is_ok) = each((97, 0, true), (98, 0, false), (98, officer, true))
+  expect is_ok == is_allowed("ann", role, current => {
+    for i in 0..added { current.reports.put("new {i}", anns_report) }
+  })
+}
+
 test "a report is never altered or erased, even by its author or an officer" {
   (user_id, role) = each(("ann", 0), ("olga", officer))
   deeper = Report { ..anns_report, depth: 2.50 }
