@@ -35,6 +35,7 @@
 - If spots tie as a trip's shallowest, all are named. If reports tie at a spot, the newest governs.
 - A depth today may be below zero, which means that the spot is dry.
 - A report that's already over 30 days old is refused, and so is one for a spot that's off the list.
+- A skipper can send 100 reports for any one day, counting those that were withdrawn or discarded. An officer has no limit.
 - A report is adjusted by the level that its skipper gave. If that's over 0.30 m from the officer's for the day, the form and the log point it out.
 - An officer can enter, correct or take back a past day's level. The page asks before saving one that's over 0.50 m from the last.
 - An officer has to give a reason for discarding someone else's report, and everyone can read it. If two people discard the same report, the first one's name and reason stand.

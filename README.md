@@ -29,10 +29,11 @@ About every change to the data, whichever call makes it (`State.rules` and `Stat
 - Only an officer changes the river's details, the spots or a level. A level is in its officer's name, and a spot is never deleted.
 - Only an officer discards another person's report, which takes a reason, or undoes an officer's discard. Only its author undoes a withdrawal.
 - A report is in its sender's name, belongs to a spot, and is never altered or erased. No report or level is entered for a day after today.
+- A skipper can't add a report for a day for which they already have 100.
 - Only its owner changes a saved trip.
 
 About the calls that exist today, so not about one that's added later:
-- A signed-in person's report is accepted just if its spot is listed, and it was measured today or in the 30 days before. It's saved as it was sent.
+- A signed-in person's report is accepted just if its spot is listed, it was measured today or in the 30 days before, and they're an officer or have fewer than 100 for that day. It's saved as it was sent.
 - A skipper can always withdraw their own reports, and an officer who gives a reason can discard anyone's. Those reports stop counting, and no other is touched.
 - Saving a spot or a level saves what was sent, and changes no other. Editing a spot leaves it on the list or off it, and none is listed at another's kilometer.
 - A person's list of saved trips has only their own, and the one function that can look inside a trip shows it only to its owner. Which trips are saved makes no difference to any reply or refusal about the estimate, the levels, the logs, the listed spots or the river's details (src/privacy.stet).
@@ -52,6 +53,7 @@ The server refuses any change that would break one of these:
 - That an officer's valid spot or level is accepted, that those who may restore a report can, and that trips are saved and listed, up to 12.
 - That a visitor is refused by every route but those for signing in and out, joining and choosing a password. Accounts and roles, and that email addresses don't leak.
 - That no other reply gives away someone's saved trips, or that they have any. That includes the replies to writes, and another person's own list.
+- That the count behind the limit of 100 is of one skipper's reports for one day. test/flood.py, which needs Python 3, has one skipper send the built server all that it will take, and checks that the estimate and the logs still come.
 - People acting at once, old screens, lost replies and restarts.
 
 src/model.tests also plays generated runs of reports, discards, levels, passing days and crashes on the real server, and compares the estimate, the limit and the logs with a plain model.

@@ -2,10 +2,11 @@
 // an export that takes `Staff` is only for officers. This file has the finer rules, and finds the
 // row that an export acts on.
 import calls
+import time
 import server/backend { Tx, User }
 import server/private_rows { Private }
 import ./roles
-import ./state { Report, Spot, State }
+import ./state { Report, Spot, State, most_daily_reports }
 
 pub type Caller { pub readonly id: Text, is_officer: Bool }
 
@@ -20,6 +21,11 @@ pub fn writer(tx: Tx) -> Caller {
 
 pub fn spot(db: State, id: Str) -> Spot {
   db.spots.get(id) else fail calls.not_found("There's no such spot on this river.")
+}
+
+// An officer has no limit, since they may enter a survey of the whole river.
+pub fn may_add_report(db: State, caller: Caller, measured_on: time.Date) -> Bool {
+  caller.is_officer or db.reports_by(caller.id, measured_on) < most_daily_reports
 }
 
 pub type ReportAction = discard | restore

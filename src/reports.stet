@@ -5,7 +5,8 @@ import server/backend { Tx, User }
 import ../share/measures { Depth, Level }
 import ../share/month { month_days }
 import ./access
-import ./state { Note, Report, State }
+import ./roles
+import ./state { Note, Report, State, most_daily_reports }
 
 pub data NewReport {
   spot_id: Text,
@@ -17,9 +18,13 @@ pub data NewReport {
 
 // Returns the report's id.
 export mutation add(_: User, edit db: State, edit tx: Tx, report: NewReport) -> Text {
-  // A report is taken just if its spot is listed and it would count, and is saved as it was typed.
+  // A report is taken just if its spot is listed, it would count and its sender has room for it.
+  // It's saved as it was typed.
   spec age = (old db).river.day_at(old tx.now).day_number() - report.measured_on.day_number()
-  claim succeeds == ((old db).spots.row(report.spot_id)?.is_listed == true and 0 <= age <= 30)
+  spec has_room =
+    roles.is_officer(old tx.role) or (old db).reports_by(old tx.user_id, report.measured_on) < 100
+  claim succeeds
+    == ((old db).spots.row(report.spot_id)?.is_listed == true and 0 <= age <= 30 and has_room)
   claim if succeeds {
     db.reports.row(result) is some(saved)
       and (saved.spot_id, saved.measured_on) == (report.spot_id, report.measured_on)
@@ -34,6 +39,11 @@ export mutation add(_: User, edit db: State, edit tx: Tx, report: NewReport) -> 
   }
 
   check_day(measured_on, db.river.day_at(tx.now))
+  if not access.may_add_report(db, access.writer(tx), measured_on) {
+    fail calls.invalid(
+      "You've already sent {most_daily_reports} reports for that day, which is the most allowed."
+    )
+  }
 
   id = tx.new_id()
   db.reports.insert(id, Report { spot_id, measured_on, depth, gauge, note, author_id: tx.user_id })

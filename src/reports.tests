@@ -113,6 +113,20 @@ test "a skipper who floods the river with reports is stopped at 100 for a day" w
   })
 }
 
+test "that limit is one skipper's for one day, even if their reports come at once" with scenarios {
+  play(() => {
+    (officer, ann, bo) = (signed_in("officer"), joined("ann"), joined("bo"))
+    (bar, ford) = (add_spot(officer, "Heron Bar", 20), add_spot(officer, "Mill Ford", 10))
+    for _ in 0..98 { _ = add_report(ann, bar, 2, gauge: 1) }
+    were_saved = tasks.map_index(5, _ => not (add_report(ann, ford, 2, gauge: 1) fails _))
+    expect were_saved.count(is_saved => is_saved) == 2
+
+    _ = (add_report(ann, bar, 2, gauge: 1, age: 1), add_report(bo, bar, 2, gauge: 1))
+    for _ in 0..101 { _ = add_report(officer, bar, 2, gauge: 1) }
+    expect log_of(ann).size == 203
+  })
+}
+
 // ## Through the page
 
 test "a skipper sees the sum as they type, and then finds the report at its spot"
