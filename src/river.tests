@@ -1,7 +1,9 @@
 import test_tabs
-import server/scenarios { TestClient }
+import server/scenarios { TestClient, move_clock }
 import ./account { joined, signed_in }
+import ./levels { days_ago, enter_level }
 import ./main { play }
+import ./today
 
 pub fn describe_river(officer: TestClient, zone: Str) {
   river = River { name: "River Alder", gauge: "Stonebridge", zone }
@@ -27,5 +29,18 @@ test "an officer names the river and its gauge, and picks its time zone" with sc
 test "a skipper can't describe the river" with scenarios {
   play(() => {
     expect describe_river(joined("ann"), "UTC") fails e and e.kind is :forbidden
+  })
+}
+
+test "a level that was entered before the time zone was set isn't used as the next day's"
+    with scenarios {
+  play(() => {
+    officer = signed_in("officer")
+    move_clock(16h)  // It's 2 March in UTC, and 19:00 on 1 March in Chicago.
+    enter_level(officer, days_ago(-1), 1.70)
+    describe_river(officer, "America/Chicago")
+    move_clock(12h)
+    estimate = officer.send(Server.today.estimate())
+    expect estimate.day == days_ago(-1) and estimate.profile.level is none
   })
 }
