@@ -99,6 +99,10 @@ pub fn River.end_of(self, day: time.Date) -> Moment {
 
 pub fn State.level_on(self, day: time.Date) -> Level? { @levels.get(day)?.level }
 
+pub fn State.level_days_from(self, first: time.Date) -> List<time.Date> {
+  @levels.all().from(first).keys()
+}
+
 // This counts those that have been discarded too.
 pub fn State.reports_by(self, author_id: Str, measured_on: time.Date) -> Int {
   @reports.count_by(it => it.author_day, (author_id, measured_on))
@@ -170,6 +174,13 @@ pub State is saved_state.Stored {
     no_future_levels = levels.all_changes(before.levels, (day, _, _) => day <= today)
     kept_level_days = tx.keeps_rule("nobody enters a level for a day to come", no_future_levels)
     proved require kept_level_days
+
+    // In another zone's days, such a level may have been read yesterday.
+    no_levels_carry_over =
+      river.zone == before.river.zone or after.level_days_from(river.day_at(tx.now)).is_empty()
+    kept_zone =
+      tx.keeps_rule("a level from another time zone is never today's", no_levels_carry_over)
+    proved require kept_zone
 
     levels_are_signed = levels.all_changes(
       before.levels,

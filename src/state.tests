@@ -47,7 +47,8 @@ test "only an officer can change the spots" {
 }
 
 test "only an officer can describe the river" {
-  expect is_allowed("olga", officer, current => { current.river.zone = "Asia/Tokyo" })
+  expect is_allowed("olga", officer, current => { current.river.name = "Elbe" })
+  expect not is_allowed("ann", current => { current.river.name = "Elbe" })
   expect not is_allowed("ann", current => { current.river.zone = "Asia/Tokyo" })
 }
 
@@ -82,6 +83,16 @@ test "only an officer can change a level, and not for a day to come" {
   expect not is_allowed("olga", officer, current => current.levels.put(tomorrow, entry))
   expect not is_allowed("ann", current => current.levels.put(today, entry))
   expect not is_allowed("ann", current => current.levels.remove(today))
+}
+
+// It's midnight in UTC, so still yesterday in Chicago.
+test "a new time zone can't keep a level for today or a day to come" {
+  zone_name: ZoneName = each("Europe/Berlin", "America/Chicago")
+  expect not is_allowed("olga", officer, current => { current.river.zone = zone_name })
+  expect is_allowed("olga", officer, current => {
+    current.river.zone = zone_name
+    current.levels.remove(today)
+  })
 }
 
 test "nobody enters a level in someone else's name" {
