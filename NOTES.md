@@ -30,7 +30,7 @@
 
 ## Other rules that a user would notice
 - One server is for one river, with one gauge. Renaming the gauge converts no readings.
-- "Today" is the day in the river's time zone, which is UTC until an officer sets it.
+- "Today" is the day in the river's time zone, which is UTC until an officer sets it. Changing the zone takes back the levels for the new zone's today and later, so today's has to be entered again.
 - Lengths are in meters, to the centimeter. A depth is from 0 to 30, a level from −20 to 30 and a margin from 0 to 5, which catches most entries in centimeters. The margin starts at 0.30.
 - If spots tie as a trip's shallowest, all are named. If reports tie at a spot, the newest governs.
 - A depth today may be below zero, which means that the spot is dry.

@@ -29,6 +29,7 @@ About every change to the data, whichever call makes it (`State.rules` and `Stat
 - Only an officer changes the river's details, the spots or a level. A level is in its officer's name, and a spot is never deleted.
 - Only an officer discards another person's report, which takes a reason, or undoes an officer's discard. Only its author undoes a withdrawal.
 - A report is in its sender's name, belongs to a spot, and is never altered or erased. No report or level is entered for a day after today.
+- A change of time zone leaves no level for the new zone's today, or for a later day.
 - A skipper can't add a report for a day for which they already have 100.
 - Only its owner changes a saved trip.
 
@@ -36,6 +37,7 @@ About the calls that exist today, so not about one that's added later:
 - A signed-in person's report is accepted just if its spot is listed, it was measured today or in the 30 days before, and they're an officer or have fewer than 100 for that day. It's saved as it was sent.
 - A skipper can always withdraw their own reports, and an officer who gives a reason can discard anyone's. Those reports stop counting, and no other is touched.
 - Saving a spot or a level saves what was sent, and changes no other. Editing a spot leaves it on the list or off it, and none is listed at another's kilometer.
+- Describing the river takes back no level but those that a new time zone has to.
 - A person's list of saved trips has only their own, and the one function that can look inside a trip shows it only to its owner. Which trips are saved makes no difference to any reply or refusal about the estimate, the levels, the logs, the listed spots or the river's details (src/privacy.stet).
 
 The proofs stop at the server's replies and at the function that the page calls for a limit. They take Stet's store at its word, and say nothing of timing, or of a call that panics. Their "today" is whatever `River.day_at` gives.

@@ -1,5 +1,6 @@
 import test_tabs
 import server/scenarios { TestClient, move_clock }
+import ../share/measures { Meters }
 import ./account { joined, signed_in }
 import ./levels { days_ago, enter_level }
 import ./main { play }
@@ -42,5 +43,18 @@ test "a level that was entered before the time zone was set isn't used as the ne
     move_clock(12h)
     estimate = officer.send(Server.today.estimate())
     expect estimate.day == days_ago(-1) and estimate.profile.level is none
+  })
+}
+
+test "a new time zone takes back today's level and no earlier one, and a new name takes none"
+    with scenarios {
+  (zone, todays) = each(("UTC", some(Meters(1.20))), ("Europe/Berlin", none))
+  play(() => {
+    officer = signed_in("officer")
+    enter_level(officer, days_ago(1), 1.26)
+    enter_level(officer, days_ago(0), 1.20)
+    describe_river(officer, zone)
+    days = officer.send(Server.levels.last_month()).days
+    expect days[0].level == todays and days[1].level == some(1.26)
   })
 }

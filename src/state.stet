@@ -100,7 +100,10 @@ pub fn River.end_of(self, day: time.Date) -> Moment {
 pub fn State.level_on(self, day: time.Date) -> Level? { @levels.get(day)?.level }
 
 pub fn State.level_days_from(self, first: time.Date) -> List<time.Date> {
-  @levels.all().from(first).keys()
+  claim every day in result { day >= first and @levels.row(day) is not none }
+  claim every day, _ in @levels.contents() { day < first or result.has(day) }
+
+  @levels.all().keys().filter(day => day >= first)
 }
 
 // This counts those that have been discarded too.
@@ -171,7 +174,8 @@ pub State is saved_state.Stored {
     proved require kept_levels
 
     today = before.river.day_at(tx.now)
-    no_future_levels = levels.all_changes(before.levels, (day, _, _) => day <= today)
+    no_future_levels =
+      levels.all_changes(before.levels, (day, _, entry) => entry is none or day <= today)
     kept_level_days = tx.keeps_rule("nobody enters a level for a day to come", no_future_levels)
     proved require kept_level_days
 

@@ -262,6 +262,7 @@ test "on a long river the limiting spot is in view, and no screen is too wide fo
 pub fn alder_before_midnight() -> Alder {
   river = alder()
   describe_river(river.officer, "Pacific/Kiritimati")
+  enter_level(river.officer, days_ago(0), 1.20)
   move_clock(58m)
   river
 }
