@@ -172,6 +172,20 @@ test "a trip whose end is taken off the list isn't swapped for another" with sce
   })
 }
 
+test "a trip whose end is off the list isn't swapped for another by a reload"
+    with scenarios, test_tabs {
+  play(() => {
+    river = alder()
+    river.officer.send(
+      Server.spots.set_listed(Seen.of(spot_named(river.officer, "Heron Bar")), false)
+    )
+    tab = river.ann.open_tab("/?to={river.bar}")
+    tab.click("Turn the trip around")
+    tab.reload()
+    expect verdict(tab) == ["One end of this trip isn't on the list of spots. Choose another."]
+  })
+}
+
 test "a visitor gets no estimate" with scenarios {
   play(() => {
     expect anonymous().send(Server.today.estimate()) fails e and e.kind is :signed_out
