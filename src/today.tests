@@ -192,6 +192,71 @@ test "a visitor gets no estimate" with scenarios {
   })
 }
 
+// ## Whatever a skipper presses, the limit is for the trip that they chose
+
+table Stop | title: Str   | km: Str | draft: Str {
+  ford     | "Mill Ford"  | "10.0"  | "2.10 m"
+  bar      | "Heron Bar"  | "20.0"  | "1.60 m"
+  bend     | "Otter Bend" | "30.0"  | "1.85 m"
+  reach    | "Swan Reach" | "40.0"  | "2.40 m"
+}
+
+type Move = from(Stop) | to(Stop) | turn
+
+// What `alder` should show for that trip with the usual margin.
+fn first_line(from: Stop, to: Stop, listed: [Stop]) -> Text {
+  if not (listed.has(from) and listed.has(to)) {
+    return "One end of this trip isn't on the list of spots. Choose another."
+  }
+
+  passed = listed.filter(it => min(Int(from), Int(to)) <= Int(it) <= max(Int(from), Int(to)))
+  passed.map(it => Text(it.draft)).min() else panic("a trip passes its ends")
+}
+
+test "the limit is for the ends that were chosen, before a reload and after"
+    with scenarios, test_tabs {
+  set_time_limit(3m)
+  unlisted: List<Stop> = each([], [:bar], [:bend], [:bar, :bend])
+  moves: [Move] = [:from(:reach), :to(:ford), :turn]
+  play(() => {
+    river = alder()
+    address: Text = "/?from={river.bar}&to={spot_named(river.officer, "Otter Bend").id}"
+    for stop in unlisted {
+      seen = Seen.of(spot_named(river.officer, stop.title))
+      river.officer.send(Server.spots.set_listed(seen, false))
+    }
+
+    (tab, listed) = (river.ann.open_tab(address), Stop.all.filter(it => not unlisted.has(it)))
+    for first in moves {
+      for second in moves {
+        tab.visit(address)
+        (from, to) = make_move(tab, second, make_move(tab, first, (:bar, :bend)))
+        expect verdict(tab)[0] == first_line(from, to, listed)
+        tab.reload()
+        expect verdict(tab)[0] == first_line(from, to, listed)
+      }
+    }
+  })
+}
+
+// Returns the ends that the skipper then means.
+fn make_move(tab: BrowserTab, move: Move, ends: (Stop, Stop)) -> (Stop, Stop) {
+  match move {
+    :from(stop) => {
+      tab.type("From", "{stop.title}, km {stop.km}")
+      (stop, ends.1)
+    }
+    :to(stop) => {
+      tab.type("To", "{stop.title}, km {stop.km}")
+      (ends.0, stop)
+    }
+    :turn => {
+      tab.click("Turn the trip around")
+      (ends.1, ends.0)
+    }
+  }
+}
+
 // ## The profile and its table
 
 test "the profile and its table give each spot's depth, and mark the trip"
