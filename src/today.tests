@@ -186,6 +186,21 @@ test "a trip whose end is off the list isn't swapped for another by a reload"
   })
 }
 
+test "an open screen keeps a trip's end while it's off the list, and has it again after"
+    with scenarios, test_tabs {
+  play(() => {
+    river = alder()
+    tab = river.ann.open_tab("/?to={river.bar}")
+    for (is_listed, shown) in [(false, "Choose a spot"), (true, "Heron Bar, km 20.0")] {
+      seen = Seen.of(spot_named(river.officer, "Heron Bar"))
+      river.officer.send(Server.spots.set_listed(seen, is_listed))
+      expect becomes_true(5s, () => (verdict(tab)[0] == "1.60 m") == is_listed)
+      expect tab.value("To") == river.bar
+      expect tab.texts(css("option:checked")) == ["Mill Ford, km 10.0", shown]
+    }
+  })
+}
+
 test "a visitor gets no estimate" with scenarios {
   play(() => {
     expect anonymous().send(Server.today.estimate()) fails e and e.kind is :signed_out

@@ -79,10 +79,10 @@ view Planner(
   <div class="planner">
     <TripForm
       spots={@spots}
-      start={@start?.id}
-      end={@end?.id}
+      from={@from else @start?.id else ""}
+      to={@to else @end?.id else ""}
       margin={edit @margin}
-      on.choose={(@from, @to) = value}
+      on.choose={(@from, @to) = (some(value.0), some(value.1))}
     >
       <SaveButton saved={saved} current={@route}/>
     </TripForm>
