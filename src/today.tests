@@ -77,6 +77,15 @@ test "a margin that takes all the water, or that makes no sense, gives no draft"
   })
 }
 
+test "More margin doesn't turn a margin in centimeters into a tiny one" with scenarios, test_tabs {
+  play(() => {
+    tab = alder().ann.open_tab("/")
+    tab.type(margin_field, "50")
+    tab.click("More margin")
+    expect verdict(tab) == ["Enter a margin in meters, from 0 to 5."]
+  })
+}
+
 test "a spot that has dried out makes the trip impassable, with any margin"
     with scenarios, test_tabs {
   play(() => {
