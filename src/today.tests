@@ -86,6 +86,30 @@ test "More margin doesn't turn a margin in centimeters into a tiny one" with sce
   })
 }
 
+// A blank counts as no margin.
+test "each button moves the margin that was typed by 0.05 m, or else leaves it alone"
+    with scenarios, test_tabs {
+  set_time_limit(2m)
+  play(() => {
+    tab = alder().ann.open_tab("/")
+    expect_steps(tab, "0,5", less: "0.45", more: "0.55")
+    expect_steps(tab, "0.03", less: "0.03", more: "0.08")
+    expect_steps(tab, "5", less: "4.95", more: "5")
+    expect_steps(tab, "", less: "", more: "0.05")
+    for typed in ["50", "5.01", "-0.02", "0.505", "0.5 m", "30cm", "1,000.5", "1/2", "deep"] {
+      expect_steps(tab, typed, less: typed, more: typed)
+    }
+  })
+}
+
+fn expect_steps(tab: BrowserTab, typed: Str, less: Str, more: Str) {
+  for (button, expected) in [("Less margin", less), ("More margin", more)] {
+    tab.type(margin_field, typed)
+    tab.click(button)
+    expect tab.value(margin_field) == expected
+  }
+}
+
 test "a spot that has dried out makes the trip impassable, with any margin"
     with scenarios, test_tabs {
   play(() => {
