@@ -40,7 +40,8 @@ view SpotSelect(label: Str, spots: List<SpotDepth>, chosen: Text, on.choose: Tex
 
 view MarginField(edit margin: Text) {
   fn nudge(step: Meters) {
-    if Margin.of((read_margin(@margin) else 0) + step) is some(next) { @margin = "{next}" }
+    typed = read_margin(if @margin.is_blank() { "0" } else { @margin }) else return
+    if Margin.of(typed + step) is some(next) { @margin = "{next}" }
   }
 
   <label>
