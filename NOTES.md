@@ -1,11 +1,15 @@
 # Notes
 
 ## Open questions about the spec
+The first four each allow a harm, so settle them before a release.
+- **May anyone join as a skipper?** We allow anyone who confirms an email address. A false report counts until an officer discards it, and at a spot with no other it turns "Not known" into a draft. And about 25 accounts that each sent all the reports they may would make the estimate and the logs too large to serve, until those ran out. To have officers invite everyone instead, see share/joining.stet.
+- **May two people have the same name?** We allow it, and a report shows only its author's present name. So a skipper can pass for another, or for "Navigation officer", and an officer can't always tell which account to disable. Names could be made unique, or officers could be shown each author's email address.
+- **Should a level that falls during the day count?** We move every report to the officer's level, as the spec says, even one that was measured after that was read. If the officer has 1.20 m, and a skipper later finds 1.50 m at a level of 0.95 m, the spot shows 1.75 m until the officer corrects the level. The alternative is never to show more than was measured today.
+- **Should an officer's discard override a withdrawal?** We keep whichever came first. So an officer who discards a report that has just been withdrawn is told that it no longer counts, but its author can restore it, as they can one that they withdrew before a dredging. The alternative is for the officer's discard to take its place.
 - **How long is "the last month"?** We take it as 30 days, and not a calendar month. A report counts on the day that it was measured and on the 30 days after that.
 - **Does a trip include the spots at its ends?** We say that it does, since that's the safer reading. A trip runs from one listed spot to another, in either direction.
 - **What if the margin takes all the water?** The rule alone would give a draft of zero or less. We say that the trip is impassable, and name the spot.
 - **Is there only one officer?** The level has to be entered every day, so we let an officer appoint others, who all have the same powers.
-- **May anyone join as a skipper?** We allow anyone who confirms an email address. A false report counts until an officer discards it. To have officers invite everyone instead, see share/joining.stet.
 
 ## Rules that must always hold
 ### Who may see and do what
@@ -13,7 +17,7 @@
 - A skipper sees the spots, the levels, the profile and everyone's reports. They report depths, withdraw their own reports and plan trips.
 - An officer can do all that a skipper can. Only an officer describes the river, changes the list of spots, enters a level or manages accounts.
 - Only an officer can discard another person's report, or restore one that an officer discarded. Only its author can restore a report that they withdrew.
-- Nobody reports a depth in someone else's name.
+- Nobody reports a depth under someone else's account.
 - Only its owner sees or changes a saved trip. Only officers see email addresses.
 
 ### The record
@@ -39,6 +43,7 @@
 - A report is adjusted by the level that its skipper gave. If that's over 0.30 m from the officer's for the day, the form and the log point it out.
 - An officer can enter, correct or take back a past day's level. The page asks before saving one that's over 0.50 m from the last.
 - An officer has to give a reason for discarding someone else's report, and everyone can read it. If two people discard the same report, the first one's name and reason stand.
+- A spot keeps its reports if it's renamed or moved to another kilometer.
 - A spot is never deleted. One that's off the list limits no trip, and a trip that ends there gets no draft. Its reports count again if it's put back.
 - Disabling an account doesn't discard its reports.
 - The log shows the last 30 days, and a spot's screen the last 90.

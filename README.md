@@ -26,9 +26,9 @@ About the figures that the server sends, for any saved data and any day:
 - For the same data at the same moment, the entry that governs has the depth and the day that the estimate gives its spot, and no entry there shows less water (src/safety.stet).
 
 About every change to the data, whichever call makes it (`State.rules` and `State.invariants` in src/state.stet):
-- Only an officer changes the river's details, the spots or a level. A level is in its officer's name, and a spot is never deleted.
+- Only an officer changes the river's details, the spots or a level. A level is saved under its officer's account, and a spot is never deleted.
 - Only an officer discards another person's report, which takes a reason, or undoes an officer's discard. Only its author undoes a withdrawal.
-- A report is in its sender's name, belongs to a spot, and is never altered or erased. No report or level is entered for a day after today.
+- A report is saved under its sender's account, belongs to a spot, and is never altered or erased. No report or level is entered for a day after today. The name that's shown for an account is whatever its owner chooses.
 - A change of time zone leaves no level for the new zone's today, or for a later day.
 - A skipper can't add a report for a day for which they already have 100.
 - Only its owner changes a saved trip.
@@ -40,7 +40,7 @@ About the calls that exist today, so not about one that's added later:
 - Describing the river takes back no level but those that a new time zone has to.
 - A person's list of saved trips has only their own, and the one function that can look inside a trip shows it only to its owner. Which trips are saved makes no difference to any reply or refusal about the estimate, the levels, the logs, the listed spots or the river's details (src/privacy.stet).
 
-The proofs stop at the server's replies and at the function that the page calls for a limit. They take Stet's store at its word, and say nothing of timing, or of a call that panics. Their "today" is whatever `River.day_at` gives.
+The proofs stop at the server's replies and at the function that the page calls for a limit. They take Stet's store at its word, and say nothing of timing, or of a call that panics or runs out of memory. Their "today" is whatever `River.day_at` gives.
 
 ## What's checked at run time
 The server refuses any change that would break one of these:
@@ -50,6 +50,7 @@ The server refuses any change that would break one of these:
 ## What's only tested
 - Which day it is in the river's time zone, and when that day ends.
 - That each screen with today's depths drops them at midnight with no signal, and that neither Back nor a lost reply brings them back. A new screen has to be added to those tests.
+- That the form for a report never fills in a day other than the one on which its depth was typed.
 - That the page gives the proved function the trip and the margin that were chosen, and shows the replies as they came. That includes the depth that a dialog says a discard would leave. Page tests compare the figures, tables and drawings with answers that were worked out by hand.
 - The logs' order, their names and notes, how far back they list reports that no longer count, and which of two that tie on the same day governs. The Gauge screen's figures.
 - That an officer's valid spot or level is accepted, that those who may restore a report can, and that trips are saved and listed, up to 12.
