@@ -5,9 +5,9 @@ import ../../share/profile { SpotDepth }
 
 const margin_step: Meters = 0.05
 
-// `from` and `to` are the ids of the trip's ends, and `on.choose` gets both. An end that's no longer
-// listed keeps its id, so that it doesn't become the river's end. `children` is drawn beside the
-// margin.
+// `from` and `to` are the ids of the trip's ends, and `on.choose` gets both. An end that's no
+// longer listed keeps its id, so that it doesn't become the river's end. `children` is drawn beside
+// the margin.
 pub view TripForm(
   spots: List<SpotDepth>,
   from: Text,
@@ -30,7 +30,9 @@ view SpotSelect(label: Str, spots: List<SpotDepth>, chosen: Text, on.choose: Tex
   <label>
     {label}
     <select value={chosen} on.change={on.choose(value)}>
-      if not spots.any(spot => spot.id == chosen) { <option value={chosen}>"Choose a spot"</option> }
+      if not spots.any(spot => spot.id == chosen) {
+        <option value={chosen}>"Choose a spot"</option>
+      }
       for spot in spots {
         <option value={spot.id}>"{spot.name}, km {spot.km}"</option>
       }
