@@ -7,7 +7,8 @@ import ./main { play }
 import ./people { invited }
 import ./reports { add_report }
 import ./spots { add_spot }
-import ./today { Alder, alder, verdict }
+import ../share/measures { Meters }
+import ./today { Alder, BareRiver, alder, bare_river, verdict }
 
 fn entry_for(user: TestClient, id: Str) -> logbook.Entry {
   copy (user.send(Server.logbook.last_month()).entries.first_where(it => it.id == id)
@@ -68,6 +69,49 @@ test "an author undoes their own withdrawal, and an officer undoes a discard" wi
         expect (entry_for(user, id).discard is none) == may_restore
       }
     }
+  })
+}
+
+fn depth_at(user: TestClient, spot_id: Str) -> Meters? {
+  user.send(Server.today.estimate()).profile.spots.first_where(it => it.id == spot_id)?.depth
+}
+
+test "an author can't restore a withdrawn report that an officer has since discarded"
+    with scenarios {
+  play(() => {
+    BareRiver { officer, ann, ford, .. } = bare_river()
+    id = add_report(ann, ford, 4.00, gauge: 1.20, age: 1)
+    discard_as(ann, [id], "")
+    seen_before = Seen.of(entry_for(ann, id).discard)
+    discard_as(officer, [id], "False")
+
+    expect ann.send(Server.discards.restore(id, seen_before)) fails e and e.kind is :forbidden
+    expect restore_as(ann, id) fails e and e.kind is :forbidden
+    entry = entry_for(ann, id)
+    expect entry.standing == :discarded and not entry.may_restore
+    expect entry.discard?.by == "Navigation officer" and entry.discard?.reason == "False"
+    expect depth_at(ann, ford) is none
+  })
+}
+
+test "undoing a discard leaves a report withdrawn, whichever of the two came first" with scenarios {
+  is_withdrawn_first = each(true, false)
+  play(() => {
+    BareRiver { officer, ann, ford, .. } = bare_river()
+    id = add_report(ann, ford, 4.00, gauge: 1.20, age: 1)
+    if is_withdrawn_first { discard_as(ann, [id], "My slip") }
+    discard_as(officer, [id], "False")
+    if not is_withdrawn_first { discard_as(ann, [id], "My slip") }
+
+    restore_as(officer, id)
+    expect depth_at(ann, ford) is none
+    entry = entry_for(officer, id)
+    expect entry.standing == :withdrawn and not entry.may_restore
+    expect entry.discard?.by == "ann" and entry.discard?.reason == "My slip"
+    expect restore_as(officer, id) fails e and e.kind is :forbidden
+
+    restore_as(ann, id)
+    expect depth_at(ann, ford) == some(4.00)
   })
 }
 

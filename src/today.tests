@@ -32,6 +32,16 @@ pub fn alder() -> Alder {
   Alder { officer, ann, bo, bar, bos_report }
 }
 
+pub data BareRiver { officer: TestClient, ann: TestClient, bo: TestClient, bar: Text, ford: Text }
+
+// Alder Bar is at km 10 and Birch Ford at km 20. Today's level is 1.20 m, and there are no reports.
+pub fn bare_river() -> BareRiver {
+  (officer, ann, bo) = (signed_in("officer"), joined("ann"), joined("bo"))
+  enter_level(officer, days_ago(0), 1.20)
+  (bar, ford) = (add_spot(officer, "Alder Bar", 10), add_spot(officer, "Birch Ford", 20))
+  BareRiver { officer, ann, bo, bar, ford }
+}
+
 pub fn verdict(tab: BrowserTab) -> List<Text> { tab.texts(css(".verdict p")) }
 
 const margin_field = "Safety margin under the keel (m)"
