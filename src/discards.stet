@@ -18,9 +18,14 @@ export mutation discard(_: User, edit db: State, edit tx: Tx, ids: List<Text>, r
         and (may_discard_any or report.author_id == old tx.user_id)
     })
 
-  // Each report that's named stops counting, and no other is touched.
+  // Each report that's named is then withdrawn if it's the caller's own, and otherwise under an
+  // officer's discard, whatever it was before. No other is touched.
   claim if succeeds {
-    every id in ids { db.reports.row(id)?.discard is not none }
+    every id in ids {
+      db.reports.row(id) is some(report)
+        and report.discard is not none
+        and report.is_withdrawn() == (report.author_id == old tx.user_id)
+    }
   }
 
   claim every id: Text {

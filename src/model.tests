@@ -59,8 +59,11 @@ data Sounded {
   day: Int,
   depth: Int,
   gauge: Int,
-  discarded_by: Person? = none,
+  is_withdrawn: Bool = false,
+  is_discarded: Bool = false,
 }
+
+fn Sounded.is_out(self) -> Bool { @is_withdrawn or @is_discarded }
 
 data Model {
   today: Int = 0,
@@ -71,8 +74,7 @@ data Model {
 
 // The reports that count at a place, with the one that governs first.
 fn Model.counting(self, place: Place) -> List<Sounded> {
-  here =
-    @reports.filter(it => it.place == place and it.discarded_by is none and @today - it.day <= 30)
+  here = @reports.filter(it => it.place == place and not it.is_out() and @today - it.day <= 30)
   here.reversed().sorted_by(it => (it.depth - it.gauge, -it.day))
 }
 
@@ -81,8 +83,8 @@ fn Model.depth_by(self, report: Sounded) -> Int? { report.depth + (try @level) -
 fn Model.depth(self, place: Place) -> Int? { @depth_by(try @counting(place).first()) }
 
 fn Model.standing(self, report: Sounded) -> logbook.Standing {
-  if report.discarded_by == report.author { return :withdrawn }
-  if report.discarded_by is not none { return :discarded }
+  if report.is_discarded { return :discarded }
+  if report.is_withdrawn { return :withdrawn }
   if @today - report.day > 30 { return :too_old }
   if @counting(report.place)[0] == report { :governs } else { :counts }
 }
@@ -130,22 +132,22 @@ fn take_step(scene: Scene, edit model: Model, step: Step) {
       edit report = model.reports[at]
       may = person is :officer or person == report.author
       expect (discard_as(scene.people[Int(person)], [report.id]) fails _) != may
-      if may and report.discarded_by is none { report.discarded_by = person }
+      if person == report.author { report.is_withdrawn = true }
+      if person != report.author and may { report.is_discarded = true }
     }
     :restore(person, number) => {
-      discarded =
-        model.reports.filter(it => it.discarded_by is not none and model.today - it.day <= 90)
+      discarded = model.reports.filter(it => it.is_out() and model.today - it.day <= 90)
       if discarded.is_empty() { return }
       report = discarded[number % discarded.size]
       log = officer.send(Server.logbook.at_spot(scene.spot_ids[Int(report.place)]))
       seen = Seen.of(log.entries.first_where(it => it.id == report.id)?.discard)
 
-      // With one officer, that's the rule for a discard as well as for a withdrawal.
-      may = report.discarded_by == person
+      may = if report.is_discarded { person is :officer } else { person == report.author }
       expect (scene.people[Int(person)].send(Server.discards.restore(report.id, seen)) fails _)
         != may
       for edit other in model.reports {
-        if may and other.id == report.id { other.discarded_by = none }
+        if not may or other.id != report.id { continue }
+        if other.is_discarded { other.is_discarded = false } else { other.is_withdrawn = false }
       }
     }
     :level(reading) => {
@@ -235,4 +237,14 @@ test "it agrees on ties, and on a report's last days in each log" with scenarios
     :restore(:officer, 0),
     :pass(:day),
   ])
+}
+
+// Generated steps seldom meet at one report. The last step here shows what a discard was hiding.
+test "it agrees on every order in which an author and an officer take a report out and put it back"
+    with scenarios {
+  set_time_limit(3m)
+  moves: [Step] = [
+    :discard(:ann, 0), :discard(:officer, 0), :restore(:ann, 0), :restore(:officer, 0),
+  ]
+  play_out([each(moves[..2]), each(moves), each(moves), :restore(:officer, 0)])
 }
