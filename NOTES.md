@@ -6,7 +6,8 @@
 - An officer invites everyone. Nobody creates their own account, even with a code that was once mailed to them.
 - A skipper sees the spots, the levels, the profile and everyone's reports. They report depths, withdraw their own reports and plan trips.
 - An officer can do all that a skipper can. Only an officer describes the river, changes the list of spots, enters a level or manages accounts. There may be several officers, who all have the same powers.
-- Only an officer can discard another person's report, or restore one that an officer discarded. Only its author can restore a report that they withdrew.
+- Only an officer can discard another person's report, or undo a discard. Nothing that a skipper does makes a report count while an officer's discard of it stands.
+- Only its author can withdraw a report, or restore one that they withdrew. Nothing that an officer does undoes another person's withdrawal.
 - Nobody reports a depth under someone else's account.
 - Only its owner sees or changes a saved trip.
 - Only officers see other people's email addresses. One who's demoted stops getting them.
@@ -18,7 +19,7 @@
 
 ### The limit
 - A report's depth today is the depth that was measured, plus the gauge's rise or minus its fall since then.
-- The shallowest adjusted report from the last month governs each spot. A discarded report never does.
+- The shallowest adjusted report from the last month governs each spot. A withdrawn or discarded report never does.
 - The last month is 30 days. A report counts on the day that it was measured and on the 30 days after that.
 - A trip runs from one listed spot to another, in either direction, and includes both.
 - A trip's limit is the depth at its shallowest spot, less the skipper's margin. If the margin takes all the water, the trip is impassable, and the spot is named.
@@ -37,7 +38,8 @@
 - A report is adjusted by the level that its skipper gave. If that's over 0.30 m from the officer's for the day, the form and the log point it out.
 - The warning of a falling river is beside the trip's answer, whatever that is, and can't be dismissed. It gives today's lowest such level and how far that's below the officer's, and says that every spot may have that much less water. An officer also gets a link to correct the level. It changes no depth or draft, and there's none while today's level is missing.
 - An officer can enter, correct or take back a past day's level. The page asks before saving one that's over 0.50 m from the last.
-- An officer has to give a reason for discarding someone else's report, and everyone can read it. If two people discard the same report, the first one's name and reason stand.
+- An officer has to give a reason for discarding someone else's report, and everyone can read it. If two officers discard the same report, the first one's name and reason stand.
+- A report can be both withdrawn and discarded, in either order. It then shows as discarded, and undoing that leaves it withdrawn until its author restores it. An officer who discards their own report withdraws it.
 - A spot keeps its reports if it's renamed or moved to another kilometer.
 - A spot is never deleted. One that's off the list limits no trip, and a trip that ends there gets no draft. Its reports count again if it's put back.
 - The sign-in screen tells a newcomer to ask the navigation officer.

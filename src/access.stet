@@ -37,13 +37,14 @@ pub fn report_refusal(caller: Caller, saved: Report, action: ReportAction) -> St
     (result is none) == (caller.is_officer or caller.id == saved.author_id)
   }
 
-  report_rules(action, saved.is_withdrawn(), caller.id == saved.author_id, caller.is_officer)
+  is_only_withdrawn = saved.withdrawal is not none and saved.discard is none
+  report_rules(action, is_only_withdrawn, caller.id == saved.author_id, caller.is_officer)
 }
 
 // The first row that matches wins.
 table report_rules(
   action: ReportAction,
-  is_withdrawn: Bool,
+  is_only_withdrawn: Bool,
   is_author: Bool,
   is_officer: Bool,
 ) -> Str? {

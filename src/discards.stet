@@ -7,7 +7,8 @@ import ./roles
 import ./state { Discard, Note, Report, State }
 
 // Discards just the reports that are named, so one that has come in since the person looked isn't
-// lost unseen. One that someone else has discarded meanwhile keeps their name and reason.
+// lost unseen. The caller's own are withdrawn. One that another officer has discarded meanwhile
+// keeps their name and reason.
 export mutation discard(_: User, edit db: State, edit tx: Tx, ids: List<Text>, reason: Note) {
   // A skipper can always withdraw their own, and an officer who gives a reason can discard
   // anyone's.
@@ -23,8 +24,11 @@ export mutation discard(_: User, edit db: State, edit tx: Tx, ids: List<Text>, r
   claim if succeeds {
     every id in ids {
       db.reports.row(id) is some(report)
-        and report.discard is not none
-        and report.is_withdrawn() == (report.author_id == old tx.user_id)
+        and if report.author_id == old tx.user_id {
+          report.withdrawal is not none
+        } else {
+          report.discard is not none
+        }
     }
   }
 
@@ -38,15 +42,18 @@ export mutation discard(_: User, edit db: State, edit tx: Tx, ids: List<Text>, r
   record = Discard { by_id: caller.id, day: db.river.day_at(tx.now), reason }
   for id in ids {
     report = access.report(db, caller, id, :discard)
-    if report.author_id != caller.id and reason.is_blank() {
+    if report.author_id == caller.id {
+      if report.withdrawal is none { db.reports.put(id, Report { ..report, withdrawal: record }) }
+    } else if reason.is_blank() {
       fail calls.invalid("Say why, so that the skipper knows.", field: "reason")
+    } else if report.discard is none {
+      db.reports.put(id, Report { ..report, discard: record })
     }
-
-    if report.discard is none { db.reports.put(id, Report { ..report, discard: record }) }
   }
 }
 
-// `seen` is the discard that the person means to undo.
+// Undoes an officer's discard, or if there's none, the author's withdrawal. `seen` is the one that
+// the person means to undo.
 export mutation restore(
   _: User,
   edit db: State,
@@ -57,10 +64,16 @@ export mutation restore(
   claim if succeeds {
     db.reports.row(id) is some(report)
       and report.discard is none
+      and (old db).reports.row(id) is some(was)
+      and report.withdrawal == (if was.discard is none { none } else { was.withdrawal })
       and db.reports.differs_only_at((old db).reports, id)
   }
 
   report = access.report(db, access.writer(tx), id, :restore)
   seen.check_unchanged(logbook.discard_of(db, report))
-  db.reports.put(id, Report { ..report, discard: none })
+  if report.discard is none {
+    db.reports.put(id, Report { ..report, withdrawal: none })
+  } else {
+    db.reports.put(id, Report { ..report, discard: none })
+  }
 }

@@ -144,8 +144,7 @@ test "an officer who has been demoted can't discard or restore" with scenarios {
   })
 }
 
-test "a discard, a withdrawal and a new report at once leave one record and lose nothing"
-    with scenarios {
+test "a discard, a withdrawal and a new report at once are all kept" with scenarios {
   play(() => {
     Alder { officer, ann, bo, bar, bos_report } = alder()
     (_, _, newest) = tasks.all(
@@ -155,7 +154,9 @@ test "a discard, a withdrawal and a new report at once leave one record and lose
     )
 
     entry = entry_for(ann, bos_report)
-    expect entry.discard?.reason == if entry.standing is :withdrawn { "My slip" } else { "Dredged" }
+    expect entry.standing == :discarded and entry.discard?.reason == "Dredged"
+    restore_as(officer, bos_report)
+    expect entry_for(ann, bos_report).discard?.reason == "My slip"
     expect entry_for(ann, newest).standing == :governs
   })
 }

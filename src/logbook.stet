@@ -134,7 +134,7 @@ fn Reading.entry(self, db: State, id: Str, report: Report) -> Entry {
 
   standing = @standing(id, report)
   level = if standing is :governs | :counts { db.level_on(@today) } else { none }
-  is_discarded = report.discard is not none
+  is_out = standing is :withdrawn | :discarded
   Entry {
     id,
     spot_id: report.spot_id,
@@ -149,20 +149,21 @@ fn Reading.entry(self, db: State, id: Str, report: Report) -> Entry {
     standing,
     discard: discard_of(db, report),
     is_own: report.author_id == @caller.id,
-    may_discard: not is_discarded and access.report_refusal(@caller, report, :discard) is none,
-    may_restore: is_discarded and access.report_refusal(@caller, report, :restore) is none,
+    may_discard: not is_out and access.report_refusal(@caller, report, :discard) is none,
+    may_restore: is_out and access.report_refusal(@caller, report, :restore) is none,
   }
 }
 
 fn Reading.standing(self, id: Str, report: Report) -> Standing {
-  if report.is_withdrawn() { return :withdrawn }
   if report.discard is not none { return :discarded }
+  if report.withdrawal is not none { return :withdrawn }
   if not month.is_recent(report.measured_on, @today) { return :too_old }
   if @governing_ids.has(id) { :governs } else { :counts }
 }
 
+// An officer's discard is shown in place of any withdrawal.
 pub fn discard_of(db: State, report: Report) -> Discard? {
-  discard = try report.discard
+  discard = report.discard else try report.withdrawal
   Discard { by: account.name_of(db, discard.by_id), day: discard.day, reason: discard.reason }
 }
 
@@ -177,9 +178,9 @@ pub spec fn is_logged(db: State, entry: Entry, today: time.Date) -> Bool {
     and match entry.standing {
       :governs => governs(db, report, today)
       :counts => counts(report, today)
-      :too_old => report.discard is none and not counts(report, today)
-      :withdrawn => report.discard is some(discard) and discard.by_id == report.author_id
-      :discarded => report.discard is some(discard) and discard.by_id != report.author_id
+      :too_old => report.withdrawal is none and report.discard is none and not counts(report, today)
+      :withdrawn => report.withdrawal is not none and report.discard is none
+      :discarded => report.discard is not none
     }
     and match db.levels.row(today) {
       some(daily) if counts(report, today) =>

@@ -29,6 +29,7 @@ export mutation add(_: User, edit db: State, edit tx: Tx, report: NewReport) -> 
     db.reports.row(result) is some(saved)
       and (saved.spot_id, saved.measured_on) == (report.spot_id, report.measured_on)
       and (saved.depth, saved.gauge, saved.note) == (report.depth, report.gauge, report.note)
+      and saved.withdrawal is none
       and saved.discard is none
   }
 

@@ -40,8 +40,39 @@ pub data DailyLevel { level: Level, officer_id: Text }
 
 pub data Discard { by_id: Text, day: time.Date, reason: Note }
 
-// `gauge` is the level that the skipper gave for the time of their measurement.
+// `gauge` is the level that the skipper gave for the time of their measurement. The withdrawal is
+// its author's, and the discard is by an officer who isn't its author. It may have both.
 pub data Report {
+  spot_id: Text,
+  measured_on: time.Date,
+  depth: Depth,
+  gauge: Level,
+  note: Note = "",
+  author_id: Text,
+  withdrawal: Discard? = none,
+  discard: Discard? = none,
+}
+
+pub Report is store.Row {
+  version = 2
+
+  fn upgrade(take old: ReportV1) -> Report {
+    is_withdrawn = old.discard?.by_id == old.author_id
+    Report {
+      spot_id: old.spot_id,
+      measured_on: old.measured_on,
+      depth: old.depth,
+      gauge: old.gauge,
+      note: old.note,
+      author_id: old.author_id,
+      withdrawal: if is_withdrawn { old.discard } else { none },
+      discard: if is_withdrawn { none } else { old.discard },
+    }
+  }
+}
+
+// A report as it was first saved, when a withdrawal was a discard by its own author.
+data ReportV1 {
   spot_id: Text,
   measured_on: time.Date,
   depth: Depth,
@@ -51,8 +82,7 @@ pub data Report {
   discard: Discard? = none,
 }
 
-// A report that its own author has discarded is said to be withdrawn.
-pub fn Report.is_withdrawn(self) -> Bool { @discard?.by_id == @author_id }
+pub ReportV1 is store.Row
 
 pub fn Report.depth_at(self, level: Level) -> Meters { measures.adjusted(@depth, @gauge, level) }
 
@@ -214,18 +244,33 @@ pub State is saved_state.Stored {
 
     reports_stay = reports.all_changes(before.reports, (_, old_report, new_report) => {
       was = old_report else return true
-      new_report is some(report) and Report { ..report, discard: was.discard } == was
+      new_report is some(report)
+        and Report { ..report, withdrawal: was.withdrawal, discard: was.discard } == was
     })
 
     kept_reports = tx.keeps_rule("a report is never altered or erased", reports_stay)
     proved require kept_reports
 
+    withdrawals_are_own = reports.all_changes(before.reports, (_, old_report, new_report) => {
+      report = new_report else return true
+      is_own = report.author_id == tx.user_id
+      match (old_report?.withdrawal, report.withdrawal) {
+        (none, some(withdrawal)) => is_own and withdrawal.by_id == tx.user_id
+        (some(_), none) => is_own
+        (old_withdrawal, new_withdrawal) => old_withdrawal == new_withdrawal
+      }
+    })
+
+    kept_withdrawals =
+      tx.keeps_rule("only its author can withdraw a report, or undo that", withdrawals_are_own)
+    proved require kept_withdrawals
+
     discards_are_allowed = reports.all_changes(before.reports, (_, old_report, new_report) => {
       report = new_report else return true
       is_own = report.author_id == tx.user_id
       match (old_report?.discard, report.discard) {
-        (none, some(discard)) => discard.by_id == tx.user_id and (is_own or is_officer)
-        (some(discard), none) => if discard.by_id == report.author_id { is_own } else { is_officer }
+        (none, some(discard)) => is_officer and not is_own and discard.by_id == tx.user_id
+        (some(_), none) => is_officer
         (old_discard, new_discard) => old_discard == new_discard
       }
     })
@@ -239,7 +284,7 @@ pub State is saved_state.Stored {
     has_reasons = reports.all_changes(before.reports, (_, old_report, new_report) => {
       report = new_report else return true
       discard = report.discard else return true
-      old_report?.discard == discard or report.is_withdrawn() or not discard.reason.is_blank()
+      old_report?.discard == discard or not discard.reason.is_blank()
     })
 
     kept_reasons = tx.keeps_rule("discarding another person's report takes a reason", has_reasons)

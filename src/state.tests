@@ -17,16 +17,21 @@ fn discarded_by(user_id: Str, reason: Note = "Dredged") -> Report {
   Report { ..anns_report, discard: Discard { by_id: user_id, day: today, reason } }
 }
 
+fn withdrawn_by(user_id: Str, report: Report = anns_report) -> Report {
+  Report { ..report, withdrawal: Discard { by_id: user_id, day: today, reason: "" } }
+}
+
 // Returns whether the rules let `user_id` make this edit, starting from a State that has one spot,
-// today's level and three reports by Ann. She has withdrawn one, and an officer has discarded
-// another.
+// today's level and four reports by Ann. She has withdrawn one, an officer has discarded another,
+// and the last has both.
 fn is_allowed(user_id: Str, role: Int = 0, make_edit: fn(edit State)) -> Bool {
   var before = State {}
   before.spots.insert("ford", Spot { name: "Mill Ford", km: 20 })
   before.levels.insert(today, DailyLevel { level: 1.40, officer_id: "olga" })
   before.reports.insert("1", anns_report)
-  before.reports.insert("withdrawn", discarded_by("ann"))
+  before.reports.insert("withdrawn", withdrawn_by("ann"))
   before.reports.insert("discarded", discarded_by("olga"))
+  before.reports.insert("both", withdrawn_by("ann", discarded_by("olga")))
   var after = copy before, tx = saved_state.fake_tx(user_id, today.start_of_day(), role)
   make_edit(edit after)
   saved_state.run_rules(before, after, edit tx)
@@ -108,9 +113,9 @@ test "nobody reports a depth in someone else's name, or for a day to come" {
   expect not is_allowed("ann", current => current.reports.put("2", early))
 }
 
-// Ann already has three for today, of which two no longer count.
+// Ann already has four for today, of which three no longer count.
 test "a skipper has at most 100 reports for a day, counting those that were discarded" {
-  (added, role, is_ok) = each((97, 0, true), (98, 0, false), (98, officer, true))
+  (added, role, is_ok) = each((96, 0, true), (97, 0, false), (97, officer, true))
   expect is_ok == is_allowed("ann", role, current => {
     for i in 0..added { current.reports.put("new {i}", anns_report) }
   })
@@ -138,7 +143,11 @@ test "every report belongs to a spot" {
 }
 
 test "only an officer can discard another person's report, and only in their own name" {
-  expect is_allowed("ann", current => current.reports.put("1", discarded_by("ann")))
+  expect not is_allowed(
+    "ann",
+    each(0, officer),
+    current => current.reports.put("1", discarded_by("ann")),
+  )
   expect is_allowed("olga", officer, current => current.reports.put("1", discarded_by("olga")))
   expect not is_allowed("bo", current => current.reports.put("1", discarded_by(each("bo", "olga"))))
   expect not is_allowed("olga", officer, current => current.reports.put("1", discarded_by("ann")))
@@ -150,7 +159,7 @@ test "discarding another person's report takes a reason, and withdrawing one doe
     officer,
     current => current.reports.put("1", discarded_by("olga", " ")),
   )
-  expect is_allowed("ann", current => current.reports.put("1", discarded_by("ann", "")))
+  expect is_allowed("ann", current => current.reports.put("1", withdrawn_by("ann")))
 }
 
 test "only its author restores a withdrawn report, and only an officer a discarded one" {
@@ -159,7 +168,50 @@ test "only its author restores a withdrawn report, and only an officer a discard
   expect is_allowed("olga", officer, current => current.reports.put("discarded", anns_report))
   expect not is_allowed("bo", current => current.reports.put("withdrawn", anns_report))
   expect not is_allowed("ann", current => current.reports.put("discarded", anns_report))
-  expect not is_allowed("ann", current => current.reports.put("discarded", discarded_by("ann")))
+  expect not is_allowed("ann", current => current.reports.put("discarded", withdrawn_by("ann")))
+}
+
+test "only its author withdraws a report, and only in their own name" {
+  expect is_allowed("ann", current => current.reports.put("1", withdrawn_by("ann")))
+  expect not is_allowed("ann", current => current.reports.put("1", withdrawn_by("bo")))
+  forged = withdrawn_by(each("ann", "olga"))
+  expect not is_allowed("olga", officer, current => current.reports.put("1", forged))
+}
+
+test "a withdrawal and a discard are added and undone apart, and neither replaces the other" {
+  (withdrawn, discarded) = (withdrawn_by("ann"), discarded_by("olga"))
+  both = withdrawn_by("ann", discarded)
+  expect is_allowed("olga", officer, current => current.reports.put("withdrawn", both))
+  expect is_allowed("ann", current => current.reports.put("discarded", both))
+  expect is_allowed("olga", officer, current => current.reports.put("both", withdrawn))
+
+  expect not is_allowed("ann", current => current.reports.put("both", each(withdrawn, anns_report)))
+  expect not is_allowed("olga", officer, current => current.reports.put("both", anns_report))
+  expect not is_allowed("olga", officer, current => current.reports.put("withdrawn", discarded))
+}
+
+test "a second officer's discard doesn't replace the first" {
+  second = discarded_by("deputy")
+  expect not is_allowed("deputy", officer, current => current.reports.put("discarded", second))
+}
+
+test "a report that was saved with one discard keeps it, as a withdrawal if it's the author's" {
+  (discard, expected) = each<(Discard?, Report)>(
+    (none, anns_report),
+    (withdrawn_by("ann").withdrawal, withdrawn_by("ann")),
+    (discarded_by("olga").discard, discarded_by("olga")),
+  )
+  saved = ReportV1 {
+    spot_id: "ford",
+    measured_on: today,
+    depth: 2.10,
+    gauge: 1.40,
+    note: "By the buoy",
+    author_id: "ann",
+    discard,
+  }
+
+  expect Report.upgrade(saved) == Report { ..expected, note: "By the buoy" }
 }
 
 test "only its owner can change a saved trip" {

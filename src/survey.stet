@@ -70,7 +70,7 @@ fn counting_reports(db: State, today: time.Date) -> List<Row> {
   }
 
   recent = db.reports_since(today.day_number() - month.month_days)
-  recent.filter(((_, report)) => report.discard is none)
+  recent.filter(((_, report)) => report.withdrawal is none and report.discard is none)
 }
 
 fn reports_at(rows: [Row], spot_id: Str) -> List<Row> {
@@ -107,7 +107,9 @@ fn spot_depth(db: State, today: time.Date, counting: [Row], id: Str, spot: Spot)
 // These are only for claims. They share no arithmetic with the code that they judge.
 
 pub spec fn counts(report: Report, today: time.Date) -> Bool {
-  report.discard is none and today.day_number() - report.measured_on.day_number() <= 30
+  report.withdrawal is none
+    and report.discard is none
+    and today.day_number() - report.measured_on.day_number() <= 30
 }
 
 pub spec fn counts_at(report: Report, spot_id: Str, today: time.Date) -> Bool {
