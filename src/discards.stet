@@ -53,27 +53,26 @@ export mutation discard(_: User, edit db: State, edit tx: Tx, ids: List<Text>, r
 }
 
 // Undoes an officer's discard, or if there's none, the author's withdrawal. `seen` is the one that
-// the person means to undo.
+// the person means to undo. Returns whether the report is still withdrawn.
 export mutation restore(
   _: User,
   edit db: State,
   edit tx: Tx,
   id: Text,
   seen: Seen<logbook.Discard?>,
-) {
+) -> Bool {
   claim if succeeds {
     db.reports.row(id) is some(report)
       and report.discard is none
       and (old db).reports.row(id) is some(was)
       and report.withdrawal == (if was.discard is none { none } else { was.withdrawal })
+      and result == (report.withdrawal is not none)
       and db.reports.differs_only_at((old db).reports, id)
   }
 
   report = access.report(db, access.writer(tx), id, :restore)
   seen.check_unchanged(logbook.discard_of(db, report))
-  if report.discard is none {
-    db.reports.put(id, Report { ..report, withdrawal: none })
-  } else {
-    db.reports.put(id, Report { ..report, discard: none })
-  }
+  withdrawal = if report.discard is none { none } else { report.withdrawal }
+  db.reports.put(id, Report { ..report, withdrawal, discard: none })
+  withdrawal is not none
 }

@@ -1,6 +1,6 @@
 import tasks
 import test_tabs { becomes_true, css, wait }
-import server/scenarios { TestClient }
+import server/scenarios { TestClient, move_clock }
 import ./account { joined, signed_in }
 import ./logbook { Standing }
 import ./main { play }
@@ -20,7 +20,7 @@ pub fn discard_as(user: TestClient, ids: List<Text>, reason: Note = "Dredged") {
 }
 
 pub fn restore_as(user: TestClient, id: Str) {
-  user.send(Server.discards.restore(id, Seen.of(entry_for(user, id).discard)))
+  _ = user.send(Server.discards.restore(id, Seen.of(entry_for(user, id).discard)))
 }
 
 test "only an officer can discard another person's report, and has to say why" with scenarios {
@@ -61,7 +61,8 @@ test "an author undoes their own withdrawal, and an officer undoes a discard" wi
         id = add_report(ann, bar, 2, gauge: 1)
         expect entry_for(user, id).may_discard == (user != bo)
         discard_as(discarder, [id])
-        expect entry_for(user, id).standing == standing and not entry_for(user, id).may_discard
+        expect entry_for(user, id).standing == standing
+        expect entry_for(user, id).may_discard == (user == officer and standing is :withdrawn)
 
         may_restore = user == discarder
         expect entry_for(user, id).may_restore == may_restore
@@ -207,5 +208,71 @@ test "after dredging, an officer discards the older reports, and not one that ha
     tab.click("Discard 2 reports")
     expect tab.texts(css("tbody .badge")) == ["Governs", "Counts", "Discarded", "Discarded"]
     expect verdict(tab)[0] == "2.05 m"
+  })
+}
+
+test "an officer discards a withdrawn report from the log, and undoing that leaves it withdrawn"
+    with scenarios, test_tabs {
+  set_time_limit(2m)
+  play(() => {
+    BareRiver { officer, ann, ford, .. } = bare_river()
+    discard_as(ann, [add_report(ann, ford, 4.00, gauge: 1.20, age: 1)], "")
+    (cabin, office) = (ann.open_tab("/spots/{ford}"), officer.open_tab("/reports"))
+    restore = "Restore 4.00 m on Feb 28, by ann"
+    expect office.texts(css("tbody button")) == ["Discard"]
+    office.click("Discard 4.00 m on Feb 28, by ann")
+    office.type("Reason", "False")
+    office.click("Discard report")
+    expect office.texts(css("tbody .badge")) == ["Discarded"]
+    expect becomes_true(5s, () => cabin.is_visible("Navigation officer, Mar 1: False"))
+    expect cabin.count(css("tbody button")) == 0 and verdict(cabin)[0] == "Not known"
+
+    wait(1s)
+    office.click(restore)
+    expect office.is_visible("The discard has been undone. The report is still withdrawn.")
+    expect office.texts(css("tbody .badge")) == ["Withdrawn"] and office.is_visible("ann, Mar 1")
+    expect office.texts(css("tbody button")) == ["Discard"]
+    expect becomes_true(5s, () => cabin.is_visible(restore))
+    expect verdict(cabin)[0] == "Not known"
+
+    cabin.reload()  // A screen stops the first press on a record that has changed under it.
+    cabin.click(restore)
+    expect cabin.is_visible("The report has been restored.") and verdict(cabin)[0] == "4.00 m"
+  })
+}
+
+test "after dredging, an officer discards a withdrawn report too" with scenarios, test_tabs {
+  play(() => {
+    BareRiver { officer, ann, bo, bar, .. } = bare_river()
+    anns = add_report(ann, bar, 1.00, gauge: 1.20, age: 5)
+    discard_as(ann, [anns], "")
+    _ = add_report(bo, bar, 1.10, gauge: 1.20, age: 4)
+    tab = officer.open_tab("/spots/{bar}")
+    tab.click("After dredging")
+    expect tab.texts(css("dialog fieldset label"))
+      == ["1.10 m on Feb 25, by bo", "1.00 m on Feb 24, by ann (withdrawn)"]
+    tab.click("Discard 2 reports")
+    expect tab.texts(css("tbody .badge")) == ["Discarded", "Discarded"]
+
+    _ = add_report(bo, bar, 2.00, gauge: 1.20)
+    expect restore_as(ann, anns) fails e and e.kind is :forbidden
+    expect depth_at(ann, bar) == some(2.00)
+  })
+}
+
+test "the dialog for dredging has just the withdrawn reports that someone else could make count"
+    with scenarios, test_tabs {
+  play(() => {
+    BareRiver { officer, ann, bar, .. } = bare_river()
+    for age in [29, 30] {
+      discard_as(ann, [add_report(ann, bar, 1.00, gauge: 1.20, age: age)])
+    }
+
+    discard_as(officer, [add_report(ann, bar, 2.00, gauge: 1.20)])
+    discard_as(officer, [add_report(officer, bar, 3.00, gauge: 1.20)])
+    move_clock(24h)
+    tab = officer.open_tab("/spots/{bar}")
+    tab.click("After dredging")
+    expect tab.texts(css("dialog fieldset label")) == ["1.00 m on Jan 31, by ann (withdrawn)"]
   })
 }

@@ -27,6 +27,7 @@ pub data Entry {
   author: Text,
   note: Text,
   standing: Standing,
+  is_recent: Bool,         // young enough to count, whether or not it does
   discard: Discard?,
   is_own: Bool,
   may_discard: Bool,
@@ -135,6 +136,8 @@ fn Reading.entry(self, db: State, id: Str, report: Report) -> Entry {
   standing = @standing(id, report)
   level = if standing is :governs | :counts { db.level_on(@today) } else { none }
   is_out = standing is :withdrawn | :discarded
+  is_own = report.author_id == @caller.id
+  can_discard = not is_out or (standing is :withdrawn and not is_own)
   Entry {
     id,
     spot_id: report.spot_id,
@@ -147,9 +150,10 @@ fn Reading.entry(self, db: State, id: Str, report: Report) -> Entry {
     author: account.name_of(db, report.author_id),
     note: report.note,
     standing,
+    is_recent: month.is_recent(report.measured_on, @today),
     discard: discard_of(db, report),
-    is_own: report.author_id == @caller.id,
-    may_discard: not is_out and access.report_refusal(@caller, report, :discard) is none,
+    is_own,
+    may_discard: can_discard and access.report_refusal(@caller, report, :discard) is none,
     may_restore: is_out and access.report_refusal(@caller, report, :restore) is none,
   }
 }

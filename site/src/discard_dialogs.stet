@@ -43,7 +43,7 @@ pub view DiscardDialog(entry: Entry, entries: List<Entry>, on.close) {
 // For an officer to discard one spot's reports together. A report that comes in while this is open
 // isn't ticked, since it may be from after the dredging.
 pub view DredgingDialog(spot: Str, entries: List<Entry>, on.close) {
-  var ticked = counting(entries).map(entry => entry.id)
+  var ticked = dredgeable(entries).map(entry => entry.id)
 
   fn tick(id: Str, is_ticked: Bool) {
     @ticked.retain(other => other != id)
@@ -61,7 +61,7 @@ pub view DredgingDialog(spot: Str, entries: List<Entry>, on.close) {
       <h2>"Has {spot} been dredged?"</h2>
       <fieldset>
         <legend>"Discard the reports that were measured before the work"</legend>
-        for entry in counting(entries) {
+        for entry in dredgeable(entries) {
           <label>
             <input
               type="checkbox"
@@ -69,6 +69,7 @@ pub view DredgingDialog(spot: Str, entries: List<Entry>, on.close) {
               on.change={tick(entry.id, checked)}
             />
             {summary(entry)}
+            if entry.standing is :withdrawn { " (withdrawn)" }
           </label>
         }
       </fieldset>
@@ -82,7 +83,12 @@ pub view DredgingDialog(spot: Str, entries: List<Entry>, on.close) {
   </dialog.Dialog>
 }
 
-pub fn counting(entries: [Entry]) -> List<Entry> {
+// This has other people's withdrawn reports too, since their authors could restore them.
+pub fn dredgeable(entries: [Entry]) -> List<Entry> {
+  entries.filter(entry => entry.may_discard and entry.is_recent)
+}
+
+fn counting(entries: [Entry]) -> List<Entry> {
   entries.filter(entry => entry.standing is :governs | :counts)
 }
 

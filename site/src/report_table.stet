@@ -49,8 +49,12 @@ view Buttons(entry: Entry, on.discard) {
       class="small"
       aria-label="Restore {summary(entry)}"
       on.click={
-        await Server.discards.restore(entry.id, @decision.seen)
-        toasts.show("The report has been restored.", kind: :success)
+        is_still_withdrawn = await Server.discards.restore(entry.id, @decision.seen)
+        if is_still_withdrawn {
+          toasts.show("The discard has been undone. The report is still withdrawn.", kind: :success)
+        } else {
+          toasts.show("The report has been restored.", kind: :success)
+        }
       }
     >
       "Restore"

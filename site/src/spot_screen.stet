@@ -5,7 +5,7 @@ import ../../share/measures { meters }
 import ../../share/month { month_days }
 import ../../src/account
 import ../../src/logbook { SpotLog }
-import ./discard_dialogs { DredgingDialog, counting }
+import ./discard_dialogs { DredgingDialog, dredgeable }
 import ./layout { Shell }
 import ./report_table { ReportTable }
 import ./until_midnight { UntilMidnight }
@@ -48,7 +48,7 @@ view SpotReports(log: SpotLog, is_officer: Bool) {
   <section>
     <header>
       <h2>"Reports from the last {log.days} days"</h2>
-      if is_officer and not counting(log.entries).is_empty() {
+      if is_officer and not dredgeable(log.entries).is_empty() {
         <button on.click={@is_dredging = true}><Icon name={icons.shovel}/>"After dredging"</button>
       }
     </header>
