@@ -17,3 +17,6 @@ pub SpotDepth is fields.Fields
 
 // `spots` has the listed ones, in the river's order.
 pub data Profile { level: Level?, spots: List<SpotDepth> }
+
+// The lowest level at which a depth was measured today, and how far that's below the officer's.
+pub data Fall { level: Level, difference: Meters }

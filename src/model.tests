@@ -105,6 +105,14 @@ fn Model.draft(self) -> Int? {
   if depths.size == @listed.size and draft > 0 { draft } else { none }
 }
 
+// Today's lowest reading and how far it's below the officer's, if that calls for a warning.
+fn Model.fall(self) -> (Int, Int)? {
+  todays = @listed.flat_map(place => @counting(place)).filter(it => it.day == @today)
+  lowest = try todays.map(it => it.gauge).min()
+  difference = (try @level) - lowest
+  if difference >= 10 { (lowest, difference) } else { none }
+}
+
 // `people` and `spot_ids` are in the order of their types' cases.
 data Scene { people: List<TestClient>, spot_ids: List<Text> }
 
@@ -178,7 +186,8 @@ fn summary(entries: [Entry]) -> List<(Text, logbook.Standing, Int?)> {
 
 fn compare(scene: Scene, model: Model) {
   ann = scene.people[1]
-  profile = ann.send(Server.today.estimate()).profile
+  today.Today { profile, fall, .. } = ann.send(Server.today.estimate())
+  expect fall.map(it => (it.level.units, it.difference.units)) == model.fall()
   expect profile.level?.units == model.level
   expect profile.spots.map(spot => spot.km) == model.listed.map(place => place.km)
   for i, place in model.listed {
@@ -247,4 +256,20 @@ test "it agrees on every order in which an author and an officer take a report o
     :discard(:ann, 0), :discard(:officer, 0), :restore(:ann, 0), :restore(:officer, 0),
   ]
   play_out([each(moves[..2]), each(moves), each(moves), :restore(:officer, 0)])
+}
+
+test "it agrees on a fall as reports, spots, levels and days come and go" with scenarios {
+  play_out([
+    :report(:bo, :bar, :fair, :low, :nil),
+    :list(:bar, false),
+    :list(:bar, true),
+    :level(some(:high)),
+    :report(:ann, :ford, :deep, :usual, :nil),
+    :discard(:officer, 2),
+    :level(none),
+    :level(some(:high)),
+    :crash,
+    :pass(:day),
+    :level(some(:high)),
+  ])
 }

@@ -34,6 +34,21 @@ spec fn keeps_its_margin(db: State, day: time.Date, trip: Trip, draft: Meters) -
   }
 }
 
+// No depth that's shown has 0.10 m more water than a skipper measured there today, unless there's
+// a warning. Then the warning's difference covers all that's too much.
+pub proof fn extra_water_is_warned_of(user: User, db: State, now: Now, spot: SpotDepth, id: Text) {
+  claim if today.estimate(user, db, now) returns shown and shown.profile.spots.has(spot) {
+    if spot.depth is some(depth) and db.reports.row(id) is some(report) {
+      if counts_at(report, spot.id, shown.day) and report.measured_on == shown.day {
+        match shown.fall {
+          some(fall) => depth - report.depth <= fall.difference
+          none => depth - report.depth < 0.10
+        }
+      }
+    }
+  }
+}
+
 pub proof fn a_withheld_draft_is_explained(user: User, db: State, now: Now, trip: Trip) {
   claim if today.estimate(user, db, now) returns shown {
     if limits.of_trip(shown.profile, trip) is :unknown(gaps) {

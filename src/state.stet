@@ -84,6 +84,8 @@ data ReportV1 {
 
 pub ReportV1 is store.Row
 
+pub fn Report.stands(self) -> Bool { @withdrawal is none and @discard is none }
+
 pub fn Report.depth_at(self, level: Level) -> Meters { measures.adjusted(@depth, @gauge, level) }
 
 // Every estimate reads a month's reports, and none is ever erased, so a skipper may send only this

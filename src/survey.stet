@@ -1,7 +1,8 @@
 // Today's estimated depth at each spot, from the reports and the level.
 import time
+import ../share/measures { Meters }
 import ../share/month
-import ../share/profile { Profile, SpotDepth }
+import ../share/profile { Fall, Profile, SpotDepth }
 import ./state { Report, Spot, State, is_newest_first }
 
 pub fn of_river(db: State, today: time.Date) -> Profile {
@@ -22,6 +23,28 @@ pub fn of_river(db: State, today: time.Date) -> Profile {
   }
 
   Profile { level: db.level_on(today), spots: spots.sorted_by(spot => spot.km) }
+}
+
+const least_fall: Meters = 0.10
+
+// Whether skippers have found the river lower than the officer did. A report has no time of day,
+// so the river may as well have risen to the officer's level since.
+pub fn fall(db: State, today: time.Date) -> Fall? {
+  claim is_fall(db, result, today)
+
+  level = try db.level_on(today)
+  witnesses = db.reports_since(today.day_number()).filter(((_, report)) => {
+    report.measured_on == today
+      and report.stands()
+      and db.spots.get(report.spot_id)?.is_listed == true
+  })
+
+  lowest = try witnesses.min_by(((_, report)) => report.gauge)?.1.gauge
+  if level - lowest >= least_fall {
+    Fall { level: lowest, difference: level - lowest }
+  } else {
+    none
+  }
 }
 
 // The ids of the reports that govern their spots.
@@ -70,7 +93,7 @@ fn counting_reports(db: State, today: time.Date) -> List<Row> {
   }
 
   recent = db.reports_since(today.day_number() - month.month_days)
-  recent.filter(((_, report)) => report.withdrawal is none and report.discard is none)
+  recent.filter(((_, report)) => report.stands())
 }
 
 fn reports_at(rows: [Row], spot_id: Str) -> List<Row> {
@@ -206,5 +229,31 @@ pub spec fn is_estimated(db: State, spot: SpotDepth, today: time.Date) -> Bool {
       report.spot_id == spot.id
         and counts(report, today)
         and depth == report.depth + entry.level - report.gauge
+    }
+}
+
+// The report counts, is from a listed spot, and gives a level for today.
+pub spec fn reads_gauge(db: State, report: Report, today: time.Date) -> Bool {
+  counts(report, today)
+    and report.measured_on == today
+    and db.spots.row(report.spot_id)?.is_listed == true
+}
+
+// A fall has the lowest of today's readings. There's none if, and only if, today has no level, or
+// no reading is 0.10 m or more below it.
+pub spec fn is_fall(db: State, found: Fall?, today: time.Date) -> Bool {
+  reports = db.reports.contents()
+  entry = db.levels.row(today) else return found is none
+  lowest = found else return every _, report in reports {
+    if reads_gauge(db, report, today) { entry.level - report.gauge < 0.10 }
+  }
+
+  lowest.difference == entry.level - lowest.level
+    and lowest.difference >= 0.10
+    and (any _, report in reports {
+      reads_gauge(db, report, today) and report.gauge == lowest.level
+    })
+    and every _, report in reports {
+      if reads_gauge(db, report, today) { lowest.level <= report.gauge }
     }
 }

@@ -66,3 +66,33 @@ test "yesterday's level gives no depth today" {
   tomorrow = of_river(river_with([at_bar(2, gauge: 1)]), days_ago(-1))
   expect tomorrow.level is none and tomorrow.spots[1].depth is none
 }
+
+fn fall_with(reports: [Report]) -> Fall? { fall(river_with(reports), days_ago(0)) }
+
+test "a fall is to today's lowest reading, even from a report that doesn't govern" {
+  reports = [at_bar(1, gauge: 1.05), at_bar(3, gauge: 0.95), at_bar(2, gauge: 1.60)]
+  expect fall_with(reports) == Fall { level: 0.95, difference: 0.25 }
+}
+
+test "a fall begins at 0.10 m" {
+  expect fall_with([at_bar(2, gauge: 1.10)]) == Fall { level: 1.10, difference: 0.10 }
+  expect fall_with([at_bar(2, gauge: each(1.11, 1.20, 1.60))]) is none
+  expect fall_with([]) is none
+}
+
+test "a reading shows no fall if it's another day's, doesn't count, or is from an unlisted spot" {
+  (low, record) = (at_bar(2, gauge: 0.50), Discard { by_id: "olga", day: days_ago(0), reason: "" })
+  ignored = each(
+    at_bar(2, gauge: 0.50, age: 1),
+    at_bar(2, gauge: 0.50, age: -1),
+    Report { ..low, withdrawal: record },
+    Report { ..low, discard: record },
+    Report { ..low, spot_id: "gone" },
+  )
+  expect fall_with([ignored]) is none
+  expect fall_with([ignored, at_bar(2, gauge: 1)]) == Fall { level: 1, difference: 0.20 }
+}
+
+test "there's no fall without today's level" {
+  expect fall(river_with([at_bar(2, gauge: 0.50, age: -1)]), days_ago(-1)) is none
+}
