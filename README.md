@@ -2,7 +2,7 @@
 
 How deep could a barge sit on this river today? Skippers report the depths that they measure at its shallow spots, and the app moves each one by the river's rise or fall since. It draws today's profile, and for a trip and a safety margin gives the deepest draft and the spot that sets it. A navigation officer lists the spots, enters the daily level, and discards reports after dredging. NOTES.md has the rules.
 
-The answer is an estimate. It takes the whole river to rise and fall with one gauge, and knows nothing of the bed between the spots.
+The answer is an estimate. It takes the whole river to rise and fall with one gauge, and knows nothing of the bed between the spots. Depths always go by the officer's level. If a report from today gives a level that's 0.10 m or more below that, the Today screen warns that every spot may have that much less water. The app doesn't know which of two readings on one day came later, so it also warns when the river has risen since the report.
 
 ## Starting it
 It's written in Stet, and needs Node 22.15 or later to develop.

@@ -90,6 +90,11 @@ td > button + button { margin-inline-start: .375rem }
 }
 .saved-trips strong { font-size: 1.1rem; white-space: nowrap }
 
+.answer { display: grid; gap: .5rem }
+.fall { display: flex; gap: .75rem }
+.fall svg { flex: none; margin-top: .2rem }
+.fall p { margin: 0 }
+
 .verdict {
   display: grid;
   align-content: center;

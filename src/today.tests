@@ -250,6 +250,72 @@ test "a visitor gets no estimate" with scenarios {
   })
 }
 
+// ## A falling river
+
+fn warning(tab: BrowserTab) -> List<Text> { tab.texts(css(".fall p")) }
+
+fn warning_of(level: Str, difference: Str) -> List<Text> {
+  [
+    "A report from today gives a level of {level} m, which is {difference} m below the officer's. Every spot may have {difference} m less water than is shown.",
+  ]
+}
+
+test "every trip has the warning of a fall, until an officer corrects the level"
+    with scenarios, test_tabs {
+  set_time_limit(2m)
+  play(() => {
+    BareRiver { officer, ann, bo, bar, ford } = bare_river()
+    _ = add_report(ann, bar, 1.50, gauge: 0.95)
+    _ = add_report(bo, ford, 2.00, gauge: 1.05)
+    (cabin, office) = (bo.open_tab("/?from={ford}"), officer.open_tab("/"))
+    expect verdict(cabin)[0] == "1.85 m" and warning(cabin) == warning_of("0.95", "0.25")
+    cabin.type("From", "Alder Bar, km 10.0")
+    expect verdict(cabin)[..2] == ["1.45 m", "Set by Alder Bar (km 10.0)"]
+    expect warning(cabin) == warning_of("0.95", "0.25") and warning(office) == warning(cabin)
+    expect cabin.count(css(".fall a, .fall button")) == 0
+
+    office.click("Correct today's level")
+    office.click("Correct Mar 1")
+    office.type("Level on Mar 1 (m)", "0.95")
+    office.click("Save level")
+    expect becomes_true(5s, () => warning(cabin).is_empty())
+    expect verdict(cabin)[0] == "1.20 m"
+  })
+}
+
+test "the warning comes with a reading that's 0.10 m low today, and goes when that's withdrawn"
+    with scenarios, test_tabs {
+  play(() => {
+    BareRiver { ann, bo, bar, ford, .. } = bare_river()
+    for spot_id in [bar, ford] { _ = add_report(ann, spot_id, 2.00, gauge: 0.50, age: 1) }
+    tab = ann.open_tab("/")
+    expect verdict(tab)[0] == "2.40 m" and warning(tab).is_empty()
+    _ = add_report(bo, bar, 2.00, gauge: 1.11)
+    _ = add_report(bo, bar, 2.00, gauge: 1.60)
+    expect becomes_true(5s, () => verdict(tab)[0] == "1.30 m")
+    expect warning(tab).is_empty()
+
+    low = add_report(bo, bar, 2.00, gauge: 1.10)
+    expect becomes_true(5s, () => warning(tab) == warning_of("1.10", "0.10"))
+    discard_as(bo, [low])
+    expect becomes_true(5s, () => warning(tab).is_empty())
+  })
+}
+
+test "the warning stays when a trip has no draft, since a saved one may, but needs today's level"
+    with scenarios, test_tabs {
+  play(() => {
+    BareRiver { officer, ann, bar, .. } = bare_river()
+    _ = add_report(ann, bar, 1.50, gauge: 0.95)
+    tab = ann.open_tab("/")
+    expect verdict(tab)[0] == "Not known" and warning(tab) == warning_of("0.95", "0.25")
+    tab.type(margin_field, "deep")
+    expect warning(tab) == warning_of("0.95", "0.25")
+    _ = officer.send(Server.levels.enter(days_ago(0), Edit.of(some(1.20), none)))
+    expect becomes_true(5s, () => warning(tab).is_empty())
+  })
+}
+
 // ## Whatever a skipper presses, the limit is for the trip that they chose
 
 table Stop | title: Str   | km: Str | draft: Str {

@@ -9,6 +9,7 @@ import ../../src/account
 import ../../src/levels { Gauge }
 import ../../src/today { Today }
 import ../../src/trips { Route, SavedTrip }
+import ./fall_warning { FallWarning }
 import ./gauge_screen { MissingLevel }
 import ./layout { Shell }
 import ./profile_chart { ProfileChart }
@@ -86,7 +87,11 @@ view Planner(
     >
       <SaveButton saved={saved} current={@route}/>
     </TripForm>
-    <Verdict limit={@limit} margin={@kept}/>
+    <div class="answer">
+      // This comes first, so that a phone doesn't show the draft with its warning out of view.
+      if estimate.fall is some(fall) { <FallWarning fall={fall} is_officer={is_officer}/> }
+      <Verdict limit={@limit} margin={@kept}/>
+    </div>
   </div>
   if not saved.is_empty() {
     <SavedTrips
