@@ -9,7 +9,9 @@ It's written in Stet, and needs Node 22.15 or later to develop.
 
     ADMIN_EMAIL=you@example.com ADMIN_PASSWORD=a-long-password stet run --watch
 
-Open http://127.0.0.1:8081 and sign in with those, as the first officer. Under River, set the time zone and list the spots, and then enter today's level. Skippers create their own accounts, with a code that's mailed to them, which `stet run` prints. Officers can appoint, demote and disable each other.
+Open http://127.0.0.1:8081 and sign in with those, as the first officer. Under River, set the time zone and list the spots, and then enter today's level.
+
+Nobody can create their own account. To invite a skipper, open People, enter their name and email address, and press Invite. They're mailed a link, which `stet run` prints, and have a week to choose a password by it. Inviting them again sends a new one. Officers can appoint, demote and disable each other there too.
 
     stet test       # runs the tests, some of them in Chromium
     stet prove      # proves the claims
@@ -76,4 +78,4 @@ For a hosting service, run `stet release --verify --target x86_64-linux-gnu` and
 - STET_BEHIND_PROXY=https says that a proxy in front of it handles TLS. With no proxy, as on a local network, set it to `none`. Passwords and cookies then travel unencrypted.
 - DATA is the folder that it saves in, which has to be on a disk that lasts. After the first start, set DATA_THERE=1, so that it won't start empty if that disk is missing. Back it up with `out/backup --from FOLDER --to NEW_FOLDER`, and never with cp.
 - ADMIN_EMAIL and ADMIN_PASSWORD add an officer. Use an address that's yours, since its mail can reset the password. If no officer can sign in, a new address adds another.
-- SMTP is the mail relay's HOST:PORT, and SMTP_LOGIN is user:password@HOST if it needs a login. MAIL_FROM is the sender's address, and SITE_URL is where a mail's links lead.
+- Nobody can be invited until mail works. SMTP is the mail relay's HOST:PORT, and SMTP_LOGIN is user:password@HOST if it needs a login. MAIL_FROM is the sender's address, and SITE_URL is where a mail's links lead.

@@ -27,7 +27,7 @@ pub data Entry {
   author: Text,
   note: Text,
   standing: Standing,
-  is_recent: Bool,         // young enough to count, whether or not it does
+  is_recent: Bool,  // young enough to count, whether or not it does
   discard: Discard?,
   is_own: Bool,
   may_discard: Bool,

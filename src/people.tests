@@ -1,10 +1,11 @@
 import test_tabs { open_tab }
 import server/scenarios { TestClient, anonymous, checkpoint }
-import ./account { mailed_code, signed_in }
+import ./account { mailed_code, sign_in_by_form, signed_in }
 import ./main { play }
 import ./people
 import ./reset
 import ./roles { Role }
+import ./today { bare_river, verdict }
 
 // Returns someone whom the first officer has invited, and their account's id.
 pub fn invited(name: Str, role: Role = :skipper) -> (TestClient, Text) {
@@ -40,6 +41,29 @@ test "an officer invites another, demotes them, appoints them again and disables
     expect ann.send(Server.account.is_officer())
     office.click("Disable ann@example.com")
     expect ann.send(Server.people.list()) fails e and e.kind is :signed_out
+  })
+}
+
+test "an invited skipper chooses a password by the mailed link, signs in and reports a depth"
+    with scenarios, test_tabs {
+  play(() => {
+    river = bare_river()
+    (office, since) = (river.officer.open_tab("/people"), checkpoint())
+    office.type("Their name", "Cy")
+    office.type("Their email", "cy@example.com")
+    office.click("Invite")
+
+    tab = open_tab("/reset#{mailed_code("cy", since)}", browser: "Cy's phone")
+    tab.type("Password", "a-password")
+    tab.click("Set password")
+    tab.click("Sign in with it")
+    sign_in_by_form(tab, "cy", "a-password")
+    expect not tab.is_visible("People")
+    tab.visit("/report?spot={river.bar}")
+    tab.type("Depth (m)", "2.40")
+    tab.type("Level at Reference gauge at the time (m)", "1.20")
+    tab.click("Send report")
+    expect verdict(tab) == ["2.40 m", "The shallowest report is from Cy, on Mar 1."]
   })
 }
 

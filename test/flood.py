@@ -35,9 +35,9 @@ def flood():
     officer, skipper = Person(), Person()
     officer.call("account/sign_in", email="officer@example.com", password=PASSWORD)
     spot_id = officer.call("spots/add", details={"name": "Heron Bar", "km": "20.0", "note": ""})
-    account = {"name": "🚢" * 100, "email": "ann@example.com", "password": PASSWORD}
-    skipper.call("account/join", **account, code=None)
-    skipper.call("account/join", **account, code=logged(r"mail: +(\w+-\w+-\w+)$"))
+    officer.call("people/invite", name="🚢" * 100, email="ann@example.com", role="skipper")
+    skipper.call("reset/set_password", code=logged(r"/reset#(\w+)\W"), password=PASSWORD)
+    skipper.call("account/sign_in", email="ann@example.com", password=PASSWORD)
 
     # This keeps midnight hours away, whenever the script is run.
     hour = datetime.datetime.now(datetime.timezone.utc).hour

@@ -45,6 +45,8 @@ view SignInForm() {
       <button on.click={@is_joining = not @is_joining}>
         if @is_joining { "Back" } else { "Create an account" }
       </button>
+    } else {
+      <p class="muted">"New here? Ask the navigation officer to invite you."</p>
     }
   </div>
 }
