@@ -46,6 +46,8 @@ td > button + button { margin-inline-start: .375rem }
 .aside { display: block; color: var(--muted-foreground) }
 .aside.warning { color: var(--warning) }
 
+.address { display: block; min-width: 10rem; overflow-wrap: anywhere }
+
 /* Planning a trip */
 .reading { margin-inline-start: 1rem; color: inherit }
 .reading strong { color: var(--foreground) }

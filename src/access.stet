@@ -19,6 +19,9 @@ pub fn writer(tx: Tx) -> Caller {
   Caller { id: tx.user_id, is_officer: roles.is_officer(tx.role) }
 }
 
+// Only officers are told whose account a report is from, and its email address.
+pub fn may_identify_authors(caller: Caller) -> Bool { caller.is_officer }
+
 pub fn spot(db: State, id: Str) -> Spot {
   db.spots.get(id) else fail calls.not_found("There's no such spot on this river.")
 }

@@ -1,7 +1,8 @@
+import calls { Edit }
 import server/access_test { Customer }
-import server/scenarios { anonymous }
+import server/scenarios { Reply, anonymous }
 import server/two_worlds
-import ./account { joined, signed_in }
+import ./account { UserName, joined, signed_in }
 import ./discards { discard_as, restore_as }
 import ./main { play }
 import ./people { invited }
@@ -42,6 +43,31 @@ test "only an officer can tell what a skipper's email address is" with scenarios
       () => officer.post_call(Server.people.invite("Ann", "amy@example.com", :skipper)),
     )
   })
+}
+
+test "a skipper or a demoted officer can't tell a report's author's email address" with scenarios {
+  set_time_limit(5m)
+
+  // The search would sign in with the author's own password. The test above covers that route.
+  two_worlds.run(play, except: ["POST /_calls/account/sign_in"], worlds => {
+    (officer, (bo, _), (deputy, deputy_id)) =
+      (signed_in("officer"), invited("bo"), invited("deputy", :officer))
+    spot_id = add_spot(officer, "Bar", 10)
+    officer.send(Server.people.set_role(deputy_id, :skipper))
+    _ = worlds.secretly_either(
+      owner: officer,
+      outsiders: [bo, deputy],
+      () => report_as_cy("ann", spot_id),
+      () => report_as_cy("amy", spot_id),
+    )
+  })
+}
+
+// The author's address begins with `login`, and their name is Cy.
+fn report_as_cy(login: UserName, spot_id: Str) -> Reply {
+  author = joined(login)
+  _ = add_report(author, spot_id, 2, gauge: 1)
+  author.post_call(Server.account.rename(Edit.of(login, "Cy")))
 }
 
 // What a skipper may use is after `except`, so a route that's added to these files is refused too.

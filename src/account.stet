@@ -2,6 +2,7 @@
 import calls { Edit }
 import server/backend { Password, Session, User }
 import ../share/joining { anyone_may_join }
+import ./access
 import ./account_mail
 import ./roles
 import ./state { database, State }
@@ -17,6 +18,16 @@ fn saved_name(db: State, user_id: Str) -> UserName {
 }
 
 export query is_officer(user: User) -> Bool { roles.is_officer(user.role) }
+
+// Everyone's email address by their id, for an officer. The logs can't have these themselves, since
+// a query that takes `db` can't read the accounts. A skipper gets none, and not a refusal, so a
+// screen that's open when its officer is demoted carries on without them.
+export query addresses(user: User) -> Map<Text, Text> {
+  claim roles.is_officer(user.role) or (succeeds and result.is_empty())
+
+  if not access.may_identify_authors(access.reader(user)) { return Map() }
+  Map.of(database.members().list().items, member => (member.id, member.name))
+}
 
 export mutation rename(user: User, edit db: State, change: Edit<UserName>) -> UserName {
   name = change.over(saved_name(db, user.id))

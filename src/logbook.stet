@@ -25,6 +25,7 @@ pub data Entry {
   officers_level: Level?,  // on the day that it was measured
   depth_today: Meters?,    // none if the report doesn't count, or today's level is missing
   author: Text,
+  author_id: Text?,  // for an officer to look up in `account.addresses`
   note: Text,
   standing: Standing,
   is_recent: Bool,  // young enough to count, whether or not it does
@@ -148,6 +149,7 @@ fn Reading.entry(self, db: State, id: Str, report: Report) -> Entry {
     officers_level: db.level_on(report.measured_on),
     depth_today: level.map(it => report.depth_at(it)),
     author: account.name_of(db, report.author_id),
+    author_id: if access.may_identify_authors(@caller) { report.author_id } else { none },
     note: report.note,
     standing,
     is_recent: month.is_recent(report.measured_on, @today),

@@ -1,14 +1,15 @@
-import calls { Seen }
-import test_tabs { css }
+import calls { Edit, Seen }
+import test_tabs { BrowserTab, becomes_true, css }
 import server/scenarios { move_clock }
 import ./account { signed_in }
 import ./discards { discard_as }
 import ./levels { days_ago, enter_level }
 import ./main { play }
+import ./people { id_of, invited }
 import ./reports { NewReport, add_report }
 import ./river { describe_river }
 import ./spots { Details, spot_named }
-import ./today { alder, column, verdict }
+import ./today { BareRiver, alder, bare_river, column, verdict }
 
 test "the spot that sets a limit shows its sum, and just its own reports"
     with scenarios, test_tabs {
@@ -102,5 +103,71 @@ test "a link to a spot that doesn't exist says so" with scenarios, test_tabs {
   play(() => {
     tab = signed_in("officer").open_tab("/spots/nowhere")
     expect tab.is_visible("There's no such spot on this river.")
+  })
+}
+
+// ## Telling authors apart
+
+// Ann has reported 1.00 m at Alder Bar and Bo 2.00 m, and both have taken the officer's name.
+fn namesakes() -> BareRiver {
+  river = bare_river()
+  _ = river.ann.send(Server.account.rename(Edit.of("ann", "Navigation officer")))
+  _ = river.bo.send(Server.account.rename(Edit.of("bo", "Navigation officer")))
+  _ = add_report(river.ann, river.bar, 1.00, gauge: 1.20)
+  _ = add_report(river.bo, river.bar, 2.00, gauge: 1.20)
+  river
+}
+
+const logs: List<Text> = ["/reports", "/spots/BAR"]
+
+// Each row's depth today, and the address that's shown with it.
+fn signed_depths(tab: BrowserTab) -> List<Text> {
+  addresses = tab.texts(css("tbody .address"))
+  var rows = tab.texts(css("tbody strong"))
+  for i, address in addresses { rows[i].add(" {address}") }
+  rows
+}
+
+fn filter_by(tab: BrowserTab, address: Str) {
+  tab.click("Filter by Email")
+  tab.click(address)
+  tab.press("escape")
+}
+
+test "an officer sees each author's address and can filter by it, even once they're disabled"
+    with scenarios, test_tabs {
+  (address, is_disabled) = (each(logs), each(false, true))
+  play(() => {
+    BareRiver { officer, bar, .. } = namesakes()
+    officer.send(Server.people.set_disabled(id_of(officer, "bo"), is_disabled))
+    tab = officer.open_tab(address.replace("BAR", bar))
+    expect signed_depths(tab) == ["2.00 m bo@example.com", "1.00 m ann@example.com"]
+    filter_by(tab, "bo@example.com")
+    expect signed_depths(tab) == ["2.00 m bo@example.com"]
+  })
+}
+
+test "a skipper is sent nobody's address with the reports" with scenarios, test_tabs {
+  address = each(logs)
+  play(() => {
+    BareRiver { ann, bar, .. } = namesakes()
+    expect ann.send(Server.account.addresses()).is_empty()
+    expect ann.send(Server.logbook.last_month()).entries.all(entry => entry.author_id is none)
+    tab = ann.open_tab(address.replace("BAR", bar))
+    expect signed_depths(tab) == ["2.00 m", "1.00 m"] and not tab.screen().contains("Email")
+  })
+}
+
+test "an officer who's demoted loses the addresses and their filter, even on an open screen"
+    with scenarios, test_tabs {
+  address = each(logs)
+  play(() => {
+    (river, (deputy, deputy_id)) = (namesakes(), invited("deputy", :officer))
+    tab = deputy.open_tab(address.replace("BAR", river.bar))
+    filter_by(tab, "bo@example.com")
+    river.officer.send(Server.people.set_role(deputy_id, :skipper))
+    expect deputy.send(Server.account.addresses()).is_empty()
+    expect becomes_true(5s, () => signed_depths(tab) == ["2.00 m", "1.00 m"])
+    expect not tab.screen().contains("@example.com")
   })
 }

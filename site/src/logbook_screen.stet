@@ -1,6 +1,7 @@
 // The whole river's reports from the last month.
 import icons { Icon }
 import ../../share/month { month_days }
+import ../../src/account
 import ../../src/logbook
 import ./layout { Shell }
 import ./report_table { ReportTable }
@@ -8,6 +9,7 @@ import ./until_midnight { UntilMidnight }
 
 view LogbookScreen() at "/reports" in Shell {
   live log = await Server.logbook.last_month()
+  live addresses = await Server.account.addresses()
 
   <title>"Reports"</title>
   <header>
@@ -18,6 +20,6 @@ view LogbookScreen() at "/reports" in Shell {
     <a class="button primary" href="/report"><Icon name={icons.plus}/>"Report a depth"</a>
   </header>
   <UntilMidnight ends_at={@log.ends_at}>
-    <ReportTable entries={@log.entries} is_one_spot={false}/>
+    <ReportTable entries={@log.entries} addresses={@addresses} is_one_spot={false}/>
   </UntilMidnight>
 }

@@ -1,5 +1,6 @@
 // A table of reports, for one spot or for the whole river.
 import calls
+import fields
 import locale
 import extra/data_table { DataTable, actions_column, column }
 import widgets/toasts
@@ -8,24 +9,39 @@ import ../../src/logbook { Entry, Standing }
 import ./discard_dialogs { DiscardDialog, summary }
 import ../../src/discards
 
-pub view ReportTable(entries: List<Entry>, is_one_spot: Bool) {
+data Row { entry: Entry, email: Text }
+
+Row is fields.Fields
+
+// `addresses` has people's email addresses by their ids, and is empty for a skipper.
+pub view ReportTable(entries: List<Entry>, addresses: Map<Text, Text>, is_one_spot: Bool) {
   live columns = [
-    column("spot", "Spot", filter: true),
-    column("measured_on", "Day"),
-    column("depth", "Measured"),
-    column("gauge", "Gauge then"),
-    column("depth_today", "Today"),
-    column("author", "By", filter: true, cell_class: "wrap", also_shows: ["note"]),
-    column("standing", "Status", options: standing_options(), cell_class: "wrap"),
+    column("entry.spot", "Spot", filter: true),
+    column("entry.measured_on", "Day"),
+    column("entry.depth", "Measured"),
+    column("entry.gauge", "Gauge then"),
+    column("entry.depth_today", "Today"),
+    column("entry.author", "By", filter: true, cell_class: "wrap", also_shows: ["entry.note"]),
+
+    // This has its own column, since a skipper can put any address in their name or a note.
+    column("email", "Email", filter: true, cell_class: "wrap"),
+    column("entry.standing", "Status", options: standing_options(), cell_class: "wrap"),
     actions_column("Changes", width: 110),
-  ].filter(it => not is_one_spot or it.field != "spot")
-  live table = data_table.table(entries, entry => entry.id, @columns)
+  ].filter(it => match it.field {
+    "entry.spot" => not is_one_spot
+    "email" => not addresses.is_empty()
+    else => true
+  })
+  live rows = entries.map(entry => Row { entry, email: address_of(entry, addresses) else "" })
+  live table = data_table.table(@rows, row => row.entry.id, @columns)
   var discarding: Text? = none
 
   <DataTable table={@table} label="Reports" empty="Nobody has reported a depth lately.">
-    view cell(entry, field) {
+    view cell(row, field) {
+      entry = row.entry
       match field {
         "actions" => <Buttons entry={entry} key={entry.id} on.discard={@discarding = entry.id}/>
+        "email" => <span class="address">{row.email}</span>
         else => <ReportCell entry={entry} field={field}/>
       }
     }
@@ -33,6 +49,10 @@ pub view ReportTable(entries: List<Entry>, is_one_spot: Bool) {
   if entries.first_where(entry => entry.id == @discarding) is some(entry) {
     <DiscardDialog entry={entry} entries={entries} key={entry.id} on.close={@discarding = none}/>
   }
+}
+
+fn address_of(entry: Entry, addresses: Map<Text, Text>) -> Text? {
+  addresses.get(try entry.author_id)
 }
 
 view Buttons(entry: Entry, on.discard) {
@@ -76,17 +96,17 @@ fn standing_options() -> List<data_table.FilterOption> {
 
 view ReportCell(entry: Entry, field: Str) {
   match field {
-    "spot" => <a href="/spots/{entry.spot_id}">{entry.spot}</a>
-    "measured_on" => "{locale.date(entry.measured_on, :month_and_day)}"
-    "depth" => "{meters(entry.depth)}"
-    "gauge" => {
+    "entry.spot" => <a href="/spots/{entry.spot_id}">{entry.spot}</a>
+    "entry.measured_on" => "{locale.date(entry.measured_on, :month_and_day)}"
+    "entry.depth" => "{meters(entry.depth)}"
+    "entry.gauge" => {
       {meters(entry.gauge)}
       if entry.officers_level is some(level) and is_far_from(entry.gauge, level) {
         <small class="aside warning">"Officer had {meters(level)}"</small>
       }
     }
-    "depth_today" => <strong>{entry.depth_today.map(depth => meters(depth)) else "–"}</strong>
-    "author" => {
+    "entry.depth_today" => <strong>{entry.depth_today.map(depth => meters(depth)) else "–"}</strong>
+    "entry.author" => {
       {entry.author}
       if not entry.note.is_blank() { <small class="aside">{entry.note}</small> }
     }

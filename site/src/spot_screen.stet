@@ -14,6 +14,7 @@ import ./working { Working }
 view SpotScreen(id: Text) at "/spots/{id}" in Shell {
   live log = await Server.logbook.at_spot(id)
   live is_officer = await Server.account.is_officer()
+  live addresses = await Server.account.addresses()
   live spot = @log.spot.details
 
   <title>{@spot.name}</title>
@@ -38,11 +39,11 @@ view SpotScreen(id: Text) at "/spots/{id}" in Shell {
   }
   <UntilMidnight ends_at={@log.ends_at}>
     <DepthToday log={@log}/>
-    <SpotReports log={@log} is_officer={@is_officer}/>
+    <SpotReports log={@log} addresses={@addresses} is_officer={@is_officer}/>
   </UntilMidnight>
 }
 
-view SpotReports(log: SpotLog, is_officer: Bool) {
+view SpotReports(log: SpotLog, addresses: Map<Text, Text>, is_officer: Bool) {
   var is_dredging = false
 
   <section>
@@ -52,7 +53,7 @@ view SpotReports(log: SpotLog, is_officer: Bool) {
         <button on.click={@is_dredging = true}><Icon name={icons.shovel}/>"After dredging"</button>
       }
     </header>
-    <ReportTable entries={log.entries} is_one_spot={true}/>
+    <ReportTable entries={log.entries} addresses={addresses} is_one_spot={true}/>
   </section>
   if @is_dredging {
     <DredgingDialog
