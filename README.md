@@ -70,12 +70,17 @@ src/model.tests also plays generated runs of reports, discards, levels, passing 
 
 The page uses Stet's look, data tables, dialogs, toasts, tooltips and combobox. Stet has no chart, so the two here are drawn by hand. We left extra/sortable, since spots take their order from their kilometers, and a slip of a finger shouldn't change which ones a trip passes. We left extra/zoomable, since the profile scrolls, and on a phone turns to run down the screen, which keeps its labels readable.
 
+## How much it can bear
+The server can bear 10,000 reports a month, month after month. That's if every note, name and reason is as long as it can be, and every report is both withdrawn and discarded. With notes of a few words, it's about 80,000.
+
+The limit is one request's memory, and a spot's screen, which reads 90 days, reaches it first. It fails at a little over three times those numbers in that time. The log fails with that many in one month, and the estimate with as many or more. Discarding reports makes no room, so they stay down until the reports are old enough. A skipper can send 3,100 a month, and nothing limits the total.
+
 ## Putting it online
 Stet's pages are experimental.
 
 For a hosting service, run `stet release --verify --target x86_64-linux-gnu` and then `stet deploy docker`, which adds a Dockerfile and out/backup. Ship everything in out/, and give it these settings. `stet doc DEPLOY BACKUPS` has the rest.
 - HOST=0.0.0.0 serves other machines, and PORT is 8080 by default. HOSTS lists the names that people call it by, separated by commas, such as notes.example.com or a router's nas.lan or nas.fritz.box. The server refuses any other, apart from an address or a local name such as localhost.
 - STET_BEHIND_PROXY=https says that a proxy in front of it handles TLS. With no proxy, as on a local network, set it to `none`. Passwords and cookies then travel unencrypted.
-- DATA is the folder that it saves in, which has to be on a disk that lasts. After the first start, set DATA_THERE=1, so that it won't start empty if that disk is missing. Back it up with `out/backup --from FOLDER --to NEW_FOLDER`, and never with cp.
+- DATA is the folder that it saves in, which has to be on a disk that lasts. After the first start, set DATA_THERE=1, so that it won't start empty if that disk is missing. Back it up with `out/backup --from FOLDER --to NEW_FOLDER`, and never with cp. Back it up before an upgrade too, since an earlier release may refuse the data afterward.
 - ADMIN_EMAIL and ADMIN_PASSWORD add an officer. Use an address that's yours, since its mail can reset the password. If no officer can sign in, a new address adds another.
 - Nobody can be invited until mail works. SMTP is the mail relay's HOST:PORT, and SMTP_LOGIN is user:password@HOST if it needs a login. MAIL_FROM is the sender's address, and SITE_URL is where a mail's links lead.

@@ -1,6 +1,7 @@
 #!/usr/bin/env python3
 # One skipper sends the built server all that it will take: the longest notes, for every day that
 # counts. The river has to stay readable, and an officer has to be able to discard it all.
+# Then the river is filled to the size that README.md says the server can bear.
 import datetime, http.client, json, os, re, subprocess, time
 
 PORT, PASSWORD = int(os.environ["PORT"]), "a-long-password"
@@ -20,6 +21,11 @@ class Person:
         self.cookie = "; ".join(cookies) or self.cookie
         return json.loads(body)
 
+    def accept_invitation(self, email):
+        code = logged(rf'to "{email}".*\n.*/reset#(\w+)\W')
+        self.call("reset/set_password", code=code, password=PASSWORD)
+        self.call("account/sign_in", email=email, password=PASSWORD)
+
 
 def logged(pattern):
     for _ in range(300):
@@ -34,10 +40,9 @@ def flood():
     logged(r"^ready (\d+)")
     officer, skipper = Person(), Person()
     officer.call("account/sign_in", email="officer@example.com", password=PASSWORD)
-    spot_id = officer.call("spots/add", details={"name": "Heron Bar", "km": "20.0", "note": ""})
+    spot_id = officer.call("spots/add", details={"name": "🌊" * 40, "km": "20.0", "note": ""})
     officer.call("people/invite", name="🚢" * 100, email="ann@example.com", role="skipper")
-    skipper.call("reset/set_password", code=logged(r"/reset#(\w+)\W"), password=PASSWORD)
-    skipper.call("account/sign_in", email="ann@example.com", password=PASSWORD)
+    skipper.accept_invitation("ann@example.com")
 
     # This keeps midnight hours away, whenever the script is run.
     hour = datetime.datetime.now(datetime.timezone.utc).hour
@@ -60,6 +65,28 @@ def flood():
     entries = officer.call("logbook/at_spot", spot_id=spot_id)["entries"]
     officer.call("discards/discard", ids=[entry["id"] for entry in entries], reason="A flood")
     assert counted() == 0
+    return officer, spot_id, today
+
+
+# A spot's screen reads three months, so this is 10,000 reports for each. They're as large as they
+# can be: every text is at its longest, and each is both withdrawn and discarded.
+def fill(officer, spot_id, today):
+    longest, author = "🌊" * 300, Person()
+    officer.call("account/rename", change={"was": "Navigation officer", "now": "🚢" * 100})
+    officer.call("people/invite", name="🚢" * 100, email="bo@example.com", role="officer")
+    author.accept_invitation("bo@example.com")
+    report = dict(spot_id=spot_id, measured_on=str(today), depth="2.00", gauge="1.00", note=longest)
+    officer.call("levels/enter", day=str(today), change={"was": None, "now": "1.20"})
+    ids = [author.call("reports/add", report=report) for _ in range(30_000 - 3100)]
+    assert officer.call("today/estimate")["fall"] == {"level": 1.00, "difference": 0.20}
+
+    for start in range(0, len(ids), 1000):
+        for person in author, officer:
+            person.call("discards/discard", ids=ids[start : start + 1000], reason=longest)
+
+    assert officer.call("today/estimate")["profile"]["spots"][0]["report_count"] == 0
+    assert len(officer.call("logbook/last_month")["entries"]) == 30_000
+    assert len(officer.call("logbook/at_spot", spot_id=spot_id)["entries"]) == 30_000
 
 
 settings = {"ADMIN_EMAIL": "officer@example.com", "ADMIN_PASSWORD": PASSWORD, "SMTP": "log"}
@@ -68,7 +95,7 @@ with open("server.log", "w") as log:
         [os.environ["PROGRAM"]], env={**os.environ, **settings}, stdout=log, stderr=log
     )
 try:
-    flood()
+    fill(*flood())
 finally:
     server.terminate()
     server.wait()
