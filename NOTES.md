@@ -13,7 +13,7 @@
 - Only officers see other people's email addresses. One who's demoted stops getting them.
 
 ### The record
-- A report is never altered or erased. A discarded one stays on record, with who discarded it.
+- A report is never altered or erased. A withdrawn or discarded one stays on record, with who did that.
 - Nobody enters a level or a depth for a day that hasn't come yet.
 - Every report belongs to a spot, and no two listed spots are at the same kilometer, so their order is never in doubt.
 
@@ -40,7 +40,7 @@
 - An officer can enter, correct or take back a past day's level. The page asks before saving one that's over 0.50 m from the last.
 - An officer has to give a reason for discarding someone else's report, and everyone can read it. If two officers discard the same report, the first one's name and reason stand.
 - A report can be both withdrawn and discarded, in either order. It then shows as discarded, and undoing that leaves it withdrawn until its author restores it. An officer who discards their own report withdraws it.
-- The logs offer an officer to discard anyone else's withdrawn report. The dialog for dredging lists those that are young enough to count, along with the reports that do.
+- The logs let an officer discard anyone else's withdrawn report. The dialog for dredging lists those that are young enough to count, along with the reports that do.
 - A spot keeps its reports if it's renamed or moved to another kilometer.
 - A spot is never deleted. One that's off the list limits no trip, and a trip that ends there gets no draft. Its reports count again if it's put back.
 - The sign-in screen tells a newcomer to ask the navigation officer.

@@ -20,16 +20,17 @@ Nobody can create their own account. To invite a skipper, open People, enter the
 
 ## What's proved
 About the figures that the server sends, for any saved data and any day:
-- The estimate has that day's level and just the listed spots, in order. A spot's depth is the least of its reports, each moved by the gauge's rise or fall, leaving out those that are discarded or over 30 days old. It has no depth exactly when there's no such report, or no level for that day (src/today.stet, src/survey.stet).
+- The estimate has that day's level and just the listed spots, in order. A spot's depth is the least of its reports, each moved by the gauge's rise or fall, leaving out those that are withdrawn, discarded or over 30 days old. It has no depth exactly when there's no such report, or no level for that day (src/today.stet, src/survey.stet).
 - A spot's day is that of its shallowest report, or of the newest if several tie. Its count is of the reports that count there. That the store's index lists none of them twice is only tested.
 - A trip's draft is its least depth less the margin, and is above zero. The spots that are picked out are just those with that depth. A trip that passes any spot gets no draft only if a depth is missing, or the margin takes all the water (share/limits.stet).
 - So a barge that's loaded to that draft keeps its whole margin over every report that counts, at every listed spot on its trip. If the draft isn't known, each reason that's given is true, and none is left out (src/safety.stet).
+- The estimate tells of a fall just if the day has a level, and a report that counts at a listed spot was measured that day at 0.10 m or more below it. It gives the lowest such level and the difference (src/survey.stet). So a depth is never 0.10 m or more above one that counts and was measured there that day, unless the estimate tells of a fall that's at least as large (src/safety.stet).
 - The log, and a spot's own, have every report that counts. Each entry has its true status and depth today, and just one report governs each spot at which any counts (src/logbook.stet).
 - For the same data at the same moment, the entry that governs has the depth and the day that the estimate gives its spot, and no entry there shows less water (src/safety.stet).
 
 About every change to the data, whichever call makes it (`State.rules` and `State.invariants` in src/state.stet):
 - Only an officer changes the river's details, the spots or a level. A level is saved under its officer's account, and a spot is never deleted.
-- Only an officer discards another person's report, which takes a reason, or undoes an officer's discard. Only its author undoes a withdrawal.
+- Only an officer discards another person's report, which takes a reason, or undoes a discard. Only its author withdraws a report, or undoes that. Neither record is ever replaced by another.
 - A report is saved under its sender's account, belongs to a spot, and is never altered or erased. No report or level is entered for a day after today. The name that's shown for an account is whatever its owner chooses.
 - A change of time zone leaves no level for the new zone's today, or for a later day.
 - A skipper can't add a report for a day for which they already have 100.
@@ -37,7 +38,10 @@ About every change to the data, whichever call makes it (`State.rules` and `Stat
 
 About the calls that exist today, so not about one that's added later:
 - A signed-in person's report is accepted just if its spot is listed, it was measured today or in the 30 days before, and they're an officer or have fewer than 100 for that day. It's saved as it was sent.
-- A skipper can always withdraw their own reports, and an officer who gives a reason can discard anyone's. Those reports stop counting, and no other is touched.
+- A skipper can always withdraw their own reports, and an officer who gives a reason can discard anyone else's. Each is then on record as withdrawn or discarded, even if it was already the other, and no other report is touched.
+- Restoring a discarded report undoes the discard, and leaves any withdrawal.
+- A call to join is always refused, before it can mail a code or accept one.
+- The query that gives the logs their email addresses gives a skipper none.
 - Saving a spot or a level saves what was sent, and changes no other. Editing a spot leaves it on the list or off it, and none is listed at another's kilometer.
 - Describing the river takes back no level but those that a new time zone has to.
 - A person's list of saved trips has only their own, and the one function that can look inside a trip shows it only to its owner. Which trips are saved makes no difference to any reply or refusal about the estimate, the levels, the logs, the listed spots or the river's details (src/privacy.stet).
@@ -52,16 +56,19 @@ The server refuses any change that would break one of these:
 ## What's only tested
 - Which day it is in the river's time zone, and when that day ends.
 - That each screen with today's depths drops them at midnight with no signal, and that neither Back nor a lost reply brings them back. A new screen has to be added to those tests.
+- That the Today screen shows the warning whenever the estimate tells of a fall.
 - That the form for a report never fills in a day other than the one on which its depth was typed.
 - That the page gives the proved function the trip and the margin that were chosen, and shows the replies as they came. That includes the depth that a dialog says a discard would leave. Page tests compare the figures, tables and drawings with answers that were worked out by hand.
-- The logs' order, their names and notes, how far back they list reports that no longer count, and which of two that tie on the same day governs. The Gauge screen's figures.
+- Which reports the logs and the dialog for dredging offer to discard or restore.
+- That a report which an earlier release saved keeps its withdrawal or its discard.
+- The logs' order, their names, addresses and notes, how far back they list reports that no longer count, and which of two that tie on the same day governs. The Gauge screen's figures.
 - That an officer's valid spot or level is accepted, that those who may restore a report can, and that trips are saved and listed, up to 12.
-- That a visitor is refused by every route but those for signing in and out, joining and choosing a password. Accounts and roles, and that email addresses don't leak.
+- That a visitor is refused by every route but those for signing in and out and choosing a password. Invitations, accounts and roles, and that no other reply gives a skipper or a demoted officer someone else's email address.
 - That no other reply gives away someone's saved trips, or that they have any. That includes the replies to writes, and another person's own list.
-- That the count behind the limit of 100 is of one skipper's reports for one day. test/flood.py, which needs Python 3, has one skipper send the built server all that it will take, and checks that the estimate and the logs still come.
+- That the count behind the limit of 100 is of one skipper's reports for one day. test/flood.py, which needs Python 3, has one skipper send the built server all that it will take, and checks that the estimate and the logs still come. It checks that again at 30,000 of the largest reports.
 - People acting at once, old screens, lost replies and restarts.
 
-src/model.tests also plays generated runs of reports, discards, levels, passing days and crashes on the real server, and compares the estimate, the limit and the logs with a plain model.
+src/model.tests also plays generated runs of reports, discards, levels, passing days and crashes on the real server, and compares the estimate, the fall, the limit and the logs with a plain model.
 
 ## Finding your way
 - src/ is the server. state.stet has the data and its rules, and access.stet says who may do what.

@@ -48,7 +48,8 @@ export mutation join(
 ) by anyone {
   safe to repeat
 
-  claim anyone_may_join or (fails and backend.sign_up_with_code never called)
+  // Everyone is invited, so no code is mailed, and none that was mailed earlier is accepted.
+  claim fails and backend.sign_up_with_code never called
 
   if not anyone_may_join { fail calls.forbidden("You need an invitation to join.") }
   account_mail.check_can_send()

@@ -32,6 +32,7 @@ pub view ReportTable(entries: List<Entry>, addresses: Map<Text, Text>, is_one_sp
     "email" => not addresses.is_empty()
     else => true
   })
+
   live rows = entries.map(entry => Row { entry, email: address_of(entry, addresses) else "" })
   live table = data_table.table(@rows, row => row.entry.id, @columns)
   var discarding: Text? = none
