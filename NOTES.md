@@ -4,8 +4,8 @@
 ### Who may see and do what
 - A visitor sees nothing of the river until they sign in.
 - An officer invites everyone. Nobody creates their own account, even with a code that was once mailed to them.
-- A skipper sees the spots, the levels, the profile and everyone's reports. They report depths, withdraw their own reports and plan trips.
-- An officer can do all that a skipper can. Only an officer describes the river, changes the list of spots, enters a level or manages accounts. There may be several officers, who all have the same powers.
+- A skipper sees the spots, the levels, the forecasts, the profile and everyone's reports. They report depths, withdraw their own reports and plan trips.
+- An officer can do all that a skipper can. Only an officer describes the river, changes the list of spots, enters a level, changes a forecast or manages accounts. There may be several officers, who all have the same powers.
 - Only an officer can discard another person's report, or undo a discard. Nothing that a skipper does makes a report count while an officer's discard of it stands.
 - Only its author can withdraw a report, or restore one that they withdrew. Nothing that an officer does undoes another person's withdrawal.
 - Nobody reports a depth under someone else's account.
@@ -14,7 +14,7 @@
 
 ### The record
 - A report is never altered or erased. A withdrawn or discarded one stays on record, with who did that.
-- Nobody enters a level or a depth for a day that hasn't come yet.
+- Nobody enters a level or a depth for a day that hasn't come yet. A forecast is only entered for tomorrow up to ten days ahead.
 - Every report belongs to a spot, and no two listed spots are at the same kilometer, so their order is never in doubt.
 
 ### The limit
@@ -27,10 +27,21 @@
 - No limit is given if today's level is missing, or if a spot on the trip has no report that counts. Yesterday's level never stands in for today's.
 - A draft is never shown without a warning when a report that counts, at any listed spot, was measured today at a level that's 0.10 m or more below the officer's.
 
+### Voyages
+- A forecast is current on the day that it was entered and the two days after. Confirming it unchanged counts as entering it. It isn't used once it has lapsed, or once its day has come.
+- No forecast ever stands in for today's level, and nothing stands in for a missing or lapsed forecast.
+- A trip with a pace is a voyage. Without one, the day of leaving and the spare days make no difference to any answer.
+- A spot is due on the day of leaving, plus its distance from the trip's start divided by the pace, rounded down. It may be passed on that day or any of the spare days after.
+- Its level is the lowest of those days', on the earliest day if they tie. That's the officer's level for today, and the current forecast for a later day.
+- Its depth is its depth today, moved by the difference between that level and today's. So the reports that count today govern, however old they'll be by then.
+- A voyage's draft is the least of those depths, less the margin. Ties and impassable voyages are as for trips.
+- A barge that's loaded to a voyage's draft keeps its whole margin over every report that counts today, at every spot on every day that it may pass there, if the river is as entered and forecast.
+- A voyage gets no draft if today's level is missing, a spot on it has no report that counts, or a later day on which a spot may be passed has no current forecast. Every such reason is given.
+
 ## Other rules that a user would notice
 - One server is for one river, with one gauge. Renaming the gauge converts no readings.
-- "Today" is the day in the river's time zone, which is UTC until an officer sets it. Changing the zone takes back the levels for the new zone's today and later, so today's has to be entered again.
-- Lengths are in meters, to the centimeter. A depth is from 0 to 30, a level from −20 to 30 and a margin from 0 to 5, which catches most entries in centimeters. The margin starts at 0.30.
+- "Today" is the day in the river's time zone, which is UTC until an officer sets it. Changing the zone takes back the levels for the new zone's today and later, so today's has to be entered again. It takes back all forecasts too.
+- Lengths are in meters, to the centimeter. A depth is from 0 to 30, a level or a forecast from −20 to 30 and a margin from 0 to 5, which catches most entries in centimeters. The margin starts at 0.30.
 - If spots tie as a trip's shallowest, all are named. If reports tie at a spot, the newest governs.
 - A depth today may be below zero, which means that the spot is dry.
 - A report that's already over 30 days old is refused, and so is one for a spot that's off the list.
@@ -38,6 +49,12 @@
 - A report is adjusted by the level that its skipper gave. If that's over 0.30 m from the officer's for the day, the form and the log point it out.
 - The warning of a falling river is beside the trip's answer, whatever that is, and can't be dismissed. It gives today's lowest such level and how far that's below the officer's, and says that every spot may have that much less water. An officer also gets a link to correct the level. It changes no depth or draft, and there's none while today's level is missing.
 - An officer can enter, correct or take back a past day's level. The page asks before saving one that's over 0.50 m from the last.
+- An officer enters, corrects, confirms and takes back forecasts in one form on the Gauge screen, and may leave days empty. Saving it enters only the days that were changed or ticked as confirmed, so correcting one day renews no other.
+- The Gauge screen shows the forecasts for the days ahead apart from the readings, each with who entered it, on which day, and whether it has lapsed.
+- A pace is a whole number of kilometers a day, from 1 to 500. The day of leaving starts as today, and may be up to ten days ahead. The spare days are from 0 to 3, and start at 1. If any of those is invalid, the trip gets no draft, not even today's, and the answer says what to correct.
+- The address keeps the day of leaving as a date, even if it was left at today. So on a later day the skipper has to choose again.
+- A voyage's answer names each limiting spot with its day and level, and has today's draft below, smaller and labeled. It says that it uses the forecast if any spot may be passed after today, and that it relies on a rise if its draft is deeper than today's, or today is impassable. The profile stays today's.
+- A table has a voyage's spots in the order passed. The answers for all eleven days of leaving are shown together, even while the chosen day is invalid, and pressing one chooses it.
 - An officer has to give a reason for discarding someone else's report, and everyone can read it. If two officers discard the same report, the first one's name and reason stand.
 - A report can be both withdrawn and discarded, in either order. It then shows as discarded, and undoing that leaves it withdrawn until its author restores it. An officer who discards their own report withdraws it.
 - The logs let an officer discard anyone else's withdrawn report. The dialog for dredging lists those that are young enough to count, along with the reports that do.
@@ -47,6 +64,6 @@
 - Names may repeat. So in the log and on a spot's screen, an officer sees each report's author's email address, even if that account is disabled, and can filter by it.
 - Disabling an account doesn't discard its reports.
 - The log shows the last 30 days, and a spot's screen the last 90.
-- A skipper can save 12 trips.
-- A screen with no signal goes on working from the depths that it last had, until the river's midnight by the device's clock. After that it shows no depth as today's, even by Back, and the form for a report keeps what was typed.
+- A skipper can save 12 trips. Each keeps any pace and spare days, but no day of leaving. Its card answers for leaving today, and pressing it chooses today.
+- A screen with no signal goes on working from the depths and forecasts that it last had, until the river's midnight by the device's clock. After that it shows no depth as today's, even by Back, and the form for a report keeps what was typed.
 - The form for a report fills in today as the day measured. If that day ends while the form is begun or has no signal, the skipper has to choose the day. If it's reloaded on a later day, what was typed is quoted, and not put back.
