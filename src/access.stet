@@ -1,6 +1,6 @@
-// Who may do what. Everyone who is signed in may read the river's spots, levels and reports, and
-// an export that takes `Staff` is only for officers. This file has the finer rules, and finds the
-// row that an export acts on.
+// Who may do what. Everyone who is signed in may read the river's spots, levels, forecasts and
+// reports, and an export that takes `Staff` is only for officers. This file has the finer rules,
+// and finds the row that an export acts on.
 import calls
 import time
 import server/backend { Tx, User }

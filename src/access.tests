@@ -4,6 +4,7 @@ import server/scenarios { Reply, anonymous }
 import server/two_worlds
 import ./account { UserName, joined, signed_in }
 import ./discards { discard_as, restore_as }
+import ./forecasts { send_empty_forms }
 import ./main { play }
 import ./people { invited }
 import ./reports { add_report }
@@ -38,10 +39,11 @@ test "only an officer can tell what a skipper's email address is" with scenarios
     (officer, (bo, _)) = (signed_in("officer"), invited("bo"))
     _ = worlds.secretly_either(
       owner: officer,
-      outsiders: [bo, anonymous()],
+      outsiders: [copy bo, anonymous()],
       () => officer.post_call(Server.people.invite("Ann", "ann@example.com", :skipper)),
       () => officer.post_call(Server.people.invite("Ann", "amy@example.com", :skipper)),
     )
+    send_empty_forms([bo, anonymous()])
   })
 }
 
@@ -56,10 +58,11 @@ test "a skipper or a demoted officer can't tell a report's author's email addres
     officer.send(Server.people.set_role(deputy_id, :skipper))
     _ = worlds.secretly_either(
       owner: officer,
-      outsiders: [bo, deputy],
+      outsiders: [copy bo, copy deputy],
       () => report_as_cy("ann", spot_id),
       () => report_as_cy("amy", spot_id),
     )
+    send_empty_forms([bo, deputy])
   })
 }
 
@@ -72,7 +75,7 @@ fn report_as_cy(login: UserName, spot_id: Str) -> Reply {
 
 // What a skipper may use is after `except`, so a route that's added to these files is refused too.
 const only_for_officers = """
-  /_calls/levels/* /_calls/people/* /_calls/river/* /_calls/spots/*
+  /_calls/forecasts/* /_calls/levels/* /_calls/people/* /_calls/river/* /_calls/spots/*
   except /_calls/levels/last_month /_calls/river/details /_calls/spots/listed
   """
 

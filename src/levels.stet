@@ -6,6 +6,8 @@ import server/backend { Now, Staff, Tx, User }
 import ../share/measures { Level, Meters }
 import ../share/month
 import ./account
+import ./forecasts
+import ./forecasts { ForecastDay }
 import ./state { DailyLevel, State }
 
 pub data GaugeDay {
@@ -18,7 +20,7 @@ pub data GaugeDay {
 pub GaugeDay is fields.Fields
 
 // `days` is the last month, with today first, and `ends_at` is when today ends.
-pub data Gauge { name: Text, days: List<GaugeDay>, ends_at: Moment }
+pub data Gauge { name: Text, days: List<GaugeDay>, forecasts: List<ForecastDay>, ends_at: Moment }
 
 export query last_month(_: User, db: State, now: Now) -> Gauge {
   today = db.river.day_at(now)
@@ -26,6 +28,7 @@ export query last_month(_: User, db: State, now: Now) -> Gauge {
   Gauge {
     name: db.river.gauge,
     days: days.map(day => gauge_day(db, day)),
+    forecasts: forecasts.listed(db, today),
     ends_at: db.river.end_of(today),
   }
 }

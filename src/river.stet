@@ -16,7 +16,7 @@ export query details(_: User, db: State) -> River { shown(db.river) }
 export query zone_names(_: Staff) -> List<Text> { tzdata.names() }
 
 // A new time zone takes back the levels for its today and later, which may have been read on what
-// it calls an earlier day.
+// it calls an earlier day. It takes back all the forecasts too.
 export mutation describe(_: Staff, edit db: State, edit tx: Tx, change: Edit<River>) -> River {
   // No other level is touched.
   claim if succeeds {
@@ -33,7 +33,11 @@ export mutation describe(_: Staff, edit db: State, edit tx: Tx, change: Edit<Riv
 
   is_new_zone = zone != db.river.zone
   db.river = state.River { name: river.name, gauge: river.gauge, zone }
-  if is_new_zone { take_back_levels_from(edit db, db.river.day_at(tx.now)) }
+  if is_new_zone {
+    take_back_levels_from(edit db, db.river.day_at(tx.now))
+    db.forecasts.clear()
+  }
+
   river
 }
 

@@ -4,6 +4,7 @@ import server/http
 import ./account
 import ./account_mail
 import ./discards
+import ./forecasts
 import ./levels
 import ./logbook
 import ./people
@@ -25,6 +26,7 @@ pub fn config() -> http.Config {
 pub fn add(edit router: backend.Router) {
   account.add_routes(edit router)
   discards.add_routes(edit router)
+  forecasts.add_routes(edit router)
   levels.add_routes(edit router)
   logbook.add_routes(edit router)
   people.add_routes(edit router)

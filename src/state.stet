@@ -7,6 +7,7 @@ import server/members
 import server/private_rows { Private }
 import server/saved_state
 import server/store
+import ../share/days_ahead { most_days_ahead }
 import ../share/measures { Depth, Level, Margin, Meters, RiverKilometer }
 import ./roles { Role }
 
@@ -37,6 +38,13 @@ pub SpotIndexes is store.Indexes<Text, Spot> {
 }
 
 pub data DailyLevel { level: Level, officer_id: Text }
+
+// `entered_on` is the day on which it was last entered or confirmed.
+pub data Forecast { level: Level, officer_id: Text, entered_on: time.Date }
+
+pub fn Forecast.is_current(self, today: time.Date) -> Bool {
+  0 <= time.days_between(@entered_on, today) <= 2
+}
 
 pub data Discard { by_id: Text, day: time.Date, reason: Note }
 
@@ -110,6 +118,7 @@ pub type State {
   pub names: store.Table<Text, UserName> = store.Table(),
   pub spots: store.Table<Text, Spot, store.InMemory, SpotIndexes> = store.Table(),  // by id
   pub levels: store.Table<time.Date, DailyLevel> = store.Table(),
+  pub forecasts: store.Table<time.Date, Forecast> = store.Table(),  // by the day that it's for
   pub reports: store.Table<Text, Report, store.InMemory, ReportIndexes> = store.Table(),  // by id
 
   // By their owner's id, and then their own.
@@ -187,7 +196,7 @@ pub State is saved_state.Stored {
   // nothing is saved. state.tests breaks each of them on purpose.
   fn rules(before: State, after: State, edit tx: saved_state.Tx) {
     // A new table won't compile until it's listed here. Give it a rule, or write `name: _`.
-    State { river, names, spots, levels, reports, trips } = after
+    State { river, names, spots, levels, forecasts, reports, trips } = after
     is_officer = roles.is_officer(tx.role)
 
     only_own_name = names.all_changes(before.names, (member_id, _, _) => member_id == tx.user_id)
@@ -225,6 +234,32 @@ pub State is saved_state.Stored {
     kept_signatures =
       tx.keeps_rule("nobody enters a level in someone else's name", levels_are_signed)
     proved require kept_signatures
+
+    forecasts_are_same = forecasts.all_changes(before.forecasts, (_, _, _) => false)
+    kept_forecasts =
+      tx.keeps_rule("only an officer can change a forecast", is_officer or forecasts_are_same)
+    proved require kept_forecasts
+
+    forecasts_are_ahead = forecasts.all_changes(before.forecasts, (day, _, forecast) => {
+      forecast is none or 1 <= time.days_between(today, day) <= most_days_ahead
+    })
+
+    kept_forecast_days =
+      tx.keeps_rule("a forecast is entered for one of the next ten days", forecasts_are_ahead)
+    proved require kept_forecast_days
+
+    forecasts_are_signed = forecasts.all_changes(before.forecasts, (_, _, forecast) => {
+      entered = forecast else return true
+      entered.officer_id == tx.user_id and entered.entered_on == today
+    })
+
+    kept_forecast_signatures =
+      tx.keeps_rule("a forecast says who entered it and when", forecasts_are_signed)
+    proved require kept_forecast_signatures
+
+    no_forecasts_carry_over = river.zone == before.river.zone or forecasts.size() == 0
+    kept_forecast_zone = tx.keeps_rule("a new time zone has no forecasts", no_forecasts_carry_over)
+    proved require kept_forecast_zone
 
     no_future_reports =
       reports.all_new_values(before.reports, report => report.measured_on, day => day <= today)

@@ -32,6 +32,10 @@ fn is_allowed(user_id: Str, role: Int = 0, make_edit: fn(edit State)) -> Bool {
   before.reports.insert("withdrawn", withdrawn_by("ann"))
   before.reports.insert("discarded", discarded_by("olga"))
   before.reports.insert("both", withdrawn_by("ann", discarded_by("olga")))
+  keeps_rules(before, user_id, role, make_edit)
+}
+
+fn keeps_rules(before: State, user_id: Str, role: Int, make_edit: fn(edit State)) -> Bool {
   var after = copy before, tx = saved_state.fake_tx(user_id, today.start_of_day(), role)
   make_edit(edit after)
   saved_state.run_rules(before, after, edit tx)
@@ -104,6 +108,41 @@ test "nobody enters a level in someone else's name" {
   olgas = DailyLevel { level: 1.50, officer_id: "olga" }
   expect not is_allowed("deputy", officer, current => current.levels.put(today, olgas))
   expect is_allowed("deputy", officer, current => current.levels.remove(today))
+}
+
+const olgas_forecast = Forecast { level: 1.10, officer_id: "olga", entered_on: today }
+
+// As `is_allowed`, but starting from a State that has only Olga's forecast for tomorrow.
+fn is_allowed_with_forecast(user_id: Str, role: Int, make_edit: fn(edit State)) -> Bool {
+  var before = State {}
+  before.forecasts.insert(tomorrow, olgas_forecast)
+  keeps_rules(before, user_id, role, make_edit)
+}
+
+test "only an officer can enter a forecast or take one back" {
+  (role, is_ok) = each((0, false), (officer, true))
+  expect is_allowed("olga", role, it => it.forecasts.put(tomorrow, olgas_forecast)) == is_ok
+  expect is_allowed_with_forecast("olga", role, it => it.forecasts.remove(tomorrow)) == is_ok
+}
+
+test "a forecast is entered for one of the next ten days" {
+  (days, is_ok) = each((-1, false), (0, false), (1, true), (10, true), (11, false))
+  day = days_ahead.day_after(today, days)
+  expect is_allowed("olga", officer, it => it.forecasts.put(day, olgas_forecast)) == is_ok
+}
+
+test "nobody enters a forecast in someone else's name, or as of another day" {
+  expect not is_allowed("deputy", officer, it => it.forecasts.put(tomorrow, olgas_forecast))
+  misdated = Forecast { ..olgas_forecast, entered_on: days_ahead.day_after(today, each(-1, 1)) }
+  expect not is_allowed("olga", officer, it => it.forecasts.put(tomorrow, misdated))
+}
+
+test "a new time zone can't keep a forecast" {
+  expect not is_allowed_with_forecast("olga", officer, it => { it.river.zone = "Asia/Tokyo" })
+  expect is_allowed_with_forecast("olga", officer, it => {
+    it.river.zone = "Asia/Tokyo"
+    it.forecasts.remove(tomorrow)
+  })
 }
 
 test "nobody reports a depth in someone else's name, or for a day to come" {

@@ -4,6 +4,7 @@ import server/scenarios { TestClient, anonymous, checkpoint }
 import server/two_worlds
 import ../share/measures { Meters }
 import ./account { joined, mailed_code, signed_in }
+import ./forecasts { send_empty_forms }
 import ./main { play }
 import ./people
 import ./reset
@@ -87,6 +88,7 @@ test "nobody else can tell which trips a skipper has saved, not even an officer"
       () => ann.post_call(Server.trips.save(Route { from: bar, to: ford, margin: 0.30 })),
       () => ann.post_call(Server.trips.save(Route { from: ford, to: ford, margin: 0.50 })),
     )
+    send_empty_forms([copy bo, copy officer, anonymous()])
     use_mailed_links(officer, [bo, copy officer, anonymous()])
   })
 }
@@ -102,6 +104,7 @@ test "nobody else can tell whether a skipper has saved a trip at all" with scena
       outsiders: [copy bo, copy officer, anonymous()],
       () => ann.post_call(Server.trips.save(route)),
     )
+    send_empty_forms([copy bo, copy officer, anonymous()])
     use_mailed_links(officer, [bo, copy officer, anonymous()])
   })
 }

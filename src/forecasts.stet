@@ -1,0 +1,68 @@
+// The levels that an officer expects on the days ahead. They're kept apart from the readings, so
+// that none can stand in for a day's level.
+import calls { Edit }
+import fields
+import time
+import server/backend { Staff, Tx }
+import ../share/days_ahead { forecast_days }
+import ../share/measures { Level }
+import ./account
+import ./state { Forecast, State }
+
+pub data ForecastDay {
+  key day: time.Date,
+  level: Level,
+  entered_by: Text,
+  entered_on: time.Date,
+  is_lapsed: Bool,
+}
+
+pub ForecastDay is fields.Fields
+
+// Those for the days ahead, with the nearest first.
+pub fn listed(db: State, today: time.Date) -> List<ForecastDay> {
+  forecast_days(today).filter_map(day => {
+    saved = try db.forecasts.get(day)
+    some(ForecastDay {
+      day,
+      level: saved.level,
+      entered_by: account.name_of(db, saved.officer_id),
+      entered_on: saved.entered_on,
+      is_lapsed: not saved.is_current(today),
+    })
+  })
+}
+
+// One line of the officer's form. A level that's unchanged is only entered again if it's confirmed,
+// so that correcting one day doesn't renew another that nobody has looked at.
+pub data Line { key day: time.Date, level: Level?, is_confirmed: Bool = false }
+
+fn saved_lines(db: State, today: time.Date) -> List<Line> {
+  forecast_days(today).map(day => Line { day, level: db.forecasts.get(day)?.level })
+}
+
+// Takes a line for each of the ten days ahead. Each names its day, so a save that arrives after
+// midnight can't move the forecasts on by one.
+export mutation enter(
+  _: Staff,
+  edit db: State,
+  edit tx: Tx,
+  change: Edit<List<Line>>,
+) -> List<Line> {
+  today = db.river.day_at(tx.now)
+  lines = change.over(saved_lines(db, today))
+  if lines.map(line => line.day) != forecast_days(today) {
+    fail calls.invalid("Forecasts are for the ten days from tomorrow.")
+  }
+
+  for line in lines {
+    match line.level {
+      some(level) => if line.is_confirmed or db.forecasts.get(line.day)?.level != level {
+        db.forecasts.put(line.day, Forecast { level, officer_id: tx.user_id, entered_on: today })
+      }
+      none => db.forecasts.remove(line.day)
+    }
+  }
+
+  saved_lines(db, today)
+}

@@ -1,0 +1,145 @@
+import tasks
+import server/scenarios { TestClient, kill, move_clock, start }
+import ./account { joined, signed_in }
+import ./levels { days_ago, enter_level }
+import ./main { play }
+import ./people { invited }
+import ./river { describe_river }
+import ./today
+
+// A scene begins on 1 March 2027.
+pub fn march(day: Int) -> time.Date { days_ago(1 - day) }
+
+// What the form would start with.
+fn form_of(user: TestClient) -> List<Line> {
+  gauge = user.send(Server.levels.last_month())
+  forecast_days(gauge.days[0].day).map(day => {
+    Line { day, level: gauge.forecasts.first_where(it => it.day == day)?.level }
+  })
+}
+
+// Enters, confirms or takes back the forecasts for those days of March.
+pub fn forecast(officer: TestClient, levels: [(Int, Level?)]) {
+  shown = form_of(officer)
+  var typed = copy shown
+  for (day, level) in levels {
+    at = shown.find_where(line => line.day == march(day)) else panic("that day is on the form")
+    typed[at] = Line { day: march(day), level, is_confirmed: true }
+  }
+
+  _ = officer.send(Server.forecasts.enter(Edit.of(shown, typed)))
+}
+
+// two_worlds can't make up a form's ten days, so each outsider sends a real one.
+pub fn send_empty_forms(outsiders: [TestClient]) {
+  empty = forecast_days(march(1)).map(day => Line { day, level: none })
+  for outsider in outsiders {
+    _ = outsider.post_call(Server.forecasts.enter(Edit.of(empty, empty)))
+  }
+}
+
+fn summary(user: TestClient) -> List<Text> {
+  user.send(Server.levels.last_month()).forecasts.map(it => {
+    lapsed = if it.is_lapsed { ", lapsed" } else { "" }
+    "{it.day.day}: {it.level} by {it.entered_by} on {it.entered_on.day}{lapsed}"
+  })
+}
+
+test "an officer enters, corrects and takes back forecasts, which outlast a restart"
+    with scenarios {
+  play(() => {
+    (olga, ann) = (invited("olga", :officer).0, joined("ann"))
+    forecast(olga, [(2, 1.10), (4, -0.20), (11, 1.60)])
+    forecast(olga, [(2, 1.05), (4, none)])
+    kill()
+    start([])
+    expect summary(ann) == ["2: 1.05 by olga on 1", "11: 1.60 by olga on 1"]
+  })
+}
+
+test "a skipper's forecast is refused, and so is one for today or eleven days ahead"
+    with scenarios {
+  play(() => {
+    officer = signed_in("officer")
+    expect forecast(joined("ann"), [(2, 1.10)]) fails e and e.kind is :forbidden
+    shown = form_of(officer)
+    for day in [1, 12] {
+      stray = Line { day: march(day), level: 1.10 }
+      for typed in [[copy stray] + shown[1..], shown + [copy stray]] {
+        expect officer.send(Server.forecasts.enter(Edit.of(shown, typed))) fails e
+          and e.message == "Forecasts are for the ten days from tomorrow."
+      }
+    }
+
+    expect summary(officer).is_empty()
+  })
+}
+
+test "a forecast lapses after the second day, and only a changed or confirmed one is renewed"
+    with scenarios {
+  play(() => {
+    (olga, deputy) = (invited("olga", :officer).0, invited("deputy", :officer).0)
+    forecast(olga, [(5, 1.30), (6, 1.50), (7, 1.60)])
+    move_clock(48h + 14h + 50m)  // It's 23:50 on 3 March.
+    expect summary(olga) == ["5: 1.30 by olga on 1", "6: 1.50 by olga on 1", "7: 1.60 by olga on 1"]
+    move_clock(10m)
+    expect summary(olga).all(line => line.ends_with("lapsed"))
+
+    shown = form_of(deputy)
+    var typed = copy shown
+    typed[0].is_confirmed = true
+    typed[1].level = some(1.45)
+    _ = deputy.send(Server.forecasts.enter(Edit.of(shown, typed)))
+    expect summary(olga)
+      == ["5: 1.30 by deputy on 4", "6: 1.45 by deputy on 4", "7: 1.60 by olga on 1, lapsed"]
+  })
+}
+
+test "when a forecast's day comes, that day's level is missing until it's entered" with scenarios {
+  play(() => {
+    officer = signed_in("officer")
+    forecast(officer, [(2, 1.10)])
+    expect enter_level(officer, march(2), 1.10) fails e and e.kind is :invalid
+    move_clock(24h)
+    expect summary(officer).is_empty()
+    expect officer.send(Server.levels.last_month()).days[0].level is none
+    expect officer.send(Server.today.estimate()).profile.level is none
+  })
+}
+
+test "a save that arrives after midnight is refused" with scenarios {
+  play(() => {
+    officer = signed_in("officer")
+    shown = form_of(officer)
+    typed = shown.map(line => Line { ..line, level: 1.10 })
+    move_clock(15h)
+    expect officer.send(Server.forecasts.enter(Edit.of(shown, typed))) fails _
+    expect summary(officer).is_empty()
+  })
+}
+
+test "a new time zone takes back every forecast, and a new name takes none" with scenarios {
+  (zone, left) = each(("UTC", 2), ("Europe/Berlin", 0), ("Pacific/Pago_Pago", 0))
+  play(() => {
+    officer = signed_in("officer")
+    forecast(officer, [(2, 1.10), (4, 0.80), (11, 1.60)])
+    move_clock(24h)  // In Pago Pago, 2 March is then still to come.
+    describe_river(officer, zone)
+    expect summary(officer).size == left
+  })
+}
+
+test "if two officers forecast at once, one form is saved whole and the other is refused"
+    with scenarios {
+  play(() => {
+    officers = [invited("olga", :officer).0, invited("deputy", :officer).0]
+    (shown, levels) = (form_of(officers[0]), [Level(1.40), Level(1.45)])
+    forms = levels.map(level => shown.map(line => Line { ..line, level }))
+    were_saved = tasks.map_index(2, i => {
+      not (officers[i].send(Server.forecasts.enter(Edit.of(shown, forms[i]))) fails _)
+    })
+
+    expect were_saved[0] != were_saved[1]
+    expect form_of(officers[0]) == forms[if were_saved[0] { 0 } else { 1 }]
+  })
+}
