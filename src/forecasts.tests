@@ -1,4 +1,5 @@
 import tasks
+import test_tabs { BrowserTab, css }
 import server/scenarios { TestClient, kill, move_clock, start }
 import ./account { joined, signed_in }
 import ./levels { days_ago, enter_level }
@@ -141,5 +142,43 @@ test "if two officers forecast at once, one form is saved whole and the other is
 
     expect were_saved[0] != were_saved[1]
     expect form_of(officers[0]) == forms[if were_saved[0] { 0 } else { 1 }]
+  })
+}
+
+// ## The Gauge screen
+
+fn forecast_column(tab: BrowserTab, number: Int) -> List<Text> {
+  tab.texts(css(".forecasts tbody tr > :nth-child({number})"))
+}
+
+test "everyone sees the forecasts apart from the readings, with who entered each and when"
+    with scenarios, test_tabs {
+  play(() => {
+    (olga, ann) = (invited("olga", :officer).0, joined("ann"))
+    tab = ann.open_tab("/gauge")
+    expect tab.is_visible("There are none for the days ahead.") and tab.count(css(".ahead")) == 0
+    forecast(olga, [(4, 0.80), (5, 1.30)])
+    move_clock(72h)
+    enter_level(olga, march(4), 1.00)
+    forecast(signed_in("officer"), [(6, 1.50), (7, 1.75), (14, 2.00)])
+    tab.reload()
+    expect forecast_column(tab, 1) == ["Mar 5", "Mar 6", "Mar 7", "Mar 14"]
+    expect forecast_column(tab, 2) == ["Lapsed 1.30 m", "1.50 m", "1.75 m", "2.00 m"]
+    expect forecast_column(tab, 3)[..2] == ["olga", "Navigation officer"]
+    expect forecast_column(tab, 4) == ["Mar 1", "Mar 4", "Mar 4", "Mar 4"]
+    expect tab.texts(css("section:last-child tbody tr > :nth-child(2)"))[..2]
+      == ["1.00 m", "Missing"]
+
+    // Today is at 30 of the chart's 40 days, and its axis goes from 1.00 m to 2.00 m.
+    expect tab.count(css(".dot.forecast")) == 4 and tab.count(css(".plot line")) == 1
+    line = ["x1", "y1", "x2", "y2"].map(name => tab.attribute(css("line.forecast"), name) else "")
+    expect line == ["32", "50", "33", "25"]
+    expect tab.attribute(css(".dot.lapsed"), "data-tip")
+      == "Mar 5: lapsed forecast 1.30 m, by olga on Mar 1"
+    (plot, todays) = (tab.bounding_box(css(".plot")), tab.bounding_box(css(".dot:not(.forecast)")))
+    last = tab.bounding_box(css("[data-tip^='Mar 14: forecast 2.00 m']"))
+    expect (todays.x + todays.width / 2.0 - plot.x - plot.width * 0.75).abs() < 1.0
+    expect (last.x + last.width / 2.0 - plot.x - plot.width).abs() < 1.0
+    expect (last.y + last.height / 2.0 - plot.y).abs() < 1.0
   })
 }

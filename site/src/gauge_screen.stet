@@ -1,4 +1,4 @@
-// The last month's levels, which an officer enters and corrects here.
+// The last month's levels and the forecasts, which an officer enters and corrects here.
 import icons { Icon }
 import locale
 import time
@@ -8,6 +8,7 @@ import widgets/dialog
 import ../../share/measures { meters, signed_meters }
 import ../../src/account
 import ../../src/levels { Gauge, GaugeDay }
+import ./forecast_table { ForecastTable }
 import ./layout { Shell }
 import ./level_chart { LevelChart }
 import ./level_form { LevelForm }
@@ -23,8 +24,28 @@ view GaugeScreen() at "/gauge" in Shell {
     <p>"The daily level, from which every depth is worked out."</p>
   </hgroup>
   if @today.level is none { <MissingLevel gauge={@gauge} is_officer={@is_officer}/> }
-  <LevelChart days={@gauge.days}/>
-  <LevelTable gauge={@gauge} is_officer={@is_officer}/>
+  <LevelChart days={@gauge.days} forecasts={@gauge.forecasts}/>
+  <Forecasts gauge={@gauge}/>
+  <section>
+    <h2>"Readings"</h2>
+    <LevelTable gauge={@gauge} is_officer={@is_officer}/>
+  </section>
+}
+
+view Forecasts(gauge: Gauge) {
+  <section>
+    <header>
+      <hgroup>
+        <h2>"Forecasts"</h2>
+        <p>"Each is current on the day it's entered and the two days after. Then it lapses, and isn't used."</p>
+      </hgroup>
+    </header>
+    if gauge.forecasts.is_empty() {
+      <p class="muted">"There are none for the days ahead."</p>
+    } else {
+      <ForecastTable forecasts={gauge.forecasts}/>
+    }
+  </section>
 }
 
 // An officer can put it right on the spot.
