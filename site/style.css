@@ -48,6 +48,15 @@ td > button + button { margin-inline-start: .375rem }
 
 .address { display: block; min-width: 10rem; overflow-wrap: anywhere }
 
+/* Forecasts */
+.forecast-form { gap: .5rem }
+.forecast-form > h2 { margin-block: 0 }
+.forecast-form .line { display: flex; flex-wrap: wrap; align-items: center; gap: 0 .75rem }
+.forecast-form .day { display: flex; align-items: center; white-space: nowrap }
+.forecast-form .day > span { min-width: 3rem }
+.forecast-form .day > input { width: 4.5rem }
+.forecast-form .field-error { order: 1; flex-basis: 100% }
+
 /* Planning a trip */
 .reading { margin-inline-start: 1rem; color: inherit }
 .reading strong { color: var(--foreground) }

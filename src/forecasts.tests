@@ -1,5 +1,5 @@
 import tasks
-import test_tabs { BrowserTab, css }
+import test_tabs { BrowserTab, becomes_true, css, wait }
 import server/scenarios { TestClient, kill, move_clock, start }
 import ./account { joined, signed_in }
 import ./levels { days_ago, enter_level }
@@ -180,5 +180,87 @@ test "everyone sees the forecasts apart from the readings, with who entered each
     expect (todays.x + todays.width / 2.0 - plot.x - plot.width * 0.75).abs() < 1.0
     expect (last.x + last.width / 2.0 - plot.x - plot.width).abs() < 1.0
     expect (last.y + last.height / 2.0 - plot.y).abs() < 1.0
+  })
+}
+
+const open_form = "Enter or confirm forecasts"
+
+test "an officer enters, corrects and takes back forecasts in one form" with scenarios, test_tabs {
+  play(() => {
+    olga = invited("olga", :officer).0
+    (office, cabin) = (olga.open_tab("/gauge"), joined("ann").open_tab("/gauge"))
+    expect not cabin.is_visible(open_form)
+    office.click(open_form)
+    expect office.count(css(".forecast-form .line")) == 10
+    office.type("Forecast for Mar 2 (m)", "110")
+    office.type("Forecast for Mar 3 (m)", "0.90")
+    office.type("Forecast for Mar 11 (m)", "-0.10")
+    office.click("Save forecasts")
+    expect office.is_visible("Enter the level in meters, from -20 to 30.")
+    office.type("Forecast for Mar 2 (m)", "1.10")
+    office.click("Save forecasts")
+    expect becomes_true(5s, () => forecast_column(cabin, 2) == ["1.10 m", "0.90 m", "−0.10 m"])
+
+    office.click(open_form)
+    office.type("Forecast for Mar 2 (m)", "1.05")
+    office.type("Forecast for Mar 3 (m)", "")
+    office.click("Save forecasts")
+    expect summary(olga) == ["2: 1.05 by olga on 1", "11: -0.10 by olga on 1"]
+
+    office.click(open_form)
+    office.type("Forecast for Mar 2 (m)", "2.05")
+    office.click("Cancel")
+    office.click(open_form)
+    expect office.value("Forecast for Mar 2 (m)") == "1.05"
+  })
+}
+
+test "saving the form renews just the forecasts that are ticked" with scenarios, test_tabs {
+  play(() => {
+    olga = invited("olga", :officer).0
+    forecast(olga, [(5, 1.30), (6, 1.50), (7, 1.60)])
+    move_clock(72h)
+    tab = olga.open_tab("/gauge")
+    tab.click(open_form)
+    tab.click("Save forecasts")
+    expect tab.is_visible("Nothing was changed. To renew a forecast, tick Confirm.")
+    tab.click(open_form)
+    tab.click("Confirm Mar 5")
+    tab.click("Confirm Mar 6")
+    tab.click("Save forecasts")
+    expect forecast_column(tab, 2) == ["1.30 m", "1.50 m", "Lapsed 1.60 m"]
+    expect forecast_column(tab, 4) == ["Mar 4", "Mar 4", "Mar 1"]
+  })
+}
+
+test "a form that's open over midnight keeps each level with its day" with scenarios, test_tabs {
+  set_time_limit(2m)
+  play(() => {
+    olga = invited("olga", :officer).0
+    move_clock(14h + 58m)
+    tab = olga.open_tab("/gauge")
+    tab.click(open_form)
+    tab.type("Forecast for Mar 3 (m)", "0.90")
+    wait(130s)
+    expect becomes_true(1m, () => tab.is_visible("Forecast for Mar 12 (m)"))
+    tab.click("Save forecasts")
+    expect summary(olga).is_empty()  // The first press points out that the days have changed.
+    tab.click("Save forecasts")
+    expect summary(olga) == ["3: 0.90 by olga on 2"]
+  })
+}
+
+test "an open form doesn't undo or renew another officer's forecast" with scenarios, test_tabs {
+  play(() => {
+    (olga, deputy) = (invited("olga", :officer).0, invited("deputy", :officer).0)
+    tab = olga.open_tab("/gauge")
+    tab.click(open_form)
+    tab.type("Forecast for Mar 2 (m)", "1.10")
+    forecast(deputy, [(3, 0.90)])
+    expect becomes_true(5s, () => tab.value("Forecast for Mar 3 (m)") == "0.90")
+    tab.click("Save forecasts")
+    expect summary(olga).size == 1  // The first press points out the other's change.
+    tab.click("Save forecasts")
+    expect summary(olga) == ["2: 1.10 by olga on 1", "3: 0.90 by deputy on 1"]
   })
 }

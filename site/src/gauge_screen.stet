@@ -8,6 +8,7 @@ import widgets/dialog
 import ../../share/measures { meters, signed_meters }
 import ../../src/account
 import ../../src/levels { Gauge, GaugeDay }
+import ./forecast_form { ForecastDialog }
 import ./forecast_table { ForecastTable }
 import ./layout { Shell }
 import ./level_chart { LevelChart }
@@ -25,21 +26,25 @@ view GaugeScreen() at "/gauge" in Shell {
   </hgroup>
   if @today.level is none { <MissingLevel gauge={@gauge} is_officer={@is_officer}/> }
   <LevelChart days={@gauge.days} forecasts={@gauge.forecasts}/>
-  <Forecasts gauge={@gauge}/>
+  <Forecasts gauge={@gauge} is_officer={@is_officer}/>
   <section>
     <h2>"Readings"</h2>
     <LevelTable gauge={@gauge} is_officer={@is_officer}/>
   </section>
 }
 
-view Forecasts(gauge: Gauge) {
+view Forecasts(gauge: Gauge, is_officer: Bool) {
+  var is_editing = false
+
   <section>
     <header>
       <hgroup>
         <h2>"Forecasts"</h2>
         <p>"Each is current on the day it's entered and the two days after. Then it lapses, and isn't used."</p>
       </hgroup>
+      if is_officer { <button on.click={@is_editing = true}>"Enter or confirm forecasts"</button> }
     </header>
+    if @is_editing { <ForecastDialog gauge={gauge} on.close={@is_editing = false}/> }
     if gauge.forecasts.is_empty() {
       <p class="muted">"There are none for the days ahead."</p>
     } else {

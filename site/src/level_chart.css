@@ -27,7 +27,7 @@ line { stroke: var(--ring); stroke-width: 2; vector-effect: non-scaling-stroke }
   border-left: 1px dashed var(--muted-foreground);
   background: color-mix(in srgb, var(--muted-foreground) 10%, transparent);
 }
-.ahead span { position: absolute; inset: auto 0 calc(100% + .4rem); text-align: center }
+.ahead > span { position: absolute; inset: auto 0 calc(100% + .4rem); text-align: center }
 line.forecast { stroke-dasharray: 4 4 }
 .dot.forecast { border: 2px solid var(--ring); background: var(--background) }
 .dot.lapsed { border: 1px solid var(--warning); border-radius: 0 }

@@ -27,7 +27,12 @@ pub view LevelChart(days: List<GaugeDay>, forecasts: List<ForecastDay>) {
     }
     <div class="plot">
       if last > today {
-        <span class="ahead" style.left="{span.percent(today)}%"><span>"Forecast"</span></span>
+        <span class="ahead" style.left="{span.percent(today)}%">
+          <span>
+            "Forecast"
+            if forecasts.any(entry => entry.is_lapsed) { <small class="aside warning">"□ Lapsed"</small> }
+          </span>
+        </span>
       }
       <svg viewBox="0 0 {span.x(last)} 100" preserveAspectRatio="none">
         for i in 1..days.size {
