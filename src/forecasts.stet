@@ -33,6 +33,14 @@ pub fn listed(db: State, today: time.Date) -> List<ForecastDay> {
   })
 }
 
+// The levels that a voyage may go by, with tomorrow's first. They hold until today ends.
+pub fn current(db: State, today: time.Date) -> List<Level?> {
+  forecast_days(today).map(day => {
+    saved = try db.forecasts.get(day)
+    if saved.is_current(today) { saved.level } else { none }
+  })
+}
+
 // One line of the officer's form. A level that's unchanged is only entered again if it's confirmed,
 // so that correcting one day doesn't renew another that nobody has looked at.
 pub data Line { key day: time.Date, level: Level?, is_confirmed: Bool = false }

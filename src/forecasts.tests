@@ -93,6 +93,7 @@ test "a forecast lapses after the second day, and only a changed or confirmed on
     _ = deputy.send(Server.forecasts.enter(Edit.of(shown, typed)))
     expect summary(olga)
       == ["5: 1.30 by deputy on 4", "6: 1.45 by deputy on 4", "7: 1.60 by olga on 1, lapsed"]
+    expect olga.send(Server.today.estimate()).forecasts[..4] == [1.30, 1.45, none, none]
   })
 }
 

@@ -1,12 +1,15 @@
 // What the first screen shows.
 import time
 import server/backend { Now, User }
+import ../share/measures { Level }
 import ../share/profile { Fall, Profile }
+import ./forecasts
 import ./state { State }
 import ./survey
 
-// The fall comes with the profile, so that no lost reply can leave a draft without its warning.
-pub data Today { river: Text, day: time.Date, ends_at: Moment, profile: Profile, fall: Fall? }
+// The fall and the forecasts come with the profile, so that no lost reply can leave a draft without
+// its warning, or with another day's forecasts.
+pub data Today { river: Text, day: time.Date, ends_at: Moment, profile: Profile, fall: Fall?, forecasts: List<Level?> }
 
 export query estimate(_: User, db: State, now: Now) -> Today {
   claim succeeds
@@ -19,5 +22,5 @@ export query estimate(_: User, db: State, now: Now) -> Today {
   day = db.river.day_at(now)
   profile = survey.of_river(db, day)
   fall = survey.fall(db, day)
-  Today { river: db.river.name, day, ends_at: db.river.end_of(day), profile, fall }
+  Today { river: db.river.name, day, ends_at: db.river.end_of(day), profile, fall, forecasts: forecasts.current(db, day) }
 }

@@ -1,0 +1,103 @@
+// How deep a barge could sit on a trip that takes several days. The page works this out, as it does
+// a trip's limit. Days are counted from today, which is day 0.
+import ./days_ahead { most_days_ahead }
+import ./limits
+import ./limits { Limit, Trip }
+import ./measures { Level, Meters, RiverKilometer }
+import ./profile { Profile, SpotDepth }
+
+pub type Pace = Int where 1 <= it <= 500  // in kilometers a day
+pub type SpareDays = Int where 0 <= it <= 3
+pub type LeavingDay = Int where 0 <= it <= most_days_ahead
+
+pub data Timing { pace: Pace, spare_days: SpareDays }
+pub data Voyage { trip: Trip, timing: Timing, leaving: LeavingDay }
+
+// `forecasts` has the current ones, with tomorrow's first.
+pub data Outlook { today: Profile, forecasts: List<Level?> }
+
+fn Outlook.level_on(self, day: Int) -> Level? {
+  if day == 0 { @today.level } else { try @forecasts.get(day - 1) }
+}
+
+pub data Low { day: Int, level: Level }
+
+// The days on which a spot may be passed, and the lowest of their levels if they all have one.
+// `spot` has its depth at that level.
+pub data Passage { spot: SpotDepth, due: Int, latest: Int, low: Low? }
+
+pub data Plan {
+  passages: List<Passage>,  // in the order passed
+  limit: Limit,
+  unforecast: List<Int>,  // the later days on which a spot may be passed that have no forecast
+}
+
+pub fn plan(outlook: Outlook, voyage: Voyage) -> Plan {
+  trip = voyage.trip
+  passed = outlook.today.spots.filter(spot => trip.passes(spot.km))
+  passages =
+    passed.sorted_by(spot => distance(trip, spot.km)).map(spot => passage(outlook, voyage, spot))
+  as_passed = Profile { level: outlook.today.level, spots: passages.map(it => copy it.spot) }
+  Plan {
+    passages,
+    limit: limits.of_trip(as_passed, trip),
+    unforecast: unforecast(outlook, passages),
+  }
+}
+
+// From the trip's start, in tenths of a kilometer.
+fn distance(trip: Trip, km: RiverKilometer) -> Int { (km - trip.from).abs().units }
+
+fn passage(outlook: Outlook, voyage: Voyage, spot: SpotDepth) -> Passage {
+  due = voyage.leaving + distance(voyage.trip, spot.km) / (voyage.timing.pace * 10)
+  latest = due + voyage.timing.spare_days
+  low = lowest(outlook, due, latest)
+  depth: Meters? = match (spot.depth, outlook.today.level, low) {
+    (some(todays), some(level), some(then)) => todays + then.level - level
+    else => none
+  }
+
+  Passage { spot: SpotDepth { ..spot, depth }, due, latest, low }
+}
+
+// This is none if any of the days has no level, since that one might be the lowest.
+fn lowest(outlook: Outlook, first: Int, last: Int) -> Low? {
+  var low = Low { day: first, level: try outlook.level_on(first) }
+  for day in first + 1..=last {
+    level = try outlook.level_on(day)
+    if level < low.level { low = Low { day, level } }
+  }
+
+  low
+}
+
+fn unforecast(outlook: Outlook, passages: [Passage]) -> List<Int> {
+  var days = Set<Int>()
+  for it in passages {
+    for day in it.due..=it.latest {
+      if day > 0 and outlook.level_on(day) is none { days.add(day) }
+    }
+  }
+
+  days.into_list().sorted()
+}
+
+// The passages of the spots that set the limit.
+pub fn Plan.limiting(self) -> List<Passage> {
+  match @limit {
+    :up_to(_, at) | :impassable(at) => @passages.filter(it => it.spot.depth == some(at.depth))
+    :unknown(_) => []
+  }
+}
+
+// A forecast that's higher than today's level is used too, to show that today's is the lowest.
+pub fn Plan.uses_forecast(self) -> Bool { @passages.any(it => it.latest > 0) }
+
+// Whether a barge at this plan's draft couldn't make the same trip at today's level.
+pub fn Plan.relies_on_rise(self, todays: Limit) -> Bool {
+  match (@limit, todays) {
+    (:up_to(draft, _), :up_to(todays_draft, _)) => draft > todays_draft
+    (:up_to(_, _), :impassable(_)) => true
+    else => false
+  }
+}
