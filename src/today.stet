@@ -9,7 +9,14 @@ import ./survey
 
 // The fall and the forecasts come with the profile, so that no lost reply can leave a draft without
 // its warning, or with another day's forecasts.
-pub data Today { river: Text, day: time.Date, ends_at: Moment, profile: Profile, fall: Fall?, forecasts: List<Level?> }
+pub data Today {
+  river: Text,
+  day: time.Date,
+  ends_at: Moment,
+  profile: Profile,
+  fall: Fall?,
+  forecasts: List<Level?>,
+}
 
 export query estimate(_: User, db: State, now: Now) -> Today {
   claim succeeds
@@ -22,5 +29,12 @@ export query estimate(_: User, db: State, now: Now) -> Today {
   day = db.river.day_at(now)
   profile = survey.of_river(db, day)
   fall = survey.fall(db, day)
-  Today { river: db.river.name, day, ends_at: db.river.end_of(day), profile, fall, forecasts: forecasts.current(db, day) }
+  Today {
+    river: db.river.name,
+    day,
+    ends_at: db.river.end_of(day),
+    profile,
+    fall,
+    forecasts: forecasts.current(db, day),
+  }
 }

@@ -43,7 +43,15 @@ pub view ForecastDialog(gauge: Gauge, on.close) {
       }
       <footer>
         <button class="primary">"Save forecasts"</button>
-        <button type="button" on.click={form.reset(); on.close()}>"Cancel"</button>
+        <button
+          type="button"
+          on.click={
+            form.reset()
+            on.close()
+          }
+        >
+          "Cancel"
+        </button>
       </footer>
     </form>
   </dialog.Dialog>
@@ -61,7 +69,9 @@ view LineFields(edit line: Draft<Line>, saved: ForecastDay?) {
     if saved is some(entry) {
       <label>
         <input type="checkbox" aria-label="Confirm {date}" checked={edit @line.is_confirmed}/>
-        <span>"Confirm" if entry.is_lapsed { <small class="aside warning">"Lapsed"</small> }</span>
+        <span>
+          "Confirm" if entry.is_lapsed { <small class="aside warning">"Lapsed"</small> }
+        </span>
       </label>
     }
   </div>

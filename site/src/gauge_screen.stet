@@ -40,11 +40,17 @@ view Forecasts(gauge: Gauge, is_officer: Bool) {
     <header>
       <hgroup>
         <h2>"Forecasts"</h2>
-        <p>"Each is current on the day it's entered and the two days after. Then it lapses, and isn't used."</p>
+        <p>
+          "Each is current on the day it's entered and the two days after. Then it lapses, and isn't used."
+        </p>
       </hgroup>
-      if is_officer { <button on.click={@is_editing = true}>"Enter or confirm forecasts"</button> }
+      if is_officer {
+        <button on.click={@is_editing = true}>"Enter or confirm forecasts"</button>
+      }
     </header>
-    if @is_editing { <ForecastDialog gauge={gauge} on.close={@is_editing = false}/> }
+    if @is_editing {
+      <ForecastDialog gauge={gauge} on.close={@is_editing = false}/>
+    }
     if gauge.forecasts.is_empty() {
       <p class="muted">"There are none for the days ahead."</p>
     } else {

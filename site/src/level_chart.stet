@@ -30,7 +30,9 @@ pub view LevelChart(days: List<GaugeDay>, forecasts: List<ForecastDay>) {
         <span class="ahead" style.left="{span.percent(today)}%">
           <span>
             "Forecast"
-            if forecasts.any(entry => entry.is_lapsed) { <small class="aside warning">"□ Lapsed"</small> }
+            if forecasts.any(entry => entry.is_lapsed) {
+              <small class="aside warning">"□ Lapsed"</small>
+            }
           </span>
         </span>
       }
@@ -70,7 +72,9 @@ fn summary(readings: [Level], forecasts: [ForecastDay]) -> Text {
   range(current).map(it => "{past}. The forecast is {it}") else past
 }
 
-fn range(levels: [Level]) -> Text? { "from {meters(try levels.min())} to {meters(try levels.max())}" }
+fn range(levels: [Level]) -> Text? {
+  "from {meters(try levels.min())} to {meters(try levels.max())}"
+}
 
 view Reading(entry: GaugeDay, span: Span, axis: Scale) {
   level = entry.level else return
@@ -85,7 +89,9 @@ view Reading(entry: GaugeDay, span: Span, axis: Scale) {
 
 // The line breaks at a day that has no current forecast.
 view ForecastLine(earlier: ForecastDay, later: ForecastDay, span: Span, axis: Scale) {
-  if earlier.is_lapsed or later.is_lapsed or time.days_between(earlier.day, later.day) > 1 { return }
+  if earlier.is_lapsed or later.is_lapsed or time.days_between(earlier.day, later.day) > 1 {
+    return
+  }
 
   <line
     class="forecast"

@@ -20,7 +20,9 @@ view RiverScreen() at "/river" in Shell {
     <p>"Every level is read at one gauge. Each day begins at midnight in the river's time zone."</p>
   </hgroup>
   <RiverForm saved={@details}/>
-  <p class="muted">"If you change the time zone, you'll have to enter today's level and the forecasts again."</p>
+  <p class="muted">
+    "If you change the time zone, you'll have to enter today's level and the forecasts again."
+  </p>
   <p class="muted">
     "Renaming the gauge doesn't convert any reading. If you move to another gauge, discard the reports that were made against this one."
   </p>
