@@ -13,6 +13,11 @@ pub type LeavingDay = Int where 0 <= it <= most_days_ahead
 pub data Timing { pace: Pace, spare_days: SpareDays }
 pub data Voyage { trip: Trip, timing: Timing, leaving: LeavingDay }
 
+// This is none if any part is missing.
+pub fn Voyage.of(trip: Trip?, timing: Timing?, leaving: LeavingDay?) -> Voyage? {
+  Voyage { trip: try trip, timing: try timing, leaving: try leaving }
+}
+
 // `forecasts` has the current ones, with tomorrow's first.
 pub data Outlook { today: Profile, forecasts: List<Level?> }
 

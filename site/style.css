@@ -71,6 +71,15 @@ td > button + button { margin-inline-start: .375rem }
 .trip-form select { width: 100%; min-width: 0 }
 .margin { grid-column: 1 / -1; display: flex; flex-wrap: wrap; align-items: end; gap: .5rem }
 .margin > .ghost { margin-inline-start: auto }
+.voyage-fields {
+  grid-column: 1 / -1;
+  display: grid;
+  grid-template-columns: repeat(3, minmax(0, 1fr));
+  align-items: end;
+  gap: .75rem .5rem;
+}
+.voyage-fields input { width: 100% }
+.voyage-fields > p { grid-column: span 2; margin: 0 0 .4rem }
 
 .saved-trips {
   display: grid;
@@ -122,6 +131,8 @@ td > button + button { margin-inline-start: .375rem }
 .verdict:not(.has-limit) .figure { font-size: 2.25rem }
 .verdict .reason { font-size: 1.05rem }
 .verdict .detail { opacity: .8 }
+.verdict .rise { font-size: 1.05rem; font-weight: 650; color: #ffd98a }
+.verdict .todays { margin-top: .5rem; padding-top: .5rem; border-top: 1px solid }
 .verdict a { color: inherit; font-weight: 600 }
 
 @media (width < 48rem) {
@@ -129,6 +140,8 @@ td > button + button { margin-inline-start: .375rem }
   .planner { grid-template-columns: 1fr }
   .trip-form { grid-template-columns: 1fr auto; row-gap: .75rem }
   .trip-form > label { grid-column: 1 }
+  .voyage-fields { grid-template-columns: repeat(2, minmax(0, 1fr)) }
+  .voyage-fields > p { grid-column: auto; margin: 0; font-size: .85rem }
   .trip-form > button {
     grid-area: 1 / 2 / 3;
     align-self: center;

@@ -5,6 +5,8 @@ import ../../share/limits
 import ../../share/limits { Trip }
 import ../../share/measures { Margin, meters }
 import ../../share/profile { SpotDepth }
+import ../../share/voyages
+import ../../share/voyages { Outlook, Voyage }
 import ../../src/account
 import ../../src/levels { Gauge }
 import ../../src/today { Today }
@@ -17,14 +19,19 @@ import ./saved_trips { SaveButton, SavedTrips }
 import ./spot_table { SpotTable }
 import ./trip_form { TripForm }
 import ./until_midnight { UntilMidnight }
-import ./verdict { Verdict }
+import ./verdict { Verdict, VoyageVerdict }
+import ./voyage_fields
+import ./voyage_fields { VoyageFields }
 
 // The trip is kept in the address, so it can be bookmarked or sent to someone. `from` and `to` are
-// the ids of its ends, and without them it's the whole river.
+// the ids of its ends, and without them it's the whole river. A pace makes it a voyage.
 view TodayScreen(
   edit from: Text? = none,
   edit to: Text? = none,
   edit margin: Text = "0.30",
+  edit pace: Text = "",
+  edit leaving: Text = "",
+  edit spare: Text = "1",
 ) at "/" in Shell {
   live estimate = await Server.today.estimate()
   live gauge = await Server.levels.last_month()
@@ -41,6 +48,9 @@ view TodayScreen(
       from={edit @from}
       to={edit @to}
       margin={edit @margin}
+      pace={edit @pace}
+      leaving={edit @leaving}
+      spare={edit @spare}
     />
   </UntilMidnight>
 }
@@ -53,6 +63,9 @@ view Planner(
   edit from: Text?,
   edit to: Text?,
   edit margin: Text,
+  edit pace: Text,
+  edit leaving: Text,
+  edit spare: Text,
 ) {
   live spots = estimate.profile.spots
   live start = spot_or(@spots, @from, @spots.first())
@@ -61,6 +74,15 @@ view Planner(
   live trip = Trip.between(@start, @end, @kept)
   live route = route_of(@start, @end, @kept)
   live limit = @trip.map(chosen => limits.of_trip(estimate.profile, chosen))
+
+  live outlook = Outlook { today: estimate.profile, forecasts: estimate.forecasts }
+  live timing = voyage_fields.read_timing(@pace, @spare)
+  live leaving_day = voyage_fields.read_leaving(@leaving, estimate.day)
+  live corrections = voyage_fields.corrections(@pace, @leaving, @spare, estimate.day)
+  live plan = Voyage.of(@trip, @timing, @leaving_day).map(it => voyages.plan(@outlook, it))
+
+  // A voyage that has to be corrected gets no draft at all, so the profile draws no barge.
+  live drawn_limit = if @corrections.is_empty() { @limit } else { none }
 
   <header>
     <hgroup>
@@ -86,11 +108,29 @@ view Planner(
       on.choose={(@from, @to) = (some(value.0), some(value.1))}
     >
       <SaveButton saved={saved} current={@route}/>
+      view below() {
+        <VoyageFields
+          today={estimate.day}
+          pace={edit @pace}
+          leaving={edit @leaving}
+          spare={edit @spare}
+        />
+      }
     </TripForm>
     <div class="answer">
       // This comes first, so that a phone doesn't show the draft with its warning out of view.
       if estimate.fall is some(fall) { <FallWarning fall={fall} is_officer={is_officer}/> }
-      <Verdict limit={@limit} margin={@kept}/>
+      if @pace.is_blank() {
+        <Verdict limit={@limit} margin={@kept}/>
+      } else {
+        <VoyageVerdict
+          plan={@plan}
+          todays={@limit}
+          margin={@kept}
+          corrections={@corrections}
+          today={estimate.day}
+        />
+      }
     </div>
   </div>
   if not saved.is_empty() {
@@ -106,12 +146,13 @@ view Planner(
       <h2>"Today's profile"</h2>
       <p>
         "It's estimated from skippers' reports and one gauge, and isn't a survey of the channel."
+        if @plan is not none { " It goes by today's draft, and not the voyage's." }
       </p>
     </hgroup>
     if estimate.profile.level is not none {
-      <ProfileChart spots={@spots} trip={@trip} limit={@limit}/>
+      <ProfileChart spots={@spots} trip={@trip} limit={@drawn_limit}/>
     }
-    <SpotTable spots={@spots} today={estimate.day} trip={@trip} limit={@limit}/>
+    <SpotTable spots={@spots} today={estimate.day} trip={@trip} limit={@drawn_limit}/>
   </section>
 }
 

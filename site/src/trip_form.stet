@@ -7,7 +7,7 @@ const margin_step: Meters = 0.05
 
 // `from` and `to` are the ids of the trip's ends, and `on.choose` gets both. An end that's no
 // longer listed keeps its id, so that it doesn't become the river's end. `children` is drawn beside
-// the margin.
+// the margin, and `below` under it.
 pub view TripForm(
   spots: List<SpotDepth>,
   from: Text,
@@ -15,6 +15,7 @@ pub view TripForm(
   edit margin: Text,
   on.choose: (Text, Text),
   children: view(),
+  below: view(),
 ) {
   <div class="trip-form" role="group" aria-label="Your trip">
     <SpotSelect label="From" spots={spots} chosen={from} on.choose={on.choose((value, to))}/>
@@ -23,6 +24,7 @@ pub view TripForm(
     </button>
     <SpotSelect label="To" spots={spots} chosen={to} on.choose={on.choose((from, value))}/>
     <div class="margin"><MarginField margin={edit @margin}/> children()</div>
+    below()
   </div>
 }
 

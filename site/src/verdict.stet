@@ -1,51 +1,126 @@
 // The answer to a skipper's question: how deep could the barge sit, and where is it tightest?
-import ../../share/limits { Bottleneck, Gaps, Limit }
+import locale
+import time
+import ../../share/limits { Gaps, Limit }
 import ../../share/measures { Margin, meters }
 import ../../share/month { month_days }
 import ../../share/profile { SpotDepth }
+import ../../share/voyages { Passage, Plan }
+import ./voyage_fields { day_label }
 
 // `limit` is none until the trip has two ends and a margin.
 pub view Verdict(limit: Limit?, margin: Margin?) {
+  <Panel title="Deepest draft today" limit={limit}>
+    match (limit, margin) {
+      (some(found), some(kept)) => {
+        <p class="figure">{figure(found)}</p>
+        match found {
+          :up_to(_, at) | :impassable(at) => <p class="reason">
+            "Set by " <SpotNames spots={at.spots}/>
+          </p>
+          :unknown(gaps) => <Withheld gaps={gaps}/>
+        }
+        <Water limit={found} margin={kept}/>
+      }
+      else => <Unfinished margin={margin}/>
+    }
+  </Panel>
+}
+
+// `plan` is none while the trip is unfinished or there are corrections to make. `todays` is the
+// same trip's limit today.
+pub view VoyageVerdict(
+  plan: Plan?,
+  todays: Limit?,
+  margin: Margin?,
+  corrections: List<Text>,
+  today: time.Date,
+) {
+  <Panel title="Deepest draft for the voyage" limit={copy plan?.limit}>
+    match (plan, todays, margin) {
+      (some(found), some(trips), some(kept)) => {
+        <p class="figure">{figure(found.limit)}</p>
+        if found.relies_on_rise(trips) { <p class="rise">"This relies on a rise of the river."</p> }
+        if found.limit is :unknown(gaps) {
+          <Withheld gaps={gaps}/>
+          <Unforecast days={found.unforecast} today={today}/>
+        } else {
+          <Limiting passages={found.limiting()} today={today}/>
+          <Water limit={found.limit} margin={kept}/>
+          <p class="detail">
+            if found.uses_forecast() { "This uses the forecast." } else { "No forecast is used." }
+          </p>
+        }
+        <p class="todays">"Today's draft: " <strong>{figure(trips)}</strong></p>
+      }
+      else => {
+        if todays is none { <Unfinished margin={margin}/> }
+        for correction in corrections { <p class="reason">{correction}</p> }
+      }
+    }
+  </Panel>
+}
+
+// "No limit" could be read as "as deep as you like", so this avoids those words.
+pub fn figure(limit: Limit) -> Text {
+  match limit {
+    :up_to(draft, _) => meters(draft)
+    :impassable(_) => "Impassable"
+    :unknown(_) => "Not known"
+  }
+}
+
+view Panel(title: Str, limit: Limit?, children: view()) {
   <div
     class="verdict"
     class.has-limit={limit is some(:up_to(_, _))}
     class.impassable={limit is some(:impassable(_))}
     role="status"
   >
-    <h2>"Deepest draft today"</h2>
-    match (limit, margin) {
-      (some(:up_to(draft, at)), some(kept)) => {
-        <p class="figure">{meters(draft)}</p>
-        <SetBy bottleneck={at}/>
-        <p class="detail">"{meters(at.depth)} of water, less your margin of {meters(kept)}."</p>
-      }
-      (some(:impassable(at)), some(kept)) => {
-        <p class="figure">"Impassable"</p>
-        <SetBy bottleneck={at}/>
-        <p class="detail">
-          if at.depth > 0 {
-            "Your margin of {meters(kept)} takes all of its {meters(at.depth)} of water."
-          } else {
-            "The bed is estimated to be dry there."
-          }
-        </p>
-      }
-      (some(:unknown(gaps)), _) => <Withheld gaps={gaps}/>
-      (_, none) => <p class="reason">"Enter a margin in meters, from 0 to 5."</p>
-      else => <p class="reason">
-        "One end of this trip isn't on the list of spots. Choose another."
-      </p>
-    }
+    <h2>{title}</h2>
+    children()
   </div>
 }
 
-view SetBy(bottleneck: Bottleneck) {
-  <p class="reason">"Set by " <SpotNames spots={bottleneck.spots}/></p>
+view Unfinished(margin: Margin?) {
+  <p class="reason">
+    if margin is none {
+      "Enter a margin in meters, from 0 to 5."
+    } else {
+      "One end of this trip isn't on the list of spots. Choose another."
+    }
+  </p>
 }
 
-// "No limit" could be read as "as deep as you like", so this avoids those words.
+view Water(limit: Limit, margin: Margin) {
+  if limit is :up_to(_, at) {
+    <p class="detail">"{meters(at.depth)} of water, less your margin of {meters(margin)}."</p>
+  }
+  if limit is :impassable(at) {
+    <p class="detail">
+      if at.depth > 0 {
+        "Your margin of {meters(margin)} takes all of its {meters(at.depth)} of water."
+      } else {
+        "The bed is estimated to be dry there."
+      }
+    </p>
+  }
+}
+
+view Limiting(passages: List<Passage>, today: time.Date) {
+  for i, passage in passages key passage.spot.id {
+    low = passage.low else panic("a spot that has a depth has a level")
+    <p class="reason">
+      if i == 0 { "Set by " } else { "and " }
+      <SpotLink spot={passage.spot}/>
+      " on {day_label(today, low.day)}, at "
+      if low.day == 0 { "today's " } else { "a forecast " }
+      {meters(low.level)}
+    </p>
+  }
+}
+
 view Withheld(gaps: Gaps) {
-  <p class="figure">"Not known"</p>
   if gaps.is_level_missing { <p class="reason">"Today's level is missing."</p> }
   if not gaps.unreported.is_empty() {
     <p class="reason">
@@ -55,11 +130,21 @@ view Withheld(gaps: Gaps) {
   }
 }
 
+view Unforecast(days: List<Int>, today: time.Date) {
+  if days.is_empty() { return }
+
+  <p class="reason">
+    "There's no current forecast for {locale.list(days.map(day => day_label(today, day)))}."
+  </p>
+}
+
 view SpotNames(spots: List<SpotDepth>) {
   for i, spot in spots {
     if i > 0 {
       {if i == spots.size - 1 { " and " } else { ", " }}
     }
-    <a href="/spots/{spot.id}">"{spot.name} (km {spot.km})"</a>
+    <SpotLink spot={spot}/>
   }
 }
+
+view SpotLink(spot: SpotDepth) { <a href="/spots/{spot.id}">"{spot.name} (km {spot.km})"</a> }

@@ -1,0 +1,264 @@
+// Planning a voyage on the Today screen. share/voyages.tests has the sums by themselves.
+import test_tabs { BrowserTab, becomes_true, css, wait }
+import server/scenarios { TestClient, move_clock }
+import ./account { joined, signed_in }
+import ./discards { discard_as }
+import ./forecasts { forecast, march }
+import ./levels { enter_level }
+import ./main { play }
+import ./reports { add_report }
+import ./river { describe_river }
+import ./spots { add_spot }
+import ./today { verdict }
+
+pub data Forecasted { officer: TestClient, ann: TestClient, bar: Text, reach: Text }
+
+// It's 1 March, with a level of 1.20 m. The river falls for three days, and then rises.
+pub fn forecasted() -> Forecasted {
+  (officer, ann) = (signed_in("officer"), joined("ann"))
+  enter_level(officer, march(1), 1.20)
+  (bar, ford) = (add_spot(officer, "Alder Bar", 10), add_spot(officer, "Birch Ford", 70))
+  reach = add_spot(officer, "Cedar Reach", 150)
+  _ = add_report(ann, bar, 2.00, gauge: 1.20)
+  _ = add_report(ann, ford, 2.10, gauge: 1.20)
+  _ = add_report(ann, reach, 2.20, gauge: 1.20)
+  forecast(officer, [(2, 1.10), (3, 0.90), (4, 0.80), (5, 1.30), (6, 1.50), (7, 1.60)])
+  Forecasted { officer, ann, bar, reach }
+}
+
+// The server shares an estimate among pages for a second, and moving the clock takes no time.
+fn pass_days(count: Int) {
+  move_clock(24h * count)
+  wait(2s)
+}
+
+// The whole river, leaving today.
+pub const usual_voyage = "/?pace=60&spare=0"
+
+pub const pace_field = "Pace (km a day)"
+pub const leaving_field = "Day of leaving"
+pub const spare_field = "Spare days for delays"
+
+// The figure, and what sets it or why there's none.
+fn answer(tab: BrowserTab) -> List<Text> { tab.texts(css(".verdict .figure, .verdict .reason")) }
+
+const choose_a_day = "Choose a day of leaving, from today to ten days ahead."
+const bad_pace = "Enter a pace in whole kilometers a day, from 1 to 500."
+
+test "a pace makes a trip a voyage, whose draft goes by the forecast" with scenarios, test_tabs {
+  play(() => {
+    tab = forecasted().ann.open_tab("/")
+    tab.type(pace_field, "60")
+    expect tab.value(leaving_field) == "2027-03-01" and tab.value(spare_field) == "1"
+    tab.type(spare_field, "0")
+    expect verdict(tab) == [
+      "1.60 m",
+      "Set by Cedar Reach (km 150.0) on Mar 3, at a forecast 0.90 m",
+      "1.90 m of water, less your margin of 0.30 m.",
+      "This uses the forecast.",
+      "Today's draft: 1.70 m",
+    ]
+    expect tab.is_visible("Keel at 1.70 m")
+    expect tab.texts(css(".sounding")) == ["2.00 m", "2.10 m", "2.20 m"]
+
+    tab.click("Turn the trip around")
+    expect answer(tab) == ["1.40 m", "Set by Alder Bar (km 10.0) on Mar 3, at a forecast 0.90 m"]
+    tab.type(pace_field, "")
+    for _ in 0..2 {
+      expect verdict(tab)
+        == ["1.70 m", "Set by Alder Bar (km 10.0)", "2.00 m of water, less your margin of 0.30 m."]
+      tab.click("Turn the trip around")
+    }
+
+    tab.type(pace_field, "0")
+    expect verdict(tab) == [bad_pace] and not tab.screen().contains("1.70")
+  })
+}
+
+test "each limiting spot is named with its day, and the address keeps the voyage"
+    with scenarios, test_tabs {
+  play(() => {
+    tab = forecasted().ann.open_tab(usual_voyage)
+    tab.type("To", "Birch Ford, km 70.0")
+    todays = "Set by Alder Bar (km 10.0) on Mar 1, at today's 1.20 m"
+    expect answer(tab)
+      == ["1.70 m", todays, "and Birch Ford (km 70.0) on Mar 2, at a forecast 1.10 m"]
+    tab.type(pace_field, "61")
+    expect answer(tab) == ["1.70 m", todays] and tab.is_visible("No forecast is used.")
+
+    tab.type("To", "Cedar Reach, km 150.0")
+    tab.type(pace_field, "60")
+    tab.type(spare_field, "1")
+    expect answer(tab) == [
+      "1.50 m",
+      "Set by Birch Ford (km 70.0) on Mar 3, at a forecast 0.90 m",
+      "and Cedar Reach (km 150.0) on Mar 4, at a forecast 0.80 m",
+    ]
+
+    tab.type(spare_field, "2")
+    tab.type(leaving_field, "Mar 3")
+    sent = joined("bo").open_tab(tab.address())
+    expect answer(sent) == ["1.30 m", "Set by Alder Bar (km 10.0) on Mar 4, at a forecast 0.80 m"]
+    expect [pace_field, leaving_field, spare_field].map(it => sent.value(it))
+      == ["60", "2027-03-03", "2"]
+  })
+}
+
+test "a voyage says when it relies on a rise, lacks a forecast or is impassable"
+    with scenarios, test_tabs {
+  play(() => {
+    tab = forecasted().ann.open_tab(usual_voyage)
+    rise = "This relies on a rise of the river."
+    tab.type(leaving_field, "Mar 5")
+    expect verdict(tab)[..2] == ["1.80 m", rise]
+    tab.type(leaving_field, "Mar 6")
+    expect verdict(tab)
+      == ["Not known", "There's no current forecast for Mar 8.", "Today's draft: 1.70 m"]
+
+    tab.type(leaving_field, "Mar 4")
+    tab.type("Safety margin under the keel (m)", "1.60")
+    expect verdict(tab)[..3] == [
+      "Impassable",
+      "Set by Alder Bar (km 10.0) on Mar 4, at a forecast 0.80 m",
+      "Your margin of 1.60 m takes all of its 1.60 m of water.",
+    ]
+    tab.type(leaving_field, "Mar 5")
+    tab.type("Safety margin under the keel (m)", "2.00")
+    expect verdict(tab)[..2] == ["0.10 m", rise] and tab.is_visible("Today's draft: Impassable")
+  })
+}
+
+test "the reports that count today govern a voyage, and a fall is still warned of"
+    with scenarios, test_tabs {
+  play(() => {
+    (river, bo) = (forecasted(), joined("bo"))
+    aging = add_report(bo, river.reach, 1.80, gauge: 1.20, age: 30)
+    tab = river.ann.open_tab(usual_voyage)
+    expect verdict(tab)[0] == "1.20 m"
+    discard_as(river.officer, [aging])
+    expect becomes_true(5s, () => verdict(tab)[0] == "1.60 m")
+    _ = add_report(bo, river.bar, 2.50, gauge: 1.05)
+    expect becomes_true(5s, () => tab.screen().contains("1.05 m, which is 0.15 m below"))
+    expect verdict(tab)[0] == "1.60 m"
+  })
+}
+
+test "an open screen follows a forecast that's taken back" with scenarios, test_tabs {
+  play(() => {
+    river = forecasted()
+    tab = river.ann.open_tab(usual_voyage)
+    forecast(river.officer, [(3, none)])
+    expect becomes_true(5s, () => verdict(tab)[0] == "Not known")
+    expect answer(tab)[1..] == ["There's no current forecast for Mar 3."]
+    tab.type("To", "Birch Ford, km 70.0")
+    expect verdict(tab)[0] == "1.70 m"
+  })
+}
+
+test "next day a voyage waits for the level, and yesterday's address asks for a day"
+    with scenarios, test_tabs {
+  play(() => {
+    river = forecasted()
+    tab = river.ann.open_tab("/?spare=0")
+    tab.type(pace_field, "60")
+    kept = tab.address()
+    tab.close()
+    pass_days(1)
+    cabin = river.ann.open_tab(usual_voyage)
+    expect answer(cabin) == ["Not known", "Today's level is missing."]
+    enter_level(river.officer, march(2), 1.00)
+    expect becomes_true(5s, () => verdict(cabin)[0] == "1.50 m")
+    expect answer(cabin)[1..] == [
+      "Set by Alder Bar (km 10.0) on Mar 2, at today's 1.00 m",
+      "and Birch Ford (km 70.0) on Mar 3, at a forecast 0.90 m",
+      "and Cedar Reach (km 150.0) on Mar 4, at a forecast 0.80 m",
+    ]
+
+    cabin.visit(kept)
+    expect verdict(cabin) == [choose_a_day]
+    cabin.type(leaving_field, "Today, Mar 2")
+    expect verdict(cabin)[0] == "1.50 m"
+  })
+}
+
+test "a lapsed forecast isn't used until it's confirmed" with scenarios, test_tabs {
+  play(() => {
+    Forecasted { officer, ann, .. } = forecasted()
+    pass_days(2)
+    enter_level(officer, march(3), 0.90)
+    expect answer(ann.open_tab(usual_voyage)) == [
+      "1.40 m",
+      "Set by Alder Bar (km 10.0) on Mar 3, at today's 0.90 m",
+      "and Birch Ford (km 70.0) on Mar 4, at a forecast 0.80 m",
+    ]
+
+    pass_days(1)
+    enter_level(officer, march(4), 0.80)
+    tab = ann.open_tab(usual_voyage)
+    lacking = "There's no current forecast for Mar 5 and Mar 6."
+    expect answer(tab) == ["Not known", lacking]
+    forecast(officer, [(5, 1.30), (6, 1.50)])
+    expect becomes_true(5s, () => verdict(tab)[0] == "1.30 m")
+    expect answer(tab)[1..] == ["Set by Alder Bar (km 10.0) on Mar 4, at today's 0.80 m"]
+
+    describe_river(officer, "Europe/Berlin")
+    _ = add_spot(officer, "Dogwood Sill", 20)
+    unreported = "No report from the last 30 days counts at Dogwood Sill (km 20.0)"
+    expect becomes_true(5s, () => {
+      answer(tab) == ["Not known", "Today's level is missing.", unreported, lacking]
+    })
+  })
+}
+
+test "an invalid voyage gets no draft and says what to correct, but only if it has a pace"
+    with scenarios, test_tabs {
+  set_time_limit(2m)
+  play(() => {
+    tab = forecasted().ann.open_tab(usual_voyage)
+    for typed in ["501", "-60", "60.5", "fast", "99999999999999999999"] {
+      tab.type(pace_field, typed)
+      expect verdict(tab) == [bad_pace]
+    }
+
+    tab.type(pace_field, "500")
+    expect verdict(tab)[0] == "1.70 m"
+    tab.type(pace_field, "1")
+    expect answer(tab) == ["Not known", "There's no current forecast for Apr 30 and Jul 19."]
+
+    for day in ["2027-02-28", "2027-03-12", "9999-12-31", "soon"] {
+      tab.visit("{usual_voyage}&leaving={day}")
+      expect verdict(tab) == [choose_a_day] and tab.count(css(".barge")) == 0
+    }
+
+    tab.visit("/?pace=0&leaving=soon&spare=4&margin=deep")
+    expect verdict(tab) == [
+      "Enter a margin in meters, from 0 to 5.",
+      bad_pace,
+      choose_a_day,
+      "Choose from 0 to 3 spare days.",
+    ]
+    tab.visit("/?leaving=soon&spare=4")
+    expect answer(tab) == ["1.70 m", "Set by Alder Bar (km 10.0)"]
+  })
+}
+
+test "with no signal, voyages can be planned until the river's midnight" with scenarios, test_tabs {
+  set_time_limit(2m)
+  play(() => {
+    river = forecasted()
+    move_clock(14h + 58m)
+    tab = river.ann.open_tab("/")
+    tab.set_network(:offline)
+    tab.type(pace_field, "60")
+    tab.type(leaving_field, "Mar 2")
+    wait(1m)
+    expect verdict(tab)[0] == "1.40 m"
+    wait(70s)
+    expect verdict(tab).is_empty() and not tab.screen().contains("1.40")
+
+    // The voyage still leaves on 2 March, which is now today.
+    enter_level(river.officer, march(2), 0.60)
+    tab.set_network(:ok)
+    expect becomes_true(1m, () => verdict(tab).first() == "1.10 m")
+  })
+}
