@@ -1,5 +1,6 @@
 // How deep a barge could sit on a trip that takes several days. The page works this out, as it does
 // a trip's limit. Days are counted from today, which is day 0.
+import fields
 import ./days_ahead { most_days_ahead }
 import ./limits
 import ./limits { Limit, Trip }
@@ -30,6 +31,8 @@ pub data Low { day: Int, level: Level }
 // The days on which a spot may be passed, and the lowest of their levels if they all have one.
 // `spot` has its depth at that level.
 pub data Passage { spot: SpotDepth, due: Int, latest: Int, low: Low? }
+
+pub Passage is fields.Fields
 
 pub data Plan {
   passages: List<Passage>,  // in the order passed

@@ -81,6 +81,24 @@ td > button + button { margin-inline-start: .375rem }
 .voyage-fields input { width: 100% }
 .voyage-fields > p { grid-column: span 2; margin: 0 0 .4rem }
 
+.departures {
+  display: grid;
+  grid-template-columns: repeat(auto-fit, minmax(5.75rem, 1fr));
+  gap: .375rem;
+}
+.departures h2 { grid-column: 1 / -1; margin: 0; font-size: .9rem; font-weight: 500 }
+.departures button {
+  display: grid;
+  align-content: start;
+  padding: .5rem .25rem;
+  border: 1px solid var(--border);
+  border-radius: var(--radius);
+  background: var(--card);
+  text-align: center;
+}
+.departures small { font-size: .75rem }
+.departures [aria-pressed=true] { border-color: var(--ring); background: var(--selected) }
+
 .saved-trips {
   display: grid;
   grid-template-columns: repeat(auto-fill, minmax(min(20rem, 100%), 1fr));

@@ -128,6 +128,54 @@ test "a voyage says when it relies on a rise, lacks a forecast or is impassable"
   })
 }
 
+fn voyage_column(tab: BrowserTab, number: Int) -> List<Text> {
+  tab.texts(css(".voyage tbody tr > :nth-child({number})"))
+}
+
+test "a table gives each spot in the order passed, with its day, level and depth"
+    with scenarios, test_tabs {
+  play(() => {
+    tab = forecasted().ann.open_tab(usual_voyage)
+    expect tab.texts(css(".voyage .row-link")) == ["Alder Bar", "Birch Ford", "Cedar Reach"]
+    expect voyage_column(tab, 2) == ["Mar 1", "Mar 2", "Mar 3"]
+    expect voyage_column(tab, 3) == ["1.20 m Today's", "1.10 m Forecast", "0.90 m Forecast"]
+    expect voyage_column(tab, 4) == ["2.00 m", "2.00 m", "1.90 m"]
+    expect tab.texts(css(".voyage tr:has(.badge) .row-link")) == ["Cedar Reach"]
+
+    tab.click("Turn the trip around")
+    tab.type(spare_field, "1")
+    expect tab.texts(css(".voyage .row-link")) == ["Cedar Reach", "Birch Ford", "Alder Bar"]
+    expect voyage_column(tab, 2)[1] == "Mar 3 Lowest of Mar 2 to Mar 3"
+    expect voyage_column(tab, 4) == ["2.10 m", "1.80 m", "1.60 m"]
+
+    tab.type(leaving_field, "Mar 5")
+    expect voyage_column(tab, 2)[2] == "Mar 7 to Mar 8" and voyage_column(tab, 3)[2] == "Not known"
+    expect voyage_column(tab, 4) == ["2.30 m", "2.40 m", "Not known"]
+    tab.type(pace_field, "")
+    expect tab.count(css(".voyage, .departures")) == 0
+  })
+}
+
+fn departures(tab: BrowserTab) -> List<Text> { tab.texts(css(".departures strong")) }
+
+test "all eleven days of leaving are answered together, and pressing one chooses it"
+    with scenarios, test_tabs {
+  play(() => {
+    tab = forecasted().ann.open_tab(usual_voyage)
+    drafts: List<Text> = ["1.60 m", "1.50 m", "1.40 m", "1.30 m", "1.80 m"]
+    expect departures(tab) == drafts + List.filled(6, Text("Not known"))
+    expect tab.texts(css(".departures button:has(.warning) small"))
+      == ["Fri, Mar 5", "Relies on a rise"]
+    expect tab.texts(css(".departures [aria-pressed=true] small")) == ["Today, Mar 1"]
+
+    tab.click(css(".departures button:nth-of-type(4)"))
+    expect verdict(tab)[0] == "1.30 m" and tab.value(leaving_field) == "2027-03-04"
+    expect tab.texts(css(".departures [aria-pressed=true] small")) == ["Thu, Mar 4"]
+    tab.resize(360, 740)
+    expect not tab.overflows_horizontally(css("html"))
+  })
+}
+
 test "the reports that count today govern a voyage, and a fall is still warned of"
     with scenarios, test_tabs {
   play(() => {
@@ -166,6 +214,7 @@ test "next day a voyage waits for the level, and yesterday's address asks for a 
     pass_days(1)
     cabin = river.ann.open_tab(usual_voyage)
     expect answer(cabin) == ["Not known", "Today's level is missing."]
+    expect departures(cabin) == List.filled(11, Text("Not known"))
     enter_level(river.officer, march(2), 1.00)
     expect becomes_true(5s, () => verdict(cabin)[0] == "1.50 m")
     expect answer(cabin)[1..] == [

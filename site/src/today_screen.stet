@@ -11,6 +11,7 @@ import ../../src/account
 import ../../src/levels { Gauge }
 import ../../src/today { Today }
 import ../../src/trips { Route, SavedTrip }
+import ./departures { Departures }
 import ./fall_warning { FallWarning }
 import ./gauge_screen { MissingLevel }
 import ./layout { Shell }
@@ -22,6 +23,7 @@ import ./until_midnight { UntilMidnight }
 import ./verdict { Verdict, VoyageVerdict }
 import ./voyage_fields
 import ./voyage_fields { VoyageFields }
+import ./voyage_table { VoyageTable }
 
 // The trip is kept in the address, so it can be bookmarked or sent to someone. `from` and `to` are
 // the ids of its ends, and without them it's the whole river. A pace makes it a voyage.
@@ -133,6 +135,16 @@ view Planner(
       }
     </div>
   </div>
+  if (@trip, @timing) is (some(chosen), some(paced)) {
+    <Departures
+      outlook={@outlook}
+      trip={chosen}
+      timing={paced}
+      chosen={@leaving_day}
+      today={estimate.day}
+      on.choose={@leaving = "{value}"}
+    />
+  }
   if not saved.is_empty() {
     <SavedTrips
       saved={saved}
@@ -140,6 +152,15 @@ view Planner(
       current={@route}
       on.choose={(@from, @to, @margin) = (some(value.from), some(value.to), "{value.margin}")}
     />
+  }
+  if @plan is some(plan) {
+    <section>
+      <hgroup>
+        <h2>"Your voyage"</h2>
+        <p>"Each spot in the order passed, on the lowest of the days on which you may pass it."</p>
+      </hgroup>
+      <VoyageTable plan={plan} today={estimate.day}/>
+    </section>
   }
   <section>
     <hgroup>
