@@ -126,6 +126,7 @@ td > button + button { margin-inline-start: .375rem }
   background: none;
   text-align: start;
 }
+.saved-trips .outcome { text-align: end; white-space: nowrap }
 .saved-trips strong { font-size: 1.1rem; white-space: nowrap }
 
 .answer { display: grid; gap: .5rem }

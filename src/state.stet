@@ -9,6 +9,7 @@ import server/saved_state
 import server/store
 import ../share/days_ahead { most_days_ahead }
 import ../share/measures { Depth, Level, Margin, Meters, RiverKilometer }
+import ../share/voyages { Timing }
 import ./roles { Role }
 
 // A form shows the message that follows each `where`.
@@ -109,7 +110,8 @@ pub ReportIndexes is store.Indexes<Text, Report> {
   }
 }
 
-pub data SavedTrip { from_id: Text, to_id: Text, margin: Margin }
+// One that has a timing is a voyage.
+pub data SavedTrip { from_id: Text, to_id: Text, margin: Margin, timing: Timing? = none }
 
 pub type State {
   pub river: River = River { name: "The river", gauge: "Reference gauge", zone: "UTC" },

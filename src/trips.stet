@@ -3,11 +3,12 @@ import calls
 import server/backend { Tx, User }
 import server/private_rows { Private }
 import ../share/measures { Margin }
+import ../share/voyages { Timing }
 import ./access
 import ./state { State }
 
 // `from` and `to` are the ids of its ends.
-pub data Route { from: Text, to: Text, margin: Margin }
+pub data Route { from: Text, to: Text, margin: Margin, timing: Timing? = none }
 pub data SavedTrip { key id: Text, route: Route }
 
 const most_saved = 12
@@ -17,8 +18,8 @@ export query mine(user: User, db: State) -> List<SavedTrip> {
   claim succeeds and every trip in result {
     db.trips.row((user.id, trip.id)) is some(stored)
       and access.own(user, stored) is some(saved)
-      and (trip.route.from, trip.route.to, trip.route.margin)
-        == (saved.from_id, saved.to_id, saved.margin)
+      and (trip.route.from, trip.route.to, trip.route.margin, trip.route.timing)
+        == (saved.from_id, saved.to_id, saved.margin, saved.timing)
   }
 
   saved_by(db, user)
@@ -27,7 +28,8 @@ export query mine(user: User, db: State) -> List<SavedTrip> {
 fn saved_by(db: State, user: User) -> List<SavedTrip> {
   db.trips.all().under(user.id).to_list().filter_map((((_, id), stored)) => {
     trip = try access.own(user, stored)
-    some(SavedTrip { id, route: Route { from: trip.from_id, to: trip.to_id, margin: trip.margin } })
+    route = Route { from: trip.from_id, to: trip.to_id, margin: trip.margin, timing: trip.timing }
+    some(SavedTrip { id, route })
   })
 }
 
@@ -39,7 +41,13 @@ export mutation save(user: User, edit db: State, edit tx: Tx, route: Route) {
     fail calls.invalid("You can keep {most_saved} trips. Forget one to make room for this.")
   }
 
-  trip = state.SavedTrip { from_id: route.from, to_id: route.to, margin: route.margin }
+  trip = state.SavedTrip {
+    from_id: route.from,
+    to_id: route.to,
+    margin: route.margin,
+    timing: route.timing,
+  }
+
   id = tx.new_id()
   db.trips.insert((tx.user_id, id), Private(tx.user_id, trip))
 }

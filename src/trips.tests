@@ -4,12 +4,13 @@ import server/scenarios { TestClient, anonymous, checkpoint }
 import server/two_worlds
 import ../share/measures { Meters }
 import ./account { joined, mailed_code, signed_in }
-import ./forecasts { send_empty_forms }
+import ./forecasts { forecast, send_empty_forms }
 import ./main { play }
 import ./people
 import ./reset
 import ./spots { add_spot, spot_named }
 import ./today { alder, verdict }
+import ./planning { forecasted, leaving_field, pace_field, spare_field, usual_voyage }
 
 test "each saved trip shows its own limit, and brings back its ends and its margin"
     with scenarios, test_tabs {
@@ -27,6 +28,52 @@ test "each saved trip shows its own limit, and brings back its ends and its marg
     expect verdict(tab)[..2] == ["1.80 m", "Set by Otter Bend (km 30.0)"]
     tab.click("Forget Mill Ford to Swan Reach, 0.30 m margin")
     expect tab.texts(css(".saved-trips strong")) == ["1.80 m"]
+  })
+}
+
+test "a saved voyage keeps its pace and spare days, and answers for leaving today"
+    with scenarios, test_tabs {
+  play(() => {
+    river = forecasted()
+
+    // This is how the page saved a trip before there were voyages.
+    as_before = `{"route":{"from":"FROM","to":"TO","margin":0.30}}`
+    sent = as_before.replace("FROM", river.bar).replace("TO", river.reach)
+    expect river.ann.post("/_calls/trips/save", sent).status() == 200
+
+    tab = river.ann.open_tab("/?pace=60&leaving=2027-03-05")
+    tab.click("Save this trip")
+    expect tab.is_disabled("Saved") and tab.count(css(".saved-trips [aria-pressed=true]")) == 0
+    tab.type(spare_field, "0")
+    tab.click("Save this trip")
+    expect tab.texts(css(".saved-trips .outcome"))
+      == ["1.70 m", "1.50 m Leaving today", "1.60 m Leaving today"]
+
+    tab.type(pace_field, "0")
+    expect not tab.is_visible("Save this trip") and not tab.is_visible("Saved")
+    tab.click(css(".saved-trips li:nth-child(2) .plain"))
+    expect [pace_field, leaving_field, spare_field].map(it => tab.value(it))
+      == ["60", "2027-03-01", "1"]
+    expect verdict(tab)[0] == "1.50 m"
+    expect tab.texts(css(".saved-trips [aria-pressed=true] strong")) == ["1.50 m"]
+
+    tab.click(css(".saved-trips li:first-child .plain"))
+    expect tab.value(pace_field) == "" and verdict(tab)[0] == "1.70 m"
+    tab.click("Forget Alder Bar to Cedar Reach, 0.30 m margin, 60 km a day, 1 spare day")
+    expect tab.texts(css(".saved-trips strong")) == ["1.70 m", "1.60 m"]
+  })
+}
+
+test "a saved voyage says when it relies on a rise, and needs its forecasts"
+    with scenarios, test_tabs {
+  play(() => {
+    river = forecasted()
+    forecast(river.officer, [(2, 1.30), (3, 1.35)])
+    tab = river.ann.open_tab("{usual_voyage}&from={river.reach}&to={river.bar}")
+    tab.click("Save this trip")
+    expect tab.texts(css(".saved-trips .outcome")) == ["1.85 m Leaving today Relies on a rise"]
+    forecast(river.officer, [(3, none)])
+    expect test_tabs.becomes_true(5s, () => tab.texts(css(".saved-trips strong")) == ["Not known"])
   })
 }
 

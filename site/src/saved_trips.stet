@@ -1,18 +1,21 @@
-// A skipper's usual trips, each with its limit today.
+// A skipper's usual trips, each with its limit for leaving today.
 import icons { Icon }
 import ../../share/limits
 import ../../share/limits { Trip }
 import ../../share/measures { meters }
-import ../../share/profile { Profile, SpotDepth }
+import ../../share/profile { SpotDepth }
+import ../../share/voyages
+import ../../share/voyages { Outlook, Timing, Voyage }
 import ../../src/trips { Route, SavedTrip }
+import ./verdict { figure }
 
 // `current` is the trip that's being planned.
-pub view SavedTrips(saved: List<SavedTrip>, profile: Profile, current: Route?, on.choose: Route) {
+pub view SavedTrips(saved: List<SavedTrip>, outlook: Outlook, current: Route?, on.choose: Route) {
   <ul class="saved-trips" aria-label="Your saved trips" tabindex="-1">
     for trip in saved {
       <SavedTripCard
         trip={trip}
-        profile={profile}
+        outlook={outlook}
         is_current={current == trip.route}
         on.choose={on.choose(trip.route)}
       />
@@ -30,20 +33,25 @@ pub view SaveButton(saved: List<SavedTrip>, current: Route?) {
   </button>
 }
 
-view SavedTripCard(trip: SavedTrip, profile: Profile, is_current: Bool, on.choose) {
-  live start = profile.spots.first_where(spot => spot.id == trip.route.from)
-  live end = profile.spots.first_where(spot => spot.id == trip.route.to)
+view SavedTripCard(trip: SavedTrip, outlook: Outlook, is_current: Bool, on.choose) {
+  live start = outlook.today.spots.first_where(spot => spot.id == trip.route.from)
+  live end = outlook.today.spots.first_where(spot => spot.id == trip.route.to)
   live title = "{name_of(@start)} to {name_of(@end)}"
-  live margin = "{meters(trip.route.margin)} margin"
+  live terms = terms_of(trip.route)
+  live found = answer(outlook, Trip.between(@start, @end, trip.route.margin), trip.route.timing)
 
   <li>
     <button class="plain" aria-pressed={is_current} on.click={on.choose()}>
-      <span>{@title} <small class="aside">{@margin}</small></span>
-      <strong>{answer(profile, Trip.between(@start, @end, trip.route.margin))}</strong>
+      <span>{@title} <small class="aside">{@terms}</small></span>
+      <span class="outcome">
+        <strong>{@found.figure}</strong>
+        if trip.route.timing is not none { <small class="aside">"Leaving today"</small> }
+        if @found.relies_on_rise { <small class="aside warning">"Relies on a rise"</small> }
+      </span>
     </button>
     <button
       class="ghost icon small"
-      aria-label="Forget {@title}, {@margin}"
+      aria-label="Forget {@title}, {@terms}"
       on.click={await Server.trips.forget(trip.id)}
     >
       <Icon name={icons.x}/>
@@ -53,10 +61,18 @@ view SavedTripCard(trip: SavedTrip, profile: Profile, is_current: Bool, on.choos
 
 fn name_of(spot: SpotDepth?) -> Text { spot?.name else "(not listed)" }
 
-fn answer(profile: Profile, trip: Trip?) -> Text {
-  match trip.map(it => limits.of_trip(profile, it)) {
-    some(:up_to(draft, _)) => meters(draft)
-    some(:impassable(_)) => "Impassable"
-    some(:unknown(_)) | none => "Not known"
-  }
+fn terms_of(route: Route) -> Text {
+  margin = "{meters(route.margin)} margin"
+  timing = route.timing else return margin
+  "{margin}, {timing.pace} km a day, {timing.spare_days.with_noun("spare day", "spare days")}"
+}
+
+data Answer { figure: Text, relies_on_rise: Bool = false }
+
+fn answer(outlook: Outlook, listed: Trip?, timing: Timing?) -> Answer {
+  trip = listed else return Answer { figure: "Not known" }
+  todays = limits.of_trip(outlook.today, trip)
+  paced = timing else return Answer { figure: figure(todays) }
+  plan = voyages.plan(outlook, Voyage { trip, timing: paced, leaving: 0 })
+  Answer { figure: figure(plan.limit), relies_on_rise: plan.relies_on_rise(todays) }
 }

@@ -6,7 +6,7 @@ import ../../share/limits { Trip }
 import ../../share/measures { Margin, meters }
 import ../../share/profile { SpotDepth }
 import ../../share/voyages
-import ../../share/voyages { Outlook, Voyage }
+import ../../share/voyages { Outlook, Timing, Voyage }
 import ../../src/account
 import ../../src/levels { Gauge }
 import ../../src/today { Today }
@@ -25,6 +25,8 @@ import ./voyage_fields
 import ./voyage_fields { VoyageFields }
 import ./voyage_table { VoyageTable }
 
+const usual_spare_days = "1"
+
 // The trip is kept in the address, so it can be bookmarked or sent to someone. `from` and `to` are
 // the ids of its ends, and without them it's the whole river. A pace makes it a voyage.
 view TodayScreen(
@@ -33,7 +35,7 @@ view TodayScreen(
   edit margin: Text = "0.30",
   edit pace: Text = "",
   edit leaving: Text = "",
-  edit spare: Text = "1",
+  edit spare: Text = usual_spare_days,
 ) at "/" in Shell {
   live estimate = await Server.today.estimate()
   live gauge = await Server.levels.last_month()
@@ -74,7 +76,6 @@ view Planner(
   live end = spot_or(@spots, @to, @spots.last())
   live kept = measures.read_margin(@margin)
   live trip = Trip.between(@start, @end, @kept)
-  live route = route_of(@start, @end, @kept)
   live limit = @trip.map(chosen => limits.of_trip(estimate.profile, chosen))
 
   live outlook = Outlook { today: estimate.profile, forecasts: estimate.forecasts }
@@ -85,6 +86,21 @@ view Planner(
 
   // A voyage that has to be corrected gets no draft at all, so the profile draws no barge.
   live drawn_limit = if @corrections.is_empty() { @limit } else { none }
+
+  // A voyage with an invalid pace isn't saved as a trip with none.
+  live route = if @pace.is_blank() or @timing is not none {
+    route_of(@start, @end, @kept, @timing)
+  } else {
+    none
+  }
+
+  fn bring_back(saved_route: Route) {
+    (@from, @to, @margin) = (some(saved_route.from), some(saved_route.to), "{saved_route.margin}")
+    (@pace, @leaving, @spare) = match saved_route.timing {
+      some(kept) => ("{kept.pace}", "{estimate.day}", "{kept.spare_days}")
+      none => ("", "", usual_spare_days)
+    }
+  }
 
   <header>
     <hgroup>
@@ -148,9 +164,9 @@ view Planner(
   if not saved.is_empty() {
     <SavedTrips
       saved={saved}
-      profile={estimate.profile}
-      current={@route}
-      on.choose={(@from, @to, @margin) = (some(value.from), some(value.to), "{value.margin}")}
+      outlook={@outlook}
+      current={if @pace.is_blank() or @leaving_day == 0 { @route } else { none }}
+      on.choose={bring_back(value)}
     />
   }
   if @plan is some(plan) {
@@ -183,8 +199,8 @@ fn spot_or(spots: [SpotDepth], id: Text?, usual: SpotDepth?) -> SpotDepth? {
   if id is none { usual } else { spots.first_where(spot => spot.id == id) }
 }
 
-fn route_of(start: SpotDepth?, end: SpotDepth?, margin: Margin?) -> Route? {
-  Route { from: try start?.id, to: try end?.id, margin: try margin }
+fn route_of(start: SpotDepth?, end: SpotDepth?, margin: Margin?, timing: Timing?) -> Route? {
+  Route { from: try start?.id, to: try end?.id, margin: try margin, timing }
 }
 
 view GaugeReading(gauge: Gauge) {
