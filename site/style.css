@@ -150,6 +150,7 @@ td > button + button { margin-inline-start: .375rem }
 .verdict:not(.has-limit) .figure { font-size: 2.25rem }
 .verdict .reason { font-size: 1.05rem }
 .verdict .detail { opacity: .8 }
+.verdict .when { display: inline-block }
 .verdict .rise { font-size: 1.05rem; font-weight: 650; color: #ffd98a }
 .verdict .todays { margin-top: .5rem; padding-top: .5rem; border-top: 1px solid }
 .verdict a { color: inherit; font-weight: 600 }

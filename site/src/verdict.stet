@@ -113,9 +113,12 @@ view Limiting(passages: List<Passage>, today: time.Date) {
     <p class="reason">
       if i == 0 { "Set by " } else { "and " }
       <SpotLink spot={passage.spot}/>
-      " on {day_label(today, low.day)}, at "
-      if low.day == 0 { "today's " } else { "a forecast " }
-      {meters(low.level)}
+      " "
+      <span class="when">
+        "on {day_label(today, low.day)}, at "
+        if low.day == 0 { "today's " } else { "a forecast " }
+        {meters(low.level)}
+      </span>
     </p>
   }
 }

@@ -8,7 +8,7 @@ import ./voyage_fields { day_label }
 pub view VoyageTable(plan: Plan, today: time.Date) {
   live columns = [
     column("spot.name", "Spot", sortable: false, width: 340, cell_class: "wrap"),
-    column("day", "Day", sortable: false, has_data: false),
+    column("day", "Day", sortable: false, cell_class: "wrap", has_data: false),
     column("level", "Level", sortable: false, numeric: true, has_data: false),
     column("spot.depth", "Depth", sortable: false),
   ]
