@@ -5,8 +5,11 @@ import calls { Edit, Seen }
 import server/scenarios { TestClient, kill, move_clock, start }
 import ../share/limits
 import ../share/measures { Depth, Level, Meters, RiverKilometer }
+import ../share/voyages
+import ../share/voyages { Outlook, Timing, Voyage }
 import ./account { joined, signed_in }
 import ./discards { discard_as }
+import ./forecasts { forecast }
 import ./levels { days_ago }
 import ./logbook { Entry }
 import ./main { play }
@@ -41,11 +44,14 @@ table Span | days: Int {
   over     | 31
 }
 
+type Ahead = Int where 1 <= it <= 4
+
 type Step =
   | report(Person, Place, Sounding, Reading, Span)
   | discard(Person, Size)
   | restore(Person, Size)
   | level(Reading?)
+  | forecast(Ahead, Reading?)  // This confirms one that's unchanged.
   | list(Place, Bool)
   | pass(Span)
   | crash
@@ -65,11 +71,14 @@ data Sounded {
 
 fn Sounded.is_out(self) -> Bool { @is_withdrawn or @is_discarded }
 
+data Expected { level: Int, entered_on: Int }
+
 data Model {
   today: Int = 0,
   level: Int? = none,
   listed: List<Place> = [:ford, :bar],
   reports: List<Sounded> = [],
+  forecasts: Map<Int, Expected> = Map(),  // by day
 }
 
 // The reports that count at a place, with the one that governs first.
@@ -103,6 +112,31 @@ fn Model.draft(self) -> Int? {
   depths = @listed.filter_map(place => @depth(place))
   draft = (try depths.min()) - 30
   if depths.size == @listed.size and draft > 0 { draft } else { none }
+}
+
+fn Model.level_on(self, day: Int) -> Int? {
+  if day == @today { return @level }
+  expected = try @forecasts.get(day)
+  if @today <= expected.entered_on + 2 { expected.level } else { none }
+}
+
+// The days on which a voyage may pass a place. The two are 10 km apart.
+fn Model.days_at(self, place: Place, voyage: Voyage) -> List<Int> {
+  on_the_way = if place.km == voyage.trip.from { 0 } else { 10 / voyage.timing.pace }
+  List.filled_by(voyage.timing.spare_days + 1, late => @today + voyage.leaving + on_the_way + late)
+}
+
+// A place's lowest day, counted from today, and the least water that any report gives it then.
+fn Model.passage(self, place: Place, voyage: Voyage) -> (Int, Int)? {
+  if @level is none { return none }
+  var found = List<(Int, Int)>()
+  for day in @days_at(place, voyage) {
+    level = try @level_on(day)
+    for it in @counting(place) { found.push((it.depth + level - it.gauge, day - @today)) }
+  }
+
+  (depth, day) = try found.min()
+  (day, depth)
 }
 
 // Today's lowest reading and how far it's below the officer's, if that calls for a warning.
@@ -163,6 +197,14 @@ fn take_step(scene: Scene, edit model: Model, step: Step) {
       _ = officer.send(Server.levels.enter(days_ago(-model.today), change))
       model.level = reading?.cm
     }
+    :forecast(ahead, reading) => {
+      day = model.today + ahead
+      forecast(officer, [(day + 1, reading.map(it => level_of(it.cm)))])
+      match reading {
+        some(it) => model.forecasts[day] = Expected { level: it.cm, entered_on: model.today }
+        none => _ = model.forecasts.swap_remove(day)
+      }
+    }
     :list(place, is_listed) => {
       officer.send(Server.spots.set_listed(Seen.of(spot_named(officer, place.name)), is_listed))
       model.listed =
@@ -186,7 +228,7 @@ fn summary(entries: [Entry]) -> List<(Text, logbook.Standing, Int?)> {
 
 fn compare(scene: Scene, model: Model) {
   ann = scene.people[1]
-  today.Today { profile, fall, .. } = ann.send(Server.today.estimate())
+  today.Today { profile, fall, forecasts, .. } = ann.send(Server.today.estimate())
   expect fall.map(it => (it.level.units, it.difference.units)) == model.fall()
   expect profile.level?.units == model.level
   expect profile.spots.map(spot => spot.km) == model.listed.map(place => place.km)
@@ -199,6 +241,17 @@ fn compare(scene: Scene, model: Model) {
   limit = limits.of_trip(profile, limits.Trip { from: 10, to: 20, margin: 0.30 })
   expect model.draft() == if limit is :up_to(draft, _) { some(draft.units) } else { none }
 
+  for (from, to) in [(Place.ford, Place.bar), (Place.bar, Place.ford)] {
+    trip = limits.Trip { from: from.km, to: to.km, margin: 0.30 }
+    for timing in timings {
+      for leaving in 0..=2 {
+        voyage = Voyage { trip, timing, leaving }
+        plan = voyages.plan(Outlook { today: profile, forecasts }, voyage)
+        compare_voyage(model, [from, to].filter(it => model.listed.has(it)), voyage, plan)
+      }
+    }
+  }
+
   expect summary(ann.send(Server.logbook.last_month()).entries) == model.log(30, Place.all)
   for place in Place.all {
     log = ann.send(Server.logbook.at_spot(scene.spot_ids[Int(place)]))
@@ -206,15 +259,45 @@ fn compare(scene: Scene, model: Model) {
   }
 }
 
+const timings: List<Timing> = [
+  Timing { pace: 11, spare_days: 0 },
+  Timing { pace: 10, spare_days: 1 },
+  Timing { pace: 4, spare_days: 0 },
+  Timing { pace: 500, spare_days: 3 },
+]
+
+fn compare_voyage(model: Model, passed: [Place], voyage: Voyage, plan: voyages.Plan) {
+  expected = passed.map(place => model.passage(place, voyage))
+  expect plan.passages.map(it => it.spot.km) == passed.map(place => place.km)
+  expect plan.passages.map(it => it.spot.depth.map(depth => (it.low?.day else -1, depth.units)))
+    == expected
+
+  least = if expected.has(none) { none } else { expected.filter_map(it => it?.1).min() }
+  match plan.limit {
+    :up_to(draft, _) => expect least == draft.units + 30 and draft > 0
+    :impassable(_) => expect least is some(depth) and depth <= 30
+    :unknown(_) => expect least is none
+  }
+
+  expect plan.unforecast == List.filled_by(10, i => i + 1).filter(ahead => {
+    day = model.today + ahead
+    model.level_on(day) is none and passed.any(place => model.days_at(place, voyage).has(day))
+  })
+}
+
 fn signed_in_people() -> List<TestClient> {
   [signed_in("officer"), signed_in("ann"), signed_in("bo")]
 }
 
-// Each run starts with a level and a report at each spot, so that there's a limit to change.
+// Each run starts with a level and a report at each spot, and three days' forecasts, so that there
+// are limits to change.
 const opening: List<Step> = [
   :level(some(:usual)),
   :report(:ann, :ford, :deep, :usual, :day),
   :report(:bo, :bar, :fair, :usual, :month),
+  :forecast(1, some(:usual)),
+  :forecast(2, some(:low)),
+  :forecast(3, some(:high)),
 ]
 
 fn play_out(steps: [Step]) {
@@ -272,4 +355,19 @@ test "it agrees on a fall as reports, spots, levels and days come and go" with s
     :pass(:day),
     :level(some(:high)),
   ])
+}
+
+test "it agrees on voyages as forecasts are confirmed, lapse and reach their day" with scenarios {
+  next_day: List<Step> = [
+    :pass(:day), :level(some(:usual)), :report(:bo, :bar, :deep, :usual, :nil),
+  ]
+  play_out(
+    next_day
+      + [:forecast(4, some(:low)), :forecast(3, some(:high))]
+      + next_day
+      + [:forecast(1, none), :crash]
+      + next_day
+      + next_day
+      + [:forecast(1, some(:low))]
+  )
 }
