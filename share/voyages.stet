@@ -41,6 +41,19 @@ pub data Plan {
 }
 
 pub fn plan(outlook: Outlook, voyage: Voyage) -> Plan {
+  claim are_passages(result.passages, outlook, voyage)
+  claim every i in 1..result.passages.size {
+    (earlier, later) = (result.passages[i - 1].spot, result.passages[i].spot)
+    (earlier.km - voyage.trip.from).abs() <= (later.km - voyage.trip.from).abs()
+  }
+
+  // The limit is that of the same trip on a river that has the passages' depths.
+  claim result.limit == limits.of_trip(
+    Profile { level: outlook.today.level, spots: result.passages.map(it => copy it.spot) },
+    voyage.trip,
+  )
+  claim are_unforecast(result.unforecast, outlook, result.passages)
+
   trip = voyage.trip
   passed = outlook.today.spots.filter(spot => trip.passes(spot.km))
   passages =
@@ -57,6 +70,8 @@ pub fn plan(outlook: Outlook, voyage: Voyage) -> Plan {
 fn distance(trip: Trip, km: RiverKilometer) -> Int { (km - trip.from).abs().units }
 
 fn passage(outlook: Outlook, voyage: Voyage, spot: SpotDepth) -> Passage {
+  claim is_passage(result, outlook, voyage, spot)
+
   due = voyage.leaving + distance(voyage.trip, spot.km) / (voyage.timing.pace * 10)
   latest = due + voyage.timing.spare_days
   low = lowest(outlook, due, latest)
@@ -70,6 +85,9 @@ fn passage(outlook: Outlook, voyage: Voyage, spot: SpotDepth) -> Passage {
 
 // This is none if any of the days has no level, since that one might be the lowest.
 fn lowest(outlook: Outlook, first: Int, last: Int) -> Low? {
+  proved require first <= last
+  claim is_lowest(result, outlook, first, last)
+
   var low = Low { day: first, level: try outlook.level_on(first) }
   for day in first + 1..=last {
     level = try outlook.level_on(day)
@@ -80,9 +98,20 @@ fn lowest(outlook: Outlook, first: Int, last: Int) -> Low? {
 }
 
 fn unforecast(outlook: Outlook, passages: [Passage]) -> List<Int> {
+  claim are_unforecast(result, outlook, passages)
+
   var days = Set<Int>()
-  for it in passages {
+  for done, it in passages {
+    invariant are_unforecast(days.keys(), outlook, passages[..done])
+
+    spec earlier = days
     for day in it.due..=it.latest {
+      invariant every other: Int {
+        days.has(other)
+          == (earlier.has(other)
+            or (it.due <= other < day and other > 0 and level_for(outlook, other) is none))
+      }
+
       if day > 0 and outlook.level_on(day) is none { days.add(day) }
     }
   }
@@ -108,4 +137,65 @@ pub fn Plan.relies_on_rise(self, todays: Limit) -> Bool {
     (:up_to(_, _), :impassable(_)) => true
     else => false
   }
+}
+
+// ## The rule, for claims
+
+pub spec fn level_for(outlook: Outlook, day: Int) -> Level? {
+  if day == 0 { return outlook.today.level }
+  if 1 <= day <= outlook.forecasts.size { outlook.forecasts[day - 1] } else { none }
+}
+
+// No day is lower, and no earlier one is as low. There's none just if one of the days has no level.
+pub spec fn is_lowest(found: Low?, outlook: Outlook, first: Int, last: Int) -> Bool {
+  low = found else return any day in first..=last { level_for(outlook, day) is none }
+  first <= low.day <= last
+    and level_for(outlook, low.day) == low.level
+    and every day in first..=last {
+      level_for(outlook, day) is some(level)
+        and (level > low.level or (level == low.level and day >= low.day))
+    }
+}
+
+pub spec fn due_day(voyage: Voyage, km: RiverKilometer) -> Int {
+  voyage.leaving + (km.units - voyage.trip.from.units).abs() / (10 * voyage.timing.pace)
+}
+
+pub spec fn is_passage(it: Passage, outlook: Outlook, voyage: Voyage, spot: SpotDepth) -> Bool {
+  it.spot == SpotDepth { ..spot, depth: it.spot.depth }
+    and it.due == due_day(voyage, spot.km)
+    and it.latest == it.due + voyage.timing.spare_days
+    and is_lowest(it.low, outlook, it.due, it.latest)
+    and match (spot.depth, outlook.today.level, it.low) {
+      (some(todays), some(level), some(low)) =>
+        it.spot.depth is some(depth) and depth - todays == low.level - level
+      else => it.spot.depth is none
+    }
+}
+
+// Each spot on the trip has a passage, and no other spot does.
+pub spec fn are_passages(passages: [Passage], outlook: Outlook, voyage: Voyage) -> Bool {
+  (every it in passages {
+    any spot in outlook.today.spots {
+      voyage.trip.passes(spot.km) and is_passage(it, outlook, voyage, spot)
+    }
+  })
+    and every spot in outlook.today.spots {
+      if voyage.trip.passes(spot.km) {
+        any it in passages { is_passage(it, outlook, voyage, spot) }
+      }
+    }
+}
+
+pub spec fn are_unforecast(days: [Int], outlook: Outlook, passages: [Passage]) -> Bool {
+  (every day in days {
+    day > 0
+      and level_for(outlook, day) is none
+      and any it in passages { it.due <= day <= it.latest }
+  })
+    and every it in passages {
+      every day in it.due..=it.latest {
+        if day > 0 and level_for(outlook, day) is none { days.has(day) }
+      }
+    }
 }

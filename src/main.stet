@@ -18,6 +18,7 @@ import ./privacy
 import ./routes
 import ./safety  // so that its claims are proved
 import ./state { database }
+import ./voyage_safety  // so that its claims are proved
 
 // Only access.own can look inside a saved trip.
 claim never uses private_rows.read_as except [access.own]

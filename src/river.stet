@@ -27,6 +27,10 @@ export mutation describe(_: Staff, edit db: State, edit tx: Tx, change: Edit<Riv
     }
   }
 
+  claim if succeeds and db.river.zone == (old db).river.zone {
+    every day: time.Date { db.forecasts.row(day) == (old db).forecasts.row(day) }
+  }
+
   river = change.over(shown(db.river))
   zone = ZoneName.of(river.zone)
     else fail calls.invalid("Choose a time zone from the list, such as Europe/Berlin.")

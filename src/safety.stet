@@ -86,7 +86,7 @@ spec fn explains(gaps: Gaps, db: State, day: time.Date, trip: Trip) -> Bool {
     }
 }
 
-spec fn is_unreported(db: State, spot_id: Str, day: time.Date) -> Bool {
+pub spec fn is_unreported(db: State, spot_id: Str, day: time.Date) -> Bool {
   every _, report in db.reports.contents() { not counts_at(report, spot_id, day) }
 }
 

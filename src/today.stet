@@ -25,6 +25,7 @@ export query estimate(_: User, db: State, now: Now) -> Today {
   claim succeeds and result.profile == survey.of_river(db, result.day)
   claim succeeds and survey.is_surveyed(db, result.profile, result.day)
   claim succeeds and survey.is_fall(db, result.fall, result.day)
+  claim succeeds and forecasts.are_current(db, result.forecasts, result.day)
 
   day = db.river.day_at(now)
   profile = survey.of_river(db, day)
