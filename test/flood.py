@@ -80,6 +80,13 @@ def fill(officer, spot_id, today):
     ids = [author.call("reports/add", report=report) for _ in range(30_000 - 3100)]
     assert officer.call("today/estimate")["fall"] == {"level": 1.00, "difference": 0.20}
 
+    days = [str(today + datetime.timedelta(ahead)) for ahead in range(1, 11)]
+    empty = [{"day": day, "level": None} for day in days]
+    lowest = [{"day": day, "level": "-20.00"} for day in days]
+    officer.call("forecasts/enter", change={"was": empty, "now": lowest})
+    assert officer.call("today/estimate")["forecasts"] == [-20] * 10
+    assert len(officer.call("levels/last_month")["forecasts"]) == 10
+
     for start in range(0, len(ids), 1000):
         for person in author, officer:
             person.call("discards/discard", ids=ids[start : start + 1000], reason=longest)
