@@ -53,7 +53,7 @@
 - The Gauge screen shows the forecasts for the days ahead apart from the readings, each with who entered it, on which day, and whether it has lapsed.
 - A pace is a whole number of kilometers a day, from 1 to 500. The day of leaving starts as today, and may be up to ten days ahead. The spare days are from 0 to 3, and start at 1. If any of those is invalid, the trip gets no draft, not even today's, and the answer says what to correct.
 - The address keeps the day of leaving as a date, even if it was left at today. So on a later day the skipper has to choose again.
-- A voyage's answer names each limiting spot with its day and level, and has today's draft below, smaller and labeled. It says that it uses the forecast if any spot may be passed after today, and that it relies on a rise if its draft is deeper than today's, or today is impassable. The profile stays today's.
+- A voyage's answer names each limiting spot with its day and level, and has today's draft below, smaller and labeled, even if the voyage's isn't known. It says that it uses the forecast if any spot may be passed after today, and that it relies on a rise if its draft is deeper than today's, or today is impassable. The profile stays today's.
 - A table has a voyage's spots in the order passed. The answers for all eleven days of leaving are shown together, even while the chosen day is invalid, and pressing one chooses it.
 - An officer has to give a reason for discarding someone else's report, and everyone can read it. If two officers discard the same report, the first one's name and reason stand.
 - A report can be both withdrawn and discarded, in either order. It then shows as discarded, and undoing that leaves it withdrawn until its author restores it. An officer who discards their own report withdraws it.

@@ -1,15 +1,15 @@
 # Shallowest Point Today
 
-How deep could a barge sit on this river today? Skippers report the depths that they measure at its shallow spots, and the app moves each one by the river's rise or fall since. It draws today's profile, and for a trip and a safety margin gives the deepest draft and the spot that sets it. A navigation officer lists the spots, enters the daily level, and discards reports after dredging. NOTES.md has the rules.
+How deep could a barge sit on this river today? Skippers report the depths that they measure at its shallow spots, and the app moves each one by the river's rise or fall since. It draws today's profile, and for a trip and a safety margin gives the deepest draft and the spot that sets it. With a pace, the trip becomes a voyage of several days, and each spot goes by the forecast for the days on which the barge may pass it. A navigation officer lists the spots, enters the daily level and the forecasts, and discards reports after dredging. NOTES.md has the rules.
 
-The answer is an estimate. It takes the whole river to rise and fall with one gauge, and knows nothing of the bed between the spots. Depths always go by the officer's level. If a report from today gives a level that's 0.10 m or more below that, the Today screen warns that every spot may have that much less water. The app doesn't know which of two readings on one day came later, so it also warns when the river has risen since the report.
+The answer is an estimate. It takes the whole river to rise and fall with one gauge, and knows nothing of the bed between the spots. Today's depths always go by the officer's level, and a voyage's are only as good as the forecast. If a report from today gives a level that's 0.10 m or more below that, the Today screen warns that every spot may have that much less water. The app doesn't know which of two readings on one day came later, so it also warns when the river has risen since the report.
 
 ## Starting it
 It's written in Stet, and needs Node 22.15 or later to develop.
 
     ADMIN_EMAIL=you@example.com ADMIN_PASSWORD=a-long-password stet run --watch
 
-Open http://127.0.0.1:8081 and sign in with those, as the first officer. Under River, set the time zone and list the spots, and then enter today's level.
+Open http://127.0.0.1:8081 and sign in with those, as the first officer. Under River, set the time zone and list the spots, and then enter today's level. For voyages, enter forecasts under Gauge, and correct or confirm each at least every three days.
 
 Nobody can create their own account. To invite a skipper, open People, enter their name and email address, and press Invite. They're mailed a link, which `stet run` prints, and have a week to choose a password by it. Inviting them again sends a new one. Officers can appoint, demote and disable each other there too.
 
@@ -25,6 +25,9 @@ About the figures that the server sends, for any saved data and any day:
 - A trip's draft is its least depth less the margin, and is above zero. The spots that are picked out are just those with that depth. A trip that passes any spot gets no draft only if a depth is missing, or the margin takes all the water (share/limits.stet).
 - So a barge that's loaded to that draft keeps its whole margin over every report that counts, at every listed spot on its trip. If the draft isn't known, each reason that's given is true, and none is left out (src/safety.stet).
 - The estimate tells of a fall just if the day has a level, and a report that counts at a listed spot was measured that day at 0.10 m or more below it. It gives the lowest such level and the difference (src/survey.stet). So a depth is never 0.10 m or more above one that counts and was measured there that day, unless the estimate tells of a fall that's at least as large (src/safety.stet).
+- The estimate has a forecast for each of the next ten days just if one was entered today or in the two days before (src/forecasts.stet).
+- A voyage's plan has just the spots on its trip, nearest first. Each has the day that it's due, the lowest level of the days on which it may be passed, the earliest day with that level, and its depth then. The draft and the limiting spots are those of a trip over these depths. The days that are named as having no forecast are just the later ones on which a spot may be passed that have none (share/voyages.stet).
+- So a barge that's loaded to a voyage's draft keeps its whole margin over every report that counts today, at every listed spot on every day that it may pass there, by the officer's level for today and the current forecast for a later day. There's no draft if any of those is missing. A missing level and spots with no report are named truly and in full, and a voyage that passes any spot is "Not known" only for one of those reasons or a missing forecast (src/voyage_safety.stet).
 - The log, and a spot's own, have every report that counts. Each entry has its true status and depth today, and just one report governs each spot at which any counts (src/logbook.stet).
 - For the same data at the same moment, the entry that governs has the depth and the day that the estimate gives its spot, and no entry there shows less water (src/safety.stet).
 
@@ -32,7 +35,8 @@ About every change to the data, whichever call makes it (`State.rules` and `Stat
 - Only an officer changes the river's details, the spots or a level. A level is saved under its officer's account, and a spot is never deleted.
 - Only an officer discards another person's report, which takes a reason, or undoes a discard. Only its author withdraws a report, or undoes that. Neither record is ever replaced by another.
 - A report is saved under its sender's account, belongs to a spot, and is never altered or erased. No report or level is entered for a day after today. The name that's shown for an account is whatever its owner chooses.
-- A change of time zone leaves no level for the new zone's today, or for a later day.
+- Only an officer changes a forecast. One is entered only for tomorrow up to ten days ahead, under its officer's account and with today's date.
+- A change of time zone leaves no forecast, and no level for the new zone's today or a later day.
 - A skipper can't add a report for a day for which they already have 100.
 - Only its owner changes a saved trip.
 
@@ -43,10 +47,11 @@ About the calls that exist today, so not about one that's added later:
 - A call to join is always refused, before it can mail a code or accept one.
 - The query that gives the logs their email addresses gives a skipper none.
 - Saving a spot or a level saves what was sent, and changes no other. Editing a spot leaves it on the list or off it, and none is listed at another's kilometer.
-- Describing the river takes back no level but those that a new time zone has to.
-- A person's list of saved trips has only their own, and the one function that can look inside a trip shows it only to its owner. Which trips are saved makes no difference to any reply or refusal about the estimate, the levels, the logs, the listed spots or the river's details (src/privacy.stet).
+- A form of forecasts that's accepted is saved as it was sent, and touches no other day's. It renews just those that were changed or confirmed.
+- Describing the river takes back no level or forecast but those that a new time zone has to.
+- A person's list of saved trips has only their own, and the one function that can look inside a trip shows it only to its owner. Which trips are saved makes no difference to any reply or refusal about the estimate, the levels and forecasts, the logs, the listed spots or the river's details (src/privacy.stet).
 
-The proofs stop at the server's replies and at the function that the page calls for a limit. They take Stet's store at its word, and say nothing of timing, or of a call that panics or runs out of memory. Their "today" is whatever `River.day_at` gives.
+The proofs stop at the server's replies and at the functions that the page calls for a trip's limit and a voyage's plan. They take Stet's store at its word, and say nothing of timing, or of a call that panics or runs out of memory. Their "today" is whatever `River.day_at` gives.
 
 ## What's checked at run time
 The server refuses any change that would break one of these:
@@ -58,24 +63,25 @@ The server refuses any change that would break one of these:
 - That each screen with today's depths drops them at midnight with no signal, and that neither Back nor a lost reply brings them back. A new screen has to be added to those tests.
 - That the Today screen shows the warning whenever the estimate tells of a fall.
 - That the form for a report never fills in a day other than the one on which its depth was typed.
-- That the page gives the proved function the trip and the margin that were chosen, and shows the replies as they came. That includes the depth that a dialog says a discard would leave. Page tests compare the figures, tables and drawings with answers that were worked out by hand.
+- That the page gives the proved functions the trip, margin, pace and days that were chosen, and shows the replies as they came. That includes the depth that a dialog says a discard would leave. Page tests compare the figures, tables and drawings with answers that were worked out by hand.
+- What a voyage's answer says: which spots and days it lists as limiting, and whether it uses the forecast or relies on a rise. That an invalid voyage gets no draft, and that the address and a saved trip keep a voyage.
 - Which reports the logs and the dialog for dredging offer to discard or restore.
 - That a report which an earlier release saved keeps its withdrawal or its discard.
-- The logs' order, their names, addresses and notes, how far back they list reports that no longer count, and which of two that tie on the same day governs. The Gauge screen's figures.
-- That an officer's valid spot or level is accepted, that those who may restore a report can, and that trips are saved and listed, up to 12.
+- The logs' order, their names, addresses and notes, how far back they list reports that no longer count, and which of two that tie on the same day governs. The Gauge screen's figures, and which forecasts it shows as lapsed.
+- That an officer's valid spot, level or forecast is accepted, that those who may restore a report can, and that trips are saved and listed, up to 12.
 - That a visitor is refused by every route but those for signing in and out and choosing a password. Invitations, accounts and roles, and that no other reply gives a skipper or a demoted officer someone else's email address.
 - That no other reply gives away someone's saved trips, or that they have any. That includes the replies to writes, and another person's own list.
 - That the count behind the limit of 100 is of one skipper's reports for one day. test/flood.py, which needs Python 3, has one skipper send the built server all that it will take, and checks that the estimate and the logs still come. It checks that again at 30,000 of the largest reports.
 - People acting at once, old screens, lost replies and restarts.
 
-src/model.tests also plays generated runs of reports, discards, levels, passing days and crashes on the real server, and compares the estimate, the fall, the limit and the logs with a plain model.
+src/model.tests also plays generated runs of reports, discards, levels, forecasts, passing days and crashes on the real server, and compares the estimate, the fall, the limit, voyages and the logs with a plain model.
 
 ## Finding your way
 - src/ is the server. state.stet has the data and its rules, and access.stet says who may do what.
-- share/ has the measures and the trip's limit, which both sides use.
+- share/ has the measures, the trip's limit and the voyage's plan, which both sides use.
 - site/ is the page, which starts in site/src/app.stet.
 
-The page uses Stet's look, data tables, dialogs, toasts, tooltips and combobox. Stet has no chart, so the two here are drawn by hand. We left extra/sortable, since spots take their order from their kilometers, and a slip of a finger shouldn't change which ones a trip passes. We left extra/zoomable, since the profile scrolls, and on a phone turns to run down the screen, which keeps its labels readable.
+The page uses Stet's look, data tables, dialogs, toasts, tooltips and combobox. Stet has no chart, so the two here are drawn by hand. We left extra/sortable, since spots take their order from their kilometers, and a slip of a finger shouldn't change which ones a trip passes. We left extra/zoomable, since the profile scrolls, and on a phone turns to run down the screen, which keeps its labels readable. The forecasts are entered in a plain form, and not in the data table's grid, so that all ten days are saved together.
 
 ## How much it can bear
 The server can bear 10,000 reports a month, month after month. That's if every note, name and reason is as long as it can be, and every report is both withdrawn and discarded. With notes of a few words, it's about 80,000.
