@@ -1,25 +1,31 @@
 # Notes
 
+## Open questions
+- Should correcting a discarded report make it count? The ticket for corrections says that a corrected report counts, but nothing that a skipper does may override an officer's discard. So the correction is saved, and stays discarded until an officer restores it.
+
 ## Rules that must always hold
 ### Who may see and do what
 - A visitor sees nothing of the river until they sign in.
 - An officer invites everyone. Nobody creates their own account, even with a code that was once mailed to them.
-- A skipper sees the spots, the levels, the forecasts, the profile and everyone's reports. They report depths, withdraw their own reports and plan trips.
+- A skipper sees the spots, the levels, the forecasts, the profile and everyone's reports. They report depths, correct and withdraw their own reports, and plan trips.
 - An officer can do all that a skipper can. Only an officer describes the river, changes the list of spots, enters a level, changes a forecast or manages accounts. There may be several officers, who all have the same powers.
 - Only an officer can discard another person's report, or undo a discard. Nothing that a skipper does makes a report count while an officer's discard of it stands.
 - Only its author can withdraw a report, or restore one that they withdrew. Nothing that an officer does undoes another person's withdrawal.
+- Only its author can correct a report, and an officer is no exception.
 - Nobody reports a depth under someone else's account.
 - Only its owner sees or changes a saved trip.
 - Only officers see other people's email addresses. One who's demoted stops getting them.
 
 ### The record
-- A report is never altered or erased. A withdrawn or discarded one stays on record, with who did that.
+- A report is never altered or erased. A withdrawn or discarded one stays on record, with who did that. A correction replaces a report, whose old figures stay on record and never count again.
+- One measurement never counts twice, however often it's corrected or a save is sent again.
+- A correction happens whole or not at all. Nobody sees a draft from halfway through one.
 - Nobody enters a level or a depth for a day that hasn't come yet. A forecast is only entered for tomorrow up to ten days ahead.
 - Every report belongs to a spot, and no two listed spots are at the same kilometer, so their order is never in doubt.
 
 ### The limit
 - A report's depth today is the depth that was measured, plus the gauge's rise or minus its fall since then.
-- The shallowest adjusted report from the last month governs each spot. A withdrawn or discarded report never does.
+- The shallowest adjusted report from the last month governs each spot. A withdrawn, discarded or replaced report never does.
 - The last month is 30 days. A report counts on the day that it was measured and on the 30 days after that.
 - A trip runs from one listed spot to another, in either direction, and includes both.
 - A trip's limit is the depth at its shallowest spot, less the skipper's margin. If the margin takes all the water, the trip is impassable, and the spot is named.
@@ -45,7 +51,12 @@
 - If spots tie as a trip's shallowest, all are named. If reports tie at a spot, the newest governs.
 - A depth today may be below zero, which means that the spot is dry.
 - A report that's already over 30 days old is refused, and so is one for a spot that's off the list.
-- A skipper can send 100 reports for any one day, counting those that were withdrawn or discarded. An officer has no limit.
+- A skipper can send 100 reports for any one day, counting those that were withdrawn, discarded or replaced. Each correction is one more, for the day measured that it gives. An officer has no limit.
+- In the log and on a spot's screen, a person can correct the spot, day, depth, level and note of their own reports from the last 30 days. The form starts with the report's own. An older report can't be corrected.
+- A correction is checked as a new report is, so one at a spot that's off the list has to move to a listed spot. A refusal says why, and keeps what was typed. Saving with nothing changed does nothing, and leaves a withdrawn report withdrawn.
+- A corrected report counts even if it had been withdrawn. If it was discarded it stays so, and the form says that. Among reports of the same day, it's as new as its correction.
+- The logs mark a report as corrected, with the day on which that was last done. Its old figures have their own row, at their own spot and day, which is marked as replaced and has no buttons.
+- If a report has been corrected since a screen showed it, that screen's correction, withdrawal, discard or restoring of it is refused. An open dialog for dredging lists the new figures unticked, as it does a new report.
 - A report is adjusted by the level that its skipper gave. If that's over 0.30 m from the officer's for the day, the form and the log point it out.
 - The warning of a falling river is beside the trip's answer, whatever that is, and can't be dismissed. It gives today's lowest such level and how far that's below the officer's, and says that every spot may have that much less water. An officer also gets a link to correct the level. It changes no depth or draft, and there's none while today's level is missing.
 - An officer can enter, correct or take back a past day's level. The page asks before saving one that's over 0.50 m from the last.
