@@ -49,8 +49,12 @@ pub fn Forecast.is_current(self, today: time.Date) -> Bool {
 
 pub data Discard { by_id: Text, day: time.Date, reason: Note }
 
+// Which report a correction took the place of, and on which day.
+pub data Correction { replaced_id: Text, day: time.Date }
+
 // `gauge` is the level that the skipper gave for the time of their measurement. The withdrawal is
 // its author's, and the discard is by an officer who isn't its author. It may have both.
+// Its figures never change. A correction is a new row, which the old one names in `replaced_by`.
 pub data Report {
   spot_id: Text,
   measured_on: time.Date,
@@ -60,6 +64,8 @@ pub data Report {
   author_id: Text,
   withdrawal: Discard? = none,
   discard: Discard? = none,
+  correction: Correction? = none,
+  replaced_by: Text? = none,
 }
 
 pub Report is store.Row {
@@ -93,7 +99,9 @@ data ReportV1 {
 
 pub ReportV1 is store.Row
 
-pub fn Report.stands(self) -> Bool { @withdrawal is none and @discard is none }
+pub fn Report.stands(self) -> Bool {
+  @withdrawal is none and @discard is none and @replaced_by is none
+}
 
 pub fn Report.depth_at(self, level: Level) -> Meters { measures.adjusted(@depth, @gauge, level) }
 
@@ -149,9 +157,16 @@ pub fn State.level_days_from(self, first: time.Date) -> List<time.Date> {
   @levels.all().keys().filter(day => day >= first)
 }
 
-// This counts those that have been discarded too.
+// This counts those that have been discarded or replaced too.
 pub fn State.reports_by(self, author_id: Str, measured_on: time.Date) -> Int {
   @reports.count_by(it => it.author_day, (author_id, measured_on))
+}
+
+// The discard that a changed report had in this State, from before the change. A new correction has
+// that of the report which it replaces.
+fn State.earlier_discard(self, old_report: Report?, report: Report) -> Discard? {
+  if old_report is some(was) { return was.discard }
+  @reports.get((try report.correction).replaced_id)?.discard
 }
 
 // The reports that were measured on that day or since, with their ids, newest first.
@@ -283,12 +298,47 @@ pub State is saved_state.Stored {
 
     reports_stay = reports.all_changes(before.reports, (_, old_report, new_report) => {
       was = old_report else return true
-      new_report is some(report)
-        and Report { ..report, withdrawal: was.withdrawal, discard: was.discard } == was
+      report = new_report else return false
+      was == Report {
+        ..report,
+        withdrawal: was.withdrawal,
+        discard: was.discard,
+        replaced_by: was.replaced_by,
+      }
     })
 
     kept_reports = tx.keeps_rule("a report is never altered or erased", reports_stay)
     proved require kept_reports
+
+    replaced_reports_stay = reports.all_old_rows(before.reports, was => was.replaced_by is none)
+    kept_replaced = tx.keeps_rule("a replaced report stays as it was", replaced_reports_stay)
+    proved require kept_replaced
+
+    corrections_are_own = reports.all_changes(before.reports, (_, _, new_report) => {
+      new_report?.replaced_by is none or new_report?.author_id == tx.user_id
+    })
+
+    kept_correctors = tx.keeps_rule("only its author can correct a report", corrections_are_own)
+    proved require kept_correctors
+
+    // Each half of a correction names the other, so no measurement is lost or counted twice.
+    replacements_are_added = reports.all_changes(before.reports, (id, _, new_report) => {
+      new_id = new_report?.replaced_by else return true
+      not before.reports.has(new_id) and reports.get(new_id)?.correction?.replaced_id == id
+    })
+
+    corrections_replace = reports.all_changes(before.reports, (id, old_report, new_report) => {
+      (none, some(correction)) = (old_report, new_report?.correction) else return true
+      before.reports.has(correction.replaced_id)
+        and reports.get(correction.replaced_id)?.replaced_by == id
+        and correction.day == today
+    })
+
+    kept_corrections = tx.keeps_rule(
+      "a correction is dated today, and takes the place of just one report",
+      replacements_are_added and corrections_replace,
+    )
+    proved require kept_corrections
 
     withdrawals_are_own = reports.all_changes(before.reports, (_, old_report, new_report) => {
       report = new_report else return true
@@ -307,7 +357,7 @@ pub State is saved_state.Stored {
     discards_are_allowed = reports.all_changes(before.reports, (_, old_report, new_report) => {
       report = new_report else return true
       is_own = report.author_id == tx.user_id
-      match (old_report?.discard, report.discard) {
+      match (before.earlier_discard(old_report, report), report.discard) {
         (none, some(discard)) => is_officer and not is_own and discard.by_id == tx.user_id
         (some(_), none) => is_officer
         (old_discard, new_discard) => old_discard == new_discard
@@ -323,7 +373,7 @@ pub State is saved_state.Stored {
     has_reasons = reports.all_changes(before.reports, (_, old_report, new_report) => {
       report = new_report else return true
       discard = report.discard else return true
-      old_report?.discard == discard or not discard.reason.is_blank()
+      before.earlier_discard(old_report, report) == discard or not discard.reason.is_blank()
     })
 
     kept_reasons = tx.keeps_rule("discarding another person's report takes a reason", has_reasons)

@@ -167,6 +167,66 @@ test "a report is never altered or erased, even by its author or an officer" {
   expect not is_allowed(user_id, role, current => current.reports.remove("1"))
 }
 
+// Ann's report with a new depth, as a correction of the one that has that id.
+fn correction_of(replaced_id: Str, report: Report = anns_report) -> Report {
+  Report { ..report, depth: 2.50, correction: Correction { replaced_id, day: today } }
+}
+
+fn mark_replaced(edit current: State, id: Str, new_id: Str) {
+  _ = current.reports.update(id, report => { report.replaced_by = Text(new_id) })
+}
+
+fn correct(edit current: State, id: Str, corrected: Report) {
+  mark_replaced(edit current, id, "new")
+  current.reports.put("new", corrected)
+}
+
+test "only its author corrects a report, and an officer is no exception" {
+  (user_id, role) = each(("ann", 0), ("bo", 0), ("olga", officer))
+  corrected = Report { ..correction_of("1"), author_id: user_id }
+  expect is_allowed(user_id, role, it => correct(edit it, "1", corrected)) == (user_id == "ann")
+}
+
+test "neither half of a correction is saved without the other" {
+  expect not is_allowed("ann", it => it.reports.put("new", correction_of(each("1", "nothing"))))
+  expect not is_allowed("ann", it => mark_replaced(edit it, "1", each("new", "withdrawn", "1")))
+  expect not is_allowed("ann", it => correct(edit it, "1", anns_report))
+}
+
+test "a correction takes the place of just one report, and is dated today" {
+  expect not is_allowed("ann", it => {
+    correct(edit it, "1", correction_of("1"))
+    it.reports.put("twin", correction_of("1"))
+  })
+
+  expect not is_allowed("ann", it => {
+    correct(edit it, "1", correction_of("1"))
+    mark_replaced(edit it, "withdrawn", "new")
+  })
+
+  misdated = Report { ..anns_report, correction: Correction { replaced_id: "1", day: tomorrow } }
+  expect not is_allowed("ann", it => correct(edit it, "1", misdated))
+}
+
+test "a replaced report is never brought back, withdrawn or corrected again" {
+  var before = State {}
+  before.spots.insert("ford", Spot { name: "Mill Ford", km: 20 })
+  replaced = Report { ..anns_report, replaced_by: "2" }
+  before.reports.insert("1", replaced)
+  before.reports.insert("2", correction_of("1"))
+  expect keeps_rules(before, "ann", 0, it => correct(edit it, "2", correction_of("2")))
+  expect not keeps_rules(before, "ann", 0, it => correct(edit it, "1", correction_of("1")))
+  changed = each(anns_report, withdrawn_by("ann", replaced))
+  expect not keeps_rules(before, "ann", 0, it => it.reports.put("1", changed))
+}
+
+test "a correction leaves a withdrawal behind, but can't shed or invent an officer's discard" {
+  (id, has_discard) = each(("1", false), ("withdrawn", false), ("discarded", true), ("both", true))
+  (plain, discarded) = (correction_of(id), correction_of(id, discarded_by("olga")))
+  expect is_allowed("ann", it => correct(edit it, id, plain)) != has_discard
+  expect is_allowed("ann", it => correct(edit it, id, discarded)) == has_discard
+}
+
 test "a spot is never deleted, even if it has no reports" {
   var before = State {}
   before.spots.insert("bar", Spot { name: "Heron Bar", km: 12 })

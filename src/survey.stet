@@ -132,6 +132,7 @@ fn spot_depth(db: State, today: time.Date, counting: [Row], id: Str, spot: Spot)
 pub spec fn counts(report: Report, today: time.Date) -> Bool {
   report.withdrawal is none
     and report.discard is none
+    and report.replaced_by is none
     and today.day_number() - report.measured_on.day_number() <= 30
 }
 
