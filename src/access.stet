@@ -31,13 +31,19 @@ pub fn may_add_report(db: State, caller: Caller, measured_on: time.Date) -> Bool
   caller.is_officer or db.reports_by(caller.id, measured_on) < most_daily_reports
 }
 
-pub type ReportAction = discard | restore
+pub type ReportAction = discard | restore | correct
 
 // Returns why the caller may not do this, or none if they may. The log asks too, so the page offers
 // only what the server would allow.
 pub fn report_refusal(caller: Caller, saved: Report, action: ReportAction) -> Str? {
   claim if action is :discard {
-    (result is none) == (caller.is_officer or caller.id == saved.author_id)
+    (result is none)
+      == (saved.replaced_by is none and (caller.is_officer or caller.id == saved.author_id))
+  }
+
+  // Only an old screen still offers this, and its reader hasn't seen the new figures.
+  if saved.replaced_by is not none {
+    return "That report has since been corrected on another screen, so nothing was saved."
   }
 
   is_only_withdrawn = saved.withdrawal is not none and saved.discard is none
@@ -54,6 +60,7 @@ table report_rules(
   :discard | _     | false | false => "Only an officer can discard someone else's report."
   :restore | true  | false | _     => "Its author withdrew that report, so only they can restore it."
   :restore | false | _     | false => "Only an officer can restore that report."
+  :correct | _     | false | _     => "Only its author can correct a report."
   _        | _     | _     | _     => none
 }
 

@@ -5,9 +5,10 @@ import server/two_worlds
 import ./account { UserName, joined, signed_in }
 import ./discards { discard_as, restore_as }
 import ./forecasts { send_empty_forms }
+import ./levels { days_ago }
 import ./main { play }
 import ./people { invited }
-import ./reports { add_report }
+import ./reports { NewReport, add_report }
 import ./spots { add_spot }
 import ./trips
 
@@ -28,6 +29,9 @@ test "each route keeps users apart" with scenarios {
     // A saved trip is private, but the spots at its ends are everyone's.
     :shared_input("POST /_calls/trips/save", "from"),
     :shared_input("POST /_calls/trips/save", "to"),
+
+    // Only its author corrects a report, but they may move it to any spot.
+    :shared_input("POST /_calls/reports/correct", "spot_id"),
   ])
 }
 
@@ -96,6 +100,9 @@ fn set_up_users(name: Str) -> Customer {
   discard_as(skipper, [withdrawn])
   restore_as(skipper, withdrawn)
   discard_as(skipper, [withdrawn])
+  slip = NewReport { spot_id, measured_on: days_ago(0), depth: 1.08, gauge: 1 }
+  slip_id = skipper.send(Server.reports.add(slip))
+  _ = skipper.send(Server.reports.correct(slip_id, NewReport { ..slip, depth: 1.80 }))
   skipper.send(Server.trips.save(trips.Route { from: spot_id, to: spot_id, margin: 0.30 }))
 
   Customer {

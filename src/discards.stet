@@ -11,11 +11,12 @@ import ./state { Discard, Note, Report, State }
 // keeps their name and reason.
 export mutation discard(_: User, edit db: State, edit tx: Tx, ids: List<Text>, reason: Note) {
   // A skipper can always withdraw their own, and an officer who gives a reason can discard
-  // anyone's.
+  // anyone's. Once one has been corrected, they have to name the correction.
   spec may_discard_any = roles.is_officer(old tx.role) and not reason.is_blank()
   claim succeeds
     == (not ids.is_empty() and every id in ids {
       (old db).reports.row(id) is some(report)
+        and report.replaced_by is none
         and (may_discard_any or report.author_id == old tx.user_id)
     })
 

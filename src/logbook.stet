@@ -11,7 +11,7 @@ import ./spots
 import ./state { Report, State }
 import ./survey { are_governing, counts, counts_at, governs }
 
-pub type Standing = governs | counts | too_old | withdrawn | discarded
+pub type Standing = governs | counts | too_old | withdrawn | discarded | replaced
 
 pub data Discard { by: Text, day: time.Date, reason: Text }
 
@@ -30,7 +30,9 @@ pub data Entry {
   standing: Standing,
   is_recent: Bool,  // young enough to count, whether or not it does
   discard: Discard?,
+  corrected_on: time.Date?,  // when it replaced another, or if it's been replaced, when that was
   is_own: Bool,
+  may_correct: Bool,
   may_discard: Bool,
   may_restore: Bool,
 }
@@ -138,6 +140,7 @@ fn Reading.entry(self, db: State, id: Str, report: Report) -> Entry {
   level = if standing is :governs | :counts { db.level_on(@today) } else { none }
   is_out = standing is :withdrawn | :discarded
   is_own = report.author_id == @caller.id
+  is_recent = month.is_recent(report.measured_on, @today)
   can_discard = not is_out or (standing is :withdrawn and not is_own)
   Entry {
     id,
@@ -152,19 +155,27 @@ fn Reading.entry(self, db: State, id: Str, report: Report) -> Entry {
     author_id: if access.may_identify_authors(@caller) { report.author_id } else { none },
     note: report.note,
     standing,
-    is_recent: month.is_recent(report.measured_on, @today),
+    is_recent,
     discard: discard_of(db, report),
+    corrected_on: corrected_on(db, report),
     is_own,
+    may_correct: is_recent and access.report_refusal(@caller, report, :correct) is none,
     may_discard: can_discard and access.report_refusal(@caller, report, :discard) is none,
     may_restore: is_out and access.report_refusal(@caller, report, :restore) is none,
   }
 }
 
 fn Reading.standing(self, id: Str, report: Report) -> Standing {
+  if report.replaced_by is not none { return :replaced }
   if report.discard is not none { return :discarded }
   if report.withdrawal is not none { return :withdrawn }
   if not month.is_recent(report.measured_on, @today) { return :too_old }
   if @governing_ids.has(id) { :governs } else { :counts }
+}
+
+fn corrected_on(db: State, report: Report) -> time.Date? {
+  new_id = report.replaced_by else return report.correction?.day
+  db.reports.get(new_id)?.correction?.day
 }
 
 // An officer's discard is shown in place of any withdrawal.
@@ -181,12 +192,14 @@ pub spec fn is_logged(db: State, entry: Entry, today: time.Date) -> Bool {
   report = db.reports.row(entry.id) else return false
   (entry.spot_id, entry.measured_on) == (report.spot_id, report.measured_on)
     and (entry.depth, entry.gauge) == (report.depth, report.gauge)
+    and (entry.standing is :replaced) == (report.replaced_by is not none)
     and match entry.standing {
       :governs => governs(db, report, today)
       :counts => counts(report, today)
       :too_old => report.withdrawal is none and report.discard is none and not counts(report, today)
       :withdrawn => report.withdrawal is not none and report.discard is none
       :discarded => report.discard is not none
+      :replaced => not counts(report, today)
     }
     and match db.levels.row(today) {
       some(daily) if counts(report, today) =>

@@ -1,4 +1,4 @@
-// Making a report of a depth.
+// Making a report of a depth, and correcting it.
 import calls
 import time
 import server/backend { Tx, User }
@@ -6,7 +6,7 @@ import ../share/measures { Depth, Level }
 import ../share/month { month_days }
 import ./access
 import ./roles
-import ./state { Note, Report, State, most_daily_reports }
+import ./state { Correction, Note, Report, State, most_daily_reports }
 
 pub data NewReport {
   spot_id: Text,
@@ -31,8 +31,50 @@ export mutation add(_: User, edit db: State, edit tx: Tx, report: NewReport) -> 
       and (saved.depth, saved.gauge, saved.note) == (report.depth, report.gauge, report.note)
       and saved.withdrawal is none
       and saved.discard is none
+      and saved.replaced_by is none
   }
 
+  accepted = checked(db, tx, report)
+  id = tx.new_id()
+  db.reports.insert(id, accepted)
+  id
+}
+
+// `id` is the report's from now on.
+pub data Corrected { id: Text, is_discarded: Bool }
+
+// Replaces the report with one that has these figures. Returns none if they're the ones it has.
+export mutation correct(
+  _: User,
+  edit db: State,
+  edit tx: Tx,
+  id: Text,
+  report: NewReport,
+) -> Corrected? {
+  was = access.report(db, access.writer(tx), id, :correct)
+  if report == figures_of(was) { return none }
+
+  today = db.river.day_at(tx.now)
+  if not month.is_recent(was.measured_on, today) {
+    fail calls.invalid("A report that's over {month_days} days old can't be corrected.")
+  }
+
+  // Its author's withdrawal is left behind, but only an officer can undo a discard.
+  correction = Correction { replaced_id: id, day: today }
+  accepted = Report { ..checked(db, tx, report), correction, discard: was.discard }
+  new_id = tx.new_id()
+  db.reports.insert(new_id, accepted)
+  db.reports.put(id, Report { ..was, replaced_by: new_id })
+  Corrected { id: new_id, is_discarded: was.discard is not none }
+}
+
+fn figures_of(saved: Report) -> NewReport {
+  Report { spot_id, measured_on, depth, gauge, note, .. } = saved
+  NewReport { spot_id, measured_on, depth, gauge, note }
+}
+
+// Refuses what the caller may not report, and otherwise returns the row to save.
+fn checked(db: State, tx: Tx, report: NewReport) -> Report {
   NewReport { spot_id, measured_on, depth, gauge, note } = report
   spot = access.spot(db, spot_id)
   if not spot.is_listed {
@@ -46,9 +88,7 @@ export mutation add(_: User, edit db: State, edit tx: Tx, report: NewReport) -> 
     )
   }
 
-  id = tx.new_id()
-  db.reports.insert(id, Report { spot_id, measured_on, depth, gauge, note, author_id: tx.user_id })
-  id
+  Report { spot_id, measured_on, depth, gauge, note, author_id: tx.user_id }
 }
 
 fn check_day(measured_on: time.Date, today: time.Date) {

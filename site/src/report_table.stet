@@ -89,6 +89,7 @@ table standing_label(standing: Standing) -> Str {
   :too_old   => "Too old"
   :withdrawn => "Withdrawn"
   :discarded => "Discarded"
+  :replaced  => "Replaced"
 }
 
 fn standing_options() -> List<data_table.FilterOption> {
