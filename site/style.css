@@ -48,6 +48,15 @@ td > button + button { margin-inline-start: .375rem }
 
 .address { display: block; min-width: 10rem; overflow-wrap: anywhere }
 
+/* A report's buttons stack in the table's narrow column, and share a line on a phone's card. */
+.report-buttons {
+  display: flex;
+  flex-wrap: wrap;
+  justify-content: end;
+  gap: .375rem;
+  padding-block: .25rem;
+}
+
 /* Forecasts */
 .forecast-form { gap: .5rem }
 .forecast-form > h2 { margin-block: 0 }
@@ -179,7 +188,7 @@ td > button + button { margin-inline-start: .375rem }
 .report > form { flex: 3 1 22rem; max-width: 36rem }
 .report > aside > p { margin: 0 }
 .report > aside { flex: 2 1 16rem; max-width: 24rem }
-.report .hint { justify-self: start; align-self: start; margin-top: -.5rem }
+.report .hint, .correction .hint { justify-self: start; align-self: start; margin-top: -.5rem }
 
 /* A sum, set out as on paper. */
 .working { display: grid; gap: .5rem; margin: 0 }

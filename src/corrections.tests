@@ -1,18 +1,19 @@
 // Correcting a slip in a report.
 import calls { Seen }
 import tasks
+import test_tabs { BrowserTab, becomes_true, css, wait }
 import server/scenarios { TestClient, anonymous, kill, move_clock, power_loss, start }
 import ../share/measures { Depth }
 import ./account { joined, signed_in }
 import ./discards { discard_as, restore_as }
-import ./forecasts { march }
+import ./forecasts { forecast, march }
 import ./levels { days_ago, enter_level }
 import ./logbook { Entry }
 import ./main { play }
 import ./reports { NewReport, add_report }
 import ./river { describe_river }
 import ./spots { add_spot, spot_named }
-import ./today
+import ./today { verdict }
 
 // `id` and `slip` are Ann's report.
 data Slipped {
@@ -229,5 +230,256 @@ test "a discard that races a correction either stands or is refused" with scenar
     )
 
     expect river.depths() == if is_refused { as_meant } else { without_anns }
+  })
+}
+
+// ## Through the page
+
+const level_field = "Level at Reference gauge at the time (m)"
+const correct_slip = "Correct 1.08 m on Mar 1, by ann"
+
+// Ann's log, with the form open on her report.
+fn Slipped.open_form(self) -> BrowserTab {
+  tab = @ann.open_tab("/reports")
+  tab.click(correct_slip)
+  tab
+}
+
+fn typed(tab: BrowserTab, level_label: Str = level_field) -> List<Text> {
+  fields = ["Day measured", "Depth (m)", level_label, "Note"].map(label => tab.value(label))
+  tab.texts(css("dialog option:checked")) + fields
+}
+
+const filled_in: List<Text> = ["Alder Bar, km 10.0", "2027-03-01", "1.08", "1.20", "Left bank"]
+
+fn save(tab: BrowserTab, field: Str, text: Str) {
+  tab.type(field, text)
+  tab.click("Save correction")
+}
+
+fn expect_draft(tab: BrowserTab, draft: Str) {
+  expect becomes_true(5s, () => verdict(tab)[0] == draft)
+}
+
+// What each row's status cell says.
+fn statuses(tab: BrowserTab) -> List<Text> { tab.texts(css("tbody .badge, tbody .badge ~ .aside")) }
+
+test "Ann corrects her depth twice, and Bo's open screen follows" with scenarios, test_tabs {
+  set_time_limit(2m)
+  address = each("/reports", "/spots/BAR")
+  play(() => {
+    river = slipped()
+    (anns, bos) = (river.ann.open_tab(address.replace("BAR", river.bar)), river.bo.open_tab("/"))
+    anns.click(correct_slip)
+    expect typed(anns) == filled_in and verdict(bos)[0] == "0.78 m"
+    save(anns, "Depth (m)", "1.80")
+    expect anns.is_visible("Your report has been corrected, and counts.")
+    expect becomes_true(5s, () => verdict(bos)[0] != "0.78 m")
+    expect verdict(bos)[0] == "1.50 m" and river.depths() == as_meant
+    expect anns.texts(css("tr:has(.badge.primary) .aside")) == ["Left bank", "Corrected on Mar 1"]
+    expect statuses(anns)[..4]
+      == ["Governs", "Corrected on Mar 1", "Replaced", "By a correction on Mar 1"]
+    expect anns.texts(css("tbody button")) == ["Correct", "Withdraw"]
+
+    anns.click("Correct 1.80 m on Mar 1, by ann")
+    save(anns, "Depth (m)", "1.90")
+    expect_draft(bos, "1.60 m")
+    expect river.depths() == ["1.90 from 2", "2.10 from 1"]
+  })
+}
+
+test "a correction moves a report to another spot" with scenarios, test_tabs {
+  play(() => {
+    river = slipped()
+    tab = river.open_form()
+    tab.type("Spot", "Birch Ford, km 70.0")
+    save(tab, "Depth (m)", "1.80")
+    expect river.depths() == ["2.40 from 1", "1.80 from 2"]
+    expect verdict(river.bo.open_tab("/"))[..2] == ["1.50 m", "Set by Birch Ford (km 70.0)"]
+  })
+}
+
+test "the warning of a fall follows a corrected level and day" with scenarios, test_tabs {
+  set_time_limit(2m)
+  play(() => {
+    river = slipped()
+    (anns, bos) = (river.open_form(), river.bo.open_tab("/"))
+    anns.type("Depth (m)", "1.80")
+    save(anns, level_field, "1.05")
+    expect_draft(bos, "1.65 m")
+    expect bos.has_text(css(".fall"), "a level of 1.05 m, which is 0.15 m below the officer's")
+
+    anns.click("Correct 1.80 m on Mar 1, by ann")
+    save(anns, "Day measured", "2027-02-27")
+    expect becomes_true(5s, () => bos.count(css(".fall")) == 0)
+    expect verdict(bos)[0] == "1.65 m"
+  })
+}
+
+test "a refusal says why and keeps the typing, and an unchanged save does nothing"
+    with scenarios, test_tabs {
+  set_time_limit(2m)
+  (field, text, reason) = each(
+    ("Depth (m)", "31", "Enter the depth in meters, from 0 to 30."),
+    ("Day measured", "2027-03-02", "That day hasn't come yet."),
+    ("Day measured", "2027-01-29", "A depth that's over 30 days old no longer counts."),
+  )
+  play(() => {
+    river = slipped()
+    tab = river.open_form()
+    save(tab, field, text)
+    expect tab.is_visible(reason) and tab.value(field) == text
+
+    if each(true, false) { tab.click("Cancel") } else { tab.press("escape") }
+    tab.click(correct_slip)
+    expect typed(tab) == filled_in
+    tab.click("Save correction")
+    expect tab.count(css("dialog")) == 0 and not tab.screen().lower_ascii().contains("corrected")
+    expect river.record() == ["1.08 governs"] and verdict(river.bo.open_tab("/"))[0] == "0.78 m"
+  })
+}
+
+test "each person has a Correct button on just their own reports" with scenarios, test_tabs {
+  play(() => {
+    river = slipped()
+    for address in ["/reports", "/spots/{river.bar}"] {
+      (bos, office) = (river.bo.open_tab(address), river.officer.open_tab(address))
+      expect bos.is_visible("Correct 2.40 m on Mar 1, by bo") and not bos.is_visible(correct_slip)
+      expect office.texts(css("tbody button")).all(label => label == "Discard")
+    }
+  })
+}
+
+test "the second of two open forms is refused, whether or not its screen has followed"
+    with scenarios, test_tabs {
+  set_time_limit(2m)
+  has_signal = each(true, false)
+  play(() => {
+    river = slipped()
+    (first, second) = (river.open_form(), river.open_form())
+    if not has_signal { second.set_network(:offline) }
+    save(first, "Depth (m)", "1.80")
+    wait(3s)
+    second.set_network(:ok)
+    save(second, "Depth (m)", "1.70")
+    expect becomes_true(5s, () => second.is_visible(corrected_elsewhere))
+    expect second.value("Depth (m)") == "1.70" and river.depths() == as_meant
+    expect verdict(river.bo.open_tab("/"))[0] == "1.50 m"
+  })
+}
+
+test "a withdrawn report counts again once it's corrected" with scenarios, test_tabs {
+  play(() => {
+    river = slipped()
+    discard_as(river.ann, [river.id], "A slip")
+    (anns, bos) = (river.open_form(), river.bo.open_tab("/"))
+    expect verdict(bos)[..2] == ["1.80 m", "Set by Birch Ford (km 70.0)"]
+    expect anns.has_text(css("dialog"), "Once it's corrected, it counts again.")
+    save(anns, "Depth (m)", "1.80")
+    expect_draft(bos, "1.50 m")
+    expect verdict(bos)[1] == "Set by Alder Bar (km 10.0)"
+    expect statuses(anns)[2..5]
+      == ["Replaced", "By a correction on Mar 1", "Taken out by ann, Mar 1: A slip"]
+    expect anns.texts(css("tbody button")) == ["Correct", "Withdraw"]
+  })
+}
+
+test "Ann is told that a discarded report won't count, even if that's since she opened the form"
+    with scenarios, test_tabs {
+  play(() => {
+    river = slipped()
+    tab = river.open_form()
+    discard_as(river.officer, [river.id], "False")
+    save(tab, "Depth (m)", "1.80")
+    expect tab.is_visible("Your report has been corrected, but is still discarded.")
+    expect statuses(tab)[..3]
+      == ["Discarded", "Navigation officer, Mar 1: False", "Corrected on Mar 1"]
+    tab.click("Correct 1.80 m on Mar 1, by ann")
+    expect tab.has_text(css("dialog"), "it won't count unless an officer restores it")
+    expect river.depths() == without_anns
+  })
+}
+
+test "two days on, the form has the report's own day and level, and a voyage follows"
+    with scenarios, test_tabs {
+  play(() => {
+    river = slipped()
+    move_clock(48h)
+    enter_level(river.officer, march(3), 1.00)
+    forecast(river.officer, [(4, 0.90)])
+    (anns, trip) = (river.open_form(), river.bo.open_tab("/"))
+    voyage = river.bo.open_tab("/?from={river.ford}&to={river.bar}&pace=60&spare=0")
+    expect typed(anns) == filled_in and verdict(voyage)[0] == "0.48 m"
+    save(anns, "Depth (m)", "1.80")
+    expect_draft(trip, "1.30 m")
+    expect_draft(voyage, "1.20 m")
+    expect anns.is_visible("Corrected on Mar 3") and river.entries()[0].measured_on == march(1)
+  })
+}
+
+test "the form points out a level far from the officer's, and keeps a spot that's off the list"
+    with scenarios, test_tabs {
+  play(() => {
+    river = slipped()
+    seen = Seen.of(spot_named(river.officer, "Alder Bar"))
+    river.officer.send(Server.spots.set_listed(seen, false))
+    tab = river.open_form()
+    save(tab, level_field, "0.12")
+    expect tab.is_visible("Check the level. It's 1.08 m from the officer's for Mar 1.")
+    expect tab.is_visible("An officer has taken Alder Bar off the list.")
+    expect typed(tab) == ["Alder Bar", "2027-03-01", "1.08", "0.12", "Left bank"]
+  })
+}
+
+test "a correction whose reply is lost on the river is saved once" with scenarios, test_tabs {
+  play(() => {
+    river = slipped()
+    tab = river.open_form()
+    tab.set_network(:lost_reply(1), only: "/_calls/reports/correct")
+    save(tab, "Depth (m)", "1.80")
+    expect becomes_true(30s, () => tab.is_visible("Your report has been corrected, and counts."))
+    expect river.record() == ["1.80 governs", "1.08 replaced"]
+  })
+}
+
+test "a form that's open at midnight with no signal keeps its day and its typing"
+    with scenarios, test_tabs {
+  set_time_limit(2m)
+  address = each("/reports", "/spots/BAR")
+  play(() => {
+    river = slipped()
+    describe_river(river.officer, "Pacific/Kiritimati")
+    move_clock(58m)  // It's now 23:58 there.
+    tab = river.ann.open_tab(address.replace("BAR", river.bar))
+    tab.set_network(:offline)
+    tab.click(correct_slip)
+    tab.type("Depth (m)", "1.80")
+    wait(130s)
+    tab.set_network(:ok)
+    wait(20s)
+    expect typed(tab, "Level at Stonebridge at the time (m)")
+      == ["Alder Bar, km 10.0", "2027-03-01", "1.80", "1.20", "Left bank"]
+    tab.click("Save correction")
+    expect tab.is_visible("Corrected on Mar 2")
+  })
+}
+
+test "on a phone the buttons and the form fit the screen" with scenarios, test_tabs {
+  set_time_limit(2m)
+  play(() => {
+    river = slipped()
+    tab = river.ann.open_tab("/")
+    tab.resize(360, 740)
+    for address in ["/reports", "/spots/{river.bar}"] {
+      tab.visit(address)
+      for label in [correct_slip, "Withdraw 1.08 m on Mar 1, by ann"] {
+        button = tab.bounding_box(label)
+        expect 0.0 <= button.x and button.x + button.width <= 360.0
+      }
+
+      tab.click(correct_slip)
+      expect typed(tab) == filled_in and not tab.overflows_horizontally(css("dialog"))
+      tab.click("Cancel")
+    }
   })
 }

@@ -169,7 +169,8 @@ test "a skipper withdraws their own report and restores it, and is offered nobod
   play(() => {
     river = alder()
     tab = river.bo.open_tab("/spots/{river.bar}")
-    expect tab.texts(css("tbody button")) == ["Withdraw"] and not tab.is_visible("After dredging")
+    expect tab.texts(css("tbody button")) == ["Correct", "Withdraw"]
+      and not tab.is_visible("After dredging")
     tab.click("Withdraw 2.60 m on Feb 20, by bo")
     expect tab.is_visible("The depth here today would be 2.10 m.")
     tab.click("Withdraw report")
@@ -225,7 +226,7 @@ test "an officer discards a withdrawn report from the log, and undoing that leav
     office.click("Discard report")
     expect office.texts(css("tbody .badge")) == ["Discarded"]
     expect becomes_true(5s, () => cabin.is_visible("Navigation officer, Mar 1: False"))
-    expect cabin.count(css("tbody button")) == 0 and verdict(cabin)[0] == "Not known"
+    expect cabin.texts(css("tbody button")) == ["Correct"] and verdict(cabin)[0] == "Not known"
 
     wait(1s)
     office.click(restore)

@@ -2,7 +2,8 @@
 import icons { Icon }
 import ../../share/month { month_days }
 import ../../src/account
-import ../../src/logbook
+import ../../src/logbook { Entry }
+import ./correction_dialog { CorrectionDialog }
 import ./layout { Shell }
 import ./report_table { ReportTable }
 import ./until_midnight { UntilMidnight }
@@ -10,6 +11,7 @@ import ./until_midnight { UntilMidnight }
 view LogbookScreen() at "/reports" in Shell {
   live log = await Server.logbook.last_month()
   live addresses = await Server.account.addresses()
+  var correcting: Entry? = none
 
   <title>"Reports"</title>
   <header>
@@ -20,6 +22,14 @@ view LogbookScreen() at "/reports" in Shell {
     <a class="button primary" href="/report"><Icon name={icons.plus}/>"Report a depth"</a>
   </header>
   <UntilMidnight ends_at={@log.ends_at}>
-    <ReportTable entries={@log.entries} addresses={@addresses} is_one_spot={false}/>
+    <ReportTable
+      entries={@log.entries}
+      addresses={@addresses}
+      is_one_spot={false}
+      on.correct={@correcting = value}
+    />
   </UntilMidnight>
+  if @correcting is some(entry) {
+    <CorrectionDialog entry={entry} key={entry.id} on.close={@correcting = none}/>
+  }
 }

@@ -112,7 +112,7 @@ view ReportForm(listed: List<Spot>, gauge: Gauge, first_spot: Text?) {
 }
 
 // The officer's level is offered and not filled in, since the skipper's own reading is the better.
-view GaugeHint(official: GaugeDay, edit typed: Draft<Level>) {
+pub view GaugeHint(official: GaugeDay, edit typed: Draft<Level>) {
   level = official.level else return
   date = locale.date(official.day, :month_and_day)
 

@@ -14,7 +14,12 @@ data Row { entry: Entry, email: Text }
 Row is fields.Fields
 
 // `addresses` has people's email addresses by their ids, and is empty for a skipper.
-pub view ReportTable(entries: List<Entry>, addresses: Map<Text, Text>, is_one_spot: Bool) {
+pub view ReportTable(
+  entries: List<Entry>,
+  addresses: Map<Text, Text>,
+  is_one_spot: Bool,
+  on.correct: Entry,
+) {
   live columns = [
     column("entry.spot", "Spot", filter: true),
     column("entry.measured_on", "Day"),
@@ -41,7 +46,14 @@ pub view ReportTable(entries: List<Entry>, addresses: Map<Text, Text>, is_one_sp
     view cell(row, field) {
       entry = row.entry
       match field {
-        "actions" => <Buttons entry={entry} key={entry.id} on.discard={@discarding = entry.id}/>
+        "actions" => <div class="report-buttons">
+          <Buttons
+            entry={entry}
+            key={entry.id}
+            on.correct={on.correct(entry)}
+            on.discard={@discarding = entry.id}
+          />
+        </div>
         "email" => <span class="address">{row.email}</span>
         else => <ReportCell entry={entry} field={field}/>
       }
@@ -56,9 +68,14 @@ fn address_of(entry: Entry, addresses: Map<Text, Text>) -> Text? {
   addresses.get(try entry.author_id)
 }
 
-view Buttons(entry: Entry, on.discard) {
+view Buttons(entry: Entry, on.correct, on.discard) {
   live decision = calls.deciding_on(entry.discard)
 
+  if entry.may_correct {
+    <button class="small" aria-label="Correct {summary(entry)}" on.click={on.correct()}>
+      "Correct"
+    </button>
+  }
   if entry.may_discard and entry.standing is not :too_old {
     verb = if entry.is_own { "Withdraw" } else { "Discard" }
     <button class="small" aria-label="{verb} {summary(entry)}" on.click={on.discard()}>
@@ -117,17 +134,27 @@ view ReportCell(entry: Entry, field: Str) {
 }
 
 view Status(entry: Entry) {
+  is_replaced = entry.standing is :replaced
+  corrected_on = entry.corrected_on.map(day => locale.date(day, :month_and_day))
+
   <span
     class="badge"
     class.primary={entry.standing is :governs}
-    class.warning={entry.discard is not none}
+    class.warning={entry.standing is :withdrawn | :discarded}
   >
     {standing_label(entry.standing)}
   </span>
+  if is_replaced and corrected_on is some(day) {
+    <small class="aside">"By a correction on {day}"</small>
+  }
   if entry.discard is some(discard) {
     <small class="aside">
+      if is_replaced { "Taken out by " }
       "{discard.by}, {locale.date(discard.day, :month_and_day)}"
       if not discard.reason.is_blank() { ": {discard.reason}" }
     </small>
+  }
+  if not is_replaced and corrected_on is some(day) {
+    <small class="aside">"Corrected on {day}"</small>
   }
 }

@@ -4,7 +4,8 @@ import locale
 import ../../share/measures { meters }
 import ../../share/month { month_days }
 import ../../src/account
-import ../../src/logbook { SpotLog }
+import ../../src/logbook { Entry, SpotLog }
+import ./correction_dialog { CorrectionDialog }
 import ./discard_dialogs { DredgingDialog, dredgeable }
 import ./layout { Shell }
 import ./report_table { ReportTable }
@@ -16,6 +17,7 @@ view SpotScreen(id: Text) at "/spots/{id}" in Shell {
   live is_officer = await Server.account.is_officer()
   live addresses = await Server.account.addresses()
   live spot = @log.spot.details
+  var correcting: Entry? = none
 
   <title>{@spot.name}</title>
   <header>
@@ -39,11 +41,19 @@ view SpotScreen(id: Text) at "/spots/{id}" in Shell {
   }
   <UntilMidnight ends_at={@log.ends_at}>
     <DepthToday log={@log}/>
-    <SpotReports log={@log} addresses={@addresses} is_officer={@is_officer}/>
+    <SpotReports
+      log={@log}
+      addresses={@addresses}
+      is_officer={@is_officer}
+      on.correct={@correcting = value}
+    />
   </UntilMidnight>
+  if @correcting is some(entry) {
+    <CorrectionDialog entry={entry} key={entry.id} on.close={@correcting = none}/>
+  }
 }
 
-view SpotReports(log: SpotLog, addresses: Map<Text, Text>, is_officer: Bool) {
+view SpotReports(log: SpotLog, addresses: Map<Text, Text>, is_officer: Bool, on.correct: Entry) {
   var is_dredging = false
 
   <section>
@@ -53,7 +63,12 @@ view SpotReports(log: SpotLog, addresses: Map<Text, Text>, is_officer: Bool) {
         <button on.click={@is_dredging = true}><Icon name={icons.shovel}/>"After dredging"</button>
       }
     </header>
-    <ReportTable entries={log.entries} addresses={addresses} is_one_spot={true}/>
+    <ReportTable
+      entries={log.entries}
+      addresses={addresses}
+      is_one_spot={true}
+      on.correct={on.correct(value)}
+    />
   </section>
   if @is_dredging {
     <DredgingDialog
