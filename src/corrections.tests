@@ -400,6 +400,24 @@ test "Ann is told that a discarded report won't count, even if that's since she 
   })
 }
 
+test "dredging spares a report that's corrected while the dialog is open"
+    with scenarios, test_tabs {
+  is_moved = each(false, true)
+  play(() => {
+    river = slipped()
+    tab = river.officer.open_tab("/spots/{river.bar}")
+    tab.click("After dredging")
+    spot_id = if is_moved { river.ford } else { river.bar }
+    _ = correct_as(river.ann, river.id, NewReport { ..river.with_depth(1.80), spot_id })
+    expect becomes_true(5s, () => tab.is_visible("Discard 1 report"))
+    if not is_moved { expect not tab.is_checked("1.80 m on Mar 1, by ann") }
+    wait(1s)
+    tab.click("Discard 1 report")
+    expect tab.is_visible("Those reports no longer count.")
+    expect river.record() == ["1.80 governs", "1.08 replaced"]
+  })
+}
+
 test "two days on, the form has the report's own day and level, and a voyage follows"
     with scenarios, test_tabs {
   play(() => {

@@ -41,9 +41,12 @@ pub view DiscardDialog(entry: Entry, entries: List<Entry>, on.close) {
 }
 
 // For an officer to discard one spot's reports together. A report that comes in while this is open
-// isn't ticked, since it may be from after the dredging.
+// isn't ticked, since it may be from after the dredging. Nor is one that's corrected meanwhile.
 pub view DredgingDialog(spot: Str, entries: List<Entry>, on.close) {
   var ticked = dredgeable(entries).map(entry => entry.id)
+  live replaced =
+    Set.of(entries.filter(entry => entry.standing is :replaced).map(entry => entry.id))
+  live chosen = @ticked.filter(id => not @replaced.has(id))
 
   fn tick(id: Str, is_ticked: Bool) {
     @ticked.retain(other => other != id)
@@ -53,7 +56,7 @@ pub view DredgingDialog(spot: Str, entries: List<Entry>, on.close) {
   <dialog.Dialog aria-label="After dredging" on.close={on.close()}>
     <form
       on.submit={
-        await Server.discards.discard(@ticked, form)
+        await Server.discards.discard(@chosen, form)
         toasts.show("Those reports no longer count.", kind: :success)
         on.close()
       }
@@ -77,7 +80,7 @@ pub view DredgingDialog(spot: Str, entries: List<Entry>, on.close) {
       <Field label="Reason" name="reason" value="Dredged" required autocomplete="off"/>
       <footer>
         <button type="button" on.click={on.close()}>"Cancel"</button>
-        <button class="danger">"Discard {@ticked.size.with_noun("report", "reports")}"</button>
+        <button class="danger">"Discard {@chosen.size.with_noun("report", "reports")}"</button>
       </footer>
     </form>
   </dialog.Dialog>
