@@ -13,7 +13,7 @@ import ./forecasts { forecast }
 import ./levels { days_ago }
 import ./logbook { Entry }
 import ./main { play }
-import ./reports { add_report }
+import ./reports { NewReport, add_report }
 import ./spots { add_spot, spot_named }
 import ./today
 
@@ -48,6 +48,7 @@ type Ahead = Int where 1 <= it <= 4
 
 type Step =
   | report(Person, Place, Sounding, Reading, Span)
+  | correct(Person, Size, Place, Sounding, Reading, Span)
   | discard(Person, Size)
   | restore(Person, Size)
   | level(Reading?)
@@ -67,9 +68,10 @@ data Sounded {
   gauge: Int,
   is_withdrawn: Bool = false,
   is_discarded: Bool = false,
+  is_replaced: Bool = false,
 }
 
-fn Sounded.is_out(self) -> Bool { @is_withdrawn or @is_discarded }
+fn Sounded.is_out(self) -> Bool { @is_withdrawn or @is_discarded or @is_replaced }
 
 data Expected { level: Int, entered_on: Int }
 
@@ -92,6 +94,7 @@ fn Model.depth_by(self, report: Sounded) -> Int? { report.depth + (try @level) -
 fn Model.depth(self, place: Place) -> Int? { @depth_by(try @counting(place).first()) }
 
 fn Model.standing(self, report: Sounded) -> logbook.Standing {
+  if report.is_replaced { return :replaced }
   if report.is_discarded { return :discarded }
   if report.is_withdrawn { return :withdrawn }
   if @today - report.day > 30 { return :too_old }
@@ -169,12 +172,23 @@ fn take_step(scene: Scene, edit model: Model, step: Step) {
       id = sent else return
       model.reports.push(Sounded { id, author, place, day, depth: sounding.cm, gauge: reading.cm })
     }
+    :correct(person, number, place, sounding, reading, age) => if not model.reports.is_empty() {
+      at = number % model.reports.size
+      (day, depth, gauge) = (model.today - age.days, sounding.cm, reading.cm)
+      correct(scene, edit model, person, at, Sounded {
+        ..model.reports[at],
+        place,
+        day,
+        depth,
+        gauge,
+      })
+    }
     :discard(person, number) => if not model.reports.is_empty() {
       at = number % model.reports.size
       edit report = model.reports[at]
-      may = person is :officer or person == report.author
+      may = (person is :officer or person == report.author) and not report.is_replaced
       expect (discard_as(scene.people[Int(person)], [report.id]) fails _) != may
-      if person == report.author { report.is_withdrawn = true }
+      if person == report.author and may { report.is_withdrawn = true }
       if person != report.author and may { report.is_discarded = true }
     }
     :restore(person, number) => {
@@ -184,7 +198,8 @@ fn take_step(scene: Scene, edit model: Model, step: Step) {
       log = officer.send(Server.logbook.at_spot(scene.spot_ids[Int(report.place)]))
       seen = Seen.of(log.entries.first_where(it => it.id == report.id)?.discard)
 
-      may = if report.is_discarded { person is :officer } else { person == report.author }
+      may = not report.is_replaced
+        and if report.is_discarded { person is :officer } else { person == report.author }
       expect (scene.people[Int(person)].send(Server.discards.restore(report.id, seen)) fails _)
         != may
       for edit other in model.reports {
@@ -220,6 +235,30 @@ fn take_step(scene: Scene, edit model: Model, step: Step) {
       start([])
     }
   }
+}
+
+// `meant` is the report at that position, with the figures that the person types.
+fn correct(scene: Scene, edit model: Model, person: Person, at: Int, meant: Sounded) {
+  was = model.reports[at]
+  typed = NewReport {
+    spot_id: scene.spot_ids[Int(meant.place)],
+    measured_on: days_ago(-meant.day),
+    depth: Depth.of(Meters.units(meant.depth)) else panic("that's a depth"),
+    gauge: level_of(meant.gauge),
+  }
+
+  may = person == was.author and not was.is_replaced
+  is_valid = model.listed.has(meant.place) and model.today - min(was.day, meant.day) <= 30
+  reply = scene.people[Int(person)].send(Server.reports.correct(was.id, typed)) catch _ {
+    expect not may or (meant != was and not is_valid)
+    return
+  }
+
+  expect may and (reply is none) == (meant == was)
+  corrected = reply else return
+  expect is_valid and corrected.is_discarded == was.is_discarded
+  model.reports[at].is_replaced = true
+  model.reports.push(Sounded { ..meant, id: corrected.id, is_withdrawn: false })
 }
 
 fn summary(entries: [Entry]) -> List<(Text, logbook.Standing, Int?)> {
@@ -339,6 +378,29 @@ test "it agrees on every order in which an author and an officer take a report o
     :discard(:ann, 0), :discard(:officer, 0), :restore(:ann, 0), :restore(:officer, 0),
   ]
   play_out([each(moves[..2]), each(moves), each(moves), :restore(:officer, 0)])
+}
+
+// The second correction's report is the first's, if that was saved.
+test "it agrees on corrections before and after a report is taken out" with scenarios {
+  set_time_limit(3m)
+  taken_out: List<Step> = each(
+    [],
+    [:discard(:ann, 0)],
+    [:discard(:officer, 0)],
+    [:discard(:ann, 0), :discard(:officer, 0)],
+  )
+  play_out(
+    taken_out + [
+      :correct(:ann, 0, :ford, :deep, :usual, :day),
+      :correct(each(:ann, :officer), 0, :bar, :shoal, :low, :nil),
+      :discard(each(:ann, :officer), each(0, 2)),
+      :correct(:ann, 2, :ford, :fair, :high, :month),
+      :crash,
+      :restore(:officer, 2),
+      :pass(:day),
+      :correct(:bo, 1, :bar, :fair, :usual, :nil),
+    ]
+  )
 }
 
 test "it agrees on a fall as reports, spots, levels and days come and go" with scenarios {
