@@ -7,6 +7,7 @@ import ../share/month { month_days }
 import ./access
 import ./roles
 import ./state { Correction, Note, Report, State, most_daily_reports }
+import ./survey { counts }
 
 pub data NewReport {
   spot_id: Text,
@@ -20,15 +21,10 @@ pub data NewReport {
 export mutation add(_: User, edit db: State, edit tx: Tx, report: NewReport) -> Text {
   // A report is taken just if its spot is listed, it would count and its sender has room for it.
   // It's saved as it was typed.
-  spec age = (old db).river.day_at(old tx.now).day_number() - report.measured_on.day_number()
-  spec has_room =
-    roles.is_officer(old tx.role) or (old db).reports_by(old tx.user_id, report.measured_on) < 100
-  claim succeeds
-    == ((old db).spots.row(report.spot_id)?.is_listed == true and 0 <= age <= 30 and has_room)
+  claim succeeds == is_acceptable(old db, old tx, report)
   claim if succeeds {
     db.reports.row(result) is some(saved)
-      and (saved.spot_id, saved.measured_on) == (report.spot_id, report.measured_on)
-      and (saved.depth, saved.gauge, saved.note) == (report.depth, report.gauge, report.note)
+      and has_figures(saved, report)
       and saved.withdrawal is none
       and saved.discard is none
       and saved.replaced_by is none
@@ -51,6 +47,42 @@ export mutation correct(
   id: Text,
   report: NewReport,
 ) -> Corrected? {
+  // Its author can correct a report from the last month, once, to anything that they could report.
+  spec day = (old db).river.day_at(old tx.now)
+  claim succeeds
+    == ((old db).reports.row(id) is some(slip)
+      and slip.author_id == old tx.user_id
+      and slip.replaced_by is none
+      and (has_figures(slip, report)
+        or (day.day_number() - slip.measured_on.day_number() <= 30
+          and is_acceptable(old db, old tx, report))))
+
+  // It's saved as it was typed, and counts unless an officer had discarded it.
+  claim if succeeds {
+    (old db).reports.row(id) is some(slip) and match result {
+      none => has_figures(slip, report) and identical(db, old db)
+      some(corrected) => not has_figures(slip, report)
+        and db.reports.row(id) == Report { ..slip, replaced_by: corrected.id }
+        and db.reports.row(corrected.id) is some(saved)
+        and has_figures(saved, report)
+        and saved.correction?.day == day
+        and saved.discard == slip.discard
+        and corrected.is_discarded == (slip.discard is not none)
+        and counts(saved, day) == (slip.discard is none)
+    }
+  }
+
+  // The old figures never count beside the new, and no other report is added, changed or lost.
+  claim if succeeds and result is not none {
+    db.reports.row(id) is some(slip) and every later: time.Date { not counts(slip, later) }
+  }
+
+  claim if succeeds and result is some(corrected) {
+    (old db).reports.row(corrected.id) is none and every other: Text {
+      other == id or other == corrected.id or db.reports.row(other) == (old db).reports.row(other)
+    }
+  }
+
   was = access.report(db, access.writer(tx), id, :correct)
   if report == figures_of(was) { return none }
 
@@ -100,4 +132,17 @@ fn check_day(measured_on: time.Date, today: time.Date) {
     message = "A depth that's over {month_days} days old no longer counts."
     fail calls.invalid(message, field: "measured_on")
   }
+}
+
+// ## For the claims
+
+spec fn is_acceptable(db: State, tx: Tx, report: NewReport) -> Bool {
+  age = db.river.day_at(tx.now).day_number() - report.measured_on.day_number()
+  has_room = roles.is_officer(tx.role) or db.reports_by(tx.user_id, report.measured_on) < 100
+  db.spots.row(report.spot_id)?.is_listed == true and 0 <= age <= 30 and has_room
+}
+
+spec fn has_figures(saved: Report, report: NewReport) -> Bool {
+  (saved.spot_id, saved.measured_on) == (report.spot_id, report.measured_on)
+    and (saved.depth, saved.gauge, saved.note) == (report.depth, report.gauge, report.note)
 }

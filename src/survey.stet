@@ -112,6 +112,10 @@ fn spot_depth(db: State, today: time.Date, counting: [Row], id: Str, spot: Spot)
 
   here = reports_at(counting, id)
   governing = shallowest(here)?.1
+  prove if shallowest(here) is some((report_id, report)) {
+    db.reports.row(report_id) == report and report.spot_id == id and governs(db, report, today)
+  }
+
   SpotDepth {
     id,
     name: spot.name,
