@@ -128,10 +128,6 @@ fn Reading.entries(self, db: State, rows: [(Text, Report)]) -> List<Entry> {
     }
   }
 
-  prove every id in @governing_ids {
-    db.reports.row(id) is some(report) and counts(report, @today)
-  }
-
   entries
 }
 

@@ -47,7 +47,8 @@ export mutation correct(
   id: Text,
   report: NewReport,
 ) -> Corrected? {
-  // Its author can correct a report from the last month, once, to anything that they could report.
+  // Its author can correct a report from the last month to anything that they could report. An id
+  // that's been replaced is refused, so neither an old form nor a repeated save gets through.
   spec day = (old db).river.day_at(old tx.now)
   claim succeeds
     == ((old db).reports.row(id) is some(slip)
