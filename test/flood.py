@@ -63,13 +63,15 @@ def flood():
 
     assert counted() == len(skipper.call("logbook/last_month")["entries"]) == 3100
     entries = officer.call("logbook/at_spot", spot_id=spot_id)["entries"]
+    skipper.call("reports/correct", expected=400, id=entries[0]["id"], report=report)
     officer.call("discards/discard", ids=[entry["id"] for entry in entries], reason="A flood")
     assert counted() == 0
     return officer, spot_id, today
 
 
 # A spot's screen reads three months, so this is 10,000 reports for each. They're as large as they
-# can be: every text is at its longest, and each is both withdrawn and discarded.
+# can be: every text is at its longest, and each is both withdrawn and discarded. A thousand
+# are corrections, which keep their discards.
 def fill(officer, spot_id, today):
     longest, author = "🌊" * 300, Person()
     officer.call("account/rename", change={"was": "Navigation officer", "now": "🚢" * 100})
@@ -77,7 +79,12 @@ def fill(officer, spot_id, today):
     author.accept_invitation("bo@example.com")
     report = dict(spot_id=spot_id, measured_on=str(today), depth="2.00", gauge="1.00", note=longest)
     officer.call("levels/enter", day=str(today), change={"was": None, "now": "1.20"})
-    ids = [author.call("reports/add", report=report) for _ in range(30_000 - 3100)]
+    ids = [author.call("reports/add", report=report) for _ in range(30_000 - 3100 - 1000)]
+    for person in author, officer:
+        person.call("discards/discard", ids=ids[:1000], reason=longest)
+    for i in range(1000):
+        ids[i] = author.call("reports/correct", id=ids[i], report={**report, "depth": "2.10"})["id"]
+    assert officer.call("today/estimate")["profile"]["spots"][0]["report_count"] == len(ids) - 1000
     assert officer.call("today/estimate")["fall"] == {"level": 1.00, "difference": 0.20}
 
     days = [str(today + datetime.timedelta(ahead)) for ahead in range(1, 11)]
