@@ -1,6 +1,6 @@
 # Shallowest Point Today
 
-How deep could a barge sit on this river today? Skippers report the depths that they measure at its shallow spots, and the app moves each one by the river's rise or fall since. It draws today's profile, and for a trip and a safety margin gives the deepest draft and the spot that sets it. With a pace, the trip becomes a voyage of several days, and each spot goes by the forecast for the days on which the barge may pass it. A navigation officer lists the spots, enters the daily level and the forecasts, and discards reports after dredging. NOTES.md has the rules.
+How deep could a barge sit on this river today? Skippers report the depths that they measure at its shallow spots, and the app moves each one by the river's rise or fall since. It draws today's profile, and for a trip and a safety margin gives the deepest draft and the spot that sets it. With a pace, the trip becomes a voyage of several days, and each spot goes by the forecast for the days on which the barge may pass it. A skipper can correct a slip in their own report, and its old figures stay in the logs, marked as replaced. A navigation officer lists the spots, enters the daily level and the forecasts, and discards reports after dredging. NOTES.md has the rules.
 
 The answer is an estimate. It takes the whole river to rise and fall with one gauge, and knows nothing of the bed between the spots. Today's depths always go by the officer's level, and a voyage's are only as good as the forecast. If a report from today gives a level that's 0.10 m or more below that, the Today screen warns that every spot may have that much less water. The app doesn't know which of two readings on one day came later, so it also warns when the river has risen since the report.
 
@@ -20,7 +20,7 @@ Nobody can create their own account. To invite a skipper, open People, enter the
 
 ## What's proved
 About the figures that the server sends, for any saved data and any day:
-- The estimate has that day's level and just the listed spots, in order. A spot's depth is the least of its reports, each moved by the gauge's rise or fall, leaving out those that are withdrawn, discarded or over 30 days old. It has no depth exactly when there's no such report, or no level for that day (src/today.stet, src/survey.stet).
+- The estimate has that day's level and just the listed spots, in order. A spot's depth is the least of its reports, each moved by the gauge's rise or fall, leaving out those that are withdrawn, discarded, replaced by a correction or over 30 days old. It has no depth exactly when there's no such report, or no level for that day (src/today.stet, src/survey.stet).
 - A spot's day is that of its shallowest report, or of the newest if several tie. Its count is of the reports that count there. That the store's index lists none of them twice is only tested.
 - A trip's draft is its least depth less the margin, and is above zero. The spots that are picked out are just those with that depth. A trip that passes any spot gets no draft only if a depth is missing, or the margin takes all the water (share/limits.stet).
 - So a barge that's loaded to that draft keeps its whole margin over every report that counts, at every listed spot on its trip. If the draft isn't known, each reason that's given is true, and none is left out (src/safety.stet).
@@ -35,14 +35,16 @@ About every change to the data, whichever call makes it (`State.rules` and `Stat
 - Only an officer changes the river's details, the spots or a level. A level is saved under its officer's account, and a spot is never deleted.
 - Only an officer discards another person's report, which takes a reason, or undoes a discard. Only its author withdraws a report, or undoes that. Neither record is ever replaced by another.
 - A report is saved under its sender's account, belongs to a spot, and is never altered or erased. No report or level is entered for a day after today. The name that's shown for an account is whatever its owner chooses.
+- Only its author corrects a report. One change both adds the correction, with today's date, and marks just one earlier report as replaced by it. A replaced report never changes again, so it can't be brought back or corrected a second time. A skipper's correction has the same discard as the report that it replaces, or none if that had none.
 - Only an officer changes a forecast. One is entered only for tomorrow up to ten days ahead, under its officer's account and with today's date.
 - A change of time zone leaves no forecast, and no level for the new zone's today or a later day.
-- A skipper can't add a report for a day for which they already have 100.
+- A skipper can't add a report or a correction for a day for which they already have 100 of those.
 - Only its owner changes a saved trip.
 
 About the calls that exist today, so not about one that's added later:
 - A signed-in person's report is accepted just if its spot is listed, it was measured today or in the 30 days before, and they're an officer or have fewer than 100 for that day. It's saved as it was sent.
-- A skipper can always withdraw their own reports, and an officer who gives a reason can discard anyone else's. Each is then on record as withdrawn or discarded, even if it was already the other, and no other report is touched.
+- A correction is accepted just if it's from the report's author, the report hasn't been replaced, and either nothing is changed, or the report is at most 30 days old and the new figures would be accepted as a new report. If nothing is changed, no data is. Otherwise it's saved as it was sent, and counts unless the report was discarded. The old figures then count on no day, and no other report is touched.
+- A skipper can always withdraw their own reports, and an officer who gives a reason can discard anyone else's, apart from those that a correction has replaced. Each is then on record as withdrawn or discarded, even if it was already the other, and no other report is touched.
 - Restoring a discarded report undoes the discard, and leaves any withdrawal.
 - A call to join is always refused, before it can mail a code or accept one.
 - The query that gives the logs their email addresses gives a skipper none.
@@ -65,16 +67,17 @@ The server refuses any change that would break one of these:
 - That the form for a report never fills in a day other than the one on which its depth was typed.
 - That the page gives the proved functions the trip, margin, pace and days that were chosen, and shows the replies as they came. That includes the depth that a dialog says a discard would leave. Page tests compare the figures, tables and drawings with answers that were worked out by hand.
 - What a voyage's answer says: which spots and days it lists as limiting, and whether it uses the forecast or relies on a rise. That an invalid voyage gets no draft, and that the address and a saved trip keep a voyage.
-- Which reports the logs and the dialog for dredging offer to discard or restore.
+- Which reports the logs and the dialog for dredging offer to correct, discard or restore.
+- That the form for a correction starts with the report's figures, sends what was typed, and keeps that after a refusal or at midnight. The day on which the logs say that a report was corrected.
 - That a report which an earlier release saved keeps its withdrawal or its discard.
 - The logs' order, their names, addresses and notes, how far back they list reports that no longer count, and which of two that tie on the same day governs. The Gauge screen's figures, and which forecasts it shows as lapsed.
 - That an officer's valid spot, level or forecast is accepted, that those who may restore a report can, and that trips are saved and listed, up to 12.
 - That a visitor is refused by every route but those for signing in and out and choosing a password. Invitations, accounts and roles, and that no other reply gives a skipper or a demoted officer someone else's email address.
 - That no other reply gives away someone's saved trips, or that they have any. That includes the replies to writes, and another person's own list.
-- That the count behind the limit of 100 is of one skipper's reports for one day. test/flood.py, which needs Python 3, has one skipper send the built server all that it will take, and checks that the estimate and the logs still come. It checks that again at 30,000 of the largest reports.
+- That the count behind the limit of 100 is of one skipper's reports and corrections for one day. test/flood.py, which needs Python 3, has one skipper send the built server all that it will take, and checks that the estimate and the logs still come. It checks that again at 30,000 of the largest reports.
 - People acting at once, old screens, lost replies and restarts.
 
-src/model.tests also plays generated runs of reports, discards, levels, forecasts, passing days and crashes on the real server, and compares the estimate, the fall, the limit, voyages and the logs with a plain model.
+src/model.tests also plays generated runs of reports, corrections, discards, levels, forecasts, passing days and crashes on the real server, and compares the estimate, the fall, the limit, voyages and the logs with a plain model.
 
 ## Finding your way
 - src/ is the server. state.stet has the data and its rules, and access.stet says who may do what.
@@ -84,9 +87,9 @@ src/model.tests also plays generated runs of reports, discards, levels, forecast
 The page uses Stet's look, data tables, dialogs, toasts, tooltips and combobox. Stet has no chart, so the two here are drawn by hand. We left extra/sortable, since spots take their order from their kilometers, and a slip of a finger shouldn't change which ones a trip passes. We left extra/zoomable, since the profile scrolls, and on a phone turns to run down the screen, which keeps its labels readable. The forecasts are entered in a plain form, and not in the data table's grid, so that all ten days are saved together.
 
 ## How much it can bear
-The server can bear 10,000 reports a month, month after month. That's if every note, name and reason is as long as it can be, and every report is both withdrawn and discarded. With notes of a few words, it's about 80,000.
+The server can bear 10,000 reports a month, month after month, counting each correction as one more. That's if every note, name and reason is as long as it can be, and every report is both withdrawn and discarded. With notes of a few words, it's about 80,000.
 
-The limit is one request's memory, and a spot's screen, which reads 90 days, reaches it first. It fails at a little over three times those numbers in that time. The log fails with that many in one month, and the estimate with as many or more. Discarding reports makes no room, so they stay down until the reports are old enough. A skipper can send 3,100 a month, and nothing limits the total.
+The limit is one request's memory, and a spot's screen, which reads 90 days, reaches it first. It fails at a little over three times those numbers in that time. The log fails with that many in one month, and the estimate with as many or more. Discarding or correcting reports makes no room, so they stay down until the reports are old enough. A skipper can send 3,100 a month, and nothing limits the total.
 
 ## Putting it online
 Stet's pages are experimental.
