@@ -19,41 +19,49 @@ Nobody can create their own account. To invite a skipper, open People, enter the
     stet release    # writes the server, with the page in it, to out/
 
 ## What's proved
-About the figures that the server sends, for any saved data and any day:
-- The estimate has that day's level and just the listed spots, in order. A spot's depth is the least of its reports, each moved by the gauge's rise or fall, leaving out those that are withdrawn, discarded, replaced by a correction or over 30 days old. It has no depth exactly when there's no such report, or no level for that day (src/today.stet, src/survey.stet).
-- A spot's day is that of its shallowest report, or of the newest if several tie. Its count is of the reports that count there. That the store's index lists none of them twice is only tested.
-- A trip's draft is its least depth less the margin, and is above zero. The spots that are picked out are just those with that depth. A trip that passes any spot gets no draft only if a depth is missing, or the margin takes all the water (share/limits.stet).
-- So a barge that's loaded to that draft keeps its whole margin over every report that counts, at every listed spot on its trip. If the draft isn't known, each reason that's given is true, and none is left out (src/safety.stet).
-- The estimate tells of a fall just if the day has a level, and a report that counts at a listed spot was measured that day at 0.10 m or more below it. It gives the lowest such level and the difference (src/survey.stet). So a depth is never 0.10 m or more above one that counts and was measured there that day, unless the estimate tells of a fall that's at least as large (src/safety.stet).
-- The estimate has a forecast for each of the next ten days just if one was entered today or in the two days before (src/forecasts.stet).
-- A voyage's plan has just the spots on its trip, nearest first. Each has the day that it's due, the lowest level of the days on which it may be passed, the earliest day with that level, and its depth then. The draft and the limiting spots are those of a trip over these depths. The days that are named as having no forecast are just the later ones on which a spot may be passed that have none (share/voyages.stet).
-- So a barge that's loaded to a voyage's draft keeps its whole margin over every report that counts today, at every listed spot on every day that it may pass there, by the officer's level for today and the current forecast for a later day. There's no draft if any of those is missing. A missing level and spots with no report are named truly and in full, and a voyage that passes any spot is "Not known" only for one of those reasons or a missing forecast (src/voyage_safety.stet).
-- The log, and a spot's own, have every report that counts. Each entry has its true status and depth today, and just one report governs each spot at which any counts (src/logbook.stet).
-- For the same data at the same moment, the entry that governs has the depth and the day that the estimate gives its spot, and no entry there shows less water (src/safety.stet).
+Here a report *counts* unless it's withdrawn, discarded, replaced by a correction or over 30 days old. The *estimate* is what the server sends to the Today screen.
+
+About depths and drafts, for any saved data and any day:
+- The estimate has today's level and just the listed spots, in order. A spot's depth is the least of the reports that count there, each moved by the gauge's rise or fall. It has no depth just if none counts, or today's level is missing (src/today.stet, src/survey.stet).
+- A spot's "Measured" day is that of its shallowest report, or of the newest if several tie. Its number of reports is of those that count. That none is counted twice in that number is only tested.
+- A trip's draft is its least depth less the margin, and is above zero. The limiting spots are just those with that depth. A trip gets no draft only if a depth is missing, or the margin takes all the water (share/limits.stet).
+- So a barge that's loaded to that draft keeps its whole margin at every listed spot on its trip, by every report that counts, if the river is at the officer's level. If the draft isn't known, each reason that's given is true, and none is left out (src/safety.stet).
+- The estimate tells of a fall just if a report that counts, at a listed spot, was measured today at a level 0.10 m or more below the officer's. It gives the lowest such level and the difference (src/survey.stet). So if a spot shows 0.10 m or more above what a report that counts measured there today, the estimate tells of a fall at least that large (src/safety.stet).
+- The estimate has a forecast for one of the next ten days just if that was entered or confirmed today or in the two days before (src/forecasts.stet).
+- A voyage has just the spots on its trip, nearest first. Each has the right day that it's due, and its depth at the lowest level of the days on which it may be passed, with the earliest such day. The draft and the limiting spots follow from those depths, as for a trip (share/voyages.stet).
+- So a barge that's loaded to a voyage's draft keeps its whole margin at every listed spot, on every day that it may pass there, by every report that counts today, if the river is as entered and forecast (src/voyage_safety.stet).
+- A voyage is "Not known" just if it lacks today's level, a report at one of its spots, or a current forecast for a later day on which it may pass one. All that it lacks is named, and nothing else.
+- The log and a spot's screen get every report that counts. Each entry has its true status and depth today, and just one governs each spot at which any counts (src/logbook.stet).
+- At any one moment, the entry that governs has the depth and the day that the estimate gives its spot, and no entry there shows less water (src/safety.stet).
 
 About every change to the data, whichever call makes it (`State.rules` and `State.invariants` in src/state.stet):
 - Only an officer changes the river's details, the spots or a level. A level is saved under its officer's account, and a spot is never deleted.
-- Only an officer discards another person's report, which takes a reason, or undoes a discard. Only its author withdraws a report, or undoes that. Neither record is ever replaced by another.
+- Only an officer discards another person's report, which takes a reason, or undoes a discard. Only its author withdraws a report, or undoes that. A second discard or withdrawal never overwrites the first.
 - A report is saved under its sender's account, belongs to a spot, and is never altered or erased. No report or level is entered for a day after today. The name that's shown for an account is whatever its owner chooses.
-- Only its author corrects a report. One change both adds the correction, with today's date, and marks just one earlier report as replaced by it. A replaced report never changes again, so it can't be brought back or corrected a second time. A skipper's correction has the same discard as the report that it replaces, or none if that had none.
-- Only an officer changes a forecast. One is entered only for tomorrow up to ten days ahead, under its officer's account and with today's date.
+- Only its author corrects a report. The new figures are saved and the old ones marked as replaced in one step, with the day on which that was done. The old ones can't be brought back or corrected a second time. A skipper can't get rid of an officer's discard by correcting the report.
+- Only an officer changes a forecast. One is entered only for tomorrow up to ten days ahead, with who entered it and on which day.
 - A change of time zone leaves no forecast, and no level for the new zone's today or a later day.
-- A skipper can't add a report or a correction for a day for which they already have 100 of those.
+- A skipper can't go over 100 reports and corrections for one day measured. Counting them is only tested.
 - Only its owner changes a saved trip.
 
 About the calls that exist today, so not about one that's added later:
 - A signed-in person's report is accepted just if its spot is listed, it was measured today or in the 30 days before, and they're an officer or have fewer than 100 for that day. It's saved as it was sent.
-- A correction is accepted just if it's from the report's author, the report hasn't been replaced, and either nothing is changed, or the report is at most 30 days old and the new figures would be accepted as a new report. If nothing is changed, no data is. Otherwise it's saved as it was sent, and counts unless the report was discarded. The old figures then count on no day, and no other report is touched.
-- A skipper can always withdraw their own reports, and an officer who gives a reason can discard anyone else's, apart from those that a correction has replaced. Each is then on record as withdrawn or discarded, even if it was already the other, and no other report is touched.
+- An author's correction is accepted just if the report hasn't been replaced, is at most 30 days old, and the new figures would be accepted as a new report. Saving it with nothing changed does nothing, at any age.
+- A correction is saved as it was sent, and counts unless the report was discarded. The old figures never count again, and no other report is touched.
+- A skipper can withdraw any of their own reports, and an officer who gives a reason can discard anyone else's, unless a correction has replaced it. It's then on record as withdrawn or discarded, even if it was already the other, and no other report is touched.
 - Restoring a discarded report undoes the discard, and leaves any withdrawal.
-- A call to join is always refused, before it can mail a code or accept one.
+- A call to create one's own account is always refused, before it can mail a code or accept one.
 - The query that gives the logs their email addresses gives a skipper none.
 - Saving a spot or a level saves what was sent, and changes no other. Editing a spot leaves it on the list or off it, and none is listed at another's kilometer.
 - A form of forecasts that's accepted is saved as it was sent, and touches no other day's. It renews just those that were changed or confirmed.
-- Describing the river takes back no level or forecast but those that a new time zone has to.
+- Changing the river's details takes back no level or forecast but those that a new time zone has to.
 - A person's list of saved trips has only their own, and the one function that can look inside a trip shows it only to its owner. Which trips are saved makes no difference to any reply or refusal about the estimate, the levels and forecasts, the logs, the listed spots or the river's details (src/privacy.stet).
 
-The proofs stop at the server's replies and at the functions that the page calls for a trip's limit and a voyage's plan. They take Stet's store at its word, and say nothing of timing, or of a call that panics or runs out of memory. Their "today" is whatever `River.day_at` gives.
+What all of those leave out:
+- **Which trip the draft is for.** It's proved for the trip that the page asks about, and choosing that is only tested. There's a known bug: if From and To are left as they're first offered, they move when the river's first or last spot changes, and the draft can become too deep (REVIEWS.md).
+- **The same measurement, entered again.** That's a new report. It counts beside the first, or even if the first was discarded, and has to be corrected or withdrawn by itself.
+- **What the screens show, and which day is today.** Both are only tested, as below.
+- **Failures.** The proofs trust Stet's store, and say nothing of timing, or of a call that panics or runs out of memory.
 
 ## What's checked at run time
 The server refuses any change that would break one of these:
@@ -66,7 +74,7 @@ The server refuses any change that would break one of these:
 - That the Today screen shows the warning whenever the estimate tells of a fall.
 - That the form for a report never fills in a day other than the one on which its depth was typed.
 - That the page gives the proved functions the trip, margin, pace and days that were chosen, and shows the replies as they came. That includes the depth that a dialog says a discard would leave. Page tests compare the figures, tables and drawings with answers that were worked out by hand.
-- What a voyage's answer says: which spots and days it lists as limiting, and whether it uses the forecast or relies on a rise. That an invalid voyage gets no draft, and that the address and a saved trip keep a voyage.
+- What a voyage's answer says: which spots and days it lists as limiting, and whether it uses the forecast or relies on a rise. That an invalid voyage gets no draft, and that the address and a saved trip keep a voyage, apart from the known bug above.
 - Which reports the logs and the dialog for dredging offer to correct, discard or restore.
 - That the form for a correction starts with the report's figures, sends what was typed, and keeps that after a refusal or at midnight. The day on which the logs say that a report was corrected.
 - That a report which an earlier release saved keeps its withdrawal or its discard.
