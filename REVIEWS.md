@@ -40,3 +40,49 @@ Each of these was seen, and follows the rules as they're written.
 ### Cosmetic
 - One note with a 280-letter word pushes the log's Status column and buttons out of view on a desk, for everyone. The table can be scrolled to them.
 - At 800 pixels, an officer's header is wider than the window, and Sign out is out of view.
+
+## 2027-01-09, of 2a5709e
+This is a second review of the same code, and looks where the first didn't. The bug above is still open. I found three more, each of which takes an uncommon situation, and is less serious than that one.
+
+What I tried in scenes and as built, in Chromium, and found sound:
+- **The Today screen:** about 300 random choices of ends, margin, pace, days and saved trips. After every third came a reload, Back or the kept address, which always gave the same answer. Also addresses with absurd values.
+- **A real midnight,** on screens that had a signal, had none, or were frozen through it. A device whose clock is 26 hours fast shows no depths, and says to check the clock.
+- **The officer's forms:** another officer's change, a new time zone or midnight while a level or a forecast is being entered, and a spot that's added while another is being edited. Kilometers typed in five languages.
+- **Upgrades:** data from three earlier releases kept its depths, withdrawals, discards, trips, sessions and invitations, and its reports could be corrected.
+- **The saved data:** killing the server among six writers lost none of 1,706 reports that it had accepted. It refuses a journal that's cut short, and a second server on the same folder.
+- **Invitations:** repeated, expired, deleted and disabled ones, and a mail relay that's down over a restart, hangs or refuses one address. ADMIN_EMAIL doesn't promote an existing account.
+- **Many screens:** with 10,000 reports and 50 people's logs open, a new report reached a Today screen in under half a second.
+- **The log's** sorting and search, and markup in a note.
+
+I didn't try a backup, the Dockerfile, or any browser but Chromium.
+
+### Bug: a screen that loses its signal as it loads keeps yesterday's draft as today's
+1. The level is 1.20 m, and the river's shallowest spot has 1.50 m.
+2. Ann opens Today in a browser that hasn't got the page's scripts yet, as on a first visit. The page itself arrives, and her signal goes before the scripts do. I blocked them in Chromium, and then took it offline.
+3. The river's midnight passes, and her device's clock is right.
+
+The right answer is no depths, since NOTES.md says that after midnight a screen with no signal shows no depth as today's. A screen that had loaded fully dropped them. Hers still says "Deepest draft today **1.20 m**", and has the profile. The only signs are yesterday's date under the river's name, the dimmed controls, and "This page did not load fully" at the foot, which was there before midnight too.
+
+That screen also lets her type a margin, and ignores it. With 0.80 in the field the draft stays at 1.20 m, "less your margin of 0.30 m", where it should be 0.70 m. It's put right once the signal is back. This needs the server to have drawn the screen, which it did for American English and German, and not for British English.
+
+### Bug: after 30 days with no level, a slip in the next one isn't questioned
+1. The level on March 1 is 1.20 m, and none is entered for the rest of March, as when a river is closed.
+2. Alder Bar is reported at 2.00 m, measured on March 31 at a level of 1.20 m.
+3. On April 1 the officer types 2.10 for 1.20, and presses Save level.
+
+The page should ask first, since NOTES.md says that it does for a level that's over 0.50 m from the last. On March 31 it does ask. On April 1 it saves at once, and a trip at Alder Bar with a margin of 0.30 m gets **2.60 m** in place of 1.70 m, with no warning. A level of 12.0 is saved in the same way.
+
+### Bug: after "Keep mine" at midnight, the forecasts can't be saved
+1. At 23:58 on March 1, an officer opens the form for forecasts, and types 0.70 for March 2 and 0.50 for March 3. Ticking Confirm for March 2 has the same effect as typing there.
+2. After midnight she presses Save forecasts. The form says that "0.70" was removed while she was editing, and offers Keep mine and Use theirs.
+3. She presses Keep mine.
+
+March 2 can no longer have a forecast, but she should still be able to save March 3, as she can after Use theirs. Instead every save is refused with "Forecasts are for the ten days from tomorrow", even once she has cleared March 2, and Use theirs isn't offered again. The only way out is to close the form, which loses all that she typed. Until she has typed it again, voyages go by the old forecasts.
+
+### For the owner to decide
+Each of these was seen, and follows the rules as they're written.
+- **Should a large jump in a forecast be questioned, as a level's is?** With 1.10 m for March 2 and 0.80 m for March 4, an officer types 9.0 in place of 0.90 for March 3, and it's saved at once. A voyage goes from 1.60 m to 1.70 m. That's no deeper than today's draft, so it isn't said to rely on a rise.
+- **Should a screen with no signal trust a clock that's slow?** On a device that's 12 hours behind, "Deepest draft today" still had yesterday's 1.20 m after the river's midnight. It only said that the page couldn't be brought up to date.
+- **Should moving to another gauge stop the old reports from counting?** An officer renames the gauge and enters the new one's level, which reads 0.40 m higher for the same water. A trip goes from 1.70 m to 2.10 m, and skippers get no warning. The River screen does tell the officer to discard those reports, but that's done a spot at a time.
+- **Should disabling an officer end the invitations that they sent?** One that was sent just before still works, and makes its holder an officer. It's on the People screen, which doesn't say who sent it.
+- **Should skippers be able to tell an officer's report?** Ann renames herself "Navigation officer", and other skippers see her reports under that name, with nothing to tell them from the real officer's.
