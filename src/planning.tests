@@ -1,4 +1,5 @@
 // Planning a voyage on the Today screen. share/voyages.tests has the sums by themselves.
+import calls { Seen }
 import test_tabs { BrowserTab, becomes_true, css, wait }
 import server/scenarios { TestClient, move_clock }
 import ./account { joined, signed_in }
@@ -8,7 +9,7 @@ import ./levels { enter_level }
 import ./main { play }
 import ./reports { add_report }
 import ./river { describe_river }
-import ./spots { add_spot }
+import ./spots { add_spot, spot_named }
 import ./today { verdict }
 
 pub data Forecasted { officer: TestClient, ann: TestClient, bar: Text, reach: Text }
@@ -44,6 +45,7 @@ fn answer(tab: BrowserTab) -> List<Text> { tab.texts(css(".verdict .figure, .ver
 
 const choose_a_day = "Choose a day of leaving, from today to ten days ahead."
 const bad_pace = "Enter a pace in whole kilometers a day, from 1 to 500."
+const unlisted_end = "One end of this trip isn't on the list of spots. Choose another."
 
 test "a pace makes a trip a voyage, whose draft goes by the forecast" with scenarios, test_tabs {
   play(() => {
@@ -309,5 +311,65 @@ test "with no signal, voyages can be planned until the river's midnight" with sc
     enter_level(river.officer, march(2), 0.60)
     tab.set_network(:ok)
     expect becomes_true(1m, () => verdict(tab).first() == "1.10 m")
+  })
+}
+
+// ## A voyage's ends
+
+fn ends(tab: BrowserTab) -> List<Text> { tab.texts(css(".trip-form > label option:checked")) }
+
+fn set_listed(officer: TestClient, name: Str, is_listed: Bool) {
+  officer.send(Server.spots.set_listed(Seen.of(spot_named(officer, name)), is_listed))
+}
+
+test "a voyage keeps the ends that were offered when spots are listed beyond them"
+    with scenarios, test_tabs {
+  set_time_limit(2m)
+  play(() => {
+    (officer, ann) = (signed_in("officer"), joined("ann"))
+    enter_level(officer, march(1), 1.20)
+    _ = add_report(ann, add_spot(officer, "Alder Bar", 70), 2.00, gauge: 1.20)
+    _ = add_report(ann, add_spot(officer, "Birch Ford", 130), 2.10, gauge: 1.20)
+    forecast(officer, [(2, 0.80), (3, 1.20), (4, 1.20)])
+    (anns, bos) = (ann.open_tab("/"), joined("bo").open_tab("/"))
+    anns.type(pace_field, "60")
+    anns.type(spare_field, "0")
+    anns.type(leaving_field, "Mar 2")
+    planned: List<Text> = ["1.30 m", "Set by Alder Bar (km 70.0) on Mar 2, at a forecast 0.80 m"]
+    expect answer(anns) == planned
+    kept = anns.address()
+
+    _ = (add_spot(officer, "Ash Sill", 10), add_spot(officer, "Willow Cut", 190))
+    expect becomes_true(
+      5s,
+      () => anns.screen().contains("Willow Cut") and answer(bos)[0] == "Not known",
+    )
+    expect ends(bos) == ["Ash Sill, km 10.0", "Willow Cut, km 190.0"] and bos.address() == "/"
+    offered: List<Text> = ["Alder Bar, km 70.0", "Birch Ford, km 130.0"]
+    expect ends(anns) == offered and answer(anns) == planned
+    anns.reload()
+    expect ends(anns) == offered and answer(anns) == planned
+    later = ann.open_tab(kept)
+    expect ends(later) == offered and answer(later) == planned
+  })
+}
+
+test "an address with a pace and no ends keeps the river's, even while one is off the list"
+    with scenarios, test_tabs {
+  set_time_limit(2m)
+  play(() => {
+    Forecasted { officer, ann, .. } = forecasted()
+    tab = ann.open_tab(usual_voyage)
+    planned: List<Text> = ["1.60 m", "Set by Cedar Reach (km 150.0) on Mar 3, at a forecast 0.90 m"]
+    expect answer(tab) == planned
+
+    set_listed(officer, "Alder Bar", false)
+    expect becomes_true(5s, () => answer(tab) != planned)
+    expect verdict(tab) == [unlisted_end]
+    later = ann.open_tab(tab.address())
+    expect verdict(later) == [unlisted_end]
+
+    set_listed(officer, "Alder Bar", true)
+    expect becomes_true(5s, () => answer(tab) == planned and answer(later) == planned)
   })
 }
