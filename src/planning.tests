@@ -2,6 +2,7 @@
 import calls { Seen }
 import test_tabs { BrowserTab, becomes_true, css, wait }
 import server/scenarios { TestClient, move_clock }
+import ../share/measures { RiverKilometer }
 import ./account { joined, signed_in }
 import ./discards { discard_as }
 import ./forecasts { forecast, march }
@@ -372,4 +373,126 @@ test "an address with a pace and no ends keeps the river's, even while one is of
     set_listed(officer, "Alder Bar", true)
     expect becomes_true(5s, () => answer(tab) == planned and answer(later) == planned)
   })
+}
+
+// The first and the last begin off the list.
+table Place | title: Str    | km: RiverKilometer {
+  sill      | "Ash Sill"    | 5
+  bar       | "Alder Bar"   | 10
+  ford      | "Birch Ford"  | 70
+  reach     | "Cedar Reach" | 150
+  cut       | "Willow Cut"  | 190
+}
+
+table Typed | text: Str {
+  blank     | ""
+  valid     | "60"
+  invalid   | "fast"
+}
+
+// The last is the officer's, who puts a spot on the list or takes it off.
+type Move =
+  | pace(Typed)
+  | from(Place)
+  | to(Place)
+  | turn
+  | open(Typed, Place?, Place?)
+  | reload
+  | leave_and_return
+  | relist(Place)
+
+type Moves = List<Move> where it.size <= 8
+
+// What the skipper means. An end that's none is the river's, wherever that is.
+data Meant { pace: Typed = :blank, from: Place? = none, to: Place? = none, listed: List<Place> }
+
+fn Meant.ends(self) -> (Place, Place) {
+  (@from else @listed[0], @to else @listed[@listed.size - 1])
+}
+
+// `ids` is in the order of Place's cases.
+fn make_move(officer: TestClient, tab: BrowserTab, ids: [Text], edit meant: Meant, move: Move) {
+  (from, to) = meant.ends()
+  match move {
+    :pace(typed) => {
+      tab.type(pace_field, typed.text)
+      meant.pace = typed
+    }
+    :from(place) => if meant.listed.has(place) and place != from {
+      tab.type("From", "{place.title}, km {place.km}")
+      (meant.from, meant.to) = (some(place), some(to))
+    }
+    :to(place) => if meant.listed.has(place) and place != to {
+      tab.type("To", "{place.title}, km {place.km}")
+      (meant.from, meant.to) = (some(from), some(place))
+    }
+    :turn => {
+      tab.click("Turn the trip around")
+      (meant.from, meant.to) = (some(to), some(from))
+    }
+    :open(pace, start, end) => {
+      var address: Text = "/?pace={pace.text}"
+      if start is some(place) { address.add("&from={ids[Int(place)]}") }
+      if end is some(place) { address.add("&to={ids[Int(place)]}") }
+      tab.visit(address)
+      meant = Meant { pace, from: start, to: end, listed: meant.listed }
+    }
+    :reload => tab.reload()
+    :leave_and_return => {
+      tab.click(css("nav a", text: "Gauge"))
+      tab.back()
+    }
+    :relist(place) => if meant.listed != [place] {
+      set_listed(officer, place.title, not meant.listed.has(place))
+      meant.listed = Place.all.filter(it => meant.listed.has(it) != (it == place))
+      expect becomes_true(5s, () => tab.count(css(".profile li")) == meant.listed.size)
+      wait(1s)  // The page drops a click on a control that has just moved.
+    }
+  }
+
+  if meant.pace is not :blank {
+    (meant.from, meant.to) = (some(meant.ends().0), some(meant.ends().1))
+  }
+}
+
+fn play_moves(moves: [Move]) {
+  play(() => {
+    (officer, ann) = (signed_in("officer"), joined("ann"))
+    enter_level(officer, march(1), 1.20)
+    ids = Place.all.map(place => add_spot(officer, place.title, place.km))
+    for place in [Place.sill, Place.cut] { set_listed(officer, place.title, false) }
+    tab = ann.open_tab("/")
+    var meant = Meant { listed: [:bar, :ford, :reach] }
+    for move in moves {
+      make_move(officer, tab, ids, edit meant, move)
+      (from, to) = meant.ends()
+      expect tab.value("From") == ids[Int(from)] and tab.value("To") == ids[Int(to)]
+      expect tab.address().contains("from=") == (meant.from is not none)
+      expect tab.address().contains("to=") == (meant.to is not none)
+    }
+  })
+}
+
+const new_ends: List<Move> = [:relist(:sill), :relist(:reach), :reload]
+
+test "whatever happens to the spots, a voyage's ends change only when its skipper changes them" (
+  moves: Moves,
+) with scenarios, test_tabs {
+  set_time_limit(5m)
+  play_moves(moves + new_ends)
+}
+
+// Only a few generated runs fit in a plain `stet test`.
+test "however a voyage begins, it keeps its ends, and a trip with none follows the river's"
+    with scenarios, test_tabs {
+  set_time_limit(3m)
+  beginning: List<Move> = each(
+    [:pace(:invalid)],
+    [:pace(:valid), :pace(:blank)],
+    [:pace(:valid), :leave_and_return],
+    [:open(:valid, :ford, none)],
+    [:open(:valid, none, :ford)],
+    [:pace(:valid), :open(:blank, none, none)],
+  )
+  play_moves(beginning + new_ends)
 }
