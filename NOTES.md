@@ -37,6 +37,7 @@
 - A forecast is current on the day that it was entered and the two days after. Confirming it unchanged counts as entering it. It isn't used once it has lapsed, or once its day has come.
 - No forecast ever stands in for today's level, and nothing stands in for a missing or lapsed forecast.
 - A trip with a pace is a voyage. Without one, the day of leaving and the spare days make no difference to any answer.
+- A voyage's ends change only when its skipper changes them.
 - A spot is due on the day of leaving, plus its distance from the trip's start divided by the pace, rounded down. It may be passed on that day or any of the spare days after.
 - Its level is the lowest of those days', on the earliest day if they tie. That's the officer's level for today, and the current forecast for a later day.
 - Its depth is its depth today, moved by the difference between that level and today's. So the reports that count today govern, however old they'll be by then.
@@ -63,6 +64,7 @@
 - An officer enters, corrects, confirms and takes back forecasts in one form on the Gauge screen, and may leave days empty. Saving it enters only the days that were changed or ticked as confirmed, so correcting one day renews no other.
 - The Gauge screen shows the forecasts for the days ahead apart from the readings, each with who entered it, on which day, and whether it has lapsed.
 - A pace is a whole number of kilometers a day, from 1 to 500. The day of leaving starts as today, and may be up to ten days ahead. The spare days are from 0 to 3, and start at 1. If any of those is invalid, the trip gets no draft, not even today's, and the answer says what to correct.
+- With no pace and no ends chosen, Today means the whole river, as it's listed at that moment. Once there's a pace, even an invalid one, the screen and the address keep both ends as if they had been chosen, and clearing the pace leaves them so. An address with a pace takes any end that it lacks from the river when it's opened, or as soon as a spot is listed.
 - The address keeps the day of leaving as a date, even if it was left at today. So on a later day the skipper has to choose again.
 - A voyage's answer names each limiting spot with its day and level, and has today's draft below, smaller and labeled, even if the voyage's isn't known. It says that it uses the forecast if any spot may be passed after today, and that it relies on a rise if its draft is deeper than today's, or today is impassable. The profile stays today's.
 - A table has a voyage's spots in the order passed. The answers for all eleven days of leaving are shown together, even while the chosen day is invalid, and pressing one chooses it.

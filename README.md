@@ -58,7 +58,7 @@ About the calls that exist today, so not about one that's added later:
 - A person's list of saved trips has only their own, and the one function that can look inside a trip shows it only to its owner. Which trips are saved makes no difference to any reply or refusal about the estimate, the levels and forecasts, the logs, the listed spots or the river's details (src/privacy.stet).
 
 What all of those leave out:
-- **Which trip the draft is for.** It's proved for the trip that the page asks about, and choosing that is only tested. There's a known bug: if From and To are left as they're first offered, they move when the river's first or last spot changes, and the draft can become too deep (REVIEWS.md).
+- **Which trip the draft is for.** It's proved for the trip that the page asks about, and choosing that is only tested.
 - **The same measurement, entered again.** That's a new report. It counts beside the first, or even if the first was discarded, and has to be corrected or withdrawn by itself.
 - **What the screens show, and which day is today.** Both are only tested, as below.
 - **Failures.** The proofs trust Stet's store, and say nothing of timing, or of a call that panics or runs out of memory.
@@ -74,7 +74,8 @@ The server refuses any change that would break one of these:
 - That the Today screen shows the warning whenever the estimate tells of a fall.
 - That the form for a report never fills in a day other than the one on which its depth was typed.
 - That the page gives the proved functions the trip, margin, pace and days that were chosen, and shows the replies as they came. That includes the depth that a dialog says a discard would leave. Page tests compare the figures, tables and drawings with answers that were worked out by hand.
-- What a voyage's answer says: which spots and days it lists as limiting, and whether it uses the forecast or relies on a rise. That an invalid voyage gets no draft, and that the address and a saved trip keep a voyage, apart from the known bug above.
+- What a voyage's answer says: which spots and days it lists as limiting, and whether it uses the forecast or relies on a rise. That an invalid voyage gets no draft, and that the address and a saved trip keep a voyage.
+- That a voyage's ends change only when its skipper changes them. src/planning.tests tries that on generated runs of her moves, reloads and changes to the list of spots.
 - Which reports the logs and the dialog for dredging offer to correct, discard or restore.
 - That the form for a correction starts with the report's figures, sends what was typed, and keeps that after a refusal or at midnight. The day on which the logs say that a report was corrected.
 - That a report which an earlier release saved keeps its withdrawal or its discard.

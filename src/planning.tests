@@ -496,3 +496,16 @@ test "however a voyage begins, it keeps its ends, and a trip with none follows t
   )
   play_moves(beginning + new_ends)
 }
+
+test "a voyage that's opened before the river has any spots keeps the first ends that it's given"
+    with scenarios, test_tabs {
+  play(() => {
+    officer = signed_in("officer")
+    tab = joined("ann").open_tab(usual_voyage)
+    for (name, km) in [("Birch Ford", RiverKilometer(70)), ("Alder Bar", RiverKilometer(10))] {
+      _ = add_spot(officer, name, km)
+      expect becomes_true(5s, () => tab.screen().contains(name))
+      expect ends(tab) == ["Birch Ford, km 70.0", "Birch Ford, km 70.0"]
+    }
+  })
+}

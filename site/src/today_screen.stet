@@ -41,6 +41,15 @@ view TodayScreen(
   live gauge = await Server.levels.last_month()
   live is_officer = await Server.account.is_officer()
   live saved = await Server.trips.mine()
+  live spots = @estimate.profile.spots
+
+  // A voyage's days go by its start, so it mustn't follow the river's ends when those change.
+  task keep_the_ends {
+    run while not @pace.is_blank() and (@from is none or @to is none) and not @spots.is_empty()
+
+    if @from is none { @from = @spots.first()?.id }
+    if @to is none { @to = @spots.last()?.id }
+  }
 
   <title>"{@estimate.river} today"</title>
   <UntilMidnight ends_at={min(@estimate.ends_at, @gauge.ends_at)}>
