@@ -2,8 +2,19 @@
 # A browser that loses its signal before the scripts come shows just the document, which can't
 # follow a margin or the river's midnight. So no document may have a depth or a draft in it.
 # Only the built server draws screens into its documents, so a scene can't check this.
-import re
+import pathlib, re
 from built_server import Person, running
+
+# Every depth and draft on this river is from 7 m to 8 m, and no level is.
+DEPTHS = r"7\.\d\d m|Deepest draft|Today's profile"
+
+
+# This finds a screen that's added later too.
+def screens(spot_id):
+    sources = (pathlib.Path(__file__).resolve().parent.parent / "site/src").glob("*.stet")
+    paths = [path for file in sources for path in re.findall(r'\sat "(/[^"]*)"', file.read_text())]
+    assert {"/", "/reports", "/spots/{id}"} <= set(paths)
+    return [re.sub(r"\{\w+\}", spot_id, path) for path in paths] + ["/?pace=60&spare=0"]
 
 
 def shown_without_scripts(person, address):
@@ -21,10 +32,13 @@ with running() as (officer, today):
     ann.accept_invitation("ann@example.com")
     spot_id = officer.call("spots/add", details={"name": "Alder Bar", "km": "10.0", "note": ""})
     officer.call("levels/enter", day=str(today), change={"was": None, "now": "1.20"})
-    report = dict(spot_id=spot_id, measured_on=str(today), depth="1.50", gauge="1.20")
+    report = dict(spot_id=spot_id, measured_on=str(today), depth="7.53", gauge="1.20")
     ann.call("reports/add", report=report)
+    ann.call("trips/save", route={"from": spot_id, "to": spot_id, "margin": "0.30"})
 
-    for address in "/", "/reports", f"/spots/{spot_id}":
-        shown = shown_without_scripts(ann, address)
-        found = re.findall(r"1\.[25]0 m|Deepest draft|Today's profile", shown)
-        assert not found, (address, found)
+    wrong = {}
+    for person in ann, officer:
+        for address in screens(spot_id):
+            if found := set(re.findall(DEPTHS, shown_without_scripts(person, address))):
+                wrong[address] = sorted(found)
+    assert not wrong, wrong
