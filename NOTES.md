@@ -31,6 +31,7 @@
 - A trip's limit is the depth at its shallowest spot, less the skipper's margin. If the margin takes all the water, the trip is impassable, and the spot is named.
 - A barge that's loaded to the limit keeps its whole margin over every report that counts on its trip.
 - No limit is given if today's level is missing, or if a spot on the trip has no report that counts. Yesterday's level never stands in for today's.
+- A screen that hasn't loaded fully shows no depth or draft.
 - A draft is never shown without a warning when a report that counts, at any listed spot, was measured today at a level that's 0.10 m or more below the officer's.
 
 ### Voyages
@@ -78,5 +79,6 @@
 - Disabling an account doesn't discard its reports.
 - The log shows the last 30 days, and a spot's screen the last 90.
 - A skipper can save 12 trips. Each keeps any pace and spare days, but no day of leaving. Its card answers for leaving today, and pressing it chooses today.
+- Today, the log and a spot's screen are blank until their scripts have come. If those can't be had, the page says that it didn't load fully.
 - A screen with no signal goes on working from the depths and forecasts that it last had, until the river's midnight by the device's clock. After that it shows no depth as today's, even by Back, and the form for a report keeps what was typed.
 - The form for a report fills in today as the day measured. If that day ends while the form is begun or has no signal, the skipper has to choose the day. If it's reloaded on a later day, what was typed is quoted, and not put back.

@@ -71,6 +71,7 @@ The server refuses any change that would break one of these:
 ## What's only tested
 - Which day it is in the river's time zone, and when that day ends.
 - That each screen with today's depths drops them at midnight with no signal, and that neither Back nor a lost reply brings them back. A new screen has to be added to those tests.
+- That no screen has a depth or a draft before its scripts have come. test/half_loaded.py reads each screen as the built server sends it.
 - That the Today screen shows the warning whenever the estimate tells of a fall.
 - That the form for a report never fills in a day other than the one on which its depth was typed.
 - That the page gives the proved functions the trip, margin, pace and days that were chosen, and shows the replies as they came. That includes the depth that a dialog says a discard would leave. Page tests compare the figures, tables and drawings with answers that were worked out by hand.

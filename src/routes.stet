@@ -22,6 +22,15 @@ pub fn config() -> http.Config {
   }
 }
 
+// The server draws a visit's first screen only if it needs no query but these. List none that gives
+// a depth: until its scripts have come, a screen can't follow a margin or the river's midnight.
+pub const drawn_queries: List<http.DrawnQuery> = [
+  "/_calls/account/is_officer",
+  "/_calls/account/my_name",
+  "/_calls/levels/last_month",
+  "/_calls/spots/listed",
+]
+
 // A file's add_routes serves its queries and mutations.
 pub fn add(edit router: backend.Router) {
   account.add_routes(edit router)

@@ -72,6 +72,19 @@ test "a skipper chooses a trip and a margin, and sees the limit and what sets it
   })
 }
 
+// test/half_loaded.py has the same screen before its scripts have come.
+test "once the page has loaded, a draft follows the margin that's typed" with scenarios, test_tabs {
+  play(() => {
+    (officer, ann) = (signed_in("officer"), joined("ann"))
+    enter_level(officer, days_ago(0), 1.20)
+    _ = add_report(ann, add_spot(officer, "Alder Bar", 10), 1.50, gauge: 1.20)
+    tab = ann.open_tab("/")
+    expect verdict(tab)[0] == "1.20 m"
+    tab.type(margin_field, "0.80")
+    expect verdict(tab)[0] == "0.70 m"
+  })
+}
+
 test "a margin that takes all the water, or that makes no sense, gives no draft"
     with scenarios, test_tabs {
   play(() => {
