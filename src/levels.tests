@@ -1,10 +1,11 @@
 import tasks
-import test_tabs { css }
+import test_tabs { BrowserTab, css }
 import server/scenarios { TestClient, move_clock }
 import ./account { joined, sign_in_by_form, signed_in }
 import ./main { play }
 import ./people { invited }
 import ./river { describe_river }
+import ./spots { add_spot }
 
 // A scene begins on 1 March 2027, at 09:00 UTC.
 pub fn days_ago(count: Int) -> time.Date {
@@ -101,6 +102,64 @@ test "a large fall has to be confirmed too, and saying no saves nothing" with sc
     expect tab.is_visible("Is the level really 0.14 m?")
     tab.click("Cancel")
     expect todays_level(officer) is none and tab.value("Level on Mar 1 (m)") == "0.14"
+  })
+}
+
+fn level_on(user: TestClient, day: time.Date) -> Level? {
+  user.send(Server.levels.last_month()).days.first_where(it => it.day == day)?.level
+}
+
+// `date` is as the screen writes it.
+fn save_level(tab: BrowserTab, date: Str, typed: Str) {
+  tab.type("Level on {date} (m)", typed)
+  tab.click("Save level")
+}
+
+test "a jump has to be confirmed however old the last level is" with scenarios, test_tabs {
+  set_time_limit(3m)
+  (address, days_later, date, day) = each(
+    ("/", 31, "Apr 1", days_ago(-31)),
+    ("/gauge", 31, "Apr 1", days_ago(-31)),
+    ("/gauge", 31, "Mar 31", days_ago(-30)),
+    ("/gauge", 200, "Sep 17", days_ago(-200)),
+  )
+  play(() => {
+    enter_level(signed_in("officer"), days_ago(0), 1.20)
+    _ = add_spot(signed_in("officer"), "Alder Bar", 10)
+    move_clock(24h * days_later)
+    officer = signed_in("officer")  // The first session has run out.
+    tab = officer.open_tab(address)
+    if date == "Mar 31" { tab.click("Enter Mar 31") }
+    for (typed, change) in [("2.10", "+0.90"), ("1.71", "+0.51")] {
+      save_level(tab, date, typed)
+      expect tab.is_visible("That's a change of {change} m from the last one entered, 1.20 m.")
+      tab.click("Cancel")
+      expect level_on(officer, day) is none
+    }
+
+    save_level(tab, date, "1.70")
+    expect level_on(officer, day) == some(1.70)
+  })
+}
+
+test "a river's first level is saved at once" with scenarios, test_tabs {
+  play(() => {
+    officer = signed_in("officer")
+    save_level(officer.open_tab("/gauge"), "Mar 1", "2.10")
+    expect todays_level(officer) == some(2.10)
+  })
+}
+
+test "a jump has to be confirmed from a level that the screen hasn't heard of"
+    with scenarios, test_tabs {
+  play(() => {
+    (officer, deputy) = (signed_in("officer"), invited("deputy", :officer).0)
+    tab = officer.open_tab("/gauge")
+    tab.set_network(:lost_reply(1000), only: "_calls/live")
+    enter_level(deputy, days_ago(1), 1.20)
+    save_level(tab, "Mar 1", "2.10")
+    expect tab.is_visible("That's a change of +0.90 m from the last one entered, 1.20 m.")
+    expect todays_level(officer) is none
   })
 }
 
