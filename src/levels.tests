@@ -1,5 +1,5 @@
 import tasks
-import test_tabs { BrowserTab, css }
+import test_tabs { BrowserTab, css, wait }
 import server/scenarios { TestClient, move_clock }
 import ./account { joined, sign_in_by_form, signed_in }
 import ./main { play }
@@ -225,4 +225,81 @@ test "if two officers enter the level at once, one is saved and the other is tol
     expect officers[0].send(Server.levels.last_month()).days[0].entered_by
       == if were_saved[0] { "Navigation officer" } else { "deputy" }
   })
+}
+
+// ## Which level a jump is from
+
+// The Gauge screen lists the first three of these days.
+table Age   | days: Int | date: Str? {
+  today     | 0         | "Mar 1"
+  yesterday | 1         | "Feb 28"
+  month     | 30        | "Jan 30"
+  over      | 31        | none
+  year      | 400       | none
+}
+
+// Neighbors are 0.50 m and 0.01 m apart, so that some pairs are at the limit and some just over.
+table Height | cm: Int {
+  low        | -20
+  usual      | 30
+  high       | 31
+}
+
+// A Height that's none takes the day's level back.
+type Saves = List<(Age, Height?)> where it.size <= 6
+
+fn Height.level(self) -> Level { Level.of(Meters.units(@cm)) else panic("that's a level") }
+
+fn play_saves(saves: [(Age, Height?)]) {
+  play(() => {
+    officer = signed_in("officer")
+    tab = officer.open_tab("/gauge")
+    var saved = List<Height?>.filled(Age.all.size, none)
+    for (age, height) in saves {
+      (day, was) = (days_ago(age.days), saved[Int(age)])
+      if age.date is some(date) and height is some(typed) {
+        if was is not none { tab.click("Correct {date}") }
+        if was is none and age is not :today { tab.click("Enter {date}") }
+        save_level(tab, date, "{typed.level()}")
+
+        last = saved[Int(age)..].filter_map(it => it).first()
+        is_jump = last is some(earlier) and (typed.cm - earlier.cm).abs() > 50
+        expect tab.is_visible("Yes, save it") == is_jump
+        if is_jump {
+          expect level_on(officer, day) == was?.level()
+          tab.click("Yes, save it")
+        }
+
+        expect level_on(officer, day) == height?.level()
+      } else {
+        _ = officer.send(Server.levels.enter(day, Edit.of(was?.level(), height?.level())))
+      }
+
+      saved[Int(age)] = height
+      wait(2s)
+    }
+  })
+}
+
+test "the page asks just if a level is over 0.50 m from the latest on or before its day" (
+  saves: Saves,
+) with scenarios, test_tabs {
+  set_time_limit(5m)
+  play_saves(saves + [(:yesterday, :high)])
+}
+
+// Only a few generated runs fit in a plain `stet test`.
+test "a jump is from the day's own level, or else the nearest earlier one, and never a later one"
+    with scenarios, test_tabs {
+  set_time_limit(2m)
+  play_saves([
+    (:year, :low),
+    (:today, :high),
+    (:over, :usual),
+    (:month, :low),
+    (:month, :high),
+    (:month, none),
+    (:over, none),
+    (:yesterday, :high),
+  ])
 }
