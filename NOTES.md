@@ -21,6 +21,7 @@
 - One measurement never counts twice, however often it's corrected or a save is sent again.
 - A correction happens whole or not at all. Nobody sees a draft from halfway through one.
 - Nobody enters a level or a depth for a day that hasn't come yet. A forecast is only entered for tomorrow up to ten days ahead.
+- The page always asks before saving a level that's over 0.50 m from the latest one on or before its day, however old that is. A river's first level is saved at once.
 - Every report belongs to a spot, and no two listed spots are at the same kilometer, so their order is never in doubt.
 
 ### The limit
@@ -61,7 +62,7 @@
 - If a report has been corrected since a screen showed it, that screen's correction, withdrawal, discard or restoring of it is refused. An open dialog for dredging lists the new figures unticked, as it does a new report.
 - A report is adjusted by the level that its skipper gave. If that's over 0.30 m from the officer's for the day, the form and the log point it out.
 - The warning of a falling river is beside the trip's answer, whatever that is, and can't be dismissed. It gives today's lowest such level and how far that's below the officer's, and says that every spot may have that much less water. An officer also gets a link to correct the level. It changes no depth or draft, and there's none while today's level is missing.
-- An officer can enter, correct or take back a past day's level. The page asks before saving one that's over 0.50 m from the last.
+- An officer can enter, correct or take back a past day's level.
 - An officer enters, corrects, confirms and takes back forecasts in one form on the Gauge screen, and may leave days empty. Saving it enters only the days that were changed or ticked as confirmed, so correcting one day renews no other.
 - The Gauge screen shows the forecasts for the days ahead apart from the readings, each with who entered it, on which day, and whether it has lapsed.
 - A pace is a whole number of kilometers a day, from 1 to 500. The day of leaving starts as today, and may be up to ten days ahead. The spare days are from 0 to 3, and start at 1. If any of those is invalid, the trip gets no draft, not even today's, and the answer says what to correct.

@@ -53,6 +53,7 @@ About the calls that exist today, so not about one that's added later:
 - A call to create one's own account is always refused, before it can mail a code or accept one.
 - The query that gives the logs their email addresses gives a skipper none.
 - Saving a spot or a level saves what was sent, and changes no other. Editing a spot leaves it on the list or off it, and none is listed at another's kilometer.
+- The level that the page is given to compare a new one with is the latest on or before its day, however old. It gets none just if there's no such level.
 - A form of forecasts that's accepted is saved as it was sent, and touches no other day's. It renews just those that were changed or confirmed.
 - Changing the river's details takes back no level or forecast but those that a new time zone has to.
 - A person's list of saved trips has only their own, and the one function that can look inside a trip shows it only to its owner. Which trips are saved makes no difference to any reply or refusal about the estimate, the levels and forecasts, the logs, the listed spots or the river's details (src/privacy.stet).
@@ -73,6 +74,7 @@ The server refuses any change that would break one of these:
 - That each screen with today's depths drops them at midnight with no signal, and that neither Back nor a lost reply brings them back. A new screen has to be added to those tests.
 - That no screen has a depth or a draft before its scripts have come. test/half_loaded.py reads each screen as the built server sends it.
 - That the Today screen shows the warning whenever the estimate tells of a fall.
+- That the page asks before it saves a level that's over 0.50 m from the latest. The server itself doesn't refuse a jump.
 - That the form for a report never fills in a day other than the one on which its depth was typed.
 - That the page gives the proved functions the trip, margin, pace and days that were chosen, and shows the replies as they came. That includes the depth that a dialog says a discard would leave. Page tests compare the figures, tables and drawings with answers that were worked out by hand.
 - What a voyage's answer says: which spots and days it lists as limiting, and whether it uses the forecast or relies on a rise. That an invalid voyage gets no draft, and that the address and a saved trip keep a voyage.

@@ -45,6 +45,20 @@ fn gauge_day(db: State, day: time.Date) -> GaugeDay {
 
 fn level_before(db: State, day: time.Date) -> Level? { db.level_on(try day.plus_days(-1)) }
 
+// The latest level up to that day, however old. It's the day's own if that has one.
+export query latest(_: Staff, db: State, day: time.Date) -> Level? {
+  claim succeeds and is_latest(db, result, day)
+
+  days = db.levels.all().keys().filter(other => other.day_number() <= day.day_number())
+  last = try days.max_by(other => other.day_number())
+  prove every other, _ in db.levels.contents() {
+    other.day_number() > day.day_number() or days.has(other)
+  }
+
+  prove db.levels.row(last) is not none
+  db.level_on(last)
+}
+
 // Enters or corrects a day's level, or takes it back if the new one is none. The page names the
 // day, so a save that arrives after midnight can't pass yesterday's level off as today's.
 export mutation enter(
@@ -68,4 +82,16 @@ export mutation enter(
   }
 
   entered
+}
+
+// ## For the claims
+
+spec fn is_latest(db: State, found: Level?, day: time.Date) -> Bool {
+  (levels, limit) = (db.levels.contents(), day.day_number())
+  level = found else return every other, _ in levels { other.day_number() > limit }
+  any last, entry in levels {
+    last.day_number() <= limit
+      and entry.level == level
+      and every other, _ in levels { not last.day_number() < other.day_number() <= limit }
+  }
 }

@@ -155,8 +155,11 @@ test "a jump has to be confirmed from a level that the screen hasn't heard of"
   play(() => {
     (officer, deputy) = (signed_in("officer"), invited("deputy", :officer).0)
     tab = officer.open_tab("/gauge")
-    tab.set_network(:lost_reply(1000), only: "_calls/live")
+    tab.set_network(:offline)
     enter_level(deputy, days_ago(1), 1.20)
+    wait(2s)
+    tab.set_network(:lost_reply(1000), only: "levels/last_month")
+    expect not tab.screen().contains("1.20")
     save_level(tab, "Mar 1", "2.10")
     expect tab.is_visible("That's a change of +0.90 m from the last one entered, 1.20 m.")
     expect todays_level(officer) is none

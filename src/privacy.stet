@@ -2,8 +2,10 @@
 // this code. `trips.mine` has its own claim, that it lists only the caller's.
 import calls { CallError }
 import error
-import server/backend { Now, User }
+import time
+import server/backend { Now, Staff, User }
 import server/private_rows { Private }
+import ../share/measures { Level }
 import ./levels
 import ./logbook
 import ./river
@@ -11,12 +13,20 @@ import ./spots
 import ./state { SavedTrip, State }
 import ./today
 
-// The queries about the river that anyone who is signed in may make. Add a case for each new one.
-pub type Query = estimate | levels | log | spot_log(spot_id: Text) | spots | river
+// The queries about the river. Add a case for each new one.
+pub type Query =
+  | estimate
+  | levels
+  | latest_level(staff: Staff, day: time.Date)
+  | log
+  | spot_log(spot_id: Text)
+  | spots
+  | river
 
 type Reply =
   | estimate(today.Today)
   | levels(levels.Gauge)
+  | latest_level(Level?)
   | log(logbook.RiverLog)
   | spot_log(logbook.SpotLog)
   | spots(List<spots.Spot>)
@@ -28,6 +38,7 @@ fn reply_to(query: Query, user: User, db: State, now: Now) -> Reply {
   match query {
     :estimate => Reply.estimate(today.estimate(user, db, now))
     :levels => Reply.levels(levels.last_month(user, db, now))
+    :latest_level(staff, day) => Reply.latest_level(levels.latest(staff, db, day))
     :log => Reply.log(logbook.last_month(user, db, now))
     :spot_log(spot_id) => Reply.spot_log(logbook.at_spot(user, db, now, spot_id))
     :spots => Reply.spots(spots.listed(user, db))

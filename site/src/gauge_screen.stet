@@ -67,7 +67,7 @@ pub view MissingLevel(gauge: Gauge, is_officer: Bool) {
       <p>"Until it is, no depth or limit can be given."</p>
     </div>
     if is_officer {
-      <LevelForm gauge={gauge} entry={gauge.days[0]} key={gauge.days[0].day}/>
+      <LevelForm entry={gauge.days[0]} key={gauge.days[0].day}/>
     }
   </div>
 }
@@ -114,13 +114,7 @@ view LevelDialog(gauge: Gauge, entry: GaugeDay, on.close) {
           <Icon name={icons.x}/>
         </button>
       </div>
-      <LevelForm
-        gauge={gauge}
-        entry={entry}
-        key={entry.day}
-        is_focused={true}
-        on.saved={on.close()}
-      />
+      <LevelForm entry={entry} key={entry.day} is_focused={true} on.saved={on.close()}/>
       if entry.level is not none {
         <p class="muted">"To take this level back, clear it and save."</p>
       }

@@ -5,13 +5,13 @@ import time
 import widgets/dialog
 import widgets/toasts
 import ../../share/measures { Level, Meters, meters, signed_meters }
-import ../../src/levels { Gauge, GaugeDay }
+import ../../src/levels { GaugeDay }
 import ./layout { Field }
 
 // A slip of one digit would move every depth on the river, so a larger jump has to be confirmed.
 const usual_jump: Meters = 0.50
 
-pub view LevelForm(gauge: Gauge, entry: GaugeDay, is_focused: Bool = false, on.saved) {
+pub view LevelForm(entry: GaugeDay, is_focused: Bool = false, on.saved) {
   var draft = Draft.of(entry.level)
 
   <form
@@ -19,8 +19,8 @@ pub view LevelForm(gauge: Gauge, entry: GaugeDay, is_focused: Bool = false, on.s
     edits={edit @draft}
     key={entry.day}
     on.submit={
-      (day, compared) = (entry.day, level_to_compare(gauge, entry.day))
-      if await is_meant(@draft.value(), compared) {
+      day = entry.day
+      if await is_meant(day, @draft.value()) {
         await Server.levels.enter(day, form)
         toasts.show("The level for {locale.date(day, :month_and_day)} is saved.", kind: :success)
         on.saved()
@@ -38,13 +38,10 @@ pub view LevelForm(gauge: Gauge, entry: GaugeDay, is_focused: Bool = false, on.s
   </form>
 }
 
-// The latest level up to that day, which is the day's own if it's being corrected.
-fn level_to_compare(gauge: Gauge, day: time.Date) -> Level? {
-  gauge.days.first_where(entry => entry.day <= day and entry.level is not none)?.level
-}
-
-fn is_meant(typed: Level?, compared: Level?) -> Bool {
-  (some(level), some(last)) = (typed, compared) else return true
+// This asks the server for the last level, which may be older than any on the screen, or newer.
+fn is_meant(day: time.Date, typed: Level?) -> Bool {
+  level = typed else return true
+  last = (await Server.levels.latest(day)) else return true
   if (level - last).abs() <= usual_jump { return true }
   await dialog.confirm(
     "Is the level really {meters(level)}?",
