@@ -110,7 +110,7 @@ fn level_on(user: TestClient, day: time.Date) -> Level? {
 }
 
 // `date` is as the screen writes it.
-fn save_level(tab: BrowserTab, date: Str, typed: Str) {
+pub fn save_level(tab: BrowserTab, date: Str, typed: Str) {
   tab.type("Level on {date} (m)", typed)
   tab.click("Save level")
 }
