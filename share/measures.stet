@@ -36,7 +36,17 @@ pub fn adjusted(depth: Depth, gauge: Level, level: Level) -> Meters {
 
 // A river seldom moves 30 cm within a day, so a reading that's further than that from the day's
 // level may be a slip.
-pub fn is_far_from(reading: Level, level: Level) -> Bool { (reading - level).abs() > 0.30 }
+pub fn is_far_from(reading: Level, level: Level) -> Bool {
+  // Unless it's pointed out, a report shows less than 0.10 m more water than it would by the
+  // officer's level, whatever its depth and however the river moves.
+  claim result or every depth: Depth {
+    every later: Level {
+      adjusted(depth, reading, later) - adjusted(depth, level, later) < 0.10
+    }
+  }
+
+  (reading - level).abs() > 0.30
+}
 
 expect is_far_from(each(0.89, 1.51), 1.20) and not is_far_from(each(0.90, 1.50), 1.20)
 

@@ -2,7 +2,6 @@
 import calls { Edit }
 import test_tabs { BrowserTab, becomes_true, css, wait }
 import server/scenarios { TestClient, move_clock }
-import ../share/measures { Level }
 import ./account { joined, signed_in }
 import ./discards { discard_as }
 import ./forecasts { march }
