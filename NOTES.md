@@ -60,7 +60,7 @@
 - A corrected report counts even if it had been withdrawn. If it was discarded it stays so, and the form says that. Among reports of the same day, it's as new as its correction.
 - The logs mark a report as corrected, with the day on which that was last done. Its old figures have their own row, at their own spot and day, which is marked as replaced and has no buttons.
 - If a report has been corrected since a screen showed it, that screen's correction, withdrawal, discard or restoring of it is refused. An open dialog for dredging lists the new figures unticked, as it does a new report.
-- A report is adjusted by the level that its skipper gave. If that's over 0.30 m from the officer's for the day, the form and the log point it out.
+- A report is adjusted by the level that its skipper gave. If that's 0.10 m or more below the officer's for the day, or over 0.30 m above it, the forms and the logs point it out. Correcting the officer's level for a past day changes no depth.
 - The warning of a falling river is beside the trip's answer, whatever that is, and can't be dismissed. It gives today's lowest such level and how far that's below the officer's, and says that every spot may have that much less water. An officer also gets a link to correct the level. It changes no depth or draft, and there's none while today's level is missing.
 - An officer can enter, correct or take back a past day's level.
 - An officer enters, corrects, confirms and takes back forecasts in one form on the Gauge screen, and may leave days empty. Saving it enters only the days that were changed or ticked as confirmed, so correcting one day renews no other.

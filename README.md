@@ -4,6 +4,8 @@ How deep could a barge sit on this river today? Skippers report the depths that 
 
 The answer is an estimate. It takes the whole river to rise and fall with one gauge, and knows nothing of the bed between the spots. Today's depths always go by the officer's level, and a voyage's are only as good as the forecast. If a report from today gives a level that's 0.10 m or more below that, the Today screen warns that every spot may have that much less water. The app doesn't know which of two readings on one day came later, so it also warns when the river has risen since the report.
 
+Nor can it know whose reading is right, so a report is always adjusted by the level that its skipper gave. If that was copied from the officer's, which is later corrected upward, the report goes on showing too much water until its author corrects it or it's taken out. The logs point it out, but no depth changes, and after that day the Today screen gives no warning.
+
 ## Starting it
 It's written in Stet, and needs Node 22.15 or later to develop.
 
@@ -27,6 +29,7 @@ About depths and drafts, for any saved data and any day:
 - A trip's draft is its least depth less the margin, and is above zero. The limiting spots are just those with that depth. A trip gets no draft only if a depth is missing, or the margin takes all the water (share/limits.stet).
 - So a barge that's loaded to that draft keeps its whole margin at every listed spot on its trip, by every report that counts, if the river is at the officer's level. If the draft isn't known, each reason that's given is true, and none is left out (src/safety.stet).
 - The estimate tells of a fall just if a report that counts, at a listed spot, was measured today at a level 0.10 m or more below the officer's. It gives the lowest such level and the difference (src/survey.stet). So if a spot shows 0.10 m or more above what a report that counts measured there today, the estimate tells of a fall at least that large (src/safety.stet).
+- A report's level is doubtful just if it's 0.10 m or more below the officer's, or over 0.30 m above. So one that isn't shows less than 0.10 m more water than it would by the officer's level (share/measures.stet). That the forms and the logs point out the doubtful ones, by the level for their day, is only tested.
 - The estimate has a forecast for one of the next ten days just if that was entered or confirmed today or in the two days before (src/forecasts.stet).
 - A voyage has just the spots on its trip, nearest first. Each has the right day that it's due, and its depth at the lowest level of the days on which it may be passed, with the earliest such day. The draft and the limiting spots follow from those depths, as for a trip (share/voyages.stet).
 - So a barge that's loaded to a voyage's draft keeps its whole margin at every listed spot, on every day that it may pass there, by every report that counts today, if the river is as entered and forecast (src/voyage_safety.stet).

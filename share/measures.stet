@@ -34,9 +34,12 @@ pub fn adjusted(depth: Depth, gauge: Level, level: Level) -> Meters {
   depth + level - gauge
 }
 
-// A river seldom moves 30 cm within a day, so a reading that's further than that from the day's
-// level may be a slip.
-pub fn is_far_from(reading: Level, level: Level) -> Bool {
+// A reading that's this far below the officer's level may leave a barge that much short of water.
+pub const least_fall: Meters = 0.10
+
+// Whether to point out a report's level, given the officer's for its day. One that's too high only
+// costs draft, so that waits until it's further than a river is likely to move in a day.
+pub fn is_doubtful(reading: Level, level: Level) -> Bool {
   // Unless it's pointed out, a report shows less than 0.10 m more water than it would by the
   // officer's level, whatever its depth and however the river moves.
   claim result or every depth: Depth {
@@ -45,10 +48,12 @@ pub fn is_far_from(reading: Level, level: Level) -> Bool {
     }
   }
 
-  (reading - level).abs() > 0.30
+  claim result != (-0.10 < reading - level <= 0.30)
+
+  level - reading >= least_fall or reading - level > 0.30
 }
 
-expect is_far_from(each(0.89, 1.51), 1.20) and not is_far_from(each(0.90, 1.50), 1.20)
+expect is_doubtful(each(1.10, 1.51), 1.20) and not is_doubtful(each(1.11, 1.50), 1.20)
 
 pub fn meters(length: Meters) -> Text {
   if length < 0 { "−{length.abs()} m" } else { "{length} m" }

@@ -1,6 +1,6 @@
 // Today's estimated depth at each spot, from the reports and the level.
 import time
-import ../share/measures { Meters }
+import ../share/measures { least_fall }
 import ../share/month
 import ../share/profile { Fall, Profile, SpotDepth }
 import ./state { Report, Spot, State, is_newest_first }
@@ -24,8 +24,6 @@ pub fn of_river(db: State, today: time.Date) -> Profile {
 
   Profile { level: db.level_on(today), spots: spots.sorted_by(spot => spot.km) }
 }
-
-const least_fall: Meters = 0.10
 
 // Whether skippers have found the river lower than the officer did. A report has no time of day,
 // so the river may as well have risen to the officer's level since.

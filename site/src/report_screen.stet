@@ -4,7 +4,7 @@ import locale
 import router
 import time
 import widgets/toasts
-import ../../share/measures { Depth, Level, is_far_from, meters }
+import ../../share/measures { Depth, Level, is_doubtful, meters }
 import ../../share/month
 import ../../src/levels { Gauge, GaugeDay }
 import ../../src/reports { NewReport }
@@ -116,7 +116,7 @@ pub view GaugeHint(official: GaugeDay, edit typed: Draft<Level>) {
   level = official.level else return
   date = locale.date(official.day, :month_and_day)
 
-  if @typed.value() is some(reading) and is_far_from(reading, level) {
+  if @typed.value() is some(reading) and is_doubtful(reading, level) {
     <p class="alert warning" role="status">
       "Check the level. It's {meters((reading - level).abs())} from the officer's for {date}."
     </p>

@@ -4,7 +4,7 @@ import fields
 import locale
 import extra/data_table { DataTable, actions_column, column }
 import widgets/toasts
-import ../../share/measures { is_far_from, meters }
+import ../../share/measures { is_doubtful, meters }
 import ../../src/logbook { Entry, Standing }
 import ./discard_dialogs { DiscardDialog, summary }
 import ../../src/discards
@@ -120,7 +120,7 @@ view ReportCell(entry: Entry, field: Str) {
     "entry.depth" => "{meters(entry.depth)}"
     "entry.gauge" => {
       {meters(entry.gauge)}
-      if entry.officers_level is some(level) and is_far_from(entry.gauge, level) {
+      if entry.officers_level is some(level) and is_doubtful(entry.gauge, level) {
         <small class="aside warning">"Officer had {meters(level)}"</small>
       }
     }
