@@ -63,6 +63,7 @@
 - A report is adjusted by the level that its skipper gave. If that's 0.10 m or more below the officer's for the day, or over 0.30 m above it, the forms and the logs point it out. Correcting the officer's level for a past day changes no depth.
 - The warning of a falling river is beside the trip's answer, whatever that is, and can't be dismissed. It gives today's lowest such level and how far that's below the officer's, and says that every spot may have that much less water. An officer also gets a link to correct the level. It changes no depth or draft, and there's none while today's level is missing.
 - An officer can enter, correct or take back a past day's level.
+- If saving a level leaves reports that count, measured that day, 0.10 m or more below it, that officer is told how many and at which spots, and that they may show too much water. That includes those at a spot that's off the list. The notice stays as it was first worded until it's dismissed, the officer leaves the screen, or she saves that day's level again.
 - An officer enters, corrects, confirms and takes back forecasts in one form on the Gauge screen, and may leave days empty. Saving it enters only the days that were changed or ticked as confirmed, so correcting one day renews no other.
 - The Gauge screen shows the forecasts for the days ahead apart from the readings, each with who entered it, on which day, and whether it has lapsed.
 - A pace is a whole number of kilometers a day, from 1 to 500. The day of leaving starts as today, and may be up to ten days ahead. The spare days are from 0 to 3, and start at 1. If any of those is invalid, the trip gets no draft, not even today's, and the answer says what to correct.

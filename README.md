@@ -57,6 +57,7 @@ About the calls that exist today, so not about one that's added later:
 - The query that gives the logs their email addresses gives a skipper none.
 - Saving a spot or a level saves what was sent, and changes no other. Editing a spot leaves it on the list or off it, and none is listed at another's kilometer.
 - The level that the page is given to compare a new one with is the latest on or before its day, however old. It gets none just if there's no such level.
+- For a level and a day, the page is given just the spots that have a report which counts, was measured that day and is 0.10 m or more below that level. Their number of reports is 0 just if there's none, and is otherwise only tested.
 - A form of forecasts that's accepted is saved as it was sent, and touches no other day's. It renews just those that were changed or confirmed.
 - Changing the river's details takes back no level or forecast but those that a new time zone has to.
 - A person's list of saved trips has only their own, and the one function that can look inside a trip shows it only to its owner. Which trips are saved makes no difference to any reply or refusal about the estimate, the levels and forecasts, the logs, the listed spots or the river's details (src/privacy.stet).
@@ -78,6 +79,7 @@ The server refuses any change that would break one of these:
 - That no screen has a depth or a draft before its scripts have come. test/half_loaded.py reads each screen as the built server sends it.
 - That the Today screen shows the warning whenever the estimate tells of a fall.
 - That the page asks before it saves a level that's over 0.50 m from the latest. The server itself doesn't refuse a jump.
+- That an officer who saves a level is told of the reports that it leaves 0.10 m or more below, and how long that notice stays.
 - That the form for a report never fills in a day other than the one on which its depth was typed.
 - That the page gives the proved functions the trip, margin, pace and days that were chosen, and shows the replies as they came. That includes the depth that a dialog says a discard would leave. Page tests compare the figures, tables and drawings with answers that were worked out by hand.
 - What a voyage's answer says: which spots and days it lists as limiting, and whether it uses the forecast or relies on a rise. That an invalid voyage gets no draft, and that the address and a saved trip keep a voyage.
@@ -92,7 +94,7 @@ The server refuses any change that would break one of these:
 - That the count behind the limit of 100 is of one skipper's reports and corrections for one day. test/flood.py, which needs Python 3, has one skipper send the built server all that it will take, and checks that the estimate and the logs still come. It checks that again at 30,000 of the largest reports.
 - People acting at once, old screens, lost replies and restarts.
 
-src/model.tests also plays generated runs of reports, corrections, discards, levels, forecasts, passing days and crashes on the real server, and compares the estimate, the fall, the limit, voyages and the logs with a plain model.
+src/model.tests also plays generated runs of reports, corrections, discards, levels, forecasts, passing days and crashes on the real server, and compares the estimate, the fall, the limit, voyages, the reports below a level and the logs with a plain model.
 
 ## Finding your way
 - src/ is the server. state.stet has the data and its rules, and access.stet says who may do what.

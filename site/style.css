@@ -57,6 +57,13 @@ td > button + button { margin-inline-start: .375rem }
   padding-block: .25rem;
 }
 
+/* A warning stays, so it keeps clear of a phone's nav. It may name many spots, so its words scroll. */
+@media (width < 48rem) {
+  .toasts:has([data-kind=warning]) { --toasts-inset: auto 1rem 4.5rem auto }
+}
+.toast[data-kind=warning] { flex-wrap: wrap; justify-content: end }
+.toast[data-kind=warning] > :first-child { flex: 1 0 100%; max-height: 30dvh; overflow-y: auto }
+
 /* Forecasts */
 .forecast-form { gap: .5rem }
 .forecast-form > h2 { margin-block: 0 }

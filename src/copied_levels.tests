@@ -32,7 +32,10 @@ test "the logs point out a report that copied a level, until its author corrects
     move_clock(24h)
     office = officer.open_tab("/gauge")
     save_level(office, "Mar 2", "1.45")
+    expect notices(office).is_empty()
     correct_level(office, "Mar 1", "1.45")
+    wait(1m)
+    expect notices(office) == [notice_of_one("Mar 1", "1.45")]
 
     (cabin, log) = (ann.open_tab("/"), ann.open_tab("/reports"))
     copied: List<Text> = ["1.20 m Officer had 1.45 m"]
@@ -83,5 +86,89 @@ test "the logs and the forms point out a level that's 0.10 m below the officer's
         expect form.texts(css("form .alert")) == if off.is_empty() { [] } else { [hint] }
       }
     }
+  })
+}
+
+// ## Telling the officer
+
+// Each one's words, without its buttons.
+fn notices(tab: BrowserTab) -> List<Text> {
+  tab.texts(css(".toast[data-kind=warning]")).map(text => Text(text.cut_text(" See the reports").0))
+}
+
+fn notice_of_one(date: Str, level: Str) -> Text {
+  "1 report from {date} gives a level 0.10 m or more below your {level} m, so it may show too much water at Alder Bar."
+}
+
+test "the officer is told of the reports that a corrected level leaves below it, or of none"
+    with scenarios, test_tabs {
+  set_time_limit(2m)
+  play(() => {
+    tab = near_the_limits().officer.open_tab("/gauge")
+    correct_level(tab, "Mar 1", "1.45")
+    expect notices(tab) == [notice_of_one("Mar 1", "1.45")]
+    correct_level(tab, "Mar 1", "1.44")
+    expect notices(tab).is_empty()
+
+    correct_level(tab, "Mar 1", "1.85")
+    expect notices(tab) == [
+      "3 reports from Mar 1 give a level 0.10 m or more below your 1.85 m, so they may show too much water at Alder Bar and Birch Ford.",
+    ]
+    correct_level(tab, "Mar 1", "")
+    expect notices(tab).is_empty()
+  })
+}
+
+test "the notice outlasts time, other changes and other days' levels, until it's dismissed or left"
+    with scenarios, test_tabs {
+  set_time_limit(3m)
+  ending = each("Dismiss", "See the reports", "Today")
+  play(() => {
+    BareRiver { officer, ann, bar, .. } = bare_river()
+    copied = add_report(ann, bar, 2.10, gauge: 1.20)
+    tab = officer.open_tab("/gauge")
+    correct_level(tab, "Mar 1", "1.45")
+    tab.click("Enter Feb 28")
+    save_level(tab, "Feb 28", "1.45")
+    discard_as(ann, [copied])
+    wait(1m)
+    expect notices(tab) == [notice_of_one("Mar 1", "1.45")]
+
+    tab.click(ending)
+    expect notices(tab).is_empty()
+      and (tab.address() == "/reports") == (ending == "See the reports")
+    tab.click("Gauge")
+    expect notices(tab).is_empty()
+  })
+}
+
+test "a level that's entered on Today gets its notice too, even if the signal drops after the save"
+    with scenarios, test_tabs {
+  set_time_limit(2m)
+  play(() => {
+    (officer, ann) = (signed_in("officer"), joined("ann"))
+    _ = add_report(ann, add_spot(officer, "Alder Bar", 10), 2.10, gauge: 1.20)
+    tab = officer.open_tab("/")
+    tab.set_network(:lost_reply(1000), only: "levels/reports_below")
+    save_level(tab, "Mar 1", "1.45")
+    wait(50s)
+    expect notices(tab).is_empty()
+    tab.set_network(:ok)
+    expect becomes_true(1m, () => notices(tab) == [notice_of_one("Mar 1", "1.45")])
+    tab.type("Safety margin under the keel (m)", "0.50")  // This changes the address.
+    expect notices(tab) == [notice_of_one("Mar 1", "1.45")]
+  })
+}
+
+test "the notice doesn't stay on the screen once the officer's session has ended"
+    with scenarios, test_tabs {
+  play(() => {
+    officer = near_the_limits().officer
+    tab = officer.open_tab("/gauge")
+    correct_level(tab, "Mar 1", "1.45")
+    expect notices(tab).size == 1
+    expect officer.post("/_calls/sign_out", "").status() == 204
+    expect becomes_true(1m, () => tab.title() == "Sign in again")
+    expect notices(tab).is_empty()
   })
 }

@@ -3,12 +3,14 @@ import calls { Edit }
 import fields
 import time
 import server/backend { Now, Staff, Tx, User }
-import ../share/measures { Level, Meters }
+import ../share/measures { Level, Meters, least_fall }
 import ../share/month
 import ./account
 import ./forecasts
 import ./forecasts { ForecastDay }
-import ./state { DailyLevel, State }
+import ./spots
+import ./state { DailyLevel, Report, State }
+import ./survey { counts }
 
 pub data GaugeDay {
   key day: time.Date,
@@ -59,6 +61,41 @@ export query latest(_: Staff, db: State, day: time.Date) -> Level? {
   db.level_on(last)
 }
 
+// How many there are, and their spots in the river's order.
+pub data LowReports { count: Size, spots: List<spots.Spot> }
+
+// The reports that count, were measured on that day, and give a level well below this one. That
+// includes those at a spot that's off the list, since it may be put back.
+export query reports_below(
+  _: Staff,
+  db: State,
+  now: Now,
+  day: time.Date,
+  level: Level,
+) -> LowReports {
+  claim succeeds and are_low(db, result, day, level, db.river.day_at(now))
+
+  low = low_reports(db, day, level, db.river.day_at(now))
+  LowReports { count: low.size, spots: spots.of_reports(db, low) }
+}
+
+fn low_reports(db: State, day: time.Date, level: Level, today: time.Date) -> List<(Text, Report)> {
+  claim every (id, report) in result {
+    db.reports.row(id) == report and is_low(report, day, level, today)
+  }
+
+  claim every id, report in db.reports.contents() {
+    if is_low(report, day, level, today) { result.has((id, report)) }
+  }
+
+  if not month.is_recent(day, today) { return [] }
+  db.reports_since(day.day_number()).filter(((_, report)) => {
+    report.measured_on.day_number() == day.day_number()
+      and report.stands()
+      and level - report.gauge >= least_fall
+  })
+}
+
 // Enters or corrects a day's level, or takes it back if the new one is none. The page names the
 // day, so a save that arrives after midnight can't pass yesterday's level off as today's.
 export mutation enter(
@@ -94,4 +131,32 @@ spec fn is_latest(db: State, found: Level?, day: time.Date) -> Bool {
       and entry.level == level
       and every other, _ in levels { not last.day_number() < other.day_number() <= limit }
   }
+}
+
+spec fn is_low(report: Report, day: time.Date, level: Level, today: time.Date) -> Bool {
+  counts(report, today)
+    and report.measured_on.day_number() == day.day_number()
+    and report.gauge + 0.10 <= level
+}
+
+// Just the spots that have such a report are named, and the count is 0 just if there's none.
+spec fn are_low(
+  db: State,
+  found: LowReports,
+  day: time.Date,
+  level: Level,
+  today: time.Date,
+) -> Bool {
+  reports = db.reports.contents()
+  (found.count > 0) == (any _, report in reports { is_low(report, day, level, today) })
+    and (every spot in found.spots {
+      db.spots.row(spot.id)?.name == spot.details.name and any _, report in reports {
+        report.spot_id == spot.id and is_low(report, day, level, today)
+      }
+    })
+    and every _, report in reports {
+      if is_low(report, day, level, today) and db.spots.row(report.spot_id) is not none {
+        any spot in found.spots { spot.id == report.spot_id }
+      }
+    }
 }

@@ -150,6 +150,13 @@ fn Model.fall(self) -> (Int, Int)? {
   if difference >= 10 { (lowest, difference) } else { none }
 }
 
+// The reports that an officer is told of if she saves that level for that day.
+fn Model.below(self, day: Int, level: Int) -> List<Sounded> {
+  Place.all
+    .flat_map(place => @counting(place))
+    .filter(it => it.day == day and it.gauge <= level - 10)
+}
+
 // `people` and `spot_ids` are in the order of their types' cases.
 data Scene { people: List<TestClient>, spot_ids: List<Text> }
 
@@ -289,6 +296,15 @@ fn compare(scene: Scene, model: Model) {
         compare_voyage(model, [from, to].filter(it => model.listed.has(it)), voyage, plan)
       }
     }
+  }
+
+  for age in Span.all {
+    day = model.today - age.days
+    low = scene.people[0].send(Server.levels.reports_below(days_ago(-day), level_of(40)))
+    expected = model.below(day, 40)
+    places = Place.all.filter(place => expected.any(it => it.place == place))
+    expect low.count == expected.size
+      and low.spots.map(it => it.details.km) == places.map(it => it.km)
   }
 
   expect summary(ann.send(Server.logbook.last_month()).entries) == model.log(30, Place.all)

@@ -18,6 +18,7 @@ pub type Query =
   | estimate
   | levels
   | latest_level(staff: Staff, day: time.Date)
+  | low_reports(staff: Staff, day: time.Date, level: Level)
   | log
   | spot_log(spot_id: Text)
   | spots
@@ -27,6 +28,7 @@ type Reply =
   | estimate(today.Today)
   | levels(levels.Gauge)
   | latest_level(Level?)
+  | low_reports(levels.LowReports)
   | log(logbook.RiverLog)
   | spot_log(logbook.SpotLog)
   | spots(List<spots.Spot>)
@@ -39,6 +41,8 @@ fn reply_to(query: Query, user: User, db: State, now: Now) -> Reply {
     :estimate => Reply.estimate(today.estimate(user, db, now))
     :levels => Reply.levels(levels.last_month(user, db, now))
     :latest_level(staff, day) => Reply.latest_level(levels.latest(staff, db, day))
+    :low_reports(staff, day, level) =>
+      Reply.low_reports(levels.reports_below(staff, db, now, day, level))
     :log => Reply.log(logbook.last_month(user, db, now))
     :spot_log(spot_id) => Reply.spot_log(logbook.at_spot(user, db, now, spot_id))
     :spots => Reply.spots(spots.listed(user, db))

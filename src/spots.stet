@@ -4,7 +4,7 @@ import fields
 import server/backend { Staff, Tx, User }
 import ../share/measures { RiverKilometer }
 import ./access
-import ./state { Note, PlaceName, State }
+import ./state { Note, PlaceName, Report, State }
 
 pub data Details { name: PlaceName, km: RiverKilometer, note: Note = "" }
 pub data Spot { key id: Text, details: Details, is_listed: Bool }
@@ -18,7 +18,27 @@ pub fn shown(id: Str, saved: state.Spot) -> Spot {
 }
 
 fn in_order(db: State) -> List<Spot> {
-  db.spots.all().map(row => shown(row.key(), row.value())).sorted_by(spot => spot.details.km)
+  claim every spot in result { db.spots.row(spot.id)?.name == spot.details.name }
+  claim every id, _ in db.spots.contents() {
+    any spot in result { spot.id == id }
+  }
+
+  db.spots.all().to_list().map(((id, spot)) => shown(id, spot)).sorted_by(spot => spot.details.km)
+}
+
+// The spots that those reports are from, listed or not, in order.
+pub fn of_reports(db: State, rows: [(Text, Report)]) -> List<Spot> {
+  claim every spot in result {
+    db.spots.row(spot.id)?.name == spot.details.name
+      and any (_, report) in rows { report.spot_id == spot.id }
+  }
+
+  claim every (_, report) in rows {
+    db.spots.row(report.spot_id) is none or any spot in result { spot.id == report.spot_id }
+  }
+
+  ids = Set.of(rows.map(((_, report)) => report.spot_id))
+  in_order(db).filter(spot => ids.has(spot.id))
 }
 
 export query listed(_: User, db: State) -> List<Spot> {

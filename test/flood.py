@@ -47,6 +47,8 @@ def fill(officer, spot_id, today):
         ids[i] = author.call("reports/correct", id=ids[i], report={**report, "depth": "2.10"})["id"]
     assert officer.call("today/estimate")["profile"]["spots"][0]["report_count"] == len(ids) - 1000
     assert officer.call("today/estimate")["fall"] == {"level": 1.00, "difference": 0.20}
+    low = officer.call("levels/reports_below", day=str(today), level="1.20")
+    assert low["count"] == len(ids) - 1000 and [spot["id"] for spot in low["spots"]] == [spot_id]
 
     days = [str(today + datetime.timedelta(ahead)) for ahead in range(1, 11)]
     empty = [{"day": day, "level": None} for day in days]

@@ -6,6 +6,7 @@ import widgets/dialog
 import widgets/toasts
 import widgets/tooltips
 import ../../src/account
+import ./low_report_notices { LowReportNotices }
 import ./sign_in { SignInAgain }
 
 // Goes around every screen, including the sign-in form.
@@ -58,6 +59,7 @@ pub view Shell(children: view()) in Layout {
     </header>
     <main class="flow">children()</main>
   </div>
+  <LowReportNotices/>
 }
 
 // `sections` has the first segment of each address that the link stands for.

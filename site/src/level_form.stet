@@ -7,6 +7,7 @@ import widgets/toasts
 import ../../share/measures { Level, Meters, meters, signed_meters }
 import ../../src/levels { GaugeDay }
 import ./layout { Field }
+import ./low_report_notices { look_for_low_reports }
 
 // A slip of one digit would move every depth on the river, so a larger jump has to be confirmed.
 const usual_jump: Meters = 0.50
@@ -19,9 +20,10 @@ pub view LevelForm(entry: GaugeDay, is_focused: Bool = false, on.saved) {
     edits={edit @draft}
     key={entry.day}
     on.submit={
-      day = entry.day
-      if await is_meant(day, @draft.value()) {
+      (day, typed) = (entry.day, @draft.value())
+      if await is_meant(day, typed) {
         await Server.levels.enter(day, form)
+        look_for_low_reports(day, typed)
         toasts.show("The level for {locale.date(day, :month_and_day)} is saved.", kind: :success)
         on.saved()
       }
