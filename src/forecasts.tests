@@ -265,3 +265,41 @@ test "an open form doesn't undo or renew another officer's forecast" with scenar
     expect summary(olga) == ["2: 1.10 by olga on 1", "3: 0.90 by deputy on 1"]
   })
 }
+
+// ## A day that leaves the form while it's open
+
+fn dropped_notice(date: Str) -> Text {
+  "The figure for {date} can't be kept, since that's no longer one of the ten days ahead."
+}
+
+// A press may be stopped to point out a change, and may offer a choice.
+fn save_until_closed(tab: BrowserTab, choice: Str) {
+  for _ in 0..3 {
+    if tab.is_visible(choice) { tab.click(choice) }
+    if tab.is_visible("Save forecasts") { tab.click("Save forecasts") }
+  }
+
+  expect not tab.is_visible("Save forecasts")
+}
+
+test "after midnight the figure for the new day is dropped, and the rest can be saved"
+    with scenarios, test_tabs {
+  set_time_limit(3m)
+  (is_ticked, choice) = (each(false, true), each("Keep mine", "Use theirs"))
+  play(() => {
+    olga = invited("olga", :officer).0
+    if is_ticked { forecast(olga, [(2, 0.70)]) }
+    move_clock(14h + 58m)
+    tab = olga.open_tab("/gauge")
+    tab.click(open_form)
+    if is_ticked { tab.click("Confirm Mar 2") } else { tab.type("Forecast for Mar 2 (m)", "0.70") }
+    tab.type("Forecast for Mar 3 (m)", "0.50")
+    wait(130s)
+    tab.click("Save forecasts")
+    is_told = tab.is_visible(dropped_notice("Mar 2"))
+    save_until_closed(tab, choice)
+    expect is_told and summary(olga) == ["3: 0.50 by olga on 2"]
+    today = olga.send(Server.levels.last_month()).days[0]
+    expect today.day == march(2) and today.level is none
+  })
+}
