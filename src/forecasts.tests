@@ -303,3 +303,57 @@ test "after midnight the figure for the new day is dropped, and the rest can be 
     expect today.day == march(2) and today.level is none
   })
 }
+
+// What the officer does to a day that had a forecast of 1.10 m.
+type Touch = nothing | retype | mistype | confirm | clear
+
+// How the ten days move. With `unheard`, the screen only learns of midnight from a refused save.
+type Shift = midnight | unheard | two_midnights | eastward | westward
+
+test "however the days move under an open form, all that's typed for the days ahead can be saved"
+    with scenarios, test_tabs {
+  set_time_limit(5m)
+  (touch, shift) = (each(Touch.all), each(Shift.all))
+  play(() => {
+    olga = invited("olga", :officer).0
+    (leaving, today) = match shift {
+      :midnight | :unheard | :eastward => (2, 2)
+      :two_midnights => (3, 3)
+      :westward => (11, 28)
+    }
+
+    forecast(olga, [(leaving, 1.10)])
+    if shift is not :westward { move_clock(14h + 58m) }
+    tab = olga.open_tab("/gauge")
+    tab.click(open_form)
+    field = "Forecast for Mar {leaving} (m)"
+    match touch {
+      :nothing => {}
+      :retype => tab.type(field, "0.70")
+      :mistype => tab.type(field, "0.7o")
+      :confirm => tab.click("Confirm Mar {leaving}")
+      :clear => tab.type(field, "")
+    }
+
+    tab.type("Forecast for Mar 5 (m)", "0.50")
+    match shift {
+      :midnight => wait(130s)
+      :unheard => {
+        tab.set_network(:offline)
+        wait(130s)
+        tab.click("Save forecasts")
+        tab.set_network(:ok)
+      }
+      :two_midnights => move_clock(24h + 130s)
+      :eastward => describe_river(olga, "Europe/Berlin")
+      :westward => describe_river(olga, "Pacific/Pago_Pago")
+    }
+
+    wait(1m)
+    is_told = tab.is_visible(dropped_notice("Mar {leaving}"))
+    expect tab.value("Forecast for Mar 5 (m)") == "0.50"
+    save_until_closed(tab, "Keep mine")
+    expect summary(olga) == ["5: 0.50 by olga on {today}"]
+    expect is_told == (touch is :retype | :mistype | :confirm)
+  })
+}
