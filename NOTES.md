@@ -65,6 +65,7 @@
 - An officer can enter, correct or take back a past day's level.
 - If saving a level leaves reports that count, measured that day, 0.10 m or more below it, that officer is told how many and at which spots, and that they may show too much water. That includes those at a spot that's off the list. The notice stays as it was first worded until it's dismissed, the officer leaves the screen, or she saves that day's level again.
 - An officer enters, corrects, confirms and takes back forecasts in one form on the Gauge screen, and may leave days empty. Saving it enters only the days that were changed or ticked as confirmed, so correcting one day renews no other.
+- If a day stops being one of the ten ahead while that form is open, at midnight or by a change of time zone, its line goes. The officer is told if she had typed or confirmed a figure for it. What she typed for the other days stays, and can be saved once a first press has pointed out the change.
 - The Gauge screen shows the forecasts for the days ahead apart from the readings, each with who entered it, on which day, and whether it has lapsed.
 - A pace is a whole number of kilometers a day, from 1 to 500. The day of leaving starts as today, and may be up to ten days ahead. The spare days are from 0 to 3, and start at 1. If any of those is invalid, the trip gets no draft, not even today's, and the answer says what to correct.
 - With no pace and no ends chosen, Today means the whole river, as it's listed at that moment. Once there's a pace, even an invalid one, the screen and the address keep both ends as if they had been chosen, and clearing the pace leaves them so. An address with a pace takes any end that it lacks from the river when it's opened, or as soon as a spot is listed.

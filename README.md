@@ -86,6 +86,7 @@ The server refuses any change that would break one of these:
 - That a voyage's ends change only when its skipper changes them. src/planning.tests tries that on generated runs of her moves, reloads and changes to the list of spots.
 - Which reports the logs and the dialog for dredging offer to correct, discard or restore.
 - That the form for a correction starts with the report's figures, sends what was typed, and keeps that after a refusal or at midnight. The day on which the logs say that a report was corrected.
+- That the form for forecasts can still be saved when midnight or a new time zone takes a day off it, and says which figure it dropped.
 - That a report which an earlier release saved keeps its withdrawal or its discard.
 - The logs' order, their names, addresses and notes, how far back they list reports that no longer count, and which of two that tie on the same day governs. The Gauge screen's figures, and which forecasts it shows as lapsed.
 - That an officer's valid spot, level or forecast is accepted, that those who may restore a report can, and that trips are saved and listed, up to 12.

@@ -1,6 +1,7 @@
 // The form in which an officer enters, corrects, confirms and takes back forecasts.
 import editing { Draft }
 import locale
+import time
 import widgets/dialog
 import widgets/toasts
 import ../../share/days_ahead { forecast_days }
@@ -8,11 +9,26 @@ import ../../src/forecasts { ForecastDay, Line }
 import ../../src/levels { Gauge }
 
 pub view ForecastDialog(gauge: Gauge, on.close) {
-  live saved = forecast_days(gauge.days[0].day).map(day => {
+  live days = forecast_days(gauge.days[0].day)
+  live saved = @days.map(day => {
     Line { day, level: gauge.forecasts.first_where(entry => entry.day == day)?.level }
   })
 
   var draft = Draft.of(@saved)
+  var dropped = Set<time.Date>()
+
+  // The ten days move at midnight, or with the time zone. A line that was edited then stays in the
+  // draft, where it would have every save refused.
+  task drop_other_days {
+    restart on @draft.map(line => line.day.value())
+
+    for line in @draft {
+      day = line.day.value() else continue
+      if not @days.has(day) and not line.level.text().is_blank() { @dropped.add(day) }
+    }
+
+    @draft.retain(line => line.day.value() is some(day) and @days.has(day))
+  }
 
   <dialog.Dialog aria-label="Forecasts" on.close={on.close()}>
     <form
@@ -40,6 +56,11 @@ pub view ForecastDialog(gauge: Gauge, on.close) {
           line={edit @draft[i]}
           saved={gauge.forecasts.first_where(entry => entry.day == line.day.value())}
         />
+      }
+      for day in @dropped {
+        <p class="alert warning" role="alert">
+          "The figure for {locale.date(day, :month_and_day)} can't be kept, since that's no longer one of the ten days ahead."
+        </p>
       }
       <footer>
         <button class="primary">"Save forecasts"</button>
