@@ -1,7 +1,7 @@
 # Notes
 
 ## Open questions
-- Should correcting a discarded report make it count? The ticket for corrections says that a corrected report counts, but nothing that a skipper does may override an officer's discard. So the correction is saved, and stays discarded until an officer restores it.
+There are none.
 
 ## Rules that must always hold
 ### Who may see and do what
@@ -18,7 +18,7 @@
 
 ### The record
 - A report is never altered or erased. A withdrawn or discarded one stays on record, with who did that. A correction replaces a report, whose old figures stay on record and never count again.
-- One measurement never counts twice, however often it's corrected or a save is sent again.
+- One report never counts twice, however often it's corrected or the page sends its save again. A measurement that's typed in again is a new report, which counts beside the first.
 - A correction happens whole or not at all. Nobody sees a draft from halfway through one.
 - Nobody enters a level or a depth for a day that hasn't come yet. A forecast is only entered for tomorrow up to ten days ahead.
 - The page always asks before saving a level that's over 0.50 m from the latest one on or before its day, however old that is. A river's first level is saved at once.
@@ -48,7 +48,7 @@
 - A voyage gets no draft if today's level is missing, a spot on it has no report that counts, or a later day on which a spot may be passed has no current forecast. Every such reason is given.
 
 ## Other rules that a user would notice
-- One server is for one river, with one gauge. Renaming the gauge converts no readings.
+- One server is for one river, with one gauge. Renaming the gauge converts no readings, and the old reports go on counting until they're discarded.
 - "Today" is the day in the river's time zone, which is UTC until an officer sets it. Changing the zone takes back the levels for the new zone's today and later, so today's has to be entered again. It takes back all forecasts too.
 - Lengths are in meters, to the centimeter. A depth is from 0 to 30, a level or a forecast from −20 to 30 and a margin from 0 to 5, which catches most entries in centimeters. The margin starts at 0.30.
 - If spots tie as a trip's shallowest, all are named. If reports tie at a spot, the newest governs.
@@ -57,14 +57,14 @@
 - A skipper can send 100 reports for any one day, counting those that were withdrawn, discarded or replaced. Each correction is one more, for the day measured that it gives. An officer has no limit.
 - In the log and on a spot's screen, a person can correct the spot, day, depth, level and note of their own reports from the last 30 days. The form starts with the report's own. An older report can't be corrected.
 - A correction is checked as a new report is, so one at a spot that's off the list has to move to a listed spot. A refusal says why, and keeps what was typed. Saving with nothing changed does nothing, and leaves a withdrawn report withdrawn.
-- A corrected report counts even if it had been withdrawn. If it was discarded it stays so, and the form says that. Among reports of the same day, it's as new as its correction.
+- A corrected report counts even if it had been withdrawn. If it was discarded it stays so, even at another spot, until an officer restores it, and the form says that. Among reports of the same day, it's as new as its correction.
 - The logs mark a report as corrected, with the day on which that was last done. Its old figures have their own row, at their own spot and day, which is marked as replaced and has no buttons.
 - If a report has been corrected since a screen showed it, that screen's correction, withdrawal, discard or restoring of it is refused. An open dialog for dredging lists the new figures unticked, as it does a new report.
 - A report is adjusted by the level that its skipper gave. If that's 0.10 m or more below the officer's for the day, or over 0.30 m above it, the forms and the logs point it out. Correcting the officer's level for a past day changes no depth.
 - The warning of a falling river is beside the trip's answer, whatever that is, and can't be dismissed. It gives today's lowest such level and how far that's below the officer's, and says that every spot may have that much less water. An officer also gets a link to correct the level. It changes no depth or draft, and there's none while today's level is missing.
 - An officer can enter, correct or take back a past day's level.
 - If saving a level leaves reports that count, measured that day, 0.10 m or more below it, that officer is told how many and at which spots, and that they may show too much water. That includes those at a spot that's off the list. The notice stays as it was first worded until it's dismissed, the officer leaves the screen, or she saves that day's level again.
-- An officer enters, corrects, confirms and takes back forecasts in one form on the Gauge screen, and may leave days empty. Saving it enters only the days that were changed or ticked as confirmed, so correcting one day renews no other.
+- An officer enters, corrects, confirms and takes back forecasts in one form on the Gauge screen, and may leave days empty. Saving it enters only the days that were changed or ticked as confirmed, so correcting one day renews no other. A large jump in a forecast isn't questioned.
 - If a day stops being one of the ten ahead while that form is open, at midnight or by a change of time zone, its line goes. The officer is told if she had typed or confirmed a figure for it. What she typed for the other days stays, and can be saved once a first press has pointed out the change.
 - The Gauge screen shows the forecasts for the days ahead apart from the readings, each with who entered it, on which day, and whether it has lapsed.
 - A pace is a whole number of kilometers a day, from 1 to 500. The day of leaving starts as today, and may be up to ten days ahead. The spare days are from 0 to 3, and start at 1. If any of those is invalid, the trip gets no draft, not even today's, and the answer says what to correct.
@@ -78,8 +78,8 @@
 - A spot keeps its reports if it's renamed or moved to another kilometer.
 - A spot is never deleted. One that's off the list limits no trip, and a trip that ends there gets no draft. Its reports count again if it's put back.
 - The sign-in screen tells a newcomer to ask the navigation officer.
-- Names may repeat. So in the log and on a spot's screen, an officer sees each report's author's email address, even if that account is disabled, and can filter by it.
-- Disabling an account doesn't discard its reports.
+- Names may repeat, and a skipper may take an officer's. So in the log and on a spot's screen, an officer sees each report's author's email address, even if that account is disabled, and can filter by it.
+- Disabling an account doesn't discard its reports, or end the invitations that it sent.
 - The log shows the last 30 days, and a spot's screen the last 90.
 - A skipper can save 12 trips. Each keeps any pace and spare days, but no day of leaving. Its card answers for leaving today, and pressing it chooses today.
 - Today, the log and a spot's screen are blank until their scripts have come. If those can't be had, the page says that it didn't load fully.

@@ -1,5 +1,7 @@
 # Reviews
 
+The four bugs in the two reviews of 2027-01-09 have been fixed. Of their questions, the one about reports that copied a level led to a new rule, and the owner has settled the rest as the app behaved. NOTES.md has today's rules.
+
 ## 2027-01-09, of ce5d1de
 I read the server and the page, and tried them in scenes and as built, in Chromium. One bug was found.
 
