@@ -166,6 +166,20 @@ test "a jump has to be confirmed from a level that the screen hasn't heard of"
   })
 }
 
+test "a level that changes while the page is asking the server isn't saved unquestioned"
+    with scenarios, test_tabs {
+  play(() => {
+    officer = signed_in("officer")
+    enter_level(officer, days_ago(1), 1.20)
+    tab = officer.open_tab("/gauge")
+    tab.set_network(:late_reply(3s), only: "levels/latest")
+    save_level(tab, "Mar 1", "1")
+    tab.paste("Level on Mar 1 (m)", "2")
+    wait(10s)
+    expect todays_level(officer) == some(1.00)
+  })
+}
+
 test "an officer whose language has a decimal comma may type one" with scenarios, test_tabs {
   play(() => {
     officer = signed_in("officer")

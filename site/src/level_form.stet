@@ -1,5 +1,7 @@
 // The form in which an officer enters or corrects one day's level.
+import calls { Edit }
 import editing { Draft }
+import form_state
 import locale
 import time
 import widgets/dialog
@@ -19,15 +21,7 @@ pub view LevelForm(entry: GaugeDay, is_focused: Bool = false, on.saved) {
     class="field-row"
     edits={edit @draft}
     key={entry.day}
-    on.submit={
-      (day, typed) = (entry.day, @draft.value())
-      if await is_meant(day, typed) {
-        await Server.levels.enter(day, form)
-        look_for_low_reports(day, typed)
-        toasts.show("The level for {locale.date(day, :month_and_day)} is saved.", kind: :success)
-        on.saved()
-      }
-    }
+    on.submit={if await save(entry.day, form) { on.saved() }}
   >
     <Field
       label="Level on {locale.date(entry.day, :month_and_day)} (m)"
@@ -38,6 +32,17 @@ pub view LevelForm(entry: GaugeDay, is_focused: Bool = false, on.saved) {
     />
     <button class="primary">"Save level"</button>
   </form>
+}
+
+// Returns false if the officer says no. The form is read once, so that the level that's saved is
+// the one that was checked, even if its field changes meanwhile.
+fn save(day: time.Date, change: Edit<Level?>) -> Bool {
+  typed = form_state.typed(change)
+  if not await is_meant(day, typed) { return false }
+  _ = await Server.levels.enter(day, change)
+  look_for_low_reports(day, typed)
+  toasts.show("The level for {locale.date(day, :month_and_day)} is saved.", kind: :success)
+  true
 }
 
 // This asks the server for the last level, which may be older than any on the screen, or newer.
