@@ -4,7 +4,7 @@ How deep could a barge sit on this river today? Skippers report the depths that 
 
 The answer is an estimate. It takes the whole river to rise and fall with one gauge, and knows nothing of the bed between the spots. Today's depths always go by the officer's level, and a voyage's are only as good as the forecast. If a report from today gives a level that's 0.10 m or more below that, the Today screen warns that every spot may have that much less water. The app doesn't know which of two readings on one day came later, so it also warns when the river has risen since the report.
 
-Nor can it know whose reading is right, so a report is always adjusted by the level that its skipper gave. If that was copied from the officer's, which is later corrected upward, the report goes on showing too much water until its author corrects it or it's taken out. The logs point it out, but no depth changes, and after that day the Today screen gives no warning.
+Nor can it know whose reading is right, so a report is always adjusted by the level that its skipper gave. If that was copied from the officer's, which is later corrected upward, the report goes on showing too much water until its author corrects it or it's taken out. If the difference is 0.10 m or more, the officer is told and the logs point it out. But no depth changes, and after that day the Today screen gives no warning.
 
 ## Starting it
 It's written in Stet, and needs Node 22.15 or later to develop.
