@@ -2,15 +2,16 @@ import calls { Edit }
 import server/access_test { Customer }
 import server/scenarios { Reply, anonymous }
 import server/two_worlds
-import ./account { UserName, joined, signed_in }
+import ./account { UserName }
 import ./discards { discard_as, restore_as }
 import ./forecasts { send_empty_forms }
 import ./levels { days_ago }
 import ./main { play }
-import ./people { invited }
+import ./people
 import ./reports { NewReport, add_report }
 import ./spots { add_spot }
 import ./trips
+import ./helpers/accounts { id_of, invited, signed_in }
 
 // This fails if a user can see or change what's another's, or use what's only for officers. It
 // finds each export by itself. What everyone on the river is meant to share is listed here.
@@ -40,7 +41,7 @@ test "each route keeps users apart" with scenarios {
 test "only an officer can tell what a skipper's email address is" with scenarios {
   set_time_limit(5m)
   two_worlds.run(play, worlds => {
-    (officer, (bo, _)) = (signed_in("officer"), invited("bo"))
+    (officer, bo) = (signed_in("officer"), invited("bo"))
     _ = worlds.secretly_either(
       owner: officer,
       outsiders: [copy bo, anonymous()],
@@ -56,10 +57,9 @@ test "a skipper or a demoted officer can't tell a report's author's email addres
 
   // The search would sign in with the author's own password. The test above covers that route.
   two_worlds.run(play, except: ["POST /_calls/account/sign_in"], worlds => {
-    (officer, (bo, _), (deputy, deputy_id)) =
-      (signed_in("officer"), invited("bo"), invited("deputy", :officer))
+    (officer, bo, deputy) = (signed_in("officer"), invited("bo"), invited("deputy", :officer))
     spot_id = add_spot(officer, "Bar", 10)
-    officer.send(Server.people.set_role(deputy_id, :skipper))
+    officer.send(Server.people.set_role(id_of(officer, "deputy"), :skipper))
     _ = worlds.secretly_either(
       owner: officer,
       outsiders: [copy bo, copy deputy],
@@ -72,7 +72,7 @@ test "a skipper or a demoted officer can't tell a report's author's email addres
 
 // The author's address begins with `login`, and their name is Cy.
 fn report_as_cy(login: UserName, spot_id: Str) -> Reply {
-  author = joined(login)
+  author = invited(login)
   _ = add_report(author, spot_id, 2, gauge: 1)
   author.post_call(Server.account.rename(Edit.of(login, "Cy")))
 }
@@ -91,9 +91,9 @@ const not_for_visitors = """
 
 // This is called for each of two skippers, on one server.
 fn set_up_users(name: Str) -> Customer {
-  (skipper, signed_out, officer) = (joined(name), joined("old-{name}"), signed_in("officer"))
+  (skipper, signed_out, officer) = (invited(name), invited("old-{name}"), signed_in("officer"))
   expect signed_out.post("/_calls/sign_out", "").status() == 204
-  (leaver, leaver_id) = invited("left-{name}", :officer)
+  (leaver, leaver_id) = (invited("left-{name}", :officer), id_of(officer, "left-{name}"))
   spot_id = add_spot(officer, "Bar", if name == access_test.names[0] { 10 } else { 20 })
   (_, withdrawn) =
     (add_report(skipper, spot_id, 2, gauge: 1), add_report(skipper, spot_id, 3, gauge: 1))

@@ -1,8 +1,7 @@
 // Reports that copied an officer's level, which is then corrected.
 import calls { Edit }
 import test_tabs { BrowserTab, becomes_true, css, wait }
-import server/scenarios { TestClient, move_clock }
-import ./account { joined, signed_in }
+import server/scenarios { move_clock }
 import ./discards { discard_as }
 import ./forecasts { march }
 import ./levels { enter_level, save_level }
@@ -10,6 +9,7 @@ import ./main { play }
 import ./reports { add_report }
 import ./spots { add_spot }
 import ./today { BareRiver, bare_river, verdict }
+import ./helpers/accounts { invited, signed_in }
 
 fn correct_level(tab: BrowserTab, date: Str, typed: Str) {
   tab.click("Correct {date}")
@@ -25,7 +25,7 @@ test "the logs point out a report that copied a level, until its author corrects
     with scenarios, test_tabs {
   set_time_limit(2m)
   play(() => {
-    (officer, ann) = (signed_in("officer"), joined("ann"))
+    (officer, ann) = (signed_in("officer"), invited("ann"))
     enter_level(officer, march(1), 1.20)
     bar = add_spot(officer, "Alder Bar", 10)
     _ = add_report(ann, bar, 2.10, gauge: 1.20)
@@ -146,7 +146,7 @@ test "a level that's entered on Today gets its notice too, even if the signal dr
     with scenarios, test_tabs {
   set_time_limit(2m)
   play(() => {
-    (officer, ann) = (signed_in("officer"), joined("ann"))
+    (officer, ann) = (signed_in("officer"), invited("ann"))
     _ = add_report(ann, add_spot(officer, "Alder Bar", 10), 2.10, gauge: 1.20)
     tab = officer.open_tab("/")
     tab.set_network(:lost_reply(1000), only: "levels/reports_below")

@@ -4,7 +4,6 @@ import tasks
 import test_tabs { BrowserTab, becomes_true, css, wait }
 import server/scenarios { TestClient, anonymous, kill, move_clock, power_loss, start }
 import ../share/measures { Depth }
-import ./account { joined, signed_in }
 import ./discards { discard_as, restore_as }
 import ./forecasts { forecast, march }
 import ./levels { days_ago, enter_level }
@@ -14,6 +13,7 @@ import ./reports { NewReport, add_report }
 import ./river { describe_river }
 import ./spots { add_spot, spot_named }
 import ./today { verdict }
+import ./helpers/accounts { invited, signed_in }
 
 // `id` and `slip` are Ann's report.
 data Slipped {
@@ -28,7 +28,7 @@ data Slipped {
 
 // It's 1 March, with a level of 1.20 m. Ann has typed 1.08 m for 1.80 m at Alder Bar.
 fn slipped() -> Slipped {
-  (officer, ann, bo) = (signed_in("officer"), joined("ann"), joined("bo"))
+  (officer, ann, bo) = (signed_in("officer"), invited("ann"), invited("bo"))
   enter_level(officer, march(1), 1.20)
   (bar, ford) = (add_spot(officer, "Alder Bar", 10), add_spot(officer, "Birch Ford", 70))
   _ = (add_report(bo, bar, 2.40, gauge: 1.20), add_report(bo, ford, 2.10, gauge: 1.20))

@@ -1,14 +1,14 @@
 import tasks
 import test_tabs { becomes_true, css, wait }
 import server/scenarios { TestClient, move_clock }
-import ./account { joined, signed_in }
+import ../share/measures { Meters }
 import ./logbook { Standing }
 import ./main { play }
-import ./people { invited }
+import ./people
 import ./reports { add_report }
 import ./spots { add_spot }
-import ../share/measures { Meters }
 import ./today { Alder, BareRiver, alder, bare_river, verdict }
+import ./helpers/accounts { id_of, invited, signed_in }
 
 fn entry_for(user: TestClient, id: Str) -> logbook.Entry {
   copy (user.send(Server.logbook.last_month()).entries.first_where(it => it.id == id)
@@ -25,7 +25,7 @@ pub fn restore_as(user: TestClient, id: Str) {
 
 test "only an officer can discard another person's report, and has to say why" with scenarios {
   play(() => {
-    (officer, ann, bo) = (signed_in("officer"), joined("ann"), joined("bo"))
+    (officer, ann, bo) = (signed_in("officer"), invited("ann"), invited("bo"))
     id = add_report(ann, add_spot(officer, "Heron Bar", 20), 2, gauge: 1)
     expect discard_as(bo, [id]) fails e
       and e.message == "Only an officer can discard someone else's report."
@@ -42,7 +42,8 @@ test "only an officer can discard another person's report, and has to say why" w
 
 test "a skipper can't slip someone else's report in among their own" with scenarios {
   play(() => {
-    (bar, ann, bo) = (add_spot(signed_in("officer"), "Heron Bar", 20), joined("ann"), joined("bo"))
+    (bar, ann, bo) =
+      (add_spot(signed_in("officer"), "Heron Bar", 20), invited("ann"), invited("bo"))
     (anns, bos) = (add_report(ann, bar, 2, gauge: 1), add_report(bo, bar, 3, gauge: 1))
     expect discard_as(bo, [bos, anns]) fails e and e.kind is :forbidden
     expect entry_for(bo, anns).standing == :governs and entry_for(bo, bos).standing == :counts
@@ -51,7 +52,7 @@ test "a skipper can't slip someone else's report in among their own" with scenar
 
 test "an author undoes their own withdrawal, and an officer undoes a discard" with scenarios {
   play(() => {
-    (officer, ann, bo) = (signed_in("officer"), joined("ann"), joined("bo"))
+    (officer, ann, bo) = (signed_in("officer"), invited("ann"), invited("bo"))
     bar = add_spot(officer, "Heron Bar", 20)
     for (discarder, standing) in [
       (copy ann, Standing.withdrawn),
@@ -118,8 +119,8 @@ test "undoing a discard leaves a report withdrawn, whichever of the two came fir
 
 test "the first discard stands, and an old screen doesn't undo a newer one" with scenarios {
   play(() => {
-    (officer, (deputy, _)) = (signed_in("officer"), invited("deputy", :officer))
-    id = add_report(joined("ann"), add_spot(officer, "Heron Bar", 20), 2, gauge: 1)
+    (officer, deputy) = (signed_in("officer"), invited("deputy", :officer))
+    id = add_report(invited("ann"), add_spot(officer, "Heron Bar", 20), 2, gauge: 1)
     discard_as(officer, [id], "A typing slip")
     discard_as(deputy, [id], "Dredged")
     seen = entry_for(deputy, id).discard
@@ -134,12 +135,11 @@ test "the first discard stands, and an old screen doesn't undo a newer one" with
 
 test "an officer who has been demoted can't discard or restore" with scenarios {
   play(() => {
-    (officer, ann, (deputy, deputy_id)) =
-      (signed_in("officer"), joined("ann"), invited("deputy", :officer))
+    (officer, ann, deputy) = (signed_in("officer"), invited("ann"), invited("deputy", :officer))
     bar = add_spot(officer, "Heron Bar", 20)
     (first, second) = (add_report(ann, bar, 2, gauge: 1), add_report(ann, bar, 3, gauge: 1))
     discard_as(deputy, [first])
-    officer.send(Server.people.set_role(deputy_id, :skipper))
+    officer.send(Server.people.set_role(id_of(officer, "deputy"), :skipper))
     expect discard_as(deputy, [second]) fails e and e.kind is :forbidden
     expect restore_as(deputy, first) fails e and e.kind is :forbidden
   })

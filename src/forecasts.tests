@@ -1,12 +1,11 @@
 import tasks
 import test_tabs { BrowserTab, becomes_true, css, wait }
 import server/scenarios { TestClient, kill, move_clock, start }
-import ./account { joined, signed_in }
 import ./levels { days_ago, enter_level }
 import ./main { play }
-import ./people { invited }
 import ./river { describe_river }
 import ./today
+import ./helpers/accounts { invited, signed_in }
 
 // A scene begins on 1 March 2027.
 pub fn march(day: Int) -> time.Date { days_ago(1 - day) }
@@ -49,7 +48,7 @@ fn summary(user: TestClient) -> List<Text> {
 test "an officer enters, corrects and takes back forecasts, which outlast a restart"
     with scenarios {
   play(() => {
-    (olga, ann) = (invited("olga", :officer).0, joined("ann"))
+    (olga, ann) = (invited("olga", :officer), invited("ann"))
     forecast(olga, [(2, 1.10), (4, -0.20), (11, 1.60)])
     forecast(olga, [(2, 1.05), (4, none)])
     kill()
@@ -62,7 +61,7 @@ test "a skipper's forecast is refused, and so is one for today or eleven days ah
     with scenarios {
   play(() => {
     officer = signed_in("officer")
-    expect forecast(joined("ann"), [(2, 1.10)]) fails e and e.kind is :forbidden
+    expect forecast(invited("ann"), [(2, 1.10)]) fails e and e.kind is :forbidden
     shown = form_of(officer)
     for day in [1, 12] {
       stray = Line { day: march(day), level: 1.10 }
@@ -79,7 +78,7 @@ test "a skipper's forecast is refused, and so is one for today or eleven days ah
 test "a forecast lapses after the second day, and only a changed or confirmed one is renewed"
     with scenarios {
   play(() => {
-    (olga, deputy) = (invited("olga", :officer).0, invited("deputy", :officer).0)
+    (olga, deputy) = (invited("olga", :officer), invited("deputy", :officer))
     forecast(olga, [(5, 1.30), (6, 1.50), (7, 1.60)])
     move_clock(48h + 14h + 50m)  // It's 23:50 on 3 March.
     expect summary(olga) == ["5: 1.30 by olga on 1", "6: 1.50 by olga on 1", "7: 1.60 by olga on 1"]
@@ -134,7 +133,7 @@ test "a new time zone takes back every forecast, and a new name takes none" with
 test "if two officers forecast at once, one form is saved whole and the other is refused"
     with scenarios {
   play(() => {
-    officers = [invited("olga", :officer).0, invited("deputy", :officer).0]
+    officers = [invited("olga", :officer), invited("deputy", :officer)]
     (shown, levels) = (form_of(officers[0]), [Level(1.40), Level(1.45)])
     forms = levels.map(level => shown.map(line => Line { ..line, level }))
     were_saved = tasks.map_index(2, i => {
@@ -155,7 +154,7 @@ fn forecast_column(tab: BrowserTab, number: Int) -> List<Text> {
 test "everyone sees the forecasts apart from the readings, with who entered each and when"
     with scenarios, test_tabs {
   play(() => {
-    (olga, ann) = (invited("olga", :officer).0, joined("ann"))
+    (olga, ann) = (invited("olga", :officer), invited("ann"))
     tab = ann.open_tab("/gauge")
     expect tab.is_visible("There are none for the days ahead.") and tab.count(css(".ahead")) == 0
     forecast(olga, [(4, 0.80), (5, 1.30)])
@@ -188,8 +187,8 @@ const open_form = "Enter or confirm forecasts"
 
 test "an officer enters, corrects and takes back forecasts in one form" with scenarios, test_tabs {
   play(() => {
-    olga = invited("olga", :officer).0
-    (office, cabin) = (olga.open_tab("/gauge"), joined("ann").open_tab("/gauge"))
+    olga = invited("olga", :officer)
+    (office, cabin) = (olga.open_tab("/gauge"), invited("ann").open_tab("/gauge"))
     expect not cabin.is_visible(open_form)
     office.click(open_form)
     expect office.count(css(".forecast-form .line")) == 10
@@ -218,7 +217,7 @@ test "an officer enters, corrects and takes back forecasts in one form" with sce
 
 test "saving the form renews just the forecasts that are ticked" with scenarios, test_tabs {
   play(() => {
-    olga = invited("olga", :officer).0
+    olga = invited("olga", :officer)
     forecast(olga, [(5, 1.30), (6, 1.50), (7, 1.60)])
     move_clock(72h)
     tab = olga.open_tab("/gauge")
@@ -237,7 +236,7 @@ test "saving the form renews just the forecasts that are ticked" with scenarios,
 test "a form that's open over midnight keeps each level with its day" with scenarios, test_tabs {
   set_time_limit(2m)
   play(() => {
-    olga = invited("olga", :officer).0
+    olga = invited("olga", :officer)
     move_clock(14h + 58m)
     tab = olga.open_tab("/gauge")
     tab.click(open_form)
@@ -253,7 +252,7 @@ test "a form that's open over midnight keeps each level with its day" with scena
 
 test "an open form doesn't undo or renew another officer's forecast" with scenarios, test_tabs {
   play(() => {
-    (olga, deputy) = (invited("olga", :officer).0, invited("deputy", :officer).0)
+    (olga, deputy) = (invited("olga", :officer), invited("deputy", :officer))
     tab = olga.open_tab("/gauge")
     tab.click(open_form)
     tab.type("Forecast for Mar 2 (m)", "1.10")
@@ -287,7 +286,7 @@ test "after midnight the figure for the new day is dropped, and the rest can be 
   set_time_limit(3m)
   (is_ticked, choice) = (each(false, true), each("Keep mine", "Use theirs"))
   play(() => {
-    olga = invited("olga", :officer).0
+    olga = invited("olga", :officer)
     if is_ticked { forecast(olga, [(2, 0.70)]) }
     move_clock(14h + 58m)
     tab = olga.open_tab("/gauge")
@@ -315,7 +314,7 @@ test "however the days move under an open form, all that's typed for the days ah
   set_time_limit(5m)
   (touch, shift) = (each(Touch.all), each(Shift.all))
   play(() => {
-    olga = invited("olga", :officer).0
+    olga = invited("olga", :officer)
     (leaving, today) = match shift {
       :midnight | :unheard | :eastward => (2, 2)
       :two_midnights => (3, 3)

@@ -1,11 +1,10 @@
 import tasks
 import test_tabs { BrowserTab, css, wait }
 import server/scenarios { TestClient, move_clock }
-import ./account { joined, sign_in_by_form, signed_in }
 import ./main { play }
-import ./people { invited }
 import ./river { describe_river }
 import ./spots { add_spot }
+import ./helpers/accounts { invited, sign_in_by_form, signed_in }
 
 // A scene begins on 1 March 2027, at 09:00 UTC.
 pub fn days_ago(count: Int) -> time.Date {
@@ -24,7 +23,7 @@ test "an officer enters today's level, and everyone sees its rise or fall"
     officer = signed_in("officer")
     enter_level(officer, days_ago(3), 0.40)
     enter_level(officer, days_ago(1), 0.12)
-    (office, cabin) = (officer.open_tab("/gauge"), joined("ann").open_tab("/gauge"))
+    (office, cabin) = (officer.open_tab("/gauge"), invited("ann").open_tab("/gauge"))
     expect cabin.is_visible("Today's level hasn't been entered.")
     expect not cabin.is_visible("Save level") and not cabin.is_visible("Correct Feb 28")
 
@@ -153,7 +152,7 @@ test "a river's first level is saved at once" with scenarios, test_tabs {
 test "a jump has to be confirmed from a level that the screen hasn't heard of"
     with scenarios, test_tabs {
   play(() => {
-    (officer, deputy) = (signed_in("officer"), invited("deputy", :officer).0)
+    (officer, deputy) = (signed_in("officer"), invited("deputy", :officer))
     tab = officer.open_tab("/gauge")
     tab.set_network(:offline)
     enter_level(deputy, days_ago(1), 1.20)
@@ -213,7 +212,7 @@ test "nobody enters tomorrow's level, and a skipper enters none" with scenarios 
   play(() => {
     expect enter_level(signed_in("officer"), days_ago(-1), 1.40) fails e
       and e.message == "That day hasn't come yet."
-    expect enter_level(joined("ann"), days_ago(0), 1.40) fails e and e.kind is :forbidden
+    expect enter_level(invited("ann"), days_ago(0), 1.40) fails e and e.kind is :forbidden
   })
 }
 
@@ -233,7 +232,7 @@ test "today's level runs out at the river's midnight" with scenarios {
 
 test "if two officers enter the level at once, one is saved and the other is told" with scenarios {
   play(() => {
-    officers = [signed_in("officer"), invited("deputy", :officer).0]
+    officers = [signed_in("officer"), invited("deputy", :officer)]
     levels: [Level] = [1.40, 1.45]
     were_saved =
       tasks.map_index(2, i => not (enter_level(officers[i], days_ago(0), levels[i]) fails _))

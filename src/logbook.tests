@@ -1,15 +1,15 @@
 import calls { Edit, Seen }
 import test_tabs { BrowserTab, becomes_true, css }
 import server/scenarios { move_clock }
-import ./account { signed_in }
 import ./discards { discard_as }
 import ./levels { days_ago, enter_level }
 import ./main { play }
-import ./people { id_of, invited }
+import ./people
 import ./reports { NewReport, add_report }
 import ./river { describe_river }
 import ./spots { Details, spot_named }
 import ./today { BareRiver, alder, bare_river, column, verdict }
+import ./helpers/accounts { id_of, invited, signed_in }
 
 test "the spot that sets a limit shows its sum, and just its own reports"
     with scenarios, test_tabs {
@@ -162,10 +162,10 @@ test "an officer who's demoted loses the addresses and their filter, even on an 
     with scenarios, test_tabs {
   address = each(logs)
   play(() => {
-    (river, (deputy, deputy_id)) = (namesakes(), invited("deputy", :officer))
+    (river, deputy) = (namesakes(), invited("deputy", :officer))
     tab = deputy.open_tab(address.replace("BAR", river.bar))
     filter_by(tab, "bo@example.com")
-    river.officer.send(Server.people.set_role(deputy_id, :skipper))
+    river.officer.send(Server.people.set_role(id_of(river.officer, "deputy"), :skipper))
     expect deputy.send(Server.account.addresses()).is_empty()
     expect becomes_true(5s, () => signed_depths(tab) == ["2.00 m", "1.00 m"])
     expect not tab.screen().contains("@example.com")

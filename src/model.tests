@@ -7,7 +7,6 @@ import ../share/limits
 import ../share/measures { Depth, Level, Meters, RiverKilometer }
 import ../share/voyages
 import ../share/voyages { Outlook, Timing, Voyage }
-import ./account { joined, signed_in }
 import ./discards { discard_as }
 import ./forecasts { forecast }
 import ./levels { days_ago }
@@ -16,6 +15,7 @@ import ./main { play }
 import ./reports { NewReport, add_report }
 import ./spots { add_spot, spot_named }
 import ./today
+import ./helpers/accounts { invited, signed_in }
 
 // There are few of each, so that steps often meet and reports often tie.
 type Person = officer | ann | bo
@@ -357,7 +357,7 @@ const opening: List<Step> = [
 
 fn play_out(steps: [Step]) {
   play(() => {
-    people: List<TestClient> = [signed_in("officer"), joined("ann"), joined("bo")]
+    people: List<TestClient> = [signed_in("officer"), invited("ann"), invited("bo")]
     spot_ids = Place.all.map(place => add_spot(people[0], place.name, place.km))
     var scene = Scene { people, spot_ids }, model = Model {}
     for step in opening + steps {

@@ -1,24 +1,10 @@
 import test_tabs { open_tab }
-import server/scenarios { TestClient, anonymous, checkpoint }
-import ./account { mailed_code, sign_in_by_form, signed_in }
+import server/scenarios { anonymous, checkpoint }
 import ./main { play }
 import ./people
 import ./reset
-import ./roles { Role }
 import ./today { bare_river, verdict }
-
-// Returns someone whom the first officer has invited, and their account's id.
-pub fn invited(name: Str, role: Role = :skipper) -> (TestClient, Text) {
-  (officer, since) = (signed_in("officer"), checkpoint())
-  officer.send(Server.people.invite(name, "{name}@example.com", role))
-  anonymous().send(Server.reset.set_password(mailed_code(name, since), "a-password"))
-  (signed_in(name), id_of(officer, name))
-}
-
-pub fn id_of(officer: TestClient, name: Str) -> Text {
-  everyone = officer.send(Server.people.list())
-  copy (everyone.first_where(it => it.email == "{name}@example.com") else panic("not listed")).id
-}
+import ./helpers/accounts { id_of, invited, mailed_code, sign_in_by_form, signed_in }
 
 test "an officer invites another, demotes them, appoints them again and disables them"
     with scenarios, test_tabs {
@@ -69,7 +55,8 @@ test "an invited skipper chooses a password by the mailed link, signs in and rep
 
 test "a skipper can't invite anyone, give a role or disable an account" with scenarios {
   play(() => {
-    ((ann, ann_id), (_, bo_id)) = (invited("ann"), invited("bo"))
+    (officer, ann, _) = (signed_in("officer"), invited("ann"), invited("bo"))
+    (ann_id, bo_id) = (id_of(officer, "ann"), id_of(officer, "bo"))
     inviting = Server.people.invite("cy", "cy@example.com", :officer)
     expect ann.send(inviting) fails e and e.kind is :forbidden
     expect ann.send(Server.people.set_role(ann_id, :officer)) fails e and e.kind is :forbidden
@@ -79,7 +66,8 @@ test "a skipper can't invite anyone, give a role or disable an account" with sce
 
 test "an officer can disable another, even the first, but not themselves" with scenarios {
   play(() => {
-    ((ann, ann_id), first) = (invited("ann", :officer), signed_in("officer"))
+    (ann, first) = (invited("ann", :officer), signed_in("officer"))
+    ann_id = id_of(first, "ann")
     ann.send(Server.people.set_disabled(id_of(ann, "officer"), true))
     expect first.send(Server.people.list()) fails e and e.kind is :signed_out
     expect ann.send(Server.people.set_disabled(ann_id, true)) fails e and e.kind is :forbidden

@@ -3,7 +3,6 @@ import calls { Seen }
 import test_tabs { BrowserTab, becomes_true, css, wait }
 import server/scenarios { TestClient, move_clock }
 import ../share/measures { RiverKilometer }
-import ./account { joined, signed_in }
 import ./discards { discard_as }
 import ./forecasts { forecast, march }
 import ./levels { enter_level }
@@ -12,12 +11,13 @@ import ./reports { add_report }
 import ./river { describe_river }
 import ./spots { add_spot, spot_named }
 import ./today { verdict }
+import ./helpers/accounts { invited, signed_in }
 
 pub data Forecasted { officer: TestClient, ann: TestClient, bar: Text, reach: Text }
 
 // It's 1 March, with a level of 1.20 m. The river falls for three days, and then rises.
 pub fn forecasted() -> Forecasted {
-  (officer, ann) = (signed_in("officer"), joined("ann"))
+  (officer, ann) = (signed_in("officer"), invited("ann"))
   enter_level(officer, march(1), 1.20)
   (bar, ford) = (add_spot(officer, "Alder Bar", 10), add_spot(officer, "Birch Ford", 70))
   reach = add_spot(officer, "Cedar Reach", 150)
@@ -100,7 +100,7 @@ test "each limiting spot is named with its day, and the address keeps the voyage
 
     tab.type(spare_field, "2")
     tab.type(leaving_field, "Mar 3")
-    sent = joined("bo").open_tab(tab.address())
+    sent = invited("bo").open_tab(tab.address())
     expect answer(sent) == ["1.30 m", "Set by Alder Bar (km 10.0) on Mar 4, at a forecast 0.80 m"]
     expect [pace_field, leaving_field, spare_field].map(it => sent.value(it))
       == ["60", "2027-03-03", "2"]
@@ -182,7 +182,7 @@ test "all eleven days of leaving are answered together, and pressing one chooses
 test "the reports that count today govern a voyage, and a fall is still warned of"
     with scenarios, test_tabs {
   play(() => {
-    (river, bo) = (forecasted(), joined("bo"))
+    (river, bo) = (forecasted(), invited("bo"))
     aging = add_report(bo, river.reach, 1.80, gauge: 1.20, age: 30)
     tab = river.ann.open_tab(usual_voyage)
     expect verdict(tab)[0] == "1.20 m"
@@ -327,12 +327,12 @@ test "a voyage keeps the ends that were offered when spots are listed beyond the
     with scenarios, test_tabs {
   set_time_limit(2m)
   play(() => {
-    (officer, ann) = (signed_in("officer"), joined("ann"))
+    (officer, ann) = (signed_in("officer"), invited("ann"))
     enter_level(officer, march(1), 1.20)
     _ = add_report(ann, add_spot(officer, "Alder Bar", 70), 2.00, gauge: 1.20)
     _ = add_report(ann, add_spot(officer, "Birch Ford", 130), 2.10, gauge: 1.20)
     forecast(officer, [(2, 0.80), (3, 1.20), (4, 1.20)])
-    (anns, bos) = (ann.open_tab("/"), joined("bo").open_tab("/"))
+    (anns, bos) = (ann.open_tab("/"), invited("bo").open_tab("/"))
     anns.type(pace_field, "60")
     anns.type(spare_field, "0")
     anns.type(leaving_field, "Mar 2")
@@ -457,7 +457,7 @@ fn make_move(officer: TestClient, tab: BrowserTab, ids: [Text], edit meant: Mean
 
 fn play_moves(moves: [Move]) {
   play(() => {
-    (officer, ann) = (signed_in("officer"), joined("ann"))
+    (officer, ann) = (signed_in("officer"), invited("ann"))
     enter_level(officer, march(1), 1.20)
     ids = Place.all.map(place => add_spot(officer, place.title, place.km))
     for place in [Place.sill, Place.cut] { set_listed(officer, place.title, false) }
@@ -501,7 +501,7 @@ test "a voyage that's opened before the river has any spots keeps the first ends
     with scenarios, test_tabs {
   play(() => {
     officer = signed_in("officer")
-    tab = joined("ann").open_tab(usual_voyage)
+    tab = invited("ann").open_tab(usual_voyage)
     for (name, km) in [("Birch Ford", RiverKilometer(70)), ("Alder Bar", RiverKilometer(10))] {
       _ = add_spot(officer, name, km)
       expect becomes_true(5s, () => tab.screen().contains(name))

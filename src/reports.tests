@@ -1,13 +1,13 @@
 import tasks
 import test_tabs { css, wait }
 import server/scenarios { TestClient, anonymous, kill, move_clock, power_loss, start }
-import ./account { joined, signed_in }
 import ./levels { days_ago, enter_level }
 import ./logbook
 import ./main { play }
 import ./river { describe_river }
 import ./spots { add_spot, spot_named }
 import ./today { alder_before_midnight }
+import ./helpers/accounts { invited, signed_in }
 
 // Reports a depth that was measured `age` days ago, and returns its id.
 pub fn add_report(
@@ -26,7 +26,7 @@ fn log_of(user: TestClient) -> List<logbook.Entry> {
 
 test "each report is moved by the river's rise or fall since it was measured" with scenarios {
   play(() => {
-    (officer, ann, bo) = (signed_in("officer"), joined("ann"), joined("bo"))
+    (officer, ann, bo) = (signed_in("officer"), invited("ann"), invited("bo"))
     bar = add_spot(officer, "Heron Bar", 20)
     _ = add_report(ann, bar, 2.10, gauge: 1.00, age: 1)
     _ = add_report(bo, bar, 2.50, gauge: 1.75, age: 9)
@@ -40,7 +40,7 @@ test "each report is moved by the river's rise or fall since it was measured" wi
 
 test "a depth is refused for tomorrow, or if it's too old to count" with scenarios {
   play(() => {
-    (bar, ann) = (add_spot(signed_in("officer"), "Heron Bar", 20), joined("ann"))
+    (bar, ann) = (add_spot(signed_in("officer"), "Heron Bar", 20), invited("ann"))
     expect add_report(ann, bar, 2, gauge: 1, age: -1) fails e
       and e.message == "That day hasn't come yet."
     expect add_report(ann, bar, 2, gauge: 1, age: 31) fails e
@@ -52,7 +52,7 @@ test "a depth is refused for tomorrow, or if it's too old to count" with scenari
 
 test "reports go by the river's day, even while it's still yesterday in UTC" with scenarios {
   play(() => {
-    (officer, ann) = (signed_in("officer"), joined("ann"))
+    (officer, ann) = (signed_in("officer"), invited("ann"))
     describe_river(officer, "Pacific/Kiritimati")
     bar = add_spot(officer, "Heron Bar", 20)
     _ = add_report(ann, bar, 1, gauge: 1, age: 30)
@@ -69,7 +69,7 @@ test "reports go by the river's day, even while it's still yesterday in UTC" wit
 
 test "a depth is refused from a visitor, or for a spot that isn't listed" with scenarios {
   play(() => {
-    (officer, ann) = (signed_in("officer"), joined("ann"))
+    (officer, ann) = (signed_in("officer"), invited("ann"))
     bar = add_spot(officer, "Heron Bar", 20)
     expect add_report(anonymous(), bar, 2, gauge: 1) fails e and e.kind is :signed_out
     expect log_of(anonymous()) fails e and e.kind is :signed_out
@@ -82,7 +82,7 @@ test "a depth is refused from a visitor, or for a spot that isn't listed" with s
 
 test "a report is saved once, even if it's sent again after a crash" with scenarios {
   play(() => {
-    (bar, ann) = (add_spot(signed_in("officer"), "Heron Bar", 20), joined("ann"))
+    (bar, ann) = (add_spot(signed_in("officer"), "Heron Bar", 20), invited("ann"))
     same_call = ann.with_header("idempotency-key", "k1")
     id = add_report(same_call, bar, 2, gauge: 1)
     if each(true, false) { kill() } else { power_loss() }
@@ -95,7 +95,7 @@ test "a report is saved once, even if it's sent again after a crash" with scenar
 test "skippers who report at once are all recorded, each in their own name" with scenarios {
   play(() => {
     bar = add_spot(signed_in("officer"), "Heron Bar", 20)
-    skippers = [joined("ann"), joined("bo"), joined("cy")]
+    skippers = [invited("ann"), invited("bo"), invited("cy")]
     depths: [Depth] = [2.10, 2.20, 2.30]
     _ = tasks.map_index(3, i => add_report(skippers[i], bar, depths[i], gauge: 1))
     expect log_of(skippers[0]).map(entry => "{entry.author} {entry.depth}").sorted()
@@ -105,7 +105,7 @@ test "skippers who report at once are all recorded, each in their own name" with
 
 test "a skipper who floods the river with reports is stopped at 100 for a day" with scenarios {
   play(() => {
-    (bar, ann) = (add_spot(signed_in("officer"), "Heron Bar", 20), joined("ann"))
+    (bar, ann) = (add_spot(signed_in("officer"), "Heron Bar", 20), invited("ann"))
     for _ in 0..100 { _ = add_report(ann, bar, 2, gauge: 1) }
     expect add_report(ann, bar, 2, gauge: 1) fails e
       and e.message == "You've already sent 100 reports for that day, which is the most allowed."
@@ -115,7 +115,7 @@ test "a skipper who floods the river with reports is stopped at 100 for a day" w
 
 test "that limit is one skipper's for one day, even if their reports come at once" with scenarios {
   play(() => {
-    (officer, ann, bo) = (signed_in("officer"), joined("ann"), joined("bo"))
+    (officer, ann, bo) = (signed_in("officer"), invited("ann"), invited("bo"))
     (bar, ford) = (add_spot(officer, "Heron Bar", 20), add_spot(officer, "Mill Ford", 10))
     for _ in 0..98 { _ = add_report(ann, bar, 2, gauge: 1) }
     were_saved = tasks.map_index(5, _ => not (add_report(ann, ford, 2, gauge: 1) fails _))
@@ -137,7 +137,7 @@ test "a skipper sees the sum as they type, and then finds the report at its spot
     enter_level(officer, days_ago(2), 1.55)
     enter_level(officer, days_ago(0), 1.20)
 
-    tab = joined("ann").open_tab("/report")
+    tab = invited("ann").open_tab("/report")
     expect tab.value("Day measured") == "2027-03-01"
     tab.type("Spot", "Mill Ford, km 30.0")
     tab.type("Depth (m)", "2.4")
@@ -158,7 +158,7 @@ test "a skipper is told of a depth in centimeters, and of a level far from the o
     officer = signed_in("officer")
     bar = add_spot(officer, "Heron Bar", 20)
     enter_level(officer, days_ago(0), 1.20)
-    tab = joined("ann").open_tab("/report?spot={bar}")
+    tab = invited("ann").open_tab("/report?spot={bar}")
     tab.type("Depth (m)", "240")
     tab.type("Level at Reference gauge at the time (m)", "0.12")
     expect tab.is_visible("Check the level. It's 1.08 m from the officer's for Mar 1.")
@@ -170,7 +170,7 @@ test "a skipper is told of a depth in centimeters, and of a level far from the o
 
 test "a report whose reply is lost on the river is saved once" with scenarios, test_tabs {
   play(() => {
-    (bar, ann) = (add_spot(signed_in("officer"), "Heron Bar", 20), joined("ann"))
+    (bar, ann) = (add_spot(signed_in("officer"), "Heron Bar", 20), invited("ann"))
     tab = ann.open_tab("/report?spot={bar}")
     tab.type("Depth (m)", "2.40")
     tab.type("Level at Reference gauge at the time (m)", "1.20")

@@ -1,10 +1,10 @@
 import test_tabs
 import server/scenarios { TestClient, move_clock }
 import ../share/measures { Meters }
-import ./account { joined, signed_in }
 import ./levels { days_ago, enter_level }
 import ./main { play }
 import ./today
+import ./helpers/accounts { invited, signed_in }
 
 pub fn describe_river(officer: TestClient, zone: Str) {
   river = River { name: "River Alder", gauge: "Stonebridge", zone }
@@ -22,14 +22,14 @@ test "an officer names the river and its gauge, and picks its time zone" with sc
     tab.type("Time zone", "berli")
     tab.click("Europe/Berlin")
     tab.click("Save details")
-    expect joined("ann").send(Server.river.details())
+    expect invited("ann").send(Server.river.details())
       == River { name: "Elbe", gauge: "Dresden", zone: "Europe/Berlin" }
   })
 }
 
 test "a skipper can't describe the river" with scenarios {
   play(() => {
-    expect describe_river(joined("ann"), "UTC") fails e and e.kind is :forbidden
+    expect describe_river(invited("ann"), "UTC") fails e and e.kind is :forbidden
   })
 }
 

@@ -1,8 +1,7 @@
 import test_tabs { css }
 import server/scenarios { TestClient, anonymous }
-import ./account { joined, signed_in }
 import ./main { play }
-import ./people { invited }
+import ./helpers/accounts { invited, signed_in }
 
 // Lists a spot, and returns its id.
 pub fn add_spot(officer: TestClient, name: Str, km: RiverKilometer) -> Text {
@@ -20,7 +19,7 @@ fn listed_names(user: TestClient) -> List<Text> {
 
 test "a new river has no spots, and a visitor can't ask" with scenarios, test_tabs {
   play(() => {
-    expect joined("ann").open_tab("/").is_visible("No shallow spots have been listed yet.")
+    expect invited("ann").open_tab("/").is_visible("No shallow spots have been listed yet.")
     expect anonymous().send(Server.spots.listed()) fails e and e.kind is :signed_out
   })
 }
@@ -39,7 +38,7 @@ test "spots are in the order of their kilometers, however they were added"
     tab.click("Edit Mill Ford")
     tab.type(css("dialog input[inputmode=decimal]"), "50")
     tab.click("Save")
-    expect listed_names(joined("ann")) == ["Heron Bar", "Mill Ford", "Alder Reach"]
+    expect listed_names(invited("ann")) == ["Heron Bar", "Mill Ford", "Alder Reach"]
   })
 }
 
@@ -91,7 +90,7 @@ test "two listed spots never share a kilometer" with scenarios {
 
 test "an officer with an old screen doesn't undo another's change" with scenarios {
   play(() => {
-    (officer, (deputy, _)) = (signed_in("officer"), invited("deputy", :officer))
+    (officer, deputy) = (signed_in("officer"), invited("deputy", :officer))
     id = add_spot(officer, "Heron Bar", 20)
     seen = spot_named(deputy, "Heron Bar")
     was = seen.details
@@ -104,7 +103,7 @@ test "an officer with an old screen doesn't undo another's change" with scenario
 
 test "a skipper can't change the list, by the page or without it" with scenarios, test_tabs {
   play(() => {
-    (officer, ann) = (signed_in("officer"), joined("ann"))
+    (officer, ann) = (signed_in("officer"), invited("ann"))
     id = add_spot(officer, "Heron Bar", 20)
     bar = spot_named(officer, "Heron Bar")
     expect not ann.open_tab("/").is_visible("River")

@@ -2,13 +2,13 @@ import calls { Edit, Seen }
 import test_tabs { BrowserTab, becomes_true, css, wait }
 import server/scenarios { TestClient, anonymous, kill, move_clock, start }
 import ../share/measures { Kilometer, RiverKilometer }
-import ./account { joined, signed_in }
 import ./discards { discard_as }
 import ./levels { days_ago, enter_level }
 import ./main { play }
 import ./reports { add_report }
 import ./river { describe_river }
 import ./spots { add_spot, spot_named }
+import ./helpers/accounts { invited, signed_in }
 
 pub data Alder { officer: TestClient, ann: TestClient, bo: TestClient, bar: Text, bos_report: Text }
 
@@ -16,7 +16,7 @@ pub data Alder { officer: TestClient, ann: TestClient, bo: TestClient, bar: Text
 // Bar, Bo's report governs, though it's the deepest as measured, and neither the newest nor the
 // oldest.
 pub fn alder() -> Alder {
-  (officer, ann, bo) = (signed_in("officer"), joined("ann"), joined("bo"))
+  (officer, ann, bo) = (signed_in("officer"), invited("ann"), invited("bo"))
   describe_river(officer, "UTC")
   enter_level(officer, days_ago(1), 1.26)
   enter_level(officer, days_ago(0), 1.20)
@@ -36,7 +36,7 @@ pub data BareRiver { officer: TestClient, ann: TestClient, bo: TestClient, bar: 
 
 // Alder Bar is at km 10 and Birch Ford at km 20. Today's level is 1.20 m, and there are no reports.
 pub fn bare_river() -> BareRiver {
-  (officer, ann, bo) = (signed_in("officer"), joined("ann"), joined("bo"))
+  (officer, ann, bo) = (signed_in("officer"), invited("ann"), invited("bo"))
   enter_level(officer, days_ago(0), 1.20)
   (bar, ford) = (add_spot(officer, "Alder Bar", 10), add_spot(officer, "Birch Ford", 20))
   BareRiver { officer, ann, bo, bar, ford }
@@ -75,7 +75,7 @@ test "a skipper chooses a trip and a margin, and sees the limit and what sets it
 // test/half_loaded.py has the same screen before its scripts have come.
 test "once the page has loaded, a draft follows the margin that's typed" with scenarios, test_tabs {
   play(() => {
-    (officer, ann) = (signed_in("officer"), joined("ann"))
+    (officer, ann) = (signed_in("officer"), invited("ann"))
     enter_level(officer, days_ago(0), 1.20)
     _ = add_report(ann, add_spot(officer, "Alder Bar", 10), 1.50, gauge: 1.20)
     tab = ann.open_tab("/")

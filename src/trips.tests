@@ -3,14 +3,14 @@ import test_tabs { css }
 import server/scenarios { TestClient, anonymous, checkpoint }
 import server/two_worlds
 import ../share/measures { Meters }
-import ./account { joined, mailed_code, signed_in }
 import ./forecasts { forecast, send_empty_forms }
 import ./main { play }
 import ./people
+import ./planning { forecasted, leaving_field, pace_field, spare_field, usual_voyage }
 import ./reset
 import ./spots { add_spot, spot_named }
 import ./today { alder, verdict }
-import ./planning { forecasted, leaving_field, pace_field, spare_field, usual_voyage }
+import ./helpers/accounts { invited, mailed_code, signed_in }
 
 test "each saved trip shows its own limit, and brings back its ends and its margin"
     with scenarios, test_tabs {
@@ -100,7 +100,7 @@ test "a saved trip has no limit once one of its ends is off the list" with scena
 
 test "a trip is saved once, between real spots, and twelve are kept" with scenarios {
   play(() => {
-    (bar, ann) = (add_spot(signed_in("officer"), "Heron Bar", 20), joined("ann"))
+    (bar, ann) = (add_spot(signed_in("officer"), "Heron Bar", 20), invited("ann"))
     astray = Route { from: bar, to: "nowhere", margin: 0 }
     expect ann.send(Server.trips.save(astray)) fails e and e.kind is :not_found
     for centimeters in [1, 1, 2, 3, 4, 5, 6, 7, 8, 9, 10, 11, 12] {
@@ -116,7 +116,7 @@ test "a trip is saved once, between real spots, and twelve are kept" with scenar
 
 test "nobody else can forget a saved trip" with scenarios {
   play(() => {
-    (officer, ann) = (signed_in("officer"), joined("ann"))
+    (officer, ann) = (signed_in("officer"), invited("ann"))
     bar = add_spot(officer, "Heron Bar", 20)
     ann.send(Server.trips.save(Route { from: bar, to: bar, margin: 0.30 }))
     officer.send(Server.trips.forget(ann.send(Server.trips.mine())[0].id))
@@ -127,7 +127,7 @@ test "nobody else can forget a saved trip" with scenarios {
 test "nobody else can tell which trips a skipper has saved, not even an officer" with scenarios {
   set_time_limit(5m)
   two_worlds.run(play, worlds => {
-    (officer, ann, bo) = (signed_in("officer"), joined("ann"), joined("bo"))
+    (officer, ann, bo) = (signed_in("officer"), invited("ann"), invited("bo"))
     (bar, ford) = (add_spot(officer, "Heron Bar", 20), add_spot(officer, "Mill Ford", 10))
     _ = worlds.secretly_either(
       owner: ann,
@@ -143,7 +143,7 @@ test "nobody else can tell which trips a skipper has saved, not even an officer"
 test "nobody else can tell whether a skipper has saved a trip at all" with scenarios {
   set_time_limit(5m)
   two_worlds.run(play, worlds => {
-    (officer, ann, bo) = (signed_in("officer"), joined("ann"), joined("bo"))
+    (officer, ann, bo) = (signed_in("officer"), invited("ann"), invited("bo"))
     bar = add_spot(officer, "Heron Bar", 20)
     route = Route { from: bar, to: bar, margin: 0.30 }
     _ = worlds.secretly(
