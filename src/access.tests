@@ -5,13 +5,13 @@ import server/two_worlds
 import ./account { UserName }
 import ./discards { discard_as, restore_as }
 import ./forecasts { send_empty_forms }
-import ./levels { days_ago }
 import ./main { play }
 import ./people
 import ./reports { NewReport, add_report }
 import ./spots { add_spot }
 import ./trips
 import ./helpers/accounts { id_of, invited, signed_in }
+import ./helpers/days { days_ago }
 
 // This fails if a user can see or change what's another's, or use what's only for officers. It
 // finds each export by itself. What everyone on the river is meant to share is listed here.

@@ -3,13 +3,13 @@ import calls { Edit }
 import test_tabs { BrowserTab, becomes_true, css, wait }
 import server/scenarios { move_clock }
 import ./discards { discard_as }
-import ./forecasts { march }
 import ./levels { enter_level, save_level }
 import ./main { play }
 import ./reports { add_report }
 import ./spots { add_spot }
 import ./today { BareRiver, bare_river, verdict }
 import ./helpers/accounts { invited, signed_in }
+import ./helpers/days { days_ago, march }
 
 fn correct_level(tab: BrowserTab, date: Str, typed: Str) {
   tab.click("Correct {date}")
@@ -57,7 +57,7 @@ fn near_the_limits() -> BareRiver {
   river = bare_river()
   BareRiver { ann, bar, ford, .. } = river
   discard_as(ann, [add_report(ann, ford, 2.00, gauge: 1.20)])
-  _ = add_report(ann, ford, 2.10, gauge: 1.20, age: 1)
+  _ = add_report(ann, ford, 2.10, gauge: 1.20, on: days_ago(1))
   _ = (add_report(ann, bar, 2.20, gauge: 1.35), add_report(ann, bar, 2.30, gauge: 1.36))
   _ = (add_report(ann, ford, 2.40, gauge: 1.75), add_report(ann, ford, 2.50, gauge: 1.76))
   river

@@ -5,8 +5,8 @@ import test_tabs { BrowserTab, becomes_true, css, wait }
 import server/scenarios { TestClient, anonymous, kill, move_clock, power_loss, start }
 import ../share/measures { Depth }
 import ./discards { discard_as, restore_as }
-import ./forecasts { forecast, march }
-import ./levels { days_ago, enter_level }
+import ./forecasts { forecast }
+import ./levels { enter_level }
 import ./logbook { Entry }
 import ./main { play }
 import ./reports { NewReport, add_report }
@@ -14,6 +14,7 @@ import ./river { describe_river }
 import ./spots { add_spot, spot_named }
 import ./today { verdict }
 import ./helpers/accounts { invited, signed_in }
+import ./helpers/days { days_ago, march }
 
 // `id` and `slip` are Ann's report.
 data Slipped {
@@ -119,7 +120,7 @@ test "a correction is refused for a spot that's off the list, but can leave one"
 test "a report can be corrected for as long as it's young enough to count" with scenarios {
   play(() => {
     river = slipped()
-    ids = [29, 30].map(age => add_report(river.ann, river.ford, 2, gauge: 1, age: age))
+    ids = [29, 30].map(age => add_report(river.ann, river.ford, 2, gauge: 1, on: days_ago(age)))
     move_clock(24h)
     log = river.ann.send(Server.logbook.at_spot(river.ford))
     expect log.entries.map(entry => entry.may_correct) == [false, true, false]

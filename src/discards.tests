@@ -9,6 +9,7 @@ import ./reports { add_report }
 import ./spots { add_spot }
 import ./today { Alder, BareRiver, alder, bare_river, verdict }
 import ./helpers/accounts { id_of, invited, signed_in }
+import ./helpers/days { days_ago }
 
 fn entry_for(user: TestClient, id: Str) -> logbook.Entry {
   copy (user.send(Server.logbook.last_month()).entries.first_where(it => it.id == id)
@@ -82,7 +83,7 @@ test "an author can't restore a withdrawn report that an officer has since disca
     with scenarios {
   play(() => {
     BareRiver { officer, ann, ford, .. } = bare_river()
-    id = add_report(ann, ford, 4.00, gauge: 1.20, age: 1)
+    id = add_report(ann, ford, 4.00, gauge: 1.20, on: days_ago(1))
     discard_as(ann, [id], "")
     seen_before = Seen.of(entry_for(ann, id).discard)
     discard_as(officer, [id], "False")
@@ -100,7 +101,7 @@ test "undoing a discard leaves a report withdrawn, whichever of the two came fir
   is_withdrawn_first = each(true, false)
   play(() => {
     BareRiver { officer, ann, ford, .. } = bare_river()
-    id = add_report(ann, ford, 4.00, gauge: 1.20, age: 1)
+    id = add_report(ann, ford, 4.00, gauge: 1.20, on: days_ago(1))
     if is_withdrawn_first { discard_as(ann, [id], "My slip") }
     discard_as(officer, [id], "False")
     if not is_withdrawn_first { discard_as(ann, [id], "My slip") }
@@ -217,7 +218,7 @@ test "an officer discards a withdrawn report from the log, and undoing that leav
   set_time_limit(2m)
   play(() => {
     BareRiver { officer, ann, ford, .. } = bare_river()
-    discard_as(ann, [add_report(ann, ford, 4.00, gauge: 1.20, age: 1)], "")
+    discard_as(ann, [add_report(ann, ford, 4.00, gauge: 1.20, on: days_ago(1))], "")
     (cabin, office) = (ann.open_tab("/spots/{ford}"), officer.open_tab("/reports"))
     restore = "Restore 4.00 m on Feb 28, by ann"
     expect office.texts(css("tbody button")) == ["Discard"]
@@ -245,9 +246,9 @@ test "an officer discards a withdrawn report from the log, and undoing that leav
 test "after dredging, an officer discards a withdrawn report too" with scenarios, test_tabs {
   play(() => {
     BareRiver { officer, ann, bo, bar, .. } = bare_river()
-    anns = add_report(ann, bar, 1.00, gauge: 1.20, age: 5)
+    anns = add_report(ann, bar, 1.00, gauge: 1.20, on: days_ago(5))
     discard_as(ann, [anns], "")
-    _ = add_report(bo, bar, 1.10, gauge: 1.20, age: 4)
+    _ = add_report(bo, bar, 1.10, gauge: 1.20, on: days_ago(4))
     tab = officer.open_tab("/spots/{bar}")
     tab.click("After dredging")
     expect tab.texts(css("dialog fieldset label"))
@@ -266,7 +267,7 @@ test "the dialog for dredging has just the withdrawn reports that someone else c
   play(() => {
     BareRiver { officer, ann, bar, .. } = bare_river()
     for age in [29, 30] {
-      discard_as(ann, [add_report(ann, bar, 1.00, gauge: 1.20, age: age)])
+      discard_as(ann, [add_report(ann, bar, 1.00, gauge: 1.20, on: days_ago(age))])
     }
 
     discard_as(officer, [add_report(ann, bar, 2.00, gauge: 1.20)])

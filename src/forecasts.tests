@@ -1,14 +1,12 @@
 import tasks
 import test_tabs { BrowserTab, becomes_true, css, wait }
 import server/scenarios { TestClient, kill, move_clock, start }
-import ./levels { days_ago, enter_level }
+import ./levels { enter_level }
 import ./main { play }
 import ./river { describe_river }
 import ./today
 import ./helpers/accounts { invited, signed_in }
-
-// A scene begins on 1 March 2027.
-pub fn march(day: Int) -> time.Date { days_ago(1 - day) }
+import ./helpers/days { march }
 
 // What the form would start with.
 fn form_of(user: TestClient) -> List<Line> {

@@ -5,11 +5,7 @@ import ./main { play }
 import ./river { describe_river }
 import ./spots { add_spot }
 import ./helpers/accounts { invited, sign_in_by_form, signed_in }
-
-// A scene begins on 1 March 2027, at 09:00 UTC.
-pub fn days_ago(count: Int) -> time.Date {
-  time.Date.of(2027, 3, 1)?.plus_days(-count) else panic("that's a date")
-}
+import ./helpers/days { days_ago, march }
 
 pub fn enter_level(officer: TestClient, day: time.Date, level: Level) {
   _ = officer.send(Server.levels.enter(day, Edit.of(none, some(level))))
@@ -116,18 +112,18 @@ pub fn save_level(tab: BrowserTab, date: Str, typed: Str) {
 
 test "a jump has to be confirmed however old the last level is" with scenarios, test_tabs {
   set_time_limit(3m)
-  (address, days_later, date, day) = each(
-    ("/", 31, "Apr 1", days_ago(-31)),
-    ("/gauge", 31, "Apr 1", days_ago(-31)),
-    ("/gauge", 31, "Mar 31", days_ago(-30)),
-    ("/gauge", 200, "Sep 17", days_ago(-200)),
+  (address, days_later, date, age) = each(
+    ("/", 31, "Apr 1", 0),
+    ("/gauge", 31, "Apr 1", 0),
+    ("/gauge", 31, "Mar 31", 1),
+    ("/gauge", 200, "Sep 17", 0),
   )
   play(() => {
     enter_level(signed_in("officer"), days_ago(0), 1.20)
     _ = add_spot(signed_in("officer"), "Alder Bar", 10)
     move_clock(24h * days_later)
     officer = signed_in("officer")  // The first session has run out.
-    tab = officer.open_tab(address)
+    (tab, day) = (officer.open_tab(address), days_ago(age))
     if date == "Mar 31" { tab.click("Enter Mar 31") }
     for (typed, change) in [("2.10", "+0.90"), ("1.71", "+0.51")] {
       save_level(tab, date, typed)
@@ -210,7 +206,7 @@ test "an officer corrects a level, and then takes it back" with scenarios, test_
 
 test "nobody enters tomorrow's level, and a skipper enters none" with scenarios {
   play(() => {
-    expect enter_level(signed_in("officer"), days_ago(-1), 1.40) fails e
+    expect enter_level(signed_in("officer"), march(2), 1.40) fails e
       and e.message == "That day hasn't come yet."
     expect enter_level(invited("ann"), days_ago(0), 1.40) fails e and e.kind is :forbidden
   })
@@ -220,12 +216,12 @@ test "today's level runs out at the river's midnight" with scenarios {
   play(() => {
     officer = signed_in("officer")
     describe_river(officer, "Asia/Tokyo")  // It's 18:00 there.
-    enter_level(officer, days_ago(0), 1.40)
+    enter_level(officer, march(1), 1.40)
     move_clock(5h + 50m)
     expect todays_level(officer) == some(1.40)
     move_clock(10m)
     expect todays_level(officer) is none
-    enter_level(officer, days_ago(-1), 1.35)
+    enter_level(officer, march(2), 1.35)
     expect todays_level(officer) == some(1.35)
   })
 }

@@ -2,7 +2,7 @@ import calls { Edit, Seen }
 import test_tabs { BrowserTab, becomes_true, css }
 import server/scenarios { move_clock }
 import ./discards { discard_as }
-import ./levels { days_ago, enter_level }
+import ./levels { enter_level }
 import ./main { play }
 import ./people
 import ./reports { NewReport, add_report }
@@ -10,6 +10,7 @@ import ./river { describe_river }
 import ./spots { Details, spot_named }
 import ./today { BareRiver, alder, bare_river, column, verdict }
 import ./helpers/accounts { id_of, invited, signed_in }
+import ./helpers/days { days_ago, march }
 
 test "the spot that sets a limit shows its sum, and just its own reports"
     with scenarios, test_tabs {
@@ -34,7 +35,7 @@ test "a report that's too old or discarded stays on its spot's page, with no dep
     tab = river.ann.open_tab("/spots/{river.bar}")
     expect verdict(tab)[..2] == ["Not known", "Today's level is missing."]
 
-    enter_level(river.officer, days_ago(-11), 1.00)
+    enter_level(river.officer, days_ago(0), 1.00)
     tab.reload()
     expect verdict(tab)[0] == "1.90 m"
     expect column(tab, 4) == ["1.90 m", "–", "–"]
@@ -47,7 +48,7 @@ test "the log has the last month, and points out a level that's far from the off
     with scenarios, test_tabs {
   play(() => {
     river = alder()
-    _ = add_report(river.bo, river.bar, 2.20, gauge: 0.26, age: 1)
+    _ = add_report(river.bo, river.bar, 2.20, gauge: 0.26, on: days_ago(1))
     move_clock(24h)
     tab = river.officer.open_tab("/reports")
     expect column(tab, 2) == ["Mar 1", "Feb 28", "Feb 26", "Feb 20", "Feb 17", "Feb 9"]
@@ -95,7 +96,7 @@ test "a discard is dated by the river's day" with scenarios {
     move_clock(2h)  // It's now 01:00 on 2 March there.
     discard_as(river.officer, [river.bos_report])
     entries = river.ann.send(Server.logbook.last_month()).entries
-    expect entries.filter_map(entry => entry.discard?.day) == [days_ago(-1)]
+    expect entries.filter_map(entry => entry.discard?.day) == [march(2)]
   })
 }
 

@@ -2,6 +2,7 @@
 // each step compares its replies with a model that shares no code with it. Lengths are in
 // centimeters, and days are counted from the scene's first.
 import calls { Edit, Seen }
+import time
 import server/scenarios { TestClient, kill, move_clock, start }
 import ../share/limits
 import ../share/measures { Depth, Level, Meters, RiverKilometer }
@@ -9,13 +10,14 @@ import ../share/voyages
 import ../share/voyages { Outlook, Timing, Voyage }
 import ./discards { discard_as }
 import ./forecasts { forecast }
-import ./levels { days_ago }
+import ./levels
 import ./logbook { Entry }
 import ./main { play }
 import ./reports { NewReport, add_report }
 import ./spots { add_spot, spot_named }
 import ./today
 import ./helpers/accounts { invited, signed_in }
+import ./helpers/days { march }
 
 // There are few of each, so that steps often meet and reports often tie.
 type Person = officer | ann | bo
@@ -160,6 +162,8 @@ fn Model.below(self, day: Int, level: Int) -> List<Sounded> {
 // `people` and `spot_ids` are in the order of their types' cases.
 data Scene { people: List<TestClient>, spot_ids: List<Text> }
 
+fn date_of(day: Int) -> time.Date { march(1 + day) }
+
 fn level_of(cm: Int) -> Level { Level.of(Meters.units(cm)) else panic("that's a level") }
 
 fn take_step(scene: Scene, edit model: Model, step: Step) {
@@ -170,7 +174,7 @@ fn take_step(scene: Scene, edit model: Model, step: Step) {
       (skipper, spot_id) = (scene.people[Int(author)], scene.spot_ids[Int(place)])
       day = model.today - age.days
       sent: Text? = some(
-        add_report(skipper, spot_id, depth, level_of(reading.cm), age: -day)
+        add_report(skipper, spot_id, depth, level_of(reading.cm), on: date_of(day))
       ) catch _ {
         none
       }
@@ -216,7 +220,7 @@ fn take_step(scene: Scene, edit model: Model, step: Step) {
     }
     :level(reading) => {
       change = Edit.of(model.level.map(level_of), reading.map(it => level_of(it.cm)))
-      _ = officer.send(Server.levels.enter(days_ago(-model.today), change))
+      _ = officer.send(Server.levels.enter(date_of(model.today), change))
       model.level = reading?.cm
     }
     :forecast(ahead, reading) => {
@@ -249,7 +253,7 @@ fn correct(scene: Scene, edit model: Model, person: Person, at: Int, meant: Soun
   was = model.reports[at]
   typed = NewReport {
     spot_id: scene.spot_ids[Int(meant.place)],
-    measured_on: days_ago(-meant.day),
+    measured_on: date_of(meant.day),
     depth: Depth.of(Meters.units(meant.depth)) else panic("that's a depth"),
     gauge: level_of(meant.gauge),
   }
@@ -281,7 +285,7 @@ fn compare(scene: Scene, model: Model) {
   for i, place in model.listed {
     (spot, counting) = (profile.spots[i], model.counting(place))
     expect spot.depth?.units == model.depth(place) and spot.report_count == counting.size
-    expect spot.measured_on == counting.first().map(it => days_ago(-it.day))
+    expect spot.measured_on == counting.first().map(it => date_of(it.day))
   }
 
   limit = limits.of_trip(profile, limits.Trip { from: 10, to: 20, margin: 0.30 })
@@ -300,7 +304,7 @@ fn compare(scene: Scene, model: Model) {
 
   for age in Span.all {
     day = model.today - age.days
-    low = scene.people[0].send(Server.levels.reports_below(days_ago(-day), level_of(40)))
+    low = scene.people[0].send(Server.levels.reports_below(date_of(day), level_of(40)))
     expected = model.below(day, 40)
     places = Place.all.filter(place => expected.any(it => it.place == place))
     expect low.count == expected.size

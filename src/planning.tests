@@ -4,7 +4,7 @@ import test_tabs { BrowserTab, becomes_true, css, wait }
 import server/scenarios { TestClient, move_clock }
 import ../share/measures { RiverKilometer }
 import ./discards { discard_as }
-import ./forecasts { forecast, march }
+import ./forecasts { forecast }
 import ./levels { enter_level }
 import ./main { play }
 import ./reports { add_report }
@@ -12,6 +12,7 @@ import ./river { describe_river }
 import ./spots { add_spot, spot_named }
 import ./today { verdict }
 import ./helpers/accounts { invited, signed_in }
+import ./helpers/days { days_ago, march }
 
 pub data Forecasted { officer: TestClient, ann: TestClient, bar: Text, reach: Text }
 
@@ -183,7 +184,7 @@ test "the reports that count today govern a voyage, and a fall is still warned o
     with scenarios, test_tabs {
   play(() => {
     (river, bo) = (forecasted(), invited("bo"))
-    aging = add_report(bo, river.reach, 1.80, gauge: 1.20, age: 30)
+    aging = add_report(bo, river.reach, 1.80, gauge: 1.20, on: days_ago(30))
     tab = river.ann.open_tab(usual_voyage)
     expect verdict(tab)[0] == "1.20 m"
     discard_as(river.officer, [aging])

@@ -1,23 +1,25 @@
 import tasks
 import test_tabs { css, wait }
 import server/scenarios { TestClient, anonymous, kill, move_clock, power_loss, start }
-import ./levels { days_ago, enter_level }
+import ./levels { enter_level }
 import ./logbook
 import ./main { play }
 import ./river { describe_river }
 import ./spots { add_spot, spot_named }
 import ./today { alder_before_midnight }
 import ./helpers/accounts { invited, signed_in }
+import ./helpers/days { days_ago, march }
 
-// Reports a depth that was measured `age` days ago, and returns its id.
+// Reports a depth that was measured today or `on` that day, and returns its id.
 pub fn add_report(
   skipper: TestClient,
   spot_id: Str,
   depth: Depth,
   gauge: Level,
-  age: Int = 0,
+  on: time.Date? = none,
 ) -> Text {
-  skipper.send(Server.reports.add(NewReport { spot_id, measured_on: days_ago(age), depth, gauge }))
+  report = NewReport { spot_id, measured_on: on else days_ago(0), depth, gauge }
+  skipper.send(Server.reports.add(report))
 }
 
 fn log_of(user: TestClient) -> List<logbook.Entry> {
@@ -28,8 +30,8 @@ test "each report is moved by the river's rise or fall since it was measured" wi
   play(() => {
     (officer, ann, bo) = (signed_in("officer"), invited("ann"), invited("bo"))
     bar = add_spot(officer, "Heron Bar", 20)
-    _ = add_report(ann, bar, 2.10, gauge: 1.00, age: 1)
-    _ = add_report(bo, bar, 2.50, gauge: 1.75, age: 9)
+    _ = add_report(ann, bar, 2.10, gauge: 1.00, on: days_ago(1))
+    _ = add_report(bo, bar, 2.50, gauge: 1.75, on: days_ago(9))
     expect log_of(bo).map(entry => entry.depth_today) == [none, none]
 
     enter_level(officer, days_ago(0), 1.20)
@@ -41,11 +43,11 @@ test "each report is moved by the river's rise or fall since it was measured" wi
 test "a depth is refused for tomorrow, or if it's too old to count" with scenarios {
   play(() => {
     (bar, ann) = (add_spot(signed_in("officer"), "Heron Bar", 20), invited("ann"))
-    expect add_report(ann, bar, 2, gauge: 1, age: -1) fails e
+    expect add_report(ann, bar, 2, gauge: 1, on: march(2)) fails e
       and e.message == "That day hasn't come yet."
-    expect add_report(ann, bar, 2, gauge: 1, age: 31) fails e
+    expect add_report(ann, bar, 2, gauge: 1, on: days_ago(31)) fails e
       and e.message == "A depth that's over 30 days old no longer counts."
-    _ = add_report(ann, bar, 2, gauge: 1, age: 30)
+    _ = add_report(ann, bar, 2, gauge: 1, on: days_ago(30))
     expect log_of(ann).size == 1
   })
 }
@@ -55,12 +57,12 @@ test "reports go by the river's day, even while it's still yesterday in UTC" wit
     (officer, ann) = (signed_in("officer"), invited("ann"))
     describe_river(officer, "Pacific/Kiritimati")
     bar = add_spot(officer, "Heron Bar", 20)
-    _ = add_report(ann, bar, 1, gauge: 1, age: 30)
-    enter_level(officer, days_ago(0), 1.50)
+    _ = add_report(ann, bar, 1, gauge: 1, on: days_ago(30))
+    enter_level(officer, march(1), 1.50)
     move_clock(2h)  // It's now 01:00 on 2 March there.
 
-    enter_level(officer, days_ago(-1), 1.20)
-    _ = add_report(ann, bar, 2, gauge: 1, age: -1)
+    enter_level(officer, march(2), 1.20)
+    _ = add_report(ann, bar, 2, gauge: 1, on: march(2))
     expect log_of(ann).map(entry => entry.depth_today) == [some(2.20)]
     expect ann.send(Server.logbook.at_spot(bar)).entries.map(entry => entry.standing)
       == [:governs, :too_old]
@@ -121,7 +123,7 @@ test "that limit is one skipper's for one day, even if their reports come at onc
     were_saved = tasks.map_index(5, _ => not (add_report(ann, ford, 2, gauge: 1) fails _))
     expect were_saved.count(is_saved => is_saved) == 2
 
-    _ = (add_report(ann, bar, 2, gauge: 1, age: 1), add_report(bo, bar, 2, gauge: 1))
+    _ = (add_report(ann, bar, 2, gauge: 1, on: days_ago(1)), add_report(bo, bar, 2, gauge: 1))
     for _ in 0..101 { _ = add_report(officer, bar, 2, gauge: 1) }
     expect log_of(ann).size == 203
   })
@@ -246,7 +248,7 @@ test "the form never fills in a day on which the depth wasn't typed" with scenar
 test "after midnight a skipper chooses either day, and it stands when the signal returns"
     with scenarios, test_tabs {
   set_time_limit(2m)
-  age = each(0, -1)
+  day = march(each(1, 2))
   play(() => {
     river = alder_before_midnight()
     tab = river.ann.open_tab("/report?spot={river.bar}")
@@ -255,13 +257,13 @@ test "after midnight a skipper chooses either day, and it stands when the signal
     tab.type(level_field, "1.20")
     wait(130s)
     expect tab.attribute("Day measured", "max") is none
-    tab.type("Day measured", "{days_ago(age)}")
+    tab.type("Day measured", "{day}")
 
     tab.set_network(:ok)
     wait(20s)
     tab.click("Send report")
     expect log_of(river.bo).filter(entry => entry.depth == 2.45).map(entry => entry.measured_on)
-      == [days_ago(age)]
+      == [day]
   })
 }
 

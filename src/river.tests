@@ -1,10 +1,11 @@
 import test_tabs
 import server/scenarios { TestClient, move_clock }
 import ../share/measures { Meters }
-import ./levels { days_ago, enter_level }
+import ./levels { enter_level }
 import ./main { play }
 import ./today
 import ./helpers/accounts { invited, signed_in }
+import ./helpers/days { days_ago, march }
 
 pub fn describe_river(officer: TestClient, zone: Str) {
   river = River { name: "River Alder", gauge: "Stonebridge", zone }
@@ -38,11 +39,11 @@ test "a level that was entered before the time zone was set isn't used as the ne
   play(() => {
     officer = signed_in("officer")
     move_clock(16h)  // It's 2 March in UTC, and 19:00 on 1 March in Chicago.
-    enter_level(officer, days_ago(-1), 1.70)
+    enter_level(officer, march(2), 1.70)
     describe_river(officer, "America/Chicago")
     move_clock(12h)
     estimate = officer.send(Server.today.estimate())
-    expect estimate.day == days_ago(-1) and estimate.profile.level is none
+    expect estimate.day == march(2) and estimate.profile.level is none
   })
 }
 

@@ -1,6 +1,8 @@
 import ../share/measures { Depth, Level, Meters }
-import ./levels { days_ago }
 import ./state { DailyLevel, Discard }
+import ./helpers/days { march }
+
+const today = march(1)
 
 // Heron Bar is at km 20 and Mill Ford at km 10, and today's level is 1.20 m.
 fn river_with(reports: [Report]) -> State {
@@ -8,19 +10,19 @@ fn river_with(reports: [Report]) -> State {
   db.spots.insert("bar", Spot { name: "Heron Bar", km: 20 })
   db.spots.insert("ford", Spot { name: "Mill Ford", km: 10 })
   db.spots.insert("gone", Spot { name: "Old Weir", km: 15, is_listed: false })
-  db.levels.insert(days_ago(0), DailyLevel { level: 1.20, officer_id: "olga" })
+  db.levels.insert(today, DailyLevel { level: 1.20, officer_id: "olga" })
   for i, report in reports { db.reports.insert("{i}", report) }
   db
 }
 
 fn at_bar(depth: Depth, gauge: Level, age: Int = 0) -> Report {
-  Report { spot_id: "bar", measured_on: days_ago(age), depth, gauge, author_id: "ann" }
+  Report { spot_id: "bar", measured_on: march(1 - age), depth, gauge, author_id: "ann" }
 }
 
-fn bar_depth(db: State) -> Meters? { of_river(db, days_ago(0)).spots[1].depth }
+fn bar_depth(db: State) -> Meters? { of_river(db, today).spots[1].depth }
 
 test "the listed spots come in order, and one with no report has no depth" {
-  spots = of_river(river_with([at_bar(2, gauge: 1)]), days_ago(0)).spots
+  spots = of_river(river_with([at_bar(2, gauge: 1)]), today).spots
   expect spots.map(spot => spot.id) == ["ford", "bar"]
   expect spots[0].depth is none and spots[0].report_count == 0
 }
@@ -31,14 +33,15 @@ test "the report that governs is the shallowest once adjusted, and not as measur
     at_bar(2.60, gauge: 1.90, age: 9),
     at_bar(2.10, gauge: 1.20),
   ])
-  bar = copy of_river(db, days_ago(0)).spots[1]
-  expect bar.depth == some(1.90) and bar.measured_on == days_ago(9) and bar.report_count == 3
-  expect governing_ids(db, days_ago(0)) == Set.of<Text>(["1"])
+  bar = copy of_river(db, today).spots[1]
+  expect bar.depth == some(1.90) and bar.report_count == 3
+  expect bar.measured_on == today.plus_days(-9)
+  expect governing_ids(db, today) == Set.of<Text>(["1"])
 }
 
 test "of two reports that tie, the newer governs" {
   db = river_with([at_bar(2.00, gauge: 1.00, age: 1), at_bar(2.50, gauge: 1.50, age: 5)])
-  expect of_river(db, days_ago(0)).spots[1].measured_on == days_ago(1)
+  expect of_river(db, today).spots[1].measured_on == today.plus_days(-1)
 }
 
 test "a report counts for 30 days after it was measured, and no longer" {
@@ -48,7 +51,7 @@ test "a report counts for 30 days after it was measured, and no longer" {
 }
 
 test "a discarded report never governs" {
-  discard = Discard { by_id: "olga", day: days_ago(0), reason: "Dredged" }
+  discard = Discard { by_id: "olga", day: today, reason: "Dredged" }
   dredged = Report { ..at_bar(1, gauge: 1.20), discard }
   expect bar_depth(river_with([dredged, at_bar(2, gauge: 1.20)])) == some(2)
   expect bar_depth(river_with([dredged])) is none
@@ -63,11 +66,11 @@ test "a spot that has dried out is below zero, and not at it" {
 }
 
 test "yesterday's level gives no depth today" {
-  tomorrow = of_river(river_with([at_bar(2, gauge: 1)]), days_ago(-1))
+  tomorrow = of_river(river_with([at_bar(2, gauge: 1)]), march(2))
   expect tomorrow.level is none and tomorrow.spots[1].depth is none
 }
 
-fn fall_with(reports: [Report]) -> Fall? { fall(river_with(reports), days_ago(0)) }
+fn fall_with(reports: [Report]) -> Fall? { fall(river_with(reports), today) }
 
 test "a fall is to today's lowest reading, even from a report that doesn't govern" {
   reports = [at_bar(1, gauge: 1.05), at_bar(3, gauge: 0.95), at_bar(2, gauge: 1.60)]
@@ -81,7 +84,7 @@ test "a fall begins at 0.10 m" {
 }
 
 test "a reading shows no fall if it's another day's, doesn't count, or is from an unlisted spot" {
-  (low, record) = (at_bar(2, gauge: 0.50), Discard { by_id: "olga", day: days_ago(0), reason: "" })
+  (low, record) = (at_bar(2, gauge: 0.50), Discard { by_id: "olga", day: today, reason: "" })
   ignored = each(
     at_bar(2, gauge: 0.50, age: 1),
     at_bar(2, gauge: 0.50, age: -1),
@@ -94,5 +97,5 @@ test "a reading shows no fall if it's another day's, doesn't count, or is from a
 }
 
 test "there's no fall without today's level" {
-  expect fall(river_with([at_bar(2, gauge: 0.50, age: -1)]), days_ago(-1)) is none
+  expect fall(river_with([at_bar(2, gauge: 0.50, age: -1)]), march(2)) is none
 }

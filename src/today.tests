@@ -3,12 +3,13 @@ import test_tabs { BrowserTab, becomes_true, css, wait }
 import server/scenarios { TestClient, anonymous, kill, move_clock, start }
 import ../share/measures { Kilometer, RiverKilometer }
 import ./discards { discard_as }
-import ./levels { days_ago, enter_level }
+import ./levels { enter_level }
 import ./main { play }
 import ./reports { add_report }
 import ./river { describe_river }
 import ./spots { add_spot, spot_named }
 import ./helpers/accounts { invited, signed_in }
+import ./helpers/days { days_ago, march }
 
 pub data Alder { officer: TestClient, ann: TestClient, bo: TestClient, bar: Text, bos_report: Text }
 
@@ -23,12 +24,12 @@ pub fn alder() -> Alder {
   (bend, ford) = (add_spot(officer, "Otter Bend", 30), add_spot(officer, "Mill Ford", 10))
   (reach, bar) = (add_spot(officer, "Swan Reach", 40), add_spot(officer, "Heron Bar", 20))
 
-  _ = add_report(ann, ford, 2.60, gauge: 1.40, age: 3)         // 2.40
-  _ = add_report(ann, bar, 1.70, gauge: 0.60, age: 20)         // 2.30
-  bos_report = add_report(bo, bar, 2.60, gauge: 1.90, age: 9)  // 1.90
-  _ = add_report(ann, bar, 2.10, gauge: 1.20)                  // 2.10
-  _ = add_report(bo, bend, 1.95, gauge: 1.00, age: 12)         // 2.15
-  _ = add_report(ann, reach, 3.00, gauge: 1.50, age: 30)       // 2.70
+  _ = add_report(ann, ford, 2.60, gauge: 1.40, on: days_ago(3))         // 2.40
+  _ = add_report(ann, bar, 1.70, gauge: 0.60, on: days_ago(20))         // 2.30
+  bos_report = add_report(bo, bar, 2.60, gauge: 1.90, on: days_ago(9))  // 1.90
+  _ = add_report(ann, bar, 2.10, gauge: 1.20)                           // 2.10
+  _ = add_report(bo, bend, 1.95, gauge: 1.00, on: days_ago(12))         // 2.15
+  _ = add_report(ann, reach, 3.00, gauge: 1.50, on: days_ago(30))       // 2.70
   Alder { officer, ann, bo, bar, bos_report }
 }
 
@@ -137,7 +138,7 @@ test "a spot that has dried out makes the trip impassable, with any margin"
     with scenarios, test_tabs {
   play(() => {
     river = alder()
-    _ = add_report(river.bo, river.bar, 0.50, gauge: 2.00, age: 25)
+    _ = add_report(river.bo, river.bar, 0.50, gauge: 2.00, on: days_ago(25))
     tab = river.ann.open_tab("/?margin=0")
     expect verdict(tab)
       == ["Impassable", "Set by Heron Bar (km 20.0)", "The bed is estimated to be dry there."]
@@ -300,7 +301,10 @@ test "the warning comes with a reading that's 0.10 m low today, and goes when th
     with scenarios, test_tabs {
   play(() => {
     BareRiver { ann, bo, bar, ford, .. } = bare_river()
-    for spot_id in [bar, ford] { _ = add_report(ann, spot_id, 2.00, gauge: 0.50, age: 1) }
+    for spot_id in [bar, ford] {
+      _ = add_report(ann, spot_id, 2.00, gauge: 0.50, on: days_ago(1))
+    }
+
     tab = ann.open_tab("/")
     expect verdict(tab)[0] == "2.40 m" and warning(tab).is_empty()
     _ = add_report(bo, bar, 2.00, gauge: 1.11)
@@ -478,7 +482,7 @@ test "on a long river the limiting spot is in view, and no screen is too wide fo
 pub fn alder_before_midnight() -> Alder {
   river = alder()
   describe_river(river.officer, "Pacific/Kiritimati")
-  enter_level(river.officer, days_ago(0), 1.20)
+  enter_level(river.officer, march(1), 1.20)
   move_clock(58m)
   river
 }
@@ -501,7 +505,7 @@ test "a screen with no signal drops its limit at the river's midnight" with scen
     expect tab.is_visible(new_day)
     expect not tab.screen().contains("1.60")
 
-    enter_level(river.officer, days_ago(-1), 1.10)
+    enter_level(river.officer, march(2), 1.10)
     tab.set_network(:ok)
     expect becomes_true(1m, () => verdict(tab).first() == "1.50 m")
   })
@@ -520,7 +524,7 @@ test "every screen with no signal keeps its depths until midnight, and no longer
     wait(70s)
     expect tab.is_visible(new_day) and not tab.screen().contains("1.90")
 
-    enter_level(river.officer, days_ago(-1), 1.10)
+    enter_level(river.officer, march(2), 1.10)
     tab.set_network(:ok)
     expect becomes_true(1m, () => tab.screen().contains("1.80 m"))
   })
