@@ -3,14 +3,12 @@ import server/access_test { Customer }
 import server/scenarios { Reply, anonymous }
 import server/two_worlds
 import ./account { UserName }
-import ./discards { discard_as, restore_as }
-import ./forecasts { send_empty_forms }
 import ./main { play }
 import ./people
-import ./reports { NewReport, add_report }
-import ./spots { add_spot }
+import ./reports { NewReport }
 import ./trips
 import ./helpers/accounts { id_of, invited, signed_in }
+import ./helpers/actions { add_report, add_spot, discard_as, restore_as, send_empty_forms }
 import ./helpers/days { days_ago }
 
 // This fails if a user can see or change what's another's, or use what's only for officers. It

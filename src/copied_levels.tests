@@ -1,14 +1,11 @@
 // Reports that copied an officer's level, which is then corrected.
-import calls { Edit }
 import test_tabs { BrowserTab, becomes_true, css, wait }
 import server/scenarios { move_clock }
-import ./discards { discard_as }
-import ./levels { enter_level, save_level }
+import ./levels { save_level }
 import ./main { play }
-import ./reports { add_report }
-import ./spots { add_spot }
 import ./today { BareRiver, bare_river, verdict }
 import ./helpers/accounts { invited, signed_in }
+import ./helpers/actions { add_report, add_spot, change_level, discard_as, enter_level }
 import ./helpers/days { days_ago, march }
 
 fn correct_level(tab: BrowserTab, date: Str, typed: Str) {
@@ -68,7 +65,7 @@ test "the logs and the forms point out a level that's 0.10 m below the officer's
   set_time_limit(2m)
   play(() => {
     BareRiver { officer, ann, bar, ford, .. } = near_the_limits()
-    _ = officer.send(Server.levels.enter(march(1), Edit.of(some(1.20), some(1.45))))
+    change_level(officer, march(1), was: 1.20, now: 1.45)
     (low, high) = (Text("1.35 m Officer had 1.45 m"), Text("1.76 m Officer had 1.45 m"))
     withdrawn: Text = "1.20 m Officer had 1.45 m"
     tab = ann.open_tab("/spots/{bar}")

@@ -1,19 +1,16 @@
 // Correcting a slip in a report.
-import calls { Seen }
 import tasks
 import test_tabs { BrowserTab, becomes_true, css, wait }
 import server/scenarios { TestClient, anonymous, kill, move_clock, power_loss, start }
 import ../share/measures { Depth }
-import ./discards { discard_as, restore_as }
-import ./forecasts { forecast }
-import ./levels { enter_level }
 import ./logbook { Entry }
 import ./main { play }
-import ./reports { NewReport, add_report }
-import ./river { describe_river }
-import ./spots { add_spot, spot_named }
+import ./reports { NewReport }
 import ./today { verdict }
 import ./helpers/accounts { invited, signed_in }
+import ./helpers/actions {
+  add_report, add_spot, describe_river, discard_as, enter_level, forecast, restore_as, set_listed,
+}
 import ./helpers/days { days_ago, march }
 
 // `id` and `slip` are Ann's report.
@@ -108,8 +105,7 @@ test "neither another skipper, an officer nor a visitor can correct a report" wi
 test "a correction is refused for a spot that's off the list, but can leave one" with scenarios {
   play(() => {
     river = slipped()
-    seen = Seen.of(spot_named(river.officer, "Alder Bar"))
-    river.officer.send(Server.spots.set_listed(seen, false))
+    set_listed(river.officer, "Alder Bar", false)
     expect correct_as(river.ann, river.id, river.with_depth(1.80)) fails e
       and e.message == "An officer has taken Alder Bar off the list."
     _ = correct_as(river.ann, river.id, NewReport { ..river.slip, spot_id: river.ford })
@@ -440,8 +436,7 @@ test "the form points out a level far from the officer's, and keeps a spot that'
     with scenarios, test_tabs {
   play(() => {
     river = slipped()
-    seen = Seen.of(spot_named(river.officer, "Alder Bar"))
-    river.officer.send(Server.spots.set_listed(seen, false))
+    set_listed(river.officer, "Alder Bar", false)
     tab = river.open_form()
     save(tab, level_field, "0.12")
     expect tab.is_visible("Check the level. It's 1.08 m from the officer's for Mar 1.")

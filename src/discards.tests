@@ -5,24 +5,10 @@ import ../share/measures { Meters }
 import ./logbook { Standing }
 import ./main { play }
 import ./people
-import ./reports { add_report }
-import ./spots { add_spot }
 import ./today { Alder, BareRiver, alder, bare_river, verdict }
 import ./helpers/accounts { id_of, invited, signed_in }
+import ./helpers/actions { add_report, add_spot, discard_as, entry_for, restore_as }
 import ./helpers/days { days_ago }
-
-fn entry_for(user: TestClient, id: Str) -> logbook.Entry {
-  copy (user.send(Server.logbook.last_month()).entries.first_where(it => it.id == id)
-    else panic("not logged"))
-}
-
-pub fn discard_as(user: TestClient, ids: List<Text>, reason: Note = "Dredged") {
-  user.send(Server.discards.discard(ids, reason))
-}
-
-pub fn restore_as(user: TestClient, id: Str) {
-  _ = user.send(Server.discards.restore(id, Seen.of(entry_for(user, id).discard)))
-}
 
 test "only an officer can discard another person's report, and has to say why" with scenarios {
   play(() => {

@@ -1,40 +1,12 @@
 import tasks
 import test_tabs { BrowserTab, becomes_true, css, wait }
 import server/scenarios { TestClient, kill, move_clock, start }
-import ./levels { enter_level }
+import ./levels
 import ./main { play }
-import ./river { describe_river }
 import ./today
 import ./helpers/accounts { invited, signed_in }
+import ./helpers/actions { describe_river, enter_level, forecast, forecast_lines }
 import ./helpers/days { march }
-
-// What the form would start with.
-fn form_of(user: TestClient) -> List<Line> {
-  gauge = user.send(Server.levels.last_month())
-  forecast_days(gauge.days[0].day).map(day => {
-    Line { day, level: gauge.forecasts.first_where(it => it.day == day)?.level }
-  })
-}
-
-// Enters, confirms or takes back the forecasts for those days of March.
-pub fn forecast(officer: TestClient, levels: [(Int, Level?)]) {
-  shown = form_of(officer)
-  var typed = copy shown
-  for (day, level) in levels {
-    at = shown.find_where(line => line.day == march(day)) else panic("that day is on the form")
-    typed[at] = Line { day: march(day), level, is_confirmed: true }
-  }
-
-  _ = officer.send(Server.forecasts.enter(Edit.of(shown, typed)))
-}
-
-// two_worlds can't make up a form's ten days, so each outsider sends a real one.
-pub fn send_empty_forms(outsiders: [TestClient]) {
-  empty = forecast_days(march(1)).map(day => Line { day, level: none })
-  for outsider in outsiders {
-    _ = outsider.post_call(Server.forecasts.enter(Edit.of(empty, empty)))
-  }
-}
 
 fn summary(user: TestClient) -> List<Text> {
   user.send(Server.levels.last_month()).forecasts.map(it => {
@@ -60,7 +32,7 @@ test "a skipper's forecast is refused, and so is one for today or eleven days ah
   play(() => {
     officer = signed_in("officer")
     expect forecast(invited("ann"), [(2, 1.10)]) fails e and e.kind is :forbidden
-    shown = form_of(officer)
+    shown = forecast_lines(officer)
     for day in [1, 12] {
       stray = Line { day: march(day), level: 1.10 }
       for typed in [[copy stray] + shown[1..], shown + [copy stray]] {
@@ -83,7 +55,7 @@ test "a forecast lapses after the second day, and only a changed or confirmed on
     move_clock(10m)
     expect summary(olga).all(line => line.ends_with("lapsed"))
 
-    shown = form_of(deputy)
+    shown = forecast_lines(deputy)
     var typed = copy shown
     typed[0].is_confirmed = true
     typed[1].level = some(1.45)
@@ -109,7 +81,7 @@ test "when a forecast's day comes, that day's level is missing until it's entere
 test "a save that arrives after midnight is refused" with scenarios {
   play(() => {
     officer = signed_in("officer")
-    shown = form_of(officer)
+    shown = forecast_lines(officer)
     typed = shown.map(line => Line { ..line, level: 1.10 })
     move_clock(15h)
     expect officer.send(Server.forecasts.enter(Edit.of(shown, typed))) fails _
@@ -132,14 +104,14 @@ test "if two officers forecast at once, one form is saved whole and the other is
     with scenarios {
   play(() => {
     officers = [invited("olga", :officer), invited("deputy", :officer)]
-    (shown, levels) = (form_of(officers[0]), [Level(1.40), Level(1.45)])
+    (shown, levels) = (forecast_lines(officers[0]), [Level(1.40), Level(1.45)])
     forms = levels.map(level => shown.map(line => Line { ..line, level }))
     were_saved = tasks.map_index(2, i => {
       not (officers[i].send(Server.forecasts.enter(Edit.of(shown, forms[i]))) fails _)
     })
 
     expect were_saved[0] != were_saved[1]
-    expect form_of(officers[0]) == forms[if were_saved[0] { 0 } else { 1 }]
+    expect forecast_lines(officers[0]) == forms[if were_saved[0] { 0 } else { 1 }]
   })
 }
 

@@ -2,14 +2,9 @@ import tasks
 import test_tabs { BrowserTab, css, wait }
 import server/scenarios { TestClient, move_clock }
 import ./main { play }
-import ./river { describe_river }
-import ./spots { add_spot }
 import ./helpers/accounts { invited, sign_in_by_form, signed_in }
+import ./helpers/actions { add_spot, change_level, describe_river, enter_level }
 import ./helpers/days { days_ago, march }
-
-pub fn enter_level(officer: TestClient, day: time.Date, level: Level) {
-  _ = officer.send(Server.levels.enter(day, Edit.of(none, some(level))))
-}
 
 fn todays_level(user: TestClient) -> Level? { user.send(Server.levels.last_month()).days[0].level }
 
@@ -284,7 +279,7 @@ fn play_saves(saves: [(Age, Height?)]) {
 
         expect level_on(officer, day) == height?.level()
       } else {
-        _ = officer.send(Server.levels.enter(day, Edit.of(was?.level(), height?.level())))
+        change_level(officer, day, was: was?.level(), now: height?.level())
       }
 
       saved[Int(age)] = height

@@ -1,15 +1,13 @@
-import calls { Edit, Seen }
+import calls { Edit }
 import test_tabs { BrowserTab, becomes_true, css }
 import server/scenarios { move_clock }
-import ./discards { discard_as }
-import ./levels { enter_level }
 import ./main { play }
 import ./people
-import ./reports { NewReport, add_report }
-import ./river { describe_river }
-import ./spots { Details, spot_named }
+import ./reports { NewReport }
+import ./spots { Details }
 import ./today { BareRiver, alder, bare_river, column, verdict }
 import ./helpers/accounts { id_of, invited, signed_in }
+import ./helpers/actions { add_report, describe_river, discard_as, enter_level, set_listed }
 import ./helpers/days { days_ago, march }
 
 test "the spot that sets a limit shows its sum, and just its own reports"
@@ -81,8 +79,7 @@ test "a spot that's off the list says that it limits no trip" with scenarios, te
   is_listed = each(true, false)
   play(() => {
     river = alder()
-    seen = Seen.of(spot_named(river.officer, "Heron Bar"))
-    river.officer.send(Server.spots.set_listed(seen, is_listed))
+    set_listed(river.officer, "Heron Bar", is_listed)
     tab = river.ann.open_tab("/spots/{river.bar}")
     expect tab.screen().contains("so it limits no trip") != is_listed
     expect tab.is_visible("Report a depth") == is_listed

@@ -8,15 +8,14 @@ import ../share/limits
 import ../share/measures { Depth, Level, Meters, RiverKilometer }
 import ../share/voyages
 import ../share/voyages { Outlook, Timing, Voyage }
-import ./discards { discard_as }
-import ./forecasts { forecast }
+import ./discards
 import ./levels
 import ./logbook { Entry }
 import ./main { play }
-import ./reports { NewReport, add_report }
-import ./spots { add_spot, spot_named }
+import ./reports { NewReport }
 import ./today
 import ./helpers/accounts { invited, signed_in }
+import ./helpers/actions { add_report, add_spot, discard_as, forecast, set_listed }
 import ./helpers/days { march }
 
 // There are few of each, so that steps often meet and reports often tie.
@@ -232,7 +231,7 @@ fn take_step(scene: Scene, edit model: Model, step: Step) {
       }
     }
     :list(place, is_listed) => {
-      officer.send(Server.spots.set_listed(Seen.of(spot_named(officer, place.name)), is_listed))
+      set_listed(officer, place.name, is_listed)
       model.listed =
         Place.all.filter(it => if it == place { is_listed } else { model.listed.has(it) })
     }

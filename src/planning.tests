@@ -1,17 +1,13 @@
 // Planning a voyage on the Today screen. share/voyages.tests has the sums by themselves.
-import calls { Seen }
 import test_tabs { BrowserTab, becomes_true, css, wait }
 import server/scenarios { TestClient, move_clock }
 import ../share/measures { RiverKilometer }
-import ./discards { discard_as }
-import ./forecasts { forecast }
-import ./levels { enter_level }
 import ./main { play }
-import ./reports { add_report }
-import ./river { describe_river }
-import ./spots { add_spot, spot_named }
 import ./today { verdict }
 import ./helpers/accounts { invited, signed_in }
+import ./helpers/actions {
+  add_report, add_spot, describe_river, discard_as, enter_level, forecast, set_listed,
+}
 import ./helpers/days { days_ago, march }
 
 pub data Forecasted { officer: TestClient, ann: TestClient, bar: Text, reach: Text }
@@ -319,10 +315,6 @@ test "with no signal, voyages can be planned until the river's midnight" with sc
 // ## A voyage's ends
 
 fn ends(tab: BrowserTab) -> List<Text> { tab.texts(css(".trip-form > label option:checked")) }
-
-fn set_listed(officer: TestClient, name: Str, is_listed: Bool) {
-  officer.send(Server.spots.set_listed(Seen.of(spot_named(officer, name)), is_listed))
-}
 
 test "a voyage keeps the ends that were offered when spots are listed beyond them"
     with scenarios, test_tabs {

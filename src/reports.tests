@@ -1,26 +1,12 @@
 import tasks
 import test_tabs { css, wait }
 import server/scenarios { TestClient, anonymous, kill, move_clock, power_loss, start }
-import ./levels { enter_level }
 import ./logbook
 import ./main { play }
-import ./river { describe_river }
-import ./spots { add_spot, spot_named }
 import ./today { alder_before_midnight }
 import ./helpers/accounts { invited, signed_in }
+import ./helpers/actions { add_report, add_spot, describe_river, enter_level, set_listed }
 import ./helpers/days { days_ago, march }
-
-// Reports a depth that was measured today or `on` that day, and returns its id.
-pub fn add_report(
-  skipper: TestClient,
-  spot_id: Str,
-  depth: Depth,
-  gauge: Level,
-  on: time.Date? = none,
-) -> Text {
-  report = NewReport { spot_id, measured_on: on else days_ago(0), depth, gauge }
-  skipper.send(Server.reports.add(report))
-}
 
 fn log_of(user: TestClient) -> List<logbook.Entry> {
   user.send(Server.logbook.last_month()).entries
@@ -76,7 +62,7 @@ test "a depth is refused from a visitor, or for a spot that isn't listed" with s
     expect add_report(anonymous(), bar, 2, gauge: 1) fails e and e.kind is :signed_out
     expect log_of(anonymous()) fails e and e.kind is :signed_out
     expect add_report(ann, "nowhere", 2, gauge: 1) fails e and e.kind is :not_found
-    officer.send(Server.spots.set_listed(calls.Seen.of(spot_named(officer, "Heron Bar")), false))
+    set_listed(officer, "Heron Bar", false)
     expect add_report(ann, bar, 2, gauge: 1) fails e
       and e.message == "An officer has taken Heron Bar off the list."
   })

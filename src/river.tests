@@ -1,16 +1,12 @@
 import test_tabs
-import server/scenarios { TestClient, move_clock }
+import server/scenarios { move_clock }
 import ../share/measures { Meters }
-import ./levels { enter_level }
+import ./levels
 import ./main { play }
 import ./today
 import ./helpers/accounts { invited, signed_in }
+import ./helpers/actions { describe_river, enter_level }
 import ./helpers/days { days_ago, march }
-
-pub fn describe_river(officer: TestClient, zone: Str) {
-  river = River { name: "River Alder", gauge: "Stonebridge", zone }
-  _ = officer.send(Server.river.describe(Edit.of(officer.send(Server.river.details()), river)))
-}
 
 test "an officer names the river and its gauge, and picks its time zone" with scenarios, test_tabs {
   play(() => {

@@ -2,16 +2,7 @@ import test_tabs { css }
 import server/scenarios { TestClient, anonymous }
 import ./main { play }
 import ./helpers/accounts { invited, signed_in }
-
-// Lists a spot, and returns its id.
-pub fn add_spot(officer: TestClient, name: Str, km: RiverKilometer) -> Text {
-  officer.send(Server.spots.add(Details { name, km }))
-}
-
-pub fn spot_named(officer: TestClient, name: Str) -> Spot {
-  all_spots = officer.send(Server.spots.to_manage())
-  copy (all_spots.first_where(spot => spot.details.name == name) else panic("no such spot"))
-}
+import ./helpers/actions { add_spot, set_listed, spot_named }
 
 fn listed_names(user: TestClient) -> List<Text> {
   user.send(Server.spots.listed()).map(spot => Text(spot.details.name))
@@ -61,7 +52,7 @@ test "editing a spot saves each of its details, and leaves it on the list or off
   play(() => {
     officer = signed_in("officer")
     id = add_spot(officer, "Heron Bar", 20)
-    officer.send(Server.spots.set_listed(Seen.of(spot_named(officer, "Heron Bar")), is_listed))
+    set_listed(officer, "Heron Bar", is_listed)
     details = Details { name: "Heron Sands", km: 21, note: "Keep to the left" }
     change = Edit.of(spot_named(officer, "Heron Bar").details, details)
     expect officer.send(Server.spots.update(id, change)) == details
@@ -80,10 +71,9 @@ test "two listed spots never share a kilometer" with scenarios {
     moving = Server.spots.update(ford_id, Edit.of(ford, Details { ..ford, km: 20 }))
     expect officer.send(moving) fails e and e.message == refusal
 
-    officer.send(Server.spots.set_listed(Seen.of(spot_named(officer, "Heron Bar")), false))
+    set_listed(officer, "Heron Bar", false)
     _ = officer.send(moving)
-    putting_back = Server.spots.set_listed(Seen.of(spot_named(officer, "Heron Bar")), true)
-    expect officer.send(putting_back) fails e
+    expect set_listed(officer, "Heron Bar", true) fails e
       and e.message == "Mill Ford is already listed at km 20.0."
   })
 }

@@ -1,14 +1,12 @@
-import calls { Edit, Seen }
 import test_tabs { BrowserTab, becomes_true, css, wait }
 import server/scenarios { TestClient, anonymous, kill, move_clock, start }
 import ../share/measures { Kilometer, RiverKilometer }
-import ./discards { discard_as }
-import ./levels { enter_level }
 import ./main { play }
-import ./reports { add_report }
-import ./river { describe_river }
-import ./spots { add_spot, spot_named }
 import ./helpers/accounts { invited, signed_in }
+import ./helpers/actions {
+  add_report, add_spot, change_level, describe_river, discard_as, enter_level, set_listed,
+  spot_named,
+}
 import ./helpers/days { days_ago, march }
 
 pub data Alder { officer: TestClient, ann: TestClient, bo: TestClient, bar: Text, bos_report: Text }
@@ -173,7 +171,7 @@ test "an open screen follows a discard and a corrected level, and outlasts a res
     expect becomes_true(5s, () => verdict(tab)[0] == "1.80 m")
     kill()
     start([])
-    _ = river.officer.send(Server.levels.enter(days_ago(0), Edit.of(some(1.20), some(1.02))))
+    change_level(river.officer, days_ago(0), was: 1.20, now: 1.02)
     expect becomes_true(30s, () => verdict(tab)[0] == "1.62 m")
   })
 }
@@ -216,9 +214,7 @@ test "until today's level is in, no screen shows yesterday's in its place"
 test "a trip whose end is taken off the list isn't swapped for another" with scenarios, test_tabs {
   play(() => {
     river = alder()
-    river.officer.send(
-      Server.spots.set_listed(Seen.of(spot_named(river.officer, "Heron Bar")), false)
-    )
+    set_listed(river.officer, "Heron Bar", false)
     tab = river.ann.open_tab("/?to={river.bar}")
     unlisted: List<Text> = ["One end of this trip isn't on the list of spots. Choose another."]
     expect verdict(tab) == unlisted
@@ -233,9 +229,7 @@ test "a trip whose end is off the list isn't swapped for another by a reload"
     with scenarios, test_tabs {
   play(() => {
     river = alder()
-    river.officer.send(
-      Server.spots.set_listed(Seen.of(spot_named(river.officer, "Heron Bar")), false)
-    )
+    set_listed(river.officer, "Heron Bar", false)
     tab = river.ann.open_tab("/?to={river.bar}")
     tab.click("Turn the trip around")
     tab.reload()
@@ -249,8 +243,7 @@ test "an open screen keeps a trip's end while it's off the list, and has it agai
     river = alder()
     tab = river.ann.open_tab("/?to={river.bar}")
     for (is_listed, shown) in [(false, "Choose a spot"), (true, "Heron Bar, km 20.0")] {
-      seen = Seen.of(spot_named(river.officer, "Heron Bar"))
-      river.officer.send(Server.spots.set_listed(seen, is_listed))
+      set_listed(river.officer, "Heron Bar", is_listed)
       expect becomes_true(5s, () => (verdict(tab)[0] == "1.60 m") == is_listed)
       expect tab.value("To") == river.bar
       expect tab.texts(css("option:checked")) == ["Mill Ford, km 10.0", shown]
@@ -328,7 +321,7 @@ test "the warning stays when a trip has no draft, since a saved one may, but nee
     expect verdict(tab)[0] == "Not known" and warning(tab) == warning_of("0.95", "0.25")
     tab.type(margin_field, "deep")
     expect warning(tab) == warning_of("0.95", "0.25")
-    _ = officer.send(Server.levels.enter(days_ago(0), Edit.of(some(1.20), none)))
+    change_level(officer, days_ago(0), was: 1.20, now: none)
     expect becomes_true(5s, () => warning(tab).is_empty())
   })
 }
@@ -362,10 +355,7 @@ test "the limit is for the ends that were chosen, before a reload and after"
   play(() => {
     river = alder()
     address: Text = "/?from={river.bar}&to={spot_named(river.officer, "Otter Bend").id}"
-    for stop in unlisted {
-      seen = Seen.of(spot_named(river.officer, stop.title))
-      river.officer.send(Server.spots.set_listed(seen, false))
-    }
+    for stop in unlisted { set_listed(river.officer, stop.title, false) }
 
     (tab, listed) = (river.ann.open_tab(address), Stop.all.filter(it => not unlisted.has(it)))
     for first in moves {

@@ -1,16 +1,14 @@
-import calls { Seen }
 import test_tabs { css }
 import server/scenarios { TestClient, anonymous, checkpoint }
 import server/two_worlds
 import ../share/measures { Meters }
-import ./forecasts { forecast, send_empty_forms }
 import ./main { play }
 import ./people
 import ./planning { forecasted, leaving_field, pace_field, spare_field, usual_voyage }
 import ./reset
-import ./spots { add_spot, spot_named }
 import ./today { alder, verdict }
 import ./helpers/accounts { invited, mailed_code, signed_in }
+import ./helpers/actions { add_spot, forecast, send_empty_forms, set_listed }
 
 test "each saved trip shows its own limit, and brings back its ends and its margin"
     with scenarios, test_tabs {
@@ -90,9 +88,7 @@ test "a saved trip has no limit once one of its ends is off the list" with scena
     river = alder()
     tab = river.ann.open_tab("/")
     tab.click("Save this trip")
-    river.officer.send(
-      Server.spots.set_listed(Seen.of(spot_named(river.officer, "Mill Ford")), false)
-    )
+    set_listed(river.officer, "Mill Ford", false)
     tab.reload()
     expect tab.texts(css(".saved-trips strong")) == ["Not known"]
   })
