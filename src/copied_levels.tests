@@ -1,12 +1,12 @@
 // Reports that copied an officer's level, which is then corrected.
 import test_tabs { BrowserTab, becomes_true, css, wait }
 import server/scenarios { move_clock }
-import ./levels { save_level }
 import ./main { play }
-import ./today { BareRiver, bare_river, verdict }
+import ./today { BareRiver, bare_river }
 import ./helpers/accounts { invited, signed_in }
 import ./helpers/actions { add_report, add_spot, change_level, discard_as, enter_level }
 import ./helpers/days { days_ago, march }
+import ./helpers/screens { level_field, margin_field, save_level, verdict }
 
 fn correct_level(tab: BrowserTab, date: Str, typed: Str) {
   tab.click("Correct {date}")
@@ -15,8 +15,6 @@ fn correct_level(tab: BrowserTab, date: Str, typed: Str) {
 
 // The levels that a log points out, each with what it says.
 fn pointed_out(tab: BrowserTab) -> List<Text> { tab.texts(css("tbody td:has(.aside.warning)")) }
-
-const level_field = "Level at Reference gauge at the time (m)"
 
 test "the logs point out a report that copied a level, until its author corrects it"
     with scenarios, test_tabs {
@@ -41,7 +39,7 @@ test "the logs point out a report that copied a level, until its author corrects
     expect pointed_out(log) == copied
 
     log.click("Correct 2.10 m on Mar 1, by ann")
-    log.type(level_field, "1.45")
+    log.type(level_field(), "1.45")
     log.click("Save correction")
     expect becomes_true(5s, () => verdict(cabin)[0] == "1.80 m")
     expect log.texts(css("tbody .badge")) == ["Governs", "Replaced"]
@@ -78,7 +76,7 @@ test "the logs and the forms point out a level that's 0.10 m below the officer's
     tab.click("Correct 2.30 m on Mar 1, by ann")
     for form in [tab, ann.open_tab("/report")] {
       for (typed, off) in [("1.35", "0.10"), ("1.36", ""), ("1.75", ""), ("1.76", "0.31")] {
-        form.type(level_field, typed)
+        form.type(level_field(), typed)
         hint: Text = "Check the level. It's {off} m from the officer's for Mar 1."
         expect form.texts(css("form .alert")) == if off.is_empty() { [] } else { [hint] }
       }
@@ -152,7 +150,7 @@ test "a level that's entered on Today gets its notice too, even if the signal dr
     expect notices(tab).is_empty()
     tab.set_network(:ok)
     expect becomes_true(1m, () => notices(tab) == [notice_of_one("Mar 1", "1.45")])
-    tab.type("Safety margin under the keel (m)", "0.50")  // This changes the address.
+    tab.type(margin_field, "0.50")  // This changes the address.
     expect notices(tab) == [notice_of_one("Mar 1", "1.45")]
   })
 }

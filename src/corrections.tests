@@ -6,12 +6,13 @@ import ../share/measures { Depth }
 import ./logbook { Entry }
 import ./main { play }
 import ./reports { NewReport }
-import ./today { verdict }
+import ./today
 import ./helpers/accounts { invited, signed_in }
 import ./helpers/actions {
   add_report, add_spot, describe_river, discard_as, enter_level, forecast, restore_as, set_listed,
 }
 import ./helpers/days { days_ago, march }
+import ./helpers/screens { level_field, verdict }
 
 // `id` and `slip` are Ann's report.
 data Slipped {
@@ -232,7 +233,6 @@ test "a discard that races a correction either stands or is refused" with scenar
 
 // ## Through the page
 
-const level_field = "Level at Reference gauge at the time (m)"
 const correct_slip = "Correct 1.08 m on Mar 1, by ann"
 
 // Ann's log, with the form open on her report.
@@ -242,9 +242,9 @@ fn Slipped.open_form(self) -> BrowserTab {
   tab
 }
 
-fn typed(tab: BrowserTab, level_label: Str = level_field) -> List<Text> {
-  fields = ["Day measured", "Depth (m)", level_label, "Note"].map(label => tab.value(label))
-  tab.texts(css("dialog option:checked")) + fields
+fn typed(tab: BrowserTab, gauge: Str = "Reference gauge") -> List<Text> {
+  labels: [Text] = ["Day measured", "Depth (m)", level_field(gauge), "Note"]
+  tab.texts(css("dialog option:checked")) + labels.map(label => tab.value(label))
 }
 
 const filled_in: List<Text> = ["Alder Bar, km 10.0", "2027-03-01", "1.08", "1.20", "Left bank"]
@@ -302,7 +302,7 @@ test "the warning of a fall follows a corrected level and day" with scenarios, t
     river = slipped()
     (anns, bos) = (river.open_form(), river.bo.open_tab("/"))
     anns.type("Depth (m)", "1.80")
-    save(anns, level_field, "1.05")
+    save(anns, level_field(), "1.05")
     expect_draft(bos, "1.65 m")
     expect bos.has_text(css(".fall"), "a level of 1.05 m, which is 0.15 m below the officer's")
 
@@ -438,7 +438,7 @@ test "the form points out a level far from the officer's, and keeps a spot that'
     river = slipped()
     set_listed(river.officer, "Alder Bar", false)
     tab = river.open_form()
-    save(tab, level_field, "0.12")
+    save(tab, level_field(), "0.12")
     expect tab.is_visible("Check the level. It's 1.08 m from the officer's for Mar 1.")
     expect tab.is_visible("An officer has taken Alder Bar off the list.")
     expect typed(tab) == ["Alder Bar", "2027-03-01", "1.08", "0.12", "Left bank"]
@@ -471,7 +471,7 @@ test "a form that's open at midnight with no signal keeps its day and its typing
     wait(130s)
     tab.set_network(:ok)
     wait(20s)
-    expect typed(tab, "Level at Stonebridge at the time (m)")
+    expect typed(tab, "Stonebridge")
       == ["Alder Bar, km 10.0", "2027-03-01", "1.80", "1.20", "Left bank"]
     tab.click("Save correction")
     expect tab.is_visible("Corrected on Mar 2")

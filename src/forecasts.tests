@@ -7,6 +7,7 @@ import ./today
 import ./helpers/accounts { invited, signed_in }
 import ./helpers/actions { describe_river, enter_level, forecast, forecast_lines }
 import ./helpers/days { march }
+import ./helpers/screens { column }
 
 fn summary(user: TestClient) -> List<Text> {
   user.send(Server.levels.last_month()).forecasts.map(it => {
@@ -117,10 +118,6 @@ test "if two officers forecast at once, one form is saved whole and the other is
 
 // ## The Gauge screen
 
-fn forecast_column(tab: BrowserTab, number: Int) -> List<Text> {
-  tab.texts(css(".forecasts tbody tr > :nth-child({number})"))
-}
-
 test "everyone sees the forecasts apart from the readings, with who entered each and when"
     with scenarios, test_tabs {
   play(() => {
@@ -132,12 +129,11 @@ test "everyone sees the forecasts apart from the readings, with who entered each
     enter_level(olga, march(4), 1.00)
     forecast(signed_in("officer"), [(6, 1.50), (7, 1.75), (14, 2.00)])
     tab.reload()
-    expect forecast_column(tab, 1) == ["Mar 5", "Mar 6", "Mar 7", "Mar 14"]
-    expect forecast_column(tab, 2) == ["Lapsed 1.30 m", "1.50 m", "1.75 m", "2.00 m"]
-    expect forecast_column(tab, 3)[..2] == ["olga", "Navigation officer"]
-    expect forecast_column(tab, 4) == ["Mar 1", "Mar 4", "Mar 4", "Mar 4"]
-    expect tab.texts(css("section:last-child tbody tr > :nth-child(2)"))[..2]
-      == ["1.00 m", "Missing"]
+    expect column(tab, 1, of: ".forecasts") == ["Mar 5", "Mar 6", "Mar 7", "Mar 14"]
+    expect column(tab, 2, of: ".forecasts") == ["Lapsed 1.30 m", "1.50 m", "1.75 m", "2.00 m"]
+    expect column(tab, 3, of: ".forecasts")[..2] == ["olga", "Navigation officer"]
+    expect column(tab, 4, of: ".forecasts") == ["Mar 1", "Mar 4", "Mar 4", "Mar 4"]
+    expect column(tab, 2, of: "section:last-child")[..2] == ["1.00 m", "Missing"]
 
     // Today is at 30 of the chart's 40 days, and its axis goes from 1.00 m to 2.00 m.
     expect tab.count(css(".dot.forecast")) == 4 and tab.count(css(".plot line")) == 1
@@ -169,7 +165,10 @@ test "an officer enters, corrects and takes back forecasts in one form" with sce
     expect office.is_visible("Enter the level in meters, from -20 to 30.")
     office.type("Forecast for Mar 2 (m)", "1.10")
     office.click("Save forecasts")
-    expect becomes_true(5s, () => forecast_column(cabin, 2) == ["1.10 m", "0.90 m", "−0.10 m"])
+    expect becomes_true(
+      5s,
+      () => column(cabin, 2, of: ".forecasts") == ["1.10 m", "0.90 m", "−0.10 m"],
+    )
 
     office.click(open_form)
     office.type("Forecast for Mar 2 (m)", "1.05")
@@ -198,8 +197,8 @@ test "saving the form renews just the forecasts that are ticked" with scenarios,
     tab.click("Confirm Mar 5")
     tab.click("Confirm Mar 6")
     tab.click("Save forecasts")
-    expect forecast_column(tab, 2) == ["1.30 m", "1.50 m", "Lapsed 1.60 m"]
-    expect forecast_column(tab, 4) == ["Mar 4", "Mar 4", "Mar 1"]
+    expect column(tab, 2, of: ".forecasts") == ["1.30 m", "1.50 m", "Lapsed 1.60 m"]
+    expect column(tab, 4, of: ".forecasts") == ["Mar 4", "Mar 4", "Mar 1"]
   })
 }
 

@@ -1,10 +1,11 @@
 import tasks
-import test_tabs { BrowserTab, css, wait }
+import test_tabs { css, wait }
 import server/scenarios { TestClient, move_clock }
 import ./main { play }
 import ./helpers/accounts { invited, sign_in_by_form, signed_in }
 import ./helpers/actions { add_spot, change_level, describe_river, enter_level }
 import ./helpers/days { days_ago, march }
+import ./helpers/screens { column, save_level }
 
 fn todays_level(user: TestClient) -> Level? { user.send(Server.levels.last_month()).days[0].level }
 
@@ -18,15 +19,12 @@ test "an officer enters today's level, and everyone sees its rise or fall"
     expect cabin.is_visible("Today's level hasn't been entered.")
     expect not cabin.is_visible("Save level") and not cabin.is_visible("Correct Feb 28")
 
-    office.type("Level on Mar 1 (m)", "-0.05")
-    office.click("Save level")
+    save_level(office, "Mar 1", "-0.05")
     expect test_tabs.becomes_true(5s, () => cabin.is_visible("−0.05 m"))
     expect not cabin.is_visible("Today's level hasn't been entered.")
-    expect cabin.texts(css("tbody tr > :nth-child(1)"))[..4]
-      == ["Mar 1", "Feb 28", "Feb 27", "Feb 26"]
-    expect cabin.texts(css("tbody tr > :nth-child(2)"))[..4]
-      == ["−0.05 m", "0.12 m", "Missing", "0.40 m"]
-    expect cabin.texts(css("tbody tr > :nth-child(3)"))[..4] == ["−0.17 m", "", "", ""]
+    expect column(cabin, 1)[..4] == ["Mar 1", "Feb 28", "Feb 27", "Feb 26"]
+    expect column(cabin, 2)[..4] == ["−0.05 m", "0.12 m", "Missing", "0.40 m"]
+    expect column(cabin, 3)[..4] == ["−0.17 m", "", "", ""]
   })
 }
 
@@ -56,11 +54,9 @@ test "a level in centimeters is refused, and a large jump has to be confirmed"
     officer = signed_in("officer")
     enter_level(officer, days_ago(2), 1.40)
     tab = officer.open_tab("/gauge")
-    tab.type("Level on Mar 1 (m)", "142")
-    tab.click("Save level")
+    save_level(tab, "Mar 1", "142")
     expect tab.is_visible("Enter the level in meters, from -20 to 30.")
-    tab.type("Level on Mar 1 (m)", "2.42")
-    tab.click("Save level")
+    save_level(tab, "Mar 1", "2.42")
     expect tab.is_visible("That's a change of +1.02 m from the last one entered, 1.40 m.")
     expect todays_level(officer) is none
     tab.click("Yes, save it")
@@ -75,8 +71,7 @@ test "a change of 0.50 m is saved at once, and a centimeter more has to be confi
     officer = signed_in("officer")
     enter_level(officer, days_ago(1), 1.40)
     tab = officer.open_tab("/gauge")
-    tab.type("Level on Mar 1 (m)", typed)
-    tab.click("Save level")
+    save_level(tab, "Mar 1", typed)
     expect tab.is_visible("Yes, save it") == is_asked
       and (todays_level(officer) is none) == is_asked
   })
@@ -87,8 +82,7 @@ test "a large fall has to be confirmed too, and saying no saves nothing" with sc
     officer = signed_in("officer")
     enter_level(officer, days_ago(1), 1.40)
     tab = officer.open_tab("/gauge")
-    tab.type("Level on Mar 1 (m)", "0.14")
-    tab.click("Save level")
+    save_level(tab, "Mar 1", "0.14")
     expect tab.is_visible("Is the level really 0.14 m?")
     tab.click("Cancel")
     expect todays_level(officer) is none and tab.value("Level on Mar 1 (m)") == "0.14"
@@ -97,12 +91,6 @@ test "a large fall has to be confirmed too, and saying no saves nothing" with sc
 
 fn level_on(user: TestClient, day: time.Date) -> Level? {
   user.send(Server.levels.last_month()).days.first_where(it => it.day == day)?.level
-}
-
-// `date` is as the screen writes it.
-pub fn save_level(tab: BrowserTab, date: Str, typed: Str) {
-  tab.type("Level on {date} (m)", typed)
-  tab.click("Save level")
 }
 
 test "a jump has to be confirmed however old the last level is" with scenarios, test_tabs {
@@ -189,12 +177,10 @@ test "an officer corrects a level, and then takes it back" with scenarios, test_
     enter_level(officer, days_ago(0), 1.40)
     tab = officer.open_tab("/gauge")
     tab.click("Correct Mar 1")
-    tab.type("Level on Mar 1 (m)", "1.04")
-    tab.click("Save level")
+    save_level(tab, "Mar 1", "1.04")
     expect todays_level(officer) == some(1.04)
     tab.click("Correct Mar 1")
-    tab.type("Level on Mar 1 (m)", "")
-    tab.click("Save level")
+    save_level(tab, "Mar 1", "")
     expect todays_level(officer) is none
   })
 }

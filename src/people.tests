@@ -3,8 +3,9 @@ import server/scenarios { anonymous, checkpoint }
 import ./main { play }
 import ./people
 import ./reset
-import ./today { bare_river, verdict }
+import ./today { bare_river }
 import ./helpers/accounts { id_of, invited, mailed_code, sign_in_by_form, signed_in }
+import ./helpers/screens { level_field, verdict }
 
 test "an officer invites another, demotes them, appoints them again and disables them"
     with scenarios, test_tabs {
@@ -47,7 +48,7 @@ test "an invited skipper chooses a password by the mailed link, signs in and rep
     expect not tab.is_visible("People")
     tab.visit("/report?spot={river.bar}")
     tab.type("Depth (m)", "2.40")
-    tab.type("Level at Reference gauge at the time (m)", "1.20")
+    tab.type(level_field(), "1.20")
     tab.click("Send report")
     expect verdict(tab) == ["2.40 m", "The shallowest report is from Cy, on Mar 1."]
   })

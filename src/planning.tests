@@ -3,12 +3,12 @@ import test_tabs { BrowserTab, becomes_true, css, wait }
 import server/scenarios { TestClient, move_clock }
 import ../share/measures { RiverKilometer }
 import ./main { play }
-import ./today { verdict }
 import ./helpers/accounts { invited, signed_in }
 import ./helpers/actions {
   add_report, add_spot, describe_river, discard_as, enter_level, forecast, set_listed,
 }
 import ./helpers/days { days_ago, march }
+import ./helpers/screens { column, leaving_field, margin_field, pace_field, spare_field, verdict }
 
 pub data Forecasted { officer: TestClient, ann: TestClient, bar: Text, reach: Text }
 
@@ -33,10 +33,6 @@ fn pass_days(count: Int) {
 
 // The whole river, leaving today.
 pub const usual_voyage = "/?pace=60&spare=0"
-
-pub const pace_field = "Pace (km a day)"
-pub const leaving_field = "Day of leaving"
-pub const spare_field = "Spare days for delays"
 
 // The figure, and what sets it or why there's none.
 fn answer(tab: BrowserTab) -> List<Text> { tab.texts(css(".verdict .figure, .verdict .reason")) }
@@ -116,20 +112,16 @@ test "a voyage says when it relies on a rise, lacks a forecast or is impassable"
       == ["Not known", "There's no current forecast for Mar 8.", "Today's draft: 1.70 m"]
 
     tab.type(leaving_field, "Mar 4")
-    tab.type("Safety margin under the keel (m)", "1.60")
+    tab.type(margin_field, "1.60")
     expect verdict(tab)[..3] == [
       "Impassable",
       "Set by Alder Bar (km 10.0) on Mar 4, at a forecast 0.80 m",
       "Your margin of 1.60 m takes all of its 1.60 m of water.",
     ]
     tab.type(leaving_field, "Mar 5")
-    tab.type("Safety margin under the keel (m)", "2.00")
+    tab.type(margin_field, "2.00")
     expect verdict(tab)[..2] == ["0.10 m", rise] and tab.is_visible("Today's draft: Impassable")
   })
-}
-
-fn voyage_column(tab: BrowserTab, number: Int) -> List<Text> {
-  tab.texts(css(".voyage tbody tr > :nth-child({number})"))
 }
 
 test "a table gives each spot in the order passed, with its day, level and depth"
@@ -137,20 +129,21 @@ test "a table gives each spot in the order passed, with its day, level and depth
   play(() => {
     tab = forecasted().ann.open_tab(usual_voyage)
     expect tab.texts(css(".voyage .row-link")) == ["Alder Bar", "Birch Ford", "Cedar Reach"]
-    expect voyage_column(tab, 2) == ["Mar 1", "Mar 2", "Mar 3"]
-    expect voyage_column(tab, 3) == ["1.20 m Today's", "1.10 m Forecast", "0.90 m Forecast"]
-    expect voyage_column(tab, 4) == ["2.00 m", "2.00 m", "1.90 m"]
+    expect column(tab, 2, of: ".voyage") == ["Mar 1", "Mar 2", "Mar 3"]
+    expect column(tab, 3, of: ".voyage") == ["1.20 m Today's", "1.10 m Forecast", "0.90 m Forecast"]
+    expect column(tab, 4, of: ".voyage") == ["2.00 m", "2.00 m", "1.90 m"]
     expect tab.texts(css(".voyage tr:has(.badge) .row-link")) == ["Cedar Reach"]
 
     tab.click("Turn the trip around")
     tab.type(spare_field, "1")
     expect tab.texts(css(".voyage .row-link")) == ["Cedar Reach", "Birch Ford", "Alder Bar"]
-    expect voyage_column(tab, 2)[1] == "Mar 3 Lowest of Mar 2 to Mar 3"
-    expect voyage_column(tab, 4) == ["2.10 m", "1.80 m", "1.60 m"]
+    expect column(tab, 2, of: ".voyage")[1] == "Mar 3 Lowest of Mar 2 to Mar 3"
+    expect column(tab, 4, of: ".voyage") == ["2.10 m", "1.80 m", "1.60 m"]
 
     tab.type(leaving_field, "Mar 5")
-    expect voyage_column(tab, 2)[2] == "Mar 7 to Mar 8" and voyage_column(tab, 3)[2] == "Not known"
-    expect voyage_column(tab, 4) == ["2.30 m", "2.40 m", "Not known"]
+    expect column(tab, 2, of: ".voyage")[2] == "Mar 7 to Mar 8"
+      and column(tab, 3, of: ".voyage")[2] == "Not known"
+    expect column(tab, 4, of: ".voyage") == ["2.30 m", "2.40 m", "Not known"]
     tab.type(pace_field, "")
     expect tab.count(css(".voyage, .departures")) == 0
   })

@@ -7,6 +7,7 @@ import ./today { alder_before_midnight }
 import ./helpers/accounts { invited, signed_in }
 import ./helpers/actions { add_report, add_spot, describe_river, enter_level, set_listed }
 import ./helpers/days { days_ago, march }
+import ./helpers/screens { level_field }
 
 fn log_of(user: TestClient) -> List<logbook.Entry> {
   user.send(Server.logbook.last_month()).entries
@@ -148,7 +149,7 @@ test "a skipper is told of a depth in centimeters, and of a level far from the o
     enter_level(officer, days_ago(0), 1.20)
     tab = invited("ann").open_tab("/report?spot={bar}")
     tab.type("Depth (m)", "240")
-    tab.type("Level at Reference gauge at the time (m)", "0.12")
+    tab.type(level_field(), "0.12")
     expect tab.is_visible("Check the level. It's 1.08 m from the officer's for Mar 1.")
     tab.click("Send report")
     expect tab.is_visible("Enter the depth in meters, from 0 to 30.")
@@ -161,7 +162,7 @@ test "a report whose reply is lost on the river is saved once" with scenarios, t
     (bar, ann) = (add_spot(signed_in("officer"), "Heron Bar", 20), invited("ann"))
     tab = ann.open_tab("/report?spot={bar}")
     tab.type("Depth (m)", "2.40")
-    tab.type("Level at Reference gauge at the time (m)", "1.20")
+    tab.type(level_field(), "1.20")
     tab.set_network(:lost_reply(1), only: "/_calls/reports/add")
     tab.click("Send report")
     expect test_tabs.becomes_true(30s, () => tab.is_visible("Thank you. Your report now counts."))
@@ -170,8 +171,6 @@ test "a report whose reply is lost on the river is saved once" with scenarios, t
 }
 
 // ## Midnight
-
-const level_field = "Level at Stonebridge at the time (m)"
 
 test "a form that was open overnight with no signal doesn't offer yesterday's level"
     with scenarios, test_tabs {
@@ -182,7 +181,7 @@ test "a form that was open overnight with no signal doesn't offer yesterday's le
     tab.set_network(:offline)
     wait(130s)
     tab.type("Depth (m)", "2.40")
-    tab.type(level_field, "1.60")
+    tab.type(level_field("Stonebridge"), "1.60")
     expect tab.value("Day measured") == ""
     expect not tab.screen().contains("officer's")
   })
@@ -240,7 +239,7 @@ test "after midnight a skipper chooses either day, and it stands when the signal
     tab = river.ann.open_tab("/report?spot={river.bar}")
     tab.set_network(:offline)
     tab.type("Depth (m)", "2.45")
-    tab.type(level_field, "1.20")
+    tab.type(level_field("Stonebridge"), "1.20")
     wait(130s)
     expect tab.attribute("Day measured", "max") is none
     tab.type("Day measured", "{day}")

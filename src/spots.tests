@@ -3,6 +3,7 @@ import server/scenarios { TestClient, anonymous }
 import ./main { play }
 import ./helpers/accounts { invited, signed_in }
 import ./helpers/actions { add_spot, set_listed, spot_named }
+import ./helpers/screens { column }
 
 fn listed_names(user: TestClient) -> List<Text> {
   user.send(Server.spots.listed()).map(spot => Text(spot.details.name))
@@ -25,7 +26,7 @@ test "spots are in the order of their kilometers, however they were added"
       tab.click("Add spot")
     }
 
-    expect tab.texts(css("tbody tr > :first-child")) == ["Mill Ford", "Heron Bar", "Alder Reach"]
+    expect column(tab, 1) == ["Mill Ford", "Heron Bar", "Alder Reach"]
     tab.click("Edit Mill Ford")
     tab.type(css("dialog input[inputmode=decimal]"), "50")
     tab.click("Save")

@@ -8,6 +8,7 @@ import ./helpers/actions {
   spot_named,
 }
 import ./helpers/days { days_ago, march }
+import ./helpers/screens { column, level_field, margin_field, save_level, verdict }
 
 pub data Alder { officer: TestClient, ann: TestClient, bo: TestClient, bar: Text, bos_report: Text }
 
@@ -40,10 +41,6 @@ pub fn bare_river() -> BareRiver {
   (bar, ford) = (add_spot(officer, "Alder Bar", 10), add_spot(officer, "Birch Ford", 20))
   BareRiver { officer, ann, bo, bar, ford }
 }
-
-pub fn verdict(tab: BrowserTab) -> List<Text> { tab.texts(css(".verdict p")) }
-
-const margin_field = "Safety margin under the keel (m)"
 
 test "a skipper chooses a trip and a margin, and sees the limit and what sets it"
     with scenarios, test_tabs {
@@ -187,8 +184,7 @@ test "next morning there's no limit until the level is in, and an old report has
     expect not cabin.is_visible("Save level")
     expect river.ann.send(Server.today.estimate()).profile.spots.all(spot => spot.depth is none)
 
-    office.type("Level on Mar 2 (m)", "1.35")
-    office.click("Save level")
+    save_level(office, "Mar 2", "1.35")
     expect becomes_true(5s, () => verdict(cabin) == ["Not known", run_out])
     expect cabin.is_visible("Stonebridge 1.35 m, up 0.15 m since yesterday")
     cabin.type("To", "Otter Bend, km 30.0")
@@ -205,7 +201,7 @@ test "until today's level is in, no screen shows yesterday's in its place"
     expect not tab.screen().contains("1.20") and tab.count(css(".profile")) == 0
     tab.visit("/report?spot={river.bar}")
     tab.type("Depth (m)", "2.40")
-    tab.type("Level at Stonebridge at the time (m)", "1.00")
+    tab.type(level_field("Stonebridge"), "1.00")
     expect tab.is_visible("Your report will be adjusted once today's level is in.")
     expect tab.count(css(".working")) == 0
   })
@@ -283,8 +279,7 @@ test "every trip has the warning of a fall, until an officer corrects the level"
 
     office.click("Correct today's level")
     office.click("Correct Mar 1")
-    office.type("Level on Mar 1 (m)", "0.95")
-    office.click("Save level")
+    save_level(office, "Mar 1", "0.95")
     expect becomes_true(5s, () => warning(cabin).is_empty())
     expect verdict(cabin)[0] == "1.20 m"
   })
@@ -412,10 +407,6 @@ test "the profile and its table give each spot's depth, and mark the trip"
     tab.type(margin_field, "0.10")
     expect column(tab, 4)[..3] == ["0.60 m", "0.10 m", "0.35 m"]
   })
-}
-
-pub fn column(tab: BrowserTab, number: Int) -> List<Text> {
-  tab.texts(css("tbody tr > :nth-child({number})"))
 }
 
 test "the bed, the keel and the margin are drawn to the axis" with scenarios, test_tabs {
@@ -561,7 +552,7 @@ test "at midnight the form for a report drops its sum, and keeps what was typed"
     tab = river.ann.open_tab("/report?spot={river.bar}")
     tab.set_network(:offline)
     tab.type("Depth (m)", "2.40")
-    tab.type("Level at Stonebridge at the time (m)", "1.00")
+    tab.type(level_field("Stonebridge"), "1.00")
     expect tab.texts(css(".working dd")) == ["2.40 m", "+0.20 m", "2.60 m"]
     wait(130s)
     expect tab.is_visible(new_day) and not tab.screen().contains("2.60")

@@ -4,11 +4,12 @@ import server/two_worlds
 import ../share/measures { Meters }
 import ./main { play }
 import ./people
-import ./planning { forecasted, leaving_field, pace_field, spare_field, usual_voyage }
+import ./planning { forecasted, usual_voyage }
 import ./reset
-import ./today { alder, verdict }
+import ./today { alder }
 import ./helpers/accounts { invited, mailed_code, signed_in }
 import ./helpers/actions { add_spot, forecast, send_empty_forms, set_listed }
+import ./helpers/screens { leaving_field, pace_field, spare_field, verdict }
 
 test "each saved trip shows its own limit, and brings back its ends and its margin"
     with scenarios, test_tabs {
