@@ -2,10 +2,10 @@
 import test_tabs { BrowserTab, becomes_true, css, wait }
 import server/scenarios { move_clock }
 import ./main { play }
-import ./today { BareRiver, bare_river }
 import ./helpers/accounts { invited, signed_in }
 import ./helpers/actions { add_report, add_spot, change_level, discard_as, enter_level }
 import ./helpers/days { days_ago, march }
+import ./helpers/rivers { Alder, BareRiver, bare_river }
 import ./helpers/screens { level_field, margin_field, save_level, verdict }
 
 fn correct_level(tab: BrowserTab, date: Str, typed: Str) {

@@ -7,11 +7,11 @@ import ./logbook { Entry }
 import ./main { play }
 import ./reports { NewReport }
 import ./today
-import ./helpers/accounts { invited, signed_in }
 import ./helpers/actions {
-  add_report, add_spot, describe_river, discard_as, enter_level, forecast, restore_as, set_listed,
+  add_report, describe_river, discard_as, enter_level, forecast, restore_as, set_listed,
 }
 import ./helpers/days { days_ago, march }
+import ./helpers/rivers { BareRiver, bare_river }
 import ./helpers/screens { level_field, verdict }
 
 // `id` and `slip` are Ann's report.
@@ -25,11 +25,9 @@ data Slipped {
   slip: NewReport,
 }
 
-// It's 1 March, with a level of 1.20 m. Ann has typed 1.08 m for 1.80 m at Alder Bar.
+// Bo has reported at both spots, and Ann has typed 1.08 m for 1.80 m at Alder Bar.
 fn slipped() -> Slipped {
-  (officer, ann, bo) = (signed_in("officer"), invited("ann"), invited("bo"))
-  enter_level(officer, march(1), 1.20)
-  (bar, ford) = (add_spot(officer, "Alder Bar", 10), add_spot(officer, "Birch Ford", 70))
+  BareRiver { officer, ann, bo, bar, ford } = bare_river()
   _ = (add_report(bo, bar, 2.40, gauge: 1.20), add_report(bo, ford, 2.10, gauge: 1.20))
   slip = NewReport {
     spot_id: bar,

@@ -5,10 +5,11 @@ import ../share/measures { Meters }
 import ./logbook { Standing }
 import ./main { play }
 import ./people
-import ./today { Alder, BareRiver, alder, bare_river }
+import ./today
 import ./helpers/accounts { id_of, invited, signed_in }
 import ./helpers/actions { add_report, add_spot, discard_as, entry_for, restore_as }
 import ./helpers/days { days_ago }
+import ./helpers/rivers { Alder, BareRiver, alder, bare_river }
 import ./helpers/screens { verdict }
 
 test "only an officer can discard another person's report, and has to say why" with scenarios {

@@ -5,10 +5,10 @@ import ./main { play }
 import ./people
 import ./reports { NewReport }
 import ./spots { Details }
-import ./today { BareRiver, alder, bare_river }
 import ./helpers/accounts { id_of, invited, signed_in }
 import ./helpers/actions { add_report, describe_river, discard_as, enter_level, set_listed }
 import ./helpers/days { days_ago, march }
+import ./helpers/rivers { BareRiver, alder, bare_river }
 import ./helpers/screens { column, verdict }
 
 test "the spot that sets a limit shows its sum, and just its own reports"

@@ -3,8 +3,8 @@ import server/scenarios { anonymous, checkpoint }
 import ./main { play }
 import ./people
 import ./reset
-import ./today { bare_river }
 import ./helpers/accounts { id_of, invited, mailed_code, sign_in_by_form, signed_in }
+import ./helpers/rivers { bare_river }
 import ./helpers/screens { level_field, verdict }
 
 test "an officer invites another, demotes them, appoints them again and disables them"

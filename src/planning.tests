@@ -8,31 +8,14 @@ import ./helpers/actions {
   add_report, add_spot, describe_river, discard_as, enter_level, forecast, set_listed,
 }
 import ./helpers/days { days_ago, march }
+import ./helpers/rivers { Forecasted, forecasted, usual_voyage }
 import ./helpers/screens { column, leaving_field, margin_field, pace_field, spare_field, verdict }
-
-pub data Forecasted { officer: TestClient, ann: TestClient, bar: Text, reach: Text }
-
-// It's 1 March, with a level of 1.20 m. The river falls for three days, and then rises.
-pub fn forecasted() -> Forecasted {
-  (officer, ann) = (signed_in("officer"), invited("ann"))
-  enter_level(officer, march(1), 1.20)
-  (bar, ford) = (add_spot(officer, "Alder Bar", 10), add_spot(officer, "Birch Ford", 70))
-  reach = add_spot(officer, "Cedar Reach", 150)
-  _ = add_report(ann, bar, 2.00, gauge: 1.20)
-  _ = add_report(ann, ford, 2.10, gauge: 1.20)
-  _ = add_report(ann, reach, 2.20, gauge: 1.20)
-  forecast(officer, [(2, 1.10), (3, 0.90), (4, 0.80), (5, 1.30), (6, 1.50), (7, 1.60)])
-  Forecasted { officer, ann, bar, reach }
-}
 
 // The server shares an estimate among pages for a second, and moving the clock takes no time.
 fn pass_days(count: Int) {
   move_clock(24h * count)
   wait(2s)
 }
-
-// The whole river, leaving today.
-pub const usual_voyage = "/?pace=60&spare=0"
 
 // The figure, and what sets it or why there's none.
 fn answer(tab: BrowserTab) -> List<Text> { tab.texts(css(".verdict .figure, .verdict .reason")) }
@@ -74,7 +57,8 @@ test "a pace makes a trip a voyage, whose draft goes by the forecast" with scena
 test "each limiting spot is named with its day, and the address keeps the voyage"
     with scenarios, test_tabs {
   play(() => {
-    tab = forecasted().ann.open_tab(usual_voyage)
+    river = forecasted()
+    tab = river.ann.open_tab(usual_voyage)
     tab.type("To", "Birch Ford, km 70.0")
     todays = "Set by Alder Bar (km 10.0) on Mar 1, at today's 1.20 m"
     expect answer(tab)
@@ -93,7 +77,7 @@ test "each limiting spot is named with its day, and the address keeps the voyage
 
     tab.type(spare_field, "2")
     tab.type(leaving_field, "Mar 3")
-    sent = invited("bo").open_tab(tab.address())
+    sent = river.bo.open_tab(tab.address())
     expect answer(sent) == ["1.30 m", "Set by Alder Bar (km 10.0) on Mar 4, at a forecast 0.80 m"]
     expect [pace_field, leaving_field, spare_field].map(it => sent.value(it))
       == ["60", "2027-03-03", "2"]
@@ -172,13 +156,13 @@ test "all eleven days of leaving are answered together, and pressing one chooses
 test "the reports that count today govern a voyage, and a fall is still warned of"
     with scenarios, test_tabs {
   play(() => {
-    (river, bo) = (forecasted(), invited("bo"))
-    aging = add_report(bo, river.reach, 1.80, gauge: 1.20, on: days_ago(30))
+    river = forecasted()
+    aging = add_report(river.bo, river.reach, 1.80, gauge: 1.20, on: days_ago(30))
     tab = river.ann.open_tab(usual_voyage)
     expect verdict(tab)[0] == "1.20 m"
     discard_as(river.officer, [aging])
     expect becomes_true(5s, () => verdict(tab)[0] == "1.60 m")
-    _ = add_report(bo, river.bar, 2.50, gauge: 1.05)
+    _ = add_report(river.bo, river.bar, 2.50, gauge: 1.05)
     expect becomes_true(5s, () => tab.screen().contains("1.05 m, which is 0.15 m below"))
     expect verdict(tab)[0] == "1.60 m"
   })

@@ -3,10 +3,10 @@ import test_tabs { css, wait }
 import server/scenarios { TestClient, anonymous, kill, move_clock, power_loss, start }
 import ./logbook
 import ./main { play }
-import ./today { alder_before_midnight }
 import ./helpers/accounts { invited, signed_in }
 import ./helpers/actions { add_report, add_spot, describe_river, enter_level, set_listed }
 import ./helpers/days { days_ago, march }
+import ./helpers/rivers { alder_before_midnight }
 import ./helpers/screens { level_field }
 
 fn log_of(user: TestClient) -> List<logbook.Entry> {

@@ -1,46 +1,14 @@
 import test_tabs { BrowserTab, becomes_true, css, wait }
-import server/scenarios { TestClient, anonymous, kill, move_clock, start }
+import server/scenarios { anonymous, kill, move_clock, start }
 import ../share/measures { Kilometer, RiverKilometer }
 import ./main { play }
 import ./helpers/accounts { invited, signed_in }
 import ./helpers/actions {
-  add_report, add_spot, change_level, describe_river, discard_as, enter_level, set_listed,
-  spot_named,
+  add_report, add_spot, change_level, discard_as, enter_level, set_listed, spot_named,
 }
 import ./helpers/days { days_ago, march }
+import ./helpers/rivers { BareRiver, alder, alder_before_midnight, bare_river }
 import ./helpers/screens { column, level_field, margin_field, save_level, verdict }
-
-pub data Alder { officer: TestClient, ann: TestClient, bo: TestClient, bar: Text, bos_report: Text }
-
-// A river whose level is 1.20 m today. The depths at the right are worked out by hand. At Heron
-// Bar, Bo's report governs, though it's the deepest as measured, and neither the newest nor the
-// oldest.
-pub fn alder() -> Alder {
-  (officer, ann, bo) = (signed_in("officer"), invited("ann"), invited("bo"))
-  describe_river(officer, "UTC")
-  enter_level(officer, days_ago(1), 1.26)
-  enter_level(officer, days_ago(0), 1.20)
-  (bend, ford) = (add_spot(officer, "Otter Bend", 30), add_spot(officer, "Mill Ford", 10))
-  (reach, bar) = (add_spot(officer, "Swan Reach", 40), add_spot(officer, "Heron Bar", 20))
-
-  _ = add_report(ann, ford, 2.60, gauge: 1.40, on: days_ago(3))         // 2.40
-  _ = add_report(ann, bar, 1.70, gauge: 0.60, on: days_ago(20))         // 2.30
-  bos_report = add_report(bo, bar, 2.60, gauge: 1.90, on: days_ago(9))  // 1.90
-  _ = add_report(ann, bar, 2.10, gauge: 1.20)                           // 2.10
-  _ = add_report(bo, bend, 1.95, gauge: 1.00, on: days_ago(12))         // 2.15
-  _ = add_report(ann, reach, 3.00, gauge: 1.50, on: days_ago(30))       // 2.70
-  Alder { officer, ann, bo, bar, bos_report }
-}
-
-pub data BareRiver { officer: TestClient, ann: TestClient, bo: TestClient, bar: Text, ford: Text }
-
-// Alder Bar is at km 10 and Birch Ford at km 20. Today's level is 1.20 m, and there are no reports.
-pub fn bare_river() -> BareRiver {
-  (officer, ann, bo) = (signed_in("officer"), invited("ann"), invited("bo"))
-  enter_level(officer, days_ago(0), 1.20)
-  (bar, ford) = (add_spot(officer, "Alder Bar", 10), add_spot(officer, "Birch Ford", 20))
-  BareRiver { officer, ann, bo, bar, ford }
-}
 
 test "a skipper chooses a trip and a margin, and sees the limit and what sets it"
     with scenarios, test_tabs {
@@ -458,15 +426,6 @@ test "on a long river the limiting spot is in view, and no screen is too wide fo
 }
 
 // ## Midnight
-
-// It's 23:58 on this river, and ten in the morning in UTC.
-pub fn alder_before_midnight() -> Alder {
-  river = alder()
-  describe_river(river.officer, "Pacific/Kiritimati")
-  enter_level(river.officer, march(1), 1.20)
-  move_clock(58m)
-  river
-}
 
 const new_day = "A new day has begun, and this screen hasn't had today's depths."
 

@@ -4,11 +4,10 @@ import server/two_worlds
 import ../share/measures { Meters }
 import ./main { play }
 import ./people
-import ./planning { forecasted, usual_voyage }
 import ./reset
-import ./today { alder }
 import ./helpers/accounts { invited, mailed_code, signed_in }
 import ./helpers/actions { add_spot, forecast, send_empty_forms, set_listed }
+import ./helpers/rivers { alder, forecasted, usual_voyage }
 import ./helpers/screens { leaving_field, pace_field, spare_field, verdict }
 
 test "each saved trip shows its own limit, and brings back its ends and its margin"
