@@ -3,9 +3,9 @@ import test_tabs { BrowserTab, becomes_true, css, wait }
 import server/scenarios { move_clock }
 import ./main { play }
 import ./helpers/accounts { invited, signed_in }
-import ./helpers/actions { add_report, add_spot, change_level, discard_as, enter_level }
+import ./helpers/actions { add_report, add_spot, change_level, discard_as, enter_level, set_listed }
 import ./helpers/days { days_ago, march }
-import ./helpers/rivers { Alder, BareRiver, bare_river }
+import ./helpers/rivers { Alder, BareRiver, Forecasted, bare_river, forecasted }
 import ./helpers/screens { level_field, margin_field, save_level, verdict }
 
 fn correct_level(tab: BrowserTab, date: Str, typed: Str) {
@@ -111,6 +111,23 @@ test "the officer is told of the reports that a corrected level leaves below it,
     ]
     correct_level(tab, "Mar 1", "")
     expect notices(tab).is_empty()
+  })
+}
+
+test "the notice includes a spot that's off the list, which sets no draft"
+    with scenarios, test_tabs {
+  play(() => {
+    Forecasted { officer, ann, .. } = forecasted()
+    set_listed(officer, "Alder Bar", false)
+    office = officer.open_tab("/gauge")
+    correct_level(office, "Mar 1", "1.30")
+    expect notices(office) == [
+      "3 reports from Mar 1 give a level 0.10 m or more below your 1.30 m, so they may show too much water at Alder Bar, Birch Ford, and Cedar Reach.",
+    ]
+
+    cabin = ann.open_tab("/")
+    expect verdict(cabin)[..2] == ["1.90 m", "Set by Birch Ford (km 70.0)"]
+    expect cabin.has_text(css(".fall"), "Every spot may have 0.10 m less water")
   })
 }
 

@@ -11,8 +11,8 @@ import ./helpers/actions {
   add_report, describe_river, discard_as, enter_level, forecast, restore_as, set_listed,
 }
 import ./helpers/days { days_ago, march }
-import ./helpers/rivers { BareRiver, bare_river }
-import ./helpers/screens { level_field, verdict }
+import ./helpers/rivers { BareRiver, Forecasted, bare_river, forecasted }
+import ./helpers/screens { level_field, statuses, verdict }
 
 // `id` and `slip` are Ann's report.
 data Slipped {
@@ -256,9 +256,6 @@ fn expect_draft(tab: BrowserTab, draft: Str) {
   expect becomes_true(5s, () => verdict(tab)[0] == draft)
 }
 
-// What each row's status cell says.
-fn statuses(tab: BrowserTab) -> List<Text> { tab.texts(css("tbody .badge, tbody .badge ~ .aside")) }
-
 test "Ann corrects her depth twice, and Bo's open screen follows" with scenarios, test_tabs {
   set_time_limit(2m)
   address = each("/reports", "/spots/BAR")
@@ -440,6 +437,22 @@ test "the form points out a level far from the officer's, and keeps a spot that'
     expect tab.is_visible("Check the level. It's 1.08 m from the officer's for Mar 1.")
     expect tab.is_visible("An officer has taken Alder Bar off the list.")
     expect typed(tab) == ["Alder Bar", "2027-03-01", "1.08", "0.12", "Left bank"]
+  })
+}
+
+test "the form offers the officer's level for the day that's typed" with scenarios, test_tabs {
+  play(() => {
+    Forecasted { officer, ann, bar, .. } = forecasted()
+    enter_level(officer, days_ago(1), 1.50)
+    tab = ann.open_tab("/spots/{bar}")
+    tab.click("Correct 2.00 m on Mar 1, by ann")
+    tab.type("Day measured", "2027-02-28")
+    expect tab.is_visible("Check the level. It's 0.30 m from the officer's for Feb 28.")
+    tab.click("Use the officer's level for Feb 28, 1.50 m")
+    expect tab.count(css("dialog .alert")) == 0
+    tab.click("Save correction")
+    expect_draft(tab, "1.70 m")
+    expect verdict(ann.open_tab("/"))[0] == "1.40 m"
   })
 }
 

@@ -1,5 +1,5 @@
 import tasks
-import test_tabs { becomes_true, css, wait }
+import test_tabs { BrowserTab, becomes_true, css, wait }
 import server/scenarios { TestClient, move_clock }
 import ../share/measures { Meters }
 import ./logbook { Standing }
@@ -7,10 +7,10 @@ import ./main { play }
 import ./people
 import ./today
 import ./helpers/accounts { id_of, invited, signed_in }
-import ./helpers/actions { add_report, add_spot, discard_as, entry_for, restore_as }
-import ./helpers/days { days_ago }
-import ./helpers/rivers { Alder, BareRiver, alder, bare_river }
-import ./helpers/screens { verdict }
+import ./helpers/actions { add_report, add_spot, discard_as, enter_level, entry_for, restore_as }
+import ./helpers/days { days_ago, march }
+import ./helpers/rivers { Alder, BareRiver, Forecasted, alder, bare_river, forecasted }
+import ./helpers/screens { statuses, verdict }
 
 test "only an officer can discard another person's report, and has to say why" with scenarios {
   play(() => {
@@ -264,5 +264,59 @@ test "the dialog for dredging has just the withdrawn reports that someone else c
     tab = officer.open_tab("/spots/{bar}")
     tab.click("After dredging")
     expect tab.texts(css("dialog fieldset label")) == ["1.00 m on Jan 31, by ann (withdrawn)"]
+  })
+}
+
+// The buttons on each row of a log.
+fn offers(tab: BrowserTab) -> List<Text> { tab.texts(css(".report-buttons")) }
+
+test "dredging withdraws the officer's own report and discards Ann's, and each is offered apart"
+    with scenarios, test_tabs {
+  set_time_limit(2m)
+  play(() => {
+    (Forecasted { officer, ann, bar, .. }, deputy) = (forecasted(), invited("deputy", :officer))
+    _ = add_report(officer, bar, 1.70, gauge: 1.20)
+    office = officer.open_tab("/spots/{bar}")
+    office.click("After dredging")
+    office.click("Discard 2 reports")
+    taken_out = "Navigation officer, Mar 1: Dredged"
+    expect statuses(office) == ["Withdrawn", taken_out, "Discarded", taken_out]
+    cabin = ann.open_tab("/")
+    expect verdict(cabin)[0] == "Not known"
+
+    expect offers(office) == ["Correct Restore", "Restore"]
+    expect offers(deputy.open_tab("/spots/{bar}")) == ["Discard", "Restore"]
+    expect offers(ann.open_tab("/spots/{bar}")) == ["", "Correct"]
+    office.click("Restore 1.70 m on Mar 1, by Navigation officer")
+    expect becomes_true(5s, () => verdict(cabin)[0] == "1.40 m")
+  })
+}
+
+test "the dialog counts the reports that would be left, and gives their depth once the level is in"
+    with scenarios, test_tabs {
+  play(() => {
+    Forecasted { officer, ann, bar, .. } = forecasted()
+    _ = (add_report(ann, bar, 2.30, gauge: 1.20), add_report(ann, bar, 2.40, gauge: 1.20))
+    move_clock(24h)
+    tab = ann.open_tab("/reports")
+    tab.click("Withdraw 2.00 m on Mar 1, by ann")
+    expect tab.is_visible("2 reports would still count here.")
+    enter_level(officer, march(2), 1.00)
+    expect becomes_true(5s, () => tab.is_visible("The depth here today would be 2.10 m."))
+  })
+}
+
+test "a report that's too old to count is only offered for discarding if its author withdrew it"
+    with scenarios, test_tabs {
+  play(() => {
+    BareRiver { officer, ann, bar, .. } = bare_river()
+    discard_as(ann, [add_report(ann, bar, 1.00, gauge: 1.20, on: days_ago(30))])
+    _ = add_report(ann, bar, 2.00, gauge: 1.20, on: days_ago(30))
+    move_clock(24h)
+    office = officer.open_tab("/spots/{bar}")
+    expect office.texts(css("tbody .badge")) == ["Too old", "Withdrawn"]
+    expect offers(office) == ["", "Discard"] and not office.is_visible("After dredging")
+    expect offers(ann.open_tab("/spots/{bar}")) == ["", "Restore"]
+    expect officer.send(Server.logbook.at_spot(bar)).entries.all(entry => entry.may_discard)
   })
 }

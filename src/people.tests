@@ -1,4 +1,4 @@
-import test_tabs { open_tab }
+import test_tabs { BrowserTab, css, open_tab }
 import server/scenarios { anonymous, checkpoint }
 import ./main { play }
 import ./people
@@ -31,18 +31,26 @@ test "an officer invites another, demotes them, appoints them again and disables
   })
 }
 
+// Returns the link that's mailed to him.
+fn invite_cy(office: BrowserTab) -> Text {
+  since = checkpoint()
+  office.type("Their name", "Cy")
+  office.type("Their email", "cy@example.com")
+  office.click("Invite")
+  "/reset#{mailed_code("cy", since)}"
+}
+
+fn choose_password(tab: BrowserTab) {
+  tab.type("Password", "a-password")
+  tab.click("Set password")
+}
+
 test "an invited skipper chooses a password by the mailed link, signs in and reports a depth"
     with scenarios, test_tabs {
   play(() => {
     river = bare_river()
-    (office, since) = (river.officer.open_tab("/people"), checkpoint())
-    office.type("Their name", "Cy")
-    office.type("Their email", "cy@example.com")
-    office.click("Invite")
-
-    tab = open_tab("/reset#{mailed_code("cy", since)}", browser: "Cy's phone")
-    tab.type("Password", "a-password")
-    tab.click("Set password")
+    tab = open_tab(invite_cy(river.officer.open_tab("/people")), browser: "Cy's phone")
+    choose_password(tab)
     tab.click("Sign in with it")
     sign_in_by_form(tab, "cy", "a-password")
     expect not tab.is_visible("People")
@@ -51,6 +59,30 @@ test "an invited skipper chooses a password by the mailed link, signs in and rep
     tab.type(level_field(), "1.20")
     tab.click("Send report")
     expect verdict(tab) == ["2.40 m", "The shallowest report is from Cy, on Mar 1."]
+  })
+}
+
+test "deleting an invitation ends its link, and the same address can be invited again"
+    with scenarios, test_tabs {
+  set_time_limit(2m)
+  play(() => {
+    office = signed_in("officer").open_tab("/people")
+    first_link = invite_cy(office)
+    office.click("Delete cy@example.com")
+    expect office.texts(css(".list small")) == ["officer@example.com"]
+
+    tab = open_tab(first_link, browser: "Cy's phone")
+    choose_password(tab)
+    expect tab.screen().contains("This link has been used or has expired.")
+    joining = Server.account.join("Cy", "cy@example.com", "a-password", none)
+    expect anonymous().post_call(joining).status() == 403
+
+    tab.visit(invite_cy(office))
+    choose_password(tab)
+    tab.click("Sign in with it")
+    sign_in_by_form(tab, "cy", "a-password")
+    tab.visit("/account")
+    expect tab.is_visible("You're a skipper.")
   })
 }
 

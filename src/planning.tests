@@ -1,14 +1,16 @@
 // Planning a voyage on the Today screen. share/voyages.tests has the sums by themselves.
+import calls { Edit }
 import test_tabs { BrowserTab, becomes_true, css, wait }
 import server/scenarios { TestClient, move_clock }
 import ../share/measures { RiverKilometer }
 import ./main { play }
+import ./spots { Details }
 import ./helpers/accounts { invited, signed_in }
 import ./helpers/actions {
-  add_report, add_spot, describe_river, discard_as, enter_level, forecast, set_listed,
+  add_report, add_spot, describe_river, discard_as, enter_level, forecast, set_listed, spot_named,
 }
 import ./helpers/days { days_ago, march }
-import ./helpers/rivers { Forecasted, forecasted, usual_voyage }
+import ./helpers/rivers { Alder, Forecasted, forecasted, usual_voyage }
 import ./helpers/screens { column, leaving_field, margin_field, pace_field, spare_field, verdict }
 
 // The server shares an estimate among pages for a second, and moving the clock takes no time.
@@ -135,12 +137,16 @@ test "a table gives each spot in the order passed, with its day, level and depth
 
 fn departures(tab: BrowserTab) -> List<Text> { tab.texts(css(".departures strong")) }
 
+fn not_known(count: Size) -> List<Text> { List.filled(count, Text("Not known")) }
+
+// For leaving on 1 to 5 March.
+const usual_drafts: List<Text> = ["1.60 m", "1.50 m", "1.40 m", "1.30 m", "1.80 m"]
+
 test "all eleven days of leaving are answered together, and pressing one chooses it"
     with scenarios, test_tabs {
   play(() => {
     tab = forecasted().ann.open_tab(usual_voyage)
-    drafts: List<Text> = ["1.60 m", "1.50 m", "1.40 m", "1.30 m", "1.80 m"]
-    expect departures(tab) == drafts + List.filled(6, Text("Not known"))
+    expect departures(tab) == usual_drafts + not_known(6)
     expect tab.texts(css(".departures button:has(.warning) small"))
       == ["Fri, Mar 5", "Relies on a rise"]
     expect tab.texts(css(".departures [aria-pressed=true] small")) == ["Today, Mar 1"]
@@ -191,7 +197,7 @@ test "next day a voyage waits for the level, and yesterday's address asks for a 
     pass_days(1)
     cabin = river.ann.open_tab(usual_voyage)
     expect answer(cabin) == ["Not known", "Today's level is missing."]
-    expect departures(cabin) == List.filled(11, Text("Not known"))
+    expect departures(cabin) == not_known(11)
     enter_level(river.officer, march(2), 1.00)
     expect becomes_true(5s, () => verdict(cabin)[0] == "1.50 m")
     expect answer(cabin)[1..] == [
@@ -286,6 +292,73 @@ test "with no signal, voyages can be planned until the river's midnight" with sc
     enter_level(river.officer, march(2), 0.60)
     tab.set_network(:ok)
     expect becomes_true(1m, () => verdict(tab).first() == "1.10 m")
+  })
+}
+
+// ## The answer, the days of leaving and a saved voyage's card together
+
+fn cards(tab: BrowserTab) -> List<Text> { tab.texts(css(".saved-trips .plain")) }
+
+const usual_terms = "0.30 m margin, 60 km a day, 0 spare days"
+
+test "a voyage whose day has passed has no draft, but has its days of leaving and can be saved"
+    with scenarios, test_tabs {
+  play(() => {
+    tab = forecasted().ann.open_tab("{usual_voyage}&leaving=2027-02-28")
+    expect verdict(tab) == [choose_a_day] and tab.count(css(".barge, .voyage")) == 0
+    expect departures(tab) == usual_drafts + not_known(6)
+    expect tab.count(css(".departures [aria-pressed=true]")) == 0
+
+    tab.click("Save this trip")
+    expect cards(tab) == ["Alder Bar to Cedar Reach {usual_terms} 1.60 m Leaving today"]
+    tab.click(css(".departures button:nth-of-type(2)"))
+    expect verdict(tab)[0] == "1.50 m" and tab.count(css(".saved-trips [aria-pressed=true]")) == 0
+
+    tab.visit("/?pace=60&spare=4")
+    expect verdict(tab) == ["Choose from 0 to 3 spare days."] and departures(tab).is_empty()
+    expect not tab.is_visible("Save this trip") and not tab.is_visible("Saved")
+  })
+}
+
+test "every answer on an open screen follows a spot that's renamed and moved"
+    with scenarios, test_tabs {
+  play(() => {
+    Forecasted { officer, ann, reach, .. } = forecasted()
+    tab = ann.open_tab(usual_voyage)
+    tab.click("Save this trip")
+    was = spot_named(officer, "Cedar Reach").details
+    moving = Edit.of(was, Details { name: "Cedar Sands", km: 190 })
+    _ = officer.send(Server.spots.update(reach, moving))
+
+    expect becomes_true(5s, () => verdict(tab)[0] == "1.50 m")
+    expect answer(tab)[1..] == ["Set by Cedar Sands (km 190.0) on Mar 4, at a forecast 0.80 m"]
+    expect tab.is_visible("Today's draft: 1.70 m")
+    expect cards(tab) == ["Alder Bar to Cedar Sands {usual_terms} 1.50 m Leaving today"]
+    drafts: List<Text> = ["1.50 m", "1.50 m", "1.40 m", "1.30 m"]
+    expect departures(tab) == drafts + not_known(7)
+  })
+}
+
+test "if today is impassable, every answer that has a draft says that it relies on a rise"
+    with scenarios, test_tabs {
+  play(() => {
+    river = forecasted()
+    forecast(river.officer, [(2, 1.50), (3, 1.60)])
+    tab = river.ann.open_tab(usual_voyage)
+    tab.click("Turn the trip around")
+    tab.type(margin_field, "2.00")
+    tab.click("Save this trip")
+
+    expect verdict(tab)[..2] == ["0.20 m", "This relies on a rise of the river."]
+    expect tab.is_visible("Today's draft: Impassable")
+    expect tab.texts(css(".saved-trips .outcome")) == ["0.20 m Leaving today Relies on a rise"]
+    expect tab.texts(css(".departures button"))[..5] == [
+      "Today, Mar 1 0.20 m Relies on a rise",
+      "Tue, Mar 2 Impassable",
+      "Wed, Mar 3 Impassable",
+      "Thu, Mar 4 Impassable",
+      "Fri, Mar 5 0.30 m Relies on a rise",
+    ]
   })
 }
 

@@ -17,6 +17,11 @@ pub fn column(tab: BrowserTab, number: Int, of: Str = "") -> List<Text> {
   tab.texts(css("{of} tbody tr > :nth-child({number})"))
 }
 
+// What each row's status cell says, in a log.
+pub fn statuses(tab: BrowserTab) -> List<Text> {
+  tab.texts(css("tbody .badge, tbody .badge ~ .aside"))
+}
+
 // `date` is as the screen writes it.
 pub fn save_level(tab: BrowserTab, date: Str, typed: Str) {
   tab.type("Level on {date} (m)", typed)
