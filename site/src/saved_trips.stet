@@ -1,12 +1,11 @@
 // A skipper's usual trips, each with its limit for leaving today.
 import icons { Icon }
-import ../../share/limits
 import ../../share/limits { Trip }
 import ../../share/measures { meters }
 import ../../share/profile { SpotDepth }
-import ../../share/voyages
-import ../../share/voyages { Outlook, Timing, Voyage }
+import ../../share/voyages { Outlook }
 import ../../src/trips { Route, SavedTrip }
+import ./answers
 import ./verdict { figure }
 
 // `current` is the trip that's being planned.
@@ -38,15 +37,19 @@ view SavedTripCard(trip: SavedTrip, outlook: Outlook, is_current: Bool, on.choos
   live end = outlook.today.spots.first_where(spot => spot.id == trip.route.to)
   live title = "{name_of(@start)} to {name_of(@end)}"
   live terms = terms_of(trip.route)
-  live found = answer(outlook, Trip.between(@start, @end, trip.route.margin), trip.route.timing)
+  live answer = Trip.between(@start, @end, trip.route.margin).map(listed => {
+    answers.of_trip(outlook, listed, trip.route.timing, leaving: 0)
+  })
 
   <li>
     <button class="plain" aria-pressed={is_current} on.click={on.choose()}>
       <span>{@title} <small class="aside">{@terms}</small></span>
       <span class="outcome">
-        <strong>{@found.figure}</strong>
+        <strong>{@answer.map(it => figure(it.limit())) else "Not known"}</strong>
         if trip.route.timing is not none { <small class="aside">"Leaving today"</small> }
-        if @found.relies_on_rise { <small class="aside warning">"Relies on a rise"</small> }
+        if @answer?.relies_on_rise() == true {
+          <small class="aside warning">"Relies on a rise"</small>
+        }
       </span>
     </button>
     <button
@@ -65,14 +68,4 @@ fn terms_of(route: Route) -> Text {
   margin = "{meters(route.margin)} margin"
   timing = route.timing else return margin
   "{margin}, {timing.pace} km a day, {timing.spare_days.with_noun("spare day", "spare days")}"
-}
-
-data Answer { figure: Text, relies_on_rise: Bool = false }
-
-fn answer(outlook: Outlook, listed: Trip?, timing: Timing?) -> Answer {
-  trip = listed else return Answer { figure: "Not known" }
-  todays = limits.of_trip(outlook.today, trip)
-  paced = timing else return Answer { figure: figure(todays) }
-  plan = voyages.plan(outlook, Voyage { trip, timing: paced, leaving: 0 })
-  Answer { figure: figure(plan.limit), relies_on_rise: plan.relies_on_rise(todays) }
 }

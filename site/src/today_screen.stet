@@ -1,16 +1,15 @@
 // The first screen, where a skipper plans a trip on today's river.
 import icons { Icon }
 import locale
-import ../../share/limits
 import ../../share/limits { Trip }
 import ../../share/measures { Margin, meters }
 import ../../share/profile { SpotDepth }
-import ../../share/voyages
-import ../../share/voyages { Outlook, Timing, Voyage }
+import ../../share/voyages { Outlook, Timing }
 import ../../src/account
 import ../../src/levels { Gauge }
 import ../../src/today { Today }
 import ../../src/trips { Route, SavedTrip }
+import ./answers
 import ./departures { Departures }
 import ./fall_warning { FallWarning }
 import ./gauge_screen { MissingLevel }
@@ -85,13 +84,14 @@ view Planner(
   live end = spot_or(@spots, @to, @spots.last())
   live kept = measures.read_margin(@margin)
   live trip = Trip.between(@start, @end, @kept)
-  live limit = @trip.map(chosen => limits.of_trip(estimate.profile, chosen))
 
   live outlook = Outlook { today: estimate.profile, forecasts: estimate.forecasts }
   live timing = voyage_fields.read_timing(@pace, @spare)
   live leaving_day = voyage_fields.read_leaving(@leaving, estimate.day)
   live corrections = voyage_fields.corrections(@pace, @leaving, @spare, estimate.day)
-  live plan = Voyage.of(@trip, @timing, @leaving_day).map(it => voyages.plan(@outlook, it))
+  live answer = @trip.map(chosen => answers.of_trip(@outlook, chosen, @timing, @leaving_day))
+  live limit = copy @answer?.todays
+  live plan = copy @answer?.plan
 
   // A voyage that has to be corrected gets no draft at all, so the profile draws no barge.
   live drawn_limit = if @corrections.is_empty() { @limit } else { none }
@@ -151,8 +151,7 @@ view Planner(
         <Verdict limit={@limit} margin={@kept}/>
       } else {
         <VoyageVerdict
-          plan={@plan}
-          todays={@limit}
+          answer={@answer}
           margin={@kept}
           corrections={@corrections}
           today={estimate.day}

@@ -5,7 +5,8 @@ import ../../share/limits { Gaps, Limit }
 import ../../share/measures { Margin, meters }
 import ../../share/month { month_days }
 import ../../share/profile { SpotDepth }
-import ../../share/voyages { Passage, Plan }
+import ../../share/voyages { Passage }
+import ./answers { Answer }
 import ./voyage_fields { day_label }
 
 // `limit` is none until the trip has two ends and a margin.
@@ -27,36 +28,32 @@ pub view Verdict(limit: Limit?, margin: Margin?) {
   </Panel>
 }
 
-// `plan` is none while the trip is unfinished or there are corrections to make. `todays` is the
-// same trip's limit today.
+// `answer` is none while the trip is unfinished, and has no plan while there are corrections to
+// make.
 pub view VoyageVerdict(
-  plan: Plan?,
-  todays: Limit?,
+  answer: Answer?,
   margin: Margin?,
   corrections: List<Text>,
   today: time.Date,
 ) {
-  <Panel title="Deepest draft for the voyage" limit={copy plan?.limit}>
-    match (plan, todays, margin) {
-      (some(found), some(trips), some(kept)) => {
-        <p class="figure">{figure(found.limit)}</p>
-        if found.relies_on_rise(trips) { <p class="rise">"This relies on a rise of the river."</p> }
-        if found.limit is :unknown(gaps) {
-          <Withheld gaps={gaps}/>
-          <Unforecast days={found.unforecast} today={today}/>
-        } else {
-          <Limiting passages={found.limiting()} today={today}/>
-          <Water limit={found.limit} margin={kept}/>
-          <p class="detail">
-            if found.uses_forecast() { "This uses the forecast." } else { "No forecast is used." }
-          </p>
-        }
-        <p class="todays">"Today's draft: " <strong>{figure(trips)}</strong></p>
+  <Panel title="Deepest draft for the voyage" limit={copy answer?.plan?.limit}>
+    if answer is some(found) and found.plan is some(plan) and margin is some(kept) {
+      <p class="figure">{figure(plan.limit)}</p>
+      if found.relies_on_rise() { <p class="rise">"This relies on a rise of the river."</p> }
+      if plan.limit is :unknown(gaps) {
+        <Withheld gaps={gaps}/>
+        <Unforecast days={plan.unforecast} today={today}/>
+      } else {
+        <Limiting passages={plan.limiting()} today={today}/>
+        <Water limit={plan.limit} margin={kept}/>
+        <p class="detail">
+          if plan.uses_forecast() { "This uses the forecast." } else { "No forecast is used." }
+        </p>
       }
-      else => {
-        if todays is none { <Unfinished margin={margin}/> }
-        for correction in corrections { <p class="reason">{correction}</p> }
-      }
+      <p class="todays">"Today's draft: " <strong>{figure(found.todays)}</strong></p>
+    } else {
+      if answer is none { <Unfinished margin={margin}/> }
+      for correction in corrections { <p class="reason">{correction}</p> }
     }
   </Panel>
 }
