@@ -6,24 +6,29 @@ import ../../share/profile { SpotDepth }
 import ../../share/voyages { Outlook }
 import ../../src/trips { Route, SavedTrip }
 import ./answers
+import ./trip_choice { Choice }
 import ./verdict { figure }
 
-// `current` is the trip that's being planned.
-pub view SavedTrips(saved: List<SavedTrip>, outlook: Outlook, current: Route?, on.choose: Route) {
+pub view SavedTrips(saved: List<SavedTrip>, outlook: Outlook, choice: Choice, on.choose: Route) {
+  // A card answers for leaving today, so on any other day it isn't the trip that's being planned.
+  live current = if choice.leaves_today() { choice.route() } else { none }
+
+  if saved.is_empty() { return }
+
   <ul class="saved-trips" aria-label="Your saved trips" tabindex="-1">
     for trip in saved {
       <SavedTripCard
         trip={trip}
         outlook={outlook}
-        is_current={current == trip.route}
+        is_current={@current == trip.route}
         on.choose={on.choose(trip.route)}
       />
     }
   </ul>
 }
 
-pub view SaveButton(saved: List<SavedTrip>, current: Route?) {
-  route = current else return
+pub view SaveButton(saved: List<SavedTrip>, choice: Choice) {
+  route = choice.route() else return
   is_saved = saved.any(trip => trip.route == route)
 
   <button class="ghost" disabled={is_saved} on.click={await Server.trips.save(route)}>

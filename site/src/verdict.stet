@@ -7,10 +7,19 @@ import ../../share/month { month_days }
 import ../../share/profile { SpotDepth }
 import ../../share/voyages { Passage }
 import ./answers { Answer }
+import ./trip_choice { Choice }
 import ./voyage_fields { day_label }
 
-// `limit` is none until the trip has two ends and a margin.
-pub view Verdict(limit: Limit?, margin: Margin?) {
+// `answer` is none until the trip has two ends and a margin.
+pub view Verdict(choice: Choice, answer: Answer?, today: time.Date) {
+  if choice.schedule is some(schedule) {
+    <VoyageVerdict answer={answer} margin={choice.margin} faults={schedule.faults()} today={today}/>
+  } else {
+    <TripVerdict limit={copy answer?.todays} margin={choice.margin}/>
+  }
+}
+
+view TripVerdict(limit: Limit?, margin: Margin?) {
   <Panel title="Deepest draft today" limit={limit}>
     match (limit, margin) {
       (some(found), some(kept)) => {
@@ -28,14 +37,8 @@ pub view Verdict(limit: Limit?, margin: Margin?) {
   </Panel>
 }
 
-// `answer` is none while the trip is unfinished, and has no plan while there are corrections to
-// make.
-pub view VoyageVerdict(
-  answer: Answer?,
-  margin: Margin?,
-  corrections: List<Text>,
-  today: time.Date,
-) {
+// The answer has no plan while there are faults.
+view VoyageVerdict(answer: Answer?, margin: Margin?, faults: List<Text>, today: time.Date) {
   <Panel title="Deepest draft for the voyage" limit={copy answer?.plan?.limit}>
     if answer is some(found) and found.plan is some(plan) and margin is some(kept) {
       <p class="figure">{figure(plan.limit)}</p>
@@ -53,7 +56,7 @@ pub view VoyageVerdict(
       <p class="todays">"Today's draft: " <strong>{figure(found.todays)}</strong></p>
     } else {
       if answer is none { <Unfinished margin={margin}/> }
-      for correction in corrections { <p class="reason">{correction}</p> }
+      for fault in faults { <p class="reason">{fault}</p> }
     }
   </Panel>
 }
