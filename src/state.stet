@@ -12,6 +12,8 @@ import ../share/measures { Depth, Level, Margin, Meters, RiverKilometer }
 import ../share/voyages { Timing }
 import ./roles { Role }
 
+part state_rules
+
 // A form shows the message that follows each `where`.
 pub type UserName = Text
   where not it.is_blank() and it.char_count() <= 100, "Enter a name of up to 100 characters."
@@ -162,13 +164,6 @@ pub fn State.reports_by(self, author_id: Str, measured_on: time.Date) -> Int {
   @reports.count_by(it => it.author_day, (author_id, measured_on))
 }
 
-// The discard that a changed report had in this State, from before the change. A new correction has
-// that of the report which it replaces.
-fn State.earlier_discard(self, old_report: Report?, report: Report) -> Discard? {
-  if old_report is some(was) { return was.discard }
-  @reports.get((try report.correction).replaced_id)?.discard
-}
-
 // The reports that were measured on that day or since, with their ids, newest first.
 pub fn State.reports_since(self, day_number: Int) -> List<(Text, Report)> {
   claim every (id, report) in result {
@@ -209,182 +204,23 @@ pub State is saved_state.Stored {
   keeps_jobs = true
   staff_role = Role.officer.rank()  // The lowest rank for an export that takes `Staff`.
 
-  // This runs after every change, whichever mutation, job or sign-up made it. If a rule is broken,
-  // nothing is saved. state.tests breaks each of them on purpose.
+  // This runs after every change, whichever mutation or job made it. If a rule is broken, nothing
+  // is saved.
   fn rules(before: State, after: State, edit tx: saved_state.Tx) {
-    // A new table won't compile until it's listed here. Give it a rule, or write `name: _`.
-    State { river, names, spots, levels, forecasts, reports, trips } = after
-    is_officer = roles.is_officer(tx.role)
-
-    only_own_name = names.all_changes(before.names, (member_id, _, _) => member_id == tx.user_id)
-    tx.guard_rule("only an officer can set someone else's name", only_own_name or is_officer)
-
-    kept_river =
-      tx.keeps_rule("only an officer can describe the river", is_officer or river == before.river)
-    proved require kept_river
-
-    spots_are_same = spots.all_changes(before.spots, (_, _, _) => false)
-    kept_spots = tx.keeps_rule("only an officer can change the spots", is_officer or spots_are_same)
-    proved require kept_spots
-
-    levels_are_same = levels.all_changes(before.levels, (_, _, _) => false)
-    kept_levels = tx.keeps_rule("only an officer can change a level", is_officer or levels_are_same)
-    proved require kept_levels
+    // A new table won't compile until it's listed here. Give it its rules in state_rules.stet.
+    State { river: _, names: _, spots: _, levels: _, forecasts: _, reports: _, trips: _ } = after
 
     today = before.river.day_at(tx.now)
-    no_future_levels =
-      levels.all_changes(before.levels, (day, _, entry) => entry is none or day <= today)
-    kept_level_days = tx.keeps_rule("nobody enters a level for a day to come", no_future_levels)
-    proved require kept_level_days
-
-    // In another zone's days, such a level may have been read yesterday.
-    no_levels_carry_over =
-      river.zone == before.river.zone or after.level_days_from(river.day_at(tx.now)).is_empty()
-    kept_zone =
-      tx.keeps_rule("a level from another time zone is never today's", no_levels_carry_over)
-    proved require kept_zone
-
-    levels_are_signed = levels.all_changes(
-      before.levels,
-      (_, _, entry) => entry is none or entry?.officer_id == tx.user_id,
-    )
-    kept_signatures =
-      tx.keeps_rule("nobody enters a level in someone else's name", levels_are_signed)
-    proved require kept_signatures
-
-    forecasts_are_same = forecasts.all_changes(before.forecasts, (_, _, _) => false)
-    kept_forecasts =
-      tx.keeps_rule("only an officer can change a forecast", is_officer or forecasts_are_same)
-    proved require kept_forecasts
-
-    forecasts_are_ahead = forecasts.all_changes(before.forecasts, (day, _, forecast) => {
-      forecast is none or 1 <= time.days_between(today, day) <= most_days_ahead
-    })
-
-    kept_forecast_days =
-      tx.keeps_rule("a forecast is entered for one of the next ten days", forecasts_are_ahead)
-    proved require kept_forecast_days
-
-    forecasts_are_signed = forecasts.all_changes(before.forecasts, (_, _, forecast) => {
-      entered = forecast else return true
-      entered.officer_id == tx.user_id and entered.entered_on == today
-    })
-
-    kept_forecast_signatures =
-      tx.keeps_rule("a forecast says who entered it and when", forecasts_are_signed)
-    proved require kept_forecast_signatures
-
-    no_forecasts_carry_over = river.zone == before.river.zone or forecasts.size() == 0
-    kept_forecast_zone = tx.keeps_rule("a new time zone has no forecasts", no_forecasts_carry_over)
-    proved require kept_forecast_zone
-
-    no_future_reports =
-      reports.all_new_values(before.reports, report => report.measured_on, day => day <= today)
-    kept_report_days = tx.keeps_rule("nobody reports a depth for a day to come", no_future_reports)
-    proved require kept_report_days
-
-    is_author =
-      reports.all_new_values(before.reports, report => report.author_id, id => id == tx.user_id)
-    kept_authors = tx.keeps_rule("nobody reports a depth in someone else's name", is_author)
-    proved require kept_authors
-
-    are_few = reports.all_changes(before.reports, (_, old_report, new_report) => {
-      (none, some(report)) = (old_report, new_report) else return true
-      after.reports_by(report.author_id, report.measured_on) <= most_daily_reports
-    })
-
-    kept_few = tx.keeps_rule("a skipper's reports for a day are limited", is_officer or are_few)
-    proved require kept_few
-
-    reports_stay = reports.all_changes(before.reports, (_, old_report, new_report) => {
-      was = old_report else return true
-      report = new_report else return false
-      was == Report {
-        ..report,
-        withdrawal: was.withdrawal,
-        discard: was.discard,
-        replaced_by: was.replaced_by,
-      }
-    })
-
-    kept_reports = tx.keeps_rule("a report is never altered or erased", reports_stay)
-    proved require kept_reports
-
-    replaced_reports_stay = reports.all_old_rows(before.reports, was => was.replaced_by is none)
-    kept_replaced = tx.keeps_rule("a replaced report stays as it was", replaced_reports_stay)
-    proved require kept_replaced
-
-    corrections_are_own = reports.all_changes(before.reports, (_, _, new_report) => {
-      new_report?.replaced_by is none or new_report?.author_id == tx.user_id
-    })
-
-    kept_correctors = tx.keeps_rule("only its author can correct a report", corrections_are_own)
-    proved require kept_correctors
-
-    // Each half of a correction names the other, so no measurement is lost or counted twice.
-    replacements_are_added = reports.all_changes(before.reports, (id, _, new_report) => {
-      new_id = new_report?.replaced_by else return true
-      not before.reports.has(new_id) and reports.get(new_id)?.correction?.replaced_id == id
-    })
-
-    corrections_replace = reports.all_changes(before.reports, (id, old_report, new_report) => {
-      (none, some(correction)) = (old_report, new_report?.correction) else return true
-      before.reports.has(correction.replaced_id)
-        and reports.get(correction.replaced_id)?.replaced_by == id
-        and correction.day == today
-    })
-
-    kept_corrections = tx.keeps_rule(
-      "a correction is dated today, and takes the place of just one report",
-      replacements_are_added and corrections_replace,
-    )
-    proved require kept_corrections
-
-    withdrawals_are_own = reports.all_changes(before.reports, (_, old_report, new_report) => {
-      report = new_report else return true
-      is_own = report.author_id == tx.user_id
-      match (old_report?.withdrawal, report.withdrawal) {
-        (none, some(withdrawal)) => is_own and withdrawal.by_id == tx.user_id
-        (some(_), none) => is_own
-        (old_withdrawal, new_withdrawal) => old_withdrawal == new_withdrawal
-      }
-    })
-
-    kept_withdrawals =
-      tx.keeps_rule("only its author can withdraw a report, or undo that", withdrawals_are_own)
-    proved require kept_withdrawals
-
-    discards_are_allowed = reports.all_changes(before.reports, (_, old_report, new_report) => {
-      report = new_report else return true
-      is_own = report.author_id == tx.user_id
-      match (before.earlier_discard(old_report, report), report.discard) {
-        (none, some(discard)) => is_officer and not is_own and discard.by_id == tx.user_id
-        (some(_), none) => is_officer
-        (old_discard, new_discard) => old_discard == new_discard
-      }
-    })
-
-    kept_discards = tx.keeps_rule(
-      "only an officer can discard another person's report, or undo that",
-      discards_are_allowed,
-    )
-    proved require kept_discards
-
-    has_reasons = reports.all_changes(before.reports, (_, old_report, new_report) => {
-      report = new_report else return true
-      discard = report.discard else return true
-      before.earlier_discard(old_report, report) == discard or not discard.reason.is_blank()
-    })
-
-    kept_reasons = tx.keeps_rule("discarding another person's report takes a reason", has_reasons)
-    proved require kept_reasons
-
-    only_own_trips = trips.all_changes(before.trips, (key, _, trip) => {
-      key.0 == tx.user_id and (trip is none or trip?.owner == tx.user_id)
-    })
-
-    kept_trips = tx.keeps_rule("only its owner can change a saved trip", only_own_trips)
-    proved require kept_trips
+    name_rules(before, after, edit tx)
+    river_rules(before, after, edit tx)
+    spot_rules(before, after, edit tx)
+    level_rules(before, after, today, edit tx)
+    forecast_rules(before, after, today, edit tx)
+    report_rules(before, after, today, edit tx)
+    correction_rules(before, after, today, edit tx)
+    withdrawal_rules(before, after, edit tx)
+    discard_rules(before, after, edit tx)
+    trip_rules(before, after, edit tx)
   }
 
   // These are true of all the rows, so a release also tests them on the data that it starts with.
