@@ -1,13 +1,9 @@
 import test_tabs { css, open_tab, wait }
-import server/scenarios { Reply, anonymous, checkpoint }
+import server/scenarios { anonymous, checkpoint }
 import ./main { play }
 import ./people
 import ./reset
-import ./helpers/accounts { invited, mailed_code, sign_in_by_form, signed_in }
-
-fn post_join(name: Str, code: Text?) -> Reply {
-  anonymous().post_call(Server.account.join(name, "{name}@example.com", "a-password", code))
-}
+import ./helpers/accounts { invited, sign_in_by_form, signed_in }
 
 test "signing in takes the right password, which its owner can change" with scenarios, test_tabs {
   play(() => {
@@ -20,17 +16,6 @@ test "signing in takes the right password, which its owner can change" with scen
     tab.type("New password", "another-password")
     tab.click("Change password")
     expect tab.is_visible("Your password has been changed.")
-  })
-}
-
-test "nobody joins without the code that was mailed to their address" with scenarios {
-  play(() => {
-    since = checkpoint()
-    _ = post_join("ann", none)
-    code = if anyone_may_join { mailed_code("ann", since) } else { "" }
-    refusal = if anyone_may_join { "That code is wrong" } else { "You need an invitation" }
-    expect post_join("bo", code).contains(refusal)
-    expect anonymous().send(Server.account.sign_in("bo@example.com", "a-password")) fails _
   })
 }
 
@@ -50,6 +35,7 @@ test "a newcomer is told to ask the officer, and can't join or get any mail"
     wait(1m)
     expect since.outgoing_calls("MAIL cy@example.com").is_empty()
     expect signed_in("officer").send(Server.people.list()).size == 1
+    expect anonymous().send(Server.account.sign_in("cy@example.com", "a-password")) fails _
   })
 }
 

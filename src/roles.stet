@@ -10,7 +10,7 @@ pub table Role.rank(self) -> Int {
 }
 
 pub fn is_officer(rank: Int) -> Bool {
-  // Everyone who joins by themselves has rank 0.
+  // An account that was never given a role has rank 0.
   claim if rank <= 0 { not result }
 
   rank >= Role.officer.rank()
