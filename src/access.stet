@@ -31,12 +31,13 @@ pub fn may_add_report(db: State, caller: Caller, measured_on: time.Date) -> Bool
   caller.is_officer or db.reports_by(caller.id, measured_on) < most_daily_reports
 }
 
-pub type ReportAction = discard | restore | correct
+// Taking a report out withdraws it if it's the caller's own, and otherwise discards it.
+pub type ReportAction = take_out | restore | correct
 
 // Returns why the caller may not do this, or none if they may. The log asks too, so the page offers
 // only what the server would allow.
 pub fn report_refusal(caller: Caller, saved: Report, action: ReportAction) -> Str? {
-  claim if action is :discard {
+  claim if action is :take_out {
     (result is none)
       == (saved.replaced_by is none and (caller.is_officer or caller.id == saved.author_id))
   }
@@ -57,11 +58,11 @@ table report_rules(
   is_author: Bool,
   is_officer: Bool,
 ) -> Str? {
-  :discard | _     | false | false => "Only an officer can discard someone else's report."
-  :restore | true  | false | _     => "Its author withdrew that report, so only they can restore it."
-  :restore | false | _     | false => "Only an officer can restore that report."
-  :correct | _     | false | _     => "Only its author can correct a report."
-  _        | _     | _     | _     => none
+  :take_out | _     | false | false => "Only an officer can discard someone else's report."
+  :restore  | true  | false | _     => "Its author withdrew that report, so only they can restore it."
+  :restore  | false | _     | false => "Only an officer can restore that report."
+  :correct  | _     | false | _     => "Only its author can correct a report."
+  _         | _     | _     | _     => none
 }
 
 pub fn report(db: State, caller: Caller, id: Str, action: ReportAction) -> Report {

@@ -8,7 +8,7 @@ import ./people
 import ./reports { NewReport }
 import ./trips
 import ./helpers/accounts { id_of, invited, signed_in }
-import ./helpers/actions { add_report, add_spot, discard_as, restore_as, send_empty_forms }
+import ./helpers/actions { add_report, add_spot, restore_as, send_empty_forms, withdraw_as }
 import ./helpers/days { days_ago }
 
 // This fails if a user can see or change what's another's, or use what's only for officers. It
@@ -95,9 +95,9 @@ fn set_up_users(name: Str) -> Customer {
   spot_id = add_spot(officer, "Bar", if name == access_test.names[0] { 10 } else { 20 })
   (_, withdrawn) =
     (add_report(skipper, spot_id, 2, gauge: 1), add_report(skipper, spot_id, 3, gauge: 1))
-  discard_as(skipper, [withdrawn])
+  withdraw_as(skipper, [withdrawn])
   restore_as(skipper, withdrawn)
-  discard_as(skipper, [withdrawn])
+  withdraw_as(skipper, [withdrawn])
   slip = NewReport { spot_id, measured_on: days_ago(0), depth: 1.08, gauge: 1 }
   slip_id = skipper.send(Server.reports.add(slip))
   _ = skipper.send(Server.reports.correct(slip_id, NewReport { ..slip, depth: 1.80 }))

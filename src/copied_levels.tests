@@ -3,7 +3,9 @@ import test_tabs { BrowserTab, becomes_true, css, wait }
 import server/scenarios { move_clock }
 import ./main { play }
 import ./helpers/accounts { invited, signed_in }
-import ./helpers/actions { add_report, add_spot, change_level, discard_as, enter_level, set_listed }
+import ./helpers/actions {
+  add_report, add_spot, change_level, enter_level, set_listed, withdraw_as,
+}
 import ./helpers/days { days_ago, march }
 import ./helpers/rivers { Alder, BareRiver, Forecasted, bare_river, forecasted }
 import ./helpers/screens { level_field, margin_field, save_level, verdict }
@@ -51,7 +53,7 @@ test "the logs point out a report that copied a level, until its author corrects
 fn near_the_limits() -> BareRiver {
   river = bare_river()
   BareRiver { ann, bar, ford, .. } = river
-  discard_as(ann, [add_report(ann, ford, 2.00, gauge: 1.20)])
+  withdraw_as(ann, [add_report(ann, ford, 2.00, gauge: 1.20)])
   _ = add_report(ann, ford, 2.10, gauge: 1.20, on: days_ago(1))
   _ = (add_report(ann, bar, 2.20, gauge: 1.35), add_report(ann, bar, 2.30, gauge: 1.36))
   _ = (add_report(ann, ford, 2.40, gauge: 1.75), add_report(ann, ford, 2.50, gauge: 1.76))
@@ -142,7 +144,7 @@ test "the notice outlasts time, other changes and other days' levels, until it's
     correct_level(tab, "Mar 1", "1.45")
     tab.click("Enter Feb 28")
     save_level(tab, "Feb 28", "1.45")
-    discard_as(ann, [copied])
+    withdraw_as(ann, [copied])
     wait(1m)
     expect notices(tab) == [notice_of_one("Mar 1", "1.45")]
 

@@ -9,6 +9,7 @@ import ./reports { NewReport }
 import ./today
 import ./helpers/actions {
   add_report, describe_river, discard_as, enter_level, forecast, restore_as, set_listed,
+  take_out_as, withdraw_as,
 }
 import ./helpers/days { days_ago, march }
 import ./helpers/rivers { BareRiver, Forecasted, bare_river, forecasted }
@@ -82,7 +83,7 @@ test "a correction takes its report's place, and the old figures stay on record"
     expect river.record() == ["1.90 governs", "1.80 replaced", "1.08 replaced"]
     expect river.entries().filter_map(it => it.corrected_on) == [march(2), march(2), march(1)]
 
-    discard_as(river.ann, [second])
+    withdraw_as(river.ann, [second])
     expect river.record()[0] == "1.90 withdrawn"
   })
 }
@@ -145,7 +146,7 @@ test "each correction is one of the skipper's 100 for the day that it gives" wit
 test "saving a withdrawn report unchanged leaves it withdrawn" with scenarios {
   play(() => {
     river = slipped()
-    discard_as(river.ann, [river.id])
+    withdraw_as(river.ann, [river.id])
     expect river.ann.send(Server.reports.correct(river.id, river.slip)) is none
     expect river.record() == ["1.08 withdrawn"] and river.depths() == without_anns
   })
@@ -156,7 +157,7 @@ test "a discarded report stays so through every correction, until an officer res
   is_withdrawn = each(false, true)
   play(() => {
     river = slipped()
-    if is_withdrawn { discard_as(river.ann, [river.id]) }
+    if is_withdrawn { withdraw_as(river.ann, [river.id]) }
     discard_as(river.officer, [river.id], "False")
     moved = correct_as(river.ann, river.id, NewReport { ..river.slip, spot_id: river.ford })
     expect river.depths() == without_anns
@@ -173,13 +174,13 @@ test "an old screen can't correct, withdraw, discard or restore what's been repl
     with scenarios {
   play(() => {
     river = slipped()
-    discard_as(river.ann, [river.id])
+    withdraw_as(river.ann, [river.id])
     id = correct_as(river.ann, river.id, river.with_depth(1.80))
     _ = correct_as(river.ann, id, river.slip)  // It has its first figures again.
     expect correct_as(river.ann, river.id, river.with_depth(1.70)) fails e
       and e.message == corrected_elsewhere
     for user in [copy river.ann, copy river.officer] {
-      expect discard_as(user, [id]) fails e and e.message == corrected_elsewhere
+      expect take_out_as(user, [id]) fails e and e.message == corrected_elsewhere
       expect restore_as(user, river.id) fails e and e.message == corrected_elsewhere
     }
 
@@ -363,7 +364,7 @@ test "the second of two open forms is refused, whether or not its screen has fol
 test "a withdrawn report counts again once it's corrected" with scenarios, test_tabs {
   play(() => {
     river = slipped()
-    discard_as(river.ann, [river.id], "A slip")
+    withdraw_as(river.ann, [river.id], "A slip")
     (anns, bos) = (river.open_form(), river.bo.open_tab("/"))
     expect verdict(bos)[..2] == ["1.80 m", "Set by Birch Ford (km 70.0)"]
     expect anns.has_text(css("dialog"), "Once it's corrected, it counts again.")

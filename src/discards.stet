@@ -4,11 +4,11 @@ import server/backend { Tx, User }
 import ./access
 import ./logbook
 import ./roles
-import ./state { Discard, Note, Report, State }
+import ./state { TakeOut, Note, Report, State }
 
-// Discards just the reports that are named, so one that has come in since the person looked isn't
-// lost unseen. The caller's own are withdrawn. One that another officer has discarded meanwhile
-// keeps their name and reason.
+// Withdraws the caller's own reports, and discards anyone else's. It takes out just those that are
+// named, so one that has come in since the person looked isn't lost unseen. One that another
+// officer has discarded meanwhile keeps their name and reason.
 export mutation discard(_: User, edit db: State, edit tx: Tx, ids: List<Text>, reason: Note) {
   // A skipper can always withdraw their own, and an officer who gives a reason can discard
   // anyone's. Once one has been corrected, they have to name the correction.
@@ -40,9 +40,9 @@ export mutation discard(_: User, edit db: State, edit tx: Tx, ids: List<Text>, r
   if ids.is_empty() { fail calls.invalid("Choose at least one report to discard.") }
 
   caller = access.writer(tx)
-  record = Discard { by_id: caller.id, day: db.river.day_at(tx.now), reason }
+  record = TakeOut { by_id: caller.id, day: db.river.day_at(tx.now), reason }
   for id in ids {
-    report = access.report(db, caller, id, :discard)
+    report = access.report(db, caller, id, :take_out)
     if report.author_id == caller.id {
       if report.withdrawal is none { db.reports.put(id, Report { ..report, withdrawal: record }) }
     } else if reason.is_blank() {
@@ -60,7 +60,7 @@ export mutation restore(
   edit db: State,
   edit tx: Tx,
   id: Text,
-  seen: Seen<logbook.Discard?>,
+  seen: Seen<logbook.ShownTakeOut?>,
 ) -> Bool {
   claim if succeeds {
     db.reports.row(id) is some(report)
@@ -72,7 +72,7 @@ export mutation restore(
   }
 
   report = access.report(db, access.writer(tx), id, :restore)
-  seen.check_unchanged(logbook.discard_of(db, report))
+  seen.check_unchanged(logbook.shown_take_out(db, report))
   withdrawal = if report.discard is none { none } else { report.withdrawal }
   db.reports.put(id, Report { ..report, withdrawal, discard: none })
   withdrawal is not none

@@ -7,7 +7,9 @@ import ./main { play }
 import ./people
 import ./today
 import ./helpers/accounts { id_of, invited, signed_in }
-import ./helpers/actions { add_report, add_spot, discard_as, enter_level, entry_for, restore_as }
+import ./helpers/actions {
+  add_report, add_spot, discard_as, enter_level, entry_for, restore_as, take_out_as, withdraw_as,
+}
 import ./helpers/days { days_ago, march }
 import ./helpers/rivers { Alder, BareRiver, Forecasted, alder, bare_river, forecasted }
 import ./helpers/screens { statuses, verdict }
@@ -34,7 +36,7 @@ test "a skipper can't slip someone else's report in among their own" with scenar
     (bar, ann, bo) =
       (add_spot(signed_in("officer"), "Heron Bar", 20), invited("ann"), invited("bo"))
     (anns, bos) = (add_report(ann, bar, 2, gauge: 1), add_report(bo, bar, 3, gauge: 1))
-    expect discard_as(bo, [bos, anns]) fails e and e.kind is :forbidden
+    expect take_out_as(bo, [bos, anns]) fails e and e.kind is :forbidden
     expect entry_for(bo, anns).standing == :governs and entry_for(bo, bos).standing == :counts
   })
 }
@@ -43,18 +45,15 @@ test "an author undoes their own withdrawal, and an officer undoes a discard" wi
   play(() => {
     (officer, ann, bo) = (signed_in("officer"), invited("ann"), invited("bo"))
     bar = add_spot(officer, "Heron Bar", 20)
-    for (discarder, standing) in [
-      (copy ann, Standing.withdrawn),
-      (copy officer, Standing.discarded),
-    ] {
+    for (taker, standing) in [(copy ann, Standing.withdrawn), (copy officer, Standing.discarded)] {
       for user in [copy ann, copy bo, copy officer] {
         id = add_report(ann, bar, 2, gauge: 1)
         expect entry_for(user, id).may_discard == (user != bo)
-        discard_as(discarder, [id])
+        take_out_as(taker, [id])
         expect entry_for(user, id).standing == standing
         expect entry_for(user, id).may_discard == (user == officer and standing is :withdrawn)
 
-        may_restore = user == discarder
+        may_restore = user == taker
         expect entry_for(user, id).may_restore == may_restore
         expect (restore_as(user, id) fails _) != may_restore
         expect (entry_for(user, id).discard is none) == may_restore
@@ -72,7 +71,7 @@ test "an author can't restore a withdrawn report that an officer has since disca
   play(() => {
     BareRiver { officer, ann, ford, .. } = bare_river()
     id = add_report(ann, ford, 4.00, gauge: 1.20, on: days_ago(1))
-    discard_as(ann, [id], "")
+    withdraw_as(ann, [id], "")
     seen_before = Seen.of(entry_for(ann, id).discard)
     discard_as(officer, [id], "False")
 
@@ -90,9 +89,9 @@ test "undoing a discard leaves a report withdrawn, whichever of the two came fir
   play(() => {
     BareRiver { officer, ann, ford, .. } = bare_river()
     id = add_report(ann, ford, 4.00, gauge: 1.20, on: days_ago(1))
-    if is_withdrawn_first { discard_as(ann, [id], "My slip") }
+    if is_withdrawn_first { withdraw_as(ann, [id], "My slip") }
     discard_as(officer, [id], "False")
-    if not is_withdrawn_first { discard_as(ann, [id], "My slip") }
+    if not is_withdrawn_first { withdraw_as(ann, [id], "My slip") }
 
     restore_as(officer, id)
     expect depth_at(ann, ford) is none
@@ -139,7 +138,7 @@ test "a discard, a withdrawal and a new report at once are all kept" with scenar
     Alder { officer, ann, bo, bar, bos_report } = alder()
     (_, _, newest) = tasks.all(
       () => discard_as(officer, [bos_report], "Dredged"),
-      () => discard_as(bo, [bos_report], "My slip"),
+      () => withdraw_as(bo, [bos_report], "My slip"),
       () => add_report(ann, bar, 2.00, gauge: 1.20),
     )
 
@@ -206,7 +205,7 @@ test "an officer discards a withdrawn report from the log, and undoing that leav
   set_time_limit(2m)
   play(() => {
     BareRiver { officer, ann, ford, .. } = bare_river()
-    discard_as(ann, [add_report(ann, ford, 4.00, gauge: 1.20, on: days_ago(1))], "")
+    withdraw_as(ann, [add_report(ann, ford, 4.00, gauge: 1.20, on: days_ago(1))], "")
     (cabin, office) = (ann.open_tab("/spots/{ford}"), officer.open_tab("/reports"))
     restore = "Restore 4.00 m on Feb 28, by ann"
     expect office.texts(css("tbody button")) == ["Discard"]
@@ -235,7 +234,7 @@ test "after dredging, an officer discards a withdrawn report too" with scenarios
   play(() => {
     BareRiver { officer, ann, bo, bar, .. } = bare_river()
     anns = add_report(ann, bar, 1.00, gauge: 1.20, on: days_ago(5))
-    discard_as(ann, [anns], "")
+    withdraw_as(ann, [anns], "")
     _ = add_report(bo, bar, 1.10, gauge: 1.20, on: days_ago(4))
     tab = officer.open_tab("/spots/{bar}")
     tab.click("After dredging")
@@ -255,11 +254,11 @@ test "the dialog for dredging has just the withdrawn reports that someone else c
   play(() => {
     BareRiver { officer, ann, bar, .. } = bare_river()
     for age in [29, 30] {
-      discard_as(ann, [add_report(ann, bar, 1.00, gauge: 1.20, on: days_ago(age))])
+      withdraw_as(ann, [add_report(ann, bar, 1.00, gauge: 1.20, on: days_ago(age))])
     }
 
     discard_as(officer, [add_report(ann, bar, 2.00, gauge: 1.20)])
-    discard_as(officer, [add_report(officer, bar, 3.00, gauge: 1.20)])
+    withdraw_as(officer, [add_report(officer, bar, 3.00, gauge: 1.20)])
     move_clock(24h)
     tab = officer.open_tab("/spots/{bar}")
     tab.click("After dredging")
@@ -310,7 +309,7 @@ test "a report that's too old to count is only offered for discarding if its aut
     with scenarios, test_tabs {
   play(() => {
     BareRiver { officer, ann, bar, .. } = bare_river()
-    discard_as(ann, [add_report(ann, bar, 1.00, gauge: 1.20, on: days_ago(30))])
+    withdraw_as(ann, [add_report(ann, bar, 1.00, gauge: 1.20, on: days_ago(30))])
     _ = add_report(ann, bar, 2.00, gauge: 1.20, on: days_ago(30))
     move_clock(24h)
     office = officer.open_tab("/spots/{bar}")

@@ -13,8 +13,10 @@ import ./survey { are_governing, counts, counts_at, governs }
 
 pub type Standing = governs | counts | too_old | withdrawn | discarded | replaced
 
-pub data Discard { by: Text, day: time.Date, reason: Text }
+// A withdrawal or a discard, with the name of whoever made it.
+pub data ShownTakeOut { by: Text, day: time.Date, reason: Text }
 
+// `discard` and `may_discard` are about withdrawing too. Open pages read the reply by those names.
 pub data Entry {
   key id: Text,
   spot_id: Text,
@@ -29,7 +31,7 @@ pub data Entry {
   note: Text,
   standing: Standing,
   is_recent: Bool,  // young enough to count, whether or not it does
-  discard: Discard?,
+  discard: ShownTakeOut?,
   corrected_on: time.Date?,  // when it replaced another, or if it's been replaced, when that was
   is_own: Bool,
   may_correct: Bool,
@@ -37,7 +39,7 @@ pub data Entry {
   may_restore: Bool,
 }
 
-pub Discard is fields.Fields
+pub ShownTakeOut is fields.Fields
 pub Entry is fields.Fields
 
 // `ends_at` is the end of the day that the entries were worked out for.
@@ -156,11 +158,11 @@ fn Reading.entry(self, db: State, id: Str, report: Report) -> Entry {
     note: report.note,
     standing,
     is_recent,
-    discard: discard_of(db, report),
+    discard: shown_take_out(db, report),
     corrected_on: corrected_on(db, report),
     is_own,
     may_correct: is_recent and access.report_refusal(@caller, report, :correct) is none,
-    may_discard: can_discard and access.report_refusal(@caller, report, :discard) is none,
+    may_discard: can_discard and access.report_refusal(@caller, report, :take_out) is none,
     may_restore: is_out and access.report_refusal(@caller, report, :restore) is none,
   }
 }
@@ -179,9 +181,9 @@ fn corrected_on(db: State, report: Report) -> time.Date? {
 }
 
 // An officer's discard is shown in place of any withdrawal.
-pub fn discard_of(db: State, report: Report) -> Discard? {
-  discard = report.discard else try report.withdrawal
-  Discard { by: account.name_of(db, discard.by_id), day: discard.day, reason: discard.reason }
+pub fn shown_take_out(db: State, report: Report) -> ShownTakeOut? {
+  saved = report.discard else try report.withdrawal
+  ShownTakeOut { by: account.name_of(db, saved.by_id), day: saved.day, reason: saved.reason }
 }
 
 // ## What a log has to say, in terms of the saved rows

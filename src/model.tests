@@ -15,7 +15,7 @@ import ./main { play }
 import ./reports { NewReport }
 import ./today
 import ./helpers/accounts { invited, signed_in }
-import ./helpers/actions { add_report, add_spot, discard_as, forecast, set_listed }
+import ./helpers/actions { add_report, add_spot, forecast, set_listed, take_out_as }
 import ./helpers/days { march }
 
 // There are few of each, so that steps often meet and reports often tie.
@@ -50,7 +50,7 @@ type Ahead = Int where 1 <= it <= 4
 type Step =
   | report(Person, Place, Sounding, Reading, Span)
   | correct(Person, Size, Place, Sounding, Reading, Span)
-  | discard(Person, Size)
+  | take_out(Person, Size)
   | restore(Person, Size)
   | level(Reading?)
   | forecast(Ahead, Reading?)  // This confirms one that's unchanged.
@@ -193,18 +193,18 @@ fn take_step(scene: Scene, edit model: Model, step: Step) {
         gauge,
       })
     }
-    :discard(person, number) => if not model.reports.is_empty() {
+    :take_out(person, number) => if not model.reports.is_empty() {
       at = number % model.reports.size
       edit report = model.reports[at]
       may = (person is :officer or person == report.author) and not report.is_replaced
-      expect (discard_as(scene.people[Int(person)], [report.id]) fails _) != may
+      expect (take_out_as(scene.people[Int(person)], [report.id]) fails _) != may
       if person == report.author and may { report.is_withdrawn = true }
       if person != report.author and may { report.is_discarded = true }
     }
     :restore(person, number) => {
-      discarded = model.reports.filter(it => it.is_out() and model.today - it.day <= 90)
-      if discarded.is_empty() { return }
-      report = discarded[number % discarded.size]
+      taken_out = model.reports.filter(it => it.is_out() and model.today - it.day <= 90)
+      if taken_out.is_empty() { return }
+      report = taken_out[number % taken_out.size]
       log = officer.send(Server.logbook.at_spot(scene.spot_ids[Int(report.place)]))
       seen = Seen.of(log.entries.first_where(it => it.id == report.id)?.discard)
 
@@ -381,7 +381,7 @@ test "it agrees on ties, and on a report's last days in each log" with scenarios
     :report(:ann, :bar, :shoal, :low, :day),
     :report(:bo, :bar, :deep, :high, :day),
     :report(:ann, :bar, :fair, :usual, :month),
-    :discard(:officer, 3),
+    :take_out(:officer, 3),
     :pass(:month),
     :pass(:month),
     :restore(:officer, 0),
@@ -394,7 +394,7 @@ test "it agrees on every order in which an author and an officer take a report o
     with scenarios {
   set_time_limit(3m)
   moves: [Step] = [
-    :discard(:ann, 0), :discard(:officer, 0), :restore(:ann, 0), :restore(:officer, 0),
+    :take_out(:ann, 0), :take_out(:officer, 0), :restore(:ann, 0), :restore(:officer, 0),
   ]
   play_out([each(moves[..2]), each(moves), each(moves), :restore(:officer, 0)])
 }
@@ -404,15 +404,15 @@ test "it agrees on corrections before and after a report is taken out" with scen
   set_time_limit(3m)
   taken_out: List<Step> = each(
     [],
-    [:discard(:ann, 0)],
-    [:discard(:officer, 0)],
-    [:discard(:ann, 0), :discard(:officer, 0)],
+    [:take_out(:ann, 0)],
+    [:take_out(:officer, 0)],
+    [:take_out(:ann, 0), :take_out(:officer, 0)],
   )
   play_out(
     taken_out + [
       :correct(:ann, 0, :ford, :deep, :usual, :day),
       :correct(each(:ann, :officer), 0, :bar, :shoal, :low, :nil),
-      :discard(each(:ann, :officer), each(0, 2)),
+      :take_out(each(:ann, :officer), each(0, 2)),
       :correct(:ann, 2, :ford, :fair, :high, :month),
       :crash,
       :restore(:officer, 2),
@@ -429,7 +429,7 @@ test "it agrees on a fall as reports, spots, levels and days come and go" with s
     :list(:bar, true),
     :level(some(:high)),
     :report(:ann, :ford, :deep, :usual, :nil),
-    :discard(:officer, 2),
+    :take_out(:officer, 2),
     :level(none),
     :level(some(:high)),
     :crash,

@@ -49,7 +49,9 @@ pub fn Forecast.is_current(self, today: time.Date) -> Bool {
   0 <= time.days_between(@entered_on, today) <= 2
 }
 
-pub data Discard { by_id: Text, day: time.Date, reason: Note }
+// Who took a report out of the reckoning. That's a withdrawal if it was its author, and otherwise a
+// discard.
+pub data TakeOut { by_id: Text, day: time.Date, reason: Note }
 
 // Which report a correction took the place of, and on which day.
 pub data Correction { replaced_id: Text, day: time.Date }
@@ -64,8 +66,8 @@ pub data Report {
   gauge: Level,
   note: Note = "",
   author_id: Text,
-  withdrawal: Discard? = none,
-  discard: Discard? = none,
+  withdrawal: TakeOut? = none,
+  discard: TakeOut? = none,
   correction: Correction? = none,
   replaced_by: Text? = none,
 }
@@ -96,7 +98,7 @@ data ReportV1 {
   gauge: Level,
   note: Note = "",
   author_id: Text,
-  discard: Discard? = none,
+  discard: TakeOut? = none,
 }
 
 pub ReportV1 is store.Row

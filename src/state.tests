@@ -14,11 +14,11 @@ const anns_report = Report {
 }
 
 fn discarded_by(user_id: Str, reason: Note = "Dredged") -> Report {
-  Report { ..anns_report, discard: Discard { by_id: user_id, day: today, reason } }
+  Report { ..anns_report, discard: TakeOut { by_id: user_id, day: today, reason } }
 }
 
 fn withdrawn_by(user_id: Str, report: Report = anns_report) -> Report {
-  Report { ..report, withdrawal: Discard { by_id: user_id, day: today, reason: "" } }
+  Report { ..report, withdrawal: TakeOut { by_id: user_id, day: today, reason: "" } }
 }
 
 // Returns whether the rules let `user_id` make this edit, starting from a State that has one spot,
@@ -295,7 +295,7 @@ test "a second officer's discard doesn't replace the first" {
 }
 
 test "a report that was saved with one discard keeps it, as a withdrawal if it's the author's" {
-  (discard, expected) = each<(Discard?, Report)>(
+  (discard, expected) = each<(TakeOut?, Report)>(
     (none, anns_report),
     (withdrawn_by("ann").withdrawal, withdrawn_by("ann")),
     (discarded_by("olga").discard, discarded_by("olga")),

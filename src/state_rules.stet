@@ -192,7 +192,7 @@ fn discard_rules(before: State, after: State, edit tx: saved_state.Tx) {
 
 // The discard that a changed report had in this State, from before the change. A new correction has
 // that of the report which it replaces.
-fn State.earlier_discard(self, old_report: Report?, report: Report) -> Discard? {
+fn State.earlier_discard(self, old_report: Report?, report: Report) -> TakeOut? {
   if old_report is some(was) { return was.discard }
   @reports.get((try report.correction).replaced_id)?.discard
 }

@@ -1,5 +1,5 @@
 import ../share/measures { Depth, Level, Meters }
-import ./state { DailyLevel, Discard }
+import ./state { DailyLevel, TakeOut }
 import ./helpers/days { march }
 
 const today = march(1)
@@ -51,7 +51,7 @@ test "a report counts for 30 days after it was measured, and no longer" {
 }
 
 test "a discarded report never governs" {
-  discard = Discard { by_id: "olga", day: today, reason: "Dredged" }
+  discard = TakeOut { by_id: "olga", day: today, reason: "Dredged" }
   dredged = Report { ..at_bar(1, gauge: 1.20), discard }
   expect bar_depth(river_with([dredged, at_bar(2, gauge: 1.20)])) == some(2)
   expect bar_depth(river_with([dredged])) is none
@@ -84,7 +84,7 @@ test "a fall begins at 0.10 m" {
 }
 
 test "a reading shows no fall if it's another day's, doesn't count, or is from an unlisted spot" {
-  (low, record) = (at_bar(2, gauge: 0.50), Discard { by_id: "olga", day: today, reason: "" })
+  (low, record) = (at_bar(2, gauge: 0.50), TakeOut { by_id: "olga", day: today, reason: "" })
   ignored = each(
     at_bar(2, gauge: 0.50, age: 1),
     at_bar(2, gauge: 0.50, age: -1),

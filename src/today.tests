@@ -4,7 +4,7 @@ import ../share/measures { Kilometer, RiverKilometer }
 import ./main { play }
 import ./helpers/accounts { invited, signed_in }
 import ./helpers/actions {
-  add_report, add_spot, change_level, discard_as, enter_level, set_listed, spot_named,
+  add_report, add_spot, change_level, discard_as, enter_level, set_listed, spot_named, withdraw_as,
 }
 import ./helpers/days { days_ago, march }
 import ./helpers/rivers { BareRiver, alder, alder_before_midnight, bare_river }
@@ -270,7 +270,7 @@ test "the warning comes with a reading that's 0.10 m low today, and goes when th
 
     low = add_report(bo, bar, 2.00, gauge: 1.10)
     expect becomes_true(5s, () => warning(tab) == warning_of("1.10", "0.10"))
-    discard_as(bo, [low])
+    withdraw_as(bo, [low])
     expect becomes_true(5s, () => warning(tab).is_empty())
   })
 }

@@ -6,7 +6,7 @@ import extra/data_table { DataTable, actions_column, column }
 import widgets/toasts
 import ../../share/measures { is_doubtful, meters }
 import ../../src/logbook { Entry, Standing }
-import ./discard_dialogs { DiscardDialog, summary }
+import ./take_out_dialogs { TakeOutDialog, summary }
 import ../../src/discards
 
 data Row { entry: Entry, email: Text }
@@ -40,7 +40,7 @@ pub view ReportTable(
 
   live rows = entries.map(entry => Row { entry, email: address_of(entry, addresses) else "" })
   live table = data_table.table(@rows, row => row.entry.id, @columns)
-  var discarding: Text? = none
+  var taking_out: Text? = none
 
   <DataTable table={@table} label="Reports" empty="Nobody has reported a depth lately.">
     view cell(row, field) {
@@ -51,7 +51,7 @@ pub view ReportTable(
             entry={entry}
             key={entry.id}
             on.correct={on.correct(entry)}
-            on.discard={@discarding = entry.id}
+            on.take_out={@taking_out = entry.id}
           />
         </div>
         "email" => <span class="address">{row.email}</span>
@@ -59,8 +59,8 @@ pub view ReportTable(
       }
     }
   </DataTable>
-  if entries.first_where(entry => entry.id == @discarding) is some(entry) {
-    <DiscardDialog entry={entry} entries={entries} key={entry.id} on.close={@discarding = none}/>
+  if entries.first_where(entry => entry.id == @taking_out) is some(entry) {
+    <TakeOutDialog entry={entry} entries={entries} key={entry.id} on.close={@taking_out = none}/>
   }
 }
 
@@ -68,7 +68,7 @@ fn address_of(entry: Entry, addresses: Map<Text, Text>) -> Text? {
   addresses.get(try entry.author_id)
 }
 
-view Buttons(entry: Entry, on.correct, on.discard) {
+view Buttons(entry: Entry, on.correct, on.take_out) {
   live decision = calls.deciding_on(entry.discard)
 
   if entry.may_correct {
@@ -78,7 +78,7 @@ view Buttons(entry: Entry, on.correct, on.discard) {
   }
   if entry.may_discard and entry.standing is not :too_old {
     verb = if entry.is_own { "Withdraw" } else { "Discard" }
-    <button class="small" aria-label="{verb} {summary(entry)}" on.click={on.discard()}>
+    <button class="small" aria-label="{verb} {summary(entry)}" on.click={on.take_out()}>
       {verb}
     </button>
   }
@@ -147,11 +147,11 @@ view Status(entry: Entry) {
   if is_replaced and corrected_on is some(day) {
     <small class="aside">"By a correction on {day}"</small>
   }
-  if entry.discard is some(discard) {
+  if entry.discard is some(take_out) {
     <small class="aside">
       if is_replaced { "Taken out by " }
-      "{discard.by}, {locale.date(discard.day, :month_and_day)}"
-      if not discard.reason.is_blank() { ": {discard.reason}" }
+      "{take_out.by}, {locale.date(take_out.day, :month_and_day)}"
+      if not take_out.reason.is_blank() { ": {take_out.reason}" }
     </small>
   }
   if not is_replaced and corrected_on is some(day) {

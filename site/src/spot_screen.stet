@@ -6,7 +6,7 @@ import ../../share/month { month_days }
 import ../../src/account
 import ../../src/logbook { Entry, SpotLog }
 import ./correction_dialog { CorrectionDialog }
-import ./discard_dialogs { DredgingDialog, dredgeable }
+import ./take_out_dialogs { DredgingDialog, dredgeable }
 import ./layout { Shell }
 import ./report_table { ReportTable }
 import ./until_midnight { UntilMidnight }

@@ -93,8 +93,18 @@ pub fn entry_for(user: TestClient, id: Str) -> logbook.Entry {
     else panic("not logged"))
 }
 
-pub fn discard_as(user: TestClient, ids: List<Text>, reason: Note = "Dredged") {
+// One call withdraws the user's own reports and discards anyone else's. Use this where it may do
+// either, and otherwise one of the two below.
+pub fn take_out_as(user: TestClient, ids: List<Text>, reason: Note = "Dredged") {
   user.send(Server.discards.discard(ids, reason))
+}
+
+pub fn withdraw_as(author: TestClient, ids: List<Text>, reason: Note = "My slip") {
+  take_out_as(author, ids, reason)
+}
+
+pub fn discard_as(officer: TestClient, ids: List<Text>, reason: Note = "Dredged") {
+  take_out_as(officer, ids, reason)
 }
 
 pub fn restore_as(user: TestClient, id: Str) {

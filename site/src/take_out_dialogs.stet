@@ -1,5 +1,5 @@
-// Asking before reports are discarded. That can only make a spot look deeper, so each dialog says
-// what the spot will be left with.
+// Asking before reports are withdrawn or discarded. That can only make a spot look deeper, so each
+// dialog says what the spot will be left with.
 import locale
 import widgets/dialog
 import widgets/toasts
@@ -9,7 +9,7 @@ import ./layout { Field }
 import ../../src/discards
 
 // `entries` has the spot's other reports, and may have other spots' too.
-pub view DiscardDialog(entry: Entry, entries: List<Entry>, on.close) {
+pub view TakeOutDialog(entry: Entry, entries: List<Entry>, on.close) {
   live verb = if entry.is_own { "Withdraw" } else { "Discard" }
 
   <dialog.Dialog aria-label="{@verb} a report" on.close={on.close()}>
