@@ -2,7 +2,8 @@ import tasks
 import test_tabs { BrowserTab, becomes_true, css, wait }
 import server/scenarios { TestClient, move_clock }
 import ../share/measures { Meters }
-import ./logbook { Standing }
+import ../share/standing { Standing }
+import ./logbook
 import ./main { play }
 import ./people
 import ./today

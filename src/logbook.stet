@@ -4,14 +4,13 @@ import time
 import server/backend { Now, User }
 import ../share/measures { Depth, Level, Meters }
 import ../share/month { month_days }
+import ../share/standing { Standing, take_out_offer }
 import ./access
 import ./access { Caller }
 import ./account
 import ./spots
 import ./state { Report, State }
 import ./survey { are_governing, counts, counts_at, governs }
-
-pub type Standing = governs | counts | too_old | withdrawn | discarded | replaced
 
 // A withdrawal or a discard, with the name of whoever made it.
 pub data ShownTakeOut { by: Text, day: time.Date, reason: Text }
@@ -143,7 +142,7 @@ fn Reading.entry(self, db: State, id: Str, report: Report) -> Entry {
   is_out = standing is :withdrawn | :discarded
   is_own = report.author_id == @caller.id
   is_recent = month.is_recent(report.measured_on, @today)
-  can_discard = not is_out or (standing is :withdrawn and not is_own)
+  may_take_out = access.report_refusal(@caller, report, :take_out) is none
   Entry {
     id,
     spot_id: report.spot_id,
@@ -162,7 +161,7 @@ fn Reading.entry(self, db: State, id: Str, report: Report) -> Entry {
     corrected_on: corrected_on(db, report),
     is_own,
     may_correct: is_recent and access.report_refusal(@caller, report, :correct) is none,
-    may_discard: can_discard and access.report_refusal(@caller, report, :take_out) is none,
+    may_discard: take_out_offer(may_take_out, standing, is_own, is_recent) is not :closed,
     may_restore: is_out and access.report_refusal(@caller, report, :restore) is none,
   }
 }

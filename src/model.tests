@@ -6,6 +6,7 @@ import time
 import server/scenarios { TestClient, kill, move_clock, start }
 import ../share/limits
 import ../share/measures { Depth, Level, Meters, RiverKilometer }
+import ../share/standing { Standing }
 import ../share/voyages
 import ../share/voyages { Outlook, Timing, Voyage }
 import ./discards
@@ -94,7 +95,7 @@ fn Model.depth_by(self, report: Sounded) -> Int? { report.depth + (try @level) -
 
 fn Model.depth(self, place: Place) -> Int? { @depth_by(try @counting(place).first()) }
 
-fn Model.standing(self, report: Sounded) -> logbook.Standing {
+fn Model.standing(self, report: Sounded) -> Standing {
   if report.is_replaced { return :replaced }
   if report.is_discarded { return :discarded }
   if report.is_withdrawn { return :withdrawn }
@@ -103,7 +104,7 @@ fn Model.standing(self, report: Sounded) -> logbook.Standing {
 }
 
 // What a log that goes back that far has, newest first.
-fn Model.log(self, days: Int, places: [Place]) -> List<(Text, logbook.Standing, Int?)> {
+fn Model.log(self, days: Int, places: [Place]) -> List<(Text, Standing, Int?)> {
   shown = @reports.filter(it => @today - it.day <= days and places.has(it.place))
   shown.sorted_by(it => it.day).reversed().map(it => {
     standing = @standing(it)
@@ -271,7 +272,7 @@ fn correct(scene: Scene, edit model: Model, person: Person, at: Int, meant: Soun
   model.reports.push(Sounded { ..meant, id: corrected.id, is_withdrawn: false })
 }
 
-fn summary(entries: [Entry]) -> List<(Text, logbook.Standing, Int?)> {
+fn summary(entries: [Entry]) -> List<(Text, Standing, Int?)> {
   entries.map(entry => (copy entry.id, entry.standing, entry.depth_today?.units))
 }
 

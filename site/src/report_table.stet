@@ -5,8 +5,9 @@ import locale
 import extra/data_table { DataTable, actions_column, column }
 import widgets/toasts
 import ../../share/measures { is_doubtful, meters }
-import ../../src/logbook { Entry, Standing }
-import ./take_out_dialogs { TakeOutDialog, summary }
+import ../../share/standing { Standing }
+import ../../src/logbook { Entry }
+import ./take_out_dialogs { TakeOutDialog, offer_for, summary, take_out_verb }
 import ../../src/discards
 
 data Row { entry: Entry, email: Text }
@@ -76,8 +77,8 @@ view Buttons(entry: Entry, on.correct, on.take_out) {
       "Correct"
     </button>
   }
-  if entry.may_discard and entry.standing is not :too_old {
-    verb = if entry.is_own { "Withdraw" } else { "Discard" }
+  if offer_for(entry) is :in_logs | :in_logs_and_dredging {
+    verb = take_out_verb(entry)
     <button class="small" aria-label="{verb} {summary(entry)}" on.click={on.take_out()}>
       {verb}
     </button>

@@ -4,13 +4,14 @@ import locale
 import widgets/dialog
 import widgets/toasts
 import ../../share/measures { meters }
+import ../../share/standing { Offer, take_out_offer }
 import ../../src/logbook { Entry }
 import ./layout { Field }
 import ../../src/discards
 
 // `entries` has the spot's other reports, and may have other spots' too.
 pub view TakeOutDialog(entry: Entry, entries: List<Entry>, on.close) {
-  live verb = if entry.is_own { "Withdraw" } else { "Discard" }
+  live verb = take_out_verb(entry)
 
   <dialog.Dialog aria-label="{@verb} a report" on.close={on.close()}>
     <form
@@ -86,9 +87,16 @@ pub view DredgingDialog(spot: Str, entries: List<Entry>, on.close) {
   </dialog.Dialog>
 }
 
-// This has other people's withdrawn reports too, since their authors could restore them.
+pub fn offer_for(entry: Entry) -> Offer {
+  take_out_offer(entry.may_discard, entry.standing, entry.is_own, entry.is_recent)
+}
+
 pub fn dredgeable(entries: [Entry]) -> List<Entry> {
-  entries.filter(entry => entry.may_discard and entry.is_recent)
+  entries.filter(entry => offer_for(entry) is :in_logs_and_dredging)
+}
+
+pub fn take_out_verb(entry: Entry) -> Text {
+  if entry.is_own { "Withdraw" } else { "Discard" }
 }
 
 fn counting(entries: [Entry]) -> List<Entry> {
