@@ -6,8 +6,7 @@ import ../../src/levels
 import ../../src/logbook { Entry }
 import ../../src/reports { NewReport }
 import ../../src/spots
-import ./layout { Field }
-import ./report_screen { GaugeHint }
+import ./report_fields { ReportFields }
 
 // `entry` is the report as it was when Correct was pressed. The server refuses its id if another
 // screen has corrected it since. Draw this outside `UntilMidnight`, so that it keeps what's typed.
@@ -17,7 +16,6 @@ pub view CorrectionDialog(entry: Entry, on.close) {
 
   // allow(unchecked-edit): the figures under one id never change, so the id is the check.
   var draft = Draft.of(figures_of(entry))
-  live official = @gauge?.days.first_where(it => it.day == @draft.measured_on.value())
 
   <dialog.Dialog aria-label="Correct a report" on.close={on.close()}>
     <form
@@ -42,29 +40,18 @@ pub view CorrectionDialog(entry: Entry, on.close) {
       if entry.standing is :withdrawn {
         <p class="alert">"You withdrew this report. Once it's corrected, it counts again."</p>
       }
-      <label>
-        "Spot"
-        <select value={edit @draft.spot_id} required>
-          // The report's own spot may be off the list, or the list may not have come yet.
-          if not (@listed else []).any(spot => spot.id == entry.spot_id) {
-            <option value={entry.spot_id}>{entry.spot}</option>
-          }
-          for spot in @listed else [] {
-            <option value={spot.id}>"{spot.details.name}, km {spot.details.km}"</option>
-          }
-        </select>
-      </label>
-      <div class="field-row">
-        <Field label="Depth (m)" value={edit @draft.depth} inputmode="decimal" required autofocus/>
-        <Field label="Day measured" type="date" value={edit @draft.measured_on} required/>
-      </div>
-      <Field
-        label="Level at {@gauge?.name else "the gauge"} at the time (m)"
-        value={edit @draft.gauge}
-        required
-      />
-      if @official is some(day) { <GaugeHint official={day} typed={edit @draft.gauge}/> }
-      <Field label="Note" value={edit @draft.note} placeholder="Optional"/>
+      <ReportFields
+        draft={edit @draft}
+        listed={@listed else []}
+        gauge={@gauge}
+        note_placeholder="Optional"
+        is_focused={true}
+      >
+        // The report's own spot may be off the list, or the list may not have come yet.
+        if not (@listed else []).any(spot => spot.id == entry.spot_id) {
+          <option value={entry.spot_id}>{entry.spot}</option>
+        }
+      </ReportFields>
       <footer>
         <button type="button" on.click={on.close()}>"Cancel"</button>
         <button class="primary">"Save correction"</button>

@@ -1,15 +1,15 @@
 // Where a skipper reports a depth.
 import editing { Draft }
-import locale
 import router
 import time
 import widgets/toasts
-import ../../share/measures { Depth, Level, is_doubtful, meters }
+import ../../share/measures { Depth, Level }
 import ../../share/month
-import ../../src/levels { Gauge, GaugeDay }
+import ../../src/levels { Gauge }
 import ../../src/reports { NewReport }
 import ../../src/spots { Spot }
-import ./layout { Field, Shell }
+import ./layout { Shell }
+import ./report_fields { ReportFields }
 import ./until_midnight { FollowClock, UntilMidnight }
 import ./working { Working }
 
@@ -39,8 +39,6 @@ view ReportForm(listed: List<Spot>, gauge: Gauge, first_spot: Text?) {
     if @today is some(day) { new.measured_on.set(day) }
     if listed.first_where(spot => spot.id == first_spot) is some(spot) { new.spot_id.set(spot.id) }
   })
-
-  live official = gauge.days.first_where(entry => entry.day == @draft.measured_on.value())
 
   // As the form's key, this keeps a reload from putting an earlier day's typing under today's date.
   var opened_on = gauge.days[0].day
@@ -72,33 +70,16 @@ view ReportForm(listed: List<Spot>, gauge: Gauge, first_spot: Text?) {
         router.push("/spots/{spot_id}")
       }
     >
-      <label>
-        "Spot"
-        <select value={edit @draft.spot_id} required>
-          <option value="">"Choose a spot"</option>
-          for spot in listed {
-            <option value={spot.id}>"{spot.details.name}, km {spot.details.km}"</option>
-          }
-        </select>
-      </label>
-      <div class="field-row">
-        <Field label="Depth (m)" value={edit @draft.depth} inputmode="decimal" required/>
-        <Field
-          label="Day measured"
-          type="date"
-          value={edit @draft.measured_on}
-          min="{month.first_day(gauge.days[0].day)}"
-          max={@today.map(day => "{day}")}
-          required
-        />
-      </div>
-      <Field label="Level at {gauge.name} at the time (m)" value={edit @draft.gauge} required/>
-      if @official is some(entry) { <GaugeHint official={entry} typed={edit @draft.gauge}/> }
-      <Field
-        label="Note"
-        value={edit @draft.note}
-        placeholder="Optional, such as where in the channel"
-      />
+      <ReportFields
+        draft={edit @draft}
+        listed={listed}
+        gauge={gauge}
+        first_day={month.first_day(gauge.days[0].day)}
+        last_day={@today}
+        note_placeholder="Optional, such as where in the channel"
+      >
+        <option value="">"Choose a spot"</option>
+      </ReportFields>
       <footer><button class="primary">"Send report"</button></footer>
     </form>
     <UntilMidnight ends_at={gauge.ends_at}>
@@ -109,21 +90,6 @@ view ReportForm(listed: List<Spot>, gauge: Gauge, first_spot: Text?) {
       />
     </UntilMidnight>
   </div>
-}
-
-// The officer's level is offered and not filled in, since the skipper's own reading is the better.
-pub view GaugeHint(official: GaugeDay, edit typed: Draft<Level>) {
-  level = official.level else return
-  date = locale.date(official.day, :month_and_day)
-
-  if @typed.value() is some(reading) and is_doubtful(reading, level) {
-    <p class="alert warning" role="status">
-      "Check the level. It's {meters((reading - level).abs())} from the officer's for {date}."
-    </p>
-  }
-  <button type="button" class="link hint" on.click={@typed.set(level)}>
-    "Use the officer's level for {date}, {meters(level)}"
-  </button>
 }
 
 view Preview(depth: Depth?, gauge: Level?, level: Level?) {
