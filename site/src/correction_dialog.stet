@@ -9,7 +9,7 @@ import ../../src/spots
 import ./report_fields { ReportFields }
 
 // `entry` is the report as it was when Correct was pressed. The server refuses its id if another
-// screen has corrected it since. Draw this outside `UntilMidnight`, so that it keeps what's typed.
+// screen has corrected it since.
 pub view CorrectionDialog(entry: Entry, on.close) {
   live listed = Server.spots.listed()
   live gauge = Server.levels.last_month()

@@ -14,7 +14,6 @@ data Row { entry: Entry, email: Text }
 
 Row is fields.Fields
 
-// `addresses` has people's email addresses by their ids, and is empty for a skipper.
 pub view ReportTable(
   entries: List<Entry>,
   addresses: Map<Text, Text>,

@@ -4,12 +4,10 @@ import locale
 import ../../share/measures { meters }
 import ../../share/month { month_days }
 import ../../src/account
-import ../../src/logbook { Entry, SpotLog }
-import ./correction_dialog { CorrectionDialog }
-import ./take_out_dialogs { DredgingDialog, dredgeable }
+import ../../src/logbook { SpotLog }
 import ./layout { Shell }
-import ./report_table { ReportTable }
-import ./until_midnight { UntilMidnight }
+import ./report_log { ReportLog }
+import ./take_out_dialogs { DredgingDialog, dredgeable }
 import ./working { Working }
 
 view SpotScreen(id: Text) at "/spots/{id}" in Shell {
@@ -17,7 +15,6 @@ view SpotScreen(id: Text) at "/spots/{id}" in Shell {
   live is_officer = await Server.account.is_officer()
   live addresses = await Server.account.addresses()
   live spot = @log.spot.details
-  var correcting: Entry? = none
 
   <title>{@spot.name}</title>
   <header>
@@ -39,37 +36,26 @@ view SpotScreen(id: Text) at "/spots/{id}" in Shell {
       "An officer has taken this spot off the list, so it limits no trip."
     </p>
   }
-  <UntilMidnight ends_at={@log.ends_at}>
-    <DepthToday log={@log}/>
-    <SpotReports
-      log={@log}
-      addresses={@addresses}
-      is_officer={@is_officer}
-      on.correct={@correcting = value}
-    />
-  </UntilMidnight>
-  if @correcting is some(entry) {
-    <CorrectionDialog entry={entry} key={entry.id} on.close={@correcting = none}/>
-  }
+  <ReportLog
+    entries={@log.entries}
+    ends_at={@log.ends_at}
+    addresses={@addresses}
+    is_one_spot={true}
+  >
+    view above() { <DepthToday log={@log}/> }
+    view heading() { <LogHeading log={@log} is_officer={@is_officer}/> }
+  </ReportLog>
 }
 
-view SpotReports(log: SpotLog, addresses: Map<Text, Text>, is_officer: Bool, on.correct: Entry) {
+view LogHeading(log: SpotLog, is_officer: Bool) {
   var is_dredging = false
 
-  <section>
-    <header>
-      <h2>"Reports from the last {log.days} days"</h2>
-      if is_officer and not dredgeable(log.entries).is_empty() {
-        <button on.click={@is_dredging = true}><Icon name={icons.shovel}/>"After dredging"</button>
-      }
-    </header>
-    <ReportTable
-      entries={log.entries}
-      addresses={addresses}
-      is_one_spot={true}
-      on.correct={on.correct(value)}
-    />
-  </section>
+  <header>
+    <h2>"Reports from the last {log.days} days"</h2>
+    if is_officer and not dredgeable(log.entries).is_empty() {
+      <button on.click={@is_dredging = true}><Icon name={icons.shovel}/>"After dredging"</button>
+    }
+  </header>
   if @is_dredging {
     <DredgingDialog
       spot={log.spot.details.name}
