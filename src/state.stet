@@ -210,11 +210,17 @@ pub State is saved_state.Stored {
   // is saved.
   fn rules(before: State, after: State, edit tx: saved_state.Tx) {
     // A new table won't compile until it's listed here. Give it its rules in state_rules.stet.
-    State { river: _, names: _, spots: _, levels: _, forecasts: _, reports: _, trips: _ } = after
+    State { river, names: _, spots: _, levels: _, forecasts: _, reports: _, trips: _ } = after
+
+    // Keep a `proved require` in this function. Without one of its own, it would have to prove
+    // those in state_rules.stet of any change at all, and not just of the changes that the calls
+    // make.
+    may_describe = is_by_officer(tx) or river == before.river
+    kept_river = tx.keeps_rule("only an officer can describe the river", may_describe)
+    proved require kept_river
 
     today = before.river.day_at(tx.now)
     name_rules(before, after, edit tx)
-    river_rules(before, after, edit tx)
     spot_rules(before, after, edit tx)
     level_rules(before, after, today, edit tx)
     forecast_rules(before, after, today, edit tx)

@@ -1,4 +1,4 @@
-// The rules that `State.rules` holds every change to, by the kind of data that they're about.
+// The rules that `State.rules` holds each table to, by the kind of data that they're about.
 // `guard_rule` refuses a change that breaks its rule. So does `keeps_rule`, and the
 // `proved require` after it proves that no call makes such a change. state.tests breaks each rule
 // on purpose.
@@ -10,14 +10,6 @@ fn name_rules(before: State, after: State, edit tx: saved_state.Tx) {
   only_own_name =
     after.names.all_changes(before.names, (member_id, _, _) => member_id == tx.user_id)
   tx.guard_rule("only an officer can set someone else's name", only_own_name or is_by_officer(tx))
-}
-
-fn river_rules(before: State, after: State, edit tx: saved_state.Tx) {
-  kept_river = tx.keeps_rule(
-    "only an officer can describe the river",
-    is_by_officer(tx) or after.river == before.river,
-  )
-  proved require kept_river
 }
 
 fn spot_rules(before: State, after: State, edit tx: saved_state.Tx) {
