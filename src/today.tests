@@ -2,13 +2,40 @@ import test_tabs { BrowserTab, becomes_true, css, wait }
 import server/scenarios { anonymous, kill, move_clock, start }
 import ../share/measures { Kilometer, RiverKilometer }
 import ./main { play }
-import ./helpers/accounts { invited, signed_in }
+import ./helpers/accounts { invited, sign_in_by_form, signed_in }
 import ./helpers/actions {
   add_report, add_spot, change_level, discard_as, enter_level, set_listed, spot_named, withdraw_as,
 }
 import ./helpers/days { days_ago, march }
 import ./helpers/rivers { BareRiver, alder, alder_before_midnight, bare_river }
 import ./helpers/screens { column, level_field, margin_field, save_level, verdict }
+
+test "README.md's example goes from the first start to a draft" with scenarios, test_tabs {
+  play(() => {
+    tab = test_tabs.open_tab("/")
+    sign_in_by_form(tab, "officer", "a-password")
+    tab.click("River")
+    tab.type("Name", "Alder Bar")
+    tab.type("River kilometer", "10")
+    tab.click("Add spot")
+
+    tab.click("Today")
+    save_level(tab, "Mar 1", "1.20")
+    expect verdict(tab)[0] == "Not known"
+
+    tab.click("Report a depth")
+    tab.type("Spot", "Alder Bar, km 10.0")
+    tab.type("Depth (m)", "2.00")
+    tab.type(level_field(), "1.40")
+    tab.click("Send report")
+    expect verdict(tab)[0] == "1.80 m"
+
+    tab.click(css("nav a", text: "Today"))
+    expect tab.is_visible("Deepest draft today")
+    expect verdict(tab)
+      == ["1.50 m", "Set by Alder Bar (km 10.0)", "1.80 m of water, less your margin of 0.30 m."]
+  })
+}
 
 test "a skipper chooses a trip and a margin, and sees the limit and what sets it"
     with scenarios, test_tabs {
